@@ -1,0 +1,134 @@
+// One agency's review of one application. It keeps the dates on which things happened, and its
+// status is worked out from those.
+import ./deadline { AllowedDays, Calendar, Day, Pause }
+
+// The register numbers each application's plans, and an amendment has a higher number.
+pub type Revision = Int where it >= 1
+
+// The number that the exchange gave to a request for more information.
+pub type QuestionId = Int
+
+pub type Verdict = approved | objected
+
+// An agency may change its verdict. `responded_on` stays the day of its first one.
+pub data Decision { revision: Revision, verdict: Verdict, comment: Text, responded_on: Day }
+
+// A question is dropped if the agency decides on those plans without waiting for the answer.
+pub data Question {
+  id: QuestionId,
+  revision: Revision,
+  text: Text,
+  asked_on: Day,
+  dropped_on: Day? = none,
+}
+
+pub type Status = referring | in_review | paused | overdue | approved | objected
+
+pub type Review {
+  pub readonly revision: Revision,  // the plans that the agency was last asked to review
+  pub readonly allowed_days: AllowedDays,
+  pub readonly received_on: Day? = none,
+  pub readonly decision: Decision? = none,
+  pub readonly questions: List<Question> = [],
+  // Answers come from one service and questions from the other, so either may be read first.
+  pub readonly answered_on: Map<QuestionId, Day> = Map(),
+}
+  // A review is only ever closed by a decision on the plans that it's now about.
+  claim if @decision is some(decision) { decision.revision == @revision }
+
+pub fn Review.new(revision: Revision, allowed_days: AllowedDays) -> Review {
+  Review { revision, allowed_days }
+}
+
+// Starts the review again for amended plans. A question that's unanswered still needs its answer.
+pub fn Review.reopen(edit self, revision: Revision, allowed_days: AllowedDays) {
+  @decision = none
+  @received_on = none
+  @revision = revision
+  @allowed_days = allowed_days
+}
+
+// Starts the clock, on the day that the exchange accepted the referral of these plans.
+pub fn Review.record_receipt(edit self, revision: Revision, day: Day) {
+  // A second receipt doesn't restart the clock, and one for other plans doesn't start it.
+  claim if old @received_on is not none or revision != @revision { identical(self, old self) }
+
+  if revision == @revision and @received_on is none { @received_on = day }
+}
+
+pub fn Review.record_question(edit self, take question: Question) { @questions.push(question) }
+
+// If a question is answered twice, the first answer is the one that ends the pause.
+pub fn Review.record_answer(edit self, question: QuestionId, day: Day) {
+  if not @answered_on.has(question) { @answered_on[question] = day }
+}
+
+pub fn Review.record_decision(edit self, take decision: Decision) {
+  claim if old decision.revision == @revision {
+    @decision is some(kept) and kept.verdict == old decision.verdict
+  } else {
+    @decision == old @decision
+  }
+
+  for edit question in @questions {
+    if question.revision <= decision.revision and question.dropped_on is none {
+      question.dropped_on = decision.responded_on
+    }
+  }
+
+  if decision.revision == @revision {
+    responded_on = @decision?.responded_on else decision.responded_on
+    @decision = Decision { ..decision, responded_on }
+  }
+}
+
+fn Review.pause_for(self, question: Question) -> Pause {
+  last = match (@answered_on.get(question.id), question.dropped_on) {
+    (some(answered), some(dropped)) => some(min(answered, dropped))
+    (answered, dropped) => answered else dropped
+  }
+
+  Pause { first: question.asked_on, last }
+}
+
+pub fn Review.pauses(self) -> List<Pause> { @questions.map(question => @pause_for(question)) }
+
+pub fn Review.open_questions(self) -> List<Question> {
+  @questions.filter(question => @pause_for(question).last is none)
+}
+
+// The last day to respond. There's none until the clock has started, or while it's paused.
+pub fn Review.due_on(self, calendar: Calendar) -> Day? {
+  deadline.due_day(calendar, @pauses(), try @received_on, @allowed_days)
+}
+
+// Whether the agency's first decision on these plans came after its deadline.
+pub fn Review.was_late(self, calendar: Calendar) -> Bool {
+  @decision is some(decision) and @due_on(calendar) is some(due) and due < decision.responded_on
+}
+
+pub fn Review.status(self, calendar: Calendar, today: Day) -> Status {
+  // A review is shown as approved exactly when the agency approved the plans that it's now about.
+  claim (result is :approved)
+    == (@decision is some(decision)
+      and decision.verdict is :approved
+      and decision.revision == @revision)
+
+  // An agency is only overdue if it hasn't responded, and all its days were used up before today.
+  claim if result is :overdue {
+    @decision is none and @received_on is some(start) and any due: Day {
+      due < today and deadline.charged_days(calendar, @pauses(), start, due) == @allowed_days
+    }
+  }
+
+  if @decision is some(decision) {
+    return match decision.verdict {
+      :approved => :approved
+      :objected => :objected
+    }
+  }
+
+  if @received_on is none { return :referring }
+  if @due_on(calendar) is some(due) and due < today { return :overdue }
+  if @open_questions().is_empty() { :in_review } else { :paused }
+}
