@@ -1,0 +1,98 @@
+// One building application: its latest plans, and each agency's review of them.
+import ./deadline { AllowedDays, Day }
+import ./review { Decision, Question, QuestionId, Review, Revision }
+
+pub data Agency { days: AllowedDays, parts: List<Text> }
+pub type Agencies = Map<Text, Agency>
+
+// Each part of the plans by its name, with a fingerprint that changes when that part does.
+pub type Parts = Map<Text, Text>
+
+// What an agency is asked to review. `parts` are those of its own that are new, changed or removed.
+pub data Referral { revision: Revision, allowed_days: AllowedDays, parts: List<Text> }
+
+// Something that happened to a single review.
+pub type Update =
+  | received(revision: Revision, day: Day)
+  | asked(Question)
+  | answered(question: QuestionId, day: Day)
+  | decided(Decision)
+
+pub type Application {
+  pub readonly revision: Int = 0,  // 0 until it has plans
+  pub readonly parts: Parts = Map(),
+  pub readonly reviews: Map<Text, Review> = Map(),  // by the agency's name
+}
+
+pub fn Application.new() -> Application { Application {} }
+
+spec fn is_affected(agency: Agency, before: Parts, after: Parts) -> Bool {
+  any part in agency.parts { before.get(part) != after.get(part) }
+}
+
+// Takes the first plans or amended ones, and returns the referrals to send, by agency.
+pub fn Application.take_plans(
+  edit self,
+  revision: Revision,
+  parts: Parts,
+  agencies: Agencies,
+) -> Map<Text, Referral> {
+  // An agency is sent a referral exactly when the plans are newer, and change a part of its own.
+  claim every name: Text {
+    result.has(name)
+      == (revision > old @revision
+        and agencies.get(name) is some(agency)
+        and is_affected(agency, old @parts, parts))
+  }
+
+  // Each of those reviews is open and has all its days ahead of it, and no other review is touched.
+  claim every name: Text {
+    if result.has(name) {
+      @reviews.get(name) is some(review) and is_fresh(review, revision, agencies[name])
+    } else {
+      identical(@reviews.get(name), (old @reviews).get(name))
+    }
+  }
+
+  claim if revision > old @revision { @revision == revision and @parts == parts }
+
+  var referrals = Map<Text, Referral>()
+  if revision <= @revision { return referrals }
+
+  for name, agency in agencies {
+    changed = agency.parts.filter(part => @parts.get(part) != parts.get(part))
+    if changed.is_empty() { continue }
+
+    @reviews.get_or_insert(name, Review(revision, agency.days)).reopen(revision, agency.days)
+    referrals[name] = Referral { revision, allowed_days: agency.days, parts: changed }
+  }
+
+  @revision = revision
+  @parts = parts
+  referrals
+}
+
+spec fn is_fresh(review: Review, revision: Revision, agency: Agency) -> Bool {
+  review.revision == revision
+    and review.allowed_days == agency.days
+    and review.decision is none
+    and review.received_on is none
+}
+
+// Returns false if this agency has no review here.
+pub fn Application.update_review(edit self, agency: Str, take update: Update) -> Bool {
+  // Nothing that one agency says or is told changes another's review, and so its clock.
+  claim every other: Text {
+    other == agency or identical(@reviews.get(other), (old @reviews).get(other))
+  }
+
+  edit review = @reviews.get(agency) else return false
+  match take update {
+    :received(revision, day) => review.record_receipt(revision, day)
+    :asked(question) => review.record_question(question)
+    :answered(question, day) => review.record_answer(question, day)
+    :decided(decision) => review.record_decision(decision)
+  }
+
+  true
+}
