@@ -1,8 +1,9 @@
 // One building application: its latest plans, and each agency's review of them.
+import json { Json }
 import ./deadline { AllowedDays, Day }
 import ./review { Decision, Question, QuestionId, Review, Revision }
 
-pub data Agency { days: AllowedDays, parts: List<Text> }
+pub data Agency is Json { days: AllowedDays, parts: List<Text> }
 pub type Agencies = Map<Text, Agency>
 
 // Each part of the plans by its name, with a fingerprint that changes when that part does.

@@ -1,5 +1,6 @@
 // Works out deadlines in working days. Nothing here ticks: a deadline follows from the dates on
 // which things happened, so it's the same whenever it's worked out.
+import json { Json }
 import time
 
 // A date in the office's time zone, as a count of days from 1970-01-01.
@@ -10,6 +11,7 @@ const last_day = 2_932_896  // 9999-12-31
 pub type AllowedDays = Int where it >= 1
 
 pub type Weekday = monday | tuesday | wednesday | thursday | friday | saturday | sunday
+pub Weekday is Json
 
 pub data Calendar { weekend: List<Weekday> = [], holidays: Set<Day> = Set() }
 

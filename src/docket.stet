@@ -1,0 +1,109 @@
+// All that the worker remembers: the open applications, how far it has read each service's feed,
+// and the messages that it has yet to get through to the exchange.
+import ./application { Agencies, Application, Update }
+import ./deadline { Day }
+import ./exchange { Message }
+import ./register
+import ./review { Decision, Question }
+
+pub type Docket {
+  pub readonly last_event: Int = 0,
+  pub readonly last_response: Int = 0,
+  pub readonly applications: Map<Text, Application> = Map(),
+  pub readonly outbox: List<Message> = [],
+}
+
+// `unmatched` means that there's no such open application, or that the agency has no review of it.
+pub type Outcome = taken | repeated | unmatched
+
+pub fn Docket.new() -> Docket { Docket {} }
+
+// `day` is the date of the event.
+pub fn Docket.take_event(
+  edit self,
+  event: register.Event,
+  day: Day,
+  agencies: Agencies,
+) -> Outcome {
+  // An event is taken once, so reading it again can't cause a second referral or reset a clock.
+  claim @last_event == max(old @last_event, event.seq)
+  claim if event.seq <= old @last_event { identical(self, old self) }
+
+  if event.seq <= @last_event { return :repeated }
+  @last_event = event.seq
+
+  match event.change.value {
+    :plans(plans) => {
+      edit amended = @applications.get_or_insert(event.application, Application())
+      for agency, referral in amended.take_plans(plans.revision, plans.parts, agencies) {
+        @outbox.push(message_for(event, agency, :referral(referral)))
+      }
+    }
+    :answer(answer) => {
+      update = Update.answered(answer.question, day)
+      if not @update_review(event.application, answer.agency, update) { return :unmatched }
+      forwarded = exchange.Answer { question: answer.question, text: answer.text }
+      @outbox.push(message_for(event, answer.agency, :answer(forwarded)))
+    }
+    :closed => {
+      closed = @applications.swap_remove(event.application) else return :unmatched
+      for agency, _ in closed.reviews { @outbox.push(message_for(event, agency, :closed)) }
+    }
+  }
+
+  :taken
+}
+
+fn message_for(event: register.Event, agency: Str, take content: exchange.Content) -> Message {
+  Message { event: event.seq, application: event.application, agency, content }
+}
+
+// `day` is the date of the response.
+pub fn Docket.take_response(edit self, response: exchange.Response, day: Day) -> Outcome {
+  claim @last_response == max(old @last_response, response.seq)
+  claim if response.seq <= old @last_response { identical(self, old self) }
+
+  // A response changes no other application's reviews.
+  claim every other: Text {
+    other == response.application
+      or identical(@applications.get(other), (old @applications).get(other))
+  }
+
+  if response.seq <= @last_response { return :repeated }
+  @last_response = response.seq
+
+  revision = response.revision
+  update: Update = match response.statement.value {
+    :question(asked) =>
+      :asked(Question { id: response.seq, revision, text: asked.text, asked_on: day })
+    :decision(made) => :decided(Decision {
+      revision,
+      verdict: made.verdict,
+      comment: made.comment,
+      responded_on: day,
+    })
+  }
+
+  if @update_review(response.application, response.agency, update) { :taken } else { :unmatched }
+}
+
+// Takes the messages that the exchange has accepted out of the outbox, given the day on which it
+// accepted each id. That's the day on which a referral's clock starts.
+pub fn Docket.take_receipts(edit self, received_on: Map<Text, Day>) {
+  // A message is kept until there's a receipt for it.
+  claim every message in old @outbox { received_on.has(message.id()) or @outbox.has(message) }
+
+  for message in copy @outbox {
+    if message.content is :referral(referral) and received_on.get(message.id()) is some(day) {
+      // There's no review to update if the application has closed since.
+      _ = @update_review(message.application, message.agency, :received(referral.revision, day))
+    }
+  }
+
+  @outbox.retain(message => not received_on.has(message.id()))
+}
+
+fn Docket.update_review(edit self, id: Str, agency: Str, take update: Update) -> Bool {
+  edit updated = @applications.get(id) else return false
+  updated.update_review(agency, update)
+}

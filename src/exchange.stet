@@ -1,0 +1,33 @@
+// The exchange, which carries messages to and from the agencies. PROTOCOL.md describes its API.
+import format
+import json { Json }
+import ./application { Referral }
+import ./review { QuestionId, Revision, Verdict }
+
+// What an agency says about the plans that were referred to it as `revision`.
+pub data Response is Json {
+  seq: Int,
+  at: Moment,
+  application: Text,
+  agency: Text,
+  revision: Revision,
+  statement: format.Flat<Statement>,
+}
+
+pub type Statement = question(Question) | decision(Decision)
+pub Statement is Json { tag = :member("type") }
+
+pub data Question { text: Text }
+pub data Decision { verdict: Verdict, comment: Text = "" }
+
+// `event` is the number of the register's event that caused this message.
+pub data Message { event: Int, application: Text, agency: Text, content: Content }
+
+pub type Content = referral(Referral) | answer(Answer) | closed
+pub Content is Json { tag = :member("type") }
+
+pub data Answer { question: QuestionId, text: Text }
+
+// The exchange delivers each id once. An event causes at most one message for each agency, so this
+// is unique, and it comes out the same after any retry or restart.
+pub fn Message.id(self) -> Text { "{@event}-{@agency}" }
