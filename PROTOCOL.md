@@ -2,8 +2,18 @@
 The worker calls both services, and neither calls it. Every call has its service's bearer token.
 Bodies are JSON, and times are RFC 3339. The worker ignores fields that it doesn't know.
 
+## Feeds
+Each service has a feed. `GET /feed?after=N` returns the next items whose `seq` is above N, in order.
+The first call has `after=0`.
+
+    {"items": [...], "has_more": false, "as_of": "2027-03-01T09:00:00.000Z"}
+
+- Items are kept, and never change. A new item has a higher `seq` than any that has been served.
+- `as_of` is the service's time, and never goes back. When `has_more` is false, the feed has given
+  every item whose `at` is before that time.
+
 ## The register
-### Events
+### Its feed: events
 Each event has a `seq`, the time `at` which it happened, an `application` and a `type`.
 
 | `type` | Other fields | Meaning |
@@ -16,7 +26,7 @@ Each event has a `seq`, the time `at` which it happened, an `application` and a 
      "revision": 1, "parts": {"exits": "9f2c", "access": "77b0"}}
 
 ## The exchange
-### Responses
+### Its feed: responses
 Each response has a `seq`, the time `at` which the exchange accepted it, an `application`, an
 `agency`, the `revision` of the referral that it responds to, and a `type`.
 
@@ -24,3 +34,15 @@ Each response has a `seq`, the time `at` which the exchange accepted it, an `app
 |-|-|-|
 | `question` | `text` | A request for more information. Its number is its `seq` |
 | `decision` | `verdict`, and an optional `comment` | The verdict is `approved` or `objected` |
+
+### `POST /messages`
+Sends a message to an agency. It has an `id`, an `application`, an `agency` and a `type`.
+
+| `type` | Other fields | Meaning |
+|-|-|-|
+| `referral` | `revision`, `allowed_days`, `parts` | Review these plans, in place of any earlier ones. `parts` lists those of the agency's that are new, changed or removed |
+| `answer` | `question`, `text` | The applicant's answer |
+| `closed` | | No more is needed for this application |
+
+The reply is `{"received_at": "…"}`. **The exchange delivers each `id` once.** If it has seen the id
+before, it does nothing, and replies with the same time as it did then.

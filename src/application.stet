@@ -1,4 +1,5 @@
 // One building application: its latest plans, and each agency's review of them.
+import bytes { Bytes }
 import json { Json }
 import ./deadline { AllowedDays, Day }
 import ./review { Decision, Question, QuestionId, Review, Revision }
@@ -24,6 +25,8 @@ pub type Application {
   pub readonly parts: Parts = Map(),
   pub readonly reviews: Map<Text, Review> = Map(),  // by the agency's name
 }
+
+pub Application is Bytes
 
 pub fn Application.new() -> Application { Application {} }
 

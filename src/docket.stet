@@ -1,5 +1,6 @@
 // All that the worker remembers: the open applications, how far it has read each service's feed,
 // and the messages that it has yet to get through to the exchange.
+import bytes { Bytes }
 import ./application { Agencies, Application, Update }
 import ./deadline { Day }
 import ./exchange { Message }
@@ -12,6 +13,8 @@ pub type Docket {
   pub readonly applications: Map<Text, Application> = Map(),
   pub readonly outbox: List<Message> = [],
 }
+
+pub Docket is Bytes { is_saved = true }
 
 // `unmatched` means that there's no such open application, or that the agency has no review of it.
 pub type Outcome = taken | repeated | unmatched

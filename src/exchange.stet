@@ -1,8 +1,10 @@
 // The exchange, which carries messages to and from the agencies. PROTOCOL.md describes its API.
 import format
 import json { Json }
+import web
 import ./application { Referral }
 import ./review { QuestionId, Revision, Verdict }
+import ./service
 
 // What an agency says about the plans that were referred to it as `revision`.
 pub data Response is Json {
@@ -31,3 +33,26 @@ pub data Answer { question: QuestionId, text: Text }
 // The exchange delivers each id once. An event causes at most one message for each agency, so this
 // is unique, and it comes out the same after any retry or restart.
 pub fn Message.id(self) -> Text { "{@event}-{@agency}" }
+
+pub type Exchange { api: web.Client }
+
+pub fn from_env() -> Exchange {
+  Exchange {
+    api: service.with_retries(web.from_env(url: "EXCHANGE_URL", bearer: "EXCHANGE_TOKEN")),
+  }
+}
+
+data Envelope is Json { id: Text, application: Text, agency: Text, content: format.Flat<Content> }
+data Receipt is Json { received_at: Moment }
+
+// Returns when the exchange first accepted this message, which may have been in an earlier call.
+pub fn Exchange.send(self, message: Message) -> Moment {
+  envelope = Envelope {
+    id: message.id(),
+    application: message.application,
+    agency: message.agency,
+    content: format.Flat(message.content),
+  }
+
+  @api.post_json<Receipt>("/messages", json.encode(envelope), effect: :repeatable).received_at
+}

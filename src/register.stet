@@ -1,13 +1,31 @@
 // The office's application register. PROTOCOL.md describes its API.
 import format
 import json { Json }
+import web
 import ./application { Parts }
 import ./review { QuestionId, Revision }
+import ./service { Batch, Numbered }
 
 pub data Event is Json { seq: Int, at: Moment, application: Text, change: format.Flat<Change> }
+
+pub Event is Numbered {
+  fn position(self) -> Int { @seq }
+}
 
 pub type Change = plans(Plans) | answer(Answer) | closed
 pub Change is Json { tag = :member("type") }
 
 pub data Plans { revision: Revision, parts: Parts }
 pub data Answer { agency: Text, question: QuestionId, text: Text }
+
+pub type Register { api: web.Client }
+
+pub fn from_env() -> Register {
+  Register {
+    api: service.with_retries(web.from_env(url: "REGISTER_URL", bearer: "REGISTER_TOKEN")),
+  }
+}
+
+pub fn Register.events_after(self, seq: Int) -> Batch<Event> {
+  service.read_feed<Event>(@api, "register", seq)
+}

@@ -1,5 +1,6 @@
 // One agency's review of one application. It keeps the dates on which things happened, and its
 // status is worked out from those.
+import bytes { Bytes }
 import ./deadline { AllowedDays, Calendar, Day, Pause }
 
 // The register numbers each application's plans, and an amendment has a higher number.
@@ -35,6 +36,8 @@ pub type Review {
 }
   // A review is only ever closed by a decision on the plans that it's now about.
   claim if @decision is some(decision) { decision.revision == @revision }
+
+pub Review is Bytes
 
 pub fn Review.new(revision: Revision, allowed_days: AllowedDays) -> Review {
   Review { revision, allowed_days }

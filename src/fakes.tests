@@ -1,0 +1,113 @@
+// The register and the exchange as PROTOCOL.md describes them, with the agencies and applicants
+// that use them. They keep their own time, which only a test moves on.
+import json
+import time
+import server/scenarios { FakeResponse, PeerRequest, Peers, peer_address }
+import ./dates { march }
+
+// Small pages make most passes read several.
+const page_size = 2
+
+pub data Delivery { body: Text, received_at: Moment }
+
+pub shared type Services {
+  now: Moment = time.Date.from_day_number(march(1)).start_of_day(),
+  events: List<Text> = [],
+  responses: List<Text> = [],
+  deliveries: Map<Text, Delivery> = Map(),
+  // What the agencies have been sent, such as "A fire referral 1", in order.
+  pub inbox: List<Text> = [],
+  pub unknown_agency: Text? = none,
+}
+
+pub fn Services.new() -> Services { Services {} }
+
+pub Services is Peers {
+  fn respond(edit self, request: PeerRequest) -> FakeResponse {
+    if request.header("authorization") != "Bearer {request.peer}-token" {
+      return FakeResponse { status: 401 }
+    }
+
+    @now += 1ms
+    match (request.peer[..], request.route) {
+      ("register", ["GET", "feed"]) => page(@events, request, @now)
+      ("exchange", ["GET", "feed"]) => page(@responses, request, @now)
+      ("exchange", ["POST", "messages"]) => @deliver(request)
+      else => FakeResponse { status: 404 }
+    }
+  }
+}
+
+fn page(items: [Text], request: PeerRequest, now: Moment) -> FakeResponse {
+  after = request.query["after"].to_int() else panic("after is a number")
+  rest = items[after..]
+  body = json.object()
+    .raw_list("items", rest.first_items(page_size))
+    .put("has_more", rest.size > page_size)
+    .put("as_of", now)
+  FakeResponse { body: body.finish() }
+}
+
+fn Services.deliver(edit self, request: PeerRequest) -> FakeResponse {
+  agency = request.text_at("agency")
+  if agency == @unknown_agency { return FakeResponse { status: 422 } }
+
+  id = request.text_at("id")
+  if not @deliveries.has(id) {
+    number = match request.text_at("type") {
+      "referral" => " {request.int_at("revision")}"
+      "answer" => " {request.int_at("question")}"
+      else => ""
+    }
+
+    summary = "{request.text_at("application")} {agency} {request.text_at("type")}{number}"
+    expect not @inbox.has(summary)  // Nothing reaches an agency twice, under any id.
+    @inbox.push(summary)
+    @deliveries[id] = Delivery { body: request.body, received_at: @now }
+  }
+
+  expect @deliveries[id].body == request.body  // An id always means the same message.
+  FakeResponse { body: json.object().put("received_at", @deliveries[id].received_at).finish() }
+}
+
+fn Services.add_event(edit self, application: Str, kind: Str, take fields: json.Writer) {
+  event = fields.put("seq", @events.size + 1).put("at", @now).put("application", application)
+  @events.push(event.put("type", kind).finish())
+}
+
+// `parts` looks like "exits=a access=b".
+pub fn Services.lodge(edit self, application: Str, revision: Int, parts: Str) {
+  var fingerprints = json.object()
+  for part in parts.words() {
+    (name, fingerprint) = part.cut('=')
+    fingerprints = fingerprints.put(name, fingerprint else panic("a part has a fingerprint"))
+  }
+
+  @add_event(
+    application,
+    "plans",
+    json.object().put("revision", revision).object("parts", fingerprints),
+  )
+}
+
+// Friday the 5th is a holiday.
+pub const config_text = `{"time_zone": "UTC", "holidays": ["2027-03-05"], "agencies": {`
+  + `"fire": {"days": 5, "parts": ["exits", "access"]},`
+  + `"roads": {"days": 10, "parts": ["access"]},`
+  + `"water": {"days": 3, "parts": ["drains"]}}}`
+
+pub fn with_services(program: concurrent fn() -> u8, scene: fn()) {
+  variables: [Str] = [
+    "REGISTER_URL={peer_address("register")}",
+    "REGISTER_TOKEN=register-token",
+    "EXCHANGE_URL={peer_address("exchange")}",
+    "EXCHANGE_TOKEN=exchange-token",
+  ]
+  scenarios.run(
+    program,
+    autostart: false,
+    settings: variables,
+    files: [("config.json", config_text)],
+    scene,
+  )
+}
