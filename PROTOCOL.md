@@ -9,8 +9,8 @@ The first call has `after=0`.
     {"items": [...], "has_more": false, "as_of": "2027-03-01T09:00:00.000Z"}
 
 - Items are kept, and never change. A new item has a higher `seq` than any that has been served.
-- `as_of` is the service's time, and never goes back. When `has_more` is false, the feed has given
-  every item whose `at` is before that time.
+- `as_of` is the service's time, to the millisecond, and is later in each reply than in the last.
+  When `has_more` is false, the feed has given every item whose `at` is before that time.
 
 ## The register
 ### Its feed: events
@@ -24,6 +24,25 @@ Each event has a `seq`, the time `at` which it happened, an `application` and a 
 
     {"seq": 1, "at": "2027-03-01T09:00:00Z", "application": "DA-1", "type": "plans",
      "revision": 1, "parts": {"exits": "9f2c", "access": "77b0"}}
+
+### `POST /reports`
+Says where all of an application's reviews stand. Any 2xx reply will do.
+
+    {"as_of": "2027-03-03T09:00:00.000Z", "application": "DA-1", "revision": 2, "reviews": {
+      "fire": {"status": "paused", "revision": 2, "received_on": "2027-03-02", "questions":
+               [{"question": 7, "asked_on": "2027-03-03", "text": "How wide is the stair?"}]},
+      "roads": {"status": "in_review", "revision": 1, "received_on": "2027-03-01",
+                "due_on": "2027-03-15", "questions": []}}}
+
+- `as_of` repeats the time that the register's feed gave. **The register keeps the report with the
+  latest `as_of`,** since calls can arrive out of order. It accepts and ignores an older one, and one
+  for a closed application.
+- The outer `revision` is that of the latest plans that the worker has read. The register shouldn't
+  rely on a report whose `revision` is behind its own.
+- `status` is `referring` (the exchange has yet to confirm the referral), `in_review`, `paused`,
+  `overdue`, `approved` or `objected`. The last two come with a `decision`, which has
+  `responded_on`, `late` and `comment`. Only `in_review` and `overdue` have a `due_on`.
+- `questions` are those that the applicant has yet to answer.
 
 ## The exchange
 ### Its feed: responses

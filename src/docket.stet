@@ -2,9 +2,10 @@
 // and the messages that it has yet to get through to the exchange.
 import bytes { Bytes }
 import ./application { Agencies, Application, Update }
-import ./deadline { Day }
+import ./deadline { Calendar, Day }
 import ./exchange { Message }
 import ./register
+import ./report { Report }
 import ./review { Decision, Question }
 
 pub type Docket {
@@ -12,6 +13,10 @@ pub type Docket {
   pub readonly last_response: Int = 0,
   pub readonly applications: Map<Text, Application> = Map(),
   pub readonly outbox: List<Message> = [],
+  pub calendar: Calendar = Calendar {},
+  // Everything that happened before this day has been read from both feeds. Deadlines are judged by
+  // it, and not by this machine's clock, so a response that's waiting to be read is never missed.
+  pub today: Day = 0,
 }
 
 pub Docket is Bytes { is_saved = true }
@@ -104,6 +109,10 @@ pub fn Docket.take_receipts(edit self, received_on: Map<Text, Day>) {
   }
 
   @outbox.retain(message => not received_on.has(message.id()))
+}
+
+pub fn Docket.reports(self) -> List<Report> {
+  @applications.map((id, state) => report.of_application(id, state, @calendar, @today))
 }
 
 fn Docket.update_review(edit self, id: Str, agency: Str, take update: Update) -> Bool {

@@ -4,7 +4,7 @@ import json { Json }
 import web
 import ./application { Referral }
 import ./review { QuestionId, Revision, Verdict }
-import ./service
+import ./service { Batch, Numbered }
 
 // What an agency says about the plans that were referred to it as `revision`.
 pub data Response is Json {
@@ -14,6 +14,10 @@ pub data Response is Json {
   agency: Text,
   revision: Revision,
   statement: format.Flat<Statement>,
+}
+
+pub Response is Numbered {
+  fn position(self) -> Int { @seq }
 }
 
 pub type Statement = question(Question) | decision(Decision)
@@ -40,6 +44,10 @@ pub fn from_env() -> Exchange {
   Exchange {
     api: service.with_retries(web.from_env(url: "EXCHANGE_URL", bearer: "EXCHANGE_TOKEN")),
   }
+}
+
+pub fn Exchange.responses_after(self, seq: Int) -> Batch<Response> {
+  service.read_feed<Response>(@api, "exchange", seq)
 }
 
 data Envelope is Json { id: Text, application: Text, agency: Text, content: format.Flat<Content> }

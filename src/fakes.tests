@@ -10,11 +10,14 @@ const page_size = 2
 
 pub data Delivery { body: Text, received_at: Moment }
 
+pub data HeldReport { body: Text, as_of: Moment }
+
 pub shared type Services {
   now: Moment = time.Date.from_day_number(march(1)).start_of_day(),
   events: List<Text> = [],
   responses: List<Text> = [],
   deliveries: Map<Text, Delivery> = Map(),
+  reports: Map<Text, HeldReport> = Map(),
   // What the agencies have been sent, such as "A fire referral 1", in order.
   pub inbox: List<Text> = [],
   pub unknown_agency: Text? = none,
@@ -31,6 +34,7 @@ pub Services is Peers {
     @now += 1ms
     match (request.peer[..], request.route) {
       ("register", ["GET", "feed"]) => page(@events, request, @now)
+      ("register", ["POST", "reports"]) => @keep_report(request)
       ("exchange", ["GET", "feed"]) => page(@responses, request, @now)
       ("exchange", ["POST", "messages"]) => @deliver(request)
       else => FakeResponse { status: 404 }
@@ -70,6 +74,31 @@ fn Services.deliver(edit self, request: PeerRequest) -> FakeResponse {
   FakeResponse { body: json.object().put("received_at", @deliveries[id].received_at).finish() }
 }
 
+fn Services.keep_report(edit self, request: PeerRequest) -> FakeResponse {
+  application = request.text_at("application")
+  as_of = time.parse(request.text_at("as_of")) else panic("as_of is a time")
+  if @reports.get(application) is not some(held) or held.as_of <= as_of {
+    @reports[application] = HeldReport { body: request.body, as_of }
+  }
+
+  FakeResponse { status: 204 }
+}
+
+pub fn Services.report_on(self, application: Str) -> Text { @reports[application].body }
+
+// What the register shows for a review, such as "in_review 2027-03-09".
+pub fn Services.shown(self, application: Str, agency: Str) -> Text {
+  report = json.parse(@report_on(application))
+  review = report.at("reviews").at(agency)
+  status = review.at("status").text()
+  if review.at("due_on").opt_text() is some(due) { "{status} {due}" } else { status }
+}
+
+// Moves on to the start of this day in March.
+pub fn Services.go_to(edit self, day: Int) {
+  @now = max(@now, time.Date.from_day_number(march(day)).start_of_day())
+}
+
 fn Services.add_event(edit self, application: Str, kind: Str, take fields: json.Writer) {
   event = fields.put("seq", @events.size + 1).put("at", @now).put("application", application)
   @events.push(event.put("type", kind).finish())
@@ -88,6 +117,38 @@ pub fn Services.lodge(edit self, application: Str, revision: Int, parts: Str) {
     "plans",
     json.object().put("revision", revision).object("parts", fingerprints),
   )
+}
+
+pub fn Services.answer(edit self, application: Str, agency: Str, question: Int) {
+  fields = json.object().put("agency", agency).put("question", question).put("text", "2 m")
+  @add_event(application, "answer", fields)
+}
+
+pub fn Services.close(edit self, application: Str) {
+  @add_event(application, "closed", json.object())
+}
+
+fn Services.add_response(
+  edit self,
+  application: Str,
+  agency: Str,
+  revision: Int,
+  take fields: json.Writer,
+) {
+  response = fields.put("seq", @responses.size + 1).put("at", @now).put("application", application)
+  @responses.push(response.put("agency", agency).put("revision", revision).finish())
+}
+
+// Returns the question's number.
+pub fn Services.ask(edit self, application: Str, agency: Str, revision: Int) -> Int {
+  fields = json.object().put("type", "question").put("text", "How wide?")
+  @add_response(application, agency, revision, fields)
+  @responses.size
+}
+
+pub fn Services.decide(edit self, application: Str, agency: Str, revision: Int, verdict: Str) {
+  fields = json.object().put("type", "decision").put("verdict", verdict)
+  @add_response(application, agency, revision, fields)
 }
 
 // Friday the 5th is a holiday.

@@ -59,3 +59,107 @@ test "a bad config or a damaged docket stops it before it sends anything" {
     expect run_once().exit_code == 2 and Peers.inbox.is_empty()
   })
 }
+
+// ## Deadlines
+
+// On Monday the 1st, A is referred to fire, which has until the 9th, and roads, until the 16th.
+fn with_referrals(scene: fn()) {
+  with_services(() => {
+    Peers.lodge("A", 1, "exits=a access=a")
+    catch_up()
+    scene()
+  })
+}
+
+// What the register shows for fire and roads, after a run on that day.
+fn shown_on(day: Int) -> Text {
+  Peers.go_to(day)
+  catch_up()
+  "{Peers.shown("A", "fire")}, {Peers.shown("A", "roads")}"
+}
+
+test "a review is marked overdue on the day after its deadline" {
+  with_referrals(() => {
+    expect shown_on(9) == "in_review 2027-03-09, in_review 2027-03-16"
+    expect shown_on(10) == "overdue 2027-03-09, in_review 2027-03-16"
+  })
+}
+
+test "a report has each decision and each open question" {
+  with_referrals(() => {
+    Peers.go_to(10)
+    Peers.decide("A", "fire", 1, "objected")
+    _ = Peers.ask("A", "roads", 1)
+    catch_up()
+    expect Peers.report_on("A").ends_with(
+      `"application":"A","revision":1,"reviews":{`
+        + `"fire":{"status":"objected","revision":1,"received_on":"2027-03-01",`
+        + `"decision":{"responded_on":"2027-03-10","late":true,"comment":""},"questions":[]},`
+        + `"roads":{"status":"paused","revision":1,"received_on":"2027-03-01",`
+        + `"questions":[{"question":2,"asked_on":"2027-03-10","text":"How wide?"}]}}}`
+    )
+  })
+}
+
+test "a question pauses only its own clock, from when it was asked to when it was answered" {
+  with_referrals(() => {
+    Peers.go_to(3)
+    question = Peers.ask("A", "fire", 1)
+    expect shown_on(10) == "paused, in_review 2027-03-16"
+
+    Peers.go_to(11)
+    Peers.answer("A", "fire", question)
+    expect shown_on(17) == "in_review 2027-03-17, overdue 2027-03-16"
+    expect Peers.inbox.last() == "A fire answer 1"
+  })
+}
+
+test "a clock starts when the exchange got the referral, even if its reply was lost" {
+  with_services(() => {
+    Peers.lodge("A", 1, "access=a")
+    set_peer("exchange", :slow(20s))
+    expect run_once().exit_code == 3 and Peers.shown("A", "fire") == "referring"
+
+    set_peer("exchange", :ok)
+    expect shown_on(4) == "in_review 2027-03-09, in_review 2027-03-16"
+  })
+}
+
+test "nobody is marked overdue while their response can't be read" {
+  with_referrals(() => {
+    Peers.decide("A", "fire", 1, "approved")
+    Peers.go_to(20)
+    set_peer("exchange", :down)
+    expect run_once().exit_code == 3 and Peers.shown("A", "fire") == "in_review 2027-03-09"
+
+    set_peer("exchange", :ok)
+    expect shown_on(20) == "approved, overdue 2027-03-16"
+  })
+}
+
+// ## Amendments
+
+test "an amendment reopens only its own reviews, and a late approval doesn't close them" {
+  with_referrals(() => {
+    Peers.decide("A", "roads", 1, "approved")
+    Peers.go_to(8)
+    Peers.lodge("A", 2, "exits=b access=a")
+    expect shown_on(8) == "in_review 2027-03-15, approved"
+
+    Peers.decide("A", "fire", 1, "approved")
+    expect shown_on(9) == "in_review 2027-03-15, approved"
+    Peers.decide("A", "fire", 2, "approved")
+    expect shown_on(9) == "approved, approved"
+    expect Peers.inbox[2..] == ["A fire referral 2"]
+  })
+}
+
+test "the agencies are told when an application closes, and their responses are then ignored" {
+  with_referrals(() => {
+    Peers.close("A")
+    Peers.decide("A", "fire", 1, "approved")
+    result = run_once()
+    expect result.exit_code == 0 and result.stderr.contains("ignored response 1")
+    expect Peers.inbox[2..].sorted() == ["A fire closed", "A roads closed"]
+  })
+}

@@ -3,6 +3,7 @@ import format
 import json { Json }
 import web
 import ./application { Parts }
+import ./report { Report }
 import ./review { QuestionId, Revision }
 import ./service { Batch, Numbered }
 
@@ -28,4 +29,13 @@ pub fn from_env() -> Register {
 
 pub fn Register.events_after(self, seq: Int) -> Batch<Event> {
   service.read_feed<Event>(@api, "register", seq)
+}
+
+data DatedReport is Json { as_of: Moment, report: format.Flat<Report> }
+
+// `as_of` is the register's own time when its feed was read. It keeps the report with the latest,
+// so a call that timed out and arrives later can't undo a newer one.
+pub fn Register.publish(self, report: Report, as_of: Moment) {
+  body = json.encode(DatedReport { as_of, report: format.Flat(report) })
+  _ = @api.post("/reports", :json(body), effect: :repeatable)
 }

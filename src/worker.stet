@@ -3,8 +3,10 @@ import tasks
 import ./config { Config }
 import ./deadline { Day }
 import ./docket { Docket }
-import ./exchange { Exchange, Message }
-import ./register { Register }
+import ./exchange { Exchange, Message, Response }
+import ./register { Event, Register }
+import ./report { Report }
+import ./service { Batch }
 import ./store
 
 const max_calls_at_once = 8
@@ -15,6 +17,9 @@ pub type Worker {
   register: Register,
   exchange: Exchange,
   docket: Docket,
+  // What the register is known to hold for each application. It isn't saved, so a new run reports
+  // on every open application.
+  published: Map<Text, Report> = Map(),
 }
 
 pub fn Worker.new(
@@ -23,27 +28,54 @@ pub fn Worker.new(
   take register: Register,
   take exchange: Exchange,
 ) -> Worker {
-  Worker { config, folder, register, exchange, docket: store.load(folder) else Docket() }
+  var saved = store.load(folder) else Docket()
+  saved.calendar = config.calendar
+  Worker { config, folder, register, exchange, docket: saved }
 }
 
 // Returns whether everything is up to date. What a service couldn't do is left for the next pass,
 // so this only fails if the docket can't be saved.
 pub fn Worker.run_pass(edit self) -> Bool {
-  is_caught_up = @read_news()
+  // The register is read last. So if an approval has been read, so has any amendment before it.
+  responses = @exchange.responses_after(@docket.last_response)
+  events = @register.events_after(@docket.last_event)
+  @take_news(events, responses)
   @send_messages()
-  is_caught_up and @docket.outbox.is_empty()
+
+  // A report that missed an amendment could show an approval that no longer stands.
+  as_of = events.complete_as_of else return false
+  is_published = @publish_reports(as_of)
+  is_published and responses.complete_as_of is not none and @docket.outbox.is_empty()
 }
 
-fn Worker.read_news(edit self) -> Bool {
-  events = @register.events_after(@docket.last_event)
+fn Worker.take_news(edit self, events: Batch<Event>, responses: Batch<Response>) {
+  progress = @progress()
   for event in events.items {
     if @docket.take_event(event, @config.day_of(event.at), @config.agencies) is :unmatched {
       Log.line("ignored event {event.seq}, which matches nothing open in {event.application}")
     }
   }
 
-  if not events.items.is_empty() { store.save(@folder, @docket) }
-  events.complete_as_of is not none
+  // Until the register is read to its end, a response may be about plans that aren't known yet.
+  if events.complete_as_of is some(register_time) {
+    for response in responses.items {
+      if @docket.take_response(response, @config.day_of(response.at)) is :unmatched {
+        Log.line(
+          "ignored response {response.seq}, which matches nothing open in {response.application}"
+        )
+      }
+    }
+
+    if responses.complete_as_of is some(exchange_time) {
+      @docket.today = @config.day_of(min(register_time, exchange_time))
+    }
+  }
+
+  if @progress() != progress { store.save(@folder, @docket) }
+}
+
+fn Worker.progress(self) -> (Int, Int, Day) {
+  (@docket.last_event, @docket.last_response, @docket.today)
 }
 
 // Each review's messages go in order, and a review whose message fails holds up no other.
@@ -71,4 +103,32 @@ fn Worker.send_in_order(self, queue: [Message]) -> List<(Text, Day)> {
   }
 
   receipts
+}
+
+// Sends the reports that have changed, and returns whether the register took them all.
+fn Worker.publish_reports(edit self, as_of: Moment) -> Bool {
+  reports = @docket.reports()
+  accepted = tasks.map(
+    reports,
+    max_tasks: max_calls_at_once,
+    report => @published.get(report.application) == report or @publish(report, as_of),
+  )
+
+  // After a call that failed, the register may hold either report, so neither is remembered.
+  @published.clear()
+  for index, report in reports {
+    if accepted[index] { @published[report.application] = report }
+  }
+
+  @published.size == reports.size
+}
+
+fn Worker.publish(self, report: Report, as_of: Moment) -> Bool {
+  @register.publish(report, as_of) catch e {
+    Log.line("can't report on {report.application}: {e}")
+    return false
+  }
+
+  Log.line("reported on {report.application}: {report.summary()}")
+  true
 }

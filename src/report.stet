@@ -1,0 +1,68 @@
+// Where an application's reviews stand, as the register is told.
+import json { Json }
+import time
+import ./application { Application }
+import ./deadline { Calendar, Day }
+import ./review { QuestionId, Review, Revision, Status }
+
+// `revision` is that of the latest plans. A review has an older one if nothing of its own changed.
+pub data Report is Json { application: Text, revision: Int, reviews: Map<Text, ReviewReport> }
+
+pub data ReviewReport {
+  status: Status,
+  revision: Revision,
+  received_on: time.Date?,
+  due_on: time.Date?,
+  decision: DecisionReport?,
+  questions: List<OpenQuestion>,
+}
+
+pub data DecisionReport { responded_on: time.Date, late: Bool, comment: Text }
+pub data OpenQuestion { question: QuestionId, asked_on: time.Date, text: Text }
+
+pub fn of_application(id: Str, state: Application, calendar: Calendar, today: Day) -> Report {
+  // The register is only told of an approval that's for the plans that the agency was last sent.
+  claim every agency, shown in result.reviews {
+    shown.status is not :approved or (state.reviews.get(agency) is some(kept) and is_approved(kept))
+  }
+
+  var reviews = Map<Text, ReviewReport>()
+  for agency, kept in state.reviews { reviews[agency] = of_review(kept, calendar, today) }
+  Report { application: id, revision: state.revision, reviews }
+}
+
+spec fn is_approved(kept: Review) -> Bool {
+  kept.decision is some(made) and made.verdict is :approved and made.revision == kept.revision
+}
+
+fn of_review(kept: Review, calendar: Calendar, today: Day) -> ReviewReport {
+  ReviewReport {
+    status: kept.status(calendar, today),
+    revision: kept.revision,
+    received_on: kept.received_on.map(date),
+    due_on: if kept.decision is none { kept.due_on(calendar).map(date) } else { none },
+    decision: kept.decision.map(made => DecisionReport {
+      responded_on: date(made.responded_on),
+      late: kept.was_late(calendar),
+      comment: made.comment,
+    }),
+    questions: kept.open_questions().map(open => OpenQuestion {
+      question: open.id,
+      asked_on: date(open.asked_on),
+      text: open.text,
+    }),
+  }
+}
+
+fn date(day: Day) -> time.Date { time.Date.from_day_number(day) }
+
+// For example, "fire approved, roads in_review (due 2027-03-16)".
+pub fn Report.summary(self) -> Text {
+  if @reviews.is_empty() { return "no agency reviews these plans" }
+  @reviews.map((agency, shown) => "{agency} {shown.summary()}").join(", ")
+}
+
+fn ReviewReport.summary(self) -> Text {
+  if @due_on is some(due) { return "{@status.name} (due {due})" }
+  if @decision is some(made) and made.late { "{@status.name} (late)" } else { @status.name }
+}
