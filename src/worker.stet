@@ -1,5 +1,5 @@
 // Moves news between the two services and the docket, a pass at a time.
-import tasks
+import ./calls
 import ./config { Config }
 import ./deadline { Day }
 import ./docket { Docket }
@@ -8,8 +8,6 @@ import ./register { Event, Register }
 import ./report { Report }
 import ./service { Batch }
 import ./store
-
-const max_calls_at_once = 8
 
 pub type Worker {
   config: Config,
@@ -81,9 +79,7 @@ fn Worker.progress(self) -> (Int, Int, Day) {
 // Each review's messages go in order, and a review whose message fails holds up no other.
 fn Worker.send_messages(edit self) {
   queues = @docket.outbox.group_by(message => (message.application, message.agency)).values()
-  receipts = tasks.map(queues, max_tasks: max_calls_at_once, queue => @send_in_order(queue))
-
-  received_on = Map.of_pairs(receipts.join([]))
+  received_on = Map.of_pairs(calls.send_each(queues, queue => @send_in_order(queue)))
   if received_on.is_empty() { return }
   @docket.take_receipts(received_on)
   store.save(@folder, @docket)
@@ -107,28 +103,26 @@ fn Worker.send_in_order(self, queue: [Message]) -> List<(Text, Day)> {
 
 // Sends the reports that have changed, and returns whether the register took them all.
 fn Worker.publish_reports(edit self, as_of: Moment) -> Bool {
-  reports = @docket.reports()
-  accepted = tasks.map(
-    reports,
-    max_tasks: max_calls_at_once,
-    report => @published.get(report.application) == report or @publish(report, as_of),
-  )
+  changed = @docket.reports().filter(report => @published.get(report.application) != report)
 
-  // After a call that failed, the register may hold either report, so neither is remembered.
-  @published.clear()
-  for index, report in reports {
-    if accepted[index] { @published[report.application] = report }
+  // After a call that fails, the register may hold either report, so the older one is forgotten.
+  for report in changed { _ = @published.swap_remove(report.application) }
+  @published.retain((id, _) => @docket.applications.has(id))
+
+  for report in calls.send_each(changed, report => @publish(report, as_of)) {
+    @published[report.application] = report
   }
 
-  @published.size == reports.size
+  @published.size == @docket.applications.size
 }
 
-fn Worker.publish(self, report: Report, as_of: Moment) -> Bool {
+// Returns the report if the register accepted it.
+fn Worker.publish(self, report: Report, as_of: Moment) -> List<Report> {
   @register.publish(report, as_of) catch e {
     Log.line("can't report on {report.application}: {e}")
-    return false
+    return []
   }
 
   Log.line("reported on {report.application}: {report.summary()}")
-  true
+  [report]
 }
