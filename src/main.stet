@@ -1,8 +1,10 @@
-// referrals run --config FILE --data FOLDER
+// referrals run --config FILE --data FOLDER [--every 30s] [--once]
 //
 // REGISTER_URL, REGISTER_TOKEN, EXCHANGE_URL and EXCHANGE_TOKEN say how to call the two services.
 import cli
 import io
+import sockets
+import tasks
 import ./config
 import ./exchange
 import ./register
@@ -16,9 +18,13 @@ type Command =
   | run(Run)  // send referrals, gather responses and keep the register up to date
 
 data Run {
-  config: cli.File,  // the agencies and the holidays
-  data: cli.File,    // the folder where the worker keeps its state
+  config: cli.File,       // the agencies and the holidays
+  data: cli.File,         // the folder where the worker keeps its state
+  every: Interval = 30s,  // how long to wait between passes
+  once: Bool,             // make one pass, and exit
 }
+
+type Interval = Duration where it > 0s, "must be above zero"
 
 Options is cli.Cli { command as "COMMAND" }
 Run is cli.Cli { config as "--config FILE", data as "--data FOLDER" }
@@ -27,7 +33,7 @@ Run is cli.Cli { config as "--config FILE", data as "--data FOLDER" }
 type Failure = storage(LogLine) | bad_setting(LogLine) | unfinished(LogLine)
 
 fn run(options: Run) {
-  (office, applications, agencies) = (
+  (office, office_register, agency_exchange) = (
     config.load(options.config.path()),
     register.from_env(),
     exchange.from_env(),
@@ -37,14 +43,32 @@ fn run(options: Run) {
 
   folder = options.data.path()
   _lock = store.lock(folder) catch e { fail Failure.storage("{e}") }
-  var coordinator = Worker(office, folder, applications, agencies) catch e {
+  var coordinator = Worker(office, folder, office_register, agency_exchange) catch e {
     fail Failure.storage("{e}")
   }
 
-  is_done = coordinator.run_pass() catch e { fail Failure.storage("can't save the docket: {e}") }
+  (is_done, _) = sockets.until_signal([:term, :int, :hup], 10s, () => {
+    keep_working(edit coordinator, options) catch e {
+      fail Failure.storage("can't save the docket: {e}")
+    }
+  })
+
   if not is_done {
     fail Failure.unfinished("some work is left for the next run")
   }
+}
+
+// Returns false if there was to be one pass, and it didn't finish. A signal cancels the calls that
+// are under way, which loses nothing, since each can be made again.
+fn keep_working(edit coordinator: Worker, options: Run) -> Bool {
+  loop {
+    is_up_to_date = coordinator.run_pass()
+    if options.once { return is_up_to_date }
+    if tasks.sleep(options.every) is not :woke { break }
+  }
+
+  Log.line("stopped")
+  true
 }
 
 fn main() -> u8 {

@@ -1,5 +1,8 @@
 // These tests run the real main against the fake services, on a simulated network and disk.
-import server/scenarios { CommandResult, Peers, checkpoint, run_command, set_peer, write_file }
+import server/scenarios {
+  CommandResult, Peers, checkpoint, run_command, set_peer, write_file, Behavior, set_peer_behavior,
+  HostProcess, becomes_true, start_command, wait, move_clock,
+}
 import ./fakes { Services }
 
 with scenarios
@@ -7,7 +10,7 @@ with Peers = Services()
 
 fn with_services(scene: fn()) { fakes.with_services(main, scene) }
 
-fn run_once() -> CommandResult { run_command("run --config config.json --data data") }
+fn run_once() -> CommandResult { run_command("run --config config.json --data data --once") }
 fn catch_up() { expect run_once().exit_code == 0 }
 
 // ## Referrals
@@ -161,5 +164,62 @@ test "the agencies are told when an application closes, and their responses are 
     result = run_once()
     expect result.exit_code == 0 and result.stderr.contains("ignored response 1")
     expect Peers.inbox[2..].sorted() == ["A fire closed", "A roads closed"]
+  })
+}
+
+// ## Running and stopping
+
+fn start_worker() -> HostProcess {
+  start_command("run --config config.json --data data --every 10s")
+}
+
+test "it keeps going through an outage, and reports only what has changed" {
+  with_referrals(() => {
+    process = start_worker()
+    set_peer("register", :status(503))
+    Peers.decide("A", "fire", 1, "approved")
+    wait(30s)
+    set_peer("register", :ok)
+    expect becomes_true(20s, () => Peers.shown("A", "fire") == "approved")
+
+    since = checkpoint()
+    wait(30s)
+    expect since.outgoing_calls("POST").is_empty() and since.outgoing_calls("GET").size >= 4
+    process.signal(:term)
+    expect process.wait_for_exit(1s) == 0
+  })
+}
+
+test "a signal stops it at once in the middle of a call, and the next run finishes the work" {
+  with_services(() => {
+    Peers.lodge("A", 1, "access=a")
+    set_peer_behavior("exchange", Behavior { path: "/messages", delay: 8s })
+    process = start_worker()
+    wait(2s)
+    process.signal(each(:term, :int, :hup))
+    expect process.wait_for_exit(1s) == 0
+
+    wait(10s)
+    set_peer_behavior("exchange", Behavior { path: "/messages" })
+    expect shown_on(3) == "in_review 2027-03-09, in_review 2027-03-16" and Peers.inbox.size == 2
+  })
+}
+
+test "of two workers that start together on one folder, one refuses" {
+  with_services(() => {
+    Peers.lodge("A", 1, "access=a")
+    processes = [start_worker(), start_worker()]
+    wait(5s)
+    expect processes.filter_map(process => process.exit_code()) == [1]
+    expect processes.any(process => process.stderr().contains("another worker is using"))
+    expect Peers.inbox.size == 2
+    for process in processes { process.signal(:term) }
+  })
+}
+
+test "this machine's clock has no say in a deadline" {
+  with_referrals(() => {
+    move_clock(24h * each(-400, 400))
+    expect shown_on(9) == "in_review 2027-03-09, in_review 2027-03-16"
   })
 }
