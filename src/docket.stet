@@ -13,10 +13,10 @@ pub type Docket {
   pub readonly last_response: Int = 0,
   pub readonly applications: Map<Text, Application> = Map(),
   pub readonly outbox: List<Message> = [],
-  pub calendar: Calendar = Calendar {},
+  pub readonly calendar: Calendar,
   // Everything that happened before this day has been read from both feeds. Deadlines are judged by
   // it, and not by this machine's clock, so a response that's waiting to be read is never missed.
-  pub today: Day = 0,
+  pub readonly today: Day = 0,
 }
 
 pub Docket is Bytes { is_saved = true }
@@ -24,7 +24,32 @@ pub Docket is Bytes { is_saved = true }
 // `unmatched` means that there's no such open application, or that the agency has no review of it.
 pub type Outcome = taken | repeated | unmatched
 
-pub fn Docket.new() -> Docket { Docket {} }
+pub fn Docket.new(take calendar: Calendar) -> Docket { Docket { calendar } }
+
+// Moves on to this day, with the calendar that the user now gives.
+pub fn Docket.advance(edit self, today: Day, calendar: Calendar) {
+  // Replacing last year's holidays with this year's takes no time from a clock that ran over both.
+  claim every day: Day {
+    @calendar.holidays.has(day)
+      == (calendar.holidays.has(day) or (day < today and (old @calendar).holidays.has(day)))
+  }
+
+  @calendar.holidays.retain(day => day < today)
+  @calendar.holidays.add_all(calendar.holidays)
+  @calendar.weekend = calendar.weekend
+  @today = today
+}
+
+// Returns an agency that has a review but isn't listed. An amendment couldn't reopen that review.
+pub fn Docket.unlisted_agency(self, agencies: Agencies) -> Text? {
+  for _, state in @applications {
+    for agency, _ in state.reviews {
+      if not agencies.has(agency) { return agency }
+    }
+  }
+
+  none
+}
 
 // `day` is the date of the event.
 pub fn Docket.take_event(

@@ -1,6 +1,6 @@
 import json
 import ./application { Agency }
-import ./dates { march }
+import ./dates { march, weekdays_only }
 
 // `fields` is the rest of the event's JSON.
 fn Docket.event(edit self, seq: Int, fields: Str) -> Outcome {
@@ -17,7 +17,7 @@ const first_plans = `"type":"plans","revision":1,"parts":{"exits":"a","access":"
 const amended_plans = `"type":"plans","revision":2,"parts":{"exits":"b","access":"a"}`
 
 fn lodged() -> Docket {
-  var docket = Docket()
+  var docket = Docket(weekdays_only())
   expect docket.event(1, first_plans) == :taken
   docket
 }

@@ -6,6 +6,7 @@ import io
 import sockets
 import tasks
 import ./config
+import ./docket { Docket }
 import ./exchange
 import ./register
 import ./store
@@ -43,10 +44,15 @@ fn run(options: Run) {
 
   folder = options.data.path()
   _lock = store.lock(folder) catch e { fail Failure.storage("{e}") }
-  var coordinator = Worker(office, folder, office_register, agency_exchange) catch e {
-    fail Failure.storage("{e}")
+  saved = store.load(folder) catch e { fail Failure.storage("{e}") }
+  state = saved else Docket(office.calendar)
+  if state.unlisted_agency(office.agencies) is some(agency) {
+    fail Failure.bad_setting(
+      "the config has to list {agency}, which has a review of an open application"
+    )
   }
 
+  var coordinator = Worker(office, folder, office_register, agency_exchange, state)
   (is_done, _) = sockets.until_signal([:term, :int, :hup], 10s, () => {
     keep_working(edit coordinator, options) catch e {
       fail Failure.storage("can't save the docket: {e}")

@@ -223,3 +223,41 @@ test "this machine's clock has no say in a deadline" {
     expect shown_on(9) == "in_review 2027-03-09, in_review 2027-03-16"
   })
 }
+
+// ## Editing the config between runs
+
+fn edit_config(original: Str, replacement: Str) {
+  write_file("config.json", fakes.config_text.replace(original, replacement))
+}
+
+test "new allowed days apply only to later referrals" {
+  with_referrals(() => {
+    edit_config(`"days": 5`, `"days": 1`)
+    expect shown_on(8) == "in_review 2027-03-09, in_review 2027-03-16"
+    Peers.go_to(10)
+    Peers.lodge("A", 2, "exits=b access=a")
+    expect shown_on(10) == "in_review 2027-03-11, in_review 2027-03-16"
+  })
+}
+
+test "a holiday can be moved before it comes" {
+  with_referrals(() => {
+    edit_config("03-05", "03-12")
+    expect shown_on(4) == "in_review 2027-03-08, in_review 2027-03-16"
+  })
+}
+
+test "a holiday that has passed still counts once it's off the list" {
+  with_referrals(() => {
+    edit_config("03-05", "12-25")
+    expect shown_on(8) == "in_review 2027-03-09, in_review 2027-03-16"
+  })
+}
+
+test "an agency can't be dropped while it has a review" {
+  with_referrals(() => {
+    edit_config("fire", "rescue")
+    result = run_once()
+    expect result.exit_code == 2 and result.stderr.contains("has to list fire")
+  })
+}

@@ -1,7 +1,7 @@
 // Moves news between the two services and the docket, a pass at a time.
 import ./calls
 import ./config { Config }
-import ./deadline { Day }
+import ./deadline { Calendar, Day }
 import ./docket { Docket }
 import ./exchange { Exchange, Message, Response }
 import ./register { Event, Register }
@@ -25,10 +25,9 @@ pub fn Worker.new(
   folder: Path,
   take register: Register,
   take exchange: Exchange,
+  take docket: Docket,
 ) -> Worker {
-  var saved = store.load(folder) else Docket()
-  saved.calendar = config.calendar
-  Worker { config, folder, register, exchange, docket: saved }
+  Worker { config, folder, register, exchange, docket }
 }
 
 // Returns whether everything is up to date. What a service couldn't do is left for the next pass,
@@ -65,15 +64,16 @@ fn Worker.take_news(edit self, events: Batch<Event>, responses: Batch<Response>)
     }
 
     if responses.complete_as_of is some(exchange_time) {
-      @docket.today = @config.day_of(min(register_time, exchange_time))
+      @docket.advance(@config.day_of(min(register_time, exchange_time)), @config.calendar)
     }
   }
 
   if @progress() != progress { store.save(@folder, @docket) }
 }
 
-fn Worker.progress(self) -> (Int, Int, Day) {
-  (@docket.last_event, @docket.last_response, @docket.today)
+// The parts of the docket that change whenever reading the feeds changes any of it.
+fn Worker.progress(self) -> (Int, Int, Day, Calendar) {
+  (@docket.last_event, @docket.last_response, @docket.today, @docket.calendar)
 }
 
 // Each review's messages go in order, and a review whose message fails holds up no other.
