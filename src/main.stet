@@ -1,10 +1,13 @@
 // referrals run --config FILE --data FOLDER [--every 30s] [--once]
+// referrals status --data FOLDER
 //
 // REGISTER_URL, REGISTER_TOKEN, EXCHANGE_URL and EXCHANGE_TOKEN say how to call the two services.
 import cli
 import io
+import printf
 import sockets
 import tasks
+import time
 import ./config
 import ./docket { Docket }
 import ./exchange
@@ -16,7 +19,8 @@ import ./worker { Worker }
 data Options { command: Command }
 
 type Command =
-  | run(Run)  // send referrals, gather responses and keep the register up to date
+  | run(Run)        // send referrals, gather responses and keep the register up to date
+  | status(Status)  // print where each open application stands, as last saved
 
 data Run {
   config: cli.File,       // the agencies and the holidays
@@ -25,10 +29,15 @@ data Run {
   once: Bool,             // make one pass, and exit
 }
 
+data Status {
+  data: cli.File,  // the worker's folder
+}
+
 type Interval = Duration where it > 0s, "must be above zero"
 
 Options is cli.Cli { command as "COMMAND" }
 Run is cli.Cli { config as "--config FILE", data as "--data FOLDER" }
+Status is cli.Cli { data as "--data FOLDER" }
 
 // The ways that a command can fail. Each one holds the message for the user.
 type Failure = storage(LogLine) | bad_setting(LogLine) | unfinished(LogLine)
@@ -77,11 +86,25 @@ fn keep_working(edit coordinator: Worker, options: Run) -> Bool {
   true
 }
 
+// It needs no lock, since the worker replaces the docket whole.
+fn print_status(folder: Path) {
+  saved = store.load(folder) catch e { fail Failure.storage("{e}") }
+  state = saved else fail Failure.storage("no worker has saved anything in {folder}")
+  for report in state.reports().sorted_by(report => report.application[..]) {
+    Console.print(printf.replace_control_chars("{report.application}: {report.summary()}"))
+  }
+
+  Console.print("Messages waiting to be sent: {state.outbox.size}")
+  read_on = if state.today == 0 { "never" } else { "{time.Date.from_day_number(state.today)}" }
+  Console.print("Both services last read: {read_on}")
+}
+
 fn main() -> u8 {
   options = cli.read<Options>("referrals") catch e { return cli.report(e) }
   {
     match options.command {
       :run(run_options) => run(run_options)
+      :status(status) => print_status(status.data.path())
     }
   } catch failure {
     return match failure {

@@ -261,3 +261,27 @@ test "an agency can't be dropped while it has a review" {
     expect result.exit_code == 2 and result.stderr.contains("has to list fire")
   })
 }
+
+// ## The status command
+
+test "status prints what was saved, even while a worker is running" {
+  with_services(() => {
+    expect run_command("status --data data").exit_code == 1
+
+    Peers.unknown_agency = "water"
+    Peers.lodge("B", 1, "access=a drains=a")
+    Peers.lodge("A\u{1b}", 1, "paint=a")
+    process = start_worker()
+    wait(5s)
+    Peers.go_to(10)
+    Peers.decide("B", "fire", 1, "approved")
+    wait(10s)
+    expect run_command("status --data data").stdout.lines() == [
+      "A\u{fffd}: no agency reviews these plans",
+      "B: fire approved (late), roads in_review (due 2027-03-16), water referring",
+      "Messages waiting to be sent: 1",
+      "Both services last read: 2027-03-10",
+    ]
+    process.signal(:term)
+  })
+}
