@@ -1,0 +1,169 @@
+// Plays generated stories against the real program and a plain model. The model counts each clock
+// down a day at a time, is always running, and shares no code with the program.
+import time
+import server/scenarios { Peers, remove_file, run_command }
+import ./fakes { Services }
+import ./main
+
+with scenarios
+with Peers = Services()
+
+// These repeat fakes.config_text.
+table Agency | days: Int {
+  fire       | 5
+  roads      | 10
+  water      | 3
+}
+
+type Part = exits | access | drains
+
+table covers(agency: Agency, part: Part) -> Bool {
+  :fire  | :exits or :access => true
+  :roads | :access           => true
+  :water | :drains           => true
+  _      | _                 => false
+}
+
+// Days are counted from Monday, March 1st, and the 5th is a holiday.
+fn is_working_day(day: Int) -> Bool { day != 5 and (day - 1) % 7 < 5 }
+
+type Step =
+  | pass_days(FewDays)
+  | amend(Part)
+  | ask(Agency)
+  | answer(Agency)
+  | approve(Agency)
+  | approve_first_plans(Agency)
+  | run
+  | lose_docket_and_run
+
+type FewDays = Int where 1 <= it <= 6
+type Story = List<Step> where it.size <= 40
+
+data Countdown {
+  revision: Int = 1,   // the plans that it has to review
+  delivered: Int = 1,  // the plans that it has been sent
+  days_left: Int,
+  ran_out_on: Int? = none,
+  questions: List<(Int, Int)> = [],  // the number and the revision of each that's open
+  was_stopped_today: Bool = true,
+  is_approved: Bool = false,
+}
+
+fn Countdown.end_day(edit self, day: Int) {
+  if is_working_day(day) and not @was_stopped_today and @days_left > 0 {
+    @days_left -= 1
+    if @days_left == 0 { @ran_out_on = day }
+  }
+
+  @was_stopped_today = @delivered != @revision or not @questions.is_empty()
+}
+
+fn Countdown.shown(self, today: Int) -> Text {
+  if @is_approved { return "approved" }
+  if @delivered != @revision { return "referring" }
+  if @ran_out_on is some(day) { return "overdue {date_text(day)}" }
+  if not @questions.is_empty() { return "paused" }
+
+  var future = copy self, day = today
+  loop {
+    future.end_day(day)
+    if future.days_left == 0 { return "in_review {date_text(day)}" }
+    day += 1
+  }
+}
+
+fn date_text(day: Int) -> Text {
+  "{time.Date { year: 2027, month: 3, day: 1 }.plus_days(day - 1) else panic("stories are short")}"
+}
+
+data Model {
+  today: Int = 1,
+  revision: Int = 1,
+  fingerprints: List<Int> = [1, 1, 1],  // by part
+  clocks: List<Countdown>,              // by agency
+  referrals: List<Text>,
+}
+
+fn Model.lodge(self) {
+  parts = Part.all.map(part => "{part.name}={@fingerprints[Int(part)]}")
+  Peers.lodge("A", @revision, parts.join(" "))
+}
+
+fn Model.amend(edit self, part: Part) {
+  @revision += 1
+  @fingerprints[Int(part)] = @revision
+  @lodge()
+  for agency in Agency.all {
+    if not covers(agency, part) { continue }
+    edit clock = @clocks[Int(agency)]
+    clock = Countdown {
+      revision: @revision,
+      delivered: clock.delivered,
+      days_left: agency.days,
+      questions: clock.questions,
+    }
+
+    @referrals.push("A {agency.name} referral {@revision}")
+  }
+}
+
+fn Model.approve(edit self, agency: Agency, revision: Int) {
+  Peers.decide("A", agency.name, revision, "approved")
+  edit clock = @clocks[Int(agency)]
+  clock.questions.retain(((_, about)) => about > revision)
+  if revision == clock.revision { clock.is_approved = true }
+}
+
+fn Model.run_and_compare(edit self) {
+  expect run_command("run --config config.json --data data --once").exit_code == 0
+  expect Peers.inbox.filter(line => line.contains("referral")).sorted() == @referrals.sorted()
+  for agency in Agency.all {
+    edit clock = @clocks[Int(agency)]
+    clock.delivered = clock.revision
+    expect Peers.shown("A", agency.name) == clock.shown(@today)
+  }
+}
+
+fn Model.play(edit self, step: Step) {
+  match step {
+    :pass_days(count) => for _ in 0..count {
+      for edit clock in @clocks { clock.end_day(@today) }
+      @today += 1
+      Peers.go_to(@today)
+    }
+    :amend(part) => @amend(part)
+    :ask(agency) => {
+      edit clock = @clocks[Int(agency)]
+      clock.questions.push((Peers.ask("A", agency.name, clock.delivered), clock.delivered))
+      clock.was_stopped_today = true
+    }
+    :answer(agency) => if @clocks[Int(agency)].questions.pop() is some((number, _)) {
+      Peers.answer("A", agency.name, number)
+    }
+    :approve(agency) => @approve(agency, @clocks[Int(agency)].delivered)
+    :approve_first_plans(agency) => @approve(agency, 1)
+    :run => @run_and_compare()
+    :lose_docket_and_run => {
+      remove_file("data/docket")
+      @run_and_compare()
+    }
+  }
+}
+
+test "whenever the worker runs, the register shows what a clock that never stopped would" (
+  story: Story,
+) {
+  set_time_limit(120s)
+  fakes.with_services(main.main, () => {
+    var model = Model {
+      clocks: Agency.all.map(agency => Countdown { days_left: agency.days }),
+      referrals: Agency.all.map(agency => "A {agency.name} referral 1"),
+    }
+
+    model.lodge()
+    model.run_and_compare()
+    for step in story { model.play(step) }
+    model.run_and_compare()
+  })
+}
