@@ -1,0 +1,170 @@
+// The real program under kills, power cuts, disk faults and services that misbehave. At every call,
+// the fake exchange also checks that nothing reaches an agency twice.
+import tasks
+import server/scenarios {
+  Behavior, Peers, becomes_true, checkpoint, run_command, set_disk_fault, set_peer,
+  set_peer_behavior, start_command, wait,
+}
+import ./fakes { Services }
+import ./main
+
+with scenarios
+with Peers = Services()
+
+const run = "run --config config.json --data data"
+
+fn run_once() -> Int { run_command("{run} --once").exit_code }
+
+// Fire has until the 9th, and roads until the 16th.
+fn with_referrals(scene: fn()) {
+  fakes.with_services(main.main, () => {
+    Peers.lodge("A", 1, "exits=a access=a")
+    expect run_once() == 0
+    scene()
+  })
+}
+
+test "whatever fails, each referral arrives once, and starts its clock on that day" {
+  fakes.with_services(main.main, () => {
+    Peers.lodge("A", 1, "exits=a access=a")
+    _ = simulate(run_once)
+    has_arrived = Peers.inbox.has("A fire referral 1")
+
+    Peers.go_to(2)
+    expect run_once() == 0
+    expect Peers.inbox.sorted() == ["A fire referral 1", "A roads referral 1"]
+    expect Peers.shown("A", "fire")
+      == if has_arrived { "in_review 2027-03-09" } else { "in_review 2027-03-10" }
+  })
+}
+
+test "whatever fails, a pause lasts from the question to the answer" {
+  with_referrals(() => {
+    Peers.go_to(3)
+    question = Peers.ask("A", "fire", 1)
+    simulate(() => {
+      _ = run_once()
+      Peers.go_to(8)
+      Peers.answer("A", "fire", question)
+      Peers.go_to(10)
+      _ = run_once()
+    })
+
+    Peers.go_to(12)
+    expect run_once() == 0
+    expect Peers.shown("A", "fire") == "in_review 2027-03-12"
+    expect Peers.shown("A", "roads") == "in_review 2027-03-16"
+    expect Peers.inbox[2..] == ["A fire answer 1"]
+  })
+}
+
+test "whatever fails, neither a stale approval nor a false overdue is ever reported" {
+  with_referrals(() => {
+    Peers.lodge("A", 2, "exits=b access=a")
+    Peers.decide("A", "fire", 1, "approved")
+    Peers.decide("A", "roads", 1, "objected")
+    Peers.go_to(22)
+    since = checkpoint()
+    _ = simulate(run_once)
+
+    expect run_once() == 0
+    expect Peers.shown("A", "fire") == "in_review 2027-03-29"
+      and Peers.shown("A", "roads") == "objected"
+    expect not since.outgoing_calls("POST /reports")
+      .any(call => call.contains("approved") or call.contains("overdue"))
+  })
+}
+
+test "a report that timed out and arrives late doesn't undo a newer one" {
+  with_referrals(() => {
+    Peers.decide("A", "fire", 1, "approved")
+    set_peer_behavior("register", Behavior { path: "/reports", response: :late(20s) })
+    expect run_once() == 3
+
+    set_peer_behavior("register", Behavior { path: "/reports" })
+    Peers.lodge("A", 2, "exits=b access=a")
+    expect run_once() == 0
+    wait(30s)
+    expect Peers.shown("A", "fire") == "in_review 2027-03-09"
+  })
+}
+
+test "agencies that respond together are all heard, through flaky services and kills" {
+  set_time_limit(120s)
+  with_referrals(() => {
+    set_peer("register", :flaky(30))
+    set_peer("exchange", :flaky(30))
+    simulate(only: [], () => {
+      _ = tasks.all(
+        () => for _ in 0..3 {
+          process = start_command("{run} --every 5s")
+          wait(12s)
+          process.signal(:kill)
+          _ = process.wait_for_exit(1s)
+        },
+        () => {
+          wait(4s)
+          Peers.lodge("A", 2, "exits=b access=a drains=a")
+        },
+        () => {
+          wait(4s)
+          Peers.decide("A", "fire", 1, "approved")
+        },
+        () => {
+          wait(4s)
+          Peers.decide("A", "roads", 1, "approved")
+        },
+      )
+    })
+
+    set_peer("register", :ok)
+    set_peer("exchange", :ok)
+    expect run_once() == 0
+    expect ["fire", "roads", "water"].map(agency => Peers.shown("A", agency))
+      == ["in_review 2027-03-09", "approved", "in_review 2027-03-04"]
+    expect Peers.inbox[2..].sorted() == ["A fire referral 2", "A water referral 2"]
+  })
+}
+
+test "a full disk stops the worker before it sends what it couldn't save" {
+  with_referrals(() => {
+    Peers.lodge("B", 1, "drains=a")
+    set_disk_fault(:full)
+    expect run_command(run).exit_code == 1 and Peers.inbox.size == 2
+
+    set_disk_fault(:ok)
+    expect run_once() == 0 and Peers.inbox.size == 3
+  })
+}
+
+table BadPage  | body: Str {
+  not_json     | "<html>"
+  never_ends   | `{"items":[],"has_more":true,AS_OF}`
+  goes_back    | `{"items":[{"seq":1,AT,"application":"A","type":"closed"}],"has_more":true,AS_OF}`
+  unknown_type | `{"items":[{"seq":2,AT,"application":"A","type":"moved"}],"has_more":false,AS_OF}`
+}
+
+test "a feed that can't be understood is an outage, and nothing in it is skipped" {
+  with_referrals(() => {
+    body = each(BadPage.all).body
+      .replace("AS_OF", `"as_of":"2027-04-01T00:00:00Z"`)
+      .replace("AT", `"at":"2027-03-01T00:00:00Z"`)
+    set_peer_behavior("register", Behavior { path: "/feed", body })
+    expect run_once() == 3
+
+    set_peer_behavior("register", Behavior { path: "/feed" })
+    Peers.lodge("B", 1, "drains=a")
+    expect run_once() == 0 and Peers.inbox[2..] == ["B water referral 1"]
+  })
+}
+
+test "each token goes only to its own service" {
+  with_referrals(() => {
+    since = checkpoint()
+    Peers.lodge("B", 1, "drains=a")
+    set_peer_behavior("exchange", Behavior { path: "/messages", response: :status(500) })
+    expect run_once() == 3
+    expect since.places_reached("register-token") == [:peer("register")]
+    expect since.places_reached("exchange-token") == [:peer("exchange")]
+  })
+}
