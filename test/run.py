@@ -1,0 +1,87 @@
+#!/usr/bin/env python3
+# Runs the built program, $PROGRAM, on a large office's backlog over real HTTP, and kills it partway.
+import os
+import signal
+import subprocess
+import sys
+import time
+from collections import Counter
+from datetime import timedelta
+from pathlib import Path
+
+DEMO = Path(__file__).resolve().parent.parent / "demo"
+sys.path.insert(0, str(DEMO))
+sys.dont_write_bytecode = True
+from services import Services
+
+COUNT = int(os.environ.get("APPLICATIONS", 3000))
+PROGRAM, URL = os.environ["PROGRAM"], os.environ["URL"]
+os.environ.update(REGISTER_URL=f"{URL}/register", REGISTER_TOKEN="a",
+                  EXCHANGE_URL=f"{URL}/exchange", EXCHANGE_TOKEN="b")
+services = Services(int(os.environ["PORT"]))
+services.handle_error = lambda *_: None  # The kill breaks connections.
+ids = [f"DA-{number}" for number in range(COUNT)]
+workers = []
+
+
+def start_worker():
+    command = [PROGRAM, "run", "--config", DEMO / "config.json", "--data", "data", "--every", "200ms"]
+    with open("log", "a") as log:
+        workers.append(subprocess.Popen(command, stderr=log))
+    return workers[-1]
+
+
+def wait_until(what, condition):
+    start = time.monotonic()
+    while not condition():
+        assert workers[-1].poll() is None, Path("log").read_text()[-2000:]
+        assert time.monotonic() - start < 120, f"timed out waiting for {what}"
+        time.sleep(0.1)
+    print(f"{what}: {time.monotonic() - start:.1f} s")
+
+
+def all_show(**statuses):
+    with services.lock:
+        return len(services.reports) == COUNT and all(
+            {agency: review["status"] for agency, review in report["reviews"].items()} == statuses
+            for report in services.reports.values())
+
+
+def lodge(revision, exits):
+    for each in ids:
+        parts = {"exits": exits, "access": "a", "drains": "a"}
+        services.add("register", application=each, type="plans", revision=revision, parts=parts)
+
+
+try:
+    lodge(1, exits="a")
+    worker = start_worker()
+    wait_until("the first referrals", lambda: len(services.messages) > COUNT // 2)
+    worker.kill()
+    worker.wait()
+
+    worker = start_worker()
+    wait_until("all referred", lambda: all_show(fire="in_review", roads="in_review", water="in_review"))
+
+    lodge(2, exits="b")
+    for each in ids:
+        for agency in ["fire", "roads"]:
+            services.add("exchange", application=each, agency=agency, revision=1,
+                         type="decision", verdict="approved")
+    wait_until("amended", lambda: all_show(fire="in_review", roads="approved", water="in_review"))
+
+    with services.lock:
+        services.last_time += timedelta(days=60)
+    wait_until("overdue", lambda: all_show(fire="overdue", roads="approved", water="overdue"))
+
+    worker.send_signal(signal.SIGTERM)
+    assert worker.wait(10) == 0
+finally:
+    for worker in workers:
+        worker.kill()
+
+sent = Counter((each["application"], each["agency"], each["revision"]) for each in services.messages.values())
+assert len(sent) == 4 * COUNT and set(sent.values()) == {1}
+
+status = subprocess.check_output([PROGRAM, "status", "--data", "data"], text=True)
+assert status.count("fire overdue") == COUNT and "waiting to be sent: 0" in status
