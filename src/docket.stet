@@ -22,7 +22,8 @@ pub type Docket {
 pub Docket is Bytes { is_saved = true }
 
 // `unmatched` means that there's no such open application, or that the agency has no review of it.
-pub type Outcome = taken | repeated | unmatched
+// `outdated` is for plans whose revision isn't above the last one's.
+pub type Outcome = taken | repeated | unmatched | outdated
 
 pub fn Docket.new(take calendar: Calendar) -> Docket { Docket { calendar } }
 
@@ -68,6 +69,7 @@ pub fn Docket.take_event(
   match event.change.value {
     :plans(plans) => {
       edit amended = @applications.get_or_insert(event.application, Application())
+      if plans.revision <= amended.revision { return :outdated }
       for agency, referral in amended.take_plans(plans.revision, plans.parts, agencies) {
         @outbox.push(message_for(event, agency, :referral(referral)))
       }

@@ -27,7 +27,7 @@ fn Docket.waiting(self) -> List<Text> { @outbox.map(message => message.id()) }
 test "plans are referred once" {
   var docket = lodged()
   expect docket.event(1, first_plans) == :repeated
-  _ = docket.event(2, first_plans)
+  expect docket.event(2, first_plans) == :outdated
   _ = docket.event(3, amended_plans)
   expect docket.waiting() == ["1-fire", "1-roads", "3-fire"]
 }

@@ -285,3 +285,22 @@ test "status prints what was saved, even while a worker is running" {
     process.signal(:term)
   })
 }
+
+// ## The log
+
+test "plans that aren't newer are logged, and not referred" {
+  with_referrals(() => {
+    Peers.lodge("A", 1, "exits=b")
+    expect run_once().stderr.contains("ignored event 2") and Peers.inbox.size == 2
+  })
+}
+
+test "stopping isn't logged as a service's failure" {
+  with_services(() => {
+    set_peer("exchange", :stall)
+    process = start_worker()
+    wait(1s)
+    process.signal(:term)
+    expect process.wait_for_exit(1s) == 0 and process.stderr() == "stopped\n"
+  })
+}

@@ -1,6 +1,7 @@
 // What the register and the exchange have in common: how they're called, and a numbered feed.
 import error
 import json { Json }
+import tasks
 import web
 
 // Every call in the protocol is safe to repeat. One that still fails is made again in the next
@@ -28,7 +29,7 @@ pub fn read_feed<T: Json + Owned + Numbered>(api: web.Client, name: Str, after: 
   var items = List<T>()
   loop {
     page = read_page<T>(api, items.last()?.position() else after) catch e {
-      Log.line("can't read from the {name}: {e}")
+      if not tasks.is_canceled() { Log.line("can't read from the {name}: {e}") }
       return Batch { items, complete_as_of: none }
     }
 

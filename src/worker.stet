@@ -48,8 +48,12 @@ pub fn Worker.run_pass(edit self) -> Bool {
 fn Worker.take_news(edit self, events: Batch<Event>, responses: Batch<Response>) {
   progress = @progress()
   for event in events.items {
-    if @docket.take_event(event, @config.day_of(event.at), @config.agencies) is :unmatched {
-      Log.line("ignored event {event.seq}, which matches nothing open in {event.application}")
+    match @docket.take_event(event, @config.day_of(event.at), @config.agencies) {
+      :taken | :repeated => {}
+      :unmatched =>
+        Log.line("ignored event {event.seq}, which matches nothing open in {event.application}")
+      :outdated =>
+        Log.line("ignored event {event.seq}, since {event.application} has those plans or newer")
     }
   }
 
