@@ -85,6 +85,8 @@ spec fn is_fresh(review: Review, revision: Revision, agency: Agency) -> Bool {
 
 // Returns false if this agency has no review here.
 pub fn Application.update_review(edit self, agency: Str, take update: Update) -> Bool {
+  claim result == (old @reviews).has(agency)
+
   // Nothing that one agency says or is told changes another's review, and so its clock.
   claim every other: Text {
     other == agency or identical(@reviews.get(other), (old @reviews).get(other))

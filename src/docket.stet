@@ -63,6 +63,9 @@ pub fn Docket.take_event(
   claim @last_event == max(old @last_event, event.seq)
   claim if event.seq <= old @last_event { identical(self, old self) }
 
+  // No message that's waiting is lost or changed.
+  claim @outbox.size >= (old @outbox).size and @outbox[..(old @outbox).size] == old @outbox
+
   if event.seq <= @last_event { return :repeated }
   @last_event = event.seq
 
@@ -125,7 +128,8 @@ pub fn Docket.take_response(edit self, response: exchange.Response, day: Day) ->
 // Takes the messages that the exchange has accepted out of the outbox, given the day on which it
 // accepted each id. That's the day on which a referral's clock starts.
 pub fn Docket.take_receipts(edit self, received_on: Map<Text, Day>) {
-  // A message is kept until there's a receipt for it.
+  // A message is kept until there's a receipt for it, and no longer.
+  claim every message in @outbox { not received_on.has(message.id()) }
   claim every message in old @outbox { received_on.has(message.id()) or @outbox.has(message) }
 
   for message in copy @outbox {

@@ -55,6 +55,7 @@ pub fn Review.reopen(edit self, revision: Revision, allowed_days: AllowedDays) {
 pub fn Review.record_receipt(edit self, revision: Revision, day: Day) {
   // A second receipt doesn't restart the clock, and one for other plans doesn't start it.
   claim if old @received_on is not none or revision != @revision { identical(self, old self) }
+  claim if old @received_on is none and revision == @revision { @received_on == day }
 
   if revision == @revision and @received_on is none { @received_on = day }
 }
@@ -94,7 +95,22 @@ fn Review.pause_for(self, question: Question) -> Pause {
   Pause { first: question.asked_on, last }
 }
 
-pub fn Review.pauses(self) -> List<Pause> { @questions.map(question => @pause_for(question)) }
+pub fn Review.pauses(self) -> List<Pause> {
+  // Each question makes one pause, from the day it was asked until it's answered or dropped.
+  claim result.size == @questions.size
+  claim every index, question in @questions {
+    result[index].first == question.asked_on
+      and is_earliest(result[index].last, @answered_on.get(question.id), question.dropped_on)
+  }
+
+  @questions.map(question => @pause_for(question))
+}
+
+spec fn is_earliest(end: Day?, one: Day?, other: Day?) -> Bool {
+  (end == one or end == other)
+    and (one is not some(first) or (end is some(day) and day <= first))
+    and (other is not some(second) or (end is some(day) and day <= second))
+}
 
 pub fn Review.open_questions(self) -> List<Question> {
   @questions.filter(question => @pause_for(question).last is none)
