@@ -19,3 +19,26 @@ SPEC.md leaves these to the law of the place, so the owner should check them.
 5. Amended plans reopen the reviews that cover a changed part, and no others.
 6. A decision on older plans never closes a reopened review.
 7. An agency that responded in time is never marked overdue.
+
+## Other rules
+- A reopened review gets the agency's full allowed days again, from when it gets the new referral.
+  That's so whether it was running, overdue or decided.
+- A part that's added or removed counts as changed. A part that no agency lists is referred to nobody.
+- Each amendment is referred, in order, even if a later one is already waiting.
+- An amendment doesn't answer a question, so the reopened review is paused until the answer comes.
+- A decision drops the agency's open questions about those plans or older ones, which ends their pause.
+- A question asked after the deadline is passed on, but the review stays overdue.
+- An agency may change its verdict on the same plans. Whether it was late goes by its first one.
+- When the register closes an application, each of its agencies is told, and the worker forgets it.
+- A change to an agency's `days` or `parts` applies to plans that are read afterward. A change to the
+  calendar applies to running clocks too, but a holiday that has passed can't be taken back.
+- The worker won't start if an open application has a review by an agency that the config lacks. To
+  retire an agency, give it `"parts": []` until those applications close.
+- Nobody becomes overdue while either feed can't be read, and nothing is reported while the
+  register's can't. Deadlines stay where they were, and the marks follow once both can be read.
+- A feed page that's malformed is treated as an outage, and never skipped. An item that's well formed
+  but matches no open application or review is logged and ignored.
+- A message that the exchange refuses is tried again in every pass. It holds up only the later
+  messages to that agency about that application.
+- A damaged docket stops the worker. If the file is removed, the worker rebuilds it from the feeds
+  without repeating a referral, but by today's config, so the config has to be the one it was using.

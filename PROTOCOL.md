@@ -8,6 +8,7 @@ The first call has `after=0`.
 
     {"items": [...], "has_more": false, "as_of": "2027-03-01T09:00:00.000Z"}
 
+- A page may have up to 16 MB.
 - Items are kept, and never change. A new item has a higher `seq` than any that has been served.
 - `as_of` is the service's time, to the millisecond, and is later in each reply than in the last.
   When `has_more` is false, the feed has given every item whose `at` is before that time.
