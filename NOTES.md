@@ -38,6 +38,9 @@ SPEC.md leaves these to the law of the place, so the owner should check them.
   register's can't. Deadlines stay where they were, and the marks follow once both can be read.
 - A feed page that's malformed is treated as an outage, and never skipped. An item that's well formed
   but matches no open application or review is logged and ignored.
+- A decision on a revision that wasn't referred to that agency, or that's dated before those plans
+  were lodged, is logged and ignored. So is a question from before the agency had any review. A
+  question that only names the wrong revision still pauses the clock, and is passed on.
 - A message that the exchange refuses is tried again in every pass. It holds up only the later
   messages to that agency about that application.
 - A damaged docket stops the worker. If the file is removed, the worker rebuilds it from the feeds

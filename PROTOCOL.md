@@ -1,6 +1,7 @@
 # The two services
 The worker calls both services, and neither calls it. Every call has its service's bearer token.
 Bodies are JSON, and times are RFC 3339. The worker ignores fields that it doesn't know.
+The two services' clocks have to agree to within five minutes.
 
 ## Feeds
 Each service has a feed. `GET /feed?after=N` returns the next items whose `seq` is above N, in order.

@@ -2,6 +2,7 @@
 import bytes { Bytes }
 import json { Json }
 import ./deadline { AllowedDays, Day }
+import ./outcome { Outcome }
 import ./review { Decision, Question, QuestionId, Review, Revision }
 
 pub data Agency is Json { days: AllowedDays, parts: List<Text> }
@@ -16,9 +17,9 @@ pub data Referral { revision: Revision, allowed_days: AllowedDays, parts: List<T
 // Something that happened to a single review.
 pub type Update =
   | received(revision: Revision, day: Day)
-  | asked(Question)
+  | asked(question: Question, at: Moment)
   | answered(question: QuestionId, day: Day)
-  | decided(Decision)
+  | decided(decision: Decision, at: Moment)
 
 pub type Application {
   pub readonly revision: Int = 0,  // 0 until it has plans
@@ -39,6 +40,7 @@ pub fn Application.take_plans(
   edit self,
   revision: Revision,
   parts: Parts,
+  lodged_at: Moment,
   agencies: Agencies,
 ) -> Map<Text, Referral> {
   // An agency is sent a referral exactly when the plans are newer, and change a part of its own.
@@ -67,7 +69,8 @@ pub fn Application.take_plans(
     changed = agency.parts.filter(part => @parts.get(part) != parts.get(part))
     if changed.is_empty() { continue }
 
-    @reviews.get_or_insert(name, Review(revision, agency.days)).reopen(revision, agency.days)
+    edit review = @reviews.get_or_insert(name, Review(revision, agency.days, lodged_at))
+    review.reopen(revision, agency.days, lodged_at)
     referrals[name] = Referral { revision, allowed_days: agency.days, parts: changed }
   }
 
@@ -83,22 +86,21 @@ spec fn is_fresh(review: Review, revision: Revision, agency: Agency) -> Bool {
     and review.received_on is none
 }
 
-// Returns false if this agency has no review here.
-pub fn Application.update_review(edit self, agency: Str, take update: Update) -> Bool {
-  claim result == (old @reviews).has(agency)
+pub fn Application.update_review(edit self, agency: Str, take update: Update) -> Outcome {
+  claim (result is :unmatched) == not (old @reviews).has(agency)
 
   // Nothing that one agency says or is told changes another's review, and so its clock.
   claim every other: Text {
     other == agency or identical(@reviews.get(other), (old @reviews).get(other))
   }
 
-  edit review = @reviews.get(agency) else return false
+  edit review = @reviews.get(agency) else return :unmatched
   match take update {
     :received(revision, day) => review.record_receipt(revision, day)
-    :asked(question) => review.record_question(question)
+    :asked(question, at) => return review.record_question(question, at)
     :answered(question, day) => review.record_answer(question, day)
-    :decided(decision) => review.record_decision(decision)
+    :decided(decision, at) => return review.record_decision(decision, at)
   }
 
-  true
+  :taken
 }

@@ -1,4 +1,4 @@
-import ./dates { march, weekdays_only }
+import ./dates { march, noon, weekdays_only }
 
 fn agencies() -> Agencies {
   Map.of_pairs([
@@ -10,7 +10,7 @@ fn agencies() -> Agencies {
 
 // Returns the agencies that are sent a referral.
 fn Application.amend(edit self, revision: Revision, parts: List<(Text, Text)>) -> List<Text> {
-  @take_plans(revision, Map.of_pairs(parts), agencies()).keys()
+  @take_plans(revision, Map.of_pairs(parts), noon(1), agencies()).keys()
 }
 
 fn lodged() -> Application {
@@ -30,7 +30,7 @@ test "an amendment is referred for the parts that it changes, adds or removes" {
 test "a referral lists only the agency's parts that changed" {
   var application = lodged()
   parts: Parts = Map.of_pairs([("exits", "b"), ("access", "a"), ("drains", "a")])
-  expect application.take_plans(2, parts, agencies())["fire"]
+  expect application.take_plans(2, parts, noon(1), agencies())["fire"]
     == Referral { revision: 2, allowed_days: 5, parts: ["exits"] }
 }
 
@@ -45,9 +45,9 @@ test "an approval stands only where the amendment changed nothing" {
   _ = application.amend(2, [("exits", "b"), ("access", "a")])
 
   approval = Decision { revision: 1, verdict: :approved, comment: "", responded_on: march(3) }
-  expect application.update_review("fire", :decided(approval))
-  expect application.update_review("roads", :decided(approval))
-  expect not application.update_review("water", :decided(approval))
+  expect application.update_review("fire", :decided(approval, noon(3))) == :taken
+  expect application.update_review("roads", :decided(approval, noon(3))) == :taken
+  expect application.update_review("water", :decided(approval, noon(3))) == :unmatched
   expect application.reviews.map((_, review) => review.status(weekdays_only(), march(3)))
     == [:referring, :approved]
 }

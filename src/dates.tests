@@ -7,4 +7,6 @@ pub fn march(day: Int) -> Day {
   time.Date { year: 2027, month: 3, day: 1 }.day_number() + day - 1
 }
 
+pub fn noon(day: Int) -> Moment { time.Date.from_day_number(march(day)).start_of_day() + 12h }
+
 pub fn weekdays_only() -> Calendar { Calendar { weekend: [:saturday, :sunday] } }

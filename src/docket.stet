@@ -4,6 +4,7 @@ import bytes { Bytes }
 import ./application { Agencies, Application, Update }
 import ./deadline { Calendar, Day }
 import ./exchange { Message }
+import ./outcome { Outcome }
 import ./register
 import ./report { Report }
 import ./review { Decision, Question }
@@ -20,10 +21,6 @@ pub type Docket {
 }
 
 pub Docket is Bytes { is_saved = true }
-
-// `unmatched` means that there's no such open application, or that the agency has no review of it.
-// `outdated` is for plans whose revision isn't above the last one's.
-pub type Outcome = taken | repeated | unmatched | outdated
 
 pub fn Docket.new(take calendar: Calendar) -> Docket { Docket { calendar } }
 
@@ -73,13 +70,16 @@ pub fn Docket.take_event(
     :plans(plans) => {
       edit amended = @applications.get_or_insert(event.application, Application())
       if plans.revision <= amended.revision { return :outdated }
-      for agency, referral in amended.take_plans(plans.revision, plans.parts, agencies) {
+      for agency, referral in amended.take_plans(plans.revision, plans.parts, event.at, agencies) {
         @outbox.push(message_for(event, agency, :referral(referral)))
       }
     }
     :answer(answer) => {
       update = Update.answered(answer.question, day)
-      if not @update_review(event.application, answer.agency, update) { return :unmatched }
+      if @update_review(event.application, answer.agency, update) is :unmatched {
+        return :unmatched
+      }
+
       forwarded = exchange.Answer { question: answer.question, text: answer.text }
       @outbox.push(message_for(event, answer.agency, :answer(forwarded)))
     }
@@ -113,16 +113,14 @@ pub fn Docket.take_response(edit self, response: exchange.Response, day: Day) ->
   revision = response.revision
   update: Update = match response.statement.value {
     :question(asked) =>
-      :asked(Question { id: response.seq, revision, text: asked.text, asked_on: day })
-    :decision(made) => :decided(Decision {
-      revision,
-      verdict: made.verdict,
-      comment: made.comment,
-      responded_on: day,
-    })
+      :asked(Question { id: response.seq, revision, text: asked.text, asked_on: day }, response.at)
+    :decision(made) => :decided(
+      Decision { revision, verdict: made.verdict, comment: made.comment, responded_on: day },
+      response.at,
+    )
   }
 
-  if @update_review(response.application, response.agency, update) { :taken } else { :unmatched }
+  @update_review(response.application, response.agency, update)
 }
 
 // Takes the messages that the exchange has accepted out of the outbox, given the day on which it
@@ -146,7 +144,7 @@ pub fn Docket.reports(self) -> List<Report> {
   @applications.map((id, state) => report.of_application(id, state, @calendar, @today))
 }
 
-fn Docket.update_review(edit self, id: Str, agency: Str, take update: Update) -> Bool {
-  edit updated = @applications.get(id) else return false
+fn Docket.update_review(edit self, id: Str, agency: Str, take update: Update) -> Outcome {
+  edit updated = @applications.get(id) else return :unmatched
   updated.update_review(agency, update)
 }

@@ -99,6 +99,8 @@ pub fn Services.go_to(edit self, day: Int) {
   @now = max(@now, time.Date.from_day_number(march(day)).start_of_day())
 }
 
+pub fn Services.wait(edit self, span: Duration) { @now += span }
+
 fn Services.add_event(edit self, application: Str, kind: Str, take fields: json.Writer) {
   event = fields.put("seq", @events.size + 1).put("at", @now).put("application", application)
   @events.push(event.put("type", kind).finish())

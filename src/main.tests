@@ -167,6 +167,41 @@ test "the agencies are told when an application closes, and their responses are 
   })
 }
 
+// ## Items that name something which didn't exist yet
+
+test "a decision on plans that the agency was never sent is logged, and ends no pause" {
+  with_referrals(() => {
+    Peers.lodge("A", 2, "exits=a access=a drains=a")
+    Peers.lodge("A", 3, "exits=b access=a drains=a")
+    catch_up()
+    _ = Peers.ask("A", "fire", 1)
+    Peers.decide("A", "fire", each(2, 7), "approved")
+    expect run_once().stderr.contains("ignored response 2")
+    expect shown_on(10) == "paused, in_review 2027-03-16"
+  })
+}
+
+test "a decision from before the plans were lodged doesn't close their review, whenever it's read" {
+  with_referrals(() => {
+    Peers.decide("A", "fire", 2, "approved")
+    if each(true, false) { catch_up() }
+    Peers.wait(1h)
+    Peers.lodge("A", 2, "exits=b access=a")
+    expect shown_on(1) == "in_review 2027-03-09, in_review 2027-03-16"
+  })
+}
+
+test "a question from before the agency had a review doesn't pause it, whenever it's read" {
+  with_referrals(() => {
+    _ = Peers.ask("A", "water", 1)
+    if each(true, false) { catch_up() }
+    Peers.wait(1h)
+    Peers.lodge("A", 2, "exits=a access=a drains=a")
+    catch_up()
+    expect Peers.shown("A", "water") == "in_review 2027-03-04"
+  })
+}
+
 // ## Running and stopping
 
 fn start_worker() -> HostProcess {

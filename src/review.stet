@@ -1,7 +1,13 @@
 // One agency's review of one application. It keeps the dates on which things happened, and its
 // status is worked out from those.
+part review_v1
+
 import bytes { Bytes }
 import ./deadline { AllowedDays, Calendar, Day, Pause }
+import ./outcome { Outcome }
+
+// How far apart the register's clock and the exchange's may be, by PROTOCOL.md.
+const max_skew = 5m
 
 // The register numbers each application's plans, and an amendment has a higher number.
 pub type Revision = Int where it >= 1
@@ -33,22 +39,45 @@ pub type Review {
   pub readonly questions: List<Question> = [],
   // Answers come from one service and questions from the other, so either may be read first.
   pub readonly answered_on: Map<QuestionId, Day> = Map(),
+  // Each of the plans that have been referred to the agency, and when the register got them.
+  pub readonly lodged_at: Map<Revision, Moment> = Map(),
+  // The first version of the worker kept no such list, so plans up to this one count as referred.
+  pub readonly unlisted_through: Int = 0,
 }
   // A review is only ever closed by a decision on the plans that it's now about.
   claim if @decision is some(decision) { decision.revision == @revision }
 
-pub Review is Bytes
+pub Review is Bytes {
+  version = 2
+  fn upgrade(take saved: ReviewV1) -> Review { upgraded(saved) }
+}
 
-pub fn Review.new(revision: Revision, allowed_days: AllowedDays) -> Review {
-  Review { revision, allowed_days }
+pub fn Review.new(revision: Revision, allowed_days: AllowedDays, lodged_at: Moment) -> Review {
+  var review = Review { revision, allowed_days }
+  review.lodged_at[revision] = lodged_at
+  review
 }
 
 // Starts the review again for amended plans. A question that's unanswered still needs its answer.
-pub fn Review.reopen(edit self, revision: Revision, allowed_days: AllowedDays) {
+pub fn Review.reopen(edit self, revision: Revision, allowed_days: AllowedDays, lodged_at: Moment) {
   @decision = none
   @received_on = none
   @revision = revision
   @allowed_days = allowed_days
+  @lodged_at[revision] = lodged_at
+}
+
+// Whether something that one service dates `at` can have followed what the other dates `cause`.
+// This goes by their times, since the order in which the feeds are read changes with each outage.
+fn can_follow(at: Moment, cause: Moment) -> Bool { at >= cause - max_skew }
+
+fn Review.had_begun(self, at: Moment) -> Bool {
+  @unlisted_through > 0 or @lodged_at.any((_, lodged) => can_follow(at, lodged))
+}
+
+fn Review.was_referred(self, revision: Revision, at: Moment) -> Bool {
+  revision <= @unlisted_through
+    or (@lodged_at.get(revision) is some(lodged) and can_follow(at, lodged))
 }
 
 // Starts the clock, on the day that the exchange accepted the referral of these plans.
@@ -60,19 +89,26 @@ pub fn Review.record_receipt(edit self, revision: Revision, day: Day) {
   if revision == @revision and @received_on is none { @received_on = day }
 }
 
-pub fn Review.record_question(edit self, take question: Question) { @questions.push(question) }
+// A question that names the wrong revision is still taken, since the agency is waiting on it.
+pub fn Review.record_question(edit self, take question: Question, at: Moment) -> Outcome {
+  if not @had_begun(at) { return :unreferred }
+  @questions.push(question)
+  :taken
+}
 
 // If a question is answered twice, the first answer is the one that ends the pause.
 pub fn Review.record_answer(edit self, question: QuestionId, day: Day) {
   if not @answered_on.has(question) { @answered_on[question] = day }
 }
 
-pub fn Review.record_decision(edit self, take decision: Decision) {
-  claim if old decision.revision == @revision {
+pub fn Review.record_decision(edit self, take decision: Decision, at: Moment) -> Outcome {
+  claim if result is :taken and old decision.revision == @revision {
     @decision is some(kept) and kept.verdict == old decision.verdict
   } else {
     @decision == old @decision
   }
+
+  if not @was_referred(decision.revision, at) { return :unreferred }
 
   for edit question in @questions {
     if question.revision <= decision.revision and question.dropped_on is none {
@@ -84,6 +120,8 @@ pub fn Review.record_decision(edit self, take decision: Decision) {
     responded_on = @decision?.responded_on else decision.responded_on
     @decision = Decision { ..decision, responded_on }
   }
+
+  :taken
 }
 
 fn Review.pause_for(self, question: Question) -> Pause {

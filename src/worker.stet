@@ -4,6 +4,7 @@ import ./config { Config }
 import ./deadline { Calendar, Day }
 import ./docket { Docket }
 import ./exchange { Exchange, Message, Response }
+import ./outcome { Outcome }
 import ./register { Event, Register }
 import ./report { Report }
 import ./service { Batch }
@@ -48,23 +49,15 @@ pub fn Worker.run_pass(edit self) -> Bool {
 fn Worker.take_news(edit self, events: Batch<Event>, responses: Batch<Response>) {
   progress = @progress()
   for event in events.items {
-    match @docket.take_event(event, @config.day_of(event.at), @config.agencies) {
-      :taken | :repeated => {}
-      :unmatched =>
-        Log.line("ignored event {event.seq}, which matches nothing open in {event.application}")
-      :outdated =>
-        Log.line("ignored event {event.seq}, since {event.application} has those plans or newer")
-    }
+    outcome = @docket.take_event(event, @config.day_of(event.at), @config.agencies)
+    log_outcome("event {event.seq}", event.application, outcome)
   }
 
   // Until the register is read to its end, a response may be about plans that aren't known yet.
   if events.complete_as_of is some(register_time) {
     for response in responses.items {
-      if @docket.take_response(response, @config.day_of(response.at)) is :unmatched {
-        Log.line(
-          "ignored response {response.seq}, which matches nothing open in {response.application}"
-        )
-      }
+      outcome = @docket.take_response(response, @config.day_of(response.at))
+      log_outcome("response {response.seq}", response.application, outcome)
     }
 
     if responses.complete_as_of is some(exchange_time) {
@@ -73,6 +66,15 @@ fn Worker.take_news(edit self, events: Batch<Event>, responses: Batch<Response>)
   }
 
   if @progress() != progress { store.save(@folder, @docket) }
+}
+
+fn log_outcome(item: LogLine, application: Str, outcome: Outcome) {
+  match outcome {
+    :taken | :repeated => {}
+    :unmatched => Log.line("ignored {item}, which matches nothing open in {application}")
+    :outdated => Log.line("ignored {item}, since {application} has those plans or newer")
+    :unreferred => Log.line("ignored {item}, about plans of {application} that weren't referred")
+  }
 }
 
 // The parts of the docket that change whenever reading the feeds changes any of it.

@@ -1,0 +1,7 @@
+// What became of an item from one of the feeds.
+pub type Outcome =
+  | taken
+  | repeated    // it has been read before
+  | unmatched   // there's no such open application, or the agency has no review of it
+  | outdated    // the plans' revision isn't above the last one's
+  | unreferred  // the agency responded to something that hadn't been referred to it
