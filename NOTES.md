@@ -41,6 +41,9 @@ SPEC.md leaves these to the law of the place, so the owner should check them.
 - A decision on a revision that wasn't referred to that agency, or that's dated before those plans
   were lodged, is logged and ignored. So is a question from before the agency had any review. A
   question that only names the wrong revision still pauses the clock, and is passed on.
+- An answer that's dated before its question ends no pause. That's logged once both have been read.
+  Like every answer, it's still passed on to the agency.
+- "Before" in those two rules means by more than five minutes, as the services' clocks may differ.
 - A message that the exchange refuses is tried again in every pass. It holds up only the later
   messages to that agency about that application.
 - A damaged docket stops the worker. If the file is removed, the worker rebuilds it from the feeds

@@ -3,7 +3,7 @@ import bytes { Bytes }
 import json { Json }
 import ./deadline { AllowedDays, Day }
 import ./outcome { Outcome }
-import ./review { Decision, Question, QuestionId, Review, Revision }
+import ./review { Answer, Decision, Question, Review, Revision }
 
 pub data Agency is Json { days: AllowedDays, parts: List<Text> }
 pub type Agencies = Map<Text, Agency>
@@ -17,8 +17,8 @@ pub data Referral { revision: Revision, allowed_days: AllowedDays, parts: List<T
 // Something that happened to a single review.
 pub type Update =
   | received(revision: Revision, day: Day)
-  | asked(question: Question, at: Moment)
-  | answered(question: QuestionId, day: Day)
+  | asked(Question)
+  | answered(Answer)
   | decided(decision: Decision, at: Moment)
 
 pub type Application {
@@ -97,8 +97,8 @@ pub fn Application.update_review(edit self, agency: Str, take update: Update) ->
   edit review = @reviews.get(agency) else return :unmatched
   match take update {
     :received(revision, day) => review.record_receipt(revision, day)
-    :asked(question, at) => return review.record_question(question, at)
-    :answered(question, day) => review.record_answer(question, day)
+    :asked(question) => return review.record_question(question)
+    :answered(answer) => return review.record_answer(answer)
     :decided(decision, at) => return review.record_decision(decision, at)
   }
 

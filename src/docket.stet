@@ -7,7 +7,7 @@ import ./exchange { Message }
 import ./outcome { Outcome }
 import ./register
 import ./report { Report }
-import ./review { Decision, Question }
+import ./review { Answer, Decision, Question }
 
 pub type Docket {
   pub readonly last_event: Int = 0,
@@ -75,13 +75,12 @@ pub fn Docket.take_event(
       }
     }
     :answer(answer) => {
-      update = Update.answered(answer.question, day)
-      if @update_review(event.application, answer.agency, update) is :unmatched {
-        return :unmatched
-      }
-
+      update = Update.answered(Answer { question: answer.question, at: event.at, day })
+      outcome = @update_review(event.application, answer.agency, update)
+      if outcome is :unmatched { return outcome }
       forwarded = exchange.Answer { question: answer.question, text: answer.text }
       @outbox.push(message_for(event, answer.agency, :answer(forwarded)))
+      return outcome
     }
     :closed => {
       closed = @applications.swap_remove(event.application) else return :unmatched
@@ -112,8 +111,13 @@ pub fn Docket.take_response(edit self, response: exchange.Response, day: Day) ->
 
   revision = response.revision
   update: Update = match response.statement.value {
-    :question(asked) =>
-      :asked(Question { id: response.seq, revision, text: asked.text, asked_on: day }, response.at)
+    :question(asked) => :asked(Question {
+      id: response.seq,
+      revision,
+      text: asked.text,
+      asked_at: response.at,
+      asked_on: day,
+    })
     :decision(made) => :decided(
       Decision { revision, verdict: made.verdict, comment: made.comment, responded_on: day },
       response.at,

@@ -43,11 +43,11 @@ test "a receipt starts the clock, unless the plans have been amended since" {
 test "a question is kept under its number, and the answer goes to that agency" {
   var docket = lodged()
   question = json.decode<exchange.Response>(
-    `{"seq":7,"at":"2027-03-02T09:00:00Z","application":"A","agency":"fire","revision":1,`
+    `{"seq":7,"at":"2027-03-01T09:00:00Z","application":"A","agency":"fire","revision":1,`
       + `"type":"question","text":"How wide?"}`
   )
-  expect docket.take_response(question, march(2)) == :taken
-  expect docket.take_response(question, march(2)) == :repeated
+  expect docket.take_response(question, march(1)) == :taken
+  expect docket.take_response(question, march(1)) == :repeated
   expect docket.applications["A"].reviews["fire"].open_questions().size == 1
 
   expect docket.event(2, `"type":"answer","agency":"fire","question":7,"text":"2 m"`) == :taken

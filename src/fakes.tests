@@ -60,7 +60,7 @@ fn Services.deliver(edit self, request: PeerRequest) -> FakeResponse {
   if not @deliveries.has(id) {
     number = match request.text_at("type") {
       "referral" => " {request.int_at("revision")}"
-      "answer" => " {request.int_at("question")}"
+      "answer" => " {request.int_at("question")}: {request.text_at("text")}"
       else => ""
     }
 
@@ -121,8 +121,8 @@ pub fn Services.lodge(edit self, application: Str, revision: Int, parts: Str) {
   )
 }
 
-pub fn Services.answer(edit self, application: Str, agency: Str, question: Int) {
-  fields = json.object().put("agency", agency).put("question", question).put("text", "2 m")
+pub fn Services.answer(edit self, application: Str, agency: Str, question: Int, text: Str = "2 m") {
+  fields = json.object().put("agency", agency).put("question", question).put("text", text)
   @add_event(application, "answer", fields)
 }
 

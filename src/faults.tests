@@ -54,7 +54,7 @@ test "whatever fails, a pause lasts from the question to the answer" {
     expect run_once() == 0
     expect Peers.shown("A", "fire") == "in_review 2027-03-12"
     expect Peers.shown("A", "roads") == "in_review 2027-03-16"
-    expect Peers.inbox[2..] == ["A fire answer 1"]
+    expect Peers.inbox[2..] == ["A fire answer 1: 2 m"]
   })
 }
 

@@ -113,7 +113,7 @@ test "a question pauses only its own clock, from when it was asked to when it wa
     Peers.go_to(11)
     Peers.answer("A", "fire", question)
     expect shown_on(17) == "in_review 2027-03-17, overdue 2027-03-16"
-    expect Peers.inbox.last() == "A fire answer 1"
+    expect Peers.inbox.last() == "A fire answer 1: 2 m"
   })
 }
 
@@ -199,6 +199,21 @@ test "a question from before the agency had a review doesn't pause it, whenever 
     Peers.lodge("A", 2, "exits=a access=a drains=a")
     catch_up()
     expect Peers.shown("A", "water") == "in_review 2027-03-04"
+  })
+}
+
+test "an answer from before its question is logged, and the pause lasts until the real one" {
+  with_referrals(() => {
+    Peers.answer("A", "fire", 1, "too soon")
+    if each(true, false) { catch_up() }
+    Peers.go_to(3)
+    question = Peers.ask("A", "fire", 1)
+    expect question == 1 and run_once().stderr.contains("response 1 shows an answer in A")
+    expect shown_on(10) == "paused, in_review 2027-03-16"
+
+    Peers.go_to(11)
+    Peers.answer("A", "fire", question)
+    expect shown_on(11) == "in_review 2027-03-17, in_review 2027-03-16"
   })
 }
 

@@ -1,7 +1,8 @@
 // What became of an item from one of the feeds.
 pub type Outcome =
   | taken
-  | repeated    // it has been read before
-  | unmatched   // there's no such open application, or the agency has no review of it
-  | outdated    // the plans' revision isn't above the last one's
-  | unreferred  // the agency responded to something that hadn't been referred to it
+  | repeated      // it has been read before
+  | unmatched     // there's no such open application, or the agency has no review of it
+  | outdated      // the plans' revision isn't above the last one's
+  | unreferred    // the agency responded to something that hadn't been referred to it
+  | early_answer  // it was taken, and shows that an answer is dated before its question

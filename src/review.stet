@@ -3,6 +3,7 @@
 part review_v1
 
 import bytes { Bytes }
+import time
 import ./deadline { AllowedDays, Calendar, Day, Pause }
 import ./outcome { Outcome }
 
@@ -25,9 +26,12 @@ pub data Question {
   id: QuestionId,
   revision: Revision,
   text: Text,
+  asked_at: Moment,
   asked_on: Day,
   dropped_on: Day? = none,
 }
+
+pub data Answer { question: QuestionId, at: Moment, day: Day }
 
 pub type Status = referring | in_review | paused | overdue | approved | objected
 
@@ -38,7 +42,7 @@ pub type Review {
   pub readonly decision: Decision? = none,
   pub readonly questions: List<Question> = [],
   // Answers come from one service and questions from the other, so either may be read first.
-  pub readonly answered_on: Map<QuestionId, Day> = Map(),
+  pub readonly answers: List<Answer> = [],
   // Each of the plans that have been referred to the agency, and when the register got them.
   pub readonly lodged_at: Map<Revision, Moment> = Map(),
   // The first version of the worker kept no such list, so plans up to this one count as referred.
@@ -90,15 +94,31 @@ pub fn Review.record_receipt(edit self, revision: Revision, day: Day) {
 }
 
 // A question that names the wrong revision is still taken, since the agency is waiting on it.
-pub fn Review.record_question(edit self, take question: Question, at: Moment) -> Outcome {
-  if not @had_begun(at) { return :unreferred }
+pub fn Review.record_question(edit self, take question: Question) -> Outcome {
+  if not @had_begun(question.asked_at) { return :unreferred }
+  has_early_answer = @answers.any(answer => answer.is_too_early_for(question))
   @questions.push(question)
-  :taken
+  if has_early_answer { :early_answer } else { :taken }
+}
+
+// Every answer is kept, since which one counts can't be told until its question has been read.
+pub fn Review.record_answer(edit self, answer: Answer) -> Outcome {
+  @answers.push(answer)
+  if @questions.any(question => answer.is_too_early_for(question)) { :early_answer } else { :taken }
+}
+
+fn Answer.is_too_early_for(self, question: Question) -> Bool {
+  @question == question.id and not can_follow(@at, question.asked_at)
 }
 
 // If a question is answered twice, the first answer is the one that ends the pause.
-pub fn Review.record_answer(edit self, question: QuestionId, day: Day) {
-  if not @answered_on.has(question) { @answered_on[question] = day }
+fn Review.answered_on(self, question: Question) -> Day? {
+  first = try @answers.first_where(
+    answer => answer.question == question.id and can_follow(answer.at, question.asked_at)
+  )
+
+  // Around midnight, the services may disagree about the date.
+  max(first.day, question.asked_on)
 }
 
 pub fn Review.record_decision(edit self, take decision: Decision, at: Moment) -> Outcome {
@@ -125,7 +145,7 @@ pub fn Review.record_decision(edit self, take decision: Decision, at: Moment) ->
 }
 
 fn Review.pause_for(self, question: Question) -> Pause {
-  last = match (@answered_on.get(question.id), question.dropped_on) {
+  last = match (@answered_on(question), question.dropped_on) {
     (some(answered), some(dropped)) => some(min(answered, dropped))
     (answered, dropped) => answered else dropped
   }
@@ -138,7 +158,7 @@ pub fn Review.pauses(self) -> List<Pause> {
   claim result.size == @questions.size
   claim every index, question in @questions {
     result[index].first == question.asked_on
-      and is_earliest(result[index].last, @answered_on.get(question.id), question.dropped_on)
+      and is_earliest(result[index].last, @answered_on(question), question.dropped_on)
   }
 
   @questions.map(question => @pause_for(question))

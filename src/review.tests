@@ -8,8 +8,12 @@ fn running_review() -> Review {
 }
 
 fn Review.ask(edit self, id: QuestionId, revision: Revision, day: Int) {
-  question = Question { id, revision, text: "How wide?", asked_on: march(day) }
-  expect @record_question(question, noon(day)) == :taken
+  question = Question { id, revision, text: "How wide?", asked_at: noon(day), asked_on: march(day) }
+  expect @record_question(question) == :taken
+}
+
+fn Review.answer(edit self, question: QuestionId, day: Int) {
+  expect @record_answer(Answer { question, at: noon(day), day: march(day) }) == :taken
 }
 
 fn Review.decide(edit self, verdict: Verdict, revision: Revision, day: Int) {
@@ -43,19 +47,48 @@ test "the clock is paused until every question is answered" {
   var review = running_review()
   review.ask(1, 1, 3)
   review.ask(2, 1, 4)
-  review.record_answer(1, march(5))
+  review.answer(1, 5)
   expect review.on(30) == :paused and review.due() is none
 
-  review.record_answer(2, march(10))
-  review.record_answer(2, march(12))
+  review.answer(2, 10)
+  review.answer(2, 12)
   expect review.on(12) == :in_review and review.due() == march(16)
 }
 
 test "an answer may be read before its question" {
   var review = running_review()
-  review.record_answer(1, march(4))
+  review.answer(1, 4)
   review.ask(1, 1, 3)
   expect review.due() == march(10)
+}
+
+test "an answer from before its question doesn't count, in either order, and a later one does" {
+  var review = running_review()
+  question = Question { id: 1, revision: 1, text: "", asked_at: noon(3), asked_on: march(3) }
+  early = each(
+    Answer { question: 1, at: noon(1), day: march(1) },
+    Answer { question: 1, at: noon(3) - 5m - 1ms, day: march(3) },
+  )
+  if each(true, false) {
+    expect review.record_answer(early) == :taken
+      and review.record_question(question) == :early_answer
+  } else {
+    expect review.record_question(question) == :taken
+      and review.record_answer(early) == :early_answer
+  }
+
+  expect review.on(30) == :paused
+  review.answer(1, 4)
+  expect review.due() == march(10)
+}
+
+test "an answer counts if the services' clocks put it just before midnight and its question after" {
+  var review = running_review()
+  midnight = noon(3) - 12h
+  question = Question { id: 1, revision: 1, text: "", asked_at: midnight, asked_on: march(3) }
+  expect review.record_question(question) == :taken
+  expect review.record_answer(Answer { question: 1, at: midnight - 5m, day: march(2) }) == :taken
+  expect review.due() == march(9)
 }
 
 test "a question after the deadline doesn't undo being overdue" {
@@ -86,7 +119,7 @@ test "an amendment isn't an answer" {
   review.record_receipt(2, march(4))
   expect review.on(30) == :paused
 
-  review.record_answer(1, march(8))
+  review.answer(1, 8)
   expect review.due() == march(15)
 }
 
@@ -99,8 +132,8 @@ test "a decision drops the questions about those plans, and not about newer ones
   review.decide(:approved, 1, 8)
   expect review.open_questions().map(question => question.id) == [2]
 
-  review.record_answer(2, march(5))
-  review.record_answer(1, march(20))
+  review.answer(2, 5)
+  review.answer(1, 20)
   expect review.due() == march(15)
 }
 

@@ -6,12 +6,25 @@ type ReviewV1 {
   allowed_days: AllowedDays,
   received_on: Day? = none,
   decision: Decision? = none,
-  questions: List<Question> = [],
+  questions: List<QuestionV1> = [],
   answered_on: Map<QuestionId, Day> = Map(),
 }
   claim if @decision is some(decision) { decision.revision == @revision }
 
 pub ReviewV1 is Bytes
+
+data QuestionV1 {
+  id: QuestionId,
+  revision: Revision,
+  text: Text,
+  asked_on: Day,
+  dropped_on: Day? = none,
+}
+
+// It kept dates without times, and their time zone isn't known here. So each question is dated as
+// early as it may have been and each answer as late, and no true answer stops counting.
+fn earliest_on(day: Day) -> Moment { time.Date.from_day_number(day).start_of_day() - 14h }
+fn latest_on(day: Day) -> Moment { time.Date.from_day_number(day).start_of_day() + 36h }
 
 fn upgraded(take saved: ReviewV1) -> Review {
   Review {
@@ -19,8 +32,15 @@ fn upgraded(take saved: ReviewV1) -> Review {
     allowed_days: saved.allowed_days,
     received_on: saved.received_on,
     decision: saved.decision,
-    questions: saved.questions,
-    answered_on: saved.answered_on,
+    questions: saved.questions.map(question => Question {
+      id: question.id,
+      revision: question.revision,
+      text: question.text,
+      asked_at: earliest_on(question.asked_on),
+      asked_on: question.asked_on,
+      dropped_on: question.dropped_on,
+    }),
+    answers: saved.answered_on.map((question, day) => Answer { question, at: latest_on(day), day }),
     unlisted_through: saved.revision,
   }
 }

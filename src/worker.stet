@@ -74,6 +74,9 @@ fn log_outcome(item: LogLine, application: Str, outcome: Outcome) {
     :unmatched => Log.line("ignored {item}, which matches nothing open in {application}")
     :outdated => Log.line("ignored {item}, since {application} has those plans or newer")
     :unreferred => Log.line("ignored {item}, about plans of {application} that weren't referred")
+    :early_answer => Log.line(
+      "{item} shows an answer in {application} from before its question, which won't count"
+    )
   }
 }
 
