@@ -60,7 +60,16 @@ pub fn Application.take_plans(
     }
   }
 
-  claim if revision > old @revision { @revision == revision and @parts == parts }
+  // An amendment neither ends a pause nor starts one, and only those plans count as newly referred.
+  claim every name, _ in result {
+    keeps_history((old @reviews).get(name), @reviews[name], revision, lodged_at)
+  }
+
+  claim if revision > old @revision {
+    @revision == revision and @parts == parts
+  } else {
+    identical(self, old self)
+  }
 
   var referrals = Map<Text, Referral>()
   if revision <= @revision { return referrals }
@@ -84,6 +93,27 @@ spec fn is_fresh(review: Review, revision: Revision, agency: Agency) -> Bool {
     and review.allowed_days == agency.days
     and review.decision is none
     and review.received_on is none
+}
+
+spec fn keeps_history(
+  before: Review?,
+  after: Review,
+  revision: Revision,
+  lodged_at: Moment,
+) -> Bool {
+  after.questions == (before?.questions else [])
+    and after.answers == (before?.answers else [])
+    and after.unlisted_through == (before?.unlisted_through else 0)
+    and every plans: Revision {
+      after.lodged_at.get(plans)
+        == if plans == revision {
+          some(lodged_at)
+        } else if before is some(earlier) {
+          earlier.lodged_at.get(plans)
+        } else {
+          none
+        }
+    }
 }
 
 pub fn Application.update_review(edit self, agency: Str, take update: Update) -> Outcome {

@@ -51,6 +51,19 @@ pub type Review {
   // A review is only ever closed by a decision on the plans that it's now about.
   claim if @decision is some(decision) { decision.revision == @revision }
 
+  // Each thing that starts, stops or pauses a clock has one way in.
+  claim every method except [record_question, record_decision] { @questions == old @questions }
+  claim every method except [record_answer] { @answers == old @answers }
+  claim every method except [reopen, record_receipt] { @received_on == old @received_on }
+  claim every method except [reopen, record_decision] { @decision == old @decision }
+  claim every method except [reopen] {
+    @revision == old @revision
+      and @allowed_days == old @allowed_days
+      and identical(@lodged_at, old @lodged_at)
+  }
+
+  claim every method { @unlisted_through == old @unlisted_through }
+
 pub Review is Bytes {
   version = 2
   fn upgrade(take saved: ReviewV1) -> Review { upgraded(saved) }
@@ -75,6 +88,10 @@ pub fn Review.reopen(edit self, revision: Revision, allowed_days: AllowedDays, l
 // This goes by their times, since the order in which the feeds are read changes with each outage.
 fn can_follow(at: Moment, cause: Moment) -> Bool { at >= cause - max_skew }
 
+spec fn is_well_before(one: Moment, other: Moment) -> Bool {
+  other.micros() - one.micros() > 300_000_000
+}
+
 fn Review.had_begun(self, at: Moment) -> Bool {
   @unlisted_through > 0 or @lodged_at.any((_, lodged) => can_follow(at, lodged))
 }
@@ -95,6 +112,10 @@ pub fn Review.record_receipt(edit self, revision: Revision, day: Day) {
 
 // A question that names the wrong revision is still taken, since the agency is waiting on it.
 pub fn Review.record_question(edit self, take question: Question) -> Outcome {
+  claim (result is :unreferred) == not is_expected(old self, (old question).asked_at)
+  claim @questions
+    == if result is :unreferred { old @questions } else { old @questions + [old question] }
+
   if not @had_begun(question.asked_at) { return :unreferred }
   has_early_answer = @answers.any(answer => answer.is_too_early_for(question))
   @questions.push(question)
@@ -103,6 +124,8 @@ pub fn Review.record_question(edit self, take question: Question) -> Outcome {
 
 // Every answer is kept, since which one counts can't be told until its question has been read.
 pub fn Review.record_answer(edit self, answer: Answer) -> Outcome {
+  claim @answers == old @answers + [answer]
+
   @answers.push(answer)
   if @questions.any(question => answer.is_too_early_for(question)) { :early_answer } else { :taken }
 }
@@ -113,6 +136,15 @@ fn Answer.is_too_early_for(self, question: Question) -> Bool {
 
 // If a question is answered twice, the first answer is the one that ends the pause.
 fn Review.answered_on(self, question: Question) -> Day? {
+  claim (result is none) == every answer in @answers { not is_answer_to(answer, question) }
+  claim if result is some(day) {
+    any index in 0..@answers.size {
+      is_answer_to(@answers[index], question)
+        and day == max(@answers[index].day, question.asked_on)
+        and every earlier in 0..index { not is_answer_to(@answers[earlier], question) }
+    }
+  }
+
   first = try @answers.first_where(
     answer => answer.question == question.id and can_follow(answer.at, question.asked_at)
   )
@@ -122,10 +154,32 @@ fn Review.answered_on(self, question: Question) -> Day? {
 }
 
 pub fn Review.record_decision(edit self, take decision: Decision, at: Moment) -> Outcome {
+  // It's taken exactly when those plans had been referred. One that isn't changes nothing.
+  claim if was_sent(old self, old decision.revision, at) {
+    result is :taken
+  } else {
+    result is :unreferred and identical(self, old self)
+  }
+
+  // It closes the review if it's on the latest plans, and lateness goes by the first decision.
   claim if result is :taken and old decision.revision == @revision {
-    @decision is some(kept) and kept.verdict == old decision.verdict
+    @decision == Decision {
+      ..old decision,
+      responded_on: (old @decision)?.responded_on else old decision.responded_on,
+    }
   } else {
     @decision == old @decision
+  }
+
+  // It drops the questions about those plans or older ones, as of its own day, and no others.
+  claim @questions.size == (old @questions).size
+  claim every index, question in old @questions {
+    @questions[index]
+      == if result is :taken and question.revision <= old decision.revision {
+        Question { ..question, dropped_on: question.dropped_on else old decision.responded_on }
+      } else {
+        question
+      }
   }
 
   if not @was_referred(decision.revision, at) { return :unreferred }
@@ -142,6 +196,20 @@ pub fn Review.record_decision(edit self, take decision: Decision, at: Moment) ->
   }
 
   :taken
+}
+
+spec fn is_answer_to(answer: Answer, question: Question) -> Bool {
+  answer.question == question.id and not is_well_before(answer.at, question.asked_at)
+}
+
+spec fn was_sent(review: Review, revision: Revision, at: Moment) -> Bool {
+  revision <= review.unlisted_through
+    or (review.lodged_at.get(revision) is some(lodged) and not is_well_before(at, lodged))
+}
+
+spec fn is_expected(review: Review, at: Moment) -> Bool {
+  review.unlisted_through > 0
+    or any _, lodged in review.lodged_at { not is_well_before(at, lodged) }
 }
 
 fn Review.pause_for(self, question: Question) -> Pause {
