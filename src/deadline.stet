@@ -6,7 +6,7 @@ import time
 // A date in the office's time zone, as a count of days from 1970-01-01.
 pub type Day = time.DayNumber
 
-const last_day = 2_932_896  // 9999-12-31
+pub const last_day = 2_932_896  // 9999-12-31
 
 pub type AllowedDays = Int where it >= 1
 
@@ -19,6 +19,8 @@ pub data Calendar { weekend: List<Weekday> = [], holidays: Set<Day> = Set() }
 pub data Pause { first: Day, last: Day? }
 
 fn weekday(day: Day) -> Weekday {
+  claim Int(result) + 1 == time.Date.from_day_number(day).weekday()
+
   Weekday.all[(day + 3).floor_mod(7)]  // Day 0 was a Thursday.
 }
 
@@ -47,14 +49,55 @@ pub spec fn charged_days(calendar: Calendar, pauses: [Pause], start: Day, end: D
     + if is_charged(calendar, pauses, end) { 1 } else { 0 }
 }
 
+// Whether `due` is the day on which the last of the allowed days is charged.
+pub spec fn is_deadline(
+  calendar: Calendar,
+  pauses: [Pause],
+  start: Day,
+  allowed: Int,
+  due: Day,
+) -> Bool {
+  is_charged(calendar, pauses, due) and charged_days(calendar, pauses, start, due) == allowed
+}
+
+// Whether all the allowed days had been charged before `day` began.
+pub spec fn has_run_out(
+  calendar: Calendar,
+  pauses: [Pause],
+  start: Day,
+  allowed: Int,
+  day: Day,
+) -> Bool {
+  day > start and charged_days(calendar, pauses, start, day - 1) >= allowed
+}
+
+proof fn charged_days_grow(calendar: Calendar, pauses: [Pause], start: Day, early: Day, late: Day) {
+  require early <= late
+  claim charged_days(calendar, pauses, start, early) <= charged_days(calendar, pauses, start, late)
+}
+
 // Returns the last day for an agency to respond to a referral that it received on `start`. There's
 // none while a pause that began in time is still open, or if the calendar ends first.
 pub fn due_day(calendar: Calendar, pauses: [Pause], start: Day, allowed: AllowedDays) -> Day? {
-  claim if result is some(due) {
-    is_charged(calendar, pauses, due) and charged_days(calendar, pauses, start, due) == allowed
-  }
+  claim if result is some(due) { is_deadline(calendar, pauses, start, allowed, due) }
 
   claim if result is none { charged_days(calendar, pauses, start, last_day) < allowed }
+
+  // The time has run out on every day after the deadline, and on no other.
+  claim every today: Day {
+    has_run_out(calendar, pauses, start, allowed, today) == (result is some(due) and due < today)
+  } by {
+    if today > start {
+      charged_days_grow(calendar, pauses, start, today - 1, last_day)
+      if result is some(due) {
+        if due < today {
+          charged_days_grow(calendar, pauses, start, due, today - 1)
+        } else {
+          charged_days_grow(calendar, pauses, start, today - 1, due - 1)
+        }
+      }
+    }
+  }
 
   // Whatever the calendar and the pauses, no agency has less time than a plain count of days.
   claim if result is some(due) { due - start >= allowed }

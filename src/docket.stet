@@ -145,6 +145,13 @@ pub fn Docket.take_receipts(edit self, received_on: Map<Text, Day>) {
 }
 
 pub fn Docket.reports(self) -> List<Report> {
+  // Each open application has one report, which is judged by the docket's own calendar and day.
+  claim result.size == @applications.size
+  claim every index, entry in @applications.entry_list() {
+    result[index].application == entry.key
+      and report.shows_all(result[index], entry.value, @calendar, @today)
+  }
+
   @applications.map((id, state) => report.of_application(id, state, @calendar, @today))
 }
 

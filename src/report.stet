@@ -26,6 +26,10 @@ pub fn of_application(id: Str, state: Application, calendar: Calendar, today: Da
     shown.status is not :approved or (state.reviews.get(agency) is some(kept) and is_approved(kept))
   }
 
+  // It's about these plans, and shows every review as it stands, and nothing else.
+  claim result.application == id and result.revision == state.revision
+  claim shows_all(result, state, calendar, today)
+
   var reviews = Map<Text, ReviewReport>()
   for agency, kept in state.reviews { reviews[agency] = of_review(kept, calendar, today) }
   Report { application: id, revision: state.revision, reviews }
@@ -35,7 +39,44 @@ spec fn is_approved(kept: Review) -> Bool {
   kept.decision is some(made) and made.verdict is :approved and made.revision == kept.revision
 }
 
+pub spec fn shows_all(report: Report, state: Application, calendar: Calendar, today: Day) -> Bool {
+  every agency: Text {
+    if state.reviews.get(agency) is some(kept) {
+      report.reviews.get(agency) is some(shown) and shows(shown, kept, calendar, today)
+    } else {
+      not report.reviews.has(agency)
+    }
+  }
+}
+
+spec fn shows(shown: ReviewReport, kept: Review, calendar: Calendar, today: Day) -> Bool {
+  open = kept.questions.filter(question => review.is_open(kept, question))
+  review.is_status(kept, calendar, today, shown.status)
+    and shown.revision == kept.revision
+    and shown.received_on?.day_number() == kept.received_on
+    and shows_ending(shown, kept, calendar)
+    and shown.questions.size == open.size
+    and every index, question in open {
+      shown.questions[index].question == question.id
+        and shown.questions[index].asked_on.day_number() == question.asked_on
+        and shown.questions[index].text == question.text
+    }
+}
+
+// A review shows its decision if it has one, and otherwise its deadline.
+spec fn shows_ending(shown: ReviewReport, kept: Review, calendar: Calendar) -> Bool {
+  made = kept.decision else return shown.decision is none
+    and review.is_due_on(kept, calendar, shown.due_on?.day_number())
+  shown.due_on is none
+    and shown.decision is some(told)
+    and told.responded_on.day_number() == made.responded_on
+    and told.late == review.is_out_of_time(kept, calendar, made.responded_on)
+    and told.comment == made.comment
+}
+
 fn of_review(kept: Review, calendar: Calendar, today: Day) -> ReviewReport {
+  claim shows(result, kept, calendar, today)
+
   ReviewReport {
     status: kept.status(calendar, today),
     revision: kept.revision,

@@ -239,16 +239,23 @@ spec fn is_earliest(end: Day?, one: Day?, other: Day?) -> Bool {
 }
 
 pub fn Review.open_questions(self) -> List<Question> {
+  claim result == @questions.filter(question => is_open(self, question))
+
   @questions.filter(question => @pause_for(question).last is none)
 }
 
 // The last day to respond. There's none until the clock has started, or while it's paused.
 pub fn Review.due_on(self, calendar: Calendar) -> Day? {
+  claim is_due_on(self, calendar, result)
+
   deadline.due_day(calendar, @pauses(), try @received_on, @allowed_days)
 }
 
 // Whether the agency's first decision on these plans came after its deadline.
 pub fn Review.was_late(self, calendar: Calendar) -> Bool {
+  claim result
+    == (@decision is some(decision) and is_out_of_time(self, calendar, decision.responded_on))
+
   @decision is some(decision) and @due_on(calendar) is some(due) and due < decision.responded_on
 }
 
@@ -259,12 +266,7 @@ pub fn Review.status(self, calendar: Calendar, today: Day) -> Status {
       and decision.verdict is :approved
       and decision.revision == @revision)
 
-  // An agency is only overdue if it hasn't responded, and all its days were used up before today.
-  claim if result is :overdue {
-    @decision is none and @received_on is some(start) and any due: Day {
-      due < today and deadline.charged_days(calendar, @pauses(), start, due) == @allowed_days
-    }
-  }
+  claim is_status(self, calendar, today, result)
 
   if @decision is some(decision) {
     return match decision.verdict {
@@ -276,4 +278,40 @@ pub fn Review.status(self, calendar: Calendar, today: Day) -> Status {
   if @received_on is none { return :referring }
   if @due_on(calendar) is some(due) and due < today { return :overdue }
   if @open_questions().is_empty() { :in_review } else { :paused }
+}
+
+// What each status means.
+pub spec fn is_status(review: Review, calendar: Calendar, today: Day, status: Status) -> Bool {
+  is_running = review.decision is none and review.received_on is not none
+  has_time = is_running and not is_out_of_time(review, calendar, today)
+  is_waiting = any question in review.questions { is_open(review, question) }
+  match status {
+    :approved => review.decision?.verdict == :approved
+    :objected => review.decision?.verdict == :objected
+    :referring => review.decision is none and review.received_on is none
+    :overdue => is_running and is_out_of_time(review, calendar, today)
+    :paused => has_time and is_waiting
+    :in_review => has_time and not is_waiting
+  }
+}
+
+// Whether the agency had been charged all of its days before this one.
+pub spec fn is_out_of_time(review: Review, calendar: Calendar, day: Day) -> Bool {
+  review.received_on is some(start)
+    and deadline.has_run_out(calendar, review.pauses(), start, review.allowed_days, day)
+}
+
+pub spec fn is_open(review: Review, question: Question) -> Bool {
+  question.dropped_on is none
+    and every answer in review.answers { not is_answer_to(answer, question) }
+}
+
+// A review has no due date only if its clock hasn't started, or would never run out as things
+// stand.
+pub spec fn is_due_on(review: Review, calendar: Calendar, due: Day?) -> Bool {
+  start = review.received_on else return due is none
+  day = due
+    else return deadline.charged_days(calendar, review.pauses(), start, deadline.last_day)
+      < review.allowed_days
+  deadline.is_deadline(calendar, review.pauses(), start, review.allowed_days, day)
 }
