@@ -35,6 +35,30 @@ spec fn is_affected(agency: Agency, before: Parts, after: Parts) -> Bool {
   any part in agency.parts { before.get(part) != after.get(part) }
 }
 
+pub spec fn needs_referral(
+  before: Application,
+  revision: Revision,
+  parts: Parts,
+  agencies: Agencies,
+  name: Text,
+) -> Bool {
+  revision > before.revision
+    and agencies.get(name) is some(agency)
+    and is_affected(agency, before.parts, parts)
+}
+
+pub spec fn is_referral_of(
+  referral: Referral,
+  before: Application,
+  revision: Revision,
+  parts: Parts,
+  agency: Agency,
+) -> Bool {
+  referral.revision == revision
+    and referral.allowed_days == agency.days
+    and referral.parts == agency.parts.filter(part => before.parts.get(part) != parts.get(part))
+}
+
 // Takes the first plans or amended ones, and returns the referrals to send, by agency.
 pub fn Application.take_plans(
   edit self,
@@ -45,10 +69,11 @@ pub fn Application.take_plans(
 ) -> Map<Text, Referral> {
   // An agency is sent a referral exactly when the plans are newer, and change a part of its own.
   claim every name: Text {
-    result.has(name)
-      == (revision > old @revision
-        and agencies.get(name) is some(agency)
-        and is_affected(agency, old @parts, parts))
+    result.has(name) == needs_referral(old self, revision, parts, agencies, name)
+  }
+
+  claim every name, referral in result {
+    is_referral_of(referral, old self, revision, parts, agencies[name])
   }
 
   // Each of those reviews is open and has all its days ahead of it, and no other review is touched.

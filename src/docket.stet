@@ -19,6 +19,10 @@ pub type Docket {
   // it, and not by this machine's clock, so a response that's waiting to be read is never missed.
   pub readonly today: Day = 0,
 }
+  // Only an event that's newer than all before it can cause a message, so an id is never used
+  // again, even once its message has left the outbox.
+  claim every method { @last_event >= old @last_event }
+  claim every method except [take_event, take_receipts] { @outbox == old @outbox }
 
 pub Docket is Bytes { is_saved = true }
 
@@ -63,6 +67,17 @@ pub fn Docket.take_event(
   // No message that's waiting is lost or changed.
   claim @outbox.size >= (old @outbox).size and @outbox[..(old @outbox).size] == old @outbox
 
+  // Each agency that's owed a message gets exactly one, under this event's number, and no other
+  // message is queued.
+  claim every agency: Text {
+    queued(old self, self).count(message => message.agency == agency)
+      == if is_owed_message(old self, event, agencies, agency) { 1 } else { 0 }
+  }
+
+  claim every message in queued(old self, self) {
+    is_message_for(message, old self, event, agencies)
+  }
+
   if event.seq <= @last_event { return :repeated }
   @last_event = event.seq
 
@@ -89,6 +104,48 @@ pub fn Docket.take_event(
   }
 
   :taken
+}
+
+spec fn queued(before: Docket, after: Docket) -> [Message] {
+  after.outbox[min(before.outbox.size, after.outbox.size)..]
+}
+
+spec fn application_of(docket: Docket, id: Text) -> Application {
+  docket.applications.get(id) else Application()
+}
+
+spec fn is_owed_message(
+  before: Docket,
+  event: register.Event,
+  agencies: Agencies,
+  agency: Text,
+) -> Bool {
+  state = application_of(before, event.application)
+  event.seq > before.last_event and match event.change.value {
+    :plans(plans) =>
+      application.needs_referral(state, plans.revision, plans.parts, agencies, agency)
+    :answer(answer) => agency == answer.agency and state.reviews.has(agency)
+    :closed => state.reviews.has(agency)
+  }
+}
+
+spec fn is_message_for(
+  message: Message,
+  before: Docket,
+  event: register.Event,
+  agencies: Agencies,
+) -> Bool {
+  state = application_of(before, event.application)
+  message.event == event.seq
+    and message.application == event.application
+    and match (event.change.value, message.content) {
+      (:plans(plans), :referral(referral)) => agencies.get(message.agency) is some(agency)
+        and application.is_referral_of(referral, state, plans.revision, plans.parts, agency)
+      (:answer(answer), :answer(sent)) =>
+        sent.question == answer.question and sent.text == answer.text
+      (:closed, :closed) => true
+      else => false
+    }
 }
 
 fn message_for(event: register.Event, agency: Str, take content: exchange.Content) -> Message {
