@@ -76,25 +76,7 @@ pub fn Application.take_plans(
     is_referral_of(referral, old self, revision, parts, agencies[name])
   }
 
-  // Each of those reviews is open and has all its days ahead of it, and no other review is touched.
-  claim every name: Text {
-    if result.has(name) {
-      @reviews.get(name) is some(review) and is_fresh(review, revision, agencies[name])
-    } else {
-      identical(@reviews.get(name), (old @reviews).get(name))
-    }
-  }
-
-  // An amendment neither ends a pause nor starts one, and only those plans count as newly referred.
-  claim every name, _ in result {
-    keeps_history((old @reviews).get(name), @reviews[name], revision, lodged_at)
-  }
-
-  claim if revision > old @revision {
-    @revision == revision and @parts == parts
-  } else {
-    identical(self, old self)
-  }
+  claim took_plans(old self, self, revision, parts, lodged_at, agencies)
 
   var referrals = Map<Text, Referral>()
   if revision <= @revision { return referrals }
@@ -113,6 +95,28 @@ pub fn Application.take_plans(
   referrals
 }
 
+pub spec fn took_plans(
+  before: Application,
+  after: Application,
+  revision: Revision,
+  parts: Parts,
+  lodged_at: Moment,
+  agencies: Agencies,
+) -> Bool {
+  if revision <= before.revision { return identical(after, before) }
+
+  // Each review that's referred is open and has all its days ahead of it, and no other is touched.
+  after.revision == revision and after.parts == parts and every name: Text {
+    if needs_referral(before, revision, parts, agencies, name) {
+      after.reviews.get(name) is some(review)
+        and is_fresh(review, revision, agencies[name])
+        and keeps_history(before.reviews.get(name), review, revision, lodged_at)
+    } else {
+      identical(after.reviews.get(name), before.reviews.get(name))
+    }
+  }
+}
+
 spec fn is_fresh(review: Review, revision: Revision, agency: Agency) -> Bool {
   review.revision == revision
     and review.allowed_days == agency.days
@@ -120,6 +124,7 @@ spec fn is_fresh(review: Review, revision: Revision, agency: Agency) -> Bool {
     and review.received_on is none
 }
 
+// An amendment neither ends a pause nor starts one, and only those plans count as newly referred.
 spec fn keeps_history(
   before: Review?,
   after: Review,
@@ -143,11 +148,7 @@ spec fn keeps_history(
 
 pub fn Application.update_review(edit self, agency: Str, take update: Update) -> Outcome {
   claim (result is :unmatched) == not (old @reviews).has(agency)
-
-  // Nothing that one agency says or is told changes another's review, and so its clock.
-  claim every other: Text {
-    other == agency or identical(@reviews.get(other), (old @reviews).get(other))
-  }
+  claim took_update(old self, self, agency, old update)
 
   edit review = @reviews.get(agency) else return :unmatched
   match take update {
@@ -158,4 +159,27 @@ pub fn Application.update_review(edit self, agency: Str, take update: Update) ->
   }
 
   :taken
+}
+
+pub spec fn took_update(
+  before: Application,
+  after: Application,
+  agency: Str,
+  update: Update,
+) -> Bool {
+  was = before.reviews.get(agency) else return identical(after, before)
+  now = after.reviews.get(agency) else return false
+  is_recorded = match update {
+    :received(revision, day) => review.took_receipt(was, now, revision, day)
+    :asked(question) => review.took_question(was, now, question)
+    :answered(answer) => review.took_answer(was, now, answer)
+    :decided(decision, at) => review.took_decision(was, now, decision, at)
+  }
+
+  // Nothing that one agency says or is told changes another's review, and so its clock.
+  is_recorded
+    and identical(after, Application { ..before, reviews: after.reviews })
+    and every other: Text {
+      other == agency or identical(after.reviews.get(other), before.reviews.get(other))
+    }
 }

@@ -24,6 +24,16 @@ pub type Docket {
   claim every method { @last_event >= old @last_event }
   claim every method except [take_event, take_receipts] { @outbox == old @outbox }
 
+  // Nothing else moves the place in a feed, a review, or the day and calendar that it's judged by.
+  claim every method except [take_event] { @last_event == old @last_event }
+  claim every method except [take_response] { @last_response == old @last_response }
+  claim every method except [advance] {
+    @today == old @today and identical(@calendar, old @calendar)
+  }
+  claim every method except [take_event, take_response, take_receipts, update_review] {
+    identical(@applications, old @applications)
+  }
+
 pub Docket is Bytes { is_saved = true }
 
 pub fn Docket.new(take calendar: Calendar) -> Docket { Docket { calendar } }
@@ -35,6 +45,8 @@ pub fn Docket.advance(edit self, today: Day, calendar: Calendar) {
     @calendar.holidays.has(day)
       == (calendar.holidays.has(day) or (day < today and (old @calendar).holidays.has(day)))
   }
+
+  claim @today == today and @calendar.weekend == calendar.weekend
 
   @calendar.holidays.retain(day => day < today)
   @calendar.holidays.add_all(calendar.holidays)
@@ -77,6 +89,10 @@ pub fn Docket.take_event(
   claim every message in queued(old self, self) {
     is_message_for(message, old self, event, agencies)
   }
+
+  // It has its effect on its own application, and on no other.
+  claim if event.seq > old @last_event { took_event(old self, self, event, day, agencies) }
+  claim keeps_others(old self, self, event.application)
 
   if event.seq <= @last_event { return :repeated }
   @last_event = event.seq
@@ -148,6 +164,45 @@ spec fn is_message_for(
     }
 }
 
+spec fn took_event(
+  before: Docket,
+  after: Docket,
+  event: register.Event,
+  day: Day,
+  agencies: Agencies,
+) -> Bool {
+  match event.change.value {
+    :plans(plans) => after.applications.get(event.application) is some(now)
+      and application.took_plans(
+        application_of(before, event.application),
+        now,
+        plans.revision,
+        plans.parts,
+        event.at,
+        agencies,
+      )
+    :answer(answer) => took_update(
+      before,
+      after,
+      event.application,
+      answer.agency,
+      :answered(Answer { question: answer.question, at: event.at, day }),
+    )
+    :closed => not after.applications.has(event.application)
+  }
+}
+
+spec fn took_update(before: Docket, after: Docket, id: Str, agency: Str, update: Update) -> Bool {
+  was = before.applications.get(id) else return not after.applications.has(id)
+  after.applications.get(id) is some(now) and application.took_update(was, now, agency, update)
+}
+
+spec fn keeps_others(before: Docket, after: Docket, id: Str) -> Bool {
+  every other: Text {
+    other == id or identical(after.applications.get(other), before.applications.get(other))
+  }
+}
+
 fn message_for(event: register.Event, agency: Str, take content: exchange.Content) -> Message {
   Message { event: event.seq, application: event.application, agency, content }
 }
@@ -157,11 +212,13 @@ pub fn Docket.take_response(edit self, response: exchange.Response, day: Day) ->
   claim @last_response == max(old @last_response, response.seq)
   claim if response.seq <= old @last_response { identical(self, old self) }
 
-  // A response changes no other application's reviews.
-  claim every other: Text {
-    other == response.application
-      or identical(@applications.get(other), (old @applications).get(other))
+  // A response is recorded in its own agency's review, and changes no other review, whether of this
+  // application or another.
+  claim if response.seq > old @last_response {
+    took_update(old self, self, response.application, response.agency, update_from(response, day))
   }
+
+  claim keeps_others(old self, self, response.application)
 
   if response.seq <= @last_response { return :repeated }
   @last_response = response.seq
@@ -182,6 +239,28 @@ pub fn Docket.take_response(edit self, response: exchange.Response, day: Day) ->
   }
 
   @update_review(response.application, response.agency, update)
+}
+
+spec fn update_from(response: exchange.Response, day: Day) -> Update {
+  match response.statement.value {
+    :question(asked) => :asked(Question {
+      id: response.seq,
+      revision: response.revision,
+      text: asked.text,
+      asked_at: response.at,
+      asked_on: day,
+      dropped_on: none,
+    })
+    :decision(made) => :decided(
+      Decision {
+        revision: response.revision,
+        verdict: made.verdict,
+        comment: made.comment,
+        responded_on: day,
+      },
+      response.at,
+    )
+  }
 }
 
 // Takes the messages that the exchange has accepted out of the outbox, given the day on which it
@@ -213,6 +292,8 @@ pub fn Docket.reports(self) -> List<Report> {
 }
 
 fn Docket.update_review(edit self, id: Str, agency: Str, take update: Update) -> Outcome {
+  claim took_update(old self, self, id, agency, old update) and keeps_others(old self, self, id)
+
   edit updated = @applications.get(id) else return :unmatched
   updated.update_review(agency, update)
 }

@@ -103,18 +103,24 @@ fn Review.was_referred(self, revision: Revision, at: Moment) -> Bool {
 
 // Starts the clock, on the day that the exchange accepted the referral of these plans.
 pub fn Review.record_receipt(edit self, revision: Revision, day: Day) {
-  // A second receipt doesn't restart the clock, and one for other plans doesn't start it.
-  claim if old @received_on is not none or revision != @revision { identical(self, old self) }
-  claim if old @received_on is none and revision == @revision { @received_on == day }
+  claim took_receipt(old self, self, revision, day)
 
   if revision == @revision and @received_on is none { @received_on = day }
+}
+
+// A second receipt doesn't restart the clock, and one for other plans doesn't start it.
+pub spec fn took_receipt(before: Review, after: Review, revision: Revision, day: Day) -> Bool {
+  if before.received_on is not none or revision != before.revision {
+    return identical(after, before)
+  }
+
+  identical(after, Review { ..before, received_on: day })
 }
 
 // A question that names the wrong revision is still taken, since the agency is waiting on it.
 pub fn Review.record_question(edit self, take question: Question) -> Outcome {
   claim (result is :unreferred) == not is_expected(old self, (old question).asked_at)
-  claim @questions
-    == if result is :unreferred { old @questions } else { old @questions + [old question] }
+  claim took_question(old self, self, old question)
 
   if not @had_begun(question.asked_at) { return :unreferred }
   has_early_answer = @answers.any(answer => answer.is_too_early_for(question))
@@ -122,12 +128,23 @@ pub fn Review.record_question(edit self, take question: Question) -> Outcome {
   if has_early_answer { :early_answer } else { :taken }
 }
 
+pub spec fn took_question(before: Review, after: Review, question: Question) -> Bool {
+  if not is_expected(before, question.asked_at) { return identical(after, before) }
+  after.questions == before.questions + [question]
+    and identical(after, Review { ..before, questions: after.questions })
+}
+
 // Every answer is kept, since which one counts can't be told until its question has been read.
 pub fn Review.record_answer(edit self, answer: Answer) -> Outcome {
-  claim @answers == old @answers + [answer]
+  claim took_answer(old self, self, answer)
 
   @answers.push(answer)
   if @questions.any(question => answer.is_too_early_for(question)) { :early_answer } else { :taken }
+}
+
+pub spec fn took_answer(before: Review, after: Review, answer: Answer) -> Bool {
+  after.answers == before.answers + [answer]
+    and identical(after, Review { ..before, answers: after.answers })
 }
 
 fn Answer.is_too_early_for(self, question: Question) -> Bool {
@@ -154,33 +171,8 @@ fn Review.answered_on(self, question: Question) -> Day? {
 }
 
 pub fn Review.record_decision(edit self, take decision: Decision, at: Moment) -> Outcome {
-  // It's taken exactly when those plans had been referred. One that isn't changes nothing.
-  claim if was_sent(old self, old decision.revision, at) {
-    result is :taken
-  } else {
-    result is :unreferred and identical(self, old self)
-  }
-
-  // It closes the review if it's on the latest plans, and lateness goes by the first decision.
-  claim if result is :taken and old decision.revision == @revision {
-    @decision == Decision {
-      ..old decision,
-      responded_on: (old @decision)?.responded_on else old decision.responded_on,
-    }
-  } else {
-    @decision == old @decision
-  }
-
-  // It drops the questions about those plans or older ones, as of its own day, and no others.
-  claim @questions.size == (old @questions).size
-  claim every index, question in old @questions {
-    @questions[index]
-      == if result is :taken and question.revision <= old decision.revision {
-        Question { ..question, dropped_on: question.dropped_on else old decision.responded_on }
-      } else {
-        question
-      }
-  }
+  claim result == if was_sent(old self, old decision.revision, at) { :taken } else { :unreferred }
+  claim took_decision(old self, self, old decision, at)
 
   if not @was_referred(decision.revision, at) { return :unreferred }
 
@@ -196,6 +188,30 @@ pub fn Review.record_decision(edit self, take decision: Decision, at: Moment) ->
   }
 
   :taken
+}
+
+pub spec fn took_decision(before: Review, after: Review, decision: Decision, at: Moment) -> Bool {
+  if not was_sent(before, decision.revision, at) { return identical(after, before) }
+
+  // It closes the review if it's on the latest plans, and lateness goes by the first decision.
+  responded_on = before.decision?.responded_on else decision.responded_on
+  kept = if decision.revision == before.revision {
+    some(Decision { ..decision, responded_on })
+  } else {
+    before.decision
+  }
+
+  // It drops the questions about those plans or older ones, as of its own day, and no others.
+  identical(after, Review { ..before, decision: kept, questions: after.questions })
+    and after.questions.size == before.questions.size
+    and every index, question in before.questions {
+      after.questions[index]
+        == if question.revision <= decision.revision {
+          Question { ..question, dropped_on: question.dropped_on else decision.responded_on }
+        } else {
+          question
+        }
+    }
 }
 
 spec fn is_answer_to(answer: Answer, question: Question) -> Bool {
