@@ -7,7 +7,7 @@ import ./exchange { Message }
 import ./outcome { Outcome }
 import ./register
 import ./report { Report }
-import ./review { Answer, Decision, Question }
+import ./review { Answer, Decision, Question, Review }
 
 pub type Docket {
   pub readonly last_event: Int = 0,
@@ -34,9 +34,19 @@ pub type Docket {
     identical(@applications, old @applications)
   }
 
+  // No agency is ever left waiting for a referral that won't be sent. As a claim on the type, this
+  // would be tested at each start, which would be slow with a large backlog.
+  claim every method {
+    if forgets_nobody(old self) { forgets_nobody(self) }
+  }
+
 pub Docket is Bytes { is_saved = true }
 
-pub fn Docket.new(take calendar: Calendar) -> Docket { Docket { calendar } }
+pub fn Docket.new(take calendar: Calendar) -> Docket {
+  claim forgets_nobody(result)
+
+  Docket { calendar }
+}
 
 // Moves on to this day, with the calendar that the user now gives.
 pub fn Docket.advance(edit self, today: Day, calendar: Calendar) {
@@ -270,7 +280,15 @@ pub fn Docket.take_receipts(edit self, received_on: Map<Text, Day>) {
   claim every message in @outbox { not received_on.has(message.id()) }
   claim every message in old @outbox { received_on.has(message.id()) or @outbox.has(message) }
 
-  for message in copy @outbox {
+  claim @outbox == (old @outbox).filter(message => not received_on.has(message.id()))
+
+  // The receipts start the clocks of their own referrals, and change nothing else.
+  claim took_receipts(old self, self, old @outbox, received_on)
+
+  for index, message in copy @outbox {
+    invariant @outbox == old @outbox
+    invariant took_receipts(old self, self, (old @outbox)[..index], received_on)
+
     if message.content is :referral(referral) and received_on.get(message.id()) is some(day) {
       // There's no review to update if the application has closed since.
       _ = @update_review(message.application, message.agency, :received(referral.revision, day))
@@ -278,6 +296,55 @@ pub fn Docket.take_receipts(edit self, received_on: Map<Text, Day>) {
   }
 
   @outbox.retain(message => not received_on.has(message.id()))
+}
+
+spec fn took_receipts(
+  before: Docket,
+  after: Docket,
+  sent: [Message],
+  received_on: Map<Text, Day>,
+) -> Bool {
+  has_same_plans = every id: Text {
+    after.applications.get(id)?.revision == before.applications.get(id)?.revision
+      and identical(application_of(after, id).parts, application_of(before, id).parts)
+  }
+
+  has_same_plans and every id: Text, agency: Text {
+    match (review_of(before, id, agency), review_of(after, id, agency)) {
+      (some(was), some(now)) => if identical(now, was) {
+        was.received_on is not none or every message in sent {
+          not refers(message, id, agency, was.revision) or not received_on.has(message.id())
+        }
+      } else {
+        now.received_on is some(day)
+          and review.took_receipt(was, now, was.revision, day)
+          and any message in sent {
+            refers(message, id, agency, was.revision) and received_on.get(message.id()) == day
+          }
+      }
+      (was, now) => was is none and now is none
+    }
+  }
+}
+
+spec fn review_of(docket: Docket, id: Text, agency: Text) -> Review? {
+  application_of(docket, id).reviews.get(agency)
+}
+
+spec fn refers(message: Message, id: Text, agency: Text, revision: Int) -> Bool {
+  message.application == id
+    and message.agency == agency
+    and message.content is :referral(referral)
+    and referral.revision == revision
+}
+
+// Whether each review whose clock hasn't started has its referral waiting in the outbox.
+spec fn forgets_nobody(docket: Docket) -> Bool {
+  every id: Text, agency: Text {
+    if review_of(docket, id, agency) is some(waiting) and waiting.received_on is none {
+      any message in docket.outbox { refers(message, id, agency, waiting.revision) }
+    }
+  }
 }
 
 pub fn Docket.reports(self) -> List<Report> {
