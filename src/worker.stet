@@ -34,6 +34,13 @@ pub fn Worker.new(
 // Returns whether everything is up to date. What a service couldn't do is left for the next pass,
 // so this only fails if the docket can't be saved.
 pub fn Worker.run_pass(edit self) -> Bool {
+  // The order of a pass, and that it only reports once the register has been read to its end.
+  claim before Register.events_after(_, _) { Exchange.responses_after returned _ }
+  claim before Worker.send_messages(_) { Worker.take_news returned _ }
+  claim before Worker.publish_reports(_, as_of) {
+    last Register.events_after returned read and read.complete_as_of == as_of
+  }
+
   // The register is read last. So if an approval has been read, so has any amendment before it.
   responses = @exchange.responses_after(@docket.last_response)
   events = @register.events_after(@docket.last_event)
@@ -47,6 +54,30 @@ pub fn Worker.run_pass(edit self) -> Bool {
 }
 
 fn Worker.take_news(edit self, events: Batch<Event>, responses: Batch<Response>) {
+  // Each item is dated by its service, and never by when it happens to be read.
+  claim before Docket.take_event(_, event, day, _) { day == (old @config).day_of(event.at) }
+  claim before Docket.take_response(_, response, day) { day == (old @config).day_of(response.at) }
+
+  // No item is skipped.
+  claim every event in events.items { Docket.take_event(event: event) called }
+  claim if events.complete_as_of is not none {
+    every response in responses.items { Docket.take_response(response: response) called }
+  }
+
+  // No response is taken while an amendment may be unread.
+  claim if events.complete_as_of is none { Docket.take_response never called }
+
+  // Deadlines are only judged by a day that both feeds have reached, once all their items are in.
+  claim if succeeds {
+    match (events.complete_as_of, responses.complete_as_of) {
+      (some(register_time), some(exchange_time)) => @docket.today
+          == @config.day_of(min(register_time, exchange_time))
+        and every event in events.items { event.seq <= @docket.last_event }
+        and every response in responses.items { response.seq <= @docket.last_response }
+      else => @docket.today == old @docket.today
+    }
+  }
+
   progress = @progress()
   for event in events.items {
     outcome = @docket.take_event(event, @config.day_of(event.at), @config.agencies)
