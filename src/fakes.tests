@@ -94,6 +94,16 @@ pub fn Services.shown(self, application: Str, agency: Str) -> Text {
   if review.at("due_on").opt_text() is some(due) { "{status} {due}" } else { status }
 }
 
+pub fn Services.is_shown_late(self, application: Str, agency: Str) -> Bool {
+  report = json.parse(@report_on(application))
+  report.at("reviews").at(agency).at("decision").at("late").opt_bool() else false
+}
+
+pub fn Services.questions_shown(self, application: Str, agency: Str) -> List<Int> {
+  report = json.parse(@report_on(application))
+  report.at("reviews").at(agency).at("questions").items().map(open => open.at("question").int())
+}
+
 // Moves on to the start of this day in March.
 pub fn Services.go_to(edit self, day: Int) {
   @now = max(@now, time.Date.from_day_number(march(day)).start_of_day())
@@ -140,6 +150,8 @@ fn Services.add_response(
   response = fields.put("seq", @responses.size + 1).put("at", @now).put("application", application)
   @responses.push(response.put("agency", agency).put("revision", revision).finish())
 }
+
+pub fn Services.next_question(self) -> Int { @responses.size + 1 }
 
 // Returns the question's number.
 pub fn Services.ask(edit self, application: Str, agency: Str, revision: Int) -> Int {

@@ -1,7 +1,7 @@
 // Plays generated stories against the real program and a plain model. The model counts each clock
 // down a day at a time, is always running, and shares no code with the program.
 import time
-import server/scenarios { Peers, remove_file, run_command }
+import server/scenarios { Peers, remove_file, run_command, set_peer }
 import ./fakes { Services }
 import ./main
 
@@ -32,22 +32,33 @@ type Step =
   | amend(Part)
   | ask(Agency)
   | answer(Agency)
-  | approve(Agency)
+  | answer_and_then_ask(Agency)
+  | decide(Agency, Verdict)
   | approve_first_plans(Agency)
+  | approve_unsent_plans(Agency, Unsent)
   | run
+  | run_without(Service)
   | lose_docket_and_run
+
+type Verdict = approved | objected
+type Service = register | exchange
+
+// The next plans, or the latest if they changed nothing of this agency's.
+type Unsent = next | latest
 
 type FewDays = Int where 1 <= it <= 6
 type Story = List<Step> where it.size <= 40
 
 data Countdown {
   revision: Int = 1,   // the plans that it has to review
+  queued: Int = 1,     // the plans that the worker knows it has to send
   delivered: Int = 1,  // the plans that it has been sent
   days_left: Int,
   ran_out_on: Int? = none,
   questions: List<(Int, Int)> = [],  // the number and the revision of each that's open
   was_stopped_today: Bool = true,
-  is_approved: Bool = false,
+  verdict: Verdict? = none,
+  was_late: Bool = false,
 }
 
 fn Countdown.end_day(edit self, day: Int) {
@@ -60,7 +71,7 @@ fn Countdown.end_day(edit self, day: Int) {
 }
 
 fn Countdown.shown(self, today: Int) -> Text {
-  if @is_approved { return "approved" }
+  if @verdict is some(verdict) { return verdict.name }
   if @delivered != @revision { return "referring" }
   if @ran_out_on is some(day) { return "overdue {date_text(day)}" }
   if not @questions.is_empty() { return "paused" }
@@ -99,6 +110,7 @@ fn Model.amend(edit self, part: Part) {
     edit clock = @clocks[Int(agency)]
     clock = Countdown {
       revision: @revision,
+      queued: clock.queued,
       delivered: clock.delivered,
       days_left: agency.days,
       questions: clock.questions,
@@ -108,11 +120,19 @@ fn Model.amend(edit self, part: Part) {
   }
 }
 
-fn Model.approve(edit self, agency: Agency, revision: Int) {
-  Peers.decide("A", agency.name, revision, "approved")
+fn Model.ask(edit self, agency: Agency) {
+  edit clock = @clocks[Int(agency)]
+  clock.questions.push((Peers.ask("A", agency.name, clock.delivered), clock.delivered))
+  clock.was_stopped_today = true
+}
+
+fn Model.decide(edit self, agency: Agency, revision: Int, verdict: Verdict) {
+  Peers.decide("A", agency.name, revision, verdict.name)
   edit clock = @clocks[Int(agency)]
   clock.questions.retain(((_, about)) => about > revision)
-  if revision == clock.revision { clock.is_approved = true }
+  if revision != clock.revision { return }
+  if clock.verdict is none { clock.was_late = clock.ran_out_on is not none }
+  clock.verdict = verdict
 }
 
 fn Model.run_and_compare(edit self) {
@@ -120,8 +140,23 @@ fn Model.run_and_compare(edit self) {
   expect Peers.inbox.filter(line => line.contains("referral")).sorted() == @referrals.sorted()
   for agency in Agency.all {
     edit clock = @clocks[Int(agency)]
+    clock.queued = clock.revision
     clock.delivered = clock.revision
     expect Peers.shown("A", agency.name) == clock.shown(@today)
+    expect Peers.is_shown_late("A", agency.name) == clock.was_late
+    expect Peers.questions_shown("A", agency.name) == clock.questions.map(((number, _)) => number)
+  }
+}
+
+fn Model.run_without(edit self, service: Service) {
+  set_peer(service.name, :down)
+  expect run_command("run --config config.json --data data --once").exit_code == 3
+  set_peer(service.name, :ok)
+  for edit clock in @clocks {
+    match service {
+      :register => clock.delivered = clock.queued
+      :exchange => clock.queued = clock.revision
+    }
   }
 }
 
@@ -133,17 +168,24 @@ fn Model.play(edit self, step: Step) {
       Peers.go_to(@today)
     }
     :amend(part) => @amend(part)
-    :ask(agency) => {
-      edit clock = @clocks[Int(agency)]
-      clock.questions.push((Peers.ask("A", agency.name, clock.delivered), clock.delivered))
-      clock.was_stopped_today = true
-    }
+    :ask(agency) => @ask(agency)
     :answer(agency) => if @clocks[Int(agency)].questions.pop() is some((number, _)) {
       Peers.answer("A", agency.name, number)
     }
-    :approve(agency) => @approve(agency, @clocks[Int(agency)].delivered)
-    :approve_first_plans(agency) => @approve(agency, 1)
+    :answer_and_then_ask(agency) => {
+      Peers.answer("A", agency.name, Peers.next_question(), "too soon")
+      Peers.wait(6m)
+      @ask(agency)
+    }
+    :decide(agency, verdict) => @decide(agency, @clocks[Int(agency)].delivered, verdict)
+    :approve_first_plans(agency) => @decide(agency, 1, :approved)
+    :approve_unsent_plans(agency, unsent) => {
+      is_next = unsent is :next or @clocks[Int(agency)].revision == @revision
+      Peers.decide("A", agency.name, if is_next { @revision + 1 } else { @revision }, "approved")
+      Peers.wait(6m)
+    }
     :run => @run_and_compare()
+    :run_without(service) => @run_without(service)
     :lose_docket_and_run => {
       remove_file("data/docket")
       @run_and_compare()
