@@ -66,6 +66,10 @@ pub fn Docket.advance(edit self, today: Day, calendar: Calendar) {
 
 // Returns an agency that has a review but isn't listed. An amendment couldn't reopen that review.
 pub fn Docket.unlisted_agency(self, agencies: Agencies) -> Text? {
+  claim (result is none) == every _, state in @applications {
+    every agency, _ in state.reviews { agencies.has(agency) }
+  }
+
   for _, state in @applications {
     for agency, _ in state.reviews {
       if not agencies.has(agency) { return agency }

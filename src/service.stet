@@ -26,6 +26,11 @@ pub data Batch<T> { items: List<T>, complete_as_of: Moment? }
 
 // Reads everything that's numbered above `after`. `name` is the service's, for the log.
 pub fn read_feed<T: Json + Owned + Numbered>(api: web.Client, name: Str, after: Int) -> Batch<T> {
+  // A feed only counts as read to its end if the service said that it had no more.
+  claim if result.complete_as_of is some(time) {
+    any read_page<T>(_, _) returned page { not page.has_more and page.as_of == time }
+  }
+
   var items = List<T>()
   loop {
     page = read_page<T>(api, items.last()?.position() else after) catch e {

@@ -78,8 +78,15 @@ fn Worker.take_news(edit self, events: Batch<Event>, responses: Batch<Response>)
     }
   }
 
+  // Whatever has changed is saved, and so before any message about it is sent.
+  claim if succeeds {
+    @docket == old @docket or (last store.save(_, saved) returned _ and identical(saved, @docket))
+  }
+
   progress = @progress()
   for event in events.items {
+    invariant has_only_read(old @docket, @docket)
+
     outcome = @docket.take_event(event, @config.day_of(event.at), @config.agencies)
     log_outcome("event {event.seq}", event.application, outcome)
   }
@@ -87,6 +94,8 @@ fn Worker.take_news(edit self, events: Batch<Event>, responses: Batch<Response>)
   // Until the register is read to its end, a response may be about plans that aren't known yet.
   if events.complete_as_of is some(register_time) {
     for response in responses.items {
+      invariant has_only_read(old @docket, @docket)
+
       outcome = @docket.take_response(response, @config.day_of(response.at))
       log_outcome("response {response.seq}", response.application, outcome)
     }
@@ -97,6 +106,15 @@ fn Worker.take_news(edit self, events: Batch<Event>, responses: Batch<Response>)
   }
 
   if @progress() != progress { store.save(@folder, @docket) }
+}
+
+// The docket changes only along with its place in a feed, which never goes back.
+spec fn has_only_read(before: Docket, after: Docket) -> Bool {
+  after.last_event >= before.last_event
+    and after.last_response >= before.last_response
+    and (identical(after, before)
+      or after.last_event > before.last_event
+      or after.last_response > before.last_response)
 }
 
 fn log_outcome(item: LogLine, application: Str, outcome: Outcome) {
