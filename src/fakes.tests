@@ -21,6 +21,9 @@ pub shared type Services {
   // What the agencies have been sent, such as "A fire referral 1", in order.
   pub inbox: List<Text> = [],
   pub unknown_agency: Text? = none,
+  pub refused_id: Text? = none,
+  // A service, and the place in its feed from which it fails.
+  pub feed_breaks_at: (Text, Int)? = none,
 }
 
 pub fn Services.new() -> Services { Services {} }
@@ -32,6 +35,12 @@ pub Services is Peers {
     }
 
     @now += 1ms
+    if @feed_breaks_at is some((peer, after))
+        and request.peer == peer
+        and request.query.get("after") == "{after}" {
+      return FakeResponse { status: 500 }
+    }
+
     match (request.peer[..], request.route) {
       ("register", ["GET", "feed"]) => page(@events, request, @now)
       ("register", ["POST", "reports"]) => @keep_report(request)
@@ -54,9 +63,9 @@ fn page(items: [Text], request: PeerRequest, now: Moment) -> FakeResponse {
 
 fn Services.deliver(edit self, request: PeerRequest) -> FakeResponse {
   agency = request.text_at("agency")
-  if agency == @unknown_agency { return FakeResponse { status: 422 } }
-
   id = request.text_at("id")
+  if agency == @unknown_agency or id == @refused_id { return FakeResponse { status: 422 } }
+
   if not @deliveries.has(id) {
     number = match request.text_at("type") {
       "referral" => " {request.int_at("revision")}"
@@ -83,6 +92,8 @@ fn Services.keep_report(edit self, request: PeerRequest) -> FakeResponse {
 
   FakeResponse { status: 204 }
 }
+
+pub fn Services.delivered(self, id: Str) -> Text { @deliveries[id].body }
 
 pub fn Services.report_on(self, application: Str) -> Text { @reports[application].body }
 

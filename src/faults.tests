@@ -89,6 +89,24 @@ test "a report that timed out and arrives late doesn't undo a newer one" {
   })
 }
 
+test "a report whose reply was lost is undone if the review goes back to how it was" {
+  with_referrals(() => {
+    Peers.decide("A", "fire", 1, "objected")
+    process = start_command("{run} --every 1m")
+    wait(1s)
+    set_peer_behavior("register", Behavior { path: "/reports", delay: 20s })
+    Peers.decide("A", "fire", 1, "approved")
+    wait(100s)
+    expect Peers.shown("A", "fire") == "approved"
+
+    set_peer_behavior("register", Behavior { path: "/reports" })
+    Peers.decide("A", "fire", 1, "objected")
+    wait(2m)
+    expect Peers.shown("A", "fire") == "objected"
+    process.signal(:term)
+  })
+}
+
 test "agencies that respond together are all heard, through flaky services and kills" {
   set_time_limit(120s)
   with_referrals(() => {
@@ -142,11 +160,13 @@ table BadPage  | body: Str {
   never_ends   | `{"items":[],"has_more":true,AS_OF}`
   goes_back    | `{"items":[{"seq":1,AT,"application":"A","type":"closed"}],"has_more":true,AS_OF}`
   unknown_type | `{"items":[{"seq":2,AT,"application":"A","type":"moved"}],"has_more":false,AS_OF}`
+  unsorted     | `{"items":[{"seq":3,CLOSED},{"seq":2,CLOSED}],"has_more":false,AS_OF}`
 }
 
 test "a feed that can't be understood is an outage, and nothing in it is skipped" {
   with_referrals(() => {
     body = each(BadPage.all).body
+      .replace("CLOSED", `AT,"application":"A","type":"closed"`)
       .replace("AS_OF", `"as_of":"2027-04-01T00:00:00Z"`)
       .replace("AT", `"at":"2027-03-01T00:00:00Z"`)
     set_peer_behavior("register", Behavior { path: "/feed", body })

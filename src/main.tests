@@ -52,6 +52,34 @@ test "a refused referral is kept, in its order, and holds up no other agency's" 
   })
 }
 
+test "a refused message holds up only that agency's later ones about that application" {
+  with_services(() => {
+    Peers.refused_id = "1-water"
+    Peers.lodge("A", 1, "drains=a")
+    Peers.lodge("A", 2, "drains=b")
+    Peers.lodge("B", 1, "drains=a")
+    expect run_once().exit_code == 3 and Peers.inbox == ["B water referral 1"]
+
+    Peers.refused_id = none
+    catch_up()
+    expect Peers.inbox[1..] == ["A water referral 1", "A water referral 2"]
+  })
+}
+
+test "each kind of message reaches the exchange as PROTOCOL.md gives it" {
+  with_referrals(() => {
+    Peers.answer("A", "fire", Peers.ask("A", "fire", 1))
+    Peers.close("A")
+    catch_up()
+    expect ["1-fire", "2-fire", "3-fire"].map(id => Peers.delivered(id)) == [
+      `{"type":"referral","id":"1-fire","application":"A","agency":"fire",`
+        + `"revision":1,"allowed_days":5,"parts":["exits","access"]}`,
+      `{"type":"answer","id":"2-fire","application":"A","agency":"fire","question":1,"text":"2 m"}`,
+      `{"type":"closed","id":"3-fire","application":"A","agency":"fire"}`,
+    ]
+  })
+}
+
 test "a bad config or a damaged docket stops it before it sends anything" {
   with_services(() => {
     catch_up()
@@ -60,6 +88,14 @@ test "a bad config or a damaged docket stops it before it sends anything" {
     expect run_once().exit_code == 1
     write_file("config.json", "[]")
     expect run_once().exit_code == 2 and Peers.inbox.is_empty()
+  })
+}
+
+test "a docket that can't be read isn't taken for one that's missing" {
+  with_services(() => {
+    write_file("data/docket/inside", "")
+    since = checkpoint()
+    expect run_once().exit_code == 1 and since.outgoing_calls("GET").is_empty()
   })
 }
 
@@ -137,6 +173,37 @@ test "nobody is marked overdue while their response can't be read" {
 
     set_peer("exchange", :ok)
     expect shown_on(20) == "approved, overdue 2027-03-16"
+  })
+}
+
+test "nobody is marked overdue while a feed can only be read in part" {
+  with_referrals(() => {
+    for _ in 0..2 { Peers.decide("A", "roads", 1, "objected") }
+    Peers.decide("A", "fire", 1, "approved")
+    Peers.go_to(20)
+    Peers.feed_breaks_at = ("exchange", 2)
+    expect run_once().exit_code == 3 and Peers.shown("A", "fire") == "in_review 2027-03-09"
+
+    Peers.feed_breaks_at = none
+    expect shown_on(20) == "approved, objected"
+  })
+}
+
+test "clocks start and run out by the office's own dates and weekend" {
+  with_services(() => {
+    edit_config(`"UTC"`, `"Australia/Sydney", "weekend": ["sunday"]`)
+    Peers.wait(13h)  // In Sydney, Tuesday the 2nd has just begun.
+    Peers.lodge("A", 1, "drains=a")
+    catch_up()
+    expect Peers.shown("A", "water") == "in_review 2027-03-06"
+
+    Peers.go_to(6)
+    Peers.wait(13h - 1m)
+    catch_up()
+    expect Peers.shown("A", "water") == "in_review 2027-03-06"
+    Peers.wait(1m)
+    catch_up()
+    expect Peers.shown("A", "water") == "overdue 2027-03-06"
   })
 }
 
@@ -252,6 +319,19 @@ test "a signal stops it at once in the middle of a call, and the next run finish
     wait(10s)
     set_peer_behavior("exchange", Behavior { path: "/messages" })
     expect shown_on(3) == "in_review 2027-03-09, in_review 2027-03-16" and Peers.inbox.size == 2
+  })
+}
+
+test "a receipt that came before a signal is saved" {
+  with_services(() => {
+    Peers.lodge("A", 1, "drains=a")
+    Peers.lodge("A", 2, "drains=b")
+    set_peer_behavior("exchange", Behavior { path: "/messages", delay: 8s })
+    process = start_worker()
+    wait(12s)
+    process.signal(:term)
+    expect process.wait_for_exit(1s) == 0
+    expect run_command("status --data data").stdout.contains("waiting to be sent: 1")
   })
 }
 

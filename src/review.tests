@@ -150,3 +150,19 @@ test "a question that names the wrong revision still pauses the clock" {
   review.ask(1, 7, 3)
   expect review.on(30) == :paused
 }
+
+test "an answer that the first version saved still counts on its question's own day" {
+  question = QuestionV1 { id: 1, revision: 1, text: "", asked_on: march(3) }
+  var review = upgraded(ReviewV1 {
+    revision: 1,
+    allowed_days: 5,
+    received_on: march(1),
+    questions: [question],
+    answered_on: Map.of_pairs([(2, march(4))]),
+  })
+
+  // These are the first moment of the 3rd and the last of the 4th, anywhere on earth.
+  expect review.record_answer(Answer { question: 1, at: noon(3) - 26h, day: march(3) }) == :taken
+  unread = Question { id: 2, revision: 1, text: "", asked_at: noon(5), asked_on: march(4) }
+  expect review.record_question(unread) == :taken and review.due() == march(10)
+}
