@@ -302,6 +302,8 @@ pub fn Docket.take_receipts(edit self, received_on: Map<Text, Day>) {
   @outbox.retain(message => not received_on.has(message.id()))
 }
 
+// A review changes exactly if it had no clock, and one of these messages is its referral and has a
+// receipt. Its clock then starts on that receipt's day.
 spec fn took_receipts(
   before: Docket,
   after: Docket,
@@ -356,6 +358,7 @@ pub fn Docket.reports(self) -> List<Report> {
   claim result.size == @applications.size
   claim every index, entry in @applications.entry_list() {
     result[index].application == entry.key
+      and result[index].revision == entry.value.revision
       and report.shows_all(result[index], entry.value, @calendar, @today)
   }
 

@@ -88,6 +88,7 @@ pub fn Review.reopen(edit self, revision: Revision, allowed_days: AllowedDays, l
 // This goes by their times, since the order in which the feeds are read changes with each outage.
 fn can_follow(at: Moment, cause: Moment) -> Bool { at >= cause - max_skew }
 
+// By more than five minutes. It doesn't use max_skew, so that a slip there fails a proof.
 spec fn is_well_before(one: Moment, other: Moment) -> Bool {
   other.micros() - one.micros() > 300_000_000
 }

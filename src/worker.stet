@@ -58,6 +58,10 @@ fn Worker.take_news(edit self, events: Batch<Event>, responses: Batch<Response>)
   claim before Docket.take_event(_, event, day, _) { day == (old @config).day_of(event.at) }
   claim before Docket.take_response(_, response, day) { day == (old @config).day_of(response.at) }
 
+  // The agencies and the calendar are the config's.
+  claim before Docket.take_event(_, _, _, agencies) { identical(agencies, (old @config).agencies) }
+  claim before Docket.advance(_, _, calendar) { identical(calendar, (old @config).calendar) }
+
   // No item is skipped.
   claim every event in events.items { Docket.take_event(event: event) called }
   claim if events.complete_as_of is not none {
