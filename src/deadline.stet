@@ -87,15 +87,8 @@ pub fn due_day(calendar: Calendar, pauses: [Pause], start: Day, allowed: Allowed
   claim every today: Day {
     has_run_out(calendar, pauses, start, allowed, today) == (result is some(due) and due < today)
   } by {
-    if today > start {
-      charged_days_grow(calendar, pauses, start, today - 1, last_day)
-      if result is some(due) {
-        if due < today {
-          charged_days_grow(calendar, pauses, start, due, today - 1)
-        } else {
-          charged_days_grow(calendar, pauses, start, today - 1, due - 1)
-        }
-      }
+    if result is some(due) and due < today {
+      charged_days_grow(calendar, pauses, start, due, today - 1)
     }
   }
 

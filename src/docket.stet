@@ -290,7 +290,6 @@ pub fn Docket.take_receipts(edit self, received_on: Map<Text, Day>) {
   claim took_receipts(old self, self, old @outbox, received_on)
 
   for index, message in copy @outbox {
-    invariant @outbox == old @outbox
     invariant took_receipts(old self, self, (old @outbox)[..index], received_on)
 
     if message.content is :referral(referral) and received_on.get(message.id()) is some(day) {

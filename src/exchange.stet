@@ -41,8 +41,6 @@ pub fn Message.id(self) -> Text { "{@event}-{@agency}" }
 // The exchange never takes one message for a repeat of another.
 pub proof fn ids_differ(one: Message, other: Message) {
   claim (one.id() == other.id()) == (one.event == other.event and one.agency == other.agency)
-
-  distinct_ints_print_differently(one.event, other.event)
 }
 
 pub type Exchange { api: web.Client }

@@ -89,8 +89,6 @@ fn Worker.take_news(edit self, events: Batch<Event>, responses: Batch<Response>)
 
   progress = @progress()
   for event in events.items {
-    invariant has_only_read(old @docket, @docket)
-
     outcome = @docket.take_event(event, @config.day_of(event.at), @config.agencies)
     log_outcome("event {event.seq}", event.application, outcome)
   }
