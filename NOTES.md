@@ -10,6 +10,8 @@ SPEC.md leaves these to the law of the place, so the owner should check them.
 - **When does a pause end?** On the day that the register records the answer, as SPEC.md says, even
   if an outage keeps that answer from the agency until later.
 - **Is silence consent?** No. An overdue review stays open, and a late decision still closes it.
+- **What if an agency names the wrong revision?** Its decision is ignored, since nobody can tell
+  which plans it meant, and its clock goes on. Only the log says so, and the agency isn't told.
 
 ## Rules that must always hold
 1. An agency gets exactly its allowed working days, not counting the days when it's paused.
@@ -48,3 +50,4 @@ SPEC.md leaves these to the law of the place, so the owner should check them.
   messages to that agency about that application.
 - A damaged docket stops the worker. If the file is removed, the worker rebuilds it from the feeds
   without repeating a referral, but by today's config, so the config has to be the one it was using.
+- A docket that the first version saved is still read, but that version can't read one of today's.

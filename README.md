@@ -47,21 +47,45 @@ The config is read at the start, and demo/config.json is an example.
 | 3 | `--once` left work for the next run, as when a service is down |
 
 ## What's proved, and what's tested
-Proved, for every input:
-- A deadline is the day on which exactly the allowed number of working days has passed, leaving out
-  pauses. Which dates are working days is only tested.
-- Each of a review's questions pauses it from the day it was asked, until the day it's answered or
-  dropped. Updating one agency's review changes no other's.
-- A review is only overdue if it has no decision and its days ran out before the day it's judged on.
-- Newer plans open or reopen exactly the reviews that cover a changed part, with their full days.
-- A review is only closed, or reported as approved, by a decision on the plans that it's now about.
-- An event or a response that's read again changes nothing, a second receipt doesn't restart a clock,
-  and recording receipts removes from the outbox only the messages that have one.
-- The saved state decodes to exactly what was encoded.
+Proved, for every input, of the calls that return:
+- **Deadlines.** A deadline is the day on which exactly the allowed number of working days has
+  passed, leaving out pauses. Which dates are working days is only tested.
+- **Pauses.** Each question pauses its review from the day it was asked. Only two things end that:
+  the first answer to it that isn't dated before it, or that agency's decision on referred plans
+  that are at least as new as the question's. Reopening a review keeps its questions and answers.
+- **Responses.** A question, an answer or a decision is recorded in its own agency's review, and
+  changes no other review of any application. A decision on plans that weren't referred to that
+  agency, or hadn't been lodged, changes no review. An item that's read again changes nothing.
+- **Amendments.** Newer plans open or reopen exactly the reviews that cover a changed part, with
+  their full days. A review is only closed by a decision on the plans that it's now about.
+- **Referrals.** An event queues one message for each agency that's owed one, with the right
+  content, and no other. No two messages that a docket ever queues share an id. A message stays in
+  the outbox until there's a receipt for it, and a review whose clock hasn't started always has its
+  referral there. A receipt starts the clock of its own referral, once, and no other.
+- **Reports.** Each open application's report has all its reviews and no others, each with the right
+  status, dates, lateness and open questions. A review is overdue exactly when it has no decision
+  and its days ran out before the day that it's judged on.
+- **A pass.** It takes every event that it has read, and once the register has no more, every
+  response, each at the date that its service gave. The day that reviews are judged on moves only
+  when both services have said that they have no more, and to the earlier of their two times. What
+  it has taken is saved before it sends anything, and it reports only after reading all the events.
+- **Saving.** The saved state decodes to exactly what was encoded.
 
-The code that joins these to the services is only tested. That includes giving each event its date
-and its review, marking every overdue review, and judging only by days that both feeds have been read
-through. So are retries, stopping, and that no crash changes a clock or repeats a referral, which
-also relies on the exchange delivering each message id once. The tests run the real program against
-fake services under kills, power cuts and lost replies, and compare it with a model that counts down
-a day at a time. test/run.py runs the built program on 3,000 applications.
+Where the proofs stop:
+- "Before" means by more than the five minutes that PROTOCOL.md lets the services' clocks differ.
+- Plans count as referred once their referral is queued, since its receipt may be lost. So a
+  decision is taken if it names plans that the agency is owed, but has yet to be sent.
+- The first version's docket doesn't say which plans were referred, or when. For its reviews, every
+  revision up to the one that was saved counts as referred, and times are known only by their dates.
+- That no referral is repeated also relies on the exchange delivering each id once, and on the
+  register sending nothing about an application after it has closed.
+
+Checked at run time: that each feed page is well formed and in order, and that a saved docket has no
+review that's closed by a decision on other plans.
+
+Only tested: turning a time into the office's date, the JSON that's sent and read, following a feed
+from page to page, sending the outbox in order and dating its receipts, getting each changed report
+to the register, the log, retries, stopping, and reading the first version's docket. So is that no
+crash changes a clock or repeats a referral. The tests run the real program against fake services
+under kills, power cuts and lost replies, and compare it with a model that counts down a day at a
+time, through outages and stray items. test/run.py runs the built program on 3,000 applications.
