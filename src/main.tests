@@ -258,6 +258,35 @@ test "a decision from before the plans were lodged doesn't close their review, w
   })
 }
 
+test "an approval from before the agency was sent the amended plans doesn't close their review" {
+  with_referrals(() => {
+    Peers.lodge("A", 2, "exits=b access=a")
+    Peers.refused_id = "2-fire"
+    if each(true, false) { expect run_once().exit_code == 3 }
+    Peers.go_to(2)
+    Peers.decide("A", "fire", 2, "approved")
+    if each(true, false) {
+      expect run_once().exit_code == 3 and Peers.shown("A", "fire") == "referring"
+    }
+
+    Peers.refused_id = none
+    expect shown_on(3) == "in_review 2027-03-11, in_review 2027-03-16"
+  })
+}
+
+test "a decision counts if the referral arrived first, even though its receipt was lost" {
+  with_services(() => {
+    Peers.lodge("A", 1, "access=a")
+    set_peer("exchange", :slow(20s))
+    expect run_once().exit_code == 3
+
+    set_peer("exchange", :ok)
+    Peers.go_to(2)
+    Peers.decide("A", "fire", 1, "approved")
+    expect shown_on(12) == "approved, in_review 2027-03-16" and not Peers.is_shown_late("A", "fire")
+  })
+}
+
 test "a question from before the agency had a review doesn't pause it, whenever it's read" {
   with_referrals(() => {
     _ = Peers.ask("A", "water", 1)
