@@ -43,8 +43,8 @@ type Step =
 type Verdict = approved | objected
 type Service = register | exchange
 
-// The next plans, or the latest if they changed nothing of this agency's.
-type Unsent = next | latest
+// Which plans an agency names. It names the next ones if it has been sent those.
+type Unsent = next | latest | owed
 
 type FewDays = Int where 1 <= it <= 6
 type Story = List<Step> where it.size <= 40
@@ -180,9 +180,15 @@ fn Model.play(edit self, step: Step) {
     :decide(agency, verdict) => @decide(agency, @clocks[Int(agency)].delivered, verdict)
     :approve_first_plans(agency) => @decide(agency, 1, :approved)
     :approve_unsent_plans(agency, unsent) => {
-      is_next = unsent is :next or @clocks[Int(agency)].revision == @revision
-      Peers.decide("A", agency.name, if is_next { @revision + 1 } else { @revision }, "approved")
-      Peers.wait(6m)
+      clock = @clocks[Int(agency)]
+      revision = match unsent {
+        :latest if @revision > clock.delivered => @revision
+        :owed if clock.revision > clock.delivered => clock.revision
+        else => @revision + 1
+      }
+
+      Peers.decide("A", agency.name, revision, "approved")
+      Peers.wait(1s)
     }
     :run => @run_and_compare()
     :run_without(service) => @run_without(service)

@@ -285,6 +285,9 @@ pub fn Review.status(self, calendar: Calendar, today: Day) -> Status {
 
   claim is_status(self, calendar, today, result)
 
+  // No agency is shown to have decided on plans that aren't known to have reached it.
+  claim if result is :approved | :objected { @received_on is not none }
+
   if @decision is some(decision) {
     return match decision.verdict {
       :approved => :approved
