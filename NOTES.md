@@ -40,9 +40,10 @@ SPEC.md leaves these to the law of the place, so the owner should check them.
   register's can't. Deadlines stay where they were, and the marks follow once both can be read.
 - A feed page that's malformed is treated as an outage, and never skipped. An item that's well formed
   but matches no open application or review is logged and ignored.
-- A decision on a revision that wasn't referred to that agency, or that's dated before those plans
-  were lodged, is logged and ignored. So is a question from before the agency had any review. A
-  question that only names the wrong revision still pauses the clock, and is passed on.
+- A decision is logged and ignored unless the exchange had by then accepted that agency's referral of
+  the revision that it names. If the receipt was lost, the decision shows once it's been got again.
+- A question from before the agency had any review is logged and ignored. One that only names the
+  wrong revision still pauses the clock, and is passed on.
 - An answer that's dated before its question ends no pause. That's logged once both have been read.
   Like every answer, it's still passed on to the agency.
 - "Before" in those two rules means by more than five minutes, as the services' clocks may differ.
@@ -50,4 +51,4 @@ SPEC.md leaves these to the law of the place, so the owner should check them.
   messages to that agency about that application.
 - A damaged docket stops the worker. If the file is removed, the worker rebuilds it from the feeds
   without repeating a referral, but by today's config, so the config has to be the one it was using.
-- A docket that the first version saved is still read, but that version can't read one of today's.
+- A docket that an earlier version saved is still read, but that version can't read one of today's.

@@ -66,4 +66,5 @@ Sends a message to an agency. It has an `id`, an `application`, an `agency` and 
 | `closed` | | No more is needed for this application |
 
 The reply is `{"received_at": "…"}`. **The exchange delivers each `id` once.** If it has seen the id
-before, it does nothing, and replies with the same time as it did then.
+before, it does nothing, and replies with the same time as it did then. That time is by the same
+clock as its feed's `at`, to the second or finer, so it shows which plans an agency had as it decided.

@@ -51,11 +51,11 @@ Proved, for every input, of the calls that return:
 - **Deadlines.** A deadline is the day on which exactly the allowed number of working days has
   passed, leaving out pauses. Which dates are working days is only tested.
 - **Pauses.** Each question pauses its review from the day it was asked. Only two things end that:
-  the first answer to it that isn't dated before it, or that agency's decision on referred plans
+  the first answer to it that isn't dated before it, or that agency's later decision on plans
   that are at least as new as the question's. Reopening a review keeps its questions and answers.
 - **Responses.** A question, an answer or a decision is recorded in its own agency's review, and
-  changes no other review of any application. A decision on plans that weren't referred to that
-  agency, or hadn't been lodged, changes no review. An item that's read again changes nothing.
+  changes no other review of any application. A decision counts only if a receipt shows that the
+  agency had been sent those plans by then. An item that's read again changes nothing.
 - **Amendments.** Newer plans open or reopen exactly the reviews that cover a changed part, with
   their full days. A review is only closed by a decision on the plans that it's now about.
 - **Referrals.** An event queues one message for each agency that's owed one, with the right
@@ -73,10 +73,9 @@ Proved, for every input, of the calls that return:
 
 Where the proofs stop:
 - "Before" means by more than the five minutes that PROTOCOL.md lets the services' clocks differ.
-- Plans count as referred once their referral is queued, since its receipt may be lost. So a
-  decision is taken if it names plans that the agency is owed, but has yet to be sent.
-- The first version's docket doesn't say which plans were referred, or when. For its reviews, every
-  revision up to the one that was saved counts as referred, and times are known only by their dates.
+- Earlier versions didn't save the times of receipts. In their dockets, the plans that had been
+  referred count as sent once they were lodged, and in the first version's, so does any earlier
+  revision.
 - That no referral is repeated also relies on the exchange delivering each id once, and on the
   register sending nothing about an application after it has closed.
 
@@ -85,7 +84,7 @@ review that's closed by a decision on other plans.
 
 Only tested: turning a time into the office's date, the JSON that's sent and read, following a feed
 from page to page, sending the outbox in order and dating its receipts, getting each changed report
-to the register, the log, retries, stopping, and reading the first version's docket. So is that no
+to the register, the log, retries, stopping, and reading earlier versions' dockets. So is that no
 crash changes a clock or repeats a referral. The tests run the real program against fake services
 under kills, power cuts and lost replies, and compare it with a model that counts down a day at a
 time, through outages and stray items. test/run.py runs the built program on 3,000 applications.

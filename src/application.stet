@@ -1,9 +1,9 @@
 // One building application: its latest plans, and each agency's review of them.
 import bytes { Bytes }
 import json { Json }
-import ./deadline { AllowedDays, Day }
+import ./deadline { AllowedDays }
 import ./outcome { Outcome }
-import ./review { Answer, Decision, Question, Review, Revision }
+import ./review { Answer, Decision, Question, Receipt, Review, Revision }
 
 pub data Agency is Json { days: AllowedDays, parts: List<Text> }
 pub type Agencies = Map<Text, Agency>
@@ -16,10 +16,10 @@ pub data Referral { revision: Revision, allowed_days: AllowedDays, parts: List<T
 
 // Something that happened to a single review.
 pub type Update =
-  | received(revision: Revision, day: Day)
+  | received(revision: Revision, receipt: Receipt)
   | asked(Question)
   | answered(Answer)
-  | decided(decision: Decision, at: Moment)
+  | decided(Decision)
 
 pub type Application {
   pub readonly revision: Int = 0,  // 0 until it has plans
@@ -82,11 +82,27 @@ pub fn Application.take_plans(
   if revision <= @revision { return referrals }
 
   for name, agency in agencies {
+    invariant every other: Text {
+      referrals.has(other)
+        == (not _rest.has(other) and needs_referral(old self, revision, parts, agencies, other))
+    }
+
+    invariant every other: Text {
+      if referrals.has(other) {
+        agencies.has(other)
+          and @reviews.get(other) is some(reopened)
+          and is_fresh(reopened, revision, agencies[other])
+          and keeps_history((old @reviews).get(other), reopened, lodged_at)
+      } else {
+        identical(@reviews.get(other), (old @reviews).get(other))
+      }
+    }
+
     changed = agency.parts.filter(part => @parts.get(part) != parts.get(part))
     if changed.is_empty() { continue }
 
     edit review = @reviews.get_or_insert(name, Review(revision, agency.days, lodged_at))
-    review.reopen(revision, agency.days, lodged_at)
+    review.reopen(revision, agency.days)
     referrals[name] = Referral { revision, allowed_days: agency.days, parts: changed }
   }
 
@@ -110,39 +126,28 @@ pub spec fn took_plans(
     if needs_referral(before, revision, parts, agencies, name) {
       after.reviews.get(name) is some(review)
         and is_fresh(review, revision, agencies[name])
-        and keeps_history(before.reviews.get(name), review, revision, lodged_at)
+        and keeps_history(before.reviews.get(name), review, lodged_at)
     } else {
       identical(after.reviews.get(name), before.reviews.get(name))
     }
   }
 }
 
+// With no receipt, it has no clock, and no decision closes it.
 spec fn is_fresh(review: Review, revision: Revision, agency: Agency) -> Bool {
-  review.revision == revision
-    and review.allowed_days == agency.days
-    and review.decision is none
-    and review.received_on is none
+  review.revision == revision and review.allowed_days == agency.days and review.received_on is none
 }
 
-// An amendment neither ends a pause nor starts one, and only those plans count as newly referred.
-spec fn keeps_history(
-  before: Review?,
-  after: Review,
-  revision: Revision,
-  lodged_at: Moment,
-) -> Bool {
+// An amendment neither ends a pause nor starts one, and no plans count as sent because of it.
+spec fn keeps_history(before: Review?, after: Review, lodged_at: Moment) -> Bool {
   after.questions == (before?.questions else [])
     and after.answers == (before?.answers else [])
+    and after.decisions == (before?.decisions else [])
     and after.unlisted_through == (before?.unlisted_through else 0)
-    and every plans: Revision {
-      after.lodged_at.get(plans)
-        == if plans == revision {
-          some(lodged_at)
-        } else if before is some(earlier) {
-          earlier.lodged_at.get(plans)
-        } else {
-          none
-        }
+    and match before {
+      some(earlier) =>
+        after.opened_at == earlier.opened_at and identical(after.received_at, earlier.received_at)
+      none => after.opened_at == lodged_at and after.received_at.is_empty()
     }
 }
 
@@ -152,10 +157,10 @@ pub fn Application.update_review(edit self, agency: Str, take update: Update) ->
 
   edit review = @reviews.get(agency) else return :unmatched
   match take update {
-    :received(revision, day) => review.record_receipt(revision, day)
+    :received(revision, receipt) => review.record_receipt(revision, receipt)
     :asked(question) => return review.record_question(question)
     :answered(answer) => return review.record_answer(answer)
-    :decided(decision, at) => return review.record_decision(decision, at)
+    :decided(decision) => return review.record_decision(decision)
   }
 
   :taken
@@ -170,10 +175,10 @@ pub spec fn took_update(
   was = before.reviews.get(agency) else return identical(after, before)
   now = after.reviews.get(agency) else return false
   is_recorded = match update {
-    :received(revision, day) => review.took_receipt(was, now, revision, day)
+    :received(revision, receipt) => review.took_receipt(was, now, revision, receipt)
     :asked(question) => review.took_question(was, now, question)
     :answered(answer) => review.took_answer(was, now, answer)
-    :decided(decision, at) => review.took_decision(was, now, decision, at)
+    :decided(decision) => review.took_decision(was, now, decision)
   }
 
   // Nothing that one agency says or is told changes another's review, and so its clock.

@@ -42,12 +42,22 @@ test "plans that aren't newer change nothing" {
 
 test "an approval stands only where the amendment changed nothing" {
   var application = lodged()
+  receipt = Receipt { at: noon(1), day: march(1) }
+  for agency in ["fire", "roads"] { _ = application.update_review(agency, :received(1, receipt)) }
   _ = application.amend(2, [("exits", "b"), ("access", "a")])
 
-  approval = Decision { revision: 1, verdict: :approved, comment: "", responded_on: march(3) }
-  expect application.update_review("fire", :decided(approval, noon(3))) == :taken
-  expect application.update_review("roads", :decided(approval, noon(3))) == :taken
-  expect application.update_review("water", :decided(approval, noon(3))) == :unmatched
+  approval = Decision {
+    seq: 1,
+    revision: 1,
+    verdict: :approved,
+    comment: "",
+    at: noon(3),
+    responded_on: march(3),
+  }
+
+  expect application.update_review("fire", :decided(approval)) == :taken
+  expect application.update_review("roads", :decided(approval)) == :taken
+  expect application.update_review("water", :decided(approval)) == :unmatched
   expect application.reviews.map((_, review) => review.status(weekdays_only(), march(3)))
     == [:referring, :approved]
 }

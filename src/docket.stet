@@ -7,7 +7,7 @@ import ./exchange { Message }
 import ./outcome { Outcome }
 import ./register
 import ./report { Report }
-import ./review { Answer, Decision, Question, Review }
+import ./review { Answer, Decision, Question, Receipt, Review, Revision }
 
 pub type Docket {
   pub readonly last_event: Int = 0,
@@ -246,10 +246,14 @@ pub fn Docket.take_response(edit self, response: exchange.Response, day: Day) ->
       asked_at: response.at,
       asked_on: day,
     })
-    :decision(made) => :decided(
-      Decision { revision, verdict: made.verdict, comment: made.comment, responded_on: day },
-      response.at,
-    )
+    :decision(made) => :decided(Decision {
+      seq: response.seq,
+      revision,
+      verdict: made.verdict,
+      comment: made.comment,
+      at: response.at,
+      responded_on: day,
+    })
   }
 
   @update_review(response.application, response.agency, update)
@@ -263,51 +267,47 @@ spec fn update_from(response: exchange.Response, day: Day) -> Update {
       text: asked.text,
       asked_at: response.at,
       asked_on: day,
-      dropped_on: none,
     })
-    :decision(made) => :decided(
-      Decision {
-        revision: response.revision,
-        verdict: made.verdict,
-        comment: made.comment,
-        responded_on: day,
-      },
-      response.at,
-    )
+    :decision(made) => :decided(Decision {
+      seq: response.seq,
+      revision: response.revision,
+      verdict: made.verdict,
+      comment: made.comment,
+      at: response.at,
+      responded_on: day,
+    })
   }
 }
 
-// Takes the messages that the exchange has accepted out of the outbox, given the day on which it
-// accepted each id. That's the day on which a referral's clock starts.
-pub fn Docket.take_receipts(edit self, received_on: Map<Text, Day>) {
+// Takes the messages that the exchange has accepted out of the outbox, given a receipt for each id.
+// A referral's clock starts on the day of its receipt.
+pub fn Docket.take_receipts(edit self, receipts: Map<Text, Receipt>) {
   // A message is kept until there's a receipt for it, and no longer.
-  claim every message in @outbox { not received_on.has(message.id()) }
-  claim every message in old @outbox { received_on.has(message.id()) or @outbox.has(message) }
+  claim every message in @outbox { not receipts.has(message.id()) }
+  claim every message in old @outbox { receipts.has(message.id()) or @outbox.has(message) }
 
-  claim @outbox == (old @outbox).filter(message => not received_on.has(message.id()))
+  claim @outbox == (old @outbox).filter(message => not receipts.has(message.id()))
 
-  // The receipts start the clocks of their own referrals, and change nothing else.
-  claim took_receipts(old self, self, old @outbox, received_on)
+  // The receipts are recorded against their own referrals, and change nothing else.
+  claim took_receipts(old self, self, old @outbox, receipts)
 
   for index, message in copy @outbox {
-    invariant took_receipts(old self, self, (old @outbox)[..index], received_on)
+    invariant took_receipts(old self, self, (old @outbox)[..index], receipts)
 
-    if message.content is :referral(referral) and received_on.get(message.id()) is some(day) {
+    if message.content is :referral(referral) and receipts.get(message.id()) is some(receipt) {
       // There's no review to update if the application has closed since.
-      _ = @update_review(message.application, message.agency, :received(referral.revision, day))
+      _ = @update_review(message.application, message.agency, :received(referral.revision, receipt))
     }
   }
 
-  @outbox.retain(message => not received_on.has(message.id()))
+  @outbox.retain(message => not receipts.has(message.id()))
 }
 
-// A review changes exactly if it had no clock, and one of these messages is its referral and has a
-// receipt. Its clock then starts on that receipt's day.
 spec fn took_receipts(
   before: Docket,
   after: Docket,
   sent: [Message],
-  received_on: Map<Text, Day>,
+  receipts: Map<Text, Receipt>,
 ) -> Bool {
   has_same_plans = every id: Text {
     after.applications.get(id)?.revision == before.applications.get(id)?.revision
@@ -316,19 +316,56 @@ spec fn took_receipts(
 
   has_same_plans and every id: Text, agency: Text {
     match (review_of(before, id, agency), review_of(after, id, agency)) {
-      (some(was), some(now)) => if identical(now, was) {
-        was.received_on is not none or every message in sent {
-          not refers(message, id, agency, was.revision) or not received_on.has(message.id())
-        }
-      } else {
-        now.received_on is some(day)
-          and review.took_receipt(was, now, was.revision, day)
-          and any message in sent {
-            refers(message, id, agency, was.revision) and received_on.get(message.id()) == day
-          }
-      }
+      (some(was), some(now)) => review.differs_only_in_receipts(was, now)
+        and starts_clock(was, now, id, agency, sent, receipts)
+        and dates_referrals(was, now, id, agency, sent, receipts)
       (was, now) => was is none and now is none
     }
+  }
+}
+
+// A clock starts exactly if it hadn't, and one of these messages is its referral and has a receipt.
+// It then starts on that receipt's day.
+spec fn starts_clock(
+  was: Review,
+  now: Review,
+  id: Text,
+  agency: Text,
+  sent: [Message],
+  receipts: Map<Text, Receipt>,
+) -> Bool {
+  if now.received_on == was.received_on {
+    was.received_on is not none or every message in sent {
+      not refers(message, id, agency, was.revision) or not receipts.has(message.id())
+    }
+  } else {
+    was.received_on is none and any message in sent {
+      refers(message, id, agency, was.revision)
+        and receipts.get(message.id()) is some(receipt)
+        and now.received_on == receipt.day
+    }
+  }
+}
+
+// Plans come to count as sent exactly if their referral has a receipt, and from that receipt's
+// time.
+spec fn dates_referrals(
+  was: Review,
+  now: Review,
+  id: Text,
+  agency: Text,
+  sent: [Message],
+  receipts: Map<Text, Receipt>,
+) -> Bool {
+  every plans: Revision {
+    (any message in sent {
+      refers(message, id, agency, plans)
+        and receipts.get(message.id()) is some(receipt)
+        and now.received_at.get(plans) == receipt.at
+    })
+      or (now.received_at.get(plans) == was.received_at.get(plans) and every message in sent {
+        not refers(message, id, agency, plans) or not receipts.has(message.id())
+      })
   }
 }
 

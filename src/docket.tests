@@ -1,6 +1,6 @@
 import json
 import ./application { Agency }
-import ./dates { march, weekdays_only }
+import ./dates { march, noon, weekdays_only }
 
 // `fields` is the rest of the event's JSON.
 fn Docket.event(edit self, seq: Int, fields: Str) -> Outcome {
@@ -35,7 +35,10 @@ test "plans are referred once" {
 test "a receipt starts the clock, unless the plans have been amended since" {
   var docket = lodged()
   _ = docket.event(2, amended_plans)
-  docket.take_receipts(Map.of_pairs([("1-fire", march(2)), ("1-roads", march(3))]))
+  docket.take_receipts(Map.of_pairs([
+    ("1-fire", Receipt { at: noon(2), day: march(2) }),
+    ("1-roads", Receipt { at: noon(3), day: march(3) }),
+  ]))
   expect docket.waiting() == ["2-fire"]
   expect docket.applications["A"].reviews.map((_, each) => each.received_on) == [none, march(3)]
 }

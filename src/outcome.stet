@@ -5,4 +5,5 @@ pub type Outcome =
   | unmatched     // there's no such open application, or the agency has no review of it
   | outdated      // the plans' revision isn't above the last one's
   | unreferred    // the agency responded to something that hadn't been referred to it
+  | unconfirmed   // it's a decision, and a receipt has yet to show if the agency had those plans
   | early_answer  // it was taken, and shows that an answer is dated before its question

@@ -36,7 +36,7 @@ pub fn of_application(id: Str, state: Application, calendar: Calendar, today: Da
 }
 
 spec fn is_approved(kept: Review) -> Bool {
-  kept.decision is some(made) and made.verdict is :approved and made.revision == kept.revision
+  kept.decision() is some(made) and made.verdict is :approved and review.closes(kept, made)
 }
 
 pub spec fn shows_all(report: Report, state: Application, calendar: Calendar, today: Day) -> Bool {
@@ -65,7 +65,7 @@ spec fn shows(shown: ReviewReport, kept: Review, calendar: Calendar, today: Day)
 
 // A review shows its decision if it has one, and otherwise its deadline.
 spec fn shows_ending(shown: ReviewReport, kept: Review, calendar: Calendar) -> Bool {
-  made = kept.decision else return shown.decision is none
+  made = kept.decision() else return shown.decision is none
     and review.is_due_on(kept, calendar, shown.due_on?.day_number())
   shown.due_on is none
     and shown.decision is some(told)
@@ -77,12 +77,13 @@ spec fn shows_ending(shown: ReviewReport, kept: Review, calendar: Calendar) -> B
 fn of_review(kept: Review, calendar: Calendar, today: Day) -> ReviewReport {
   claim shows(result, kept, calendar, today)
 
+  decision = kept.decision()
   ReviewReport {
     status: kept.status(calendar, today),
     revision: kept.revision,
     received_on: kept.received_on.map(date),
-    due_on: if kept.decision is none { kept.due_on(calendar).map(date) } else { none },
-    decision: kept.decision.map(made => DecisionReport {
+    due_on: if decision is none { kept.due_on(calendar).map(date) } else { none },
+    decision: decision.map(made => DecisionReport {
       responded_on: date(made.responded_on),
       late: kept.was_late(calendar),
       comment: made.comment,

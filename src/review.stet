@@ -1,6 +1,6 @@
 // One agency's review of one application. It keeps the dates on which things happened, and its
 // status is worked out from those.
-part review_v1
+part review_v1, review_v2
 
 import bytes { Bytes }
 import time
@@ -10,6 +10,9 @@ import ./outcome { Outcome }
 // How far apart the register's clock and the exchange's may be, by PROTOCOL.md.
 const max_skew = 5m
 
+// The exchange may give one time in whole seconds, and another more finely.
+const max_rounding = 1s
+
 // The register numbers each application's plans, and an amendment has a higher number.
 pub type Revision = Int where it >= 1
 
@@ -18,17 +21,25 @@ pub type QuestionId = Int
 
 pub type Verdict = approved | objected
 
-// An agency may change its verdict. `responded_on` stays the day of its first one.
-pub data Decision { revision: Revision, verdict: Verdict, comment: Text, responded_on: Day }
+// When the exchange accepted a message, and the office's date at that time.
+pub data Receipt { at: Moment, day: Day }
 
-// A question is dropped if the agency decides on those plans without waiting for the answer.
+// `seq` is its place in the exchange's feed, which also gives a question its number.
+pub data Decision {
+  seq: Int,
+  revision: Revision,
+  verdict: Verdict,
+  comment: Text,
+  at: Moment,
+  responded_on: Day,
+}
+
 pub data Question {
   id: QuestionId,
   revision: Revision,
   text: Text,
   asked_at: Moment,
   asked_on: Day,
-  dropped_on: Day? = none,
 }
 
 pub data Answer { question: QuestionId, at: Moment, day: Day }
@@ -38,50 +49,46 @@ pub type Status = referring | in_review | paused | overdue | approved | objected
 pub type Review {
   pub readonly revision: Revision,  // the plans that the agency was last asked to review
   pub readonly allowed_days: AllowedDays,
+  pub readonly opened_at: Moment?,  // when its first plans were lodged, if that was saved
   pub readonly received_on: Day? = none,
-  pub readonly decision: Decision? = none,
+  // When the exchange accepted each referral, of these plans or earlier ones.
+  pub readonly received_at: Map<Revision, Moment> = Map(),
+  // A decision may be read before the receipt that shows whether it counts.
+  pub readonly decisions: List<Decision> = [],
   pub readonly questions: List<Question> = [],
   // Answers come from one service and questions from the other, so either may be read first.
   pub readonly answers: List<Answer> = [],
-  // Each of the plans that have been referred to the agency, and when the register got them.
-  pub readonly lodged_at: Map<Revision, Moment> = Map(),
-  // The first version of the worker kept no such list, so plans up to this one count as referred.
+  // The first version of the worker listed no referrals, so plans up to this one count as sent.
   pub readonly unlisted_through: Int = 0,
 }
-  // A review is only ever closed by a decision on the plans that it's now about.
-  claim if @decision is some(decision) { decision.revision == @revision }
-
   // Each thing that starts, stops or pauses a clock has one way in.
-  claim every method except [record_question, record_decision] { @questions == old @questions }
+  claim every method except [record_question] { @questions == old @questions }
   claim every method except [record_answer] { @answers == old @answers }
+  claim every method except [record_decision] { @decisions == old @decisions }
+  claim every method except [record_receipt] { identical(@received_at, old @received_at) }
   claim every method except [reopen, record_receipt] { @received_on == old @received_on }
-  claim every method except [reopen, record_decision] { @decision == old @decision }
   claim every method except [reopen] {
-    @revision == old @revision
-      and @allowed_days == old @allowed_days
-      and identical(@lodged_at, old @lodged_at)
+    @revision == old @revision and @allowed_days == old @allowed_days
   }
 
-  claim every method { @unlisted_through == old @unlisted_through }
+  claim every method {
+    @opened_at == old @opened_at and @unlisted_through == old @unlisted_through
+  }
 
 pub Review is Bytes {
-  version = 2
-  fn upgrade(take saved: ReviewV1) -> Review { upgraded(saved) }
+  version = 3
+  fn upgrade(take saved: ReviewV2) -> Review { upgraded_from_v2(saved) }
 }
 
 pub fn Review.new(revision: Revision, allowed_days: AllowedDays, lodged_at: Moment) -> Review {
-  var review = Review { revision, allowed_days }
-  review.lodged_at[revision] = lodged_at
-  review
+  Review { revision, allowed_days, opened_at: lodged_at }
 }
 
 // Starts the review again for amended plans. A question that's unanswered still needs its answer.
-pub fn Review.reopen(edit self, revision: Revision, allowed_days: AllowedDays, lodged_at: Moment) {
-  @decision = none
+pub fn Review.reopen(edit self, revision: Revision, allowed_days: AllowedDays) {
   @received_on = none
   @revision = revision
   @allowed_days = allowed_days
-  @lodged_at[revision] = lodged_at
 }
 
 // Whether something that one service dates `at` can have followed what the other dates `cause`.
@@ -94,28 +101,40 @@ spec fn is_well_before(one: Moment, other: Moment) -> Bool {
 }
 
 fn Review.had_begun(self, at: Moment) -> Bool {
-  @unlisted_through > 0 or @lodged_at.any((_, lodged) => can_follow(at, lodged))
+  @opened_at is not some(opened) or can_follow(at, opened)
 }
 
-fn Review.was_referred(self, revision: Revision, at: Moment) -> Bool {
-  revision <= @unlisted_through
-    or (@lodged_at.get(revision) is some(lodged) and can_follow(at, lodged))
-}
+// Notes when the exchange accepted the referral of these plans. If they're the latest, that starts
+// the clock.
+pub fn Review.record_receipt(edit self, revision: Revision, receipt: Receipt) {
+  claim took_receipt(old self, self, revision, receipt)
 
-// Starts the clock, on the day that the exchange accepted the referral of these plans.
-pub fn Review.record_receipt(edit self, revision: Revision, day: Day) {
-  claim took_receipt(old self, self, revision, day)
-
-  if revision == @revision and @received_on is none { @received_on = day }
+  @received_at[revision] = receipt.at
+  if revision == @revision and @received_on is none { @received_on = receipt.day }
 }
 
 // A second receipt doesn't restart the clock, and one for other plans doesn't start it.
-pub spec fn took_receipt(before: Review, after: Review, revision: Revision, day: Day) -> Bool {
-  if before.received_on is not none or revision != before.revision {
-    return identical(after, before)
-  }
+pub spec fn took_receipt(
+  before: Review,
+  after: Review,
+  revision: Revision,
+  receipt: Receipt,
+) -> Bool {
+  starts_clock = before.received_on is none and revision == before.revision
+  differs_only_in_receipts(before, after)
+    and after.received_on == (if starts_clock { some(receipt.day) } else { before.received_on })
+    and every plans: Revision {
+      after.received_at.get(plans)
+        == if plans == revision { some(receipt.at) } else { before.received_at.get(plans) }
+    }
+}
 
-  identical(after, Review { ..before, received_on: day })
+pub spec fn differs_only_in_receipts(before: Review, after: Review) -> Bool {
+  identical(after, Review {
+    ..before,
+    received_on: after.received_on,
+    received_at: after.received_at,
+  })
 }
 
 // A question that names the wrong revision is still taken, since the agency is waiting on it.
@@ -171,66 +190,101 @@ fn Review.answered_on(self, question: Question) -> Day? {
   max(first.day, question.asked_on)
 }
 
-pub fn Review.record_decision(edit self, take decision: Decision, at: Moment) -> Outcome {
-  claim result == if was_sent(old self, old decision.revision, at) { :taken } else { :unreferred }
-  claim took_decision(old self, self, old decision, at)
+// Every decision is kept, since a referral may have arrived although its receipt was lost.
+pub fn Review.record_decision(edit self, take decision: Decision) -> Outcome {
+  claim (result is :taken) == was_sent(self, old decision)
+  claim took_decision(old self, self, old decision)
 
-  if not @was_referred(decision.revision, at) { return :unreferred }
-
-  for edit question in @questions {
-    if question.revision <= decision.revision and question.dropped_on is none {
-      question.dropped_on = decision.responded_on
-    }
+  outcome: Outcome = if @had_received(decision) {
+    :taken
+  } else if @received_on is none and decision.revision <= @revision {
+    :unconfirmed
+  } else {
+    :unreferred
   }
 
-  if decision.revision == @revision {
-    responded_on = @decision?.responded_on else decision.responded_on
-    @decision = Decision { ..decision, responded_on }
-  }
-
-  :taken
+  @decisions.push(decision)
+  outcome
 }
 
-pub spec fn took_decision(before: Review, after: Review, decision: Decision, at: Moment) -> Bool {
-  if not was_sent(before, decision.revision, at) { return identical(after, before) }
+pub spec fn took_decision(before: Review, after: Review, decision: Decision) -> Bool {
+  after.decisions == before.decisions + [decision]
+    and identical(after, Review { ..before, decisions: after.decisions })
+}
 
-  // It closes the review if it's on the latest plans, and lateness goes by the first decision.
-  responded_on = before.decision?.responded_on else decision.responded_on
-  kept = if decision.revision == before.revision {
-    some(Decision { ..decision, responded_on })
-  } else {
-    before.decision
+// Whether the agency had the plans that this decision names, when it made it. Both times are the
+// exchange's own.
+fn Review.had_received(self, decision: Decision) -> Bool {
+  received = @received_at.get(decision.revision) else return decision.revision <= @unlisted_through
+  decision.at >= received - max_rounding
+}
+
+// The decision that closes the review. An agency may change its verdict, and `responded_on` is then
+// still the day of its first one.
+pub fn Review.decision(self) -> Decision? {
+  claim (result is none) == every made in @decisions { not closes(self, made) }
+  claim if result is some(standing) {
+    closing = @decisions.filter(made => closes(self, made))
+    closing.first() is some(first)
+      and closing.last() is some(latest)
+      and standing == Decision { ..latest, responded_on: first.responded_on }
   }
 
-  // It drops the questions about those plans or older ones, as of its own day, and no others.
-  identical(after, Review { ..before, decision: kept, questions: after.questions })
-    and after.questions.size == before.questions.size
-    and every index, question in before.questions {
-      after.questions[index]
-        == if question.revision <= decision.revision {
-          Question { ..question, dropped_on: question.dropped_on else decision.responded_on }
-        } else {
-          question
-        }
+  if @received_on is none { return none }
+  closing = @decisions.filter(made => made.revision == @revision and @had_received(made))
+  latest = try closing.last()
+  Decision { ..latest, responded_on: closing[0].responded_on }
+}
+
+// A question is dropped if the agency then decides on those plans, or newer ones.
+fn Review.dropped_on(self, question: Question) -> Day? {
+  claim (result is none) == every made in @decisions { not drops(self, made, question) }
+  claim if result is some(day) {
+    any index in 0..@decisions.size {
+      drops(self, @decisions[index], question)
+        and day == @decisions[index].responded_on
+        and every earlier in 0..index { not drops(self, @decisions[earlier], question) }
     }
+  }
+
+  first = try @decisions.first_where(
+    made => made.seq > question.id and made.revision >= question.revision and @had_received(made)
+  )
+  first.responded_on
 }
 
 spec fn is_answer_to(answer: Answer, question: Question) -> Bool {
   answer.question == question.id and not is_well_before(answer.at, question.asked_at)
 }
 
-spec fn was_sent(review: Review, revision: Revision, at: Moment) -> Bool {
-  revision <= review.unlisted_through
-    or (review.lodged_at.get(revision) is some(lodged) and not is_well_before(at, lodged))
+// To within a second. It doesn't use max_rounding, so that a slip there fails a proof.
+spec fn was_sent(review: Review, decision: Decision) -> Bool {
+  match review.received_at.get(decision.revision) {
+    some(received) => received.micros() - decision.at.micros() <= 1_000_000
+    none => decision.revision <= review.unlisted_through
+  }
+}
+
+// A review is only ever closed by a decision on the plans that it's now about, once they've
+// arrived.
+pub spec fn closes(review: Review, decision: Decision) -> Bool {
+  decision.revision == review.revision
+    and review.received_on is not none
+    and was_sent(review, decision)
+}
+
+spec fn drops(review: Review, decision: Decision, question: Question) -> Bool {
+  question.id < decision.seq
+    and question.revision <= decision.revision
+    and was_sent(review, decision)
 }
 
 spec fn is_expected(review: Review, at: Moment) -> Bool {
-  review.unlisted_through > 0
-    or any _, lodged in review.lodged_at { not is_well_before(at, lodged) }
+  review.opened_at is not some(opened) or not is_well_before(at, opened)
 }
 
 fn Review.pause_for(self, question: Question) -> Pause {
-  last = match (@answered_on(question), question.dropped_on) {
+  last = match (@answered_on(question), @dropped_on(question)) {
     (some(answered), some(dropped)) => some(min(answered, dropped))
     (answered, dropped) => answered else dropped
   }
@@ -243,7 +297,7 @@ pub fn Review.pauses(self) -> List<Pause> {
   claim result.size == @questions.size
   claim every index, question in @questions {
     result[index].first == question.asked_on
-      and is_earliest(result[index].last, @answered_on(question), question.dropped_on)
+      and is_earliest(result[index].last, @answered_on(question), @dropped_on(question))
   }
 
   @questions.map(question => @pause_for(question))
@@ -271,24 +325,22 @@ pub fn Review.due_on(self, calendar: Calendar) -> Day? {
 // Whether the agency's first decision on these plans came after its deadline.
 pub fn Review.was_late(self, calendar: Calendar) -> Bool {
   claim result
-    == (@decision is some(decision) and is_out_of_time(self, calendar, decision.responded_on))
+    == (@decision() is some(decision) and is_out_of_time(self, calendar, decision.responded_on))
 
-  @decision is some(decision) and @due_on(calendar) is some(due) and due < decision.responded_on
+  @decision() is some(decision) and @due_on(calendar) is some(due) and due < decision.responded_on
 }
 
 pub fn Review.status(self, calendar: Calendar, today: Day) -> Status {
   // A review is shown as approved exactly when the agency approved the plans that it's now about.
   claim (result is :approved)
-    == (@decision is some(decision)
-      and decision.verdict is :approved
-      and decision.revision == @revision)
+    == (@decision() is some(decision) and decision.verdict is :approved and closes(self, decision))
 
   claim is_status(self, calendar, today, result)
 
   // No agency is shown to have decided on plans that aren't known to have reached it.
   claim if result is :approved | :objected { @received_on is not none }
 
-  if @decision is some(decision) {
+  if @decision() is some(decision) {
     return match decision.verdict {
       :approved => :approved
       :objected => :objected
@@ -302,13 +354,13 @@ pub fn Review.status(self, calendar: Calendar, today: Day) -> Status {
 
 // What each status means.
 pub spec fn is_status(review: Review, calendar: Calendar, today: Day, status: Status) -> Bool {
-  is_running = review.decision is none and review.received_on is not none
+  is_running = review.decision() is none and review.received_on is not none
   has_time = is_running and not is_out_of_time(review, calendar, today)
   is_waiting = any question in review.questions { is_open(review, question) }
   match status {
-    :approved => review.decision?.verdict == :approved
-    :objected => review.decision?.verdict == :objected
-    :referring => review.decision is none and review.received_on is none
+    :approved => review.decision()?.verdict == :approved
+    :objected => review.decision()?.verdict == :objected
+    :referring => review.decision() is none and review.received_on is none
     :overdue => is_running and is_out_of_time(review, calendar, today)
     :paused => has_time and is_waiting
     :in_review => has_time and not is_waiting
@@ -322,7 +374,7 @@ pub spec fn is_out_of_time(review: Review, calendar: Calendar, day: Day) -> Bool
 }
 
 pub spec fn is_open(review: Review, question: Question) -> Bool {
-  question.dropped_on is none
+  (every made in review.decisions { not drops(review, made, question) })
     and every answer in review.answers { not is_answer_to(answer, question) }
 }
 

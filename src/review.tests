@@ -3,8 +3,12 @@ import ./dates { march, noon, weekdays_only }
 // It's received on Monday the 1st, and due on Monday the 8th.
 fn running_review() -> Review {
   var review = Review(1, 5, noon(1))
-  review.record_receipt(1, march(1))
+  review.receive(1, 1)
   review
+}
+
+fn Review.receive(edit self, revision: Revision, day: Int) {
+  @record_receipt(revision, Receipt { at: noon(day), day: march(day) })
 }
 
 fn Review.ask(edit self, id: QuestionId, revision: Revision, day: Int) {
@@ -16,9 +20,14 @@ fn Review.answer(edit self, question: QuestionId, day: Int) {
   expect @record_answer(Answer { question, at: noon(day), day: march(day) }) == :taken
 }
 
+// It comes after every question so far.
+fn Review.next_decision(self, verdict: Verdict, revision: Revision, day: Int) -> Decision {
+  seq = (@questions.last()?.id else 0) + 1
+  Decision { seq, revision, verdict, comment: "", at: noon(day), responded_on: march(day) }
+}
+
 fn Review.decide(edit self, verdict: Verdict, revision: Revision, day: Int) {
-  decision = Decision { revision, verdict, comment: "", responded_on: march(day) }
-  expect @record_decision(decision, noon(day)) == :taken
+  expect @record_decision(@next_decision(verdict, revision, day)) == :taken
 }
 
 fn Review.on(self, day: Int) -> Status { @status(weekdays_only(), march(day)) }
@@ -100,11 +109,11 @@ test "a question after the deadline doesn't undo being overdue" {
 test "a reopened review has a new clock, which the older plans can't start or stop" {
   var review = running_review()
   review.decide(:approved, 1, 2)
-  review.reopen(2, 5, noon(3))
-  review.record_receipt(1, march(1))
+  review.reopen(2, 5)
+  review.receive(1, 1)
   expect review.on(10) == :referring
 
-  review.record_receipt(2, march(10))
+  review.receive(2, 10)
   review.decide(:approved, 1, 11)
   expect review.on(11) == :in_review and review.due() == march(17)
 
@@ -115,8 +124,8 @@ test "a reopened review has a new clock, which the older plans can't start or st
 test "an amendment isn't an answer" {
   var review = running_review()
   review.ask(1, 1, 3)
-  review.reopen(2, 5, noon(3))
-  review.record_receipt(2, march(4))
+  review.reopen(2, 5)
+  review.receive(2, 4)
   expect review.on(30) == :paused
 
   review.answer(1, 8)
@@ -126,8 +135,8 @@ test "an amendment isn't an answer" {
 test "a decision drops the questions about those plans, and not about newer ones" {
   var review = running_review()
   review.ask(1, 1, 3)
-  review.reopen(2, 5, noon(3))
-  review.record_receipt(2, march(4))
+  review.reopen(2, 5)
+  review.receive(2, 4)
   review.ask(2, 2, 5)
   review.decide(:approved, 1, 8)
   expect review.open_questions().map(question => question.id) == [2]
@@ -137,12 +146,24 @@ test "a decision drops the questions about those plans, and not about newer ones
   expect review.due() == march(15)
 }
 
-test "a decision may seem to come before its plans, by as much as the services' clocks differ" {
+test "a decision may seem to come before its referral, by as much as rounding to a second" {
   var review = running_review()
-  approval = Decision { revision: 1, verdict: :approved, comment: "", responded_on: march(1) }
-  expect review.record_decision(approval, noon(1) - 5m - 1ms) == :unreferred
-  expect review == running_review()
-  expect review.record_decision(approval, noon(1) - 5m) == :taken
+  approval = review.next_decision(:approved, 1, 1)
+  expect review.record_decision(Decision { ..approval, at: noon(1) - 1s - 1ms }) == :unreferred
+  expect review.on(1) == :in_review
+  expect review.record_decision(Decision { ..approval, at: noon(1) - 1s }) == :taken
+  expect review.on(1) == :approved
+}
+
+test "a decision that's read before its receipt drops only the questions that came before it" {
+  var review = Review(1, 5, noon(1))
+  review.ask(1, 1, 2)
+  expect review.record_decision(review.next_decision(:objected, 1, 3)) == :unconfirmed
+  review.ask(3, 1, 3)
+  expect review.on(3) == :referring and review.open_questions().size == 2
+
+  review.receive(1, 1)
+  expect review.on(3) == :objected and review.open_questions().map(open => open.id) == [3]
 }
 
 test "a question that names the wrong revision still pauses the clock" {
@@ -153,13 +174,13 @@ test "a question that names the wrong revision still pauses the clock" {
 
 test "an answer that the first version saved still counts on its question's own day" {
   question = QuestionV1 { id: 1, revision: 1, text: "", asked_on: march(3) }
-  var review = upgraded(ReviewV1 {
+  var review = upgraded_from_v2(upgraded_from_v1(ReviewV1 {
     revision: 1,
     allowed_days: 5,
     received_on: march(1),
     questions: [question],
     answered_on: Map.of_pairs([(2, march(4))]),
-  })
+  }))
 
   // These are the first moment of the 3rd and the last of the 4th, anywhere on earth.
   expect review.record_answer(Answer { question: 1, at: noon(3) - 26h, day: march(3) }) == :taken

@@ -5,13 +5,15 @@ type ReviewV1 {
   revision: Revision,
   allowed_days: AllowedDays,
   received_on: Day? = none,
-  decision: Decision? = none,
+  decision: DecisionV1? = none,
   questions: List<QuestionV1> = [],
   answered_on: Map<QuestionId, Day> = Map(),
 }
   claim if @decision is some(decision) { decision.revision == @revision }
 
 pub ReviewV1 is Bytes
+
+data DecisionV1 { revision: Revision, verdict: Verdict, comment: Text, responded_on: Day }
 
 data QuestionV1 {
   id: QuestionId,
@@ -26,13 +28,13 @@ data QuestionV1 {
 fn earliest_on(day: Day) -> Moment { time.Date.from_day_number(day).start_of_day() - 14h }
 fn latest_on(day: Day) -> Moment { time.Date.from_day_number(day).start_of_day() + 36h }
 
-fn upgraded(take saved: ReviewV1) -> Review {
-  Review {
+fn upgraded_from_v1(take saved: ReviewV1) -> ReviewV2 {
+  ReviewV2 {
     revision: saved.revision,
     allowed_days: saved.allowed_days,
     received_on: saved.received_on,
     decision: saved.decision,
-    questions: saved.questions.map(question => Question {
+    questions: saved.questions.map(question => QuestionV2 {
       id: question.id,
       revision: question.revision,
       text: question.text,

@@ -1,7 +1,8 @@
 import codec
 import json
-import ./dates { march }
+import ./dates { march, noon }
 import ./exchange { Response }
+import ./review { Receipt }
 
 // The first version saved this on March 3rd. Fire and roads each asked about revision 1 on the 2nd,
 // and roads was answered an hour later. Fire was then sent revision 2.
@@ -24,4 +25,29 @@ test "a docket from the first version keeps its clocks, and its reviews can go o
   expect docket.approve(3, 7) == "unreferred: fire paused, {roads}"
   expect docket.approve(4, 1) == "taken: fire in_review (due 2027-03-11), {roads}"
   expect docket.approve(5, 2) == "taken: fire approved, {roads}"
+}
+
+// The second version saved this on March 4th. On the 2nd, fire and roads each asked about revision
+// 1, and water objected. Roads approved on the 3rd, and was answered on the 4th. Revision 2 was
+// then lodged for fire and roads, and the exchange refused fire's referral.
+const second_version =
+  "hsYovTAVMxidnqmW1WJBQYOOuX/6GPwCZkRmaXJliQAAbChjL1U10KKOuYbEftDm5wJgAKEG5FvYXY65adCz39jz"
+    + "Huhn31u1aAYBARmPUeBBP+AC4GQBHugHCD6haAYCHog3jpfdaAYFRXJvYWRziQAAbChjL1U10KKOuYbEftDm5wKh"
+    + "A61CkK6yxR7oJ46X3WgGAhmRUQChBuRb2F2OuWnQs9/Y8x7Qa99btWgGAgEZj1EZkFFBPxmRUQLgZAEe6AcIPqFo"
+    + "BgIeiDeOl91oBgpFd2F0ZXKJAABsKGMvVTXQoo65hsR+0ObnAmAAYBmOUQGE1ov4o465KvvAV6VJVG9vIHNtYWxs"
+    + "ARmPUWIBHugHCD6haAYDZkVleGl0c0FhRmFjY2Vzc0FiRmRyYWluc0FhGZFRBKEEry58UxOJAr0DwRjfg4655ucY"
+    + "/AIFYUZhY2Nlc3NEZmlyZUFBgrMhYoFiwArqwPAEYRmSUQM="
+
+test "a docket from the second version keeps its clocks and decisions, and its reviews can go on" {
+  saved = codec.from_base64(second_version) else panic("it's base64")
+  var docket = bytes.try_decode<Docket>(saved) else panic("it has to be readable")
+  others = "roads in_review (due 2027-03-19), water objected"
+  expect docket.reports()[0].summary() == "fire referring, {others}"
+  expect docket.applications["A"].reviews["roads"].pauses()[0].last == march(3)
+
+  // This is at 09:00, which turns out to be before the referral arrived.
+  _ = docket.approve(5, 2)
+  docket.take_receipts(Map.of_pairs([("3-fire", Receipt { at: noon(4), day: march(4) })]))
+  expect docket.reports()[0].summary() == "fire paused, {others}"
+  expect docket.approve(6, 1) == "taken: fire in_review (due 2027-03-12), {others}"
 }

@@ -7,6 +7,7 @@ import ./exchange { Exchange, Message, Response }
 import ./outcome { Outcome }
 import ./register { Event, Register }
 import ./report { Report }
+import ./review { Receipt }
 import ./service { Batch }
 import ./store
 
@@ -125,6 +126,9 @@ fn log_outcome(item: LogLine, application: Str, outcome: Outcome) {
     :unmatched => Log.line("ignored {item}, which matches nothing open in {application}")
     :outdated => Log.line("ignored {item}, since {application} has those plans or newer")
     :unreferred => Log.line("ignored {item}, about plans of {application} that weren't referred")
+    :unconfirmed => Log.line(
+      "{item} will be ignored unless a receipt shows that the agency had those plans of {application}"
+    )
     :early_answer => Log.line(
       "{item} shows an answer in {application} from before its question, which won't count"
     )
@@ -139,15 +143,15 @@ fn Worker.progress(self) -> (Int, Int, Day, Calendar) {
 // Each review's messages go in order, and a review whose message fails holds up no other.
 fn Worker.send_messages(edit self) {
   queues = @docket.outbox.group_by(message => (message.application, message.agency)).values()
-  received_on = Map.of_pairs(calls.send_each(queues, queue => @send_in_order(queue)))
-  if received_on.is_empty() { return }
-  @docket.take_receipts(received_on)
+  receipts = Map.of_pairs(calls.send_each(queues, queue => @send_in_order(queue)))
+  if receipts.is_empty() { return }
+  @docket.take_receipts(receipts)
   store.save(@folder, @docket)
 }
 
-// Returns the id of each message that the exchange accepted, and the day that it did.
-fn Worker.send_in_order(self, queue: [Message]) -> List<(Text, Day)> {
-  var receipts = List<(Text, Day)>()
+// Returns the id of each message that the exchange accepted, with its receipt.
+fn Worker.send_in_order(self, queue: [Message]) -> List<(Text, Receipt)> {
+  var receipts = List<(Text, Receipt)>()
   for message in queue {
     received_at = @exchange.send(message) catch e {
       Log.line("can't send message {message.id()} about {message.application}: {e}")
@@ -155,7 +159,7 @@ fn Worker.send_in_order(self, queue: [Message]) -> List<(Text, Day)> {
     }
 
     Log.line("sent message {message.id()} about {message.application}")
-    receipts.push((message.id(), @config.day_of(received_at)))
+    receipts.push((message.id(), Receipt { at: received_at, day: @config.day_of(received_at) }))
   }
 
   receipts
