@@ -171,8 +171,17 @@ pub fn Services.ask(edit self, application: Str, agency: Str, revision: Int) -> 
   @responses.size
 }
 
-pub fn Services.decide(edit self, application: Str, agency: Str, revision: Int, verdict: Str) {
-  fields = json.object().put("type", "decision").put("verdict", verdict)
+// `comment` is JSON.
+pub fn Services.decide(
+  edit self,
+  application: Str,
+  agency: Str,
+  revision: Int,
+  verdict: Str,
+  comment: Str? = none,
+) {
+  var fields = json.object().put("type", "decision").put("verdict", verdict)
+  if comment is some(given) { fields = fields.raw("comment", given) }
   @add_response(application, agency, revision, fields)
 }
 

@@ -287,6 +287,26 @@ test "a decision counts if the referral arrived first, even though its receipt w
   })
 }
 
+test "a response that names revision 0 holds up nobody else's" {
+  with_referrals(() => {
+    _ = Peers.ask("A", "fire", 0)
+    Peers.decide("A", "fire", 0, "approved")
+    Peers.decide("A", "roads", 1, "approved")
+    expect shown_on(10) == "paused, approved"
+  })
+}
+
+test "a decision whose comment is null is taken as having none" {
+  with_referrals(() => {
+    Peers.decide("A", "fire", 1, "approved", comment: "null")
+    Peers.decide("A", "roads", 1, "objected", comment: `"Too narrow"`)
+    expect shown_on(10) == "approved, objected"
+    expect [`"comment":""`, `"comment":"Too narrow"`].all(
+      text => Peers.report_on("A").contains(text)
+    )
+  })
+}
+
 test "a question from before the agency had a review doesn't pause it, whenever it's read" {
   with_referrals(() => {
     _ = Peers.ask("A", "water", 1)
