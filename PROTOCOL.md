@@ -1,6 +1,7 @@
 # The two services
 The worker calls both services, and neither calls it. Every call has its service's bearer token.
-Bodies are JSON, and times are RFC 3339. The worker ignores fields that it doesn't know.
+Bodies are JSON, times are RFC 3339, and numbers are integers that fit in 64 bits, signed. The worker
+ignores fields that it doesn't know.
 The two services' clocks have to agree to within five minutes.
 
 ## Feeds
@@ -54,7 +55,7 @@ Each response has a `seq`, the time `at` which the exchange accepted it, an `app
 | `type` | Other fields | Meaning |
 |-|-|-|
 | `question` | `text` | A request for more information. Its number is its `seq` |
-| `decision` | `verdict`, and an optional `comment` | The verdict is `approved` or `objected` |
+| `decision` | `verdict`, and an optional `comment` | The verdict is `approved` or `objected`. A comment that's `null` is the same as none |
 
 ### `POST /messages`
 Sends a message to an agency. It has an `id`, an `application`, an `agency` and a `type`.

@@ -250,7 +250,7 @@ pub fn Docket.take_response(edit self, response: exchange.Response, day: Day) ->
       seq: response.seq,
       revision,
       verdict: made.verdict,
-      comment: made.comment,
+      comment: made.comment else "",
       at: response.at,
       responded_on: day,
     })
@@ -272,7 +272,7 @@ spec fn update_from(response: exchange.Response, day: Day) -> Update {
       seq: response.seq,
       revision: response.revision,
       verdict: made.verdict,
-      comment: made.comment,
+      comment: made.comment else "",
       at: response.at,
       responded_on: day,
     })

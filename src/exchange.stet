@@ -3,16 +3,17 @@ import format
 import json { Json }
 import web
 import ./application { Referral }
-import ./review { QuestionId, Revision, Verdict }
+import ./review { QuestionId, Verdict }
 import ./service { Batch, Numbered }
 
-// What an agency says about the plans that were referred to it as `revision`.
+// What an agency says about the plans that were referred to it as `revision`. It may name any
+// number, and an item that can't be read would stop the whole feed.
 pub data Response is Json {
   seq: Int,
   at: Moment,
   application: Text,
   agency: Text,
-  revision: Revision,
+  revision: Int,
   statement: format.Flat<Statement>,
 }
 
@@ -24,7 +25,7 @@ pub type Statement = question(Question) | decision(Decision)
 pub Statement is Json { tag = :member("type") }
 
 pub data Question { text: Text }
-pub data Decision { verdict: Verdict, comment: Text = "" }
+pub data Decision { verdict: Verdict, comment: Text? }
 
 // `event` is the number of the register's event that caused this message.
 pub data Message { event: Int, application: Text, agency: Text, content: Content }

@@ -44,7 +44,7 @@ type Verdict = approved | objected
 type Service = register | exchange
 
 // Which plans an agency names. It names the next ones if it has been sent those.
-type Unsent = next | latest | owed
+type Unsent = next | latest | owed | zero
 
 type FewDays = Int where 1 <= it <= 6
 type Story = List<Step> where it.size <= 40
@@ -184,6 +184,7 @@ fn Model.play(edit self, step: Step) {
       revision = match unsent {
         :latest if @revision > clock.delivered => @revision
         :owed if clock.revision > clock.delivered => clock.revision
+        :zero => 0
         else => @revision + 1
       }
 

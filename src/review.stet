@@ -27,20 +27,14 @@ pub data Receipt { at: Moment, day: Day }
 // `seq` is its place in the exchange's feed, which also gives a question its number.
 pub data Decision {
   seq: Int,
-  revision: Revision,
+  revision: Int,  // as the agency named it, so there may be no such plans
   verdict: Verdict,
   comment: Text,
   at: Moment,
   responded_on: Day,
 }
 
-pub data Question {
-  id: QuestionId,
-  revision: Revision,
-  text: Text,
-  asked_at: Moment,
-  asked_on: Day,
-}
+pub data Question { id: QuestionId, revision: Int, text: Text, asked_at: Moment, asked_on: Day }
 
 pub data Answer { question: QuestionId, at: Moment, day: Day }
 
@@ -197,7 +191,7 @@ pub fn Review.record_decision(edit self, take decision: Decision) -> Outcome {
 
   outcome: Outcome = if @had_received(decision) {
     :taken
-  } else if @received_on is none and decision.revision <= @revision {
+  } else if @received_on is none and 1 <= decision.revision <= @revision {
     :unconfirmed
   } else {
     :unreferred
@@ -215,7 +209,8 @@ pub spec fn took_decision(before: Review, after: Review, decision: Decision) -> 
 // Whether the agency had the plans that this decision names, when it made it. Both times are the
 // exchange's own.
 fn Review.had_received(self, decision: Decision) -> Bool {
-  received = @received_at.get(decision.revision) else return decision.revision <= @unlisted_through
+  revision = Revision.of(decision.revision) else return false
+  received = @received_at.get(revision) else return revision <= @unlisted_through
   decision.at >= received - max_rounding
 }
 
@@ -259,7 +254,7 @@ spec fn is_answer_to(answer: Answer, question: Question) -> Bool {
 
 // To within a second. It doesn't use max_rounding, so that a slip there fails a proof.
 spec fn was_sent(review: Review, decision: Decision) -> Bool {
-  match review.received_at.get(decision.revision) {
+  decision.revision >= 1 and match review.received_at.get(decision.revision) {
     some(received) => received.micros() - decision.at.micros() <= 1_000_000
     none => decision.revision <= review.unlisted_through
   }
