@@ -12,6 +12,17 @@ pub data Delivery { body: Text, received_at: Moment }
 
 pub data HeldReport { body: Text, as_of: Moment }
 
+// How a call fails. It has no effect.
+pub type Trouble = hangs | unavailable | drops
+
+fn Trouble.response(self) -> FakeResponse {
+  match self {
+    :hangs => FakeResponse { status: 504, delay_ms: 20_000 }
+    :unavailable => FakeResponse { status: 503 }
+    :drops => FakeResponse { status: 0 }
+  }
+}
+
 pub shared type Services {
   now: Moment = time.Date.from_day_number(march(1)).start_of_day(),
   events: List<Text> = [],
@@ -24,6 +35,8 @@ pub shared type Services {
   pub refused_id: Text? = none,
   // A service, and the place in its feed from which it fails.
   pub feed_breaks_at: (Text, Int)? = none,
+  // The messages that fail, by their agency or their application.
+  pub message_trouble: Map<Text, Trouble> = Map(),
 }
 
 pub fn Services.new() -> Services { Services {} }
@@ -65,6 +78,9 @@ fn Services.deliver(edit self, request: PeerRequest) -> FakeResponse {
   agency = request.text_at("agency")
   id = request.text_at("id")
   if agency == @unknown_agency or id == @refused_id { return FakeResponse { status: 422 } }
+  for name in [agency, request.text_at("application")] {
+    if @message_trouble.get(name) is some(trouble) { return trouble.response() }
+  }
 
   if not @deliveries.has(id) {
     number = match request.text_at("type") {

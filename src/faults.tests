@@ -144,6 +144,17 @@ test "agencies that respond together are all heard, through flaky services and k
   })
 }
 
+test "an agency whose messages time out doesn't keep the others waiting for their referrals" {
+  fakes.with_services(main.main, () => {
+    for number in 0..40 { Peers.lodge("A{number}", 1, "access=a") }
+    Peers.message_trouble["fire"] = :hangs
+    process = start_command("{run} --once")
+    wait(5s)
+    expect Peers.inbox.size == 40
+    expect process.wait_for_exit(70s) == 3 and Peers.shown("A39", "roads") == "in_review 2027-03-16"
+  })
+}
+
 test "a full disk stops the worker before it sends what it couldn't save" {
   with_referrals(() => {
     Peers.lodge("B", 1, "drains=a")
