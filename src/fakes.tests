@@ -37,6 +37,7 @@ pub shared type Services {
   pub feed_breaks_at: (Text, Int)? = none,
   // The messages that fail, by their agency or their application.
   pub message_trouble: Map<Text, Trouble> = Map(),
+  pub report_trouble: Map<Text, Trouble> = Map(),
 }
 
 pub fn Services.new() -> Services { Services {} }
@@ -101,6 +102,8 @@ fn Services.deliver(edit self, request: PeerRequest) -> FakeResponse {
 
 fn Services.keep_report(edit self, request: PeerRequest) -> FakeResponse {
   application = request.text_at("application")
+  if @report_trouble.get(application) is some(trouble) { return trouble.response() }
+
   as_of = time.parse(request.text_at("as_of")) else panic("as_of is a time")
   if @reports.get(application) is not some(held) or held.as_of <= as_of {
     @reports[application] = HeldReport { body: request.body, as_of }
@@ -110,6 +113,8 @@ fn Services.keep_report(edit self, request: PeerRequest) -> FakeResponse {
 }
 
 pub fn Services.delivered(self, id: Str) -> Text { @deliveries[id].body }
+
+pub fn Services.report_count(self) -> Int { @reports.size }
 
 pub fn Services.report_on(self, application: Str) -> Text { @reports[application].body }
 

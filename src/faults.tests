@@ -5,7 +5,7 @@ import server/scenarios {
   Behavior, Peers, becomes_true, checkpoint, run_command, set_disk_fault, set_peer,
   set_peer_behavior, start_command, wait,
 }
-import ./fakes { Services }
+import ./fakes { Services, Trouble }
 import ./main
 
 with scenarios
@@ -152,6 +152,45 @@ test "an agency whose messages time out doesn't keep the others waiting for thei
     wait(5s)
     expect Peers.inbox.size == 40
     expect process.wait_for_exit(70s) == 3 and Peers.shown("A39", "roads") == "in_review 2027-03-16"
+  })
+}
+
+// The calls that fail: all of an agency's messages, or those about the first few applications.
+type Stuck = messages_to_fire | messages_about(Few) | reports_on(Few)
+type Few = Int where 1 <= it <= 7
+type Backlog = Int where 8 <= it <= 24
+
+test "however some calls fail, the rest get through in seconds" (
+  stuck: Stuck,
+  trouble: Trouble,
+  count: Backlog,
+) {
+  set_time_limit(120s)
+  fakes.with_services(main.main, () => {
+    for number in 0..count { Peers.lodge("A{number}", 1, "access=a") }
+    var messages = 2 * count, reports = count
+    match stuck {
+      :messages_to_fire => {
+        Peers.message_trouble["fire"] = trouble
+        messages -= count
+      }
+      :messages_about(few) => {
+        for number in 0..few { Peers.message_trouble["A{number}"] = trouble }
+        messages -= 2 * few
+      }
+      :reports_on(few) => {
+        for number in 0..few { Peers.report_trouble["A{number}"] = trouble }
+        reports -= few
+      }
+    }
+
+    process = start_command("{run} --once")
+    wait(2s)
+    expect Peers.inbox.size == messages
+    if stuck is :reports_on(_) { expect Peers.report_count() == reports }
+
+    // Reports wait for the messages, but only until those have been given up for this pass.
+    expect process.wait_for_exit(70s) == 3 and Peers.report_count() == reports
   })
 }
 
