@@ -49,6 +49,9 @@ SPEC.md leaves these to the law of the place, so the owner should check them.
 - "Before" in those two rules means by more than five minutes, as the services' clocks may differ.
 - A message that the exchange refuses is tried again in every pass. It holds up only the later
   messages to that agency about that application.
+- Up to eight agencies are sent their messages at once, with up to eight calls each. An agency's
+  backlog is left for the next pass once none of it has got through for a minute, and so are the
+  reports. A pass reports after it has sent, so calls that hang can delay the reports by that minute.
 - A damaged docket stops the worker. If the file is removed, the worker rebuilds it from the feeds
   without repeating a referral, but by today's config, so the config has to be the one it was using.
 - A docket that an earlier version saved is still read, but that version can't read one of today's.

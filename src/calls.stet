@@ -3,9 +3,17 @@ import random
 import tasks
 
 const max_calls_at_once = 8
+const max_lanes_at_once = 8
 
 // Without this limit, a service that hangs would hold up a pass for a timeout on every item.
 const patience = 1m
+
+shared port Patience = Timer { renew, has_run_out }
+
+type Timer { renewed_at: MonotonicTime }
+
+fn Timer.renew(edit self, now: MonotonicTime) { @renewed_at = now }
+fn Timer.has_run_out(self, now: MonotonicTime) -> Bool { now >= @renewed_at + patience }
 
 // Calls `send` on each item, and returns all that those calls got done. It leaves the rest of the
 // items if the worker is stopping, or if nothing has got done for a while.
@@ -17,13 +25,22 @@ pub fn send_each<X: Owned + Copy, T: Owned + Copy>(
   var order = random.new(Random.below(1 << 32))
   order.shuffle(edit items)
 
-  var done = List<T>(), give_up_at = Clock.monotonic() + patience
-  for group in items.chunks(max_calls_at_once) {
-    if tasks.is_canceled() or Clock.monotonic() >= give_up_at { break }
-    results = tasks.map(group, send).join([])
-    if not results.is_empty() { give_up_at = Clock.monotonic() + patience }
-    done.append(results)
+  with Patience = Timer { renewed_at: Clock.monotonic() } {
+    tasks
+      .map(items, max_tasks: max_calls_at_once, item => {
+        if tasks.is_canceled() or Patience.has_run_out(Clock.monotonic()) { return List<T>() }
+        done = send(item)
+        if not done.is_empty() { Patience.renew(Clock.monotonic()) }
+        done
+      })
+      .join([])
   }
+}
 
-  done
+// Does the same for several backlogs side by side, so that one that's stuck holds up no other.
+pub fn send_in_lanes<X: Owned + Copy, T: Owned + Copy>(
+  lanes: [List<X>],
+  send: concurrent fn(X) -> List<T>,
+) -> List<T> {
+  tasks.map(lanes, max_tasks: max_lanes_at_once, lane => send_each(lane, send)).join([])
 }

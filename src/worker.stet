@@ -140,10 +140,13 @@ fn Worker.progress(self) -> (Int, Int, Day, Calendar) {
   (@docket.last_event, @docket.last_response, @docket.today, @docket.calendar)
 }
 
-// Each review's messages go in order, and a review whose message fails holds up no other.
+// Each review's messages go in order, and a review whose message fails holds up no other. An agency
+// has a lane to itself, since all of its messages may hang.
 fn Worker.send_messages(edit self) {
-  queues = @docket.outbox.group_by(message => (message.application, message.agency)).values()
-  receipts = Map.of_pairs(calls.send_each(queues, queue => @send_in_order(queue)))
+  lanes = @docket.outbox
+    .group_by(message => message.agency)
+    .map((_, messages) => messages.group_by(message => message.application).values())
+  receipts = Map.of_pairs(calls.send_in_lanes(lanes, queue => @send_in_order(queue)))
   if receipts.is_empty() { return }
   @docket.take_receipts(receipts)
   store.save(@folder, @docket)
