@@ -433,6 +433,26 @@ test "a holiday that has passed still counts once it's off the list" {
   })
 }
 
+test "a new weekend doesn't charge agencies for the weekends that have passed" {
+  with_referrals(() => {
+    Peers.go_to(9)
+    Peers.decide("A", "fire", 1, "approved")
+    expect shown_on(15) == "approved, in_review 2027-03-16"
+
+    edit_config(`"UTC"`, `"UTC", "weekend": ["sunday"]`)
+    expect shown_on(15) == "approved, in_review 2027-03-16" and not Peers.is_shown_late("A", "fire")
+  })
+}
+
+test "each weekend applies for as long as it was in the config" {
+  with_referrals(() => {
+    edit_config(`"UTC"`, `"UTC", "weekend": ["sunday"]`)
+    expect shown_on(8) == "in_review 2027-03-09, in_review 2027-03-15"
+    edit_config(`"UTC"`, `"UTC", "weekend": ["monday", "tuesday"]`)
+    expect shown_on(15) == "overdue 2027-03-09, in_review 2027-03-17"
+  })
+}
+
 test "an agency can't be dropped while it has a review" {
   with_referrals(() => {
     edit_config("fire", "rescue")
