@@ -58,6 +58,14 @@ pub fn Docket.advance(edit self, today: Day, calendar: Calendar) {
 
   claim @today == today and @calendar.weekend == calendar.weekend
 
+  // Whatever the user changes, a day that has passed is charged as it was, or becomes a holiday.
+  claim every day: Day {
+    if day < today {
+      @calendar.is_working_day(day)
+        == ((old @calendar).is_working_day(day) and not calendar.holidays.has(day))
+    }
+  }
+
   @calendar.holidays.retain(day => day < today)
   @calendar.holidays.add_all(calendar.holidays)
   @calendar.weekend = calendar.weekend
