@@ -13,7 +13,13 @@ pub type AllowedDays = Int where it >= 1
 pub type Weekday = monday | tuesday | wednesday | thursday | friday | saturday | sunday
 pub Weekday is Json
 
-pub data Calendar { weekend: List<Weekday> = [], holidays: Set<Day> = Set() }
+pub data Calendar {
+  weekend: List<Weekday> = [],
+  holidays: Set<Day> = Set(),
+  past_weekends: List<PastWeekend> = [],  // oldest first
+}
+
+pub data PastWeekend { days: List<Weekday>, replaced_on: Day }
 
 // Both ends are part of the pause. It has no last day while the applicant has yet to answer.
 pub data Pause { first: Day, last: Day? }
@@ -24,8 +30,31 @@ fn weekday(day: Day) -> Weekday {
   Weekday.all[(day + 3).floor_mod(7)]  // Day 0 was a Thursday.
 }
 
+fn Calendar.is_weekend(self, day: Day) -> Bool {
+  past = @past_weekends.first_where(past => day < past.replaced_on)
+    else return @weekend.has(weekday(day))
+  past.days.has(weekday(day))
+}
+
 pub fn Calendar.is_working_day(self, day: Day) -> Bool {
-  not @weekend.has(weekday(day)) and not @holidays.has(day)
+  not @is_weekend(day) and not @holidays.has(day)
+}
+
+// Makes these days the weekend from `first` on.
+pub fn Calendar.change_weekend(edit self, weekend: [Weekday], first: Day) {
+  claim every day: Day {
+    @is_weekend(day)
+      == if day < first { (old self).is_weekend(day) } else { weekend.has(weekday(day)) }
+  }
+
+  claim @weekend == weekend and identical(@holidays, old @holidays)
+
+  // A service's date can go back, as when it had a wrong one.
+  for edit past in @past_weekends { past.replaced_on = min(past.replaced_on, first) }
+
+  if @weekend == weekend { return }
+  @past_weekends.push(PastWeekend { days: @weekend, replaced_on: first })
+  @weekend = weekend
 }
 
 fn Pause.covers(self, day: Day) -> Bool {

@@ -68,7 +68,7 @@ pub fn Docket.advance(edit self, today: Day, calendar: Calendar) {
 
   @calendar.holidays.retain(day => day < today)
   @calendar.holidays.add_all(calendar.holidays)
-  @calendar.weekend = calendar.weekend
+  @calendar.change_weekend(calendar.weekend, today)
   @today = today
 }
 
