@@ -426,6 +426,19 @@ test "a holiday can be moved before it comes" {
   })
 }
 
+test "a holiday that's moved while a service is down doesn't count twice" {
+  with_referrals(() => {
+    Peers.go_to(3)
+    edit_config("03-05", "03-12")
+    service = each("register", "exchange")
+    set_peer(service, :down)
+    expect run_once().exit_code == 3
+
+    set_peer(service, :ok)
+    expect shown_on(8) == "in_review 2027-03-08, in_review 2027-03-16"
+  })
+}
+
 test "a holiday that has passed still counts once it's off the list" {
   with_referrals(() => {
     edit_config("03-05", "12-25")
