@@ -83,6 +83,15 @@ fn Worker.take_news(edit self, events: Batch<Event>, responses: Batch<Response>)
     }
   }
 
+  // If either service has given the date, the config's calendar is in force from that day on.
+  claim if succeeds and (events.complete_as_of else responses.complete_as_of) is some(now) {
+    @docket.calendar.weekend == @config.calendar.weekend and every day: Day {
+      if day >= @config.day_of(now) {
+        @docket.calendar.holidays.has(day) == @config.calendar.holidays.has(day)
+      }
+    }
+  }
+
   // Whatever has changed is saved, and so before any message about it is sent.
   claim if succeeds {
     @docket == old @docket or (last store.save(_, saved) returned _ and identical(saved, @docket))
