@@ -34,7 +34,8 @@ SPEC.md leaves these to the law of the place, so the owner should check them.
 - When the register closes an application, each of its agencies is told, and the worker forgets it.
 - A change to an agency's `days` or `parts` applies to plans that are read afterward. A change to the
   calendar applies to running clocks too, but a day that has passed keeps the weekend that it had,
-  and a holiday that has passed can't be taken back.
+  and a holiday that has passed can't be taken back. The change dates from the first pass that
+  reads either feed to its end.
 - The worker won't start if an open application has a review by an agency that the config lacks. To
   retire an agency, give it `"parts": []` until those applications close.
 - Nobody becomes overdue while either feed can't be read, and nothing is reported while the

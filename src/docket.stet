@@ -27,9 +27,8 @@ pub type Docket {
   // Nothing else moves the place in a feed, a review, or the day and calendar that it's judged by.
   claim every method except [take_event] { @last_event == old @last_event }
   claim every method except [take_response] { @last_response == old @last_response }
-  claim every method except [advance] {
-    @today == old @today and identical(@calendar, old @calendar)
-  }
+  claim every method except [advance] { @today == old @today }
+  claim every method except [change_calendar] { identical(@calendar, old @calendar) }
   claim every method except [take_event, take_response, take_receipts, update_review] {
     identical(@applications, old @applications)
   }
@@ -48,28 +47,36 @@ pub fn Docket.new(take calendar: Calendar) -> Docket {
   Docket { calendar }
 }
 
-// Moves on to this day, with the calendar that the user now gives.
-pub fn Docket.advance(edit self, today: Day, calendar: Calendar) {
+pub fn Docket.advance(edit self, today: Day) {
+  claim @today == today
+
+  @today = today
+}
+
+// Goes by the calendar that the user now gives, from `first` on.
+pub fn Docket.change_calendar(edit self, calendar: Calendar, first: Day) {
   // Replacing last year's holidays with this year's takes no time from a clock that ran over both.
   claim every day: Day {
     @calendar.holidays.has(day)
-      == (calendar.holidays.has(day) or (day < today and (old @calendar).holidays.has(day)))
+      == (calendar.holidays.has(day) or (day < first and (old @calendar).holidays.has(day)))
   }
-
-  claim @today == today and @calendar.weekend == calendar.weekend
 
   // Whatever the user changes, a day that has passed is charged as it was, or becomes a holiday.
+  // Every other day is charged as they now say.
   claim every day: Day {
-    if day < today {
-      @calendar.is_working_day(day)
-        == ((old @calendar).is_working_day(day) and not calendar.holidays.has(day))
-    }
+    @calendar.is_working_day(day)
+      == if day < first {
+        (old @calendar).is_working_day(day) and not calendar.holidays.has(day)
+      } else {
+        Calendar { weekend: calendar.weekend, holidays: calendar.holidays }.is_working_day(day)
+      }
   }
 
-  @calendar.holidays.retain(day => day < today)
+  claim @calendar.weekend == calendar.weekend
+
+  @calendar.holidays.retain(day => day < first)
   @calendar.holidays.add_all(calendar.holidays)
-  @calendar.change_weekend(calendar.weekend, today)
-  @today = today
+  @calendar.change_weekend(calendar.weekend, first)
 }
 
 // Returns an agency that has a review but isn't listed. An amendment couldn't reopen that review.

@@ -61,7 +61,11 @@ fn Worker.take_news(edit self, events: Batch<Event>, responses: Batch<Response>)
 
   // The agencies and the calendar are the config's.
   claim before Docket.take_event(_, _, _, agencies) { identical(agencies, (old @config).agencies) }
-  claim before Docket.advance(_, _, calendar) { identical(calendar, (old @config).calendar) }
+  claim before Docket.change_calendar(_, calendar, first) {
+    identical(calendar, (old @config).calendar)
+      and (events.complete_as_of else responses.complete_as_of) is some(now)
+      and first == (old @config).day_of(now)
+  }
 
   // No item is skipped.
   claim every event in events.items { Docket.take_event(event: event) called }
@@ -113,8 +117,13 @@ fn Worker.take_news(edit self, events: Batch<Event>, responses: Batch<Response>)
     }
 
     if responses.complete_as_of is some(exchange_time) {
-      @docket.advance(@config.day_of(min(register_time, exchange_time)), @config.calendar)
+      @docket.advance(@config.day_of(min(register_time, exchange_time)))
     }
+  }
+
+  // This doesn't wait for both services, or a holiday that's been moved could pass in an outage.
+  if (events.complete_as_of else responses.complete_as_of) is some(now) {
+    @docket.change_calendar(@config.calendar, @config.day_of(now))
   }
 
   if @progress() != progress { store.save(@folder, @docket) }
