@@ -1,8 +1,9 @@
 // These tests run the real main against the fake services, on a simulated network and disk.
 import server/scenarios {
   CommandResult, Peers, checkpoint, run_command, set_peer, write_file, Behavior, set_peer_behavior,
-  HostProcess, becomes_true, start_command, wait, move_clock,
+  HostProcess, becomes_true, start_command, wait, move_clock, read_file_bytes,
 }
+import ./dates { march }
 import ./fakes { Services }
 
 with scenarios
@@ -88,6 +89,15 @@ test "a bad config or a damaged docket stops it before it sends anything" {
     expect run_once().exit_code == 1
     write_file("config.json", "[]")
     expect run_once().exit_code == 2 and Peers.inbox.is_empty()
+  })
+}
+
+test "a docket in which a date has been damaged stops it, and makes nobody overdue" {
+  with_referrals(() => {
+    saved = read_file_bytes("data/docket") else panic("it was just saved")
+    received_on = u16(march(1))
+    write_file("data/docket", saved.replace(received_on.le_bytes(), (received_on ^ 256).le_bytes()))
+    expect run_once().exit_code == 1 and Peers.shown("A", "fire") == "in_review 2027-03-09"
   })
 }
 
