@@ -57,3 +57,4 @@ SPEC.md leaves these to the law of the place, so the owner should check them.
 - A damaged docket stops the worker. If the file is removed, the worker rebuilds it from the feeds
   without repeating a referral, but by today's config, so the config has to be the one it was using.
 - A docket that an earlier version saved is still read, but that version can't read one of today's.
+  It has no checksum, so damage to it may go unnoticed until it has been saved again.

@@ -1,9 +1,13 @@
 // Keeps the docket in a folder. It's one file that's replaced whole, so after a crash the reviews,
 // the places in the feeds and the outbox always agree.
 import bytes
+import crc
 import error
 import io
 import ./docket { Docket }
+
+// The file has this, then a CRC-32 of the docket's bytes, and then those bytes.
+const heading = "referrals docket\n"
 
 // Keeps other workers out of the folder until the result is dropped.
 pub fn lock(folder: Path) -> io.Lock {
@@ -16,14 +20,26 @@ pub fn lock(folder: Path) -> io.Lock {
 // Returns none if nothing has been saved there.
 pub fn load(folder: Path) -> Docket? {
   saved = io.read("{folder}/docket") catch io.Error { reason: :missing, .. } { return none }
-  bytes.try_decode<Docket>(saved)
-    else fail error.other("the docket in {folder} is damaged, or from a newer version")
+  decode(saved) else fail error.other("the docket in {folder} is damaged, or from a newer version")
 }
 
 // It saves even while the worker is stopping.
 pub fn save(folder: Path, state: Docket) {
-  as_cleanup(() => io.save("{folder}/docket", bytes.encode(state)))
+  as_cleanup(() => io.save("{folder}/docket", encode(state)))
+}
+
+fn encode(state: Docket) -> List<u8> {
+  body = bytes.encode(state)
+  concat([heading, crc.crc32(0, body).le_bytes(), body])
+}
+
+fn decode(file: [u8]) -> Docket? {
+  // Earlier versions saved the docket's bytes alone.
+  rest = file.strip_prefix(heading) else return bytes.try_decode<Docket>(file)
+  checksum = try rest.le32(0)
+  body = rest[4..]
+  if checksum == crc.crc32(0, body) { bytes.try_decode<Docket>(body) } else { none }
 }
 
 // A restart finds the docket exactly as it was saved.
-claim every state: Docket { bytes.try_decode<Docket>(bytes.encode(state)) == state }
+claim every state: Docket { decode(encode(state)) == state }
