@@ -12,6 +12,21 @@ SPEC.md leaves these to the law of the place, so the owner should check them.
 - **Is silence consent?** No. An overdue review stays open, and a late decision still closes it.
 - **What if an agency names the wrong revision?** Its decision is ignored, since nobody can tell
   which plans it meant, and its clock goes on. Only the log says so, and the agency isn't told.
+  That includes naming the application's latest revision when its own referral was for an earlier
+  one, so an agency that answered in time can be marked overdue. The exchange could refuse those.
+- **What if an answer names the wrong question or agency?** It's passed on to the agency that it
+  names, and isn't logged. The real question stays open in the report, and its clock stays paused.
+- **Should a part that no agency lists be flagged?** It isn't. Plans with `Drains` in place of
+  `drains` never reach water, and neither the log nor the report says so.
+- **Should a new agency, or a new part of one, cover applications that are already open?** It
+  doesn't, until an amendment changes that part. Nor does a part that's taken from an agency reopen
+  its approval any more.
+- **Should a lost docket be rebuilt unasked?** It is, by today's config. If an agency's `days` or
+  `parts`, or the calendar, have changed since an open application was lodged, that moves its
+  deadlines without warning, and can send new referrals. The alternative is to refuse to start
+  without a flag. Until then, back the docket up: an old copy catches up from the feeds.
+- **Can a mistake in the calendar be corrected for days that have passed?** Only in the agencies'
+  favor, by listing a day as a holiday.
 
 ## Rules that must always hold
 1. An agency gets exactly its allowed working days, not counting the days when it's paused.
@@ -21,6 +36,7 @@ SPEC.md leaves these to the law of the place, so the owner should check them.
 5. Amended plans reopen the reviews that cover a changed part, and no others.
 6. A decision on older plans never closes a reopened review.
 7. An agency that responded in time is never marked overdue.
+8. No plans are shown as approved by an agency that hadn't been sent them.
 
 ## Other rules
 - A reopened review gets the agency's full allowed days again, from when it gets the new referral.
@@ -32,6 +48,7 @@ SPEC.md leaves these to the law of the place, so the owner should check them.
 - A question asked after the deadline is passed on, but the review stays overdue.
 - An agency may change its verdict on the same plans. Whether it was late goes by its first one.
 - When the register closes an application, each of its agencies is told, and the worker forgets it.
+  Any later plans under that id, which PROTOCOL.md rules out, are referred as a new application.
 - A change to an agency's `days` or `parts` applies to plans that are read afterward. A change to the
   calendar applies to running clocks too, but a day that has passed keeps the weekend that it had,
   and a holiday that has passed can't be taken back. The change dates from the first pass that
@@ -55,6 +72,6 @@ SPEC.md leaves these to the law of the place, so the owner should check them.
   backlog is left for the next pass once none of it has got through for a minute, and so are the
   reports. A pass reports after it has sent, so calls that hang can delay the reports by that minute.
 - A damaged docket stops the worker. If the file is removed, the worker rebuilds it from the feeds
-  without repeating a referral, but by today's config, so the config has to be the one it was using.
+  without repeating a referral, but by today's config (see above).
 - A docket that an earlier version saved is still read, but that version can't read one of today's.
   It has no checksum, so damage to it may go unnoticed until it has been saved again.

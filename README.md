@@ -44,18 +44,19 @@ The config is read at the start, and demo/config.json is an example.
 | 0 | It was asked to stop, or `--once` finished all its work |
 | 1 | The data folder can't be read or written, or another worker is using it |
 | 2 | An option, a variable or the config is wrong |
-| 3 | `--once` left work for the next run, as when a service is down |
+| 3 | `--once` left work for the next run, as when a service is down or a signal cut it short |
 
 ## What's proved, and what's tested
 Proved, for every input, of the calls that return:
 - **Deadlines.** A deadline is the day on which exactly the allowed number of working days has
-  passed, leaving out pauses. Which dates are working days is only tested.
+  passed, leaving out pauses. No edit of the calendar turns a day that has passed into a working day.
 - **Pauses.** Each question pauses its review from the day it was asked. Only two things end that:
-  the first answer to it that isn't dated before it, or that agency's later decision on plans
-  that are at least as new as the question's. Reopening a review keeps its questions and answers.
+  the first answer to it that isn't dated over five minutes before it, or that agency's later
+  decision on the same plans or newer ones. Reopening a review keeps its questions and answers.
 - **Responses.** A question, an answer or a decision is recorded in its own agency's review, and
   changes no other review of any application. A decision counts only if a receipt shows that the
-  agency had been sent those plans by then. An item that's read again changes nothing.
+  agency had been sent those plans by then, to within a second. An item that's read again changes
+  nothing.
 - **Amendments.** Newer plans open or reopen exactly the reviews that cover a changed part, with
   their full days. A review is only closed by a decision on the plans that it's now about.
 - **Referrals.** An event queues one message for each agency that's owed one, with the right
@@ -69,22 +70,25 @@ Proved, for every input, of the calls that return:
   response, each at the date that its service gave. The day that reviews are judged on moves only
   when both services have said that they have no more, and to the earlier of their two times. What
   it has taken is saved before it sends anything, and it reports only after reading all the events.
-- **Saving.** The saved state decodes to exactly what was encoded.
+- **Saving.** The docket's file decodes to exactly what was encoded.
 
 Where the proofs stop:
-- "Before" means by more than the five minutes that PROTOCOL.md lets the services' clocks differ.
+- That no referral is repeated also relies on the exchange delivering each id once, and on the
+  register sending nothing about an application after it has closed.
 - Earlier versions didn't save the times of receipts. In their dockets, the plans that had been
   referred count as sent once they were lodged, and in the first version's, so does any earlier
   revision.
-- That no referral is repeated also relies on the exchange delivering each id once, and on the
-  register sending nothing about an application after it has closed.
 
-Checked at run time: that each feed page is well formed and in order, and that a saved docket has no
-review that's closed by a decision on other plans.
+Checked at run time: that each feed page is well formed and in order, and the docket's checksum.
 
-Only tested: turning a time into the office's date, the JSON that's sent and read, following a feed
-from page to page, sending the outbox in order and dating its receipts, getting each changed report
-to the register, the log, retries, stopping, and reading earlier versions' dockets. So is that no
-crash changes a clock or repeats a referral. The tests run the real program against fake services
-under kills, power cuts and lost replies, and compare it with a model that counts down a day at a
-time, through outages and stray items. test/run.py runs the built program on 3,000 applications.
+Only tested:
+- Which dates the config makes working days, and turning a time into the office's date.
+- The JSON that's sent and read, following a feed from page to page, and taking its items in order.
+- Sending the outbox in order, dating its receipts, and getting each changed report to the register.
+- The log, retries, stopping, and that calls which fail don't hold up the others.
+- Writing the docket to disk, refusing a damaged one, and reading those of earlier versions.
+- That no crash changes a clock or repeats a referral.
+
+The tests run the real program against fake services under kills, power cuts and lost replies, and
+compare it with a model that counts down a day at a time, through outages and stray items.
+test/run.py runs the built program on 3,000 applications.

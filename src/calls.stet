@@ -8,6 +8,7 @@ const max_lanes_at_once = 8
 // Without this limit, a service that hangs would hold up a pass for a timeout on every item.
 const patience = 1m
 
+// The calls for one backlog share a timer, which any of them renews by getting something done.
 shared port Patience = Timer { renew, has_run_out }
 
 type Timer { renewed_at: MonotonicTime }
