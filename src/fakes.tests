@@ -183,6 +183,13 @@ fn Services.add_response(
   @responses.push(response.put("agency", agency).put("revision", revision).finish())
 }
 
+// `fields` is the JSON of all that follows `agency`, which needn't be what PROTOCOL.md asks for.
+pub fn Services.say(edit self, application: Str, agency: Str, fields: Str) {
+  known = json.object().put("seq", @responses.size + 1).put("at", @now)
+  start = known.put("application", application).put("agency", agency).finish().trim_suffix("}")
+  @responses.push("{start},{fields}}")
+}
+
 pub fn Services.next_question(self) -> Int { @responses.size + 1 }
 
 // Returns the question's number.
