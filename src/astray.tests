@@ -1,5 +1,7 @@
 // What the worker does about a response, a part or an answer that goes astray, and a lost docket.
-import server/scenarios { CommandResult, Peers, run_command, write_file }
+import server/scenarios {
+  Behavior, CommandResult, Peers, run_command, set_peer_behavior, write_file,
+}
 import ./fakes { Services }
 import ./main
 
@@ -55,5 +57,57 @@ test "a response that can't be read is logged and doesn't count, and the feed go
     expect catch_up().contains("ignored response 1")
     expect shown_on(15) == "in_review 2027-03-15, approved"
     expect shown_on(16) == "overdue 2027-03-15, approved"
+  })
+}
+
+type Member = revision | type | verdict | comment | text | unknown
+
+table Value  | json: Str {
+  one        | "1"
+  negative   | "-1"
+  fraction   | "1.5"
+  too_large  | "9223372036854775808"
+  exponent   | "1e999"
+  null       | "null"
+  boolean    | "true"
+  question   | `"question"`
+  decision   | `"decision"`
+  approved   | `"approved"`
+  empty      | `""`
+  half_emoji | `"\ud83d"`
+  object     | `{"seq":0,"seq":[]}`
+  deep       | "DEEP"
+}
+
+// They may be missing, repeated, or of any type.
+type Members = List<(Member, Value)> where 1 <= it.size <= 6
+
+test "whatever one agency says, the others' responses count and their clocks run out" (
+  members: Members,
+) {
+  set_time_limit(120s)
+  with_referrals(() => {
+    fields = members.map(((member, value)) => "\"{member.name}\":{value.json}").join(",")
+    Peers.lodge("DA-2", 1, "drains=a")
+    Peers.say("DA-1", "fire", fields.replace("DEEP", "[".repeat(500) + "]".repeat(500)))
+    Peers.decide("DA-1", "water", 1, "approved")
+    expect shown_on(1).ends_with(", approved") and shown_on(9).ends_with(", approved")
+    expect Peers.shown("DA-2", "water") == "overdue 2027-03-08"
+  })
+}
+
+test "a response whose number, time, application or agency can't be read is an outage" {
+  with_referrals(() => {
+    members = [`"seq":1`, `"at":"2027-03-02T00:00:00Z"`, `"application":"DA-1"`, `"agency":"fire"`]
+    bad = each(members)
+    in_its_place = each(`"other":1`, "{bad.cut(':').0}:[]")
+    item = "\{{members.join(",").replace(bad, in_its_place)},{conditional}}"
+    body = `{"items":[ITEM],"has_more":false,"as_of":"2027-04-01T00:00:00Z"}`.replace("ITEM", item)
+    set_peer_behavior("exchange", Behavior { path: "/feed", body })
+    expect run_once().exit_code == 3 and Peers.shown("DA-1", "water") == "in_review 2027-03-08"
+
+    set_peer_behavior("exchange", Behavior { path: "/feed" })
+    Peers.decide("DA-1", "fire", 1, "approved")
+    expect shown_on(2) == "approved, in_review 2027-03-08"
   })
 }
