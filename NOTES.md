@@ -37,6 +37,7 @@ SPEC.md leaves these to the law of the place, so the owner should check them.
 6. A decision on older plans never closes a reopened review.
 7. An agency that responded in time is never marked overdue.
 8. No plans are shown as approved by an agency that hadn't been sent them.
+9. Nothing that one agency says holds up another's review.
 
 ## Other rules
 - A reopened review gets the agency's full allowed days again, from when it gets the new referral.
@@ -57,8 +58,9 @@ SPEC.md leaves these to the law of the place, so the owner should check them.
   retire an agency, give it `"parts": []` until those applications close.
 - Nobody becomes overdue while either feed can't be read, and nothing is reported while the
   register's can't. Deadlines stay where they were, and the marks follow once both can be read.
-- A feed page that's malformed is treated as an outage, and never skipped. An item that's well formed
-  but matches no open application or review is logged and ignored.
+- A response is logged and doesn't count if its `seq`, `at`, `application` and `agency` can be read,
+  but not the rest. Anything else that's malformed, in either feed, is an outage, and never skipped.
+- An item that matches no open application or review is logged and ignored.
 - A decision is logged and ignored unless the exchange had by then accepted that agency's referral of
   the revision that it names. If the receipt was lost, the decision shows once it's been got again.
 - A question from before the agency had any review is logged and ignored. One that only names the

@@ -57,6 +57,10 @@ Each response has a `seq`, the time `at` which the exchange accepted it, an `app
 | `question` | `text` | A request for more information. Its number is its `seq` |
 | `decision` | `verdict`, and an optional `comment` | The verdict is `approved` or `objected`. A comment that's `null` is the same as none |
 
+The exchange has to get `seq`, `at`, `application` and `agency` right, and keep the page valid JSON,
+or the worker treats its feed as down. If the rest of a response can't be read, that response doesn't
+count, and the feed goes on.
+
 ### `POST /messages`
 Sends a message to an agency. It has an `id`, an `application`, an `agency` and a `type`.
 

@@ -242,9 +242,12 @@ pub fn Docket.take_response(edit self, response: exchange.Response, day: Day) ->
   claim if response.seq <= old @last_response { identical(self, old self) }
 
   // A response is recorded in its own agency's review, and changes no other review, whether of this
-  // application or another.
+  // application or another. One that can't be read changes no review at all.
   claim if response.seq > old @last_response {
-    took_update(old self, self, response.application, response.agency, update_from(response, day))
+    match update_from(response, day) {
+      some(update) => took_update(old self, self, response.application, response.agency, update)
+      none => identical(@applications, old @applications)
+    }
   }
 
   claim keeps_others(old self, self, response.application)
@@ -252,18 +255,18 @@ pub fn Docket.take_response(edit self, response: exchange.Response, day: Day) ->
   if response.seq <= @last_response { return :repeated }
   @last_response = response.seq
 
-  revision = response.revision
-  update: Update = match response.statement.value {
+  statement = response.statement else return :unreadable
+  update: Update = match statement {
     :question(asked) => :asked(Question {
       id: response.seq,
-      revision,
+      revision: asked.revision,
       text: asked.text,
       asked_at: response.at,
       asked_on: day,
     })
     :decision(made) => :decided(Decision {
       seq: response.seq,
-      revision,
+      revision: made.revision,
       verdict: made.verdict,
       comment: made.comment else "",
       at: response.at,
@@ -274,18 +277,18 @@ pub fn Docket.take_response(edit self, response: exchange.Response, day: Day) ->
   @update_review(response.application, response.agency, update)
 }
 
-spec fn update_from(response: exchange.Response, day: Day) -> Update {
-  match response.statement.value {
+spec fn update_from(response: exchange.Response, day: Day) -> Update? {
+  match try response.statement {
     :question(asked) => :asked(Question {
       id: response.seq,
-      revision: response.revision,
+      revision: asked.revision,
       text: asked.text,
       asked_at: response.at,
       asked_on: day,
     })
     :decision(made) => :decided(Decision {
       seq: response.seq,
-      revision: response.revision,
+      revision: made.revision,
       verdict: made.verdict,
       comment: made.comment else "",
       at: response.at,

@@ -45,7 +45,7 @@ test "a receipt starts the clock, unless the plans have been amended since" {
 
 test "a question is kept under its number, and the answer goes to that agency" {
   var docket = lodged()
-  question = json.decode<exchange.Response>(
+  question = exchange.Response.from_json(
     `{"seq":7,"at":"2027-03-01T09:00:00Z","application":"A","agency":"fire","revision":1,`
       + `"type":"question","text":"How wide?"}`
   )

@@ -4,28 +4,30 @@ import json { Json }
 import web
 import ./application { Referral }
 import ./review { QuestionId, Verdict }
-import ./service { Batch, Numbered }
+import ./service { Batch, FeedItem }
 
-// What an agency says about the plans that were referred to it as `revision`. It may name any
-// number, and an item that can't be read would stop the whole feed.
-pub data Response is Json {
-  seq: Int,
-  at: Moment,
-  application: Text,
-  agency: Text,
-  revision: Int,
-  statement: format.Flat<Statement>,
-}
+// `statement` is none if what the agency said can't be read.
+pub data Response { seq: Int, at: Moment, application: Text, agency: Text, statement: Statement? }
 
-pub Response is Numbered {
+data Heading is Json { seq: Int, at: Moment, application: Text, agency: Text }
+
+pub Response is FeedItem {
+  // A failure here stops the feed for every agency, so only the heading may cause one.
+  fn from_json(text: Str) -> Response {
+    Heading { seq, at, application, agency } = json.decode<Heading>(text)
+    statement = some(json.decode<Statement>(text)) catch _ { none }
+    Response { seq, at, application, agency, statement }
+  }
+
   fn position(self) -> Int { @seq }
 }
 
 pub type Statement = question(Question) | decision(Decision)
 pub Statement is Json { tag = :member("type") }
 
-pub data Question { text: Text }
-pub data Decision { verdict: Verdict, comment: Text? }
+// `revision` should be that of a referral, but the agency may name any number.
+pub data Question { revision: Int, text: Text }
+pub data Decision { revision: Int, verdict: Verdict, comment: Text? }
 
 // `event` is the number of the register's event that caused this message.
 pub data Message { event: Int, application: Text, agency: Text, content: Content }

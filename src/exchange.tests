@@ -9,8 +9,7 @@ fn decision(verdict: Verdict) -> json.Writer {
   json.object().put("type", "decision").put("verdict", verdict.name)
 }
 
-// An item that can't be read stops the feed for good, so only the exchange may be able to cause
-// one.
+// A response that can't be read doesn't count, so that mustn't happen to one that's in order.
 test "whatever an agency fills in, its response can be read" (
   application: Text,
   agency: Text,
@@ -25,6 +24,11 @@ test "whatever an agency fills in, its response can be read" (
   }
 
   item = fields.put("seq", 1).put("at", Moment.epoch()).put("application", application)
-  read = json.decode<Response>(item.put("agency", agency).put("revision", revision).finish())
-  expect read.application == application and read.agency == agency and read.revision == revision
+  read = Response.from_json(item.put("agency", agency).put("revision", revision).finish())
+  expect read.application == application and read.agency == agency
+  expect match read.statement {
+    some(:question(asked)) => asked.revision == revision
+    some(:decision(made)) => made.revision == revision
+    none => false
+  }
 }

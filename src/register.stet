@@ -5,11 +5,12 @@ import web
 import ./application { Parts }
 import ./report { Report }
 import ./review { QuestionId, Revision }
-import ./service { Batch, Numbered }
+import ./service { Batch, FeedItem }
 
 pub data Event is Json { seq: Int, at: Moment, application: Text, change: format.Flat<Change> }
 
-pub Event is Numbered {
+pub Event is FeedItem {
+  fn from_json(text: Str) -> Event { json.decode<Event>(text) }
   fn position(self) -> Int { @seq }
 }
 

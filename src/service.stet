@@ -14,7 +14,10 @@ pub fn with_retries(take api: web.Client) -> web.Client {
   }
 }
 
-pub trait Numbered { position(self) -> Int }
+pub trait FeedItem {
+  from_json(text: Str) -> Self fails json.Error
+  position(self) -> Int
+}
 
 data Page<T> { items: List<T>, has_more: Bool, as_of: Moment }
 
@@ -25,7 +28,7 @@ Page<T: Json> is Json
 pub data Batch<T> { items: List<T>, complete_as_of: Moment? }
 
 // Reads everything that's numbered above `after`. `name` is the service's, for the log.
-pub fn read_feed<T: Json + Owned + Numbered>(api: web.Client, name: Str, after: Int) -> Batch<T> {
+pub fn read_feed<T: Owned + FeedItem>(api: web.Client, name: Str, after: Int) -> Batch<T> {
   // A feed only counts as read to its end if the service said that it had no more.
   claim if result.complete_as_of is some(time) {
     any read_page<T>(_, _) returned page { not page.has_more and page.as_of == time }
@@ -44,15 +47,16 @@ pub fn read_feed<T: Json + Owned + Numbered>(api: web.Client, name: Str, after: 
   }
 }
 
-fn read_page<T: Json + Owned + Numbered>(api: web.Client, after: Int) -> Page<T> {
-  page = api.get_json<Page<T>>("/feed?after={after}")
+fn read_page<T: Owned + FeedItem>(api: web.Client, after: Int) -> Page<T> {
+  page = api.get_json<Page<json.RawJson>>("/feed?after={after}")
   if page.has_more and page.items.is_empty() { fail error.other("it has more, but sent nothing") }
 
+  items = page.items.map(item => T.from_json(item.text()))
   var previous = after
-  for item in page.items {
+  for item in items {
     if item.position() <= previous { fail error.other("item {item.position()} is out of order") }
     previous = item.position()
   }
 
-  page
+  Page { items, has_more: page.has_more, as_of: page.as_of }
 }

@@ -1,5 +1,4 @@
 import codec
-import json
 import system { FakeDisk }
 import ./dates { march, noon }
 import ./exchange { Response }
@@ -23,7 +22,7 @@ fn load_base64(file: Str) -> Docket {
 fn Docket.approve(edit self, seq: Int, revision: Int) -> Text {
   text = `{"seq":SEQ,"at":"2027-03-04T09:00:00Z","application":"A","agency":"fire",`
     + `"revision":REVISION,"type":"decision","verdict":"approved"}`
-  response = json.decode<Response>(text.replace("SEQ", "{seq}").replace("REVISION", "{revision}"))
+  response = Response.from_json(text.replace("SEQ", "{seq}").replace("REVISION", "{revision}"))
   "{@take_response(response, march(4))}: {@reports()[0].summary()}"
 }
 
