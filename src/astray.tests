@@ -1,6 +1,7 @@
 // What the worker does about a response, a part or an answer that goes astray, and a lost docket.
+import codec
 import server/scenarios {
-  Behavior, CommandResult, Peers, run_command, set_peer_behavior, write_file,
+  Behavior, CommandResult, Peers, remove_file, run_command, set_peer_behavior, write_file,
 }
 import ./fakes { Services }
 import ./main
@@ -37,6 +38,38 @@ fn shown_on(day: Int) -> Text {
   "{Peers.shown("DA-1", "fire")}, {Peers.shown("DA-1", "water")}"
 }
 
+// What fire has been sent since its first referral.
+fn sent_to_fire() -> List<Text> {
+  Peers.inbox.filter_map(line => line.strip_prefix("DA-1 fire ").map(rest => copy rest))[1..]
+}
+
+fn rebuild() -> Text {
+  remove_file("data/docket")
+  catch_up()
+}
+
+// The third version saved this at the end of the story in with_older_docket.
+const third_version =
+  "cmVmZXJyYWxzIGRvY2tldAqdRGkqhsYovTAVMxidnqmW1WREREEtMYOOuX/6GPwCZERmaXJligAAbChjL1U1tp3Qoo"
+    + "655uec6b3+A2AAYB4AQNeymWgGGY5RAQpiAR64S9eymWgGoQatQtaL+KOOuZvCKvseAKCu0K1oBsB0oEACARmPUUV3"
+    + "YXRlcooAAGwoYy9VNbad0KKOuebnnOm9/gNgAGAeAEDXsploBuACBWIBHqBP17KZaAahBq1C1ov4o465m8Iq+x4AoK"
+    + "7QrWgGwHSgQAICGY9RZEVleGl0c0FhRmRyYWluc0FiRERBLTKDjrl/+hj8AWJEZmlyZYoAAGwoYy9VNbad0KKOuebn"
+    + "nOm9/gNgAGAeiFPXsploBhmOUQEKYgEeQF/XsploBmBmRWV4aXRzQWFFdHJlZXNBYUZEcmFpbnNBYRmPUQKhBK8ufF"
+    + "MTiQK9A8EY34OOuebnGPwCBWFGZHJhaW5zRXdhdGVyRERBLTGDsyHrL2KBYsAK6sDwBGBgAw=="
+
+fn with_older_docket(scene: fn()) {
+  with_referrals(() => {
+    Peers.lodge("DA-2", 1, "exits=a trees=a Drains=a")
+    _ = catch_up()
+    Peers.go_to(2)
+    Peers.lodge("DA-1", 2, "exits=a drains=b")  // The exchange refused water's referral.
+    for agency in ["fire", "water"] { Peers.decide("DA-1", agency, 2, "approved") }
+    write_file("data/docket", codec.from_base64(third_version) else panic("it's base64"))
+    Peers.go_to(3)
+    scene()
+  })
+}
+
 // ## Responses that can't be read
 
 const conditional = `"revision":1,"type":"decision","verdict":"conditional"`
@@ -57,6 +90,7 @@ test "a response that can't be read is logged and doesn't count, and the feed go
     expect catch_up().contains("ignored response 1")
     expect shown_on(15) == "in_review 2027-03-15, approved"
     expect shown_on(16) == "overdue 2027-03-15, approved"
+    expect sent_to_fire() == ["not_counted 1: revision 1"]
   })
 }
 
@@ -109,5 +143,122 @@ test "a response whose number, time, application or agency can't be read is an o
     set_peer_behavior("exchange", Behavior { path: "/feed" })
     Peers.decide("DA-1", "fire", 1, "approved")
     expect shown_on(2) == "approved, in_review 2027-03-08"
+  })
+}
+
+// ## Telling an agency that its response didn't count
+
+test "an agency that names plans it was never sent is told once, and its clock runs on" {
+  with_referrals(() => {
+    Peers.go_to(2)
+    Peers.lodge("DA-1", 2, "exits=a drains=b")
+    _ = catch_up()
+    Peers.go_to(3)
+    Peers.decide("DA-1", "fire", 2, "approved")
+    expect shown_on(3) == "in_review 2027-03-15, in_review 2027-03-09"
+    expect sent_to_fire() == ["not_counted 1: revision 1"]
+    expect Peers.delivered("response-1-fire")
+      == `{"type":"not_counted","id":"response-1-fire","application":"DA-1","agency":"fire",`
+        + `"response":1,"revision":1}`
+
+    _ = catch_up()
+    _ = rebuild()
+    Peers.go_to(4)
+    Peers.decide("DA-1", "fire", 1, "approved")
+    expect shown_on(4) == "approved, in_review 2027-03-09"
+    expect Peers.report_on("DA-1").contains(`"responded_on":"2027-03-04","late":false`)
+    expect sent_to_fire() == ["not_counted 1: revision 1"]
+  })
+}
+
+// On the 2nd, revision 2 changes fire's part. Fire approves `revision` on the 3rd. The worker runs
+// on both days, and exits with that code.
+fn amend_and_approve(revision: Int, exit_code: Int) {
+  Peers.go_to(2)
+  Peers.lodge("DA-1", 2, "exits=b drains=a")
+  expect run_once().exit_code == exit_code
+  Peers.go_to(3)
+  Peers.decide("DA-1", "fire", revision, "approved")
+  expect run_once().exit_code == exit_code
+}
+
+test "an agency isn't told of a decision on older plans that it had been sent" {
+  with_referrals(() => {
+    amend_and_approve(1, exit_code: 0)
+    expect Peers.shown("DA-1", "fire") == "in_review 2027-03-16"
+    expect sent_to_fire() == ["referral 2"]
+  })
+}
+
+test "an agency isn't told of a decision that a lost receipt turns out to support" {
+  with_referrals(() => {
+    Peers.loses_replies = true
+    amend_and_approve(2, exit_code: 3)
+    Peers.loses_replies = false
+    expect shown_on(4) == "approved, in_review 2027-03-08" and sent_to_fire() == ["referral 2"]
+    expect Peers.report_on("DA-1").contains(`"responded_on":"2027-03-03"`)
+  })
+}
+
+test "an agency that decided before its referral got through is told after it" {
+  with_referrals(() => {
+    Peers.refused_id = "2-fire"
+    amend_and_approve(2, exit_code: 3)
+    expect sent_to_fire().is_empty()
+
+    Peers.refused_id = none
+    expect shown_on(4) == "in_review 2027-03-18, in_review 2027-03-08"
+    expect sent_to_fire() == ["referral 2", "not_counted 1: revision 2"]
+  })
+}
+
+test "a notice waits behind a message that's refused, and holds up no other agency's" {
+  with_referrals(() => {
+    Peers.refused_id = "2-fire"
+    Peers.answer("DA-1", "fire", Peers.ask("DA-1", "fire", 1))
+    for agency in ["fire", "water"] { Peers.say("DA-1", agency, conditional) }
+    expect run_once().exit_code == 3
+    expect Peers.inbox[2..] == ["DA-1 water not_counted 3: revision 1"]
+
+    Peers.refused_id = none
+    _ = catch_up()
+    expect sent_to_fire() == ["answer 1: 2 m", "not_counted 2: revision 1"]
+  })
+}
+
+test "a decision that its agency was told of doesn't come to count, however soon the plans follow" {
+  with_referrals(() => {
+    Peers.decide("DA-1", "fire", 2, "approved")
+    _ = catch_up()
+    Peers.lodge("DA-1", 2, "exits=b drains=a")
+    expect shown_on(1) == "in_review 2027-03-15, in_review 2027-03-08"
+    expect sent_to_fire() == ["not_counted 1: revision 1", "referral 2"]
+  })
+}
+
+test "an agency with no review of an open application isn't told, whenever its response is read" {
+  with_referrals(() => {
+    Peers.lodge("DA-2", 1, "drains=a")
+    Peers.close("DA-1")
+    for application in ["DA-1", "DA-2", "DA-3"] {
+      Peers.say(application, "fire", conditional)
+      Peers.decide(application, "fire", 2, "approved")
+    }
+
+    if each(true, false) { _ = catch_up() }
+    Peers.go_to(2)
+    Peers.lodge("DA-2", 2, "exits=a drains=a")
+    _ = catch_up()
+    _ = rebuild()
+    expect not Peers.inbox.any(line => line.contains("not_counted"))
+  })
+}
+
+test "an agency is told only of the responses that an earlier version hadn't taken" {
+  with_older_docket(() => {
+    Peers.say("DA-1", "fire", conditional)
+    expect shown_on(3) == "in_review 2027-03-15, in_review 2027-03-10"
+    expect Peers.inbox[3..].sorted()
+      == ["DA-1 fire not_counted 3: revision 1", "DA-1 water referral 2"]
   })
 }

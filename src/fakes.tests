@@ -33,6 +33,8 @@ pub shared type Services {
   pub inbox: List<Text> = [],
   pub unknown_agency: Text? = none,
   pub refused_id: Text? = none,
+  // The exchange delivers each message, and then drops the call.
+  pub loses_replies: Bool = false,
   // A service, and the place in its feed from which it fails.
   pub feed_breaks_at: (Text, Int)? = none,
   // The messages that fail, by their agency or their application.
@@ -87,6 +89,7 @@ fn Services.deliver(edit self, request: PeerRequest) -> FakeResponse {
     number = match request.text_at("type") {
       "referral" => " {request.int_at("revision")}"
       "answer" => " {request.int_at("question")}: {request.text_at("text")}"
+      "not_counted" => " {request.int_at("response")}: revision {request.int_at("revision")}"
       else => ""
     }
 
@@ -97,6 +100,7 @@ fn Services.deliver(edit self, request: PeerRequest) -> FakeResponse {
   }
 
   expect @deliveries[id].body == request.body  // An id always means the same message.
+  if @loses_replies { return Trouble.drops.response() }
   FakeResponse { body: json.object().put("received_at", @deliveries[id].received_at).finish() }
 }
 
