@@ -250,7 +250,7 @@ test "an agency with no review of an open application isn't told, whenever its r
     Peers.lodge("DA-2", 2, "exits=a drains=a")
     _ = catch_up()
     _ = rebuild()
-    expect not Peers.inbox.any(line => line.contains("not_counted"))
+    expect Peers.notices().is_empty()
   })
 }
 
@@ -260,5 +260,57 @@ test "an agency is told only of the responses that an earlier version hadn't tak
     expect shown_on(3) == "in_review 2027-03-15, in_review 2027-03-10"
     expect Peers.inbox[3..].sorted()
       == ["DA-1 fire not_counted 3: revision 1", "DA-1 water referral 2"]
+  })
+}
+
+type Delivery = works | refuses | loses_replies
+type Named = Int where 0 <= it <= 4
+
+type Turn =
+  | amend(changes_exits: Bool)
+  | approve(Named)
+  | say_something_unreadable
+  | run(Delivery, loses_docket: Bool)
+
+type Turns = List<Turn> where it.size <= 16
+
+// What's owed is judged from the agency's side, by what was in its inbox when it responded.
+test "however its messages fare, an agency is told once of just the responses that don't count" (
+  turns: Turns,
+) {
+  set_time_limit(120s)
+  with_referrals(() => {
+    var revision = 1, exits = 1, owed = List<Text>()
+    for turn in turns {
+      notice = "DA-1 fire not_counted {Peers.last_response() + 1}"
+      match turn {
+        :amend(changes_exits) => {
+          revision += 1
+          if changes_exits { exits = revision }
+          Peers.lodge("DA-1", revision, "exits={exits} drains=a")
+        }
+        :approve(named) => {
+          Peers.decide("DA-1", "fire", named, "approved")
+          if not Peers.inbox.has("DA-1 fire referral {named}") { owed.push(notice) }
+        }
+        :say_something_unreadable => {
+          Peers.say("DA-1", "fire", conditional)
+          owed.push(notice)
+        }
+        :run(delivery, loses_docket) => {
+          if loses_docket { remove_file("data/docket") }
+          Peers.unknown_agency = if delivery is :refuses { some("fire") } else { none }
+          Peers.loses_replies = delivery is :loses_replies
+          _ = run_once()
+        }
+      }
+
+      Peers.wait(2s)
+    }
+
+    Peers.unknown_agency = none
+    Peers.loses_replies = false
+    _ = catch_up()
+    expect Peers.notices().sorted() == owed.sorted()
   })
 }

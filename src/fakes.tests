@@ -93,7 +93,14 @@ fn Services.deliver(edit self, request: PeerRequest) -> FakeResponse {
       else => ""
     }
 
-    summary = "{request.text_at("application")} {agency} {request.text_at("type")}{number}"
+    address = "{request.text_at("application")} {agency}"
+    if request.text_at("type") == "not_counted" {
+      // It comes after the referral that it names, which is the agency's latest.
+      expect @inbox.last_where(line => line.starts_with("{address} referral"))
+        == "{address} referral {request.int_at("revision")}"
+    }
+
+    summary = "{address} {request.text_at("type")}{number}"
     expect not @inbox.has(summary)  // Nothing reaches an agency twice, under any id.
     @inbox.push(summary)
     @deliveries[id] = Delivery { body: request.body, received_at: @now }
@@ -117,6 +124,11 @@ fn Services.keep_report(edit self, request: PeerRequest) -> FakeResponse {
 }
 
 pub fn Services.delivered(self, id: Str) -> Text { @deliveries[id].body }
+
+// The notices that have been delivered, such as "A fire not_counted 1", in order.
+pub fn Services.notices(self) -> List<Text> {
+  @inbox.filter(line => line.contains("not_counted")).map(line => copy line.cut(':').0)
+}
 
 pub fn Services.report_count(self) -> Int { @reports.size }
 
@@ -194,6 +206,7 @@ pub fn Services.say(edit self, application: Str, agency: Str, fields: Str) {
   @responses.push("{start},{fields}}")
 }
 
+pub fn Services.last_response(self) -> Int { @responses.size }
 pub fn Services.next_question(self) -> Int { @responses.size + 1 }
 
 // Returns the question's number.

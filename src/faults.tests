@@ -75,6 +75,20 @@ test "whatever fails, neither a stale approval nor a false overdue is ever repor
   })
 }
 
+test "whatever fails, an agency is told once of each response that doesn't count" {
+  with_referrals(() => {
+    Peers.lodge("A", 2, "exits=b access=a")
+    Peers.decide("A", "fire", 2, "approved")
+    Peers.decide("A", "roads", 1, "conditional")
+    Peers.decide("A", "fire", 1, "approved")
+    Peers.go_to(2)
+    _ = simulate(run_once)
+
+    expect run_once() == 0
+    expect Peers.notices().sorted() == ["A fire not_counted 1", "A roads not_counted 2"]
+  })
+}
+
 test "a report that timed out and arrives late doesn't undo a newer one" {
   with_referrals(() => {
     Peers.decide("A", "fire", 1, "approved")

@@ -36,6 +36,7 @@ type Step =
   | decide(Agency, Verdict)
   | approve_first_plans(Agency)
   | approve_unsent_plans(Agency, Unsent)
+  | say_something_unreadable(Agency)
   | run
   | run_without(Service)
   | lose_docket_and_run
@@ -94,6 +95,7 @@ data Model {
   fingerprints: List<Int> = [1, 1, 1],  // by part
   clocks: List<Countdown>,              // by agency
   referrals: List<Text>,
+  notices: List<Text> = [],
 }
 
 fn Model.lodge(self) {
@@ -135,9 +137,15 @@ fn Model.decide(edit self, agency: Agency, revision: Int, verdict: Verdict) {
   clock.verdict = verdict
 }
 
+// The agency is to be told that the latest response didn't count.
+fn Model.owe_notice(edit self, agency: Agency) {
+  @notices.push("A {agency.name} not_counted {Peers.last_response()}")
+}
+
 fn Model.run_and_compare(edit self) {
   expect run_command("run --config config.json --data data --once").exit_code == 0
   expect Peers.inbox.filter(line => line.contains("referral")).sorted() == @referrals.sorted()
+  expect Peers.notices().sorted() == @notices.sorted()
   for agency in Agency.all {
     edit clock = @clocks[Int(agency)]
     clock.queued = clock.revision
@@ -189,7 +197,12 @@ fn Model.play(edit self, step: Step) {
       }
 
       Peers.decide("A", agency.name, revision, "approved")
+      @owe_notice(agency)
       Peers.wait(1s)
+    }
+    :say_something_unreadable(agency) => {
+      Peers.say("A", agency.name, `"revision":1,"type":"decision","verdict":"conditional"`)
+      @owe_notice(agency)
     }
     :run => @run_and_compare()
     :run_without(service) => @run_without(service)
