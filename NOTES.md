@@ -10,10 +10,6 @@ SPEC.md leaves these to the law of the place, so the owner should check them.
 - **When does a pause end?** On the day that the register records the answer, as SPEC.md says, even
   if an outage keeps that answer from the agency until later.
 - **Is silence consent?** No. An overdue review stays open, and a late decision still closes it.
-- **What if an agency names the wrong revision?** Its decision is ignored, since nobody can tell
-  which plans it meant, and its clock goes on. Only the log says so, and the agency isn't told.
-  That includes naming the application's latest revision when its own referral was for an earlier
-  one, so an agency that answered in time can be marked overdue. The exchange could refuse those.
 - **What if an answer names the wrong question or agency?** It's passed on to the agency that it
   names, and isn't logged. The real question stays open in the report, and its clock stays paused.
 - **Should a part that no agency lists be flagged?** It isn't. Plans with `Drains` in place of
@@ -35,9 +31,11 @@ SPEC.md leaves these to the law of the place, so the owner should check them.
 4. Every agency that should get a referral gets it, and never gets it twice.
 5. Amended plans reopen the reviews that cover a changed part, and no others.
 6. A decision on older plans never closes a reopened review.
-7. An agency that responded in time is never marked overdue.
+7. An agency that made a decision that counts, in time, is never marked overdue.
 8. No plans are shown as approved by an agency that hadn't been sent them.
 9. Nothing that one agency says holds up another's review.
+10. An agency is told exactly once of each response that's owed a `not_counted`, through any restart,
+    outage or rebuild, and never of one that counts.
 
 ## Other rules
 - A reopened review gets the agency's full allowed days again, from when it gets the new referral.
@@ -61,13 +59,20 @@ SPEC.md leaves these to the law of the place, so the owner should check them.
 - A response is logged and doesn't count if its `seq`, `at`, `application` and `agency` can be read,
   but not the rest. Anything else that's malformed, in either feed, is an outage, and never skipped.
 - An item that matches no open application or review is logged and ignored.
-- A decision is logged and ignored unless the exchange had by then accepted that agency's referral of
-  the revision that it names. If the receipt was lost, the decision shows once it's been got again.
+- A decision counts only if the exchange had by then accepted that agency's referral of the revision
+  that it names. Otherwise it's logged, and the clock runs on. If the receipt was lost, the decision
+  shows once it's been got again.
+- An agency is owed a `not_counted` for a response that can't be read, and for a decision on plans
+  that it hadn't been sent by then. While a missing receipt leaves that in doubt, the message waits,
+  and if the application closes first, it's never sent.
+- None is owed for a decision on older plans that the agency had been sent, for a response that an
+  earlier version had taken, or where the agency has no review of an open application. That includes
+  a response from before it had one.
 - A question from before the agency had any review is logged and ignored. One that only names the
   wrong revision still pauses the clock, and is passed on.
 - An answer that's dated before its question ends no pause. That's logged once both have been read.
   Like every answer, it's still passed on to the agency.
-- "Before" in those two rules means by more than five minutes, as the services' clocks may differ.
+- "Before" in these rules means by more than five minutes, as the services' clocks may differ.
 - A message that the exchange refuses is tried again in every pass. It holds up only the later
   messages to that agency about that application.
 - Up to eight agencies are sent their messages at once, with up to eight calls each. An agency's

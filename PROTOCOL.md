@@ -59,7 +59,7 @@ Each response has a `seq`, the time `at` which the exchange accepted it, an `app
 
 The exchange has to get `seq`, `at`, `application` and `agency` right, and keep the page valid JSON,
 or the worker treats its feed as down. If the rest of a response can't be read, that response doesn't
-count, and the feed goes on.
+count, its agency is told, and the feed goes on.
 
 ### `POST /messages`
 Sends a message to an agency. It has an `id`, an `application`, an `agency` and a `type`.
@@ -69,7 +69,13 @@ Sends a message to an agency. It has an `id`, an `application`, an `agency` and 
 | `referral` | `revision`, `allowed_days`, `parts` | Review these plans, in place of any earlier ones. `parts` lists those of the agency's that are new, changed or removed |
 | `answer` | `question`, `text` | The applicant's answer |
 | `closed` | | No more is needed for this application |
+| `not_counted` | `response`, `revision` | The response with that `seq` didn't count, so it stopped no clock. `revision` is that of the agency's latest referral, which is the one to name |
+
+An agency's messages about an application are sent in order. It gets one `not_counted` for a response
+that can't be read, and for a decision that names plans which it hadn't been sent by then. NOTES.md
+has the exceptions.
 
 The reply is `{"received_at": "…"}`. **The exchange delivers each `id` once.** If it has seen the id
 before, it does nothing, and replies with the same time as it did then. That time is by the same
 clock as its feed's `at`, to the second or finer, so it shows which plans an agency had as it decided.
+If the worker has lost its docket, it may repeat an id with a different body, which changes nothing.

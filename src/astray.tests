@@ -236,6 +236,16 @@ test "a decision that its agency was told of doesn't come to count, however soon
   })
 }
 
+test "a rebuild doesn't repeat a notice, though the agency has had another referral since" {
+  with_referrals(() => {
+    Peers.say("DA-1", "fire", conditional)
+    _ = catch_up()
+    Peers.lodge("DA-1", 2, "exits=b drains=a")
+    _ = rebuild()
+    expect sent_to_fire() == ["not_counted 1: revision 1", "referral 2"]
+  })
+}
+
 test "an agency with no review of an open application isn't told, whenever its response is read" {
   with_referrals(() => {
     Peers.lodge("DA-2", 1, "drains=a")

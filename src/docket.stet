@@ -3,11 +3,14 @@
 import bytes { Bytes }
 import ./application { Agencies, Application, Update }
 import ./deadline { Calendar, Day }
-import ./exchange { Message }
+import ./exchange { Message, Notice }
 import ./outcome { Outcome }
 import ./register
 import ./report { Report }
-import ./review { Answer, Decision, Question, Receipt, Review, Revision }
+import ./review { Answer, Decision, Question, Receipt, Review, Revision, Standing }
+
+// A response that has been taken, and whose agency may have to be told that it didn't count.
+pub data Unsettled { response: Int, application: Text, agency: Text }
 
 pub type Docket {
   pub readonly last_event: Int = 0,
@@ -18,11 +21,15 @@ pub type Docket {
   // Everything that happened before this day has been read from both feeds. Deadlines are judged by
   // it, and not by this machine's clock, so a response that's waiting to be read is never missed.
   pub readonly today: Day = 0,
+  pub readonly unsettled: List<Unsettled> = [],
 }
-  // Only an event that's newer than all before it can cause a message, so an id is never used
-  // again, even once its message has left the outbox.
-  claim every method { @last_event >= old @last_event }
-  claim every method except [take_event, take_receipts] { @outbox == old @outbox }
+  // Only an item that's newer than all before it in its feed can cause a message, so an id is never
+  // used again, even once its message has left the outbox.
+  claim every method {
+    @last_event >= old @last_event and @last_response >= old @last_response
+  }
+  claim every method except [take_event, take_receipts, settle] { @outbox == old @outbox }
+  claim every method except [take_response, settle] { @unsettled == old @unsettled }
 
   // Nothing else moves the place in a feed, a review, or the day and calendar that it's judged by.
   claim every method except [take_event] { @last_event == old @last_event }
@@ -181,7 +188,7 @@ spec fn is_message_for(
   agencies: Agencies,
 ) -> Bool {
   state = application_of(before, event.application)
-  message.event == event.seq
+  message.cause == event.seq
     and message.application == event.application
     and match (event.change.value, message.content) {
       (:plans(plans), :referral(referral)) => agencies.get(message.agency) is some(agency)
@@ -233,7 +240,7 @@ spec fn keeps_others(before: Docket, after: Docket, id: Str) -> Bool {
 }
 
 fn message_for(event: register.Event, agency: Str, take content: exchange.Content) -> Message {
-  Message { event: event.seq, application: event.application, agency, content }
+  Message { cause: event.seq, application: event.application, agency, content }
 }
 
 // `day` is the date of the response.
@@ -252,8 +259,33 @@ pub fn Docket.take_response(edit self, response: exchange.Response, day: Day) ->
 
   claim keeps_others(old self, self, response.application)
 
+  // Whatever an agency with a review says, other than a question, is left for `settle`, once.
+  claim @unsettled
+    == if response.seq > old @last_response and may_need_notice(old self, response) {
+      old @unsettled + [
+        Unsettled {
+          response: response.seq,
+          application: response.application,
+          agency: response.agency,
+        },
+      ]
+    } else {
+      old @unsettled
+    }
+
   if response.seq <= @last_response { return :repeated }
   @last_response = response.seq
+
+  // A review that opened after the response is left out, as it would be if it hadn't been read yet.
+  if response.statement is not some(:question(_))
+      and @find_review(response.application, response.agency) is some(open)
+      and open.had_begun(response.at) {
+    @unsettled.push(Unsettled {
+      response: response.seq,
+      application: response.application,
+      agency: response.agency,
+    })
+  }
 
   statement = response.statement else return :unreadable
   update: Update = match statement {
@@ -277,6 +309,12 @@ pub fn Docket.take_response(edit self, response: exchange.Response, day: Day) ->
   @update_review(response.application, response.agency, update)
 }
 
+spec fn may_need_notice(docket: Docket, response: exchange.Response) -> Bool {
+  response.statement is not some(:question(_))
+    and review_of(docket, response.application, response.agency) is some(open)
+    and review.is_expected(open, response.at)
+}
+
 spec fn update_from(response: exchange.Response, day: Day) -> Update? {
   match try response.statement {
     :question(asked) => :asked(Question {
@@ -294,6 +332,49 @@ spec fn update_from(response: exchange.Response, day: Day) -> Update? {
       at: response.at,
       responded_on: day,
     })
+  }
+}
+
+// Queues a notice for each response that's now known not to count.
+pub fn Docket.settle(edit self) {
+  // A response is kept for as long as it's in doubt, so none is settled twice.
+  claim @unsettled == (old @unsettled).filter(each => (old self).standing_of(each) == :in_doubt)
+
+  // The notices follow every message that's waiting.
+  claim @outbox == old @outbox + (old @unsettled).filter_map(each => (old self).notice_for(each))
+
+  @outbox.append(@unsettled.filter_map(each => @notice_for(each)))
+  @unsettled = @unsettled.filter(each => @standing_of(each) == :in_doubt)
+}
+
+// It's none once the application has closed.
+fn Docket.standing_of(self, taken: Unsettled) -> Standing? {
+  claim match review_of(self, taken.application, taken.agency) {
+    some(open) => result is some(standing) and review.is_standing(open, taken.response, standing)
+    none => result is none
+  }
+
+  @find_review(taken.application, taken.agency)?.standing_of(taken.response)
+}
+
+fn Docket.notice_for(self, taken: Unsettled) -> Message? {
+  claim (result is not none) == (@standing_of(taken) == :not_counted)
+  claim if result is some(message) {
+    message.cause == taken.response
+      and message.application == taken.application
+      and message.agency == taken.agency
+      and message.content is :not_counted(notice)
+      and notice.response == taken.response
+      and notice.revision == review_of(self, taken.application, taken.agency)?.revision
+  }
+
+  open = try @find_review(taken.application, taken.agency)
+  if open.standing_of(taken.response) is not :not_counted { return none }
+  Message {
+    cause: taken.response,
+    application: taken.application,
+    agency: taken.agency,
+    content: :not_counted(Notice { response: taken.response, revision: open.revision }),
   }
 }
 
@@ -417,6 +498,10 @@ pub fn Docket.reports(self) -> List<Report> {
   }
 
   @applications.map((id, state) => report.of_application(id, state, @calendar, @today))
+}
+
+fn Docket.find_review(self, id: Str, agency: Str) -> read Review? {
+  (try @applications.get(id)).reviews.get(agency)
 }
 
 fn Docket.update_review(edit self, id: Str, agency: Str, take update: Update) -> Outcome {

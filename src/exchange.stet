@@ -1,9 +1,10 @@
 // The exchange, which carries messages to and from the agencies. PROTOCOL.md describes its API.
+import bytes { Bytes }
 import format
 import json { Json }
 import web
 import ./application { Referral }
-import ./review { QuestionId, Verdict }
+import ./review { QuestionId, Revision, Verdict }
 import ./service { Batch, FeedItem }
 
 // `statement` is none if what the agency said can't be read.
@@ -29,21 +30,33 @@ pub Statement is Json { tag = :member("type") }
 pub data Question { revision: Int, text: Text }
 pub data Decision { revision: Int, verdict: Verdict, comment: Text? }
 
-// `event` is the number of the register's event that caused this message.
-pub data Message { event: Int, application: Text, agency: Text, content: Content }
+// `cause` is the number of the register's event that caused it, or for a notice, of the response.
+pub data Message { cause: Int, application: Text, agency: Text, content: Content }
+pub Message is Bytes { cause as "event" }
 
-pub type Content = referral(Referral) | answer(Answer) | closed
+pub type Content = referral(Referral) | answer(Answer) | closed | not_counted(Notice)
 pub Content is Json { tag = :member("type") }
 
 pub data Answer { question: QuestionId, text: Text }
 
-// The exchange delivers each id once. An event causes at most one message for each agency, so this
-// is unique, and it comes out the same after any retry or restart.
-pub fn Message.id(self) -> Text { "{@event}-{@agency}" }
+// Tells an agency that its response didn't count. `revision` is that of its latest referral.
+pub data Notice { response: Int, revision: Revision }
+
+// The exchange delivers each id once. An event or a response causes at most one message for each
+// agency, so this is unique, and it comes out the same after any retry, restart or rebuild.
+pub fn Message.id(self) -> Text {
+  if @content is :not_counted(_) { "response-{@cause}-{@agency}" } else { "{@cause}-{@agency}" }
+}
+
+// Messages with the same address are sent in order.
+pub fn Message.address(self) -> (Text, Text) { (@application, @agency) }
 
 // The exchange never takes one message for a repeat of another.
 pub proof fn ids_differ(one: Message, other: Message) {
-  claim (one.id() == other.id()) == (one.event == other.event and one.agency == other.agency)
+  claim (one.id() == other.id())
+    == (one.cause == other.cause
+      and one.agency == other.agency
+      and (one.content is :not_counted(_)) == (other.content is :not_counted(_)))
 }
 
 pub type Exchange { api: web.Client }

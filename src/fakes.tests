@@ -106,7 +106,15 @@ fn Services.deliver(edit self, request: PeerRequest) -> FakeResponse {
     @deliveries[id] = Delivery { body: request.body, received_at: @now }
   }
 
-  expect @deliveries[id].body == request.body  // An id always means the same message.
+  // An id always means the same message, though a rebuilt docket may know of a later referral than
+  // a notice first named.
+  first = @deliveries[id].body
+  if request.text_at("type") == "not_counted" {
+    expect first.cut_text(`"revision"`).0 == request.body.cut_text(`"revision"`).0
+  } else {
+    expect first == request.body
+  }
+
   if @loses_replies { return Trouble.drops.response() }
   FakeResponse { body: json.object().put("received_at", @deliveries[id].received_at).finish() }
 }

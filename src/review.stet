@@ -40,6 +40,9 @@ pub data Answer { question: QuestionId, at: Moment, day: Day }
 
 pub type Status = referring | in_review | paused | overdue | approved | objected
 
+// Whether a response is a decision on plans that its agency had been sent, and so needs no notice.
+pub type Standing = sound | in_doubt | not_counted
+
 pub type Review {
   pub readonly revision: Revision,  // the plans that the agency was last asked to review
   pub readonly allowed_days: AllowedDays,
@@ -94,7 +97,7 @@ spec fn is_well_before(one: Moment, other: Moment) -> Bool {
   other.micros() - one.micros() > 300_000_000
 }
 
-fn Review.had_begun(self, at: Moment) -> Bool {
+pub fn Review.had_begun(self, at: Moment) -> Bool {
   @opened_at is not some(opened) or can_follow(at, opened)
 }
 
@@ -184,26 +187,63 @@ fn Review.answered_on(self, question: Question) -> Day? {
   max(first.day, question.asked_on)
 }
 
-// Every decision is kept, since a referral may have arrived although its receipt was lost.
+// A decision is kept, since a referral may have arrived although its receipt was lost. One on newer
+// plans isn't, or a referral within the second would make it count after its notice had gone.
 pub fn Review.record_decision(edit self, take decision: Decision) -> Outcome {
   claim (result is :taken) == was_sent(self, old decision)
   claim took_decision(old self, self, old decision)
 
   outcome: Outcome = if @had_received(decision) {
     :taken
-  } else if @received_on is none and 1 <= decision.revision <= @revision {
+  } else if @awaits_receipt(decision) {
     :unconfirmed
   } else {
     :unreferred
   }
 
-  @decisions.push(decision)
+  if decision.revision <= @revision { @decisions.push(decision) }
   outcome
 }
 
 pub spec fn took_decision(before: Review, after: Review, decision: Decision) -> Bool {
+  if decision.revision > before.revision { return identical(after, before) }
   after.decisions == before.decisions + [decision]
     and identical(after, Review { ..before, decisions: after.decisions })
+}
+
+// Referrals are sent in order, so once the latest has its receipt, they all have.
+fn Review.awaits_receipt(self, decision: Decision) -> Bool {
+  @received_on is none and 1 <= decision.revision <= @revision
+}
+
+// `seq` is the number of a response that has been taken, and isn't a question.
+pub fn Review.standing_of(self, seq: Int) -> Standing {
+  claim is_standing(self, seq, result)
+
+  // No agency is told of a decision that closes its review, or that a missing receipt could make
+  // close it.
+  claim if result is :not_counted {
+    every made in @decisions {
+      made.seq != seq
+        or not (closes(self, made) or (made.revision == @revision and @received_on is none))
+    }
+  }
+
+  kept = @decisions.filter(made => made.seq == seq)
+  if kept.any(made => @awaits_receipt(made)) { return :in_doubt }
+  if kept.any(made => @had_received(made)) { :sound } else { :not_counted }
+}
+
+pub spec fn is_standing(review: Review, seq: Int, standing: Standing) -> Bool {
+  is_in_doubt = review.received_on is none
+    and any made in review.decisions { made.seq == seq and 1 <= made.revision <= review.revision }
+
+  is_sound = any made in review.decisions { made.seq == seq and was_sent(review, made) }
+  match standing {
+    :in_doubt => is_in_doubt
+    :sound => is_sound and not is_in_doubt
+    :not_counted => not is_sound and not is_in_doubt
+  }
 }
 
 // Whether the agency had the plans that this decision names, when it made it. Both times are the
@@ -274,7 +314,7 @@ spec fn drops(review: Review, decision: Decision, question: Question) -> Bool {
     and was_sent(review, decision)
 }
 
-spec fn is_expected(review: Review, at: Moment) -> Bool {
+pub spec fn is_expected(review: Review, at: Moment) -> Bool {
   review.opened_at is not some(opened) or not is_well_before(at, opened)
 }
 

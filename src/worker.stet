@@ -37,7 +37,7 @@ pub fn Worker.new(
 pub fn Worker.run_pass(edit self) -> Bool {
   // The order of a pass, and that it only reports once the register has been read to its end.
   claim before Register.events_after(_, _) { Exchange.responses_after returned _ }
-  claim before Worker.send_messages(_) { Worker.take_news returned _ }
+  claim before Worker.send_messages(_, _) { Worker.take_news returned _ }
   claim before Worker.publish_reports(_, as_of) {
     last Register.events_after returned read and read.complete_as_of == as_of
   }
@@ -46,11 +46,13 @@ pub fn Worker.run_pass(edit self) -> Bool {
   responses = @exchange.responses_after(@docket.last_response)
   events = @register.events_after(@docket.last_event)
   @take_news(events, responses)
-  @send_messages()
+  @send_messages(@docket.outbox)
 
   // A report that missed an amendment could show an approval that no longer stands.
-  as_of = events.complete_as_of else return false
-  is_published = @publish_reports(as_of)
+  is_published = events.complete_as_of is some(as_of) and @publish_reports(as_of)
+
+  // This needs the receipts that have just come, and no report has to wait for it.
+  @send_notices()
   is_published and responses.complete_as_of is not none and @docket.outbox.is_empty()
 }
 
@@ -159,12 +161,26 @@ fn Worker.progress(self) -> (Int, Int, Day, Calendar) {
   (@docket.last_event, @docket.last_response, @docket.today, @docket.calendar)
 }
 
+// Tells the agencies of their responses that didn't count.
+fn Worker.send_notices(edit self) {
+  claim before Worker.send_messages(_, _) { store.save returned _ }
+
+  // These have just failed, and a notice behind one waits with it for the next pass.
+  held_up = Set.of(@docket.outbox.map(message => message.address()))
+  unsettled = @docket.unsettled.size
+  @docket.settle()
+  if @docket.unsettled.size == unsettled { return }
+
+  store.save(@folder, @docket)
+  @send_messages(@docket.outbox.filter(message => not held_up.has(message.address())))
+}
+
 // Each review's messages go in order, and a review whose message fails holds up no other. An agency
 // has a lane to itself, since all of its messages may hang.
-fn Worker.send_messages(edit self) {
-  lanes = @docket.outbox
+fn Worker.send_messages(edit self, messages: [Message]) {
+  lanes = messages
     .group_by(message => message.agency)
-    .map((_, messages) => messages.group_by(message => message.application).values())
+    .map((_, lane) => lane.group_by(message => message.application).values())
   receipts = Map.of_pairs(calls.send_in_lanes(lanes, queue => @send_in_order(queue)))
   if receipts.is_empty() { return }
   @docket.take_receipts(receipts)
