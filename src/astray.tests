@@ -1,7 +1,7 @@
 // What the worker does about a response, a part or an answer that goes astray, and a lost docket.
 import codec
 import server/scenarios {
-  Behavior, CommandResult, Peers, remove_file, run_command, set_peer_behavior, write_file,
+  Behavior, CommandResult, Peers, remove_file, run_command, set_peer, set_peer_behavior, write_file,
 }
 import ./fakes { Services }
 import ./main
@@ -322,5 +322,69 @@ test "however its messages fare, an agency is told once of just the responses th
     Peers.loses_replies = false
     _ = catch_up()
     expect Peers.notices().sorted() == owed.sorted()
+  })
+}
+
+// ## Parts that reach nobody
+
+// `parts` is the JSON of a list.
+fn give_water(parts: Str) {
+  write_file("config.json", config_text.replace(`["drains"]`, parts))
+}
+
+fn status_lines() -> List<Text> {
+  run_command("status --data data").stdout.lines().map(line => copy line)
+}
+
+test "a part that's referred to nobody is logged and listed, until an amendment takes it off" {
+  with_referrals(() => {
+    Peers.lodge("DA-2", 1, "exits=a trees=a Drains=a")
+    expect catch_up().contains("parts of DA-2 that were referred to nobody: Drains, trees\n")
+    expect Peers.unreferred_parts("DA-2") == ["Drains", "trees"]
+    expect Peers.unreferred_parts("DA-1") == []
+    expect status_lines()[..2] == [
+      "DA-1: fire in_review (due 2027-03-15), water in_review (due 2027-03-08)",
+      "DA-2: fire in_review (due 2027-03-15); not referred: Drains, trees",
+    ]
+
+    give_water(`["drains", "Drains"]`)
+    _ = catch_up()
+    expect Peers.inbox.size == 3 and Peers.unreferred_parts("DA-2") == ["Drains", "trees"]
+
+    Peers.go_to(2)
+    Peers.lodge("DA-2", 2, "exits=a trees=a drains=a")
+    _ = catch_up()
+    expect Peers.shown("DA-2", "water") == "in_review 2027-03-09"
+    expect Peers.unreferred_parts("DA-2") == ["trees"]
+  })
+}
+
+test "unreferred parts are in code point order" {
+  with_referrals(() => {
+    Peers.lodge("DA-2", 1, "\u{1f333}=a \u{ff21}=a \u{e9}=a z=a Z=a")
+    _ = catch_up()
+    expect Peers.unreferred_parts("DA-2") == ["Z", "z", "\u{e9}", "\u{ff21}", "\u{1f333}"]
+  })
+}
+
+test "an older docket's unreferred parts go by the first config, even if that run read nothing" {
+  with_older_docket(() => {
+    for service in ["register", "exchange"] { set_peer(service, :down) }
+    expect run_once().exit_code == 3
+    expect status_lines()[1].ends_with("; not referred: Drains, trees")
+
+    for service in ["register", "exchange"] { set_peer(service, :ok) }
+    give_water(`["Drains"]`)
+    _ = catch_up()
+    expect Peers.unreferred_parts("DA-2") == ["Drains", "trees"]
+    expect Peers.unreferred_parts("DA-1") == []
+  })
+}
+
+test "an older docket's part is listed if the only agency that now covers it was sent nothing" {
+  with_older_docket(() => {
+    give_water(`["drains", "Drains"]`)
+    _ = catch_up()
+    expect Peers.unreferred_parts("DA-2") == ["Drains", "trees"]
   })
 }

@@ -150,6 +150,10 @@ pub fn Services.shown(self, application: Str, agency: Str) -> Text {
   if review.at("due_on").opt_text() is some(due) { "{status} {due}" } else { status }
 }
 
+pub fn Services.unreferred_parts(self, application: Str) -> List<Text> {
+  json.parse(@report_on(application)).at("unreferred_parts").decode<List<Text>>()
+}
+
 pub fn Services.is_shown_late(self, application: Str, agency: Str) -> Bool {
   report = json.parse(@report_on(application))
   report.at("reviews").at(agency).at("decision").at("late").opt_bool() else false
