@@ -1,5 +1,6 @@
 // What the worker does about a response, a part or an answer that goes astray, and a lost docket.
 import codec
+import json
 import server/scenarios {
   Behavior, CommandResult, Peers, remove_file, run_command, set_peer, set_peer_behavior, write_file,
 }
@@ -386,5 +387,44 @@ test "an older docket's part is listed if the only agency that now covers it was
     give_water(`["drains", "Drains"]`)
     _ = catch_up()
     expect Peers.unreferred_parts("DA-2") == ["Drains", "trees"]
+  })
+}
+
+type Part = exits | drains | trees
+type Fingerprint = a | b
+
+type Edit = set_part(Part, Fingerprint?) | give_water(List<Part>) | run
+
+type Edits = List<Edit> where it.size <= 16
+
+// What's expected is judged by the referrals that arrived, and not by the config.
+test "however plans and the config change, each part has been referred as it stands, or is listed" (
+  edits: Edits,
+) {
+  set_time_limit(120s)
+  with_referrals(() => {
+    // Each part's fingerprint, and the event that gave it that. Each event is a new revision.
+    var plans = Map<Text, (Fingerprint, Int)>()
+    for name in ["exits", "drains"] { plans[name] = (:a, 1) }
+
+    for change in edits + [:run] {
+      match change {
+        :set_part(part, fingerprint) => {
+          event = Peers.last_event() + 1
+          match fingerprint {
+            some(given) => if plans.get(part.name)?.0 != given { plans[part.name] = (given, event) }
+            none => _ = plans.swap_remove(part.name)
+          }
+
+          Peers.lodge("DA-1", event, plans.map((name, kept) => "{name}={kept.0}").join(" "))
+        }
+        :give_water(parts) => give_water(json.encode(parts.map(part => part.name)))
+        :run => {
+          _ = catch_up()
+          unsent = plans.keys().filter(name => not Peers.was_referred(plans[name].1, name))
+          expect Peers.unreferred_parts("DA-1") == unsent.sorted()
+        }
+      }
+    }
   })
 }

@@ -133,6 +133,16 @@ fn Services.keep_report(edit self, request: PeerRequest) -> FakeResponse {
 
 pub fn Services.delivered(self, id: Str) -> Text { @deliveries[id].body }
 
+pub fn Services.last_event(self) -> Int { @events.size }
+
+// Whether any agency has been sent a referral of that event's plans which names this part.
+pub fn Services.was_referred(self, event: Int, part: Str) -> Bool {
+  @deliveries.any((id, delivery) => {
+    id.starts_with("{event}-")
+      and json.parse(delivery.body).at("parts").items().any(named => named.text() == part)
+  })
+}
+
 // The notices that have been delivered, such as "A fire not_counted 1", in order.
 pub fn Services.notices(self) -> List<Text> {
   @inbox.filter(line => line.contains("not_counted")).map(line => copy line.cut(':').0)
