@@ -12,8 +12,10 @@ SPEC.md leaves these to the law of the place, so the owner should check them.
 - **Is silence consent?** No. An overdue review stays open, and a late decision still closes it.
 - **What if an answer names the wrong question or agency?** It's passed on to the agency that it
   names, and isn't logged. The real question stays open in the report, and its clock stays paused.
-- **Should a part that no agency lists be flagged?** It isn't. Plans with `Drains` in place of
-  `drains` never reach water, and neither the log nor the report says so.
+- **In an older docket, is a part referred if the config gives it only to an agency with no review
+  of that application?** No, it's listed. The ticket says to go by the config, but that agency was
+  sent nothing, so rule 11 would be broken. It happens if `Drains` was added to water's parts before
+  the upgrade.
 - **Should a new agency, or a new part of one, cover applications that are already open?** It
   doesn't, until an amendment changes that part. Nor does a part that's taken from an agency reopen
   its approval any more.
@@ -36,11 +38,18 @@ SPEC.md leaves these to the law of the place, so the owner should check them.
 9. Nothing that one agency says holds up another's review.
 10. An agency is told exactly once of each response that's owed a `not_counted`, through any restart,
     outage or rebuild, and never of one that counts.
+11. Every part of an open application's latest plans is either listed in `unreferred_parts`, or has
+    been referred as it now stands, or is waiting to be.
 
 ## Other rules
 - A reopened review gets the agency's full allowed days again, from when it gets the new referral.
   That's so whether it was running, overdue or decided.
-- A part that's added or removed counts as changed. A part that no agency lists is referred to nobody.
+- A part that's added or removed counts as changed.
+- A part that no agency lists when it's added or changed is referred to nobody. It's named in the log
+  as the plans are read, and listed in reports and `status` until an amendment changes or removes it.
+  Editing the config refers nothing, and takes nothing off that list.
+- An older docket's lists go by the config that this version first runs with. Until that run, `status`
+  shows none.
 - Each amendment is referred, in order, even if a later one is already waiting.
 - An amendment doesn't answer a question, so the reopened review is paused until the answer comes.
 - A decision drops the agency's open questions about those plans or older ones, which ends their pause.

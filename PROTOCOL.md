@@ -35,7 +35,8 @@ Says where all of an application's reviews stand. Any 2xx reply will do.
       "fire": {"status": "paused", "revision": 2, "received_on": "2027-03-02", "questions":
                [{"question": 7, "asked_on": "2027-03-03", "text": "How wide is the stair?"}]},
       "roads": {"status": "in_review", "revision": 1, "received_on": "2027-03-01",
-                "due_on": "2027-03-15", "questions": []}}}
+                "due_on": "2027-03-15", "questions": []}},
+     "unreferred_parts": ["trees"]}
 
 - `as_of` repeats the time that the register's feed gave. **The register keeps the report with the
   latest `as_of`,** since calls can arrive out of order. It accepts and ignores an older one, and one
@@ -46,6 +47,8 @@ Says where all of an application's reviews stand. Any 2xx reply will do.
   `overdue`, `approved` or `objected`. The last two come with a `decision`, which has
   `responded_on`, `late` and `comment`. Only `in_review` and `overdue` have a `due_on`.
 - `questions` are those that the applicant has yet to answer.
+- `unreferred_parts` are the parts of the latest plans that were referred to nobody when they were
+  last added or changed, in code point order. It's `[]` if there are none.
 
 ## The exchange
 ### Its feed: responses

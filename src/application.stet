@@ -25,6 +25,8 @@ pub type Application {
   pub readonly revision: Int = 0,  // 0 until it has plans
   pub readonly parts: Parts = Map(),
   pub readonly reviews: Map<Text, Review> = Map(),  // by the agency's name
+  // Those of its parts that were referred to nobody when they were last added or changed.
+  pub readonly unreferred: Set<Text> = Set(),
 }
 
 pub Application is Bytes
@@ -78,6 +80,13 @@ pub fn Application.take_plans(
 
   claim took_plans(old self, self, revision, parts, lodged_at, agencies)
 
+  // No part slips by. It's listed, or it's in a referral, or it had been referred as it stands.
+  claim every part, fingerprint in @parts {
+    @unreferred.has(part)
+      or (any _, referral in result { referral.parts.has(part) })
+      or ((old @parts).get(part) == fingerprint and not (old @unreferred).has(part))
+  }
+
   var referrals = Map<Text, Referral>()
   if revision <= @revision { return referrals }
 
@@ -98,6 +107,14 @@ pub fn Application.take_plans(
       }
     }
 
+    // A part that has changed is in the referral of each agency that covers it.
+    invariant every other: Text, part: Text {
+      if agencies.get(other) is some(done) and not _rest.has(other) and done.parts.has(part) {
+        @parts.get(part) == parts.get(part)
+          or (referrals.get(other) is some(referral) and referral.parts.has(part))
+      }
+    }
+
     changed = agency.parts.filter(part => @parts.get(part) != parts.get(part))
     if changed.is_empty() { continue }
 
@@ -105,6 +122,11 @@ pub fn Application.take_plans(
     review.reopen(revision, agency.days)
     referrals[name] = Referral { revision, allowed_days: agency.days, parts: changed }
   }
+
+  @unreferred = Set.of(parts.keys().filter(part => {
+    if @parts.get(part) == parts.get(part) { return @unreferred.has(part) }
+    not agencies.any((_, agency) => agency.parts.has(part))
+  }))
 
   @revision = revision
   @parts = parts
@@ -120,6 +142,7 @@ pub spec fn took_plans(
   agencies: Agencies,
 ) -> Bool {
   if revision <= before.revision { return identical(after, before) }
+  if not lists_unreferred(before, after, agencies) { return false }
 
   // Each review that's referred is open and has all its days ahead of it, and no other is touched.
   after.revision == revision and after.parts == parts and every name: Text {
@@ -131,6 +154,52 @@ pub spec fn took_plans(
       identical(after.reviews.get(name), before.reviews.get(name))
     }
   }
+}
+
+// A part that's new or changed goes by today's agencies, and any other stays as it was.
+spec fn lists_unreferred(before: Application, after: Application, agencies: Agencies) -> Bool {
+  every part: Text {
+    after.unreferred.has(part)
+      == (after.parts.has(part)
+        and if before.parts.get(part) == after.parts.get(part) {
+          before.unreferred.has(part)
+        } else {
+          every _, agency in agencies { not agency.parts.has(part) }
+        })
+  }
+}
+
+// For plans that an earlier version read. An agency that has no review was sent nothing, whatever
+// it covers now.
+pub fn Application.infer_unreferred(edit self, agencies: Agencies) {
+  claim inferred_unreferred(old self, self, agencies)
+
+  @unreferred = Set.of(
+    @parts.keys().filter(
+      part => not agencies.any((name, agency) => agency.parts.has(part) and @reviews.has(name))
+    )
+  )
+}
+
+pub spec fn inferred_unreferred(
+  before: Application,
+  after: Application,
+  agencies: Agencies,
+) -> Bool {
+  identical(after, Application { ..before, unreferred: after.unreferred }) and every part: Text {
+    after.unreferred.has(part)
+      == (before.parts.has(part) and every name, agency in agencies {
+        not agency.parts.has(part) or not before.reviews.has(name)
+      })
+  }
+}
+
+// In code point order.
+pub fn Application.unreferred_parts(self) -> List<Text> {
+  claim result.is_sorted() and result.size == @unreferred.size
+  claim every part: Text { result.has(part) == @unreferred.has(part) }
+
+  @unreferred.keys().sorted()
 }
 
 // With no receipt, it has no clock, and no decision closes it.

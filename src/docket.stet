@@ -22,6 +22,8 @@ pub type Docket {
   // it, and not by this machine's clock, so a response that's waiting to be read is never missed.
   pub readonly today: Day = 0,
   pub readonly unsettled: List<Unsettled> = [],
+  // Earlier versions didn't keep each application's unreferred parts.
+  pub readonly knows_unreferred: Bool = false,
 }
   // Only an item that's newer than all before it in its feed can cause a message, so an id is never
   // used again, even once its message has left the outbox.
@@ -34,11 +36,16 @@ pub type Docket {
   // Nothing else moves the place in a feed, a review, or the day and calendar that it's judged by.
   claim every method except [take_event] { @last_event == old @last_event }
   claim every method except [take_response] { @last_response == old @last_response }
+  claim every method except [infer_unreferred] { @knows_unreferred == old @knows_unreferred }
   claim every method except [advance] { @today == old @today }
   claim every method except [change_calendar] { identical(@calendar, old @calendar) }
-  claim every method except [take_event, take_response, take_receipts, update_review] {
-    identical(@applications, old @applications)
-  }
+  claim every method except [
+    take_event,
+    take_response,
+    take_receipts,
+    update_review,
+    infer_unreferred,
+  ] { identical(@applications, old @applications) }
 
   // No agency is ever left waiting for a referral that won't be sent. As a claim on the type, this
   // would be tested at each start, which would be slow with a large backlog.
@@ -51,7 +58,22 @@ pub Docket is Bytes { is_saved = true }
 pub fn Docket.new(take calendar: Calendar) -> Docket {
   claim forgets_nobody(result)
 
-  Docket { calendar }
+  Docket { calendar, knows_unreferred: true }
+}
+
+// Brings a docket from an earlier version up to date, by the agencies that the user now gives.
+pub fn Docket.infer_unreferred(edit self, agencies: Agencies) {
+  proved require not @knows_unreferred
+  claim @knows_unreferred
+  claim every id: Text {
+    match ((old @applications).get(id), @applications.get(id)) {
+      (some(was), some(now)) => application.inferred_unreferred(was, now, agencies)
+      (was, now) => was is none and now is none
+    }
+  }
+
+  for _, edit state in @applications { state.infer_unreferred(agencies) }
+  @knows_unreferred = true
 }
 
 pub fn Docket.advance(edit self, today: Day) {
@@ -411,6 +433,7 @@ spec fn took_receipts(
   has_same_plans = every id: Text {
     after.applications.get(id)?.revision == before.applications.get(id)?.revision
       and identical(application_of(after, id).parts, application_of(before, id).parts)
+      and identical(application_of(after, id).unreferred, application_of(before, id).unreferred)
   }
 
   has_same_plans and every id: Text, agency: Text {

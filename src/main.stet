@@ -54,11 +54,17 @@ fn run(options: Run) {
   folder = options.data.path()
   _lock = store.lock(folder) catch e { fail Failure.storage("{e}") }
   saved = store.load(folder) catch e { fail Failure.storage("{e}") }
-  state = saved else Docket(office.calendar)
+  var state = saved else Docket(office.calendar)
   if state.unlisted_agency(office.agencies) is some(agency) {
     fail Failure.bad_setting(
       "the config has to list {agency}, which has a review of an open application"
     )
+  }
+
+  // It's saved at once, so that no later config has a say, even if the services are down.
+  if not state.knows_unreferred {
+    state.infer_unreferred(office.agencies)
+    store.save(folder, state) catch e { fail Failure.storage("can't save the docket: {e}") }
   }
 
   var coordinator = Worker(office, folder, office_register, agency_exchange, state)

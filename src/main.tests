@@ -145,7 +145,8 @@ test "a report has each decision and each open question" {
         + `"fire":{"status":"objected","revision":1,"received_on":"2027-03-01",`
         + `"decision":{"responded_on":"2027-03-10","late":true,"comment":""},"questions":[]},`
         + `"roads":{"status":"paused","revision":1,"received_on":"2027-03-01",`
-        + `"questions":[{"question":2,"asked_on":"2027-03-10","text":"How wide?"}]}}}`
+        + `"questions":[{"question":2,"asked_on":"2027-03-10","text":"How wide?"}]}},`
+        + `"unreferred_parts":[]}`
     )
   })
 }
@@ -499,7 +500,7 @@ test "status prints what was saved, even while a worker is running" {
     Peers.decide("B", "fire", 1, "approved")
     wait(10s)
     expect run_command("status --data data").stdout.lines() == [
-      "A\u{fffd}: no agency reviews these plans",
+      "A\u{fffd}: no agency reviews these plans; not referred: paint",
       "B: fire approved (late), roads in_review (due 2027-03-16), water referring",
       "Messages waiting to be sent: 1",
       "Both services last read: 2027-03-10",

@@ -6,7 +6,12 @@ import ./deadline { Calendar, Day }
 import ./review { QuestionId, Review, Revision, Status }
 
 // `revision` is that of the latest plans. A review has an older one if nothing of its own changed.
-pub data Report is Json { application: Text, revision: Int, reviews: Map<Text, ReviewReport> }
+pub data Report is Json {
+  application: Text,
+  revision: Int,
+  reviews: Map<Text, ReviewReport>,
+  unreferred_parts: List<Text>,
+}
 
 pub data ReviewReport {
   status: Status,
@@ -26,13 +31,18 @@ pub fn of_application(id: Str, state: Application, calendar: Calendar, today: Da
     shown.status is not :approved or (state.reviews.get(agency) is some(kept) and is_approved(kept))
   }
 
-  // It's about these plans, and shows every review as it stands, and nothing else.
+  // It's about these plans, and shows every review and unreferred part, and nothing else.
   claim result.application == id and result.revision == state.revision
   claim shows_all(result, state, calendar, today)
 
   var reviews = Map<Text, ReviewReport>()
   for agency, kept in state.reviews { reviews[agency] = of_review(kept, calendar, today) }
-  Report { application: id, revision: state.revision, reviews }
+  Report {
+    application: id,
+    revision: state.revision,
+    reviews,
+    unreferred_parts: state.unreferred_parts(),
+  }
 }
 
 spec fn is_approved(kept: Review) -> Bool {
@@ -40,7 +50,7 @@ spec fn is_approved(kept: Review) -> Bool {
 }
 
 pub spec fn shows_all(report: Report, state: Application, calendar: Calendar, today: Day) -> Bool {
-  every agency: Text {
+  report.unreferred_parts == state.unreferred_parts() and every agency: Text {
     if state.reviews.get(agency) is some(kept) {
       report.reviews.get(agency) is some(shown) and shows(shown, kept, calendar, today)
     } else {
@@ -98,10 +108,16 @@ fn of_review(kept: Review, calendar: Calendar, today: Day) -> ReviewReport {
 
 fn date(day: Day) -> time.Date { time.Date.from_day_number(day) }
 
-// For example, "fire approved, roads in_review (due 2027-03-16)".
+// For example, "fire approved, roads in_review (due 2027-03-16); not referred: trees".
 pub fn Report.summary(self) -> Text {
-  if @reviews.is_empty() { return "no agency reviews these plans" }
-  @reviews.map((agency, shown) => "{agency} {shown.summary()}").join(", ")
+  reviews = if @reviews.is_empty() {
+    "no agency reviews these plans"
+  } else {
+    @reviews.map((agency, shown) => "{agency} {shown.summary()}").join(", ")
+  }
+
+  if @unreferred_parts.is_empty() { return reviews }
+  "{reviews}; not referred: {@unreferred_parts.join(", ")}"
 }
 
 fn ReviewReport.summary(self) -> Text {

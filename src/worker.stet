@@ -107,6 +107,7 @@ fn Worker.take_news(edit self, events: Batch<Event>, responses: Batch<Response>)
   for event in events.items {
     outcome = @docket.take_event(event, @config.day_of(event.at), @config.agencies)
     log_outcome("event {event.seq}", event.application, outcome)
+    if outcome is :taken and event.change.value is :plans(_) { @log_unreferred(event.application) }
   }
 
   // Until the register is read to its end, a response may be about plans that aren't known yet.
@@ -154,6 +155,16 @@ fn log_outcome(item: LogLine, application: Str, outcome: Outcome) {
       "{item} shows an answer in {application} from before its question, which won't count"
     )
   }
+}
+
+fn Worker.log_unreferred(self, application: Str) {
+  parts = @docket.applications[application].unreferred_parts()
+  first = parts.first() else return
+
+  // They're added one by one, as the log cuts each long text short.
+  var line: LogLine = "parts of {application} that were referred to nobody: {first}"
+  for part in parts[1..] { line.add(", {part}") }
+  Log.line(line)
 }
 
 // The parts of the docket that change whenever reading the feeds changes any of it.
