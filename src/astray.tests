@@ -428,3 +428,21 @@ test "however plans and the config change, each part has been referred as it sta
     }
   })
 }
+
+// ## A lost docket
+
+const no_docket =
+  "found no docket in data, so anything already in the feeds will be counted by today's config\n"
+
+test "a run that finds no docket says so first, and rebuilds it" {
+  fakes.with_services(main.main, () => {
+    write_file("config.json", config_text)
+    Peers.lodge("DA-1", 1, "exits=a drains=a")
+    expect catch_up().starts_with(no_docket)
+    expect not catch_up().contains("no docket")
+
+    Peers.go_to(3)
+    expect rebuild().starts_with(no_docket) and Peers.inbox.size == 2
+    expect shown_on(3) == "in_review 2027-03-15, in_review 2027-03-08"
+  })
+}
