@@ -2,7 +2,8 @@
 import codec
 import json
 import server/scenarios {
-  Behavior, CommandResult, Peers, remove_file, run_command, set_peer, set_peer_behavior, write_file,
+  Behavior, CommandResult, Peers, read_file_bytes, remove_file, run_command, set_peer,
+  set_peer_behavior, write_file,
 }
 import ./fakes { Services }
 import ./main
@@ -444,5 +445,32 @@ test "a run that finds no docket says so first, and rebuilds it" {
     Peers.go_to(3)
     expect rebuild().starts_with(no_docket) and Peers.inbox.size == 2
     expect shown_on(3) == "in_review 2027-03-15, in_review 2027-03-08"
+  })
+}
+
+type Outage = neither | register | exchange | both
+type Days = Int where 1 <= it <= 20
+data Restart { loses_docket: Bool, fire_days: Days, outage: Outage }
+type Restarts = List<Restart> where it.size <= 5
+
+// An outage can spread a rebuild over several runs, so the deadline may move in a later one.
+test "however the days are edited, no deadline moves until a log has begun with the warning" (
+  restarts: Restarts,
+) {
+  set_time_limit(120s)
+  with_referrals(() => {
+    var has_been_warned = false
+    for restart in restarts {
+      if restart.loses_docket { remove_file("data/docket") }
+      write_file("config.json", config_text.replace("10", "{restart.fire_days}"))
+      set_peer("register", if restart.outage is :register | :both { :down } else { :ok })
+      set_peer("exchange", if restart.outage is :exchange | :both { :down } else { :ok })
+
+      has_docket = read_file_bytes("data/docket") is not none
+      warns = run_once().stderr.starts_with(no_docket)
+      if warns { has_been_warned = true }
+      expect has_been_warned or Peers.shown("DA-1", "fire") == "in_review 2027-03-15"
+      expect warns == not has_docket
+    }
   })
 }
