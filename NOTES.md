@@ -19,10 +19,6 @@ SPEC.md leaves these to the law of the place, so the owner should check them.
 - **Should a new agency, or a new part of one, cover applications that are already open?** It
   doesn't, until an amendment changes that part. Nor does a part that's taken from an agency reopen
   its approval any more.
-- **Should a lost docket be rebuilt unasked?** It is, by today's config. If an agency's `days` or
-  `parts`, or the calendar, have changed since an open application was lodged, that moves its
-  deadlines without warning, and can send new referrals. The alternative is to refuse to start
-  without a flag. Until then, back the docket up: an old copy catches up from the feeds.
 - **Can a mistake in the calendar be corrected for days that have passed?** Only in the agencies'
   favor, by listing a day as a holiday.
 
@@ -87,7 +83,8 @@ SPEC.md leaves these to the law of the place, so the owner should check them.
 - Up to eight agencies are sent their messages at once, with up to eight calls each. An agency's
   backlog is left for the next pass once none of it has got through for a minute, and so are the
   reports. A pass reports after it has sent, so calls that hang can delay the reports by that minute.
-- A damaged docket stops the worker. If the file is removed, the worker rebuilds it from the feeds
-  without repeating a referral, but by today's config (see above).
+- A damaged docket stops the worker. If the file is removed, the worker rebuilds it (README.md). A
+  rebuilt docket can't know which responses an earlier version took, so it sends a `not_counted` for
+  those too, if they didn't count.
 - A docket that an earlier version saved is still read, but that version can't read one of today's.
   It has no checksum, so damage to it may go unnoticed until it has been saved again.

@@ -46,6 +46,16 @@ The config is read at the start, and demo/config.json is an example.
 | 2 | An option, a variable or the config is wrong |
 | 3 | `--once` left work for the next run, as when a service is down or a signal cut it short |
 
+## What to back up
+Back up the file `docket` in the data folder, along with the config. It's replaced whole, so it can be
+copied while the worker runs. A copy that's put back catches up from the feeds.
+
+If `run` finds no docket, its first log line says so, and it rebuilds one from the feeds. No message
+is delivered twice, but **all that it reads is counted by today's config.** If an agency's `days` or
+`parts`, or the calendar, have changed since an open application was lodged, that can move its
+deadlines, send new referrals, and change which parts show as not referred. The same goes for whatever
+a backup has to catch up on, so take a new one after each edit of the config.
+
 ## What's proved, and what's tested
 Proved, for every input, of the calls that return:
 - **Deadlines.** A deadline is the day on which exactly the allowed number of working days has

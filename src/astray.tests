@@ -459,6 +459,7 @@ test "however the days are edited, no deadline moves until a log has begun with 
 ) {
   set_time_limit(120s)
   with_referrals(() => {
+    Peers.expects_other_days = true
     var has_been_warned = false
     for restart in restarts {
       if restart.loses_docket { remove_file("data/docket") }

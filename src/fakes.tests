@@ -35,6 +35,8 @@ pub shared type Services {
   pub refused_id: Text? = none,
   // The exchange delivers each message, and then drops the call.
   pub loses_replies: Bool = false,
+  // A docket that's rebuilt under another config repeats a referral with that config's days.
+  pub expects_other_days: Bool = false,
   // A service, and the place in its feed from which it fails.
   pub feed_breaks_at: (Text, Int)? = none,
   // The messages that fail, by their agency or their application.
@@ -111,6 +113,8 @@ fn Services.deliver(edit self, request: PeerRequest) -> FakeResponse {
   first = @deliveries[id].body
   if request.text_at("type") == "not_counted" {
     expect first.cut_text(`"revision"`).0 == request.body.cut_text(`"revision"`).0
+  } else if @expects_other_days {
+    expect first.cut_text(`"allowed_days"`).0 == request.body.cut_text(`"allowed_days"`).0
   } else {
     expect first == request.body
   }

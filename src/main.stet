@@ -54,6 +54,12 @@ fn run(options: Run) {
   folder = options.data.path()
   _lock = store.lock(folder) catch e { fail Failure.storage("{e}") }
   saved = store.load(folder) catch e { fail Failure.storage("{e}") }
+  if saved is none {
+    Log.line(
+      "found no docket in {folder}, so anything already in the feeds will be counted by today's config"
+    )
+  }
+
   var state = saved else Docket(office.calendar)
   if state.unlisted_agency(office.agencies) is some(agency) {
     fail Failure.bad_setting(

@@ -520,6 +520,7 @@ test "plans that aren't newer are logged, and not referred" {
 
 test "stopping isn't logged as a service's failure" {
   with_services(() => {
+    catch_up()
     set_peer("exchange", :stall)
     process = start_worker()
     wait(1s)
