@@ -2,8 +2,8 @@
 import codec
 import json
 import server/scenarios {
-  Behavior, CommandResult, Peers, read_file_bytes, remove_file, run_command, set_peer,
-  set_peer_behavior, write_file,
+  start_command, wait, Behavior, CommandResult, Peers, read_file_bytes, remove_file, run_command,
+  set_peer, set_peer_behavior, write_file,
 }
 import ./fakes { Services }
 import ./main
@@ -473,5 +473,51 @@ test "however the days are edited, no deadline moves until a log has begun with 
       expect has_been_warned or Peers.shown("DA-1", "fire") == "in_review 2027-03-15"
       expect warns == not has_docket
     }
+  })
+}
+
+// ## Answers that match no question
+
+// The numbers of the events that this log says match no question, such as "2".
+fn strays_in(log: Str) -> List<Text> {
+  log.lines()
+    .filter(line => line.contains("matches no question"))
+    .map(line => copy line.words().list()[1])
+}
+
+test "an answer that matches no question of its agency's is passed on, and logged once" {
+  with_referrals(() => {
+    is_feed_down = each(false, true)
+    if is_feed_down { Peers.feed_breaks_at = ("exchange", 0) }
+    Peers.go_to(2)
+    question = Peers.ask("DA-1", "fire", 1)
+    expect strays_in(run_once().stderr) == []
+
+    Peers.go_to(3)
+    Peers.answer("DA-1", "fire", 9)
+    Peers.answer("DA-1", "water", question)
+    expect strays_in(run_once().stderr).sorted() == if is_feed_down { [] } else { ["2", "3"] }
+    expect Peers.inbox[2..].sorted() == ["DA-1 fire answer 9: 2 m", "DA-1 water answer 1: 2 m"]
+    expect is_feed_down or Peers.shown("DA-1", "fire") == "paused"
+
+    Peers.go_to(4)
+    Peers.answer("DA-1", "fire", question)
+    expect strays_in(run_once().stderr) == []
+
+    Peers.feed_breaks_at = none
+    expect strays_in(catch_up()).sorted() == if is_feed_down { ["2", "3"] } else { [] }
+    expect Peers.shown("DA-1", "fire") == "in_review 2027-03-18"
+    expect strays_in(catch_up()) == []
+  })
+}
+
+test "a question that's asked and answered between the reads of the two feeds isn't logged" {
+  with_referrals(() => {
+    set_peer_behavior("register", Behavior { path: "/feed", response: :slow(5s) })
+    process = start_command("run --config config.json --data data --once")
+    wait(2s)
+    Peers.answer("DA-1", "fire", Peers.ask("DA-1", "fire", 1))
+    expect process.wait_for_exit(30s) == 0 and Peers.inbox[2..] == ["DA-1 fire answer 1: 2 m"]
+    expect strays_in(process.stderr() + catch_up()) == []
   })
 }
