@@ -2,8 +2,8 @@
 import codec
 import json
 import server/scenarios {
-  start_command, wait, Behavior, CommandResult, Peers, read_file_bytes, remove_file, run_command,
-  set_peer, set_peer_behavior, write_file,
+  Behavior, CommandResult, Peers, read_file_bytes, remove_file, run_command, set_peer,
+  set_peer_behavior, start_command, wait, write_file,
 }
 import ./fakes { Services }
 import ./main
@@ -449,6 +449,13 @@ test "a run that finds no docket says so first, and rebuilds it" {
 }
 
 type Outage = neither | register | exchange | both
+
+// It takes the place of any earlier one.
+fn Outage.begin(self) {
+  set_peer("register", if self is :register | :both { :down } else { :ok })
+  set_peer("exchange", if self is :exchange | :both { :down } else { :ok })
+}
+
 type Days = Int where 1 <= it <= 20
 data Restart { loses_docket: Bool, fire_days: Days, outage: Outage }
 type Restarts = List<Restart> where it.size <= 5
@@ -464,8 +471,7 @@ test "however the days are edited, no deadline moves until a log has begun with 
     for restart in restarts {
       if restart.loses_docket { remove_file("data/docket") }
       write_file("config.json", config_text.replace("10", "{restart.fire_days}"))
-      set_peer("register", if restart.outage is :register | :both { :down } else { :ok })
-      set_peer("exchange", if restart.outage is :exchange | :both { :down } else { :ok })
+      restart.outage.begin()
 
       has_docket = read_file_bytes("data/docket") is not none
       warns = run_once().stderr.starts_with(no_docket)
@@ -519,5 +525,40 @@ test "a question that's asked and answered between the reads of the two feeds is
     Peers.answer("DA-1", "fire", Peers.ask("DA-1", "fire", 1))
     expect process.wait_for_exit(30s) == 0 and Peers.inbox[2..] == ["DA-1 fire answer 1: 2 m"]
     expect strays_in(process.stderr() + catch_up()) == []
+  })
+}
+
+type Agency = fire | water
+type Number = Int where 1 <= it <= 3
+type Move = ask(Agency) | answer(Agency, Number) | run(Outage)
+type Moves = List<Move> where it.size <= 14
+
+test "whatever is asked and answered, the first full run logs just the answers with no question" (
+  moves: Moves,
+  then_closes: Bool,
+) {
+  set_time_limit(120s)
+  with_referrals(() => {
+    var asked = List<(Agency, Int)>(), answers = List<(Int, (Agency, Int))>()
+    for index, move in moves + [:run(:neither), :run(:neither)] {
+      if then_closes and index == moves.size { Peers.close("DA-1") }
+      match move {
+        :ask(agency) => asked.push((agency, Peers.ask("DA-1", agency.name, 1)))
+        :answer(agency, number) => {
+          Peers.answer("DA-1", agency.name, number, "move {index}")
+          answers.push((Peers.last_event(), (agency, number)))
+        }
+        :run(outage) => {
+          outage.begin()
+          var strays = List<Text>()
+          if outage is :neither {
+            strays = answers.filter(((_, about)) => not asked.has(about)).map(((seq, _)) => "{seq}")
+            answers.clear()
+          }
+
+          expect strays_in(run_once().stderr).sorted() == strays.sorted()
+        }
+      }
+    }
   })
 }
