@@ -10,8 +10,6 @@ SPEC.md leaves these to the law of the place, so the owner should check them.
 - **When does a pause end?** On the day that the register records the answer, as SPEC.md says, even
   if an outage keeps that answer from the agency until later.
 - **Is silence consent?** No. An overdue review stays open, and a late decision still closes it.
-- **What if an answer names the wrong question or agency?** It's passed on to the agency that it
-  names, and isn't logged. The real question stays open in the report, and its clock stays paused.
 - **In an older docket, is a part referred if the config gives it only to an agency with no review
   of that application?** No, it's listed. The ticket says to go by the config, but that agency was
   sent nothing, so rule 11 would be broken. It happens if `Drains` was added to water's parts before
@@ -77,6 +75,9 @@ SPEC.md leaves these to the law of the place, so the owner should check them.
   wrong revision still pauses the clock, and is passed on.
 - An answer that's dated before its question ends no pause. That's logged once both have been read.
   Like every answer, it's still passed on to the agency.
+- An answer that names the wrong question or agency ends no pause, and is passed on if that agency has
+  a review. Once both feeds have been read to their ends after it, the log says that it matches no
+  question of that agency's. It says so once, unless the worker dies just then or rebuilds its docket.
 - "Before" in these rules means by more than five minutes, as the services' clocks may differ.
 - A message that the exchange refuses is tried again in every pass. It holds up only the later
   messages to that agency about that application.

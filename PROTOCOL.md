@@ -28,6 +28,9 @@ Each event has a `seq`, the time `at` which it happened, an `application` and a 
     {"seq": 1, "at": "2027-03-01T09:00:00Z", "application": "DA-1", "type": "plans",
      "revision": 1, "parts": {"exits": "9f2c", "access": "77b0"}}
 
+An answer ends a pause only if it names both the question and the agency that asked it. Any other is
+logged, and is still passed on to the agency that it names, if that agency has a review.
+
 ### `POST /reports`
 Says where all of an application's reviews stand. Any 2xx reply will do.
 

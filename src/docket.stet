@@ -3,7 +3,7 @@
 import bytes { Bytes }
 import ./application { Agencies, Application, Update }
 import ./deadline { Calendar, Day }
-import ./exchange { Message, Notice }
+import ./exchange { Message, Notice, QuestionKey }
 import ./outcome { Outcome }
 import ./register
 import ./report { Report }
@@ -22,6 +22,8 @@ pub type Docket {
   // it, and not by this machine's clock, so a response that's waiting to be read is never missed.
   pub readonly today: Day = 0,
   pub readonly unsettled: List<Unsettled> = [],
+  // The events that answer each question which hasn't been read, until the log has named them.
+  pub readonly stray_answers: Map<QuestionKey, List<Int>> = Map(),
   // Earlier versions didn't keep each application's unreferred parts.
   pub readonly knows_unreferred: Bool = false,
 }
@@ -167,6 +169,12 @@ pub fn Docket.take_event(
       update = Update.answered(Answer { question: answer.question, at: event.at, day })
       outcome = @update_review(event.application, answer.agency, update)
       if outcome is :unmatched { return outcome }
+      @note_if_stray(event.seq, QuestionKey {
+        application: event.application,
+        agency: answer.agency,
+        question: answer.question,
+      })
+
       forwarded = exchange.Answer { question: answer.question, text: answer.text }
       @outbox.push(message_for(event, answer.agency, :answer(forwarded)))
       return outcome
@@ -179,6 +187,13 @@ pub fn Docket.take_event(
 
   :taken
 }
+
+fn Docket.note_if_stray(edit self, event: Int, key: QuestionKey) {
+  if @find_review(key.application, key.agency)?.has_question(key.question) == true { return }
+  @stray_answers.get_or_insert(key, []).push(event)
+}
+
+pub fn Docket.forget_stray_answers(edit self) { @stray_answers.clear() }
 
 spec fn queued(before: Docket, after: Docket) -> [Message] {
   after.outbox[min(before.outbox.size, after.outbox.size)..]
@@ -297,6 +312,7 @@ pub fn Docket.take_response(edit self, response: exchange.Response, day: Day) ->
 
   if response.seq <= @last_response { return :repeated }
   @last_response = response.seq
+  if response.question_key() is some(key) { _ = @stray_answers.swap_remove(key) }
 
   // A review that opened after the response is left out, as it would be if it hadn't been read yet.
   if response.statement is not some(:question(_))

@@ -23,6 +23,15 @@ pub Response is FeedItem {
   fn position(self) -> Int { @seq }
 }
 
+// All that an answer has to name rightly.
+pub data QuestionKey { application: Text, agency: Text, question: QuestionId }
+
+// It's none unless this is a question.
+pub fn Response.question_key(self) -> QuestionKey? {
+  if @statement is not some(:question(_)) { return none }
+  QuestionKey { application: @application, agency: @agency, question: @seq }
+}
+
 pub type Statement = question(Question) | decision(Decision)
 pub Statement is Json { tag = :member("type") }
 

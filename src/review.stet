@@ -164,6 +164,10 @@ pub spec fn took_answer(before: Review, after: Review, answer: Answer) -> Bool {
     and identical(after, Review { ..before, answers: after.answers })
 }
 
+pub fn Review.has_question(self, id: QuestionId) -> Bool {
+  @questions.any(question => question.id == id)
+}
+
 fn Answer.is_too_early_for(self, question: Question) -> Bool {
   @question == question.id and not can_follow(@at, question.asked_at)
 }

@@ -53,7 +53,10 @@ pub fn Worker.run_pass(edit self) -> Bool {
 
   // This needs the receipts that have just come, and no report has to wait for it.
   @send_notices()
-  is_published and responses.complete_as_of is not none and @docket.outbox.is_empty()
+
+  if events.complete_as_of is none or responses.complete_as_of is none { return false }
+  @log_stray_answers()
+  is_published and @docket.outbox.is_empty() and @docket.stray_answers.is_empty()
 }
 
 fn Worker.take_news(edit self, events: Batch<Event>, responses: Batch<Response>) {
@@ -165,6 +168,29 @@ fn Worker.log_unreferred(self, application: Str) {
   var line: LogLine = "parts of {application} that were referred to nobody: {first}"
   for part in parts[1..] { line.add(", {part}") }
   Log.line(line)
+}
+
+// Logs the answers that match no question, given that both feeds have just been read.
+fn Worker.log_stray_answers(edit self) {
+  if @docket.stray_answers.is_empty() { return }
+
+  // A question may have been asked and answered between the two reads, so this looks once more.
+  // What it finds is left for the next pass to take.
+  unread = @exchange.responses_after(@docket.last_response)
+  if unread.complete_as_of is none { return }
+  just_asked = Set.of(unread.items.filter_map(response => response.question_key()))
+
+  for key, events in @docket.stray_answers {
+    if just_asked.has(key) { continue }
+    for event in events {
+      Log.line(
+        "event {event} answers number {key.question} in {key.application}, which matches no question of {key.agency}'s"
+      )
+    }
+  }
+
+  @docket.forget_stray_answers()
+  store.save(@folder, @docket)
 }
 
 // The parts of the docket that change whenever reading the feeds changes any of it.
