@@ -49,7 +49,7 @@ def all_show(**statuses):
 
 def lodge(revision, exits):
     for each in ids:
-        parts = {"exits": exits, "access": "a", "drains": "a"}
+        parts = {"exits": exits, "access": "a", "drains": "a", "trees": "a"}
         services.add("register", application=each, type="plans", revision=revision, parts=parts)
 
 
@@ -70,6 +70,15 @@ try:
                          type="decision", verdict="approved")
     wait_until("amended", lambda: all_show(fire="in_review", roads="approved", water="in_review"))
 
+    # Nothing of water's counts, and no answer matches a question.
+    for each in ids:
+        for revision, verdict in [(1, "conditional"), (2, "approved")]:
+            services.add("exchange", application=each, agency="water", revision=revision,
+                         type="decision", verdict=verdict)
+        services.add("register", application=each, type="answer", agency="fire", question=0, text="")
+    wait_until("told", lambda: len(services.messages) == 7 * COUNT
+               and Path("log").read_text().count("matches no question") == COUNT)
+
     with services.lock:
         services.last_time += timedelta(days=60)
     wait_until("overdue", lambda: all_show(fire="overdue", roads="approved", water="overdue"))
@@ -80,8 +89,17 @@ finally:
     for worker in workers:
         worker.kill()
 
-sent = Counter((each["application"], each["agency"], each["revision"]) for each in services.messages.values())
-assert len(sent) == 4 * COUNT and set(sent.values()) == {1}
+
+def sent(kind, *fields):
+    return Counter(tuple(each[field] for field in fields)
+                   for each in services.messages.values() if each["type"] == kind)
+
+
+referrals = sent("referral", "application", "agency", "revision")
+assert len(referrals) == 4 * COUNT and set(referrals.values()) == {1}
+assert sent("not_counted", "agency", "revision") == {("water", 1): 2 * COUNT}
+assert len(sent("not_counted", "response")) == 2 * COUNT and len(services.messages) == 7 * COUNT
 
 status = subprocess.check_output([PROGRAM, "status", "--data", "data"], text=True)
 assert status.count("fire overdue") == COUNT and "waiting to be sent: 0" in status
+assert status.count("; not referred: trees") == COUNT
