@@ -1,24 +1,17 @@
 # Notes
 
 ## Open questions
-SPEC.md leaves these to the law of the place, so the owner should check them.
-
-- **Which days count?** A day counts only if it's a working day and the agency had all of it. So the
-  day that a referral arrives doesn't count, nor the day of a question, nor the day of its answer.
-- **When does a clock start?** When the exchange accepts the referral, and not when the plans were
-  lodged. An agency isn't charged for days on which it had nothing to review.
-- **When does a pause end?** On the day that the register records the answer, as SPEC.md says, even
-  if an outage keeps that answer from the agency until later.
-- **Is silence consent?** No. An overdue review stays open, and a late decision still closes it.
 - **In an older docket, is a part referred if the config gives it only to an agency with no review
-  of that application?** No, it's listed. The ticket says to go by the config, but that agency was
+  of that application?** No, it's listed. The owner asked to go by the config, but that agency was
   sent nothing, so rule 11 would be broken. It happens if `Drains` was added to water's parts before
   the upgrade.
-- **Should a new agency, or a new part of one, cover applications that are already open?** It
-  doesn't, until an amendment changes that part. Nor does a part that's taken from an agency reopen
-  its approval any more.
-- **Can a mistake in the calendar be corrected for days that have passed?** Only in the agencies'
-  favor, by listing a day as a holiday.
+- **Are these limits of a rebuild acceptable?** A rebuilt docket can't know what was sent before.
+  - It sends a `not_counted` for responses that an earlier version took, if they didn't count.
+  - It counts a decision that named plans before they were lodged, if their referral followed within a
+    second, although the agency may have been told otherwise (rule 10). That takes two passes within
+    that second.
+  - If an agency has since been given another part, it can take that part as referred, though the
+    exchange ignores the repeated referral (rule 11).
 
 ## Rules that must always hold
 1. An agency gets exactly its allowed working days, not counting the days when it's paused.
@@ -36,6 +29,12 @@ SPEC.md leaves these to the law of the place, so the owner should check them.
     been referred as it now stands, or is waiting to be.
 
 ## Other rules
+- A day counts only if it's a working day and the agency had all of it. So the day that a referral
+  arrives doesn't count, nor the day of a question, nor the day of its answer.
+- A clock starts when the exchange accepts the referral, and not when the plans were lodged.
+- A pause ends on the day that the register records the answer, even if an outage keeps that answer
+  from the agency until later.
+- Silence isn't consent. An overdue review stays open, and a late decision still closes it.
 - A reopened review gets the agency's full allowed days again, from when it gets the new referral.
   That's so whether it was running, overdue or decided.
 - A part that's added or removed counts as changed.
@@ -55,6 +54,10 @@ SPEC.md leaves these to the law of the place, so the owner should check them.
   calendar applies to running clocks too, but a day that has passed keeps the weekend that it had,
   and a holiday that has passed can't be taken back. The change dates from the first pass that
   reads either feed to its end.
+- A mistake in the calendar for days that have passed can only be corrected in the agencies' favor,
+  by listing a day as a holiday.
+- A new agency, or a new part of one, covers an open application only once an amendment changes that
+  part. A part that's taken from an agency no longer reopens its approval.
 - The worker won't start if an open application has a review by an agency that the config lacks. To
   retire an agency, give it `"parts": []` until those applications close.
 - Nobody becomes overdue while either feed can't be read, and nothing is reported while the
@@ -78,14 +81,14 @@ SPEC.md leaves these to the law of the place, so the owner should check them.
 - An answer that names the wrong question or agency ends no pause, and is passed on if that agency has
   a review. Once both feeds have been read to their ends after it, the log says that it matches no
   question of that agency's. It says so once, unless the worker dies just then or rebuilds its docket.
-- "Before" in these rules means by more than five minutes, as the services' clocks may differ.
+- The services' clocks agree to within five minutes. So where these rules compare a time of the
+  register's with one of the exchange's, "before" means by more than that.
 - A message that the exchange refuses is tried again in every pass. It holds up only the later
   messages to that agency about that application.
 - Up to eight agencies are sent their messages at once, with up to eight calls each. An agency's
   backlog is left for the next pass once none of it has got through for a minute, and so are the
   reports. A pass reports after it has sent, so calls that hang can delay the reports by that minute.
-- A damaged docket stops the worker. If the file is removed, the worker rebuilds it (README.md). A
-  rebuilt docket can't know which responses an earlier version took, so it sends a `not_counted` for
-  those too, if they didn't count.
+  It sends new `not_counted` messages after the reports, and the next pass waits for those.
+- A damaged docket stops the worker. If the file is removed, the worker rebuilds it (README.md).
 - A docket that an earlier version saved is still read, but that version can't read one of today's.
-  It has no checksum, so damage to it may go unnoticed until it has been saved again.
+  The first two versions wrote no checksum, so damage to theirs may go unnoticed.

@@ -75,7 +75,7 @@ Sends a message to an agency. It has an `id`, an `application`, an `agency` and 
 | `referral` | `revision`, `allowed_days`, `parts` | Review these plans, in place of any earlier ones. `parts` lists those of the agency's that are new, changed or removed |
 | `answer` | `question`, `text` | The applicant's answer |
 | `closed` | | No more is needed for this application |
-| `not_counted` | `response`, `revision` | The response with that `seq` didn't count, so it stopped no clock. `revision` is that of the agency's latest referral, which is the one to name |
+| `not_counted` | `response`, `revision` | The response with that `seq` didn't count, so it stopped no clock. `revision` is that of the agency's latest referral, which is the one that a decision has to name |
 
 An agency's messages about an application are sent in order. It gets one `not_counted` for a response
 that can't be read, and for a decision that names plans which it hadn't been sent by then. NOTES.md

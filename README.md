@@ -28,7 +28,8 @@ The last command shows that fire is paused, and when roads is due.
 Without `--once`, `run` makes a pass every 30 seconds, or as often as `--every` says, until SIGTERM,
 SIGINT or SIGHUP. A call gets three tries of 10 seconds each, and if they all fail, it's made again
 in the next pass. The log goes to standard error. `status` prints what was last saved, and may be run
-beside the worker.
+beside the worker. If some of an application's parts went to no agency, its line there ends like
+`; not referred: Drains, trees`.
 
 The config is read at the start, and demo/config.json is an example.
 
@@ -65,17 +66,23 @@ Proved, for every input, of the calls that return:
   decision on the same plans or newer ones. Reopening a review keeps its questions and answers.
 - **Responses.** A question, an answer or a decision is recorded in its own agency's review, and
   changes no other review of any application. A decision counts only if a receipt shows that the
-  agency had been sent those plans by then, to within a second. An item that's read again changes
-  nothing.
+  agency had been sent those plans by then, to within a second. One on newer plans than the review's,
+  a response that can't be read, and an item that's read again change no review.
+- **Notices.** A response that can't be read, or a decision on plans that the agency hadn't been sent,
+  queues one `not_counted` if that agency has a review. It comes after the messages that are waiting,
+  and names the latest referral. None is queued for a decision that counts, or for one on those plans
+  or earlier ones while that referral has no receipt.
 - **Amendments.** Newer plans open or reopen exactly the reviews that cover a changed part, with
   their full days. A review is only closed by a decision on the plans that it's now about.
+- **Parts.** When plans are read, each part is listed as unreferred, or is in a referral, or is
+  unchanged and wasn't listed before. A new or changed part is listed exactly if no agency covers it.
 - **Referrals.** An event queues one message for each agency that's owed one, with the right
   content, and no other. No two messages that a docket ever queues share an id. A message stays in
   the outbox until there's a receipt for it, and a review whose clock hasn't started always has its
   referral there. A receipt starts the clock of its own referral, once, and no other.
 - **Reports.** Each open application's report has all its reviews and no others, each with the right
-  status, dates, lateness and open questions. A review is overdue exactly when it has no decision
-  and its days ran out before the day that it's judged on.
+  status, dates, lateness and open questions, and its unreferred parts in order. A review is overdue
+  exactly when it has no decision and its days ran out before the day that it's judged on.
 - **A pass.** It takes every event that it has read, and once the register has no more, every
   response, each at the date that its service gave. The day that reviews are judged on moves only
   when both services have said that they have no more, and to the earlier of their two times. What
@@ -83,8 +90,10 @@ Proved, for every input, of the calls that return:
 - **Saving.** The docket's file decodes to exactly what was encoded.
 
 Where the proofs stop:
-- That no referral is repeated also relies on the exchange delivering each id once, and on the
+- That no message is repeated also relies on the exchange delivering each id once, and on the
   register sending nothing about an application after it has closed.
+- That a decision never comes to count after its notice also relies on referrals being sent in order.
+  NOTES.md has the limits of a rebuild.
 - Earlier versions didn't save the times of receipts. In their dockets, the plans that had been
   referred count as sent once they were lodged, and in the first version's, so does any earlier
   revision.
@@ -94,10 +103,14 @@ Checked at run time: that each feed page is well formed and in order, and the do
 Only tested:
 - Which dates the config makes working days, and turning a time into the office's date.
 - The JSON that's sent and read, following a feed from page to page, and taking its items in order.
+- Telling a response that can't be read from one that can, and from a malformed feed.
 - Sending the outbox in order, dating its receipts, and getting each changed report to the register.
+- That each pass queues the notices that are due, and that an older docket gets its unreferred parts
+  in the first run.
+- Finding the answers that match no question.
 - The log, retries, stopping, and that calls which fail don't hold up the others.
 - Writing the docket to disk, refusing a damaged one, and reading those of earlier versions.
-- That no crash changes a clock or repeats a referral.
+- That no crash changes a clock or repeats a referral or a notice.
 
 The tests run the real program against fake services under kills, power cuts and lost replies, and
 compare it with a model that counts down a day at a time, through outages and stray items.
