@@ -69,9 +69,9 @@ Proved, for every input, of the calls that return:
   agency had been sent those plans by then, to within a second. One on newer plans than the review's,
   a response that can't be read, and an item that's read again change no review.
 - **Notices.** A response that can't be read, or a decision on plans that the agency hadn't been sent,
-  queues one `not_counted` if that agency has a review. It comes after the messages that are waiting,
-  and names the latest referral. None is queued for a decision that counts, or for one on those plans
-  or earlier ones while that referral has no receipt.
+  queues one `not_counted` if that agency had a review then and still has. It comes after the
+  messages that are waiting, and names the latest referral. None is queued for a decision that counts,
+  or for one on those plans or earlier ones while that referral has no receipt.
 - **Amendments.** Newer plans open or reopen exactly the reviews that cover a changed part, with
   their full days. A review is only closed by a decision on the plans that it's now about.
 - **Parts.** When plans are read, each part is listed as unreferred, or is in a referral, or is
