@@ -1,17 +1,12 @@
 # Notes
 
 ## Open questions
-- **In an older docket, is a part referred if the config gives it only to an agency with no review
-  of that application?** No, it's listed. The owner asked to go by the config, but that agency was
-  sent nothing, so rule 11 would be broken. It happens if `Drains` was added to water's parts before
-  the upgrade.
-- **Are these limits of a rebuild acceptable?** A rebuilt docket can't know what was sent before.
-  - It sends a `not_counted` for responses that an earlier version took, if they didn't count.
-  - It counts a decision that named plans before they were lodged, if their referral followed within a
-    second, although the agency may have been told otherwise (rule 10). That takes two passes within
-    that second.
-  - If an agency has since been given another part, it can take that part as referred, though the
-    exchange ignores the repeated referral (rule 11).
+- **Is it acceptable that `chased_on` can miss a chase?** If every reply to a `reminder` or an `overdue`
+  is lost, and it stops being owed before the next try, its receipt is never got. The only way to ask
+  for one is to send the message again, which would deliver it stale if it hadn't arrived.
+- **Is it acceptable that chasing can delay the next pass if `--every` is under 10 seconds?** It's given
+  that long, the time for one call, or a slow exchange could never be chased through. With a longer
+  `--every`, as the default is, it delays nothing (rule 14).
 
 ## Rules that must always hold
 1. An agency gets exactly its allowed working days, not counting the days when it's paused.
@@ -27,6 +22,11 @@
     outage or rebuild, and never of one that counts.
 11. Every part of an open application's latest plans is either listed in `unreferred_parts`, or has
     been referred as it now stands, or is waiting to be.
+12. After a pass that finishes its work, each agency that has `chase` and a running clock has last been
+    told the same deadline that the register is shown.
+13. An agency that decided in time is never told that it's overdue, and no restart or outage delivers a
+    `due`, a `reminder` or an `overdue` twice.
+14. Chasing never moves a deadline, changes a status, or holds up a referral or an answer.
 
 ## Other rules
 - A day counts only if it's a working day and the agency had all of it. So the day that a referral
@@ -42,7 +42,8 @@
   as the plans are read, and listed in reports and `status` until an amendment changes or removes it.
   Editing the config refers nothing, and takes nothing off that list.
 - An older docket's lists go by the config that this version first runs with. Until that run, `status`
-  shows none.
+  shows none. A part is listed even if that config gives it to an agency, if that agency has no review
+  of the application, since it was sent nothing.
 - Each amendment is referred, in order, even if a later one is already waiting.
 - An amendment doesn't answer a question, so the reopened review is paused until the answer comes.
 - A decision drops the agency's open questions about those plans or older ones, which ends their pause.
@@ -89,6 +90,22 @@
   backlog is left for the next pass once none of it has got through for a minute, and so are the
   reports. A pass reports after it has sent, so calls that hang can delay the reports by that minute.
   It sends new `not_counted` messages after the reports, and the next pass waits for those.
+- An agency that has `chase` is sent a `due` after each referral, and whenever its date isn't the last
+  one that it may have been told. A pause that leaves the date as it was brings none.
+- A `reminder` is owed from the day that's n working days before `due_on`, for each n in `before`, even
+  if that day was before the referral or during a pause. An `overdue` is owed once the review is
+  overdue, and from each `every`th working day after `due_on`. An overdue review gets no reminder.
+- Of the reminders and overdue notices whose days have come, only the latest is sent, after its `due`.
+  It's sent once for each referral and `due_on`, even if the date changes and comes back. An edit of
+  `chase` applies at once, but brings none whose day is before that of one that has been sent.
+- These three go only in a pass that has read both feeds to their ends, to a review that's `in_review`
+  or `overdue`, with no open question and no other message waiting. One that fails is tried again in
+  each pass while it's still owed. `status` doesn't count them among the messages that are waiting.
+- They're sent after a pass's reports and other messages, during the wait for the next pass. Any that
+  are left when that's due, or after 10 seconds if that's longer, go in the next. `--once` sends all.
+- `chased_on` is the office's date of the latest receipt for a `reminder` or an `overdue`. It's reported
+  from the next pass until the review reopens, and `status` shows it only beside a due date.
+- A `null` anywhere in `chase` is a bad value. A number that's listed twice in `before` counts once.
 - A damaged docket stops the worker. If the file is removed, the worker rebuilds it (README.md).
 - A docket that an earlier version saved is still read, but that version can't read one of today's.
   The first two versions wrote no checksum, so damage to theirs may go unnoticed.

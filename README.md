@@ -57,6 +57,13 @@ is delivered twice, but **all that it reads is counted by today's config.** If a
 deadlines, send new referrals, and change which parts show as not referred. The same goes for whatever
 a backup has to catch up on, so take a new one after each edit of the config.
 
+A rebuilt docket can't know what was sent before, so it has these limits too:
+- It sends a `not_counted` for responses that an earlier version took, if they didn't count.
+- It counts a decision that named plans before they were lodged, if their referral followed within a
+  second, although the agency may have been told otherwise. That takes two passes within that second.
+- If an agency has since been given another part, it can take that part as referred, though the
+  exchange ignores the repeated referral.
+
 ## What's proved, and what's tested
 Proved, for every input, of the calls that return:
 - **Deadlines.** A deadline is the day on which exactly the allowed number of working days has
@@ -93,7 +100,7 @@ Where the proofs stop:
 - That no message is repeated also relies on the exchange delivering each id once, and on the
   register sending nothing about an application after it has closed.
 - That a decision never comes to count after its notice also relies on referrals being sent in order.
-  NOTES.md has the limits of a rebuild.
+  The limits of a rebuild are above.
 - Earlier versions didn't save the times of receipts. In their dockets, the plans that had been
   referred count as sent once they were lodged, and in the first version's, so does any earlier
   revision.
