@@ -1,11 +1,14 @@
 // One building application: its latest plans, and each agency's review of them.
 import bytes { Bytes }
 import json { Json }
+import ./chase { Schedule }
 import ./deadline { AllowedDays }
 import ./outcome { Outcome }
 import ./review { Answer, Decision, Question, Receipt, Review, Revision }
 
-pub data Agency is Json { days: AllowedDays, parts: List<Text> }
+pub data Agency { days: AllowedDays, parts: List<Text>, chase: Schedule? = none }
+pub Agency is Json { null_is_none = false }
+
 pub type Agencies = Map<Text, Agency>
 
 // Each part of the plans by its name, with a fingerprint that changes when that part does.

@@ -1,4 +1,5 @@
 import system { FakeDisk }
+import ./chase { Schedule }
 import ./dates { march }
 
 const example = """
@@ -40,4 +41,37 @@ test "a mistake is refused, and named" {
   every_day = json.encode(Weekday.all.map(day => day.name))
   expect problem_with(`"holidays"`, "\"weekend\": {every_day}, \"holidays\"")
     .contains("leaves no working day")
+}
+
+// `schedule` is the JSON of fire's `chase`.
+fn with_chase(schedule: Str) -> Text {
+  example.replace(`"parts"`, "\"chase\": {schedule}, \"parts\"")
+}
+
+test "either part of a chase may be left out" {
+  for (given, read) in [
+    (`{"before": [0, 365, 3], "every": 365}`, Schedule { before: [0, 365, 3], interval: 365 }),
+    (`{"before": []}`, Schedule {}),
+    (`{"every": 1}`, Schedule { interval: 1 }),
+    (`{}`, Schedule {}),
+  ] {
+    expect load_text(with_chase(given)).agencies["fire"].chase == read
+  }
+}
+
+test "a bad chase is refused, and named" {
+  (name, value) = each(
+    ("before", "[-1]"),
+    ("before", "[366]"),
+    ("before", "[1.5]"),
+    ("before", "3"),
+    ("before", "null"),
+    ("every", "0"),
+    ("every", "366"),
+    ("every", `"5"`),
+    ("every", "null"),
+  )
+  expect problem_with(example, with_chase("\{\"{name}\": {value}}")).contains(name)
+  expect problem_with(example, with_chase(each("true", "null"))).contains("chase")
+  expect problem_with(example, with_chase(`{"after": 1}`)).contains("isn't allowed here")
 }

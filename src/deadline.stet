@@ -146,3 +146,14 @@ pub fn due_day(calendar: Calendar, pauses: [Pause], start: Day, allowed: Allowed
 
   none
 }
+
+// How many working days there are after `start`, up to and including `end`.
+pub fn Calendar.working_days(self, start: Day, end: Day) -> Size {
+  var day = start, count: Size = 0
+  while day < end {
+    day += 1
+    if @is_working_day(day) { count += 1 }
+  }
+
+  count
+}
