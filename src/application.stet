@@ -1,8 +1,8 @@
 // One building application: its latest plans, and each agency's review of them.
 import bytes { Bytes }
 import json { Json }
-import ./chase { Schedule }
-import ./deadline { AllowedDays }
+import ./chase { Chase, Schedule }
+import ./deadline { AllowedDays, Day }
 import ./outcome { Outcome }
 import ./review { Answer, Decision, Question, Receipt, Review, Revision }
 
@@ -23,6 +23,7 @@ pub type Update =
   | asked(Question)
   | answered(Answer)
   | decided(Decision)
+  | chased(sent: Chase, received_on: Day?)
 
 pub type Application {
   pub readonly revision: Int = 0,  // 0 until it has plans
@@ -233,6 +234,7 @@ pub fn Application.update_review(edit self, agency: Str, take update: Update) ->
     :asked(question) => return review.record_question(question)
     :answered(answer) => return review.record_answer(answer)
     :decided(decision) => return review.record_decision(decision)
+    :chased(sent, received_on) => review.record_chase(sent, received_on)
   }
 
   :taken
@@ -251,6 +253,7 @@ pub spec fn took_update(
     :asked(question) => review.took_question(was, now, question)
     :answered(answer) => review.took_answer(was, now, answer)
     :decided(decision) => review.took_decision(was, now, decision)
+    :chased(_, _) => review.took_chase(was, now)
   }
 
   // Nothing that one agency says or is told changes another's review, and so its clock.

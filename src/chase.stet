@@ -1,4 +1,5 @@
-// Works out when an agency is reminded of its deadline, and when it's told that it's overdue.
+// Works out what an agency is to be told about its deadline, from what it has been told so far.
+import bytes { Bytes }
 import json { Json }
 import ./deadline { Calendar, Day }
 
@@ -26,4 +27,43 @@ pub fn Schedule.step_on(self, calendar: Calendar, due: Day, today: Day) -> Step?
   interval = @interval else return :overdue(0)
   days_over = calendar.working_days(due, today)
   :overdue(days_over - days_over % interval)
+}
+
+// A message about a deadline. The agency goes by the `due` with the latest `as_of`.
+pub data Chase { due_on: Day, kind: Kind }
+pub type Kind = due(as_of: Moment)
+
+data Due { due_on: Day, as_of: Moment, has_receipt: Bool }
+
+// What an agency has been told since its latest referral.
+pub type Told {
+  // It's noted before it's sent, since it may arrive although there's never a receipt.
+  last_due: Due? = none,
+}
+
+pub Told is Bytes
+
+pub fn Told.new() -> Told { Told {} }
+
+// What the agency has yet to be told of this deadline, in order. `now` dates a new `due`.
+pub fn Told.owed(self, due_on: Day, now: Moment) -> List<Chase> {
+  var owed = List<Chase>()
+  if @last_due is some(due) and due.due_on == due_on {
+    if not due.has_receipt { owed.push(Chase { due_on, kind: :due(due.as_of) }) }
+  } else {
+    owed.push(Chase { due_on, kind: :due(now) })
+  }
+
+  owed
+}
+
+// `received_on` is the day of its receipt, or none if it's about to be sent.
+pub fn Told.record(edit self, sent: Chase, received_on: Day?) {
+  match sent.kind {
+    :due(as_of) => @last_due = Due {
+      due_on: sent.due_on,
+      as_of,
+      has_receipt: received_on is not none,
+    }
+  }
 }

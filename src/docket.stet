@@ -3,7 +3,7 @@
 import bytes { Bytes }
 import ./application { Agencies, Application, Update }
 import ./deadline { Calendar, Day }
-import ./exchange { Message, Notice, QuestionKey }
+import ./exchange { ChaseMessage, Message, Notice, QuestionKey }
 import ./outcome { Outcome }
 import ./register
 import ./report { Report }
@@ -45,6 +45,7 @@ pub type Docket {
     take_event,
     take_response,
     take_receipts,
+    take_chase,
     update_review,
     infer_unreferred,
   ] { identical(@applications, old @applications) }
@@ -525,6 +526,28 @@ spec fn forgets_nobody(docket: Docket) -> Bool {
       any message in docket.outbox { refers(message, id, agency, waiting.revision) }
     }
   }
+}
+
+// What the agencies have yet to be told about their deadlines, in order for each review. These
+// never wait in the outbox, where they could go stale or hold up another message.
+pub fn Docket.chases_owed(self, agencies: Agencies, now: Moment) -> List<ChaseMessage> {
+  held_up = Set.of(@outbox.map(message => message.address()))
+  var owed = List<ChaseMessage>()
+  for id, state in @applications {
+    for agency, open in state.reviews {
+      if agencies.get(agency)?.chase is none or held_up.has((id, agency)) { continue }
+      for chase in open.chases_owed(@calendar, now) {
+        owed.push(ChaseMessage { application: id, agency, revision: open.revision, chase })
+      }
+    }
+  }
+
+  owed
+}
+
+// `received_on` is the day of its receipt, or none if it's about to be sent.
+pub fn Docket.take_chase(edit self, message: ChaseMessage, received_on: Day?) {
+  _ = @update_review(message.application, message.agency, :chased(message.chase, received_on))
 }
 
 pub fn Docket.reports(self) -> List<Report> {

@@ -2,8 +2,10 @@
 import bytes { Bytes }
 import format
 import json { Json }
+import time
 import web
 import ./application { Referral }
+import ./chase { Chase }
 import ./review { QuestionId, Revision, Verdict }
 import ./service { Batch, FeedItem }
 
@@ -51,14 +53,33 @@ pub data Answer { question: QuestionId, text: Text }
 // Tells an agency that its response didn't count. `revision` is that of its latest referral.
 pub data Notice { response: Int, revision: Revision }
 
-// The exchange delivers each id once. An event or a response causes at most one message for each
-// agency, so this is unique, and it comes out the same after any retry, restart or rebuild.
-pub fn Message.id(self) -> Text {
-  if @content is :not_counted(_) { "response-{@cause}-{@agency}" } else { "{@cause}-{@agency}" }
+pub trait Sendable {
+  // The exchange delivers each id once.
+  id(self) -> Text
+
+  // The application and the agency. Messages with the same address are sent in order.
+  address(self) -> (Text, Text)
+  body(self) -> Text
 }
 
-// Messages with the same address are sent in order.
-pub fn Message.address(self) -> (Text, Text) { (@application, @agency) }
+data Envelope<T> { id: Text, application: Text, agency: Text, content: format.Flat<T> }
+
+Envelope<T: Json> is Json
+
+pub Message is Sendable {
+  // An event or a response causes at most one message for each agency, so this is unique, and it
+  // comes out the same after any retry, restart or rebuild.
+  fn id(self) -> Text {
+    if @content is :not_counted(_) { "response-{@cause}-{@agency}" } else { "{@cause}-{@agency}" }
+  }
+
+  fn address(self) -> (Text, Text) { (@application, @agency) }
+
+  fn body(self) -> Text {
+    content = format.Flat(@content)
+    json.encode(Envelope { id: @id(), application: @application, agency: @agency, content })
+  }
+}
 
 // The exchange never takes one message for a repeat of another.
 pub proof fn ids_differ(one: Message, other: Message) {
@@ -66,6 +87,36 @@ pub proof fn ids_differ(one: Message, other: Message) {
     == (one.cause == other.cause
       and one.agency == other.agency
       and (one.content is :not_counted(_)) == (other.content is :not_counted(_)))
+}
+
+// `revision` is that of the agency's latest referral.
+pub data ChaseMessage { application: Text, agency: Text, revision: Revision, chase: Chase }
+
+data ChaseContent { kind: Text, revision: Revision, due_on: time.Date, as_of: Moment? }
+ChaseContent is Json { kind as "type" }
+
+pub ChaseMessage is Sendable {
+  // A `due` goes by its time, and not by a count, which an older docket would use again. The size
+  // shows where the application's id ends, since it and the agency's name may both have dashes.
+  fn id(self) -> Text {
+    which = match @chase.kind {
+      :due(as_of) => "due-{as_of.micros()}"
+    }
+
+    "{which}-{@chase.due_on}-{@revision}-{@application.size}-{@application}-{@agency}"
+  }
+
+  fn address(self) -> (Text, Text) { (@application, @agency) }
+
+  fn body(self) -> Text {
+    (kind, as_of) = match @chase.kind {
+      :due(as_of) => ("due", some(as_of))
+    }
+
+    due_on = time.Date.from_day_number(@chase.due_on)
+    content = format.Flat(ChaseContent { kind, revision: @revision, due_on, as_of })
+    json.encode(Envelope { id: @id(), application: @application, agency: @agency, content })
+  }
 }
 
 pub type Exchange { api: web.Client }
@@ -80,17 +131,9 @@ pub fn Exchange.responses_after(self, seq: Int) -> Batch<Response> {
   service.read_feed<Response>(@api, "exchange", seq)
 }
 
-data Envelope is Json { id: Text, application: Text, agency: Text, content: format.Flat<Content> }
 data Receipt is Json { received_at: Moment }
 
 // Returns when the exchange first accepted this message, which may have been in an earlier call.
-pub fn Exchange.send(self, message: Message) -> Moment {
-  envelope = Envelope {
-    id: message.id(),
-    application: message.application,
-    agency: message.agency,
-    content: format.Flat(message.content),
-  }
-
-  @api.post_json<Receipt>("/messages", json.encode(envelope), effect: :repeatable).received_at
+pub fn Exchange.send<M: Sendable>(self, message: M) -> Moment {
+  @api.post_json<Receipt>("/messages", message.body(), effect: :repeatable).received_at
 }

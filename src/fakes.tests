@@ -33,6 +33,7 @@ pub shared type Services {
   pub inbox: List<Text> = [],
   pub unknown_agency: Text? = none,
   pub refused_id: Text? = none,
+  pub refused_type: Text? = none,
   // The exchange delivers each message, and then drops the call.
   pub loses_replies: Bool = false,
   // A docket that's rebuilt under another config repeats a referral with that config's days.
@@ -82,7 +83,10 @@ fn page(items: [Text], request: PeerRequest, now: Moment) -> FakeResponse {
 fn Services.deliver(edit self, request: PeerRequest) -> FakeResponse {
   agency = request.text_at("agency")
   id = request.text_at("id")
-  if agency == @unknown_agency or id == @refused_id { return FakeResponse { status: 422 } }
+  if agency == @unknown_agency or id == @refused_id or request.text_at("type") == @refused_type {
+    return FakeResponse { status: 422 }
+  }
+
   for name in [agency, request.text_at("application")] {
     if @message_trouble.get(name) is some(trouble) { return trouble.response() }
   }
@@ -92,14 +96,22 @@ fn Services.deliver(edit self, request: PeerRequest) -> FakeResponse {
       "referral" => " {request.int_at("revision")}"
       "answer" => " {request.int_at("question")}: {request.text_at("text")}"
       "not_counted" => " {request.int_at("response")}: revision {request.int_at("revision")}"
+      "due" => " {request.text_at("due_on")} as of {request.text_at("as_of")}"
       else => ""
     }
 
     address = "{request.text_at("application")} {agency}"
-    if request.text_at("type") == "not_counted" {
+    if request.text_at("type") is "not_counted" | "due" {
       // It comes after the referral that it names, which is the agency's latest.
       expect @inbox.last_where(line => line.starts_with("{address} referral"))
         == "{address} referral {request.int_at("revision")}"
+    }
+
+    if request.text_at("type") == "due" {
+      // It takes the place of all that came before it.
+      if @last_due(address) is some(last) {
+        expect time.parse(request.text_at("as_of")) is some(as_of) and as_of > last.as_of
+      }
     }
 
     summary = "{address} {request.text_at("type")}{number}"
@@ -136,6 +148,30 @@ fn Services.keep_report(edit self, request: PeerRequest) -> FakeResponse {
 }
 
 pub fn Services.delivered(self, id: Str) -> Text { @deliveries[id].body }
+
+pub data Due { due_on: Text, as_of: Moment }
+
+// The deadline that an agency was last told. `address` looks like "A fire".
+pub fn Services.last_due(self, address: Str) -> Due? {
+  line = try @inbox.last_where(line => line.starts_with("{address} due "))
+  [_, _, _, due_on, _, _, as_of] = line.words().list() else panic("that's how it's written")
+  Due { due_on, as_of: time.parse(as_of) else panic("as_of is a time") }
+}
+
+// All that an agency has been sent, in order. "03-10 due 1 03-15" arrived on March 10th, and has
+// that revision and due date.
+pub fn Services.diary(self, application: Str, agency: Str) -> List<Text> {
+  @deliveries.filter_map((_, delivery) => {
+    message = json.parse(delivery.body)
+    if message.at("application").text() != application { return none }
+    if message.at("agency").text() != agency { return none }
+
+    var line = "{"{time.date(delivery.received_at)}"[5..]} {message.at("type").text()}"
+    if message.at("revision").opt_int() is some(revision) { line.add(" {revision}") }
+    if message.at("due_on").opt_text() is some(due) { line.add(" {due[5..]}") }
+    some(line)
+  })
+}
 
 pub fn Services.last_event(self) -> Int { @events.size }
 

@@ -4,6 +4,7 @@ part review_v1, review_v2
 
 import bytes { Bytes }
 import time
+import ./chase { Chase, Told }
 import ./deadline { AllowedDays, Calendar, Day, Pause }
 import ./outcome { Outcome }
 
@@ -57,6 +58,7 @@ pub type Review {
   pub readonly answers: List<Answer> = [],
   // The first version of the worker listed no referrals, so plans up to this one count as sent.
   pub readonly unlisted_through: Int = 0,
+  pub readonly told: Told = Told(),
 }
   // Each thing that starts, stops or pauses a clock has one way in.
   claim every method except [record_question] { @questions == old @questions }
@@ -86,6 +88,7 @@ pub fn Review.reopen(edit self, revision: Revision, allowed_days: AllowedDays) {
   @received_on = none
   @revision = revision
   @allowed_days = allowed_days
+  @told = Told()
 }
 
 // Whether something that one service dates `at` can have followed what the other dates `cause`.
@@ -389,6 +392,21 @@ pub fn Review.status(self, calendar: Calendar, today: Day) -> Status {
   if @received_on is none { return :referring }
   if @due_on(calendar) is some(due) and due < today { return :overdue }
   if @open_questions().is_empty() { :in_review } else { :paused }
+}
+
+// What the agency has yet to be told about its deadline. `now` dates a new `due`.
+pub fn Review.chases_owed(self, calendar: Calendar, now: Moment) -> List<Chase> {
+  if @decision() is not none or not @open_questions().is_empty() { return [] }
+  due = @due_on(calendar) else return []
+  @told.owed(due, now)
+}
+
+pub fn Review.record_chase(edit self, sent: Chase, received_on: Day?) {
+  @told.record(sent, received_on)
+}
+
+pub spec fn took_chase(before: Review, after: Review) -> Bool {
+  identical(after, Review { ..before, told: after.told })
 }
 
 // What each status means.

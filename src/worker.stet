@@ -3,7 +3,7 @@ import ./calls
 import ./config { Config }
 import ./deadline { Calendar, Day }
 import ./docket { Docket }
-import ./exchange { Exchange, Message, Response }
+import ./exchange { Exchange, Message, Response, Sendable }
 import ./outcome { Outcome }
 import ./register { Event, Register }
 import ./report { Report }
@@ -54,9 +54,10 @@ pub fn Worker.run_pass(edit self) -> Bool {
   // This needs the receipts that have just come, and no report has to wait for it.
   @send_notices()
 
-  if events.complete_as_of is none or responses.complete_as_of is none { return false }
+  (some(now), some(_)) = (events.complete_as_of, responses.complete_as_of) else return false
+  has_chased = @send_chases(now)
   @log_stray_answers()
-  is_published and @docket.outbox.is_empty() and @docket.stray_answers.is_empty()
+  is_published and has_chased and @docket.outbox.is_empty() and @docket.stray_answers.is_empty()
 }
 
 fn Worker.take_news(edit self, events: Batch<Event>, responses: Batch<Response>) {
@@ -212,28 +213,53 @@ fn Worker.send_notices(edit self) {
   @send_messages(@docket.outbox.filter(message => not held_up.has(message.address())))
 }
 
-// Each review's messages go in order, and a review whose message fails holds up no other. An agency
-// has a lane to itself, since all of its messages may hang.
 fn Worker.send_messages(edit self, messages: [Message]) {
-  lanes = messages
-    .group_by(message => message.agency)
-    .map((_, lane) => lane.group_by(message => message.application).values())
-  receipts = Map.of_pairs(calls.send_in_lanes(lanes, queue => @send_in_order(queue)))
+  receipts = @deliver(messages)
   if receipts.is_empty() { return }
   @docket.take_receipts(receipts)
   store.save(@folder, @docket)
 }
 
+// Tells the agencies of their deadlines, and returns whether the exchange took all that's owed.
+// Both feeds have just been read, and `now` is the register's time.
+fn Worker.send_chases(edit self, now: Moment) -> Bool {
+  owed = @docket.chases_owed(@config.agencies, now)
+
+  // A new `due` is saved first, so that a restart repeats its id, and knows that it may have
+  // arrived.
+  new_dues = owed.filter(message => message.chase.kind == :due(now))
+  for message in new_dues { @docket.take_chase(message, none) }
+  if not new_dues.is_empty() { store.save(@folder, @docket) }
+
+  receipts = @deliver(owed)
+  for message in owed {
+    if receipts.get(message.id()) is some(receipt) { @docket.take_chase(message, receipt.day) }
+  }
+
+  if not receipts.is_empty() { store.save(@folder, @docket) }
+  receipts.size == owed.size
+}
+
+// Returns the receipts, by id. Each review's messages go in order, and a review whose message fails
+// holds up no other. An agency has a lane to itself, since all of its messages may hang.
+fn Worker.deliver<M: Owned + Copy + Sendable>(self, messages: [M]) -> Map<Text, Receipt> {
+  lanes = messages
+    .group_by(message => message.address().1)
+    .map((_, lane) => lane.group_by(message => message.address().0).values())
+  Map.of_pairs(calls.send_in_lanes(lanes, queue => @send_in_order(queue)))
+}
+
 // Returns the id of each message that the exchange accepted, with its receipt.
-fn Worker.send_in_order(self, queue: [Message]) -> List<(Text, Receipt)> {
+fn Worker.send_in_order<M: Sendable>(self, queue: [M]) -> List<(Text, Receipt)> {
   var receipts = List<(Text, Receipt)>()
   for message in queue {
+    (application, _) = message.address()
     received_at = @exchange.send(message) catch e {
-      Log.line("can't send message {message.id()} about {message.application}: {e}")
+      Log.line("can't send message {message.id()} about {application}: {e}")
       break
     }
 
-    Log.line("sent message {message.id()} about {message.application}")
+    Log.line("sent message {message.id()} about {application}")
     receipts.push((message.id(), Receipt { at: received_at, day: @config.day_of(received_at) }))
   }
 
