@@ -17,6 +17,14 @@ pub Schedule is Json {
 // One of the reminders or overdue notices for a deadline. The first notice is `overdue(0)`.
 pub type Step = reminder(days_before: DaysBefore) | overdue(days_after: Size)
 
+// Steps that fall later have higher ranks.
+fn Step.rank(self) -> Int {
+  match self {
+    :reminder(days) => -1 - days
+    :overdue(days) => days
+  }
+}
+
 // The latest step whose day has come.
 pub fn Schedule.step_on(self, calendar: Calendar, due: Day, today: Day) -> Step? {
   if today <= due {
@@ -31,7 +39,7 @@ pub fn Schedule.step_on(self, calendar: Calendar, due: Day, today: Day) -> Step?
 
 // A message about a deadline. The agency goes by the `due` with the latest `as_of`.
 pub data Chase { due_on: Day, kind: Kind }
-pub type Kind = due(as_of: Moment)
+pub type Kind = due(as_of: Moment) | step(Step)
 
 data Due { due_on: Day, as_of: Moment, has_receipt: Bool }
 
@@ -39,19 +47,28 @@ data Due { due_on: Day, as_of: Moment, has_receipt: Bool }
 pub type Told {
   // It's noted before it's sent, since it may arrive although there's never a receipt.
   last_due: Due? = none,
+  // The latest step that has a receipt, for each deadline, since an earlier date may come back.
+  last_steps: Map<Day, Step> = Map(),
 }
 
 pub Told is Bytes
 
 pub fn Told.new() -> Told { Told {} }
 
-// What the agency has yet to be told of this deadline, in order. `now` dates a new `due`.
-pub fn Told.owed(self, due_on: Day, now: Moment) -> List<Chase> {
+// What the agency has yet to be told of this deadline, in order. `step` is the latest that has
+// come, and `now` dates a new `due`.
+pub fn Told.owed(self, due_on: Day, step: Step?, now: Moment) -> List<Chase> {
   var owed = List<Chase>()
   if @last_due is some(due) and due.due_on == due_on {
     if not due.has_receipt { owed.push(Chase { due_on, kind: :due(due.as_of) }) }
   } else {
     owed.push(Chase { due_on, kind: :due(now) })
+  }
+
+  // An edit of the schedule can make an earlier step the latest, and that one isn't made up.
+  if step is some(next)
+      and (@last_steps.get(due_on) is not some(last) or last.rank() < next.rank()) {
+    owed.push(Chase { due_on, kind: :step(next) })
   }
 
   owed
@@ -65,5 +82,6 @@ pub fn Told.record(edit self, sent: Chase, received_on: Day?) {
       as_of,
       has_receipt: received_on is not none,
     }
+    :step(step) => if received_on is not none { @last_steps[sent.due_on] = step }
   }
 }

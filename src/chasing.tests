@@ -1,4 +1,5 @@
 // The real program, as it tells agencies their deadlines and chases them.
+import codec
 import server/scenarios { Peers, read_file_bytes, remove_file, run_command, set_peer, write_file }
 import ./fakes { Services }
 import ./main
@@ -139,5 +140,277 @@ test "a docket that's put back tells the agency a date that's new to it" {
     configure(holidays: `["2027-03-09", "2027-03-10"]`)
     run_daily(3, 4)
     expect sent_to_fire() == ["03-02 due 1 03-16", "03-03 due 1 03-17"]
+  })
+}
+
+// ## Reminders and overdue notices
+
+// What fire is sent in March if nothing happens.
+const unanswered: List<Text> = [
+  "03-10 reminder 1 03-15",
+  "03-12 reminder 1 03-15",
+  "03-16 overdue 1 03-15",
+  "03-22 overdue 1 03-15",
+  "03-29 overdue 1 03-15",
+]
+
+test "an agency that doesn't respond is reminded, and then told that it's overdue" {
+  with_referrals(() => {
+    run_daily(2, 31)
+    expect sent_to_fire() == unanswered and Peers.diary("DA-1", "water") == ["03-01 referral 1"]
+
+    for (kind, days) in [("reminder", 3), ("overdue", 5)] {
+      id = "{kind}-{days}-20892-1-4-DA-1-fire"
+      expect Peers.delivered(id)
+        == `{"id":"ID","application":"DA-1","agency":"fire","type":"TYPE",`
+            .replace("ID", id)
+            .replace("TYPE", kind)
+          + `"revision":1,"due_on":"2027-03-15"}`
+    }
+  })
+}
+
+// Fire asks a question on one day and is answered on another. The worker runs on each day up to
+// that.
+fn ask_and_answer(asked_on: Int, answered_on: Int) {
+  run_daily(2, asked_on - 1)
+  Peers.go_to(asked_on)
+  question = Peers.ask("DA-1", "fire", 1)
+  run_daily(asked_on, answered_on - 1)
+  Peers.go_to(answered_on)
+  Peers.answer("DA-1", "fire", question)
+}
+
+test "an agency isn't chased while it waits for an answer, or once it has decided" {
+  with_referrals(() => {
+    ask_and_answer(11, 17)
+    run_daily(17, 21)
+    Peers.go_to(22)
+    Peers.decide("DA-1", "fire", 1, "approved")
+    run_daily(22, 31)
+    expect sent_to_fire() == [
+      "03-10 reminder 1 03-15",
+      "03-17 answer",
+      "03-17 due 1 03-22",
+      "03-17 reminder 1 03-22",
+      "03-19 reminder 1 03-22",
+    ]
+  })
+}
+
+test "an agency that asks when it's already overdue isn't chased until it's answered" {
+  with_referrals(() => {
+    ask_and_answer(17, 24)
+    run_daily(24, 31)
+    expect sent_to_fire()
+      == unanswered[..3] + ["03-24 answer", "03-24 overdue 1 03-15", "03-29 overdue 1 03-15"]
+  })
+}
+
+fn amend_on_the_eleventh(parts: Str) {
+  run_daily(2, 10)
+  Peers.go_to(11)
+  Peers.lodge("DA-1", 2, parts)
+}
+
+test "a review that reopens is chased for its new deadline" {
+  with_referrals(() => {
+    amend_on_the_eleventh("exits=b drains=a")
+    run_daily(11, 22)
+    expect sent_to_fire()[1..]
+      == ["03-11 referral 2", "03-11 due 2 03-25", "03-22 reminder 2 03-25"]
+  })
+}
+
+test "an amendment of another agency's part changes no chase" {
+  with_referrals(() => {
+    amend_on_the_eleventh("exits=a drains=b")
+    run_daily(11, 31)
+    expect sent_to_fire() == unanswered
+  })
+}
+
+test "of the reminders that were missed, only the latest is sent" {
+  with_referrals(() => {
+    run_daily(13, 15)
+    expect sent_to_fire() == ["03-13 reminder 1 03-15"]
+  })
+}
+
+test "a review that's found overdue gets one notice, and no reminder" {
+  with_referrals(() => {
+    run_daily(24, 31)
+    expect sent_to_fire() == ["03-24 overdue 1 03-15", "03-29 overdue 1 03-15"]
+  })
+}
+
+test "an agency isn't chased while its decision can't be read" {
+  with_referrals(() => {
+    run_daily(2, 8)
+    Peers.feed_breaks_at = ("exchange", 0)
+    for day in 9..=16 {
+      expect run_on(day) == 3
+      if day == 15 { Peers.decide("DA-1", "fire", 1, "approved") }
+    }
+
+    Peers.feed_breaks_at = none
+    run_daily(17, 31)
+    expect sent_to_fire().is_empty()
+  })
+}
+
+test "a reminder that's refused holds up no referral, and is never sent stale" {
+  with_referrals(() => {
+    Peers.refused_type = "reminder"
+    run_daily(2, 9)
+    expect run_on(10) == 3
+    Peers.go_to(11)
+    Peers.lodge("DA-1", 2, "exits=b drains=a")
+    expect run_on(11) == 0
+
+    Peers.refused_type = none
+    run_daily(12, 21)
+    expect sent_to_fire() == ["03-11 referral 2", "03-11 due 2 03-25"]
+  })
+}
+
+type News = nothing | decision | question | new_date | closing
+
+test "a reminder that's refused is tried again only while it's owed" {
+  with_referrals(() => {
+    Peers.refused_type = "reminder"
+    expect run_on(10) == 3
+    Peers.refused_type = none
+
+    news = each(News.all)
+    match news {
+      :nothing => {}
+      :decision => Peers.decide("DA-1", "fire", 1, "objected")
+      :question => _ = Peers.ask("DA-1", "fire", 1)
+      :new_date => configure(holidays: `["2027-03-08", "2027-03-09"]`)
+      :closing => Peers.close("DA-1")
+    }
+
+    expect run_on(11) == 0
+    expect sent_to_fire() == match news {
+      :nothing => ["03-11 reminder 1 03-15"]
+      :decision | :question => []
+      :new_date => ["03-11 due 1 03-17"]
+      :closing => ["03-11 closed"]
+    }
+  })
+}
+
+test "an agency is told each time that the calendar moves its deadline, even back again" {
+  with_referrals(() => {
+    configure(holidays: ninth)
+    Peers.loses_replies = each(false, true)
+    expect run_on(2) == if Peers.loses_replies { 3 } else { 0 }
+
+    Peers.loses_replies = false
+    configure()
+    run_daily(3, 16)
+    configure(holidays: ninth)
+    run_daily(17, 23)
+    expect sent_to_fire()
+      == ["03-02 due 1 03-16", "03-03 due 1 03-15"]
+        + unanswered[..3]
+        + ["03-17 due 1 03-16", "03-17 overdue 1 03-16", "03-23 overdue 1 03-16"]
+  })
+}
+
+test "a deadline that comes back doesn't bring back its reminders" {
+  with_referrals(() => {
+    expect run_on(10) == 0
+    configure(holidays: `["2027-03-15"]`)
+    expect run_on(10) == 0
+    configure()
+    run_daily(10, 11)
+    expect sent_to_fire() == [
+      "03-10 reminder 1 03-15",
+      "03-10 due 1 03-16",
+      "03-10 reminder 1 03-16",
+      "03-10 due 1 03-15",
+    ]
+  })
+}
+
+test "an edit of a chase applies to an open review, but brings nothing from before what it has had" {
+  with_referrals(() => {
+    expect run_on(10) == 0
+    configure(fire: `{"before": [5]}`)
+    expect run_on(11) == 0
+    configure(fire: `{"before": [0], "every": 3}`)
+    run_daily(12, 18)
+    configure(fire: `{"every": 2}`)
+    run_daily(18, 19)
+    configure(fire: none)
+    run_daily(20, 31)
+    expect sent_to_fire() == [
+      "03-10 reminder 1 03-15",
+      "03-15 reminder 1 03-15",
+      "03-16 overdue 1 03-15",
+      "03-18 overdue 1 03-15",
+      "03-19 overdue 1 03-15",
+    ]
+  })
+}
+
+test "the run that refers an application also sends a reminder whose day has come" {
+  with_plans(() => {
+    configure(fire: `{"before": [30, 10]}`)
+    expect run_on(1) == 0 and sent_to_fire() == ["03-01 reminder 1 03-15"]
+    run_daily(2, 15)
+    expect sent_to_fire().size == 1
+  })
+}
+
+test "lost replies and rebuilds repeat no reminder or overdue notice" {
+  with_referrals(() => {
+    for day in 2..=31 {
+      Peers.loses_replies = day == 10
+      if day is 13 | 17 { remove_file("data/docket") }
+      expect run_on(day) == if day == 10 { 3 } else { 0 }
+    }
+
+    expect sent_to_fire()
+      == unanswered[..2]
+        + ["03-13 due 1 03-15", unanswered[2], "03-17 due 1 03-15"]
+        + unanswered[3..]
+  })
+}
+
+test "a docket that's put back repeats no reminder or overdue notice" {
+  with_referrals(() => {
+    backup = read_file_bytes("data/docket") else panic("it was just saved")
+    for day in 2..=31 {
+      if day is 11 | 13 | 23 { write_file("data/docket", backup) }
+      expect run_on(day) == 0
+    }
+
+    expect sent_to_fire() == unanswered
+  })
+}
+
+// The fourth version saved this after its run on the 1st.
+const fourth_version =
+  "cmVmZXJyYWxzIGRvY2tldArOK+BWiTQLrRTGKL0wFTN8mhidnqmW1WABYkREQS0xhEttjrl/+hj8YAFkRGZpcmWKAABs"
+    + "KGMvVTW2ndCijrnm55zpvf4DYABgHuhD17KZaAYZjlEBCmIBHqBP17KZaAZgRXdhdGVyigAAbChjL1U1tp3Qoo655uec"
+    + "6b3+A2AAYB7oQ9eymWgGGY5RAQViAR6IU9eymWgGYGRFZXhpdHNBYUZkcmFpbnNBYRmOUQBgYIOzIesvYoFiwArqwPAE"
+    + "YGAB"
+
+test "the open reviews of an earlier version's docket are chased" {
+  with_plans(() => {
+    configure(fire: none)
+    expect run_on(1) == 0
+    write_file("data/docket", codec.from_base64(fourth_version) else panic("it's base64"))
+
+    configure(fire: each(`{"before": [-1]}`, `{"before": 3}`, `{"every": 0}`), water: "\{}")
+    expect run_on(10) == 2 and Peers.inbox.size == 2
+
+    configure(water: "\{}")
+    run_daily(10, 31)
+    expect Peers.diary("DA-1", "fire")[1..] == ["03-10 due 1 03-15"] + unanswered
+    expect Peers.diary("DA-1", "water")[1..] == ["03-10 due 1 03-08", "03-10 overdue 1 03-08"]
   })
 }

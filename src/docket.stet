@@ -535,8 +535,9 @@ pub fn Docket.chases_owed(self, agencies: Agencies, now: Moment) -> List<ChaseMe
   var owed = List<ChaseMessage>()
   for id, state in @applications {
     for agency, open in state.reviews {
-      if agencies.get(agency)?.chase is none or held_up.has((id, agency)) { continue }
-      for chase in open.chases_owed(@calendar, now) {
+      schedule = agencies.get(agency)?.chase else continue
+      if held_up.has((id, agency)) { continue }
+      for chase in open.chases_owed(schedule, @calendar, @today, now) {
         owed.push(ChaseMessage { application: id, agency, revision: open.revision, chase })
       }
     }

@@ -96,11 +96,14 @@ data ChaseContent { kind: Text, revision: Revision, due_on: time.Date, as_of: Mo
 ChaseContent is Json { kind as "type" }
 
 pub ChaseMessage is Sendable {
-  // A `due` goes by its time, and not by a count, which an older docket would use again. The size
-  // shows where the application's id ends, since it and the agency's name may both have dashes.
+  // A `due` goes by its time, and not by a count, which an older docket would use again. The others
+  // come out the same after a rebuild. The size shows where the application's id ends, since it and
+  // the agency's name may both have dashes.
   fn id(self) -> Text {
     which = match @chase.kind {
       :due(as_of) => "due-{as_of.micros()}"
+      :step(:reminder(days)) => "reminder-{days}"
+      :step(:overdue(days)) => "overdue-{days}"
     }
 
     "{which}-{@chase.due_on}-{@revision}-{@application.size}-{@application}-{@agency}"
@@ -111,6 +114,8 @@ pub ChaseMessage is Sendable {
   fn body(self) -> Text {
     (kind, as_of) = match @chase.kind {
       :due(as_of) => ("due", some(as_of))
+      :step(:reminder(_)) => ("reminder", none)
+      :step(:overdue(_)) => ("overdue", none)
     }
 
     due_on = time.Date.from_day_number(@chase.due_on)

@@ -97,11 +97,13 @@ fn Services.deliver(edit self, request: PeerRequest) -> FakeResponse {
       "answer" => " {request.int_at("question")}: {request.text_at("text")}"
       "not_counted" => " {request.int_at("response")}: revision {request.int_at("revision")}"
       "due" => " {request.text_at("due_on")} as of {request.text_at("as_of")}"
+      "reminder" | "overdue" =>
+        " {request.int_at("revision")} for {request.text_at("due_on")} on {time.date(@now)}"
       else => ""
     }
 
     address = "{request.text_at("application")} {agency}"
-    if request.text_at("type") is "not_counted" | "due" {
+    if request.text_at("type") is "not_counted" | "due" | "reminder" | "overdue" {
       // It comes after the referral that it names, which is the agency's latest.
       expect @inbox.last_where(line => line.starts_with("{address} referral"))
         == "{address} referral {request.int_at("revision")}"
@@ -112,6 +114,10 @@ fn Services.deliver(edit self, request: PeerRequest) -> FakeResponse {
       if @last_due(address) is some(last) {
         expect time.parse(request.text_at("as_of")) is some(as_of) and as_of > last.as_of
       }
+    }
+
+    if request.text_at("type") is "reminder" | "overdue" {
+      expect @last_due(address)?.due_on == request.text_at("due_on")
     }
 
     summary = "{address} {request.text_at("type")}{number}"

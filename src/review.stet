@@ -4,7 +4,7 @@ part review_v1, review_v2
 
 import bytes { Bytes }
 import time
-import ./chase { Chase, Told }
+import ./chase { Chase, Schedule, Told }
 import ./deadline { AllowedDays, Calendar, Day, Pause }
 import ./outcome { Outcome }
 
@@ -395,10 +395,16 @@ pub fn Review.status(self, calendar: Calendar, today: Day) -> Status {
 }
 
 // What the agency has yet to be told about its deadline. `now` dates a new `due`.
-pub fn Review.chases_owed(self, calendar: Calendar, now: Moment) -> List<Chase> {
+pub fn Review.chases_owed(
+  self,
+  schedule: Schedule,
+  calendar: Calendar,
+  today: Day,
+  now: Moment,
+) -> List<Chase> {
   if @decision() is not none or not @open_questions().is_empty() { return [] }
   due = @due_on(calendar) else return []
-  @told.owed(due, now)
+  @told.owed(due, schedule.step_on(calendar, due, today), now)
 }
 
 pub fn Review.record_chase(edit self, sent: Chase, received_on: Day?) {

@@ -220,8 +220,8 @@ fn Worker.send_messages(edit self, messages: [Message]) {
   store.save(@folder, @docket)
 }
 
-// Tells the agencies of their deadlines, and returns whether the exchange took all that's owed.
-// Both feeds have just been read, and `now` is the register's time.
+// Tells the agencies of their deadlines and chases them, and returns whether the exchange took all
+// that's owed. Both feeds have just been read, and `now` is the register's time.
 fn Worker.send_chases(edit self, now: Moment) -> Bool {
   owed = @docket.chases_owed(@config.agencies, now)
 
