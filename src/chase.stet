@@ -49,6 +49,7 @@ pub type Told {
   last_due: Due? = none,
   // The latest step that has a receipt, for each deadline, since an earlier date may come back.
   last_steps: Map<Day, Step> = Map(),
+  pub readonly chased_on: Day? = none,  // the day of the latest receipt for a step
 }
 
 pub Told is Bytes
@@ -82,6 +83,11 @@ pub fn Told.record(edit self, sent: Chase, received_on: Day?) {
       as_of,
       has_receipt: received_on is not none,
     }
-    :step(step) => if received_on is not none { @last_steps[sent.due_on] = step }
+    :step(step) => if received_on is some(day) {
+      @last_steps[sent.due_on] = step
+
+      // A message that's repeated gets its first receipt, which may be older than another's.
+      @chased_on = max(day, @chased_on else day)
+    }
   }
 }

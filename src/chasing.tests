@@ -414,3 +414,72 @@ test "the open reviews of an earlier version's docket are chased" {
     expect Peers.diary("DA-1", "water")[1..] == ["03-10 due 1 03-08", "03-10 overdue 1 03-08"]
   })
 }
+
+// ## The office's record
+
+fn status_line() -> Text { run_command("status --data data").stdout.lines()[0] }
+
+test "reports and status show when an agency was last chased" {
+  with_referrals(() => {
+    run_daily(2, 9)
+    expect Peers.chased_on("DA-1", "fire") is none
+    run_daily(10, 17)
+    expect Peers.chased_on("DA-1", "fire") == "2027-03-16"
+    expect Peers.report_on("DA-1").count("chased_on") == 1
+    expect status_line()
+      == "DA-1: fire overdue (due 2027-03-15, chased 2027-03-16), water overdue (due 2027-03-08)"
+  })
+}
+
+test "a review keeps the day that it was chased through a pause and a decision" {
+  with_referrals(() => {
+    ask_and_answer(11, 17)
+    expect Peers.chased_on("DA-1", "fire") == "2027-03-10"
+    expect status_line().starts_with("DA-1: fire paused, water")
+
+    run_daily(17, 21)
+    Peers.go_to(22)
+    Peers.decide("DA-1", "fire", 1, "approved")
+    run_daily(22, 23)
+    expect Peers.chased_on("DA-1", "fire") == "2027-03-19"
+  })
+}
+
+test "a review that reopens no longer shows as chased" {
+  with_referrals(() => {
+    reopens = each(true, false)
+    amend_on_the_eleventh(if reopens { "exits=b drains=a" } else { "exits=a drains=b" })
+    expect run_on(11) == 0
+    expect Peers.chased_on("DA-1", "fire") == if reopens { none } else { some("2027-03-10") }
+  })
+}
+
+test "a reminder counts as a chase from when it was accepted, once there's a receipt" {
+  with_referrals(() => {
+    was_accepted = each(true, false)
+    if was_accepted { Peers.loses_replies = true } else { Peers.refused_type = "reminder" }
+    for _ in 0..2 {
+      expect run_on(10) == 3 and Peers.chased_on("DA-1", "fire") is none
+    }
+
+    Peers.loses_replies = false
+    Peers.refused_type = none
+    expect run_on(11) == 0
+    day = if was_accepted { 10 } else { 11 }
+    expect status_line().contains("fire in_review (due 2027-03-15, chased 2027-03-{day})")
+  })
+}
+
+test "a receipt that comes late doesn't take the place of a newer one" {
+  with_referrals(() => {
+    Peers.loses_replies = true
+    expect run_on(10) == 3
+    Peers.loses_replies = false
+    configure(holidays: `["2027-03-15"]`)
+    expect run_on(11) == 0
+
+    configure()
+    expect run_on(11) == 0
+    expect status_line().contains("fire in_review (due 2027-03-15, chased 2027-03-11)")
+  })
+}

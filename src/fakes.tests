@@ -206,6 +206,10 @@ pub fn Services.shown(self, application: Str, agency: Str) -> Text {
   if review.at("due_on").opt_text() is some(due) { "{status} {due}" } else { status }
 }
 
+pub fn Services.chased_on(self, application: Str, agency: Str) -> Text? {
+  json.parse(@report_on(application)).at("reviews").at(agency).at("chased_on").opt_text()
+}
+
 pub fn Services.unreferred_parts(self, application: Str) -> List<Text> {
   json.parse(@report_on(application)).at("unreferred_parts").decode<List<Text>>()
 }

@@ -18,6 +18,7 @@ pub data ReviewReport {
   revision: Revision,
   received_on: time.Date?,
   due_on: time.Date?,
+  chased_on: time.Date?,
   decision: DecisionReport?,
   questions: List<OpenQuestion>,
 }
@@ -64,6 +65,7 @@ spec fn shows(shown: ReviewReport, kept: Review, calendar: Calendar, today: Day)
   review.is_status(kept, calendar, today, shown.status)
     and shown.revision == kept.revision
     and shown.received_on?.day_number() == kept.received_on
+    and shown.chased_on?.day_number() == kept.told.chased_on
     and shows_ending(shown, kept, calendar)
     and shown.questions.size == open.size
     and every index, question in open {
@@ -93,6 +95,7 @@ fn of_review(kept: Review, calendar: Calendar, today: Day) -> ReviewReport {
     revision: kept.revision,
     received_on: kept.received_on.map(date),
     due_on: if decision is none { kept.due_on(calendar).map(date) } else { none },
+    chased_on: kept.told.chased_on.map(date),
     decision: decision.map(made => DecisionReport {
       responded_on: date(made.responded_on),
       late: kept.was_late(calendar),
@@ -121,6 +124,10 @@ pub fn Report.summary(self) -> Text {
 }
 
 fn ReviewReport.summary(self) -> Text {
-  if @due_on is some(due) { return "{@status.name} (due {due})" }
+  if @due_on is some(due) {
+    chased = if @chased_on is some(day) { ", chased {day}" } else { "" }
+    return "{@status.name} (due {due}{chased})"
+  }
+
   if @decision is some(made) and made.late { "{@status.name} (late)" } else { @status.name }
 }
