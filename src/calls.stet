@@ -22,10 +22,7 @@ pub fn send_each<X: Owned + Copy, T: Owned + Copy>(
   take items: List<X>,
   send: concurrent fn(X) -> List<T>,
 ) -> List<T> {
-  // In a fixed order, items that always hang could keep the same others waiting in every pass.
-  var order = random.new(Random.below(1 << 32))
-  order.shuffle(edit items)
-
+  shuffle(edit items)
   with Patience = Timer { renewed_at: Clock.monotonic() } {
     tasks
       .map(items, max_tasks: max_calls_at_once, item => {
@@ -40,8 +37,15 @@ pub fn send_each<X: Owned + Copy, T: Owned + Copy>(
 
 // Does the same for several backlogs side by side, so that one that's stuck holds up no other.
 pub fn send_in_lanes<X: Owned + Copy, T: Owned + Copy>(
-  lanes: [List<X>],
+  take lanes: List<List<X>>,
   send: concurrent fn(X) -> List<T>,
 ) -> List<T> {
+  shuffle(edit lanes)
   tasks.map(lanes, max_tasks: max_lanes_at_once, lane => send_each(lane, send)).join([])
+}
+
+// In a fixed order, items that always hang could keep the same others waiting in every pass.
+fn shuffle<X: Owned + Copy>(edit items: List<X>) {
+  var order = random.new(Random.below(1 << 32))
+  order.shuffle(edit items)
 }

@@ -19,3 +19,12 @@ test "a service that does nothing is left after a minute" {
 test "items that always hang don't keep the last one waiting forever" {
   expect numbers().any(_ => send_each(numbers(), number => slow_call(number, 99)) == [99])
 }
+
+test "lanes that always hang don't keep the last one waiting forever, if time is short" {
+  lanes = numbers().map(number => List.filled(1, number))
+  expect numbers().any(
+    _ => tasks.limit_waits(31s, () => send_in_lanes(lanes, number => {
+      if number == 99 { [number] } else { slow_call(number, 100) }
+    })) == [99]
+  )
+}

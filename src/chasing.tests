@@ -1,6 +1,9 @@
 // The real program, as it tells agencies their deadlines and chases them.
 import codec
-import server/scenarios { Peers, read_file_bytes, remove_file, run_command, set_peer, write_file }
+import server/scenarios {
+  Peers, read_file_bytes, remove_file, run_command, set_peer, write_file, HostProcess,
+  start_command, wait, becomes_true, Behavior, set_peer_behavior,
+}
 import ./fakes { Services }
 import ./main
 
@@ -481,5 +484,76 @@ test "a receipt that comes late doesn't take the place of a newer one" {
     configure()
     expect run_on(11) == 0
     expect status_line().contains("fire in_review (due 2027-03-15, chased 2027-03-11)")
+  })
+}
+
+// ## Keeping out of the way
+
+fn start_worker(interval: Str) -> HostProcess {
+  start_command("run --config config.json --data data --every {interval}")
+}
+
+fn lodge_for_fire(count: Int) {
+  for number in 0..count { Peers.lodge("B{number}", 1, "exits=a") }
+}
+
+fn dues_sent() -> Int { Peers.inbox.count(line => line.contains(" due ")) }
+
+test "chases that hang delay no report, and no referral or answer of the next pass" {
+  with_referrals(() => {
+    Peers.message_trouble["due"] = :hangs
+    lodge_for_fire(20)
+    process = start_worker("30s")
+    wait(1s)
+    expect Peers.report_count() == 21
+
+    Peers.lodge("B0", 2, "exits=b")
+    Peers.answer("B1", "fire", Peers.ask("B1", "fire", 1))
+    wait(30s)
+    expect Peers.inbox[23..].sorted() == ["B0 fire referral 2", "B1 fire answer 1: 2 m"]
+
+    process.signal(:term)
+    expect process.wait_for_exit(1s) == 0
+  })
+}
+
+test "a slow backlog of chases gets through, however often the passes come" {
+  with_referrals(() => {
+    configure(fire: none)
+    lodge_for_fire(40)
+    expect run_on(1) == 0
+
+    configure(fire: `{"before": [10]}`)
+    set_peer_behavior("exchange", Behavior { path: "/messages", delay: 8s })
+    process = start_worker("1s")
+    wait(1s)
+    Peers.lodge("C", 1, "drains=a")
+    wait(10s)
+    expect Peers.inbox.has("C water referral 1")
+
+    expect becomes_true(5m, () => Peers.inbox.count(line => line.contains("reminder")) == 41)
+    expect dues_sent() == 41
+    process.signal(:term)
+    expect process.wait_for_exit(1s) == 0
+  })
+}
+
+test "a single run sends all that's owed, however long that takes" {
+  with_referrals(() => {
+    lodge_for_fire(40)
+    set_peer_behavior("exchange", Behavior { path: "/messages", delay: 8s })
+    process = start_worker("1s --once")
+    expect process.wait_for_exit(5m) == 0 and dues_sent() == 41
+  })
+}
+
+test "a signal stops a worker whose chases have used up the time between passes" {
+  with_referrals(() => {
+    Peers.message_trouble["reminder"] = :hangs
+    Peers.go_to(10)
+    process = start_worker("1s")
+    wait(5s)
+    process.signal(:term)
+    expect process.wait_for_exit(1s) == 0
   })
 }

@@ -40,7 +40,7 @@ pub shared type Services {
   pub expects_other_days: Bool = false,
   // A service, and the place in its feed from which it fails.
   pub feed_breaks_at: (Text, Int)? = none,
-  // The messages that fail, by their agency or their application.
+  // The messages that fail, by their agency, their application or their type.
   pub message_trouble: Map<Text, Trouble> = Map(),
   pub report_trouble: Map<Text, Trouble> = Map(),
 }
@@ -87,7 +87,7 @@ fn Services.deliver(edit self, request: PeerRequest) -> FakeResponse {
     return FakeResponse { status: 422 }
   }
 
-  for name in [agency, request.text_at("application")] {
+  for name in [agency, request.text_at("application"), request.text_at("type")] {
     if @message_trouble.get(name) is some(trouble) { return trouble.response() }
   }
 

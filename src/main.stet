@@ -12,6 +12,7 @@ import ./config
 import ./docket { Docket }
 import ./exchange
 import ./register
+import ./service
 import ./store
 import ./worker { Worker }
 
@@ -88,10 +89,15 @@ fn run(options: Run) {
 // Returns false if there was to be one pass, and it didn't finish. A signal cancels the calls that
 // are under way, which loses nothing, since each can be made again.
 fn keep_working(edit coordinator: Worker, options: Run) -> Bool {
+  if options.once {
+    return coordinator.run_pass(chase_limit: forever).is_up_to_date
+  }
+
+  // Chasing is done in the time between passes, so that it doesn't hold up the next referral. It
+  // always has time for one call, or it might never get anywhere.
   loop {
-    is_up_to_date = coordinator.run_pass()
-    if options.once { return is_up_to_date }
-    if tasks.sleep(options.every) is not :woke { break }
+    pass = coordinator.run_pass(chase_limit: max(options.every, service.call_timeout))
+    if tasks.sleep(max(options.every - pass.spent_chasing, 0s)) is not :woke { break }
   }
 
   Log.line("stopped")

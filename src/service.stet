@@ -4,12 +4,14 @@ import json { Json }
 import tasks
 import web
 
+pub const call_timeout = 10s
+
 // Every call in the protocol is safe to repeat. One that still fails is made again in the next
 // pass.
 pub fn with_retries(take api: web.Client) -> web.Client {
   web.Client {
     ..api,
-    timeout: 10s,
+    timeout: call_timeout,
     retry: web.Retry { max_attempts: 3, first_delay: 500ms, time_limit: 40s },
   }
 }

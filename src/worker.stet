@@ -1,4 +1,5 @@
 // Moves news between the two services and the docket, a pass at a time.
+import tasks
 import ./calls
 import ./config { Config }
 import ./deadline { Calendar, Day }
@@ -32,9 +33,11 @@ pub fn Worker.new(
   Worker { config, folder, register, exchange, docket }
 }
 
-// Returns whether everything is up to date. What a service couldn't do is left for the next pass,
-// so this only fails if the docket can't be saved.
-pub fn Worker.run_pass(edit self) -> Bool {
+pub data Pass { is_up_to_date: Bool, spent_chasing: Duration = 0s }
+
+// What a service couldn't do is left for the next pass, and so is any chasing that takes longer
+// than `chase_limit`. So this only fails if the docket can't be saved.
+pub fn Worker.run_pass(edit self, chase_limit: Duration) -> Pass {
   // The order of a pass, and that it only reports once the register has been read to its end.
   claim before Register.events_after(_, _) { Exchange.responses_after returned _ }
   claim before Worker.send_messages(_, _) { Worker.take_news returned _ }
@@ -54,10 +57,16 @@ pub fn Worker.run_pass(edit self) -> Bool {
   // This needs the receipts that have just come, and no report has to wait for it.
   @send_notices()
 
-  (some(now), some(_)) = (events.complete_as_of, responses.complete_as_of) else return false
-  has_chased = @send_chases(now)
+  (some(now), some(_)) = (events.complete_as_of, responses.complete_as_of)
+    else return Pass { is_up_to_date: false }
+  start = Clock.monotonic()
+  has_chased = @send_chases(now, chase_limit)
+  spent_chasing = Clock.monotonic() - start
+
   @log_stray_answers()
-  is_published and has_chased and @docket.outbox.is_empty() and @docket.stray_answers.is_empty()
+  is_up_to_date =
+    is_published and has_chased and @docket.outbox.is_empty() and @docket.stray_answers.is_empty()
+  Pass { is_up_to_date, spent_chasing }
 }
 
 fn Worker.take_news(edit self, events: Batch<Event>, responses: Batch<Response>) {
@@ -222,7 +231,7 @@ fn Worker.send_messages(edit self, messages: [Message]) {
 
 // Tells the agencies of their deadlines and chases them, and returns whether the exchange took all
 // that's owed. Both feeds have just been read, and `now` is the register's time.
-fn Worker.send_chases(edit self, now: Moment) -> Bool {
+fn Worker.send_chases(edit self, now: Moment, limit: Duration) -> Bool {
   owed = @docket.chases_owed(@config.agencies, now)
 
   // A new `due` is saved first, so that a restart repeats its id, and knows that it may have
@@ -231,7 +240,7 @@ fn Worker.send_chases(edit self, now: Moment) -> Bool {
   for message in new_dues { @docket.take_chase(message, none) }
   if not new_dues.is_empty() { store.save(@folder, @docket) }
 
-  receipts = @deliver(owed)
+  receipts = tasks.limit_waits(limit, () => @deliver(owed))
   for message in owed {
     if receipts.get(message.id()) is some(receipt) { @docket.take_chase(message, receipt.day) }
   }
