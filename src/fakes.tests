@@ -179,6 +179,12 @@ pub fn Services.diary(self, application: Str, agency: Str) -> List<Text> {
   })
 }
 
+// The lines of the diary that are about a deadline.
+pub fn Services.chases(self, application: Str, agency: Str) -> List<Text> {
+  @diary(application, agency)
+    .filter(line => line.words().get(1) is some("due" | "reminder" | "overdue"))
+}
+
 pub fn Services.last_event(self) -> Int { @events.size }
 
 // Whether any agency has been sent a referral of that event's plans which names this part.

@@ -1,7 +1,7 @@
 // Plays generated stories against the real program and a plain model. The model counts each clock
 // down a day at a time, is always running, and shares no code with the program.
 import time
-import server/scenarios { Peers, remove_file, run_command, set_peer }
+import server/scenarios { Peers, remove_file, run_command, set_peer, write_file }
 import ./fakes { Services }
 import ./main
 
@@ -15,6 +15,20 @@ table Agency | days: Int {
   water      | 3
 }
 
+data Schedule { before: List<Int>, interval: Int? }
+
+table schedule_of(agency: Agency) -> Schedule? {
+  :fire  => Schedule { before: [1, 3, 0], interval: 2 }
+  :roads => none
+  :water => Schedule { before: [4], interval: none }
+}
+
+fn config_text() -> Text {
+  fakes.config_text
+    .replace(`"days": 5`, `"days": 5, "chase": {"before": [1, 3, 0], "every": 2}`)
+    .replace(`"days": 3`, `"days": 3, "chase": {"before": [4]}`)
+}
+
 type Part = exits | access | drains
 
 table covers(agency: Agency, part: Part) -> Bool {
@@ -25,7 +39,36 @@ table covers(agency: Agency, part: Part) -> Bool {
 }
 
 // Days are counted from Monday, March 1st, and the 5th is a holiday.
-fn is_working_day(day: Int) -> Bool { day != 5 and (day - 1) % 7 < 5 }
+fn is_working_day(day: Int) -> Bool { day != 5 and (day - 1).floor_mod(7) < 5 }
+
+// It goes back if `count` is negative.
+fn add_working_days(start: Int, count: Int) -> Int {
+  var day = start
+  for _ in 0..count.abs() {
+    day += count.sign()
+    while not is_working_day(day) { day += count.sign() }
+  }
+
+  day
+}
+
+// The latest day for a reminder or an overdue notice that has come.
+fn Schedule.latest_day(self, due: Int, today: Int) -> Int? {
+  if today <= due {
+    return @before.map(days => add_working_days(due, -days)).filter(day => day <= today).max()
+  }
+
+  var latest = due + 1
+  if @interval is some(interval) {
+    var next = add_working_days(due, interval)
+    while next <= today {
+      latest = next
+      next = add_working_days(next, interval)
+    }
+  }
+
+  latest
+}
 
 type Step =
   | pass_days(FewDays)
@@ -60,6 +103,10 @@ data Countdown {
   was_stopped_today: Bool = true,
   verdict: Verdict? = none,
   was_late: Bool = false,
+  told_due: Int? = none,
+  // The day that each reminder or overdue notice arrived, by its deadline and its own day.
+  chases: Map<(Int, Int), Int> = Map(),
+  chased_on: Int? = none,
 }
 
 fn Countdown.end_day(edit self, day: Int) {
@@ -76,13 +123,36 @@ fn Countdown.shown(self, today: Int) -> Text {
   if @delivered != @revision { return "referring" }
   if @ran_out_on is some(day) { return "overdue {date_text(day)}" }
   if not @questions.is_empty() { return "paused" }
+  "in_review {date_text(@due(today))}"
+}
 
+// The clock has to be running, or to have run out.
+fn Countdown.due(self, today: Int) -> Int {
   var future = copy self, day = today
   loop {
     future.end_day(day)
-    if future.days_left == 0 { return "in_review {date_text(day)}" }
+    if future.ran_out_on is some(last) { return last }
     day += 1
   }
+}
+
+// Returns what the agency is sent by a run that has got all its other messages through.
+fn Countdown.chase(edit self, schedule: Schedule, today: Int) -> List<Text> {
+  if @verdict is not none or not @questions.is_empty() { return [] }
+  due = @due(today)
+  var kinds = List<Text>()
+  if @told_due != due { kinds.push("due") }
+  @told_due = due
+
+  if schedule.latest_day(due, today) is some(day) {
+    if not @chases.has((due, day)) {
+      kinds.push(if today > due { "overdue" } else { "reminder" })
+    }
+
+    @chased_on = @chases.get_or_insert((due, day), today)
+  }
+
+  kinds.map(kind => "{date_text(today)[5..]} {kind} {@revision} {date_text(due)[5..]}")
 }
 
 fn date_text(day: Int) -> Text {
@@ -96,6 +166,7 @@ data Model {
   clocks: List<Countdown>,              // by agency
   referrals: List<Text>,
   notices: List<Text> = [],
+  chases: List<List<Text>> = [[], [], []],  // by agency
 }
 
 fn Model.lodge(self) {
@@ -153,6 +224,14 @@ fn Model.run_and_compare(edit self) {
     expect Peers.shown("A", agency.name) == clock.shown(@today)
     expect Peers.is_shown_late("A", agency.name) == clock.was_late
     expect Peers.questions_shown("A", agency.name) == clock.questions.map(((number, _)) => number)
+
+    // A report shows the chases of earlier runs.
+    expect Peers.chased_on("A", agency.name) == clock.chased_on.map(date_text)
+    if schedule_of(agency) is some(schedule) {
+      @chases[Int(agency)].append(clock.chase(schedule, @today))
+    }
+
+    expect Peers.chases("A", agency.name) == @chases[Int(agency)]
   }
 }
 
@@ -208,16 +287,22 @@ fn Model.play(edit self, step: Step) {
     :run_without(service) => @run_without(service)
     :lose_docket_and_run => {
       remove_file("data/docket")
+      for edit clock in @clocks {
+        clock.told_due = none
+        clock.chased_on = none
+      }
+
       @run_and_compare()
     }
   }
 }
 
-test "whenever the worker runs, the register shows what a clock that never stopped would" (
+test "whenever the worker runs, its reports and chases are those of a clock that never stopped" (
   story: Story,
 ) {
   set_time_limit(120s)
   fakes.with_services(main.main, () => {
+    write_file("config.json", config_text())
     var model = Model {
       clocks: Agency.all.map(agency => Countdown { days_left: agency.days }),
       referrals: Agency.all.map(agency => "A {agency.name} referral 1"),
