@@ -313,6 +313,8 @@ test "an agency is told each time that the calendar moves its deadline, even bac
     Peers.loses_replies = false
     configure()
     run_daily(3, 16)
+    expect Peers.last_due("DA-1 fire")?.due_on == "2027-03-15"
+
     configure(holidays: ninth)
     run_daily(17, 23)
     expect sent_to_fire()
@@ -555,5 +557,118 @@ test "a signal stops a worker whose chases have used up the time between passes"
     wait(5s)
     process.signal(:term)
     expect process.wait_for_exit(1s) == 0
+  })
+}
+
+// ## Faults
+
+test "whatever fails, a due and a reminder each arrive once, and the chase is recorded" {
+  set_time_limit(120s)
+  with_referrals(() => {
+    configure(holidays: ninth)
+    _ = simulate(() => run_on(11))
+
+    expect run_on(11) == 0
+    expect sent_to_fire() == ["03-11 due 1 03-16", "03-11 reminder 1 03-16"]
+    expect status_line().contains("fire in_review (due 2027-03-16, chased 2027-03-11)")
+  })
+}
+
+test "whatever fails, an agency that may have been told a new date is told when it's undone" {
+  set_time_limit(120s)
+  with_referrals(() => {
+    configure(holidays: ninth)
+    _ = simulate(() => run_on(2))
+
+    configure()
+    expect run_on(3) == 0 and Peers.last_due("DA-1 fire")?.due_on == "2027-03-15"
+  })
+}
+
+test "whatever fails, an agency that decided in time isn't told that it's overdue" {
+  set_time_limit(120s)
+  with_referrals(() => {
+    Peers.go_to(15)
+    Peers.wait(23h + 59m)
+    Peers.decide("DA-1", "fire", 1, "approved")
+    _ = simulate(() => run_on(16))
+    expect run_on(16) == 0 and sent_to_fire().is_empty()
+  })
+}
+
+type Days = Int where 1 <= it <= 9
+type Holiday = Int where 1 <= it <= 31
+type Trouble = no_trouble | refuses | loses_replies | register_down | exchange_down
+
+type Turn =
+  | pass_days(Days)
+  | list_holiday(Holiday?)
+  | amend
+  | ask
+  | answer
+  | approve
+  | run(Trouble)
+  | lose_docket
+
+type Turns = List<Turn> where it.size <= 20
+
+// Runs on that day, and returns whether it finished its work.
+fn run_with(trouble: Trouble, day: Int) -> Bool {
+  Peers.unknown_agency = if trouble is :refuses { some("fire") } else { none }
+  Peers.loses_replies = trouble is :loses_replies
+  set_peer("register", if trouble is :register_down { :down } else { :ok })
+  set_peer("exchange", if trouble is :exchange_down { :down } else { :ok })
+  run_on(day) == 0
+}
+
+// It's judged by what the agency and the register have, and works out no date of its own. With this
+// schedule, a deadline has one reminder and one overdue notice.
+test "however the calendar and the calls go, an agency knows its date and is never chased wrongly" (
+  turns: Turns,
+) {
+  set_time_limit(120s)
+  with_plans(() => {
+    schedule = `{"before": [3]}`
+    configure(fire: schedule)
+    var today = 1, revision = 1, questions = List<Int>(), has_decided = false
+    for turn in [Turn.run(:no_trouble)] + turns + [:run(:no_trouble)] {
+      match turn {
+        :pass_days(count) => today += count
+        :list_holiday(day) => configure(
+          fire: schedule,
+          holidays: if day is some(listed) { "[\"2027-03-{listed.zero_pad(2)}\"]" } else { "[]" },
+        )
+        :amend => {
+          revision += 1
+          has_decided = false
+          Peers.lodge("DA-1", revision, "exits={revision} drains=a")
+        }
+        :ask => questions.push(Peers.ask("DA-1", "fire", revision))
+        :answer => if questions.pop() is some(question) { Peers.answer("DA-1", "fire", question) }
+        :approve => if Peers.inbox.has("DA-1 fire referral {revision}") {
+          Peers.decide("DA-1", "fire", revision, "approved")
+          has_decided = true
+          questions.clear()
+        }
+        :run(trouble) => {
+          had = Peers.chases("DA-1", "fire")
+          is_finished = run_with(trouble, today)
+          expect is_finished or trouble is not :no_trouble
+          if has_decided or not questions.is_empty() {
+            expect Peers.chases("DA-1", "fire") == had
+          } else if is_finished {
+            expect Peers.last_due("DA-1 fire")?.due_on == Peers.shown("DA-1", "fire").cut(' ').1
+          }
+        }
+        :lose_docket => remove_file("data/docket")
+      }
+
+      Peers.go_to(today)
+    }
+
+    steps = Peers.chases("DA-1", "fire")
+      .map(line => copy line[6..])
+      .filter(line => not line.starts_with("due"))
+    expect Set.of(steps).size == steps.size
   })
 }

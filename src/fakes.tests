@@ -110,10 +110,9 @@ fn Services.deliver(edit self, request: PeerRequest) -> FakeResponse {
     }
 
     if request.text_at("type") == "due" {
-      // It takes the place of all that came before it.
-      if @last_due(address) is some(last) {
-        expect time.parse(request.text_at("as_of")) is some(as_of) and as_of > last.as_of
-      }
+      // One that timed out may arrive after a newer one, so the agency has to tell them apart.
+      as_of = time.parse(request.text_at("as_of"))
+      expect @dues(address).all(due => due.as_of != as_of)
     }
 
     if request.text_at("type") is "reminder" | "overdue" {
@@ -157,12 +156,16 @@ pub fn Services.delivered(self, id: Str) -> Text { @deliveries[id].body }
 
 pub data Due { due_on: Text, as_of: Moment }
 
-// The deadline that an agency was last told. `address` looks like "A fire".
-pub fn Services.last_due(self, address: Str) -> Due? {
-  line = try @inbox.last_where(line => line.starts_with("{address} due "))
-  [_, _, _, due_on, _, _, as_of] = line.words().list() else panic("that's how it's written")
-  Due { due_on, as_of: time.parse(as_of) else panic("as_of is a time") }
+// `address` looks like "A fire".
+fn Services.dues(self, address: Str) -> List<Due> {
+  @inbox.filter(line => line.starts_with("{address} due ")).map(line => {
+    [_, _, _, due_on, _, _, as_of] = line.words().list() else panic("that's how it's written")
+    Due { due_on, as_of: time.parse(as_of) else panic("as_of is a time") }
+  })
 }
+
+// The one that the agency goes by.
+pub fn Services.last_due(self, address: Str) -> Due? { @dues(address).max_by(due => due.as_of) }
 
 // All that an agency has been sent, in order. "03-10 due 1 03-15" arrived on March 10th, and has
 // that revision and due date.

@@ -12,9 +12,13 @@ const heading = "referrals docket\n"
 // Keeps other workers out of the folder until the result is dropped.
 pub fn lock(folder: Path) -> io.Lock {
   io.make_folders(folder)
-  io.lock("{folder}/lock", 0s) catch io.Error { reason: :busy, .. } {
+  held = io.lock("{folder}/lock", 0s) catch io.Error { reason: :busy, .. } {
     fail error.other("another worker is using {folder}")
   }
+
+  // The last worker may have died partway through a save, which a power cut could still undo.
+  io.sync(folder)
+  held
 }
 
 // Returns none if nothing has been saved there.

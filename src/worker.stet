@@ -234,11 +234,10 @@ fn Worker.send_messages(edit self, messages: [Message]) {
 fn Worker.send_chases(edit self, now: Moment, limit: Duration) -> Bool {
   owed = @docket.chases_owed(@config.agencies, now)
 
-  // A new `due` is saved first, so that a restart repeats its id, and knows that it may have
-  // arrived.
-  new_dues = owed.filter(message => message.chase.kind == :due(now))
-  for message in new_dues { @docket.take_chase(message, none) }
-  if not new_dues.is_empty() { store.save(@folder, @docket) }
+  // A `due` is saved first, so that a restart repeats its id, and knows that it may have arrived.
+  dues = owed.filter(message => message.chase.kind is :due(_))
+  for message in dues { @docket.take_chase(message, none) }
+  if not dues.is_empty() { store.save(@folder, @docket) }
 
   receipts = tasks.limit_waits(limit, () => @deliver(owed))
   for message in owed {
