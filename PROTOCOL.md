@@ -49,6 +49,8 @@ Says where all of an application's reviews stand. Any 2xx reply will do.
 - `status` is `referring` (the exchange has yet to confirm the referral), `in_review`, `paused`,
   `overdue`, `approved` or `objected`. The last two come with a `decision`, which has
   `responded_on`, `late` and `comment`. Only `in_review` and `overdue` have a `due_on`.
+- `chased_on` is the office's date when the exchange last accepted a `reminder` or an `overdue` for that
+  review. It's left out until there's been one, and stays, whatever the status, until the review reopens.
 - `questions` are those that the applicant has yet to answer.
 - `unreferred_parts` are the parts of the latest plans that were referred to nobody when they were
   last added or changed, in code point order. It's `[]` if there are none.
@@ -76,10 +78,24 @@ Sends a message to an agency. It has an `id`, an `application`, an `agency` and 
 | `answer` | `question`, `text` | The applicant's answer |
 | `closed` | | No more is needed for this application |
 | `not_counted` | `response`, `revision` | The response with that `seq` didn't count, so it stopped no clock. `revision` is that of the agency's latest referral, which is the one that a decision has to name |
+| `due` | `revision`, `due_on`, `as_of` | The last day to respond. It follows each referral, and each change of that date, even back to an earlier one |
+| `reminder` | `revision`, `due_on` | That day is near, or has come |
+| `overdue` | `revision`, `due_on` | That day has passed with no decision that counts. It may be said again on later days |
 
 An agency's messages about an application are sent in order. It gets one `not_counted` for a response
 that can't be read, and for a decision that names plans which it hadn't been sent by then. NOTES.md
 has the exceptions.
+
+Only an agency that has `chase` in the config gets the last three. Their `revision` is that of its
+latest referral. They follow its other messages about the application, and one that fails holds up
+none of those. It's only tried again while it's still true.
+
+    {"id": "…", "application": "DA-1", "agency": "fire", "type": "due", "revision": 1,
+     "due_on": "2027-03-15", "as_of": "2027-03-01T09:00:00.000Z"}
+
+A `due`'s `as_of` is the time that the register's feed gave, as in a report. **The agency goes by the
+`due` with the latest `as_of`,** since a call that timed out can arrive late. It may repeat the date of
+the one before, as it does after a rebuild. Each `reminder` and `overdue` comes after its `due`.
 
 The reply is `{"received_at": "…"}`. **The exchange delivers each `id` once.** If it has seen the id
 before, it does nothing, and replies with the same time as it did then. That time is by the same

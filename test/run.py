@@ -6,7 +6,7 @@ import subprocess
 import sys
 import time
 from collections import Counter
-from datetime import timedelta
+from datetime import date, datetime, timedelta
 from pathlib import Path
 
 DEMO = Path(__file__).resolve().parent.parent / "demo"
@@ -14,11 +14,18 @@ sys.path.insert(0, str(DEMO))
 sys.dont_write_bytecode = True
 from services import Services
 
+
+def noon_on(day):
+    """In the demo's time zone, to within an hour."""
+    return datetime.fromisoformat(f"{day}T01:00:00+00:00")
+
+
 COUNT = int(os.environ.get("APPLICATIONS", 3000))
 PROGRAM, URL = os.environ["PROGRAM"], os.environ["URL"]
 os.environ.update(REGISTER_URL=f"{URL}/register", REGISTER_TOKEN="a",
                   EXCHANGE_URL=f"{URL}/exchange", EXCHANGE_TOKEN="b")
 services = Services(int(os.environ["PORT"]))
+services.last_time = noon_on(date.today() + timedelta(days=2))  # So no day ends partway through.
 services.handle_error = lambda *_: None  # The kill breaks connections.
 ids = [f"DA-{number}" for number in range(COUNT)]
 workers = []
@@ -47,6 +54,18 @@ def all_show(**statuses):
             for report in services.reports.values())
 
 
+def sent(kind, *fields):
+    with services.lock:
+        return Counter(tuple(each[field] for field in fields)
+                       for each in services.messages.values() if each["type"] == kind)
+
+
+def all_chased(agency, day):
+    with services.lock:
+        return all(report["reviews"][agency].get("chased_on") == day
+                   for report in services.reports.values())
+
+
 def lodge(revision, exits):
     for each in ids:
         parts = {"exits": exits, "access": "a", "drains": "a", "trees": "a"}
@@ -62,6 +81,7 @@ try:
 
     worker = start_worker()
     wait_until("all referred", lambda: all_show(fire="in_review", roads="in_review", water="in_review"))
+    wait_until("all told their deadlines", lambda: sum(sent("due").values()) == 2 * COUNT)
 
     lodge(2, exits="b")
     for each in ids:
@@ -76,12 +96,24 @@ try:
             services.add("exchange", application=each, agency="water", revision=revision,
                          type="decision", verdict=verdict)
         services.add("register", application=each, type="answer", agency="fire", question=0, text="")
-    wait_until("told", lambda: len(services.messages) == 7 * COUNT
+    wait_until("told", lambda: len(services.messages) == 10 * COUNT
                and Path("log").read_text().count("matches no question") == COUNT)
 
     with services.lock:
+        last_day = services.reports[ids[0]]["reviews"]["fire"]["due_on"]
+        services.last_time = noon_on(last_day)
+    wait_until("reminded", lambda: all_chased("fire", last_day))
+
+    with services.lock:
         services.last_time += timedelta(days=60)
-    wait_until("overdue", lambda: all_show(fire="overdue", roads="approved", water="overdue"))
+        today = services.last_time.date().isoformat()
+    wait_until("the first overdue notices", lambda: sent("overdue"))
+    worker.kill()
+    worker.wait()
+
+    worker = start_worker()
+    wait_until("overdue", lambda: all_show(fire="overdue", roads="approved", water="overdue")
+               and all_chased("fire", today) and all_chased("water", today))
 
     worker.send_signal(signal.SIGTERM)
     assert worker.wait(10) == 0
@@ -90,16 +122,17 @@ finally:
         worker.kill()
 
 
-def sent(kind, *fields):
-    return Counter(tuple(each[field] for field in fields)
-                   for each in services.messages.values() if each["type"] == kind)
-
-
 referrals = sent("referral", "application", "agency", "revision")
 assert len(referrals) == 4 * COUNT and set(referrals.values()) == {1}
 assert sent("not_counted", "agency", "revision") == {("water", 1): 2 * COUNT}
-assert len(sent("not_counted", "response")) == 2 * COUNT and len(services.messages) == 7 * COUNT
+assert len(sent("not_counted", "response")) == 2 * COUNT
+
+assert sent("due", "agency", "revision") == {("fire", 1): COUNT, ("fire", 2): COUNT, ("water", 1): COUNT}
+assert sent("reminder", "agency", "revision") == {("fire", 2): COUNT}
+assert sent("overdue", "agency", "revision") == {("fire", 2): COUNT, ("water", 1): COUNT}
+assert len(services.messages) == 13 * COUNT
 
 status = subprocess.check_output([PROGRAM, "status", "--data", "data"], text=True)
 assert status.count("fire overdue") == COUNT and "waiting to be sent: 0" in status
+assert status.count(f", chased {today})") == 2 * COUNT
 assert status.count("; not referred: trees") == COUNT
