@@ -1,7 +1,7 @@
 // One building application: its latest plans, and each agency's review of them.
 import bytes { Bytes }
 import json { Json }
-import ./chase { Chase, Schedule }
+import ./chase { Chase, Schedule, Told }
 import ./deadline { AllowedDays, Day }
 import ./outcome { Outcome }
 import ./review { Answer, Decision, Question, Receipt, Review, Revision }
@@ -206,9 +206,13 @@ pub fn Application.unreferred_parts(self) -> List<Text> {
   @unreferred.keys().sorted()
 }
 
-// With no receipt, it has no clock, and no decision closes it.
+// With no receipt, it has no clock, and no decision closes it. Nothing has been said of its
+// deadline.
 spec fn is_fresh(review: Review, revision: Revision, agency: Agency) -> Bool {
-  review.revision == revision and review.allowed_days == agency.days and review.received_on is none
+  review.revision == revision
+    and review.allowed_days == agency.days
+    and review.received_on is none
+    and review.told == Told()
 }
 
 // An amendment neither ends a pause nor starts one, and no plans count as sent because of it.
@@ -253,7 +257,7 @@ pub spec fn took_update(
     :asked(question) => review.took_question(was, now, question)
     :answered(answer) => review.took_answer(was, now, answer)
     :decided(decision) => review.took_decision(was, now, decision)
-    :chased(_, _) => review.took_chase(was, now)
+    :chased(sent, received_on) => review.took_chase(was, now, sent, received_on)
   }
 
   // Nothing that one agency says or is told changes another's review, and so its clock.

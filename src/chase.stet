@@ -27,6 +27,8 @@ fn Step.rank(self) -> Int {
 
 // The latest step whose day has come.
 pub fn Schedule.step_on(self, calendar: Calendar, due: Day, today: Day) -> Step? {
+  claim is_step_on(self, calendar, due, today, result)
+
   if today <= due {
     days_left = calendar.working_days(today, due)
     return :reminder(try @before.filter(days => days >= days_left).min())
@@ -35,6 +37,29 @@ pub fn Schedule.step_on(self, calendar: Calendar, due: Day, today: Day) -> Step?
   interval = @interval else return :overdue(0)
   days_over = calendar.working_days(due, today)
   :overdue(days_over - days_over % interval)
+}
+
+// The day that's n working days before the deadline has come once no more than n are left.
+pub spec fn is_step_on(
+  schedule: Schedule,
+  calendar: Calendar,
+  due: Day,
+  today: Day,
+  step: Step?,
+) -> Bool {
+  left = deadline.charged_days(calendar, [], today, due)
+  over = deadline.charged_days(calendar, [], due, today)
+  match step {
+    none => today <= due and every listed in schedule.before { listed < left }
+    some(:reminder(days)) => today <= due
+      and schedule.before.has(days)
+      and left <= days
+      and every listed in schedule.before { listed < left or days <= listed }
+    some(:overdue(days)) => due < today and match schedule.interval {
+      some(interval) => days % interval == 0 and days <= over < days + interval
+      none => days == 0
+    }
+  }
 }
 
 // A message about a deadline. The agency goes by the `due` with the latest `as_of`.
@@ -59,6 +84,8 @@ pub fn Told.new() -> Told { Told {} }
 // What the agency has yet to be told of this deadline, in order. `step` is the latest that has
 // come, and `now` dates a new `due`.
 pub fn Told.owed(self, due_on: Day, step: Step?, now: Moment) -> List<Chase> {
+  claim is_all_owed(self, due_on, step, now, result)
+
   var owed = List<Chase>()
   if @last_due is some(due) and due.due_on == due_on {
     if not due.has_receipt { owed.push(Chase { due_on, kind: :due(due.as_of) }) }
@@ -75,8 +102,34 @@ pub fn Told.owed(self, due_on: Day, step: Step?, now: Moment) -> List<Chase> {
   owed
 }
 
+// Whether the last `due` that may have reached the agency has this date, and did reach it.
+pub spec fn knows(told: Told, due_on: Day) -> Bool {
+  told.last_due is some(due) and due.due_on == due_on and due.has_receipt
+}
+
+// A `due` comes first unless the agency knows the date, and one that's tried again is unchanged.
+// The step follows, unless that or a later one has a receipt.
+pub spec fn is_all_owed(told: Told, due_on: Day, step: Step?, now: Moment, owed: [Chase]) -> Bool {
+  as_of = if told.last_due is some(due) and due.due_on == due_on { due.as_of } else { now }
+  dues: List<Chase> = if knows(told, due_on) { [] } else { [Chase { due_on, kind: :due(as_of) }] }
+  next = step else return owed == dues
+  if told.last_steps.get(due_on) is some(last) and not is_later(next, last) { return owed == dues }
+  owed == dues + [Chase { due_on, kind: :step(next) }]
+}
+
+spec fn is_later(step: Step, other: Step) -> Bool {
+  match (step, other) {
+    (:reminder(days), :reminder(other_days)) => days < other_days
+    (:overdue(days), :overdue(other_days)) => days > other_days
+    (:overdue(_), :reminder(_)) => true
+    (:reminder(_), :overdue(_)) => false
+  }
+}
+
 // `received_on` is the day of its receipt, or none if it's about to be sent.
 pub fn Told.record(edit self, sent: Chase, received_on: Day?) {
+  claim recorded(old self, self, sent, received_on)
+
   match sent.kind {
     :due(as_of) => @last_due = Due {
       due_on: sent.due_on,
@@ -89,5 +142,23 @@ pub fn Told.record(edit self, sent: Chase, received_on: Day?) {
       // A message that's repeated gets its first receipt, which may be older than another's.
       @chased_on = max(day, @chased_on else day)
     }
+  }
+}
+
+// A `due` takes the place of the last as soon as it may be sent. A step counts only with a receipt.
+pub spec fn recorded(before: Told, after: Told, sent: Chase, received_on: Day?) -> Bool {
+  match (sent.kind, received_on) {
+    (:due(as_of), _) => identical(after, Told {
+      ..before,
+      last_due: Due { due_on: sent.due_on, as_of, has_receipt: received_on is not none },
+    })
+    (:step(_), none) => identical(after, before)
+    (:step(step), some(day)) => after.last_due == before.last_due
+      and after.chased_on
+        == (if before.chased_on is some(last) and last > day { last } else { day })
+      and every due_on: Day {
+        after.last_steps.get(due_on)
+          == if due_on == sent.due_on { some(step) } else { before.last_steps.get(due_on) }
+      }
   }
 }

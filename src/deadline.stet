@@ -149,8 +149,12 @@ pub fn due_day(calendar: Calendar, pauses: [Pause], start: Day, allowed: Allowed
 
 // How many working days there are after `start`, up to and including `end`.
 pub fn Calendar.working_days(self, start: Day, end: Day) -> Size {
+  claim result == charged_days(self, [], start, end)
+
   var day = start, count: Size = 0
   while day < end {
+    invariant count == charged_days(self, [], start, day)
+
     day += 1
     if @is_working_day(day) { count += 1 }
   }

@@ -95,18 +95,21 @@ pub data ChaseMessage { application: Text, agency: Text, revision: Revision, cha
 data ChaseContent { kind: Text, revision: Revision, due_on: time.Date, as_of: Moment? }
 ChaseContent is Json { kind as "type" }
 
+// The size shows where the application's id ends, since it and the agency's name may have dashes.
+fn ChaseMessage.subject(self) -> Text {
+  "{@chase.due_on}-{@revision}-{@application.size}-{@application}-{@agency}"
+}
+
 pub ChaseMessage is Sendable {
   // A `due` goes by its time, and not by a count, which an older docket would use again. The others
-  // come out the same after a rebuild. The size shows where the application's id ends, since it and
-  // the agency's name may both have dashes.
+  // come out the same after a rebuild.
   fn id(self) -> Text {
-    which = match @chase.kind {
-      :due(as_of) => "due-{as_of.micros()}"
-      :step(:reminder(days)) => "reminder-{days}"
-      :step(:overdue(days)) => "overdue-{days}"
+    about = @subject()
+    match @chase.kind {
+      :due(as_of) => "due-{as_of.micros()}-{about}"
+      :step(:reminder(days)) => "reminder-{days}-{about}"
+      :step(:overdue(days)) => "overdue-{days}-{about}"
     }
-
-    "{which}-{@chase.due_on}-{@revision}-{@application.size}-{@application}-{@agency}"
   }
 
   fn address(self) -> (Text, Text) { (@application, @agency) }
@@ -122,6 +125,29 @@ pub ChaseMessage is Sendable {
     content = format.Flat(ChaseContent { kind, revision: @revision, due_on, as_of })
     json.encode(Envelope { id: @id(), application: @application, agency: @agency, content })
   }
+}
+
+// Two of these have the same id only if they're the same message, and none has any other's id.
+pub proof fn chase_ids_differ(one: ChaseMessage, other: ChaseMessage, plain: Message) {
+  claim (one.id() == other.id()) == (one == other)
+  claim one.id() != plain.id()
+
+  if one.id() == other.id() {
+    match (one.chase.kind, other.chase.kind) {
+      (:due(a), :due(b)) => prove a == b and one.subject() == other.subject()
+      (:step(:reminder(a)), :step(:reminder(b))) => prove a == b and one.subject() == other.subject()
+      (:step(:overdue(a)), :step(:overdue(b))) => prove a == b and one.subject() == other.subject()
+      else => prove false
+    }
+
+    subjects_differ(one, other)
+  }
+}
+
+proof fn subjects_differ(one: ChaseMessage, other: ChaseMessage) {
+  require one.subject() == other.subject()
+  claim one.chase.due_on == other.chase.due_on and one.revision == other.revision
+  claim one.application == other.application and one.agency == other.agency
 }
 
 pub type Exchange { api: web.Client }

@@ -66,6 +66,7 @@ pub type Review {
   claim every method except [record_decision] { @decisions == old @decisions }
   claim every method except [record_receipt] { identical(@received_at, old @received_at) }
   claim every method except [reopen, record_receipt] { @received_on == old @received_on }
+  claim every method except [reopen, record_chase] { identical(@told, old @told) }
   claim every method except [reopen] {
     @revision == old @revision and @allowed_days == old @allowed_days
   }
@@ -402,17 +403,44 @@ pub fn Review.chases_owed(
   today: Day,
   now: Moment,
 ) -> List<Chase> {
+  claim every each in result { may_be_told(self, calendar, today, each) }
+
+  // A running clock is owed all that its agency hasn't been told, by its own schedule.
+  claim if is_chaseable(self) and @due_on(calendar) is some(due) {
+    chase.is_all_owed(@told, due, schedule.step_on(calendar, due, today), now, result)
+  }
+
   if @decision() is not none or not @open_questions().is_empty() { return [] }
   due = @due_on(calendar) else return []
   @told.owed(due, schedule.step_on(calendar, due, today), now)
 }
 
+pub spec fn is_chaseable(review: Review) -> Bool {
+  review.received_on is not none
+    and (every made in review.decisions { not closes(review, made) })
+    and every question in review.questions { not is_open(review, question) }
+}
+
+// No agency is told a wrong date, or chased once it has decided or while it waits for an answer.
+// It's told that it's overdue only if its days have run out, and reminded only if they haven't.
+pub spec fn may_be_told(review: Review, calendar: Calendar, today: Day, sent: Chase) -> Bool {
+  is_chaseable(review) and is_due_on(review, calendar, sent.due_on) and match sent.kind {
+    :due(_) => true
+    :step(:reminder(_)) => not is_out_of_time(review, calendar, today)
+    :step(:overdue(_)) => is_out_of_time(review, calendar, today)
+  }
+}
+
 pub fn Review.record_chase(edit self, sent: Chase, received_on: Day?) {
+  claim took_chase(old self, self, sent, received_on)
+
   @told.record(sent, received_on)
 }
 
-pub spec fn took_chase(before: Review, after: Review) -> Bool {
+// Chasing changes nothing that a deadline or a status is worked out from.
+pub spec fn took_chase(before: Review, after: Review, sent: Chase, received_on: Day?) -> Bool {
   identical(after, Review { ..before, told: after.told })
+    and chase.recorded(before.told, after.told, sent, received_on)
 }
 
 // What each status means.

@@ -4,7 +4,7 @@ import ./calls
 import ./config { Config }
 import ./deadline { Calendar, Day }
 import ./docket { Docket }
-import ./exchange { Exchange, Message, Response, Sendable }
+import ./exchange { ChaseMessage, Exchange, Message, Response, Sendable }
 import ./outcome { Outcome }
 import ./register { Event, Register }
 import ./report { Report }
@@ -43,6 +43,14 @@ pub fn Worker.run_pass(edit self, chase_limit: Duration) -> Pass {
   claim before Worker.send_messages(_, _) { Worker.take_news returned _ }
   claim before Worker.publish_reports(_, as_of) {
     last Register.events_after returned read and read.complete_as_of == as_of
+  }
+
+  // Chasing needs both feeds read to their ends, and comes after the reports and other messages.
+  claim before Worker.send_chases(_, now, _) {
+    (last Register.events_after returned read and read.complete_as_of == now)
+      and (last Exchange.responses_after returned heard and heard.complete_as_of is not none)
+      and Worker.publish_reports returned _
+      and Worker.send_notices returned _
   }
 
   // The register is read last. So if an approval has been read, so has any amendment before it.
@@ -232,11 +240,36 @@ fn Worker.send_messages(edit self, messages: [Message]) {
 // Tells the agencies of their deadlines and chases them, and returns whether the exchange took all
 // that's owed. Both feeds have just been read, and `now` is the register's time.
 fn Worker.send_chases(edit self, now: Moment, limit: Duration) -> Bool {
-  owed = @docket.chases_owed(@config.agencies, now)
+  claim before Docket.chases_owed(_, agencies, as_of) {
+    identical(agencies, (old @config).agencies) and as_of == now
+  }
 
-  // A `due` is saved first, so that a restart repeats its id, and knows that it may have arrived.
+  claim before Worker.deliver<ChaseMessage>(_, messages) {
+    last Docket.chases_owed returned listed and listed == messages
+  }
+
+  // A `due` is noted and saved before it's sent, so that a restart repeats its id, and knows that
+  // it may have arrived.
+  claim before Worker.deliver<ChaseMessage>(_, messages) {
+    every message in messages {
+      if message.chase.kind is :due(_) { Docket.take_chase(message: message) called }
+    }
+  }
+
+  claim before Worker.deliver<ChaseMessage>(worker, messages) {
+    if any message in messages { message.chase.kind is :due(_) } {
+      last store.save(_, saved) returned _ and identical(saved, worker.docket)
+    }
+  }
+
+  owed = @docket.chases_owed(@config.agencies, now)
   dues = owed.filter(message => message.chase.kind is :due(_))
-  for message in dues { @docket.take_chase(message, none) }
+  for index, message in dues {
+    invariant every earlier in dues[..index] { Docket.take_chase(message: earlier) called }
+
+    @docket.take_chase(message, none)
+  }
+
   if not dues.is_empty() { store.save(@folder, @docket) }
 
   receipts = tasks.limit_waits(limit, () => @deliver(owed))
