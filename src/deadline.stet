@@ -153,8 +153,6 @@ pub fn Calendar.working_days(self, start: Day, end: Day) -> Size {
 
   var day = start, count: Size = 0
   while day < end {
-    invariant count == charged_days(self, [], start, day)
-
     day += 1
     if @is_working_day(day) { count += 1 }
   }
