@@ -1,8 +1,8 @@
 # Agency Referral Coordinator
 A worker that refers building applications to the agencies that review them, and tracks each
 agency's legal deadline. It reads plans and applicants' answers from the office's **register**,
-sends referrals and gathers responses through an **exchange**, and tells the register where each
-review stands. PROTOCOL.md describes both services, and NOTES.md has the rules for counting days.
+sends referrals and gathers responses through an **exchange**, chases the agencies, and tells the
+register where each review stands. PROTOCOL.md describes both services, and NOTES.md has the rules for counting days.
 
 ## Try it
 `stet build` writes the program to tmp/main. demo/services.py stands in for both services, and stops
@@ -38,7 +38,14 @@ The config is read at the start, and demo/config.json is an example.
 | `time_zone` | The office's, such as `Australia/Sydney`. Days end at its midnight |
 | `weekend` | The days of the week that don't count. Saturday and Sunday if it's left out |
 | `holidays` | The dates that don't count |
-| `agencies` | For each agency, its allowed working `days`, and the `parts` of the plans that it reviews |
+| `agencies` | For each agency, its allowed working `days`, the `parts` of the plans that it reviews, and an optional `chase` |
+
+An agency with `"chase": {"before": [3, 1], "every": 5}` is told its deadline after each referral, and
+whenever that changes. It's reminded 3 working days before, and again 1 before. It's told when it
+becomes overdue, and again on every 5th working day after the deadline. `before` lists numbers from 0
+(the day itself) to 365, and `every` is from 1 to 365. Either may be left out, and an edit applies to
+open reviews too. An agency with no `chase` is sent none of this. `status` shows the last reminder or
+overdue notice, as in `fire overdue (due 2027-03-15, chased 2027-03-16)`.
 
 | Exit code | Meaning |
 |-|-|
@@ -52,7 +59,7 @@ Back up the file `docket` in the data folder, along with the config. It's replac
 copied while the worker runs. A copy that's put back catches up from the feeds.
 
 If `run` finds no docket, its first log line says so, and it rebuilds one from the feeds. No message
-is delivered twice, but **all that it reads is counted by today's config.** If an agency's `days` or
+is delivered twice, apart from one `due` for each review, but **all that it reads is counted by today's config.** If an agency's `days` or
 `parts`, or the calendar, have changed since an open application was lodged, that can move its
 deadlines, send new referrals, and change which parts show as not referred. The same goes for whatever
 a backup has to catch up on, so take a new one after each edit of the config.
@@ -63,6 +70,16 @@ A rebuilt docket can't know what was sent before, so it has these limits too:
   second, although the agency may have been told otherwise. That takes two passes within that second.
 - If an agency has since been given another part, it can take that part as referred, though the
   exchange ignores the repeated referral.
+
+These apply to chasing, whether the docket is rebuilt or put back:
+- It may lose `chased_on`, and repeat one `due` for each review.
+- It repeats no `reminder` or `overdue` for the same referral and deadline. But if a deadline comes out
+  differently, as above, the agency is told the new one, and chased for that.
+- If `chase` or the calendar has been edited, it may send one `reminder` or `overdue` that had been
+  passed over because the agency had had a later one.
+- **A backup from before an edit of the calendar can leave an agency with the wrong date.** If the agency
+  was told a new date after the backup, and the docket that's put back works out the old one, it takes
+  the agency to have that still, and sends no `due`. A rebuild always sends one.
 
 ## What's proved, and what's tested
 Proved, for every input, of the calls that return:
@@ -87,6 +104,17 @@ Proved, for every input, of the calls that return:
   content, and no other. No two messages that a docket ever queues share an id. A message stays in
   the outbox until there's a receipt for it, and a review whose clock hasn't started always has its
   referral there. A receipt starts the clock of its own referral, once, and no other.
+- **What's owed about a deadline.** A `due`, a `reminder` or an `overdue` is owed only to an agency that
+  has `chase`, a clock that has started, no decision, no open question and no other message waiting.
+  It has the review's own revision and deadline. An `overdue` is owed only once the days have run out,
+  and a `reminder` only until then. Each such agency is owed a `due`, unless the last that it may have
+  had is for that date and has a receipt. It's owed the latest reminder or overdue notice whose day has
+  come, unless that or a later one for that date has a receipt.
+- **Chasing.** Just what's owed is handed on to be sent, after both feeds have been read to their ends
+  and the pass has tried its reports. A `due` is saved first, and keeps its id when it's tried again.
+  Different messages have different ids. Recording one changes nothing that a deadline or a status is
+  worked out from. `chased_on` is the latest day recorded for a reminder or an overdue notice, and a
+  review that reopens has none.
 - **Reports.** Each open application's report has all its reviews and no others, each with the right
   status, dates, lateness and open questions, and its unreferred parts in order. A review is overdue
   exactly when it has no decision and its days ran out before the day that it's judged on.
@@ -114,10 +142,13 @@ Only tested:
 - Sending the outbox in order, dating its receipts, and getting each changed report to the register.
 - That each pass queues the notices that are due, and that an older docket gets its unreferred parts
   in the first run.
+- That a review's `due` goes before its reminder or overdue notice, that their receipts are recorded,
+  and so that a finished pass leaves each agency with the register's date.
+- That chasing fits in the time between passes.
 - Finding the answers that match no question.
 - The log, retries, stopping, and that calls which fail don't hold up the others.
 - Writing the docket to disk, refusing a damaged one, and reading those of earlier versions.
-- That no crash changes a clock or repeats a referral or a notice.
+- That no crash changes a clock or repeats a referral, a notice or a chase.
 
 The tests run the real program against fake services under kills, power cuts and lost replies, and
 compare it with a model that counts down a day at a time, through outages and stray items.
