@@ -1,12 +1,13 @@
 # Notes
 
 ## Open questions
-- **Is it acceptable that `chased_on` can miss a chase?** If every reply to a `reminder` or an `overdue`
-  is lost, and it stops being owed before the next try, its receipt is never got. The only way to ask
-  for one is to send the message again, which would deliver it stale if it hadn't arrived.
-- **Is it acceptable that chasing can delay the next pass if `--every` is under 10 seconds?** It's given
-  that long, the time for one call, or a slow exchange could never be chased through. With a longer
-  `--every`, as the default is, it delays nothing (rule 14).
+- **Should a `refer` be ignored if its agency already has all that it would send?** The ticket doesn't
+  list that among the reasons to ignore one. But the agency would get the same referral twice, and its
+  days over again, against rules 4 and 1. So it's logged and ignored if the agency's latest referral is
+  of the latest plans, and each of its parts has been referred to it as it now stands.
+- **Should any other `refer` reopen a review that its agency already has?** It does, since the ticket
+  gives the agency its full days and all its parts. So an approval has to be given again, even if the
+  only news is a higher revision that changed none of that agency's parts.
 
 ## Rules that must always hold
 1. An agency gets exactly its allowed working days, not counting the days when it's paused.
@@ -23,7 +24,8 @@
 11. Every part of an open application's latest plans is either listed in `unreferred_parts`, or has
     been referred as it now stands, or is waiting to be.
 12. After a pass that finishes its work, each agency that has `chase` and a running clock has last been
-    told the same deadline that the register is shown.
+    told the same deadline that the register is shown. The one exception is after a backup from before
+    an edit of the calendar is put back, which can leave an agency with the wrong date (README.md).
 13. An agency that decided in time is never told that it's overdue, and no restart or outage delivers a
     `due`, a `reminder` or an `overdue` twice.
 14. Chasing never moves a deadline, changes a status, or holds up a referral or an answer.
@@ -39,8 +41,17 @@
   That's so whether it was running, overdue or decided.
 - A part that's added or removed counts as changed.
 - A part that no agency lists when it's added or changed is referred to nobody. It's named in the log
-  as the plans are read, and listed in reports and `status` until an amendment changes or removes it.
-  Editing the config refers nothing, and takes nothing off that list.
+  as the plans are read, and listed in reports and `status` until an amendment changes or removes it,
+  or a `refer` sends it to an agency. Editing the config refers nothing, and takes nothing off that list.
+- A `refer` sends its agency the latest plans, with its full days and all of its parts that they have, by
+  the config when it's read. Its review is like any other, and no other review or application changes.
+- A `refer` is logged and ignored if the application isn't open, the config has no such agency, or the
+  plans have none of its parts. A later edit of the config doesn't revive it.
+- An agency that has gained a part can be referred the same revision again. A decision from before the
+  exchange accepted that referral is treated as one on older plans: it closes nothing, and is owed no
+  `not_counted`. If `due_on` comes out the same, a reminder that it has had for that date isn't repeated.
+- An older docket doesn't say which agencies a part went to. Unless it's listed as unreferred, a `refer`
+  takes it to have gone to each agency that has a review, until an amendment changes it.
 - An older docket's lists go by the config that this version first runs with. Until that run, `status`
   shows none. A part is listed even if that config gives it to an agency, if that agency has no review
   of the application, since it was sent nothing.
@@ -51,14 +62,14 @@
 - An agency may change its verdict on the same plans. Whether it was late goes by its first one.
 - When the register closes an application, each of its agencies is told, and the worker forgets it.
   Any later plans under that id, which PROTOCOL.md rules out, are referred as a new application.
-- A change to an agency's `days` or `parts` applies to plans that are read afterward. A change to the
+- A change to an agency's `days` or `parts` applies to events that are read afterward. A change to the
   calendar applies to running clocks too, but a day that has passed keeps the weekend that it had,
   and a holiday that has passed can't be taken back. The change dates from the first pass that
   reads either feed to its end.
 - A mistake in the calendar for days that have passed can only be corrected in the agencies' favor,
   by listing a day as a holiday.
 - A new agency, or a new part of one, covers an open application only once an amendment changes that
-  part. A part that's taken from an agency no longer reopens its approval.
+  part, or a `refer` names the agency. A part that's taken from an agency no longer reopens its approval.
 - The worker won't start if an open application has a review by an agency that the config lacks. To
   retire an agency, give it `"parts": []` until those applications close.
 - Nobody becomes overdue while either feed can't be read, and nothing is reported while the
@@ -103,8 +114,10 @@
   each pass while it's still owed. `status` doesn't count them among the messages that are waiting.
 - They're sent after a pass's reports and other messages, during the wait for the next pass. Any that
   are left when that's due, or after 10 seconds if that's longer, go in the next. `--once` sends all.
+  So if `--every` is under 10 seconds, chasing can delay the next pass by the difference, despite rule 14.
 - `chased_on` is the office's date of the latest receipt for a `reminder` or an `overdue`. It's reported
   from the next pass until the review reopens, and `status` shows it only beside a due date.
+  It misses a chase if every reply to that is lost, and it stops being owed before the next try.
 - A `null` anywhere in `chase` is a bad value. A number that's listed twice in `before` counts once.
 - A damaged docket stops the worker. If the file is removed, the worker rebuilds it (README.md).
 - A docket that an earlier version saved is still read, but that version can't read one of today's.
