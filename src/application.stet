@@ -14,7 +14,8 @@ pub type Agencies = Map<Text, Agency>
 // Each part of the plans by its name, with a fingerprint that changes when that part does.
 pub type Parts = Map<Text, Text>
 
-// What an agency is asked to review. `parts` are those of its own that are new, changed or removed.
+// What an agency is asked to review. `parts` are those of its own that are new, changed or removed,
+// or for a `refer`, all of its own that the plans have.
 pub data Referral { revision: Revision, allowed_days: AllowedDays, parts: List<Text> }
 
 // Something that happened to a single review.
@@ -29,7 +30,7 @@ pub type Application {
   pub readonly revision: Int = 0,  // 0 until it has plans
   pub readonly parts: Parts = Map(),
   pub readonly reviews: Map<Text, Review> = Map(),  // by the agency's name
-  // Those of its parts that were referred to nobody when they were last added or changed.
+  // Those of its parts that have been referred to nobody since they were last added or changed.
   pub readonly unreferred: Set<Text> = Set(),
 }
 
@@ -173,6 +174,60 @@ spec fn lists_unreferred(before: Application, after: Application, agencies: Agen
   }
 }
 
+// Refers the latest plans to one agency, as the office asked at that time. It returns the referral
+// to send, or fails with the reason why there's none.
+pub fn Application.take_refer(edit self, name: Text, agency: Agency, at: Moment) -> Referral {
+  claim succeeds == can_refer(old self, name, agency)
+  claim if succeeds { is_full_referral(result, old self, agency) }
+  claim took_refer(old self, self, name, agency, at)
+
+  parts = agency.parts.filter(part => @parts.has(part))
+  revision = Revision.of(@revision) else fail Outcome.no_parts
+  if parts.is_empty() { fail Outcome.no_parts }
+  if @reviews.get(name)?.revision == revision { fail Outcome.nothing_new }
+
+  edit review = @reviews.get_or_insert(name, Review(revision, agency.days, at))
+  review.reopen(revision, agency.days)
+  @unreferred.retain(part => not parts.has(part))
+  Referral { revision, allowed_days: agency.days, parts }
+}
+
+pub spec fn can_refer(before: Application, name: Text, agency: Agency) -> Bool {
+  before.revision >= 1
+    and (any part in agency.parts { before.parts.has(part) })
+    and before.reviews.get(name)?.revision != before.revision
+}
+
+pub spec fn is_full_referral(referral: Referral, before: Application, agency: Agency) -> Bool {
+  referral.revision == before.revision
+    and referral.allowed_days == agency.days
+    and referral.parts == agency.parts.filter(part => before.parts.has(part))
+}
+
+// That agency's review is open with all its days ahead of it, and its parts are no longer listed.
+// The plans and the other reviews are as they were.
+pub spec fn took_refer(
+  before: Application,
+  after: Application,
+  name: Text,
+  agency: Agency,
+  at: Moment,
+) -> Bool {
+  if not can_refer(before, name, agency) { return identical(after, before) }
+  after.revision == before.revision
+    and identical(after.parts, before.parts)
+    and after.reviews.get(name) is some(review)
+    and is_fresh(review, before.revision, agency)
+    and keeps_history(before.reviews.get(name), review, at)
+    and (every other: Text {
+      other == name or identical(after.reviews.get(other), before.reviews.get(other))
+    })
+    and every part: Text {
+      after.unreferred.has(part)
+        == (before.unreferred.has(part) and not (agency.parts.has(part) and before.parts.has(part)))
+    }
+}
+
 // For plans that an earlier version read. An agency that has no review was sent nothing, whatever
 // it covers now.
 pub fn Application.infer_unreferred(edit self, agencies: Agencies) {
@@ -215,8 +270,8 @@ spec fn is_fresh(review: Review, revision: Revision, agency: Agency) -> Bool {
     and review.told == Told()
 }
 
-// An amendment neither ends a pause nor starts one, and no plans count as sent because of it.
-spec fn keeps_history(before: Review?, after: Review, lodged_at: Moment) -> Bool {
+// A referral neither ends a pause nor starts one, and no plans count as sent because of it.
+spec fn keeps_history(before: Review?, after: Review, opened_at: Moment) -> Bool {
   after.questions == (before?.questions else [])
     and after.answers == (before?.answers else [])
     and after.decisions == (before?.decisions else [])
@@ -224,7 +279,7 @@ spec fn keeps_history(before: Review?, after: Review, lodged_at: Moment) -> Bool
     and match before {
       some(earlier) =>
         after.opened_at == earlier.opened_at and identical(after.received_at, earlier.received_at)
-      none => after.opened_at == lodged_at and after.received_at.is_empty()
+      none => after.opened_at == opened_at and after.received_at.is_empty()
     }
 }
 

@@ -180,6 +180,12 @@ pub fn Docket.take_event(
       @outbox.push(message_for(event, answer.agency, :answer(forwarded)))
       return outcome
     }
+    :refer(refer) => {
+      edit referred = @applications.get(event.application) else return :unmatched
+      agency = agencies.get(refer.agency) else return :no_agency
+      referral = referred.take_refer(refer.agency, agency, event.at) catch reason { return reason }
+      @outbox.push(message_for(event, refer.agency, :referral(referral)))
+    }
     :closed => {
       closed = @applications.swap_remove(event.application) else return :unmatched
       for agency, _ in closed.reviews { @outbox.push(message_for(event, agency, :closed)) }
@@ -215,6 +221,9 @@ spec fn is_owed_message(
     :plans(plans) =>
       application.needs_referral(state, plans.revision, plans.parts, agencies, agency)
     :answer(answer) => agency == answer.agency and state.reviews.has(agency)
+    :refer(refer) => agency == refer.agency
+      and agencies.get(agency) is some(listed)
+      and application.can_refer(state, agency, listed)
     :closed => state.reviews.has(agency)
   }
 }
@@ -233,6 +242,8 @@ spec fn is_message_for(
         and application.is_referral_of(referral, state, plans.revision, plans.parts, agency)
       (:answer(answer), :answer(sent)) =>
         sent.question == answer.question and sent.text == answer.text
+      (:refer(_), :referral(referral)) => agencies.get(message.agency) is some(agency)
+        and application.is_full_referral(referral, state, agency)
       (:closed, :closed) => true
       else => false
     }
@@ -262,8 +273,22 @@ spec fn took_event(
       answer.agency,
       :answered(Answer { question: answer.question, at: event.at, day }),
     )
+    :refer(refer) => took_refer(before, after, event, refer.agency, agencies)
     :closed => not after.applications.has(event.application)
   }
+}
+
+spec fn took_refer(
+  before: Docket,
+  after: Docket,
+  event: register.Event,
+  name: Text,
+  agencies: Agencies,
+) -> Bool {
+  (some(was), some(agency)) = (before.applications.get(event.application), agencies.get(name))
+    else return identical(after.applications, before.applications)
+  after.applications.get(event.application) is some(now)
+    and application.took_refer(was, now, name, agency, event.at)
 }
 
 spec fn took_update(before: Docket, after: Docket, id: Str, agency: Str, update: Update) -> Bool {

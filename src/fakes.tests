@@ -182,6 +182,22 @@ pub fn Services.diary(self, application: Str, agency: Str) -> List<Text> {
   })
 }
 
+// Each referral that an agency has been sent, such as "revision 1, 5 days: trees ponds".
+pub fn Services.referrals(self, application: Str, agency: Str) -> List<Text> {
+  @deliveries.filter_map((_, delivery) => {
+    message = json.parse(delivery.body)
+    if message.at("application").text() != application { return none }
+    if message.at("agency").text() != agency or message.at("type").text() != "referral" {
+      return none
+    }
+
+    parts = message.at("parts").decode<List<Text>>().join(" ")
+    some(
+      "revision {message.at("revision").int()}, {message.at("allowed_days").int()} days: {parts}"
+    )
+  })
+}
+
 // The lines of the diary that are about a deadline.
 pub fn Services.chases(self, application: Str, agency: Str) -> List<Text> {
   @diary(application, agency)
@@ -263,6 +279,10 @@ pub fn Services.lodge(edit self, application: Str, revision: Int, parts: Str) {
 pub fn Services.answer(edit self, application: Str, agency: Str, question: Int, text: Str = "2 m") {
   fields = json.object().put("agency", agency).put("question", question).put("text", text)
   @add_event(application, "answer", fields)
+}
+
+pub fn Services.refer(edit self, application: Str, agency: Str) {
+  @add_event(application, "refer", json.object().put("agency", agency))
 }
 
 pub fn Services.close(edit self, application: Str) {

@@ -8,3 +8,6 @@ pub type Outcome =
   | unreferred    // the agency responded to something that hadn't been referred to it
   | unconfirmed   // it's a decision, and a receipt has yet to show if the agency had those plans
   | early_answer  // it was taken, and shows that an answer is dated before its question
+  | no_agency     // it's a `refer`, to an agency that the config lacks
+  | no_parts      // it's a `refer`, and the plans have none of its agency's parts
+  | nothing_new   // it's a `refer`, and its agency has already been referred all that it would send

@@ -14,11 +14,12 @@ pub Event is FeedItem {
   fn position(self) -> Int { @seq }
 }
 
-pub type Change = plans(Plans) | answer(Answer) | closed
+pub type Change = plans(Plans) | answer(Answer) | refer(Refer) | closed
 pub Change is Json { tag = :member("type") }
 
 pub data Plans { revision: Revision, parts: Parts }
 pub data Answer { agency: Text, question: QuestionId, text: Text }
+pub data Refer { agency: Text }
 
 pub type Register { api: web.Client }
 

@@ -47,7 +47,7 @@ pub type Standing = sound | in_doubt | not_counted
 pub type Review {
   pub readonly revision: Revision,  // the plans that the agency was last asked to review
   pub readonly allowed_days: AllowedDays,
-  pub readonly opened_at: Moment?,  // when its first plans were lodged, if that was saved
+  pub readonly opened_at: Moment?,  // the time of the event that opened it, if that was saved
   pub readonly received_on: Day? = none,
   // When the exchange accepted each referral, of these plans or earlier ones.
   pub readonly received_at: Map<Revision, Moment> = Map(),
@@ -80,11 +80,11 @@ pub Review is Bytes {
   fn upgrade(take saved: ReviewV2) -> Review { upgraded_from_v2(saved) }
 }
 
-pub fn Review.new(revision: Revision, allowed_days: AllowedDays, lodged_at: Moment) -> Review {
-  Review { revision, allowed_days, opened_at: lodged_at }
+pub fn Review.new(revision: Revision, allowed_days: AllowedDays, opened_at: Moment) -> Review {
+  Review { revision, allowed_days, opened_at }
 }
 
-// Starts the review again for amended plans. A question that's unanswered still needs its answer.
+// Starts the review again for a new referral. A question that's unanswered still needs its answer.
 pub fn Review.reopen(edit self, revision: Revision, allowed_days: AllowedDays) {
   @received_on = none
   @revision = revision

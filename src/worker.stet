@@ -175,6 +175,12 @@ fn log_outcome(item: LogLine, application: Str, outcome: Outcome) {
     :early_answer => Log.line(
       "{item} shows an answer in {application} from before its question, which won't count"
     )
+    :no_agency =>
+      Log.line("ignored {item}, which refers {application} to an agency that the config lacks")
+    :no_parts => Log.line("ignored {item}, since {application} has none of that agency's parts")
+    :nothing_new => Log.line(
+      "ignored {item}, since {application} is already referred to that agency as it stands"
+    )
   }
 }
 

@@ -1,0 +1,227 @@
+// The real program, as the office refers applications by hand.
+import codec
+import json
+import server/scenarios { CommandResult, Peers, run_command, write_file }
+import ./fakes { Services }
+import ./main
+
+with scenarios
+with Peers = Services()
+
+const fire = `"fire": {"days": 10, "parts": ["exits"]}`
+const roads = `"roads": {"days": 5, "parts": ["access"]}`
+const parks = `"parks": {"days": 5, "parts": ["trees", "ponds"], "chase": {"before": [1]}}`
+
+fn configure(agencies: [Str]) {
+  text = `{"time_zone": "UTC", "holidays": [], "agencies": {AGENCIES}}`
+  write_file("config.json", text.replace("AGENCIES", agencies.join(",")))
+}
+
+fn run_once() -> CommandResult { run_command("run --config config.json --data data --once") }
+
+// Runs on each of those days, and moves on to the next.
+fn run_daily(first: Int, last: Int) {
+  for day in first..=last {
+    Peers.go_to(day)
+    expect run_once().exit_code == 0
+  }
+
+  Peers.go_to(last + 1)
+}
+
+fn status_lines() -> List<Text> {
+  run_command("status --data data").stdout.lines().map(line => copy line)
+}
+
+// What the register shows for fire and parks.
+fn shown() -> Text {
+  "{Peers.shown("DA-1", "fire")}, {Peers.shown("DA-1", "parks")}"
+}
+
+const first_plans = "exits=a signs=a trees=a"
+
+// On Monday the 1st, DA-1 is referred to fire, which has until the 15th.
+fn with_referral(scene: fn()) {
+  fakes.with_services(main.main, () => {
+    configure([fire, roads])
+    Peers.lodge("DA-1", 1, first_plans)
+    expect run_once().exit_code == 0
+    scene()
+  })
+}
+
+// The config gains parks on the 3rd, and it's then the 4th.
+fn add_parks() {
+  run_daily(2, 2)
+  configure([fire, roads, parks])
+  run_daily(3, 3)
+}
+
+// On the 4th, a `refer` names parks. The worker has yet to read it.
+fn with_refer(scene: fn()) {
+  with_referral(() => {
+    add_parks()
+    Peers.refer("DA-1", "parks")
+    scene()
+  })
+}
+
+// ## An agency that has no review
+
+const with_parks =
+  "DA-1: fire in_review (due 2027-03-15), parks in_review (due 2027-03-11); not referred: signs"
+
+test "a refer opens one review of one application, which is chased and closed like any other" {
+  with_referral(() => {
+    Peers.lodge("DA-2", 1, first_plans)
+    run_daily(1, 1)
+    add_parks()
+    Peers.refer("DA-1", "parks")
+    run_daily(4, 4)
+    expect Peers.referrals("DA-1", "parks") == ["revision 1, 5 days: trees"]
+    expect status_lines()[..2]
+      == [with_parks, "DA-2: fire in_review (due 2027-03-15); not referred: signs, trees"]
+
+    run_daily(5, 14)
+    Peers.close("DA-1")
+    run_daily(15, 15)
+    expect Peers.diary("DA-1", "parks") == [
+      "03-04 referral 1",
+      "03-04 due 1 03-11",
+      "03-10 reminder 1 03-11",
+      "03-12 overdue 1 03-11",
+      "03-15 closed",
+    ]
+
+    expect Peers.diary("DA-1", "fire") == ["03-01 referral 1", "03-15 closed"]
+    expect Peers.diary("DA-2", "parks") == []
+  })
+}
+
+test "a refer sends the latest plans, with all of the agency's parts that they have" {
+  with_referral(() => {
+    Peers.go_to(2)
+    Peers.lodge("DA-1", 2, "exits=b ponds=a signs=a trees=a")
+    add_parks()
+    Peers.refer("DA-1", "parks")
+    run_daily(4, 10)
+    expect Peers.referrals("DA-1", "parks") == ["revision 2, 5 days: trees ponds"]
+
+    Peers.decide("DA-1", "parks", 2, "approved")
+    run_daily(11, 11)
+    expect Peers.shown("DA-1", "parks") == "approved" and not Peers.is_shown_late("DA-1", "parks")
+    expect json.parse(Peers.report_on("DA-1")).at("revision").int() == 2
+    expect Peers.unreferred_parts("DA-1") == ["signs"]
+    expect Peers.shown("DA-1", "fire") == "in_review 2027-03-16"
+  })
+}
+
+test "a review that a refer opened is paused and reopened like any other" {
+  with_refer(() => {
+    run_daily(4, 7)
+    question = Peers.ask("DA-1", "parks", 1)
+    run_daily(8, 9)
+    expect shown() == "in_review 2027-03-15, paused"
+
+    Peers.answer("DA-1", "parks", question)
+    run_daily(10, 10)
+    expect shown() == "in_review 2027-03-15, in_review 2027-03-16"
+
+    Peers.decide("DA-1", "parks", 1, "approved")
+    run_daily(11, 11)
+    expect shown() == "in_review 2027-03-15, approved"
+
+    Peers.lodge("DA-1", 2, "exits=a signs=a trees=b")
+    run_daily(12, 12)
+    expect shown() == "in_review 2027-03-15, in_review 2027-03-19"
+    expect Peers.referrals("DA-1", "parks")[1..] == ["revision 2, 5 days: trees"]
+    expect Peers.diary("DA-1", "fire") == ["03-01 referral 1"]
+  })
+}
+
+test "a refer that can't be carried out is logged, and an edit of the config doesn't revive it" {
+  with_referral(() => {
+    add_parks()
+    Peers.refer("DA-1", "heritage")
+    Peers.refer("DA-1", "roads")
+    Peers.refer("DA-9", "parks")
+    result = run_once()
+    expect result.exit_code == 0
+    expect result.stderr.lines()[..3] == [
+      "ignored event 2, which refers DA-1 to an agency that the config lacks",
+      "ignored event 3, since DA-1 has none of that agency's parts",
+      "ignored event 4, which matches nothing open in DA-9",
+    ]
+
+    configure([fire, roads, parks, `"heritage": {"days": 5, "parts": ["signs"]}`])
+    run_daily(5, 5)
+    expect Peers.inbox == ["DA-1 fire referral 1"] and Peers.report_count() == 1
+    expect Peers.unreferred_parts("DA-1") == ["signs", "trees"]
+  })
+}
+
+test "a refer takes its parts off the list at once, and its clock waits for the exchange" {
+  with_refer(() => {
+    Peers.message_trouble["DA-1"] = :unavailable
+    for day in 4..8 {
+      Peers.go_to(day)
+      expect run_once().exit_code == 3 and Peers.shown("DA-1", "parks") == "referring"
+      expect Peers.unreferred_parts("DA-1") == ["signs"]
+    }
+
+    Peers.message_trouble.clear()
+    run_daily(8, 8)
+    expect Peers.diary("DA-1", "parks") == ["03-08 referral 1", "03-08 due 1 03-15"]
+    expect Peers.shown("DA-1", "parks") == "in_review 2027-03-15"
+  })
+}
+
+// The fifth version saved this at the end of the run in with_referral.
+const fifth_version =
+  "cmVmZXJyYWxzIGRvY2tldAoWPHpliTQLrRTGKL0wFTN8mhidnqmW1WABYkREQS0xhEttjrl/+hj8YkVzaWduc0V0cm"
+    + "VlcwFiRGZpcmWLAABsKGMvVTW2nRie0KKOuebnnOm9/gNgAGAe6EPXsploBoPtAwgIzgrg4GAZjlEBCmIBHqBP17KZ"
+    + "aAZgZkVleGl0c0FhRXNpZ25zQWFFdHJlZXNBYRmOUQBgYIOzIesvYoFiwArqwPAEYGAB"
+
+fn use_older_docket() {
+  write_file("data/docket", codec.from_base64(fifth_version) else panic("it's base64"))
+}
+
+test "an application in an older docket can be referred" {
+  with_refer(() => {
+    use_older_docket()
+    run_daily(4, 4)
+    expect Peers.referrals("DA-1", "parks") == ["revision 1, 5 days: trees"]
+    expect Peers.diary("DA-1", "parks") == ["03-04 referral 1", "03-04 due 1 03-11"]
+    expect status_lines()[0] == with_parks
+  })
+}
+
+// ## An agency that already has a review
+
+test "a refer that would repeat a referral is logged, and moves no deadline" {
+  with_refer(() => {
+    if each(true, false) { use_older_docket() }
+    if each(true, false) { expect run_once().exit_code == 0 }
+    Peers.refer("DA-1", each("fire", "parks"))
+    expect run_once().stderr.contains("ignored event 3, since DA-1 is already referred")
+
+    Peers.go_to(8)
+    Peers.refer("DA-1", "parks")
+    run_daily(8, 8)
+    expect status_lines()[0] == with_parks and Peers.inbox.size == 3
+  })
+}
+
+test "a refer reopens a review of older plans, and an approval of those doesn't close it" {
+  with_referral(() => {
+    Peers.decide("DA-1", "fire", 1, "approved")
+    Peers.lodge("DA-1", 2, "exits=a signs=a trees=b")
+    run_daily(1, 3)
+    Peers.refer("DA-1", "fire")
+    run_daily(4, 4)
+    Peers.decide("DA-1", "fire", 1, "approved")
+    run_daily(5, 5)
+    expect Peers.referrals("DA-1", "fire")[1..] == ["revision 2, 10 days: exits"]
+    expect Peers.shown("DA-1", "fire") == "in_review 2027-03-18" and Peers.notices() == []
+  })
+}
