@@ -4,7 +4,7 @@ import json { Json }
 import ./chase { Chase, Schedule, Told }
 import ./deadline { AllowedDays, Day }
 import ./outcome { Outcome }
-import ./review { Answer, Decision, Question, Receipt, Review, Revision }
+import ./review { Answer, Decision, Question, Receipt, Review, Revision, Round }
 
 pub data Agency { days: AllowedDays, parts: List<Text>, chase: Schedule? = none }
 pub Agency is Json { null_is_none = false }
@@ -16,11 +16,19 @@ pub type Parts = Map<Text, Text>
 
 // What an agency is asked to review. `parts` are those of its own that are new, changed or removed,
 // or for a `refer`, all of its own that the plans have.
-pub data Referral { revision: Revision, allowed_days: AllowedDays, parts: List<Text> }
+pub data Referral {
+  revision: Revision,
+  allowed_days: AllowedDays,
+  parts: List<Text>,
+  round: Round = 0,
+}
+
+pub Referral is Json { skip round }
+pub Referral is Bytes
 
 // Something that happened to a single review.
 pub type Update =
-  | received(revision: Revision, receipt: Receipt)
+  | received(revision: Revision, round: Round, receipt: Receipt)
   | asked(Question)
   | answered(Answer)
   | decided(Decision)
@@ -32,6 +40,9 @@ pub type Application {
   pub readonly reviews: Map<Text, Review> = Map(),  // by the agency's name
   // Those of its parts that have been referred to nobody since they were last added or changed.
   pub readonly unreferred: Set<Text> = Set(),
+  // The agencies that each part has been referred to since then. Earlier versions didn't keep this,
+  // so a part that one of them read may be missing.
+  pub readonly referred_to: Map<Text, List<Text>> = Map(),
 }
 
 pub Application is Bytes
@@ -62,6 +73,7 @@ pub spec fn is_referral_of(
   agency: Agency,
 ) -> Bool {
   referral.revision == revision
+    and referral.round == 0
     and referral.allowed_days == agency.days
     and referral.parts == agency.parts.filter(part => before.parts.get(part) != parts.get(part))
 }
@@ -105,7 +117,7 @@ pub fn Application.take_plans(
       if referrals.has(other) {
         agencies.has(other)
           and @reviews.get(other) is some(reopened)
-          and is_fresh(reopened, revision, agencies[other])
+          and is_fresh(reopened, revision, 0, agencies[other])
           and keeps_history((old @reviews).get(other), reopened, lodged_at)
       } else {
         identical(@reviews.get(other), (old @reviews).get(other))
@@ -133,9 +145,19 @@ pub fn Application.take_plans(
     not agencies.any((_, agency) => agency.parts.has(part))
   }))
 
+  @note_changed_parts(parts, agencies)
   @revision = revision
   @parts = parts
   referrals
+}
+
+// A part that's new or changed goes to the agencies that now cover it, whoever had it before.
+fn Application.note_changed_parts(edit self, parts: Parts, agencies: Agencies) {
+  @referred_to.retain((part, _) => parts.has(part))
+  for part, fingerprint in parts {
+    if @parts.get(part) == fingerprint { continue }
+    @referred_to[part] = agencies.keys().filter(name => agencies[name].parts.has(part))
+  }
 }
 
 pub spec fn took_plans(
@@ -153,7 +175,7 @@ pub spec fn took_plans(
   after.revision == revision and after.parts == parts and every name: Text {
     if needs_referral(before, revision, parts, agencies, name) {
       after.reviews.get(name) is some(review)
-        and is_fresh(review, revision, agencies[name])
+        and is_fresh(review, revision, 0, agencies[name])
         and keeps_history(before.reviews.get(name), review, lodged_at)
     } else {
       identical(after.reviews.get(name), before.reviews.get(name))
@@ -178,28 +200,55 @@ spec fn lists_unreferred(before: Application, after: Application, agencies: Agen
 // to send, or fails with the reason why there's none.
 pub fn Application.take_refer(edit self, name: Text, agency: Agency, at: Moment) -> Referral {
   claim succeeds == can_refer(old self, name, agency)
-  claim if succeeds { is_full_referral(result, old self, agency) }
+  claim if succeeds { is_full_referral(result, old self, name, agency) }
   claim took_refer(old self, self, name, agency, at)
 
   parts = agency.parts.filter(part => @parts.has(part))
   revision = Revision.of(@revision) else fail Outcome.no_parts
   if parts.is_empty() { fail Outcome.no_parts }
-  if @reviews.get(name)?.revision == revision { fail Outcome.nothing_new }
+
+  unsent = parts.filter(part => @is_unsent(part, name))
+  var round: Round = 0
+  if @reviews.get(name) is some(earlier) and earlier.revision == revision {
+    if unsent.is_empty() { fail Outcome.nothing_new }
+    round = earlier.round + 1
+  }
 
   edit review = @reviews.get_or_insert(name, Review(revision, agency.days, at))
-  review.reopen(revision, agency.days)
+  review.reopen(revision, agency.days, round)
+  for part in unsent { @referred_to.get_or_insert(part, []).push(name) }
   @unreferred.retain(part => not parts.has(part))
-  Referral { revision, allowed_days: agency.days, parts }
+  Referral { revision, allowed_days: agency.days, parts, round }
+}
+
+// Whether it's known that this part, as it now stands, hasn't been referred to that agency.
+fn Application.is_unsent(self, part: Text, name: Text) -> Bool {
+  @unreferred.has(part) or (@referred_to.get(part) is some(names) and not names.has(name))
+}
+
+spec fn is_new_to(state: Application, part: Text, name: Text) -> Bool {
+  state.unreferred.has(part) or state.referred_to.get(part)?.has(name) == false
+}
+
+spec fn next_round(before: Application, name: Text) -> Int {
+  earlier = before.reviews.get(name) else return 0
+  if earlier.revision == before.revision { earlier.round + 1 } else { 0 }
 }
 
 pub spec fn can_refer(before: Application, name: Text, agency: Agency) -> Bool {
-  before.revision >= 1
-    and (any part in agency.parts { before.parts.has(part) })
-    and before.reviews.get(name)?.revision != before.revision
+  before.revision >= 1 and any part in agency.parts {
+    before.parts.has(part) and (next_round(before, name) == 0 or is_new_to(before, part, name))
+  }
 }
 
-pub spec fn is_full_referral(referral: Referral, before: Application, agency: Agency) -> Bool {
+pub spec fn is_full_referral(
+  referral: Referral,
+  before: Application,
+  name: Text,
+  agency: Agency,
+) -> Bool {
   referral.revision == before.revision
+    and referral.round == next_round(before, name)
     and referral.allowed_days == agency.days
     and referral.parts == agency.parts.filter(part => before.parts.has(part))
 }
@@ -217,7 +266,7 @@ pub spec fn took_refer(
   after.revision == before.revision
     and identical(after.parts, before.parts)
     and after.reviews.get(name) is some(review)
-    and is_fresh(review, before.revision, agency)
+    and is_fresh(review, before.revision, next_round(before, name), agency)
     and keeps_history(before.reviews.get(name), review, at)
     and (every other: Text {
       other == name or identical(after.reviews.get(other), before.reviews.get(other))
@@ -263,10 +312,12 @@ pub fn Application.unreferred_parts(self) -> List<Text> {
 
 // With no receipt, it has no clock, and no decision closes it. Nothing has been said of its
 // deadline.
-spec fn is_fresh(review: Review, revision: Revision, agency: Agency) -> Bool {
+spec fn is_fresh(review: Review, revision: Int, round: Int, agency: Agency) -> Bool {
   review.revision == revision
+    and review.round == round
     and review.allowed_days == agency.days
     and review.received_on is none
+    and review.received_again_at is none
     and review.told == Told()
 }
 
@@ -289,7 +340,7 @@ pub fn Application.update_review(edit self, agency: Str, take update: Update) ->
 
   edit review = @reviews.get(agency) else return :unmatched
   match take update {
-    :received(revision, receipt) => review.record_receipt(revision, receipt)
+    :received(revision, round, receipt) => review.record_receipt(revision, round, receipt)
     :asked(question) => return review.record_question(question)
     :answered(answer) => return review.record_answer(answer)
     :decided(decision) => return review.record_decision(decision)
@@ -308,7 +359,7 @@ pub spec fn took_update(
   was = before.reviews.get(agency) else return identical(after, before)
   now = after.reviews.get(agency) else return false
   is_recorded = match update {
-    :received(revision, receipt) => review.took_receipt(was, now, revision, receipt)
+    :received(revision, round, receipt) => review.took_receipt(was, now, revision, round, receipt)
     :asked(question) => review.took_question(was, now, question)
     :answered(answer) => review.took_answer(was, now, answer)
     :decided(decision) => review.took_decision(was, now, decision)

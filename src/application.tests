@@ -43,7 +43,10 @@ test "plans that aren't newer change nothing" {
 test "an approval stands only where the amendment changed nothing" {
   var application = lodged()
   receipt = Receipt { at: noon(1), day: march(1) }
-  for agency in ["fire", "roads"] { _ = application.update_review(agency, :received(1, receipt)) }
+  for agency in ["fire", "roads"] {
+    _ = application.update_review(agency, :received(1, 0, receipt))
+  }
+
   _ = application.amend(2, [("exits", "b"), ("access", "a")])
 
   approval = Decision {

@@ -243,7 +243,7 @@ spec fn is_message_for(
       (:answer(answer), :answer(sent)) =>
         sent.question == answer.question and sent.text == answer.text
       (:refer(_), :referral(referral)) => agencies.get(message.agency) is some(agency)
-        and application.is_full_referral(referral, state, agency)
+        and application.is_full_referral(referral, state, message.agency, agency)
       (:closed, :closed) => true
       else => false
     }
@@ -459,7 +459,8 @@ pub fn Docket.take_receipts(edit self, receipts: Map<Text, Receipt>) {
 
     if message.content is :referral(referral) and receipts.get(message.id()) is some(receipt) {
       // There's no review to update if the application has closed since.
-      _ = @update_review(message.application, message.agency, :received(referral.revision, receipt))
+      update = Update.received(referral.revision, referral.round, receipt)
+      _ = @update_review(message.application, message.agency, update)
     }
   }
 
@@ -476,6 +477,7 @@ spec fn took_receipts(
     after.applications.get(id)?.revision == before.applications.get(id)?.revision
       and identical(application_of(after, id).parts, application_of(before, id).parts)
       and identical(application_of(after, id).unreferred, application_of(before, id).unreferred)
+      and identical(application_of(after, id).referred_to, application_of(before, id).referred_to)
   }
 
   has_same_plans and every id: Text, agency: Text {
@@ -499,20 +501,23 @@ spec fn starts_clock(
   receipts: Map<Text, Receipt>,
 ) -> Bool {
   if now.received_on == was.received_on {
+    if now.received_again_at != was.received_again_at { return false }
     was.received_on is not none or every message in sent {
-      not refers(message, id, agency, was.revision) or not receipts.has(message.id())
+      not refers(message, id, agency, was.revision, was.round) or not receipts.has(message.id())
     }
   } else {
     was.received_on is none and any message in sent {
-      refers(message, id, agency, was.revision)
+      refers(message, id, agency, was.revision, was.round)
         and receipts.get(message.id()) is some(receipt)
         and now.received_on == receipt.day
+        and now.received_again_at
+          == if was.round > 0 { some(receipt.at) } else { was.received_again_at }
     }
   }
 }
 
-// Plans come to count as sent exactly if their referral has a receipt, and from that receipt's
-// time.
+// Plans come to count as sent exactly if their first referral has a receipt, and from that
+// receipt's time.
 spec fn dates_referrals(
   was: Review,
   now: Review,
@@ -523,12 +528,12 @@ spec fn dates_referrals(
 ) -> Bool {
   every plans: Revision {
     (any message in sent {
-      refers(message, id, agency, plans)
+      refers(message, id, agency, plans, 0)
         and receipts.get(message.id()) is some(receipt)
         and now.received_at.get(plans) == receipt.at
     })
       or (now.received_at.get(plans) == was.received_at.get(plans) and every message in sent {
-        not refers(message, id, agency, plans) or not receipts.has(message.id())
+        not refers(message, id, agency, plans, 0) or not receipts.has(message.id())
       })
   }
 }
@@ -537,18 +542,19 @@ spec fn review_of(docket: Docket, id: Text, agency: Text) -> Review? {
   application_of(docket, id).reviews.get(agency)
 }
 
-spec fn refers(message: Message, id: Text, agency: Text, revision: Int) -> Bool {
+spec fn refers(message: Message, id: Text, agency: Text, revision: Int, round: Int) -> Bool {
   message.application == id
     and message.agency == agency
     and message.content is :referral(referral)
     and referral.revision == revision
+    and referral.round == round
 }
 
 // Whether each review whose clock hasn't started has its referral waiting in the outbox.
 spec fn forgets_nobody(docket: Docket) -> Bool {
   every id: Text, agency: Text {
     if review_of(docket, id, agency) is some(waiting) and waiting.received_on is none {
-      any message in docket.outbox { refers(message, id, agency, waiting.revision) }
+      any message in docket.outbox { refers(message, id, agency, waiting.revision, waiting.round) }
     }
   }
 }

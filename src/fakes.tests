@@ -1,6 +1,6 @@
 // The register and the exchange as PROTOCOL.md describes them, with the agencies and applicants
 // that use them. They keep their own time, which only a test moves on.
-import json
+import json { Json }
 import time
 import server/scenarios { FakeResponse, PeerRequest, Peers, peer_address }
 import ./dates { march }
@@ -9,6 +9,8 @@ import ./dates { march }
 const page_size = 2
 
 pub data Delivery { body: Text, received_at: Moment }
+
+data Referral is Json { revision: Int, allowed_days: Int, parts: List<Text> }
 
 pub data HeldReport { body: Text, as_of: Moment }
 
@@ -120,7 +122,9 @@ fn Services.deliver(edit self, request: PeerRequest) -> FakeResponse {
     }
 
     summary = "{address} {request.text_at("type")}{number}"
-    expect not @inbox.has(summary)  // Nothing reaches an agency twice, under any id.
+
+    // Nothing reaches an agency twice, under any id.
+    expect not @inbox.has(summary) or @refers_another_part(request)
     @inbox.push(summary)
     @deliveries[id] = Delivery { body: request.body, received_at: @now }
   }
@@ -138,6 +142,15 @@ fn Services.deliver(edit self, request: PeerRequest) -> FakeResponse {
 
   if @loses_replies { return Trouble.drops.response() }
   FakeResponse { body: json.object().put("received_at", @deliveries[id].received_at).finish() }
+}
+
+// Whether it's a referral with a part that no referral of that revision has named to its agency.
+fn Services.refers_another_part(self, request: PeerRequest) -> Bool {
+  if request.text_at("type") != "referral" { return false }
+  referral = json.decode<Referral>(request.body)
+  earlier = @referrals_to(request.text_at("application"), request.text_at("agency"))
+    .filter(sent => sent.revision == referral.revision)
+  referral.parts.any(part => not earlier.any(sent => sent.parts.has(part)))
 }
 
 fn Services.keep_report(edit self, request: PeerRequest) -> FakeResponse {
@@ -182,20 +195,20 @@ pub fn Services.diary(self, application: Str, agency: Str) -> List<Text> {
   })
 }
 
-// Each referral that an agency has been sent, such as "revision 1, 5 days: trees ponds".
-pub fn Services.referrals(self, application: Str, agency: Str) -> List<Text> {
+fn Services.referrals_to(self, application: Str, agency: Str) -> List<Referral> {
   @deliveries.filter_map((_, delivery) => {
     message = json.parse(delivery.body)
     if message.at("application").text() != application { return none }
-    if message.at("agency").text() != agency or message.at("type").text() != "referral" {
-      return none
-    }
-
-    parts = message.at("parts").decode<List<Text>>().join(" ")
-    some(
-      "revision {message.at("revision").int()}, {message.at("allowed_days").int()} days: {parts}"
-    )
+    if message.at("agency").text() != agency { return none }
+    if message.at("type").text() != "referral" { return none }
+    some(json.decode<Referral>(delivery.body))
   })
+}
+
+// Each referral that an agency has been sent, such as "revision 1, 5 days: trees ponds".
+pub fn Services.referrals(self, application: Str, agency: Str) -> List<Text> {
+  @referrals_to(application, agency)
+    .map(sent => "revision {sent.revision}, {sent.allowed_days} days: {sent.parts.join(" ")}")
 }
 
 // The lines of the diary that are about a deadline.

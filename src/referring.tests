@@ -1,7 +1,7 @@
 // The real program, as the office refers applications by hand.
 import codec
 import json
-import server/scenarios { CommandResult, Peers, run_command, write_file }
+import server/scenarios { CommandResult, Peers, read_file_bytes, run_command, write_file }
 import ./fakes { Services }
 import ./main
 
@@ -223,5 +223,90 @@ test "a refer reopens a review of older plans, and an approval of those doesn't 
     run_daily(5, 5)
     expect Peers.referrals("DA-1", "fire")[1..] == ["revision 2, 10 days: exits"]
     expect Peers.shown("DA-1", "fire") == "in_review 2027-03-18" and Peers.notices() == []
+  })
+}
+
+// ## An agency that has gained a part
+
+// The config gives fire this part as well, and a `refer` names fire.
+fn refer_to_fire(part: Str) {
+  configure([fire.replace(`"exits"`, "\"exits\", \"{part}\""), roads, parks])
+  Peers.refer("DA-1", "fire")
+}
+
+test "an agency that has gained a part is referred the same plans again, once" {
+  with_referral(() => {
+    if each(true, false) { use_older_docket() }
+    for day in 4..=5 {
+      Peers.go_to(day)
+      refer_to_fire("signs")
+      run_daily(day, day)
+    }
+
+    expect Peers.diary("DA-1", "fire") == ["03-01 referral 1", "03-04 referral 1"]
+    expect Peers.delivered("2-fire")
+      == `{"type":"referral","id":"2-fire","application":"DA-1","agency":"fire",`
+        + `"revision":1,"allowed_days":10,"parts":["exits","signs"]}`
+    expect status_lines()[0] == "DA-1: fire in_review (due 2027-03-18); not referred: trees"
+  })
+}
+
+test "an agency can be referred a part that another already has" {
+  with_refer(() => {
+    run_daily(4, 4)
+    refer_to_fire("trees")
+    run_daily(5, 5)
+    expect Peers.referrals("DA-1", "fire")[1..] == ["revision 1, 10 days: exits trees"]
+    expect shown() == "in_review 2027-03-19, in_review 2027-03-11"
+  })
+}
+
+test "a part that an amendment left as it was isn't news to the agency that had it" {
+  with_referral(() => {
+    refer_to_fire("signs")
+    Peers.lodge("DA-1", 2, "exits=b signs=a trees=a")
+    Peers.refer("DA-1", "fire")
+    expect run_once().stderr.contains("ignored event 4")
+    expect Peers.referrals("DA-1", "fire")[1..]
+      == ["revision 1, 10 days: exits signs", "revision 2, 10 days: exits"]
+  })
+}
+
+test "an approval from before the new part arrived closes nothing, and brings no notice or pause" {
+  with_referral(() => {
+    backup = read_file_bytes("data/docket") else panic("it has been saved")
+    _ = Peers.ask("DA-1", "fire", 1)
+    Peers.decide("DA-1", "fire", 1, "approved")
+    if each(true, false) { expect run_once().exit_code == 0 }
+    refer_to_fire("signs")
+    run_daily(1, 1)
+    if each(true, false) { write_file("data/docket", backup) }
+    run_daily(2, 2)
+    expect Peers.shown("DA-1", "fire") == "in_review 2027-03-15"
+
+    Peers.decide("DA-1", "fire", 1, "objected")
+    run_daily(3, 3)
+    expect Peers.shown("DA-1", "fire") == "objected" and Peers.notices() == []
+    expect Peers.report_on("DA-1").contains(`"responded_on":"2027-03-03"`)
+  })
+}
+
+test "the receipt for an earlier referral of the same plans doesn't start the clock" {
+  with_refer(() => {
+    Peers.unknown_agency = "parks"
+    expect run_once().exit_code == 3
+
+    Peers.unknown_agency = none
+    Peers.refused_id = "3-parks"
+    configure([fire, roads, parks.replace("ponds", "signs")])
+    Peers.refer("DA-1", "parks")
+    expect run_once().exit_code == 3
+    Peers.decide("DA-1", "parks", 1, "approved")
+    expect run_once().exit_code == 3 and Peers.shown("DA-1", "parks") == "referring"
+
+    Peers.refused_id = none
+    run_daily(8, 12)
+    expect Peers.diary("DA-1", "parks")
+      == ["03-04 referral 1", "03-08 referral 1", "03-08 due 1 03-15", "03-12 reminder 1 03-15"]
   })
 }

@@ -17,6 +17,10 @@ const max_rounding = 1s
 // The register numbers each application's plans, and an amendment has a higher number.
 pub type Revision = Int where it >= 1
 
+// How many referrals of the same revision an agency had before this one. A `refer` sends it again
+// if the agency has gained a part.
+pub type Round = Size
+
 // The number that the exchange gave to a request for more information.
 pub type QuestionId = Int
 
@@ -46,11 +50,14 @@ pub type Standing = sound | in_doubt | not_counted
 
 pub type Review {
   pub readonly revision: Revision,  // the plans that the agency was last asked to review
+  pub readonly round: Round = 0,
   pub readonly allowed_days: AllowedDays,
   pub readonly opened_at: Moment?,  // the time of the event that opened it, if that was saved
   pub readonly received_on: Day? = none,
-  // When the exchange accepted each referral, of these plans or earlier ones.
+  // When the exchange accepted the first referral of these plans, and of each of the earlier ones.
   pub readonly received_at: Map<Revision, Moment> = Map(),
+  // When it accepted the latest referral, if that wasn't the first of these plans.
+  pub readonly received_again_at: Moment? = none,
   // A decision may be read before the receipt that shows whether it counts.
   pub readonly decisions: List<Decision> = [],
   pub readonly questions: List<Question> = [],
@@ -65,10 +72,12 @@ pub type Review {
   claim every method except [record_answer] { @answers == old @answers }
   claim every method except [record_decision] { @decisions == old @decisions }
   claim every method except [record_receipt] { identical(@received_at, old @received_at) }
-  claim every method except [reopen, record_receipt] { @received_on == old @received_on }
+  claim every method except [reopen, record_receipt] {
+    @received_on == old @received_on and @received_again_at == old @received_again_at
+  }
   claim every method except [reopen, record_chase] { identical(@told, old @told) }
   claim every method except [reopen] {
-    @revision == old @revision and @allowed_days == old @allowed_days
+    @revision == old @revision and @round == old @round and @allowed_days == old @allowed_days
   }
 
   claim every method {
@@ -85,9 +94,11 @@ pub fn Review.new(revision: Revision, allowed_days: AllowedDays, opened_at: Mome
 }
 
 // Starts the review again for a new referral. A question that's unanswered still needs its answer.
-pub fn Review.reopen(edit self, revision: Revision, allowed_days: AllowedDays) {
+pub fn Review.reopen(edit self, revision: Revision, allowed_days: AllowedDays, round: Round = 0) {
   @received_on = none
+  @received_again_at = none
   @revision = revision
+  @round = round
   @allowed_days = allowed_days
   @told = Told()
 }
@@ -105,28 +116,38 @@ pub fn Review.had_begun(self, at: Moment) -> Bool {
   @opened_at is not some(opened) or can_follow(at, opened)
 }
 
-// Notes when the exchange accepted the referral of these plans. If they're the latest, that starts
-// the clock.
-pub fn Review.record_receipt(edit self, revision: Revision, receipt: Receipt) {
-  claim took_receipt(old self, self, revision, receipt)
+// Notes when the exchange accepted a referral. If it's the latest, that starts the clock.
+pub fn Review.record_receipt(edit self, revision: Revision, round: Round, receipt: Receipt) {
+  claim took_receipt(old self, self, revision, round, receipt)
 
-  @received_at[revision] = receipt.at
-  if revision == @revision and @received_on is none { @received_on = receipt.day }
+  if round == 0 { @received_at[revision] = receipt.at }
+  if revision == @revision and round == @round and @received_on is none {
+    @received_on = receipt.day
+    if round > 0 { @received_again_at = receipt.at }
+  }
 }
 
-// A second receipt doesn't restart the clock, and one for other plans doesn't start it.
+// A second receipt doesn't restart the clock, and one for another referral doesn't start it.
 pub spec fn took_receipt(
   before: Review,
   after: Review,
   revision: Revision,
+  round: Round,
   receipt: Receipt,
 ) -> Bool {
-  starts_clock = before.received_on is none and revision == before.revision
+  starts_clock =
+    before.received_on is none and revision == before.revision and round == before.round
   differs_only_in_receipts(before, after)
     and after.received_on == (if starts_clock { some(receipt.day) } else { before.received_on })
+    and after.received_again_at
+      == (if starts_clock and round > 0 { some(receipt.at) } else { before.received_again_at })
     and every plans: Revision {
       after.received_at.get(plans)
-        == if plans == revision { some(receipt.at) } else { before.received_at.get(plans) }
+        == if plans == revision and round == 0 {
+          some(receipt.at)
+        } else {
+          before.received_at.get(plans)
+        }
     }
 }
 
@@ -135,6 +156,7 @@ pub spec fn differs_only_in_receipts(before: Review, after: Review) -> Bool {
     ..before,
     received_on: after.received_on,
     received_at: after.received_at,
+    received_again_at: after.received_again_at,
   })
 }
 
@@ -262,6 +284,12 @@ fn Review.had_received(self, decision: Decision) -> Bool {
   decision.at >= received - max_rounding
 }
 
+// Only its time shows which referral of one revision a decision is about. Rounding isn't allowed
+// for, since one that's made as the later referral arrives is about the earlier.
+fn Review.is_about_latest(self, decision: Decision) -> Bool {
+  decision.revision == @revision and (@received_again_at is not some(again) or again <= decision.at)
+}
+
 // The decision that closes the review. An agency may change its verdict, and `responded_on` is then
 // still the day of its first one.
 pub fn Review.decision(self) -> Decision? {
@@ -274,7 +302,7 @@ pub fn Review.decision(self) -> Decision? {
   }
 
   if @received_on is none { return none }
-  closing = @decisions.filter(made => made.revision == @revision and @had_received(made))
+  closing = @decisions.filter(made => @is_about_latest(made) and @had_received(made))
   latest = try closing.last()
   Decision { ..latest, responded_on: closing[0].responded_on }
 }
@@ -308,12 +336,13 @@ spec fn was_sent(review: Review, decision: Decision) -> Bool {
   }
 }
 
-// A review is only ever closed by a decision on the plans that it's now about, once they've
-// arrived.
+// A review is only ever closed by a decision on the plans that it's now about, once its latest
+// referral has arrived.
 pub spec fn closes(review: Review, decision: Decision) -> Bool {
   decision.revision == review.revision
     and review.received_on is not none
     and was_sent(review, decision)
+    and not (review.received_again_at is some(again) and decision.at < again)
 }
 
 spec fn drops(review: Review, decision: Decision, question: Question) -> Bool {

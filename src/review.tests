@@ -8,7 +8,7 @@ fn running_review() -> Review {
 }
 
 fn Review.receive(edit self, revision: Revision, day: Int) {
-  @record_receipt(revision, Receipt { at: noon(day), day: march(day) })
+  @record_receipt(revision, 0, Receipt { at: noon(day), day: march(day) })
 }
 
 fn Review.ask(edit self, id: QuestionId, revision: Revision, day: Int) {
