@@ -37,6 +37,7 @@ pub type Update =
 pub type Application {
   pub readonly revision: Int = 0,  // 0 until it has plans
   pub readonly parts: Parts = Map(),
+  pub readonly plans_event: Int? = none,  // the event that brought them, if that was saved
   pub readonly reviews: Map<Text, Review> = Map(),  // by the agency's name
   // Those of its parts that have been referred to nobody since they were last added or changed.
   pub readonly unreferred: Set<Text> = Set(),
@@ -83,6 +84,7 @@ pub fn Application.take_plans(
   edit self,
   revision: Revision,
   parts: Parts,
+  event: Int,
   lodged_at: Moment,
   agencies: Agencies,
 ) -> Map<Text, Referral> {
@@ -95,7 +97,7 @@ pub fn Application.take_plans(
     is_referral_of(referral, old self, revision, parts, agencies[name])
   }
 
-  claim took_plans(old self, self, revision, parts, lodged_at, agencies)
+  claim took_plans(old self, self, revision, parts, event, lodged_at, agencies)
 
   // No part slips by. It's listed, or it's in a referral, or it had been referred as it stands.
   claim every part, fingerprint in @parts {
@@ -148,6 +150,7 @@ pub fn Application.take_plans(
   @note_changed_parts(parts, agencies)
   @revision = revision
   @parts = parts
+  @plans_event = event
   referrals
 }
 
@@ -165,11 +168,12 @@ pub spec fn took_plans(
   after: Application,
   revision: Revision,
   parts: Parts,
+  event: Int,
   lodged_at: Moment,
   agencies: Agencies,
 ) -> Bool {
   if revision <= before.revision { return identical(after, before) }
-  if not lists_unreferred(before, after, agencies) { return false }
+  if after.plans_event != event or not lists_unreferred(before, after, agencies) { return false }
 
   // Each review that's referred is open and has all its days ahead of it, and no other is touched.
   after.revision == revision and after.parts == parts and every name: Text {
@@ -230,7 +234,7 @@ spec fn is_new_to(state: Application, part: Text, name: Text) -> Bool {
   state.unreferred.has(part) or state.referred_to.get(part)?.has(name) == false
 }
 
-spec fn next_round(before: Application, name: Text) -> Int {
+pub spec fn next_round(before: Application, name: Text) -> Int {
   earlier = before.reviews.get(name) else return 0
   if earlier.revision == before.revision { earlier.round + 1 } else { 0 }
 }
@@ -265,6 +269,7 @@ pub spec fn took_refer(
   if not can_refer(before, name, agency) { return identical(after, before) }
   after.revision == before.revision
     and identical(after.parts, before.parts)
+    and after.plans_event == before.plans_event
     and after.reviews.get(name) is some(review)
     and is_fresh(review, before.revision, next_round(before, name), agency)
     and keeps_history(before.reviews.get(name), review, at)

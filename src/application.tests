@@ -10,7 +10,7 @@ fn agencies() -> Agencies {
 
 // Returns the agencies that are sent a referral.
 fn Application.amend(edit self, revision: Revision, parts: List<(Text, Text)>) -> List<Text> {
-  @take_plans(revision, Map.of_pairs(parts), noon(1), agencies()).keys()
+  @take_plans(revision, Map.of_pairs(parts), revision, noon(1), agencies()).keys()
 }
 
 fn lodged() -> Application {
@@ -30,7 +30,7 @@ test "an amendment is referred for the parts that it changes, adds or removes" {
 test "a referral lists only the agency's parts that changed" {
   var application = lodged()
   parts: Parts = Map.of_pairs([("exits", "b"), ("access", "a"), ("drains", "a")])
-  expect application.take_plans(2, parts, noon(1), agencies())["fire"]
+  expect application.take_plans(2, parts, 2, noon(1), agencies())["fire"]
     == Referral { revision: 2, allowed_days: 5, parts: ["exits"] }
 }
 

@@ -27,8 +27,8 @@ pub type Docket {
   // Earlier versions didn't keep each application's unreferred parts.
   pub readonly knows_unreferred: Bool = false,
 }
-  // Only an item that's newer than all before it in its feed can cause a message, so an id is never
-  // used again, even once its message has left the outbox.
+  // Only an item that's newer than all before it in its feed can cause a message, so an id with
+  // that item's number is never used again, even once its message has left the outbox.
   claim every method {
     @last_event >= old @last_event and @last_response >= old @last_response
   }
@@ -140,8 +140,7 @@ pub fn Docket.take_event(
   // No message that's waiting is lost or changed.
   claim @outbox.size >= (old @outbox).size and @outbox[..(old @outbox).size] == old @outbox
 
-  // Each agency that's owed a message gets exactly one, under this event's number, and no other
-  // message is queued.
+  // Each agency that's owed a message gets exactly one, and no other message is queued.
   claim every agency: Text {
     queued(old self, self).count(message => message.agency == agency)
       == if is_owed_message(old self, event, agencies, agency) { 1 } else { 0 }
@@ -162,7 +161,8 @@ pub fn Docket.take_event(
     :plans(plans) => {
       edit amended = @applications.get_or_insert(event.application, Application())
       if plans.revision <= amended.revision { return :outdated }
-      for agency, referral in amended.take_plans(plans.revision, plans.parts, event.at, agencies) {
+      referrals = amended.take_plans(plans.revision, plans.parts, event.seq, event.at, agencies)
+      for agency, referral in referrals {
         @outbox.push(message_for(event, agency, :referral(referral)))
       }
     }
@@ -184,7 +184,12 @@ pub fn Docket.take_event(
       edit referred = @applications.get(event.application) else return :unmatched
       agency = agencies.get(refer.agency) else return :no_agency
       referral = referred.take_refer(refer.agency, agency, event.at) catch reason { return reason }
-      @outbox.push(message_for(event, refer.agency, :referral(referral)))
+      var message = message_for(event, refer.agency, :referral(referral))
+
+      // A docket that's rebuilt by today's config refers these plans as it reads them. With the
+      // same id, the exchange takes that for a repeat, and the clock keeps its start.
+      if referral.round == 0 and referred.plans_event is some(lodged) { message.cause = lodged }
+      @outbox.push(message)
     }
     :closed => {
       closed = @applications.swap_remove(event.application) else return :unmatched
@@ -235,7 +240,9 @@ spec fn is_message_for(
   agencies: Agencies,
 ) -> Bool {
   state = application_of(before, event.application)
-  message.cause == event.seq
+  is_first_refer =
+    event.change.value is :refer(_) and application.next_round(state, message.agency) == 0
+  message.cause == (if is_first_refer { state.plans_event else event.seq } else { event.seq })
     and message.application == event.application
     and match (event.change.value, message.content) {
       (:plans(plans), :referral(referral)) => agencies.get(message.agency) is some(agency)
@@ -263,6 +270,7 @@ spec fn took_event(
         now,
         plans.revision,
         plans.parts,
+        event.seq,
         event.at,
         agencies,
       )

@@ -42,6 +42,7 @@ pub data Question { revision: Int, text: Text }
 pub data Decision { revision: Int, verdict: Verdict, comment: Text? }
 
 // `cause` is the number of the register's event that caused it, or for a notice, of the response.
+// An agency's first referral of some plans goes by their event, even if a `refer` sent it.
 pub data Message { cause: Int, application: Text, agency: Text, content: Content }
 pub Message is Bytes { cause as "event" }
 
@@ -67,8 +68,8 @@ data Envelope<T> { id: Text, application: Text, agency: Text, content: format.Fl
 Envelope<T: Json> is Json
 
 pub Message is Sendable {
-  // An event or a response causes at most one message for each agency, so this is unique, and it
-  // comes out the same after any retry, restart or rebuild.
+  // An event or a response is the cause of at most one message for each agency, so this is unique,
+  // and it comes out the same after any retry, restart or rebuild.
   fn id(self) -> Text {
     if @content is :not_counted(_) { "response-{@cause}-{@agency}" } else { "{@cause}-{@agency}" }
   }

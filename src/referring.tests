@@ -1,7 +1,9 @@
 // The real program, as the office refers applications by hand.
 import codec
 import json
-import server/scenarios { CommandResult, Peers, read_file_bytes, run_command, write_file }
+import server/scenarios {
+  CommandResult, Peers, read_file_bytes, remove_file, run_command, write_file,
+}
 import ./fakes { Services }
 import ./main
 
@@ -308,5 +310,33 @@ test "the receipt for an earlier referral of the same plans doesn't start the cl
     run_daily(8, 12)
     expect Peers.diary("DA-1", "parks")
       == ["03-04 referral 1", "03-08 referral 1", "03-08 due 1 03-15", "03-12 reminder 1 03-15"]
+  })
+}
+
+// ## Restarts
+
+test "a docket that's rebuilt doesn't repeat a refer's referral, or restart its clock" {
+  with_refer(() => {
+    run_daily(4, 7)
+    remove_file("data/docket")
+    run_daily(8, 8)
+    expect Peers.referrals("DA-1", "parks") == ["revision 1, 5 days: trees"]
+    expect status_lines()[0] == with_parks
+  })
+}
+
+test "whatever fails, each refer's referral arrives once, and starts its clock on that day" {
+  set_time_limit(120s)
+  with_refer(() => {
+    Peers.decide("DA-1", "fire", 1, "approved")
+    refer_to_fire("signs")
+    _ = simulate(run_once)
+    fire_due = if Peers.referrals("DA-1", "fire").size == 2 { 18 } else { 19 }
+    parks_due = if Peers.referrals("DA-1", "parks").size == 1 { 11 } else { 12 }
+
+    run_daily(5, 5)
+    expect Peers.referrals("DA-1", "fire").size == 2 and Peers.referrals("DA-1", "parks").size == 1
+    expect shown() == "in_review 2027-03-{fire_due}, in_review 2027-03-{parks_due}"
+    expect Peers.unreferred_parts("DA-1") == [] and Peers.notices() == []
   })
 }
