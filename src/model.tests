@@ -73,6 +73,7 @@ fn Schedule.latest_day(self, due: Int, today: Int) -> Int? {
 type Step =
   | pass_days(FewDays)
   | amend(Part)
+  | refer(Agency)
   | ask(Agency)
   | answer(Agency)
   | answer_and_then_ask(Agency)
@@ -179,18 +180,27 @@ fn Model.amend(edit self, part: Part) {
   @fingerprints[Int(part)] = @revision
   @lodge()
   for agency in Agency.all {
-    if not covers(agency, part) { continue }
-    edit clock = @clocks[Int(agency)]
-    clock = Countdown {
-      revision: @revision,
-      queued: clock.queued,
-      delivered: clock.delivered,
-      days_left: agency.days,
-      questions: clock.questions,
-    }
-
-    @referrals.push("A {agency.name} referral {@revision}")
+    if covers(agency, part) { @reopen(agency) }
   }
+}
+
+// The config never changes here, so an agency that has the latest plans has all its parts.
+fn Model.refer(edit self, agency: Agency) {
+  Peers.refer("A", agency.name)
+  if @clocks[Int(agency)].revision != @revision { @reopen(agency) }
+}
+
+fn Model.reopen(edit self, agency: Agency) {
+  edit clock = @clocks[Int(agency)]
+  clock = Countdown {
+    revision: @revision,
+    queued: clock.queued,
+    delivered: clock.delivered,
+    days_left: agency.days,
+    questions: clock.questions,
+  }
+
+  @referrals.push("A {agency.name} referral {@revision}")
 }
 
 fn Model.ask(edit self, agency: Agency) {
@@ -255,6 +265,7 @@ fn Model.play(edit self, step: Step) {
       Peers.go_to(@today)
     }
     :amend(part) => @amend(part)
+    :refer(agency) => @refer(agency)
     :ask(agency) => @ask(agency)
     :answer(agency) => if @clocks[Int(agency)].questions.pop() is some((number, _)) {
       Peers.answer("A", agency.name, number)

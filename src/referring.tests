@@ -340,3 +340,101 @@ test "whatever fails, each refer's referral arrives once, and starts its clock o
     expect Peers.unreferred_parts("DA-1") == [] and Peers.notices() == []
   })
 }
+
+// ## Any order of edits and refers
+
+type Agency = fire | parks
+type Part = exits | signs | trees
+type Parts = List<Part> where it.size <= 3
+
+type Turn = amend(Part) | remove(Part) | cover(Agency, Parts) | refer(Agency) | approve(Agency)
+
+type Turns = List<Turn> where it.size <= 20
+
+// What one agency should have, as it sees things.
+data Desk {
+  covers: List<Part> = [],
+  seen: List<Part> = [],  // the parts that it has been sent as they now stand
+  revision: Int = 0,
+  referrals: List<Text> = [],
+  has_approved: Bool = false,
+}
+
+fn Desk.receive(edit self, revision: Int, parts: [Part]) {
+  if parts.is_empty() { return }
+  @referrals.push("revision {revision}, 10 days: {parts.map(part => part.name).join(" ")}")
+  @seen.extend(parts)
+  @revision = revision
+  @has_approved = false
+}
+
+data Office {
+  revision: Int = 1,
+  plans: Map<Part, Text> = Map.of(Part.all, part => (part, "a")),  // each part's fingerprint
+  desks: List<Desk> = [Desk { covers: [:exits] }, Desk {}],        // by agency
+}
+
+fn Office.lodge(edit self, changed: Part) {
+  @revision += 1
+  Peers.lodge("DA-1", @revision, @plans.map((part, print) => "{part.name}={print}").join(" "))
+  for edit desk in @desks {
+    desk.seen.retain(part => part != changed)
+    desk.receive(@revision, desk.covers.filter(part => part == changed))
+  }
+}
+
+fn Office.play(edit self, turn: Turn) {
+  match turn {
+    :amend(part) => {
+      @plans[part] = "{@revision + 1}"
+      @lodge(part)
+    }
+    :remove(part) => if @plans.swap_remove(part) is not none { @lodge(part) }
+    :cover(agency, parts) => @desks[Int(agency)].covers = parts
+    :refer(agency) => {
+      Peers.refer("DA-1", agency.name)
+      edit desk = @desks[Int(agency)]
+      parts = desk.covers.filter(part => @plans.has(part))
+      is_repeat = desk.revision == @revision and parts.all(part => desk.seen.has(part))
+      if not is_repeat { desk.receive(@revision, parts) }
+    }
+    :approve(agency) => {
+      edit desk = @desks[Int(agency)]
+      Peers.decide("DA-1", agency.name, max(desk.revision, 1), "approved")
+      desk.has_approved = true
+    }
+  }
+}
+
+fn Office.run_and_compare(self) {
+  agencies = Agency.all.map(agency => {
+    parts = json.encode(@desks[Int(agency)].covers.map(part => part.name))
+    "\"{agency.name}\": \{\"days\": 10, \"parts\": {parts}}"
+  })
+
+  configure([agencies.join(",")])
+  expect run_once().exit_code == 0
+  unseen = @plans.keys().filter(part => not @desks.any(desk => desk.seen.has(part)))
+  expect Peers.unreferred_parts("DA-1") == unseen.map(part => copy part.name).sorted()
+  for agency in Agency.all {
+    desk = @desks[Int(agency)]
+    expect Peers.referrals("DA-1", agency.name) == desk.referrals
+    if desk.revision > 0 {
+      expect (Peers.shown("DA-1", agency.name) == "approved") == desk.has_approved
+    }
+  }
+}
+
+test "however plans and the config change, a refer sends what's new, and no old approval stands" (
+  turns: Turns,
+) {
+  set_time_limit(120s)
+  with_referral(() => {
+    var office = Office {}
+    office.desks[Int(Agency.fire)].receive(1, [:exits])
+    for turn in turns {
+      office.play(turn)
+      office.run_and_compare()
+    }
+  })
+}
