@@ -23,6 +23,7 @@ Each event has a `seq`, the time `at` which it happened, an `application` and a 
 |-|-|-|
 | `plans` | `revision`, `parts` | The first plans, or amended ones with a higher `revision` (from 1). `parts` maps the name of every part to a fingerprint, such as a hash, that changes when the part does |
 | `answer` | `agency`, `question`, `text` | The applicant answered the question with that number |
+| `refer` | `agency` | The office wants that agency to review the latest plans |
 | `closed` | | The application was decided or withdrawn. This is its last event |
 
     {"seq": 1, "at": "2027-03-01T09:00:00Z", "application": "DA-1", "type": "plans",
@@ -30,6 +31,17 @@ Each event has a `seq`, the time `at` which it happened, an `application` and a 
 
 An answer ends a pause only if it names both the question and the agency that asked it. Any other is
 logged, and is still passed on to the agency that it names, if that agency has a review.
+
+    {"seq": 2, "at": "2027-03-04T09:00:00Z", "application": "DA-1", "type": "refer", "agency": "parks"}
+
+A `refer` sends that agency a referral with its full days, which opens or reopens its review. The days
+and parts are those of the worker's config when it reads the event. The application's `revision` stays
+as it is. One whose `agency` is missing or isn't text is malformed, so the worker treats the feed as
+down. It's logged and ignored, for good, if:
+- the application isn't open,
+- the config has no such agency,
+- the plans have none of that agency's parts, or
+- the agency has already been referred that revision, and each of those parts as it now stands.
 
 ### `POST /reports`
 Says where all of an application's reviews stand. Any 2xx reply will do.
@@ -52,7 +64,7 @@ Says where all of an application's reviews stand. Any 2xx reply will do.
 - `chased_on` is the office's date when the exchange last accepted a `reminder` or an `overdue` for that
   review. It's left out until there's been one, and stays, whatever the status, until the review reopens.
 - `questions` are those that the applicant has yet to answer.
-- `unreferred_parts` are the parts of the latest plans that were referred to nobody when they were
+- `unreferred_parts` are the parts of the latest plans that have been referred to nobody since they were
   last added or changed, in code point order. It's `[]` if there are none.
 
 ## The exchange
@@ -74,13 +86,16 @@ Sends a message to an agency. It has an `id`, an `application`, an `agency` and 
 
 | `type` | Other fields | Meaning |
 |-|-|-|
-| `referral` | `revision`, `allowed_days`, `parts` | Review these plans, in place of any earlier ones. `parts` lists those of the agency's that are new, changed or removed |
+| `referral` | `revision`, `allowed_days`, `parts` | Review these plans, in place of any earlier ones. `parts` lists those of the agency's that are new, changed or removed, or for a `refer`, all of its parts that the plans have. They're in the config's order |
 | `answer` | `question`, `text` | The applicant's answer |
 | `closed` | | No more is needed for this application |
 | `not_counted` | `response`, `revision` | The response with that `seq` didn't count, so it stopped no clock. `revision` is that of the agency's latest referral, which is the one that a decision has to name |
 | `due` | `revision`, `due_on`, `as_of` | The last day to respond. It follows each referral, and each change of that date, even back to an earlier one |
 | `reminder` | `revision`, `due_on` | That day is near, or has come |
 | `overdue` | `revision`, `due_on` | That day has passed with no decision that counts. It may be said again on later days |
+
+A `refer` can bring a second referral with the same `revision`, if it has a part that's new to the
+agency. The agency then has to decide again: only a decision from then on closes its review.
 
 An agency's messages about an application are sent in order. It gets one `not_counted` for a response
 that can't be read, and for a decision that names plans which it hadn't been sent by then. NOTES.md

@@ -1,5 +1,6 @@
 #!/usr/bin/env python3
 # Runs the built program, $PROGRAM, on a large office's backlog over real HTTP, and kills it partway.
+import json
 import os
 import signal
 import subprocess
@@ -29,10 +30,12 @@ services.last_time = noon_on(date.today() + timedelta(days=2))  # So no day ends
 services.handle_error = lambda *_: None  # The kill breaks connections.
 ids = [f"DA-{number}" for number in range(COUNT)]
 workers = []
+config = json.loads((DEMO / "config.json").read_text())
 
 
 def start_worker():
-    command = [PROGRAM, "run", "--config", DEMO / "config.json", "--data", "data", "--every", "200ms"]
+    Path("config.json").write_text(json.dumps(config))
+    command = [PROGRAM, "run", "--config", "config.json", "--data", "data", "--every", "200ms"]
     with open("log", "a") as log:
         workers.append(subprocess.Popen(command, stderr=log))
     return workers[-1]
@@ -68,7 +71,7 @@ def all_chased(agency, day):
 
 def lodge(revision, exits):
     for each in ids:
-        parts = {"exits": exits, "access": "a", "drains": "a", "trees": "a"}
+        parts = {"exits": exits, "access": "a", "drains": "a", "ponds": "a", "trees": "a"}
         services.add("register", application=each, type="plans", revision=revision, parts=parts)
 
 
@@ -117,20 +120,31 @@ try:
 
     worker.send_signal(signal.SIGTERM)
     assert worker.wait(10) == 0
+
+    # The office adds an agency, and refers everything to it twice over.
+    config["agencies"]["parks"] = {"days": 5, "parts": ["ponds"]}
+    for each in ids + ids:
+        services.add("register", application=each, type="refer", agency="parks")
+    worker = start_worker()
+    wait_until("referred by hand", lambda: all_show(fire="overdue", roads="approved", water="overdue",
+                                                    parks="in_review"))
+
+    worker.send_signal(signal.SIGTERM)
+    assert worker.wait(10) == 0
 finally:
     for worker in workers:
         worker.kill()
 
 
 referrals = sent("referral", "application", "agency", "revision")
-assert len(referrals) == 4 * COUNT and set(referrals.values()) == {1}
+assert len(referrals) == 5 * COUNT and set(referrals.values()) == {1}
 assert sent("not_counted", "agency", "revision") == {("water", 1): 2 * COUNT}
 assert len(sent("not_counted", "response")) == 2 * COUNT
 
 assert sent("due", "agency", "revision") == {("fire", 1): COUNT, ("fire", 2): COUNT, ("water", 1): COUNT}
 assert sent("reminder", "agency", "revision") == {("fire", 2): COUNT}
 assert sent("overdue", "agency", "revision") == {("fire", 2): COUNT, ("water", 1): COUNT}
-assert len(services.messages) == 13 * COUNT
+assert len(services.messages) == 14 * COUNT
 
 status = subprocess.check_output([PROGRAM, "status", "--data", "data"], text=True)
 assert status.count("fire overdue") == COUNT and "waiting to be sent: 0" in status
