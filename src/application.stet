@@ -154,12 +154,46 @@ pub fn Application.take_plans(
   referrals
 }
 
-// A part that's new or changed goes to the agencies that now cover it, whoever had it before.
 fn Application.note_changed_parts(edit self, parts: Parts, agencies: Agencies) {
-  @referred_to.retain((part, _) => parts.has(part))
+  claim every part, _ in parts { tracks_plans(old self, self, parts, agencies, part) }
+
   for part, fingerprint in parts {
-    if @parts.get(part) == fingerprint { continue }
-    @referred_to[part] = agencies.keys().filter(name => agencies[name].parts.has(part))
+    invariant every other, _ in parts {
+      if _rest.has(other) {
+        @referred_to.get(other) == (old @referred_to).get(other)
+      } else {
+        tracks_plans(old self, self, parts, agencies, other)
+      }
+    }
+
+    if @parts.get(part) != fingerprint { @referred_to[part] = agencies_for(part, agencies) }
+  }
+
+  @referred_to.retain((part, _) => parts.has(part))
+}
+
+fn agencies_for(part: Text, agencies: Agencies) -> List<Text> {
+  claim every name: Text {
+    result.has(name) == (agencies.get(name) is some(agency) and agency.parts.has(part))
+  }
+
+  agencies.keys().filter(name => agencies[name].parts.has(part))
+}
+
+// A part that's new or changed goes to the agencies that now cover it, whoever had it before.
+spec fn tracks_plans(
+  before: Application,
+  after: Application,
+  parts: Parts,
+  agencies: Agencies,
+  part: Text,
+) -> Bool {
+  if before.parts.get(part) == parts.get(part) {
+    after.referred_to.get(part) == before.referred_to.get(part)
+  } else {
+    after.referred_to.get(part) is some(names) and every name: Text {
+      names.has(name) == (agencies.get(name) is some(agency) and agency.parts.has(part))
+    }
   }
 }
 
@@ -173,6 +207,10 @@ pub spec fn took_plans(
   agencies: Agencies,
 ) -> Bool {
   if revision <= before.revision { return identical(after, before) }
+  if any part, _ in parts { not tracks_plans(before, after, parts, agencies, part) } {
+    return false
+  }
+
   if after.plans_event != event or not lists_unreferred(before, after, agencies) { return false }
 
   // Each review that's referred is open and has all its days ahead of it, and no other is touched.
@@ -207,6 +245,16 @@ pub fn Application.take_refer(edit self, name: Text, agency: Agency, at: Moment)
   claim if succeeds { is_full_referral(result, old self, name, agency) }
   claim took_refer(old self, self, name, agency, at)
 
+  // Asking twice never sends twice, or gives the days over again.
+  claim not can_refer(self, name, agency)
+
+  // No part leaves the list without being sent, and no earlier decision stands for what's sent.
+  claim every part in old @unreferred {
+    @unreferred.has(part) or (succeeds and result.parts.has(part))
+  }
+
+  claim if succeeds { @reviews[name].decision() is none }
+
   parts = agency.parts.filter(part => @parts.has(part))
   revision = Revision.of(@revision) else fail Outcome.no_parts
   if parts.is_empty() { fail Outcome.no_parts }
@@ -220,9 +268,21 @@ pub fn Application.take_refer(edit self, name: Text, agency: Agency, at: Moment)
 
   edit review = @reviews.get_or_insert(name, Review(revision, agency.days, at))
   review.reopen(revision, agency.days, round)
-  for part in unsent { @referred_to.get_or_insert(part, []).push(name) }
+  @note_referred(unsent, name)
   @unreferred.retain(part => not parts.has(part))
   Referral { revision, allowed_days: agency.days, parts, round }
+}
+
+fn Application.note_referred(edit self, parts: [Text], name: Text) {
+  claim every part: Text { tracks_refer(old self, self, name, part, parts.has(part)) }
+
+  for index, part in parts {
+    invariant every other: Text {
+      tracks_refer(old self, self, name, other, parts[..index].has(other))
+    }
+
+    @referred_to.get_or_insert(part, []).push(name)
+  }
 }
 
 // Whether it's known that this part, as it now stands, hasn't been referred to that agency.
@@ -239,6 +299,7 @@ pub spec fn next_round(before: Application, name: Text) -> Int {
   if earlier.revision == before.revision { earlier.round + 1 } else { 0 }
 }
 
+// The plans have a part of the agency's, and either their revision or that part is new to it.
 pub spec fn can_refer(before: Application, name: Text, agency: Agency) -> Bool {
   before.revision >= 1 and any part in agency.parts {
     before.parts.has(part) and (next_round(before, name) == 0 or is_new_to(before, part, name))
@@ -276,10 +337,30 @@ pub spec fn took_refer(
     and (every other: Text {
       other == name or identical(after.reviews.get(other), before.reviews.get(other))
     })
+    and (every part: Text {
+      is_added = agency.parts.has(part) and before.parts.has(part) and is_new_to(before, part, name)
+      tracks_refer(before, after, name, part, is_added)
+    })
     and every part: Text {
       after.unreferred.has(part)
         == (before.unreferred.has(part) and not (agency.parts.has(part) and before.parts.has(part)))
     }
+}
+
+spec fn tracks_refer(
+  before: Application,
+  after: Application,
+  name: Text,
+  part: Text,
+  is_added: Bool,
+) -> Bool {
+  if is_added {
+    after.referred_to.get(part) is some(names) and every other: Text {
+      names.has(other) == (other == name or before.referred_to.get(part)?.has(other) == true)
+    }
+  } else {
+    after.referred_to.get(part) == before.referred_to.get(part)
+  }
 }
 
 // For plans that an earlier version read. An agency that has no review was sent nothing, whatever

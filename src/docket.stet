@@ -56,10 +56,14 @@ pub type Docket {
     if forgets_nobody(old self) { forgets_nobody(self) }
   }
 
+  claim every method {
+    if numbers_plans(old self) { numbers_plans(self) }
+  }
+
 pub Docket is Bytes { is_saved = true }
 
 pub fn Docket.new(take calendar: Calendar) -> Docket {
-  claim forgets_nobody(result)
+  claim forgets_nobody(result) and numbers_plans(result)
 
   Docket { calendar, knows_unreferred: true }
 }
@@ -150,6 +154,18 @@ pub fn Docket.take_event(
     is_message_for(message, old self, event, agencies)
   }
 
+  // Each message uses up an id that was spare, and no id becomes spare again.
+  claim if numbers_plans(old self) {
+    every message in queued(old self, self) {
+      is_spare(old self, message.cause, message.agency)
+        and not is_spare(self, message.cause, message.agency)
+    }
+  }
+
+  claim every cause: Int, agency: Text {
+    if is_spare(self, cause, agency) { is_spare(old self, cause, agency) }
+  }
+
   // It has its effect on its own application, and on no other.
   claim if event.seq > old @last_event { took_event(old self, self, event, day, agencies) }
   claim keeps_others(old self, self, event.application)
@@ -213,6 +229,25 @@ spec fn queued(before: Docket, after: Docket) -> [Message] {
 
 spec fn application_of(docket: Docket, id: Text) -> Application {
   docket.applications.get(id) else Application()
+}
+
+// Each application's plans came in an event of their own, which has been taken.
+spec fn numbers_plans(docket: Docket) -> Bool {
+  every id: Text, other: Text {
+    if application_of(docket, id).plans_event is some(event) {
+      event <= docket.last_event
+        and (other == id or application_of(docket, other).plans_event != event)
+    }
+  }
+}
+
+// Whether an event's number may yet be used for a message to that agency. It's either still to be
+// taken, or brought an application's latest plans, which that agency hasn't been referred.
+spec fn is_spare(docket: Docket, event: Int, agency: Text) -> Bool {
+  event > docket.last_event or any id: Text {
+    application_of(docket, id).plans_event == event
+      and application.next_round(application_of(docket, id), agency) == 0
+  }
 }
 
 spec fn is_owed_message(
@@ -483,6 +518,7 @@ spec fn took_receipts(
 ) -> Bool {
   has_same_plans = every id: Text {
     after.applications.get(id)?.revision == before.applications.get(id)?.revision
+      and application_of(after, id).plans_event == application_of(before, id).plans_event
       and identical(application_of(after, id).parts, application_of(before, id).parts)
       and identical(application_of(after, id).unreferred, application_of(before, id).unreferred)
       and identical(application_of(after, id).referred_to, application_of(before, id).referred_to)
