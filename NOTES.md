@@ -8,6 +8,9 @@
 - **Should any other `refer` reopen a review that its agency already has?** It does, since the ticket
   gives the agency its full days and all its parts. So an approval has to be given again, even if the
   only news is a higher revision that changed none of that agency's parts.
+- **Are README.md's limits on a rebuild acceptable for a `refer`?** A rebuild goes by today's config, and
+  a `refer` usually follows an edit of it. So a rebuild can repeat the referral of plans that an earlier
+  version read, or undo a second referral of one revision. A backup from after the edit does neither.
 
 ## Rules that must always hold
 1. An agency gets exactly its allowed working days, not counting the days when it's paused.

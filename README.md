@@ -54,6 +54,21 @@ overdue notice, as in `fire overdue (due 2027-03-15, chased 2027-03-16)`.
 | 2 | An option, a variable or the config is wrong |
 | 3 | `--once` left work for the next run, as when a service is down or a signal cut it short |
 
+## Getting an unreferred part reviewed
+Say that `status` shows `not referred: trees` for DA-1.
+1. Give `trees` to an agency in the config, such as `"parks": {"days": 5, "parts": ["trees"]}`.
+2. **Restart the worker,** so that it has that config, and take a backup. Nothing is referred yet.
+3. Have the register add a `refer` event for each application that parks should review. In the demo:
+
+       curl -sS $REGISTER_URL/feed -d '{"application": "DA-1", "type": "refer", "agency": "parks"}'
+
+The next pass sends parks the latest plans, with its full days, and `trees` comes off the list. If the
+worker reads the `refer` before it has the new config, it logs and ignores it, so add another.
+
+An agency that already has a review starts it again, for all of its parts, and has to decide again.
+But a `refer` is ignored if the agency already has that revision and all those parts, so a repeated
+one does no harm.
+
 ## What to back up
 Back up the file `docket` in the data folder, along with the config. It's replaced whole, so it can be
 copied while the worker runs. A copy that's put back catches up from the feeds.
@@ -69,7 +84,11 @@ A rebuilt docket can't know what was sent before, so it has these limits too:
 - It counts a decision that named plans before they were lodged, if their referral followed within a
   second, although the agency may have been told otherwise. That takes two passes within that second.
 - If an agency has since been given another part, it can take that part as referred, though the
-  exchange ignores the repeated referral.
+  exchange ignores the repeated referral. If a `refer` had sent it that revision a second time, its clock
+  goes back to the first, and a decision from between the two closes the review.
+- An agency that has since been added is referred all the plans that it would have been, with or without
+  a `refer`, and a `refer` that was ignored may now be carried out. The referral that a `refer` sent isn't
+  repeated, unless those plans were first read by a version from before `refer`.
 
 These apply to chasing, whether the docket is rebuilt or put back:
 - It may lose `chased_on`, and repeat one `due` for each review.
@@ -98,6 +117,12 @@ Proved, for every input, of the calls that return:
   or for one on those plans or earlier ones while that referral has no receipt.
 - **Amendments.** Newer plans open or reopen exactly the reviews that cover a changed part, with
   their full days. A review is only closed by a decision on the plans that it's now about.
+- **Referring by hand.** A `refer` queues a referral exactly if the application is open, the config has
+  the agency, the plans have a part of its own, and either their revision or such a part is new to it.
+  The referral has the latest revision, the full days and all those parts, and just those come off the
+  unreferred list. The review is left as an amendment would leave it, and the plans, the other reviews and
+  the other applications are unchanged. The same `refer` again, by the same config, changes nothing.
+  If a revision is referred twice, no decision from before the second receipt closes the review.
 - **Parts.** When plans are read, each part is listed as unreferred, or is in a referral, or is
   unchanged and wasn't listed before. A new or changed part is listed exactly if no agency covers it.
 - **Referrals.** An event queues one message for each agency that's owed one, with the right
@@ -131,7 +156,8 @@ Where the proofs stop:
   The limits of a rebuild are above.
 - Earlier versions didn't save the times of receipts. In their dockets, the plans that had been
   referred count as sent once they were lodged, and in the first version's, so does any earlier
-  revision.
+  revision. Nor did they save which agencies a part went to, so a `refer` takes one that isn't listed as
+  unreferred to have gone to each agency that has a review.
 
 Checked at run time: that each feed page is well formed and in order, and the docket's checksum.
 
@@ -145,6 +171,7 @@ Only tested:
 - That a review's `due` goes before its reminder or overdue notice, that their receipts are recorded,
   and so that a finished pass leaves each agency with the register's date.
 - That chasing fits in the time between passes.
+- That a rebuild doesn't repeat a `refer`'s referral.
 - Finding the answers that match no question.
 - The log, retries, stopping, and that calls which fail don't hold up the others.
 - Writing the docket to disk, refusing a damaged one, and reading those of earlier versions.
