@@ -621,6 +621,7 @@ pub fn Docket.chases_owed(self, agencies: Agencies, now: Moment) -> List<ChaseMe
   held_up = Set.of(@outbox.map(message => message.address()))
   var owed = List<ChaseMessage>()
   for id, state in @applications {
+    // The applications that are done have all that they're owed.
     invariant every done: Text, name: Text {
       _rest.has(done) or has_all_owed(owed, self, done, name, agencies, now)
     }
