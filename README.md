@@ -66,8 +66,8 @@ The next pass sends parks the latest plans, with its full days, and `trees` come
 worker reads the `refer` before it has the new config, it logs and ignores it, so add another.
 
 An agency that already has a review starts it again, for all of its parts, and has to decide again.
-But a `refer` is ignored if the agency already has that revision and all those parts, so a repeated
-one does no harm.
+But a `refer` is ignored if the agency already has that revision and all those parts. So a repeated
+one does no harm, unless the plans were amended in between, even in another agency's part.
 
 ## What to back up
 Back up the file `docket` in the data folder, along with the config. It's replaced whole, so it can be
@@ -104,42 +104,44 @@ These apply to chasing, whether the docket is rebuilt or put back:
 Proved, for every input, of the calls that return:
 - **Deadlines.** A deadline is the day on which exactly the allowed number of working days has
   passed, leaving out pauses. No edit of the calendar turns a day that has passed into a working day.
-- **Pauses.** Each question pauses its review from the day it was asked. Only two things end that:
-  the first answer to it that isn't dated over five minutes before it, or that agency's later
-  decision on the same plans or newer ones. Reopening a review keeps its questions and answers.
+- **Pauses.** An agency's question pauses its review from the day it was asked, unless it's from before
+  the review opened. Only two things end the pause: the first answer to it, or a later decision of that
+  agency's that counts, on the same plans or newer ones. An answer that's dated over five minutes before
+  its question ends nothing. Reopening a review keeps its questions and answers.
 - **Responses.** A question, an answer or a decision is recorded in its own agency's review, and
   changes no other review of any application. A decision counts only if a receipt shows that the
-  agency had been sent those plans by then, to within a second. One on newer plans than the review's,
-  a response that can't be read, and an item that's read again change no review.
+  agency had been sent those plans by then, to within a second. No review is changed by a decision on
+  newer plans than its own, by a response that can't be read, or by an item that's read again.
 - **Notices.** A response that can't be read, or a decision on plans that the agency hadn't been sent,
   queues one `not_counted` if that agency had a review then and still has. It comes after the
   messages that are waiting, and names the latest referral. None is queued for a decision that counts,
-  or for one on those plans or earlier ones while that referral has no receipt.
+  or while a missing receipt leaves that in doubt.
 - **Amendments.** Newer plans open or reopen exactly the reviews that cover a changed part, with
   their full days. A review is only closed by a decision on the plans that it's now about.
-- **Referring by hand.** A `refer` queues a referral exactly if the application is open, the config has
-  the agency, the plans have a part of its own, and either their revision or such a part is new to it.
-  The referral has the latest revision, the full days and all those parts, and just those come off the
-  unreferred list. The review is left as an amendment would leave it, and the plans, the other reviews and
-  the other applications are unchanged. The same `refer` again, by the same config, changes nothing.
-  If a revision is referred twice, no decision from before the second receipt closes the review.
+- **Referring by hand.** A `refer` queues a referral exactly if the application is open, the config gives
+  the agency a part that the plans have, and that part or the revision is new to the agency. The referral
+  has the latest revision, the full days and all of the agency's parts that the plans have. Just those
+  come off the unreferred list. The review opens or reopens as it would for an amendment, and the plans and
+  all other reviews are unchanged. Repeating the `refer` changes nothing while the plans and the config
+  stay the same. If a revision is referred twice, no decision that's dated before the second receipt
+  closes the review.
 - **Parts.** When plans are read, each part is listed as unreferred, or is in a referral, or is
   unchanged and wasn't listed before. A new or changed part is listed exactly if no agency covers it.
 - **Referrals.** An event queues one message for each agency that's owed one, with the right
   content, and no other. No two messages that a docket ever queues share an id. A message stays in
   the outbox until there's a receipt for it, and a review whose clock hasn't started always has its
   referral there. A receipt starts the clock of its own referral, once, and no other.
-- **What's owed about a deadline.** A `due`, a `reminder` or an `overdue` is owed only to an agency that
-  has `chase`, a clock that has started, no decision, no open question and no other message waiting.
-  It has the review's own revision and deadline. An `overdue` is owed only once the days have run out,
-  and a `reminder` only until then. Each such agency is owed a `due`, unless the last that it may have
-  had is for that date and has a receipt. It's owed the latest reminder or overdue notice whose day has
-  come, unless that or a later one for that date has a receipt.
-- **Chasing.** Just what's owed is handed on to be sent, after both feeds have been read to their ends
-  and the pass has tried its reports. A `due` is saved first, and keeps its id when it's tried again.
-  Different messages have different ids. Recording one changes nothing that a deadline or a status is
-  worked out from. `chased_on` is the latest day recorded for a reminder or an overdue notice, and a
-  review that reopens has none.
+- **Who is chased.** A `due`, a `reminder` or an `overdue` goes only to an agency that has `chase`, a clock
+  that has started, no decision, no open question and no other message waiting. It has the review's own
+  revision and deadline. An `overdue` goes only once the days have run out, and a `reminder` only until then.
+- **What's owed.** When a pass chases, it lists a `due` for each such agency, unless the last one
+  was for that date and has a receipt. It also lists the latest reminder or overdue notice whose day has
+  come, unless that or a later one for that date has a receipt. That it lists no more is only tested.
+- **Chasing.** It comes after both feeds have been read to their ends, and the pass has tried its reports.
+  A `due` is saved before it's sent, and keeps its id when it's tried again. Different messages have
+  different ids. Recording one moves no deadline and changes no status. `chased_on` is the latest day
+  recorded for a reminder or an overdue notice. Reopening a review clears it, though a `refer` that leaves
+  the deadline as it was can bring it back.
 - **Reports.** Each open application's report has all its reviews and no others, each with the right
   status, dates, lateness and open questions, and its unreferred parts in order. A review is overdue
   exactly when it has no decision and its days ran out before the day that it's judged on.
@@ -150,14 +152,18 @@ Proved, for every input, of the calls that return:
 - **Saving.** The docket's file decodes to exactly what was encoded.
 
 Where the proofs stop:
+- They go by what the docket has recorded. One that's rebuilt or put back after an edit of the config can
+  be wrong about what an agency was sent. It can then show an approval that doesn't stand, or a deadline
+  that the agency wasn't told. See "What to back up", and REVIEWS.md.
 - That no message is repeated also relies on the exchange delivering each id once, and on the
   register sending nothing about an application after it has closed.
 - That a decision never comes to count after its notice also relies on referrals being sent in order.
-  The limits of a rebuild are above.
-- Earlier versions didn't save the times of receipts. In their dockets, the plans that had been
-  referred count as sent once they were lodged, and in the first version's, so does any earlier
-  revision. Nor did they save which agencies a part went to, so a `refer` takes one that isn't listed as
-  unreferred to have gone to each agency that has a review.
+- The first two versions didn't save the times of receipts or decisions. In their dockets, plans that had
+  been referred count as sent once they were lodged, and in the first version's, so does any earlier
+  revision. A decision is dated as late as it may have been, so **it can close a review that a `refer`
+  reopens up to two days later** (REVIEWS.md).
+- Versions from before `refer` didn't save which agencies a part went to. Unless it's listed as unreferred,
+  a `refer` takes it to have gone to each agency that has a review.
 
 Checked at run time: that each feed page is well formed and in order, and the docket's checksum.
 
@@ -168,12 +174,12 @@ Only tested:
 - Sending the outbox in order, dating its receipts, and getting each changed report to the register.
 - That each pass queues the notices that are due, and that an older docket gets its unreferred parts
   in the first run.
-- That a review's `due` goes before its reminder or overdue notice, that their receipts are recorded,
-  and so that a finished pass leaves each agency with the register's date.
+- That each pass chases, that a `due` goes before its reminder or overdue notice, and that their receipts
+  are recorded. So it's only tested that a finished pass leaves each agency with the register's date.
 - That chasing fits in the time between passes.
 - That a rebuild doesn't repeat a `refer`'s referral.
 - Finding the answers that match no question.
-- The log, retries, stopping, and that calls which fail don't hold up the others.
+- What `status` prints, the log, retries, stopping, and that calls which fail don't hold up the others.
 - Writing the docket to disk, refusing a damaged one, and reading those of earlier versions.
 - That no crash changes a clock or repeats a referral, a notice or a chase.
 
