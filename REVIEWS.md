@@ -64,3 +64,68 @@ README.md or NOTES.md names each of these, and I saw each happen.
   days, for parts that they already had. So a repeated `refer` is harmless only if no amendment came between.
 - **A backup from before a holiday was added and removed** left fire with 03-16 and the register with 03-15.
   The owner has accepted this one. Bug 2 is the same harm, by an edit that isn't excepted.
+
+## 2027-01-06, a second review, of 7429e62
+The code is the same as above, so I left those findings alone. Against stand-in services, I tried:
+- The worker left running, in 120 generated stories of 120 steps. Items arrived between its calls, amid
+  lost replies, signals and `kill -9`. Each ending was checked against a separate count, and a rebuild.
+- 19 kinds of HTTP reply to a feed, a report and a message: redirects, errors, `Retry-After`, gzip, chunks,
+  and bodies that drip or are cut short. Also idle connections that go dead, and `due` messages that hang.
+- Odd text in the register's events, 3,000 parts, and odd URLs, tokens, `--data` and `--every`.
+- 100,000 calls in one run, with no growth in memory or open files, and a docket replaced or removed in use.
+- Restores and rebuilds during an outage, a long history, times in whole seconds, and an edit of `time_zone`.
+
+Only what's below went wrong. The cases are set up like those of the first review.
+
+### Bugs, worst first
+**1. A restore or a rebuild while the exchange is down can turn the register's `objected` into `approved`.**
+- Input: DA-1 is referred on 03-01. Fire approves on 03-02, and the docket is backed up. Fire objects on
+  03-03, and the register is shown `objected`. On 03-04 the backup is put back, while the exchange answers
+  503. The config is never edited.
+- Right: the register still shows `objected`, which is fire's verdict. README.md says that a copy "catches
+  up from the feeds", and warns of an approval that doesn't stand only after an edit of the config.
+- Seen: the worker reports `approved`, with the current `revision` and a newer `as_of`, so the register has
+  to keep it, and can't tell that it's stale. The run exits 3, and logs the outage and the report as usual.
+  With the worker left running, it stayed `approved` until the exchange came back on 03-08.
+- A rebuild does the same if the page with the approval is read, and the page with the objection fails.
+  No change of verdict is needed to lose an objection: roads' only decision went from `objected` to
+  `in_review` after the restore, and to `referring` after a rebuild with the exchange down.
+
+**2. Times in whole seconds put a decision on the wrong side of a second referral.** This is rare, since
+both have to fall in one second.
+- Input: revision 1 (`exits`, `trees`) is referred on 03-01. On 03-04 fire is given `trees`. It approves at
+  09:00:00.1, and a `refer` sends it both parts at 09:00:00.5. Receipts are in whole seconds, as PROTOCOL.md allows.
+- Right: `in_review`, due on 03-18, by rule 8 and "only a decision from then on closes its review".
+- Seen: `fire approved`, for good, though it approved before it had `trees`. The log gives no warning.
+- The reverse: receipts are to the millisecond, the feed's `at` is in whole seconds, and fire approves at
+  09:00:00.9, after that referral. It should be `approved` (rule 7). It stays `in_review`, with no
+  `not_counted` and no log line, and with `"chase": {}` it's sent an `overdue` on 03-19 (rule 13).
+
+**3. A call that gets a 500 or a 408 has one try, and not three.** This is minor.
+- Input: DA-1 is lodged on 03-01. The exchange answers its first message with 500, and would accept the next.
+- Right: README.md says that "a call gets three tries", so the run exits 0, and fire is due on 03-15.
+- Seen: one call, exit 3, and `fire referring`. With one run a day, fire is then due on 03-16. Feeds and
+  reports also get one try, and so does a message whose reply is cut short or times out partway.
+  A 429, a 502, a 503 and a dropped connection each got three.
+
+### Gaps that could hurt, for the owner to decide
+I saw each of these. All but the last two follow from what README.md or NOTES.md says.
+- **One malformed event stops all referrals and reports, with no way past it.** A hand-written `refer` that
+  misspells `agency` does it, and so does an answer whose `text` is `null`. Good plans before it on its page
+  aren't referred either. Items never change, and a rebuild stops at the same place. The log says only
+  `can't read from the register: "agency": is needed`, with no `seq` or application.
+- **A rebuild can drop an objection.** Fire has objected to `exits`, and roads has approved `access`. Fire is
+  retired with `"parts": []`, and roads is given `exits`. After a rebuild the line is just `roads approved`.
+- **An answer that the exchange always refuses makes its agency overdue, and then cuts it off.** Mine got a
+  413. Fire's clock ran on, with no answer, `due` or reminder. A later amendment was still `referring` in May.
+- **An objection is shown nowhere if it's made while a second referral of that revision is waiting.** The
+  `refer` was on 03-04, fire objected on 03-05, and the exchange took the referral on 03-08. Neither the log
+  nor a report mentions the objection.
+- **A question that names the wrong revision outlives the agency's approval.** Fire's review is of revision 1
+  and the application is at 2. Fire asks about 2, and approves 1. Revision 3 reopens it `paused`, with no deadline.
+- **An overdue agency stops all chasing by asking a question,** until it's answered. It stays `overdue`.
+- **A rebuild makes new work wait for the whole history.** With 10,000 closed applications and calls that take
+  0.1 seconds, it sent their 20,000 messages again. A new referral waited 135 seconds, and its report 257.
+- **Correcting `time_zone` leaves running clocks on the old zone's dates.** Fire is referred at 22:00 on 03-01,
+  the zone becomes `Australia/Sydney`, and fire approves at 23:00 on 03-15 (both UTC). That's in time by either
+  zone alone, but it's shown as `approved (late)`. No document says what an edit of the zone should do.
