@@ -302,6 +302,13 @@ pub fn Services.close(edit self, application: Str) {
   @add_event(application, "closed", json.object())
 }
 
+// Changes the JSON of the latest event, which the worker has yet to read.
+pub fn Services.mistype(edit self, original: Str, replacement: Str) {
+  event = @events.pop() else panic("there's an event")
+  expect event.count(original) == 1
+  @events.push(event.replace(original, replacement))
+}
+
 fn Services.add_response(
   edit self,
   application: Str,
