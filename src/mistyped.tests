@@ -72,3 +72,85 @@ test "plans whose parts are null stop the feed, and the log names them" {
     expect result.stderr.contains("event 2, about DA-2,")
   })
 }
+
+// ## Any slip in any member
+
+// What takes the place of a member's `"NAME":`, so that its own value goes to another name.
+table Slip   | json: Str {
+  misspelled | `"NAMEs":`
+  null       | `"NAME":null,"other":`
+  boolean    | `"NAME":true,"other":`
+  fraction   | `"NAME":1.5,"other":`
+  too_large  | `"NAME":9223372036854775808,"other":`
+  object     | `"NAME":{"seq":0,"seq":[]},"other":`
+  deep       | `"NAME":DEEP,"other":`
+  repeated   | `"NAME":[],"NAME":`
+}
+
+fn Slip.spoil(self, member: Str) {
+  deep = "[".repeat(500) + "]".repeat(500)
+  Peers.mistype("\"{member}\":", @json.replace("NAME", member).replace("DEEP", deep))
+}
+
+type Kind = plans | answer | refer | closed
+
+// Adds event 2, which would change fire's review and send it a message.
+fn Kind.record(self) {
+  write_file("config.json", config_text.replace(`"exits"`, `"exits", "trees"`))
+  question = Peers.ask("DA-1", "fire", 1)
+  _ = catch_up()
+  match self {
+    :plans => Peers.lodge("DA-1", 2, "exits=b trees=a")
+    :answer => Peers.answer("DA-1", "fire", question)
+    :refer => Peers.refer("DA-1", "fire")
+    :closed => Peers.close("DA-1")
+  }
+}
+
+const unchanged = "DA-1: fire paused; not referred: trees"
+
+test "whatever is wrong with the rest of a refer or an answer, it changes and holds up nothing" {
+  with_referral(() => {
+    kind = each(Kind.refer, Kind.answer)
+    kind.record()
+    each(Slip.all).spoil(if kind is :refer { "agency" } else { each("agency", "question", "text") })
+    Peers.lodge("DA-2", 1, "exits=a")
+
+    expect catch_up().contains("ignored event 2, about DA-1,")
+    expect status_line() == unchanged and Peers.inbox[1..] == ["DA-2 fire referral 1"]
+    expect Peers.shown("DA-2", "fire") == "in_review 2027-03-16"
+    expect not catch_up().contains("event 2")
+  })
+}
+
+// Returns the log of a run that gets no further than event 2.
+fn run_and_stop() -> Text {
+  Peers.lodge("DA-2", 1, "exits=a")
+  since = checkpoint()
+  result = run_once()
+  expect result.exit_code == 3 and since.outgoing_calls("POST").is_empty()
+  expect status_line() == unchanged
+  result.stderr
+}
+
+test "whatever is wrong with the rest of some plans, they're named and never skipped" {
+  with_referral(() => {
+    Kind.plans.record()
+    each(Slip.all).spoil(each("revision", "parts"))
+    expect run_and_stop().contains("event 2, about DA-1, is malformed")
+  })
+}
+
+test "whatever is wrong with an event's heading, it's never skipped, and the log gives what it can" {
+  set_time_limit(120s)
+  with_referral(() => {
+    each(Kind.all).record()
+    member = each("seq", "at", "application", "type")
+    each(Slip.all).spoil(member)
+    expect run_and_stop().contains(match member {
+      "seq" => "an unnumbered event, about DA-1, is malformed"
+      "application" => "event 2 is malformed"
+      else => "event 2, about DA-1, is malformed"
+    })
+  })
+}
