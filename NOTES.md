@@ -32,6 +32,7 @@
 13. An agency that decided in time is never told that it's overdue, and no restart or outage delivers a
     `due`, a `reminder` or an `overdue` twice.
 14. Chasing never moves a deadline, changes a status, or holds up a referral or an answer.
+15. A `refer` or an answer that's ignored as unreadable changes no review, and holds up nothing.
 
 ## Other rules
 - A day counts only if it's a working day and the agency had all of it. So the day that a referral
@@ -78,7 +79,11 @@
 - Nobody becomes overdue while either feed can't be read, and nothing is reported while the
   register's can't. Deadlines stay where they were, and the marks follow once both can be read.
 - A response is logged and doesn't count if its `seq`, `at`, `application` and `agency` can be read,
-  but not the rest. Anything else that's malformed, in either feed, is an outage, and never skipped.
+  but not the rest.
+- A `refer` or an answer is logged and ignored if its `seq`, `at`, `application` and `type` can be read,
+  but not the rest. Such an answer ends no pause, and isn't passed on.
+- Anything else that's malformed, in either feed, is an outage, and never skipped, even by a rebuild. The
+  items before it on its page wait too. The log gives its `seq` and application, where they can be read.
 - An item that matches no open application or review is logged and ignored.
 - A decision counts only if the exchange had by then accepted that agency's referral of the revision
   that it names. Otherwise it's logged, and the clock runs on. If the receipt was lost, the decision

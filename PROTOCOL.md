@@ -36,12 +36,15 @@ logged, and is still passed on to the agency that it names, if that agency has a
 
 A `refer` sends that agency a referral with its full days, which opens or reopens its review. The days
 and parts are those of the worker's config when it reads the event. The application's `revision` stays
-as it is. One whose `agency` is missing or isn't text is malformed, so the worker treats the feed as
-down. It's logged and ignored, for good, if:
+as it is. It's logged and ignored, for good, if:
 - the application isn't open,
 - the config has no such agency,
 - the plans have none of that agency's parts, or
 - the agency has already been referred that revision, and each of those parts as it now stands.
+
+A `refer` or an `answer` is also logged and ignored if its `seq`, `at`, `application` and `type` can be
+read, but not the rest. Such an answer ends no pause, and isn't passed on, so add another. For any other
+malformed event, or a page that isn't valid JSON, the worker treats the feed as down.
 
 ### `POST /reports`
 Says where all of an application's reviews stand. Any 2xx reply will do.

@@ -140,7 +140,10 @@ test "a response whose number, time, application or agency can't be read is an o
     item = "\{{members.join(",").replace(bad, in_its_place)},{conditional}}"
     body = `{"items":[ITEM],"has_more":false,"as_of":"2027-04-01T00:00:00Z"}`.replace("ITEM", item)
     set_peer_behavior("exchange", Behavior { path: "/feed", body })
-    expect run_once().exit_code == 3 and Peers.shown("DA-1", "water") == "in_review 2027-03-08"
+    result = run_once()
+    expect result.exit_code == 3 and Peers.shown("DA-1", "water") == "in_review 2027-03-08"
+    expect result.stderr.contains("response 1") == (bad != members[0])
+    expect result.stderr.contains(", about DA-1,") == (bad != members[2])
 
     set_peer_behavior("exchange", Behavior { path: "/feed" })
     Peers.decide("DA-1", "fire", 1, "approved")

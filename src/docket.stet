@@ -170,10 +170,16 @@ pub fn Docket.take_event(
   claim if event.seq > old @last_event { took_event(old self, self, event, day, agencies) }
   claim keeps_others(old self, self, event.application)
 
+  // One that can't be read changes nothing but the place in the feed.
+  claim if event.change is none {
+    identical(self, Docket { ..old self, last_event: @last_event })
+  }
+
   if event.seq <= @last_event { return :repeated }
   @last_event = event.seq
 
-  match event.change.value {
+  change = event.change else return :unreadable
+  match change {
     :plans(plans) => {
       edit amended = @applications.get_or_insert(event.application, Application())
       if plans.revision <= amended.revision { return :outdated }
@@ -257,7 +263,8 @@ spec fn is_owed_message(
   agency: Text,
 ) -> Bool {
   state = application_of(before, event.application)
-  event.seq > before.last_event and match event.change.value {
+  change = event.change else return false
+  event.seq > before.last_event and match change {
     :plans(plans) =>
       application.needs_referral(state, plans.revision, plans.parts, agencies, agency)
     :answer(answer) => agency == answer.agency and state.reviews.has(agency)
@@ -275,11 +282,11 @@ spec fn is_message_for(
   agencies: Agencies,
 ) -> Bool {
   state = application_of(before, event.application)
-  is_first_refer =
-    event.change.value is :refer(_) and application.next_round(state, message.agency) == 0
+  change = event.change else return false
+  is_first_refer = change is :refer(_) and application.next_round(state, message.agency) == 0
   message.cause == (if is_first_refer { state.plans_event else event.seq } else { event.seq })
     and message.application == event.application
-    and match (event.change.value, message.content) {
+    and match (change, message.content) {
       (:plans(plans), :referral(referral)) => agencies.get(message.agency) is some(agency)
         and application.is_referral_of(referral, state, plans.revision, plans.parts, agency)
       (:answer(answer), :answer(sent)) =>
@@ -298,7 +305,8 @@ spec fn took_event(
   day: Day,
   agencies: Agencies,
 ) -> Bool {
-  match event.change.value {
+  change = event.change else return identical(after.applications, before.applications)
+  match change {
     :plans(plans) => after.applications.get(event.application) is some(now)
       and application.took_plans(
         application_of(before, event.application),

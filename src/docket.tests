@@ -1,11 +1,10 @@
-import json
 import ./application { Agency }
 import ./dates { march, noon, weekdays_only }
 
 // `fields` is the rest of the event's JSON.
 fn Docket.event(edit self, seq: Int, fields: Str) -> Outcome {
   text = `{"seq":SEQ,"at":"2027-03-01T09:00:00Z","application":"A",FIELDS}`
-  event = json.decode<register.Event>(text.replace("SEQ", "{seq}").replace("FIELDS", fields))
+  event = register.Event.from_json(text.replace("SEQ", "{seq}").replace("FIELDS", fields))
   agencies: Agencies = Map.of_pairs([
     ("fire", Agency { days: 5, parts: ["exits"] }),
     ("roads", Agency { days: 10, parts: ["access"] }),

@@ -22,6 +22,7 @@ pub Response is FeedItem {
     Response { seq, at, application, agency, statement }
   }
 
+  fn noun() -> LogLine { "response" }
   fn position(self) -> Int { @seq }
 }
 

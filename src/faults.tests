@@ -224,9 +224,6 @@ table BadPage  | body: Str {
   never_ends   | `{"items":[],"has_more":true,AS_OF}`
   goes_back    | `{"items":[{"seq":1,AT,"application":"A","type":"closed"}],"has_more":true,AS_OF}`
   unknown_type | `{"items":[{"seq":2,AT,"application":"A","type":"moved"}],"has_more":false,AS_OF}`
-  no_agency    | `{"items":[{"seq":2,REFER}],"has_more":false,AS_OF}`
-  null_agency  | `{"items":[{"seq":2,REFER,"agency":null}],"has_more":false,AS_OF}`
-  odd_agency   | `{"items":[{"seq":2,REFER,"agency":7}],"has_more":false,AS_OF}`
   unsorted     | `{"items":[{"seq":3,CLOSED},{"seq":2,CLOSED}],"has_more":false,AS_OF}`
 }
 
@@ -234,7 +231,6 @@ test "a feed that can't be understood is an outage, and nothing in it is skipped
   with_referrals(() => {
     body = each(BadPage.all).body
       .replace("CLOSED", `AT,"application":"A","type":"closed"`)
-      .replace("REFER", `AT,"application":"A","type":"refer"`)
       .replace("AS_OF", `"as_of":"2027-04-01T00:00:00Z"`)
       .replace("AT", `"at":"2027-03-01T00:00:00Z"`)
     set_peer_behavior("register", Behavior { path: "/feed", body })

@@ -3,7 +3,7 @@ pub type Outcome =
   | taken
   | repeated      // it has been read before
   | unmatched     // there's no such open application, or the agency has no review of it
-  | unreadable    // it's a response, and what the agency said can't be read
+  | unreadable    // it's a response, a `refer` or an answer, and only its heading can be read
   | outdated      // the plans' revision isn't above the last one's
   | unreferred    // the agency responded to something that hadn't been referred to it
   | unconfirmed   // it's a decision, and a receipt has yet to show if the agency had those plans

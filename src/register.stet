@@ -7,10 +7,25 @@ import ./report { Report }
 import ./review { QuestionId, Revision }
 import ./service { Batch, FeedItem }
 
-pub data Event is Json { seq: Int, at: Moment, application: Text, change: format.Flat<Change> }
+// `change` is none for a `refer` or an answer of which only the heading can be read.
+pub data Event { seq: Int, at: Moment, application: Text, change: Change? }
+
+data Heading { seq: Int, at: Moment, application: Text, kind: Text }
+Heading is Json { kind as "type" }
 
 pub Event is FeedItem {
-  fn from_json(text: Str) -> Event { json.decode<Event>(text) }
+  // A failure here stops the feed for every application. That's still better than skipping plans,
+  // which could leave a false approval.
+  fn from_json(text: Str) -> Event {
+    Heading { seq, at, application, kind } = json.decode<Heading>(text)
+    change = some(json.decode<Change>(text)) catch e {
+      if kind is "refer" | "answer" { none } else { fail e }
+    }
+
+    Event { seq, at, application, change }
+  }
+
+  fn noun() -> LogLine { "event" }
   fn position(self) -> Int { @seq }
 }
 

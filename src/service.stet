@@ -18,6 +18,7 @@ pub fn with_retries(take api: web.Client) -> web.Client {
 
 pub trait FeedItem {
   from_json(text: Str) -> Self fails json.Error
+  noun() -> LogLine  // what the log calls one
   position(self) -> Int
 }
 
@@ -53,12 +54,27 @@ fn read_page<T: Owned + FeedItem>(api: web.Client, after: Int) -> Page<T> {
   page = api.get_json<Page<json.RawJson>>("/feed?after={after}")
   if page.has_more and page.items.is_empty() { fail error.other("it has more, but sent nothing") }
 
-  items = page.items.map(item => T.from_json(item.text()))
-  var previous = after
-  for item in items {
-    if item.position() <= previous { fail error.other("item {item.position()} is out of order") }
-    previous = item.position()
+  var items = List<T>()
+  for raw in page.items {
+    item = T.from_json(raw.text()) catch e { fail error.other("{label<T>(raw)} is malformed: {e}") }
+    previous = items.last()?.position() else after
+    if item.position() <= previous { fail error.other("{label<T>(raw)} is out of order") }
+    items.push(item)
   }
 
   Page { items, has_more: page.has_more, as_of: page.as_of }
+}
+
+data Numbered is Json { seq: Int }
+data About is Json { application: Text }
+
+// Names a faulty item for the log, by whichever of its number and its application can be read.
+fn label<T: FeedItem>(item: json.RawJson) -> LogLine {
+  name: LogLine = match json.try_decode<Numbered>(item.text()) {
+    some(numbered) => "{T.noun()} {numbered.seq}"
+    none => "an unnumbered {T.noun()}"
+  }
+
+  about = json.try_decode<About>(item.text()) else return name
+  "{name}, about {about.application},"
 }
