@@ -6,7 +6,7 @@ import server/scenarios { FakeResponse, PeerRequest, Peers, peer_address }
 import ./dates { march }
 
 // Small pages make most passes read several.
-const page_size = 2
+pub const page_size = 2
 
 pub data Delivery { body: Text, received_at: Moment }
 

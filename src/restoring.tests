@@ -1,6 +1,7 @@
 // The real program, when its docket has been lost or put back from a backup.
 import server/scenarios {
-  CommandResult, Peers, checkpoint, read_file_bytes, remove_file, run_command, write_file,
+  CommandResult, Peers, checkpoint, read_file_bytes, remove_file, run_command, start_command, wait,
+  write_file,
 }
 import ./fakes { Services }
 import ./main
@@ -94,5 +95,92 @@ test "a refer is enough for a refusal, and a rebuild that's asked for is made on
       // Another rebuild would go by these days.
       configure([fire.replace("10", "3"), parks])
     }
+  })
+}
+
+// Something that a feed comes to hold, and whether it takes --rebuild to start from that.
+table News            | needs_asking: Bool {
+  application         | false
+  answer              | false
+  mistyped_answer     | false
+  closing             | false
+  refer               | true
+  refer_to_nobody     | true
+  mistyped_refer      | true
+  question            | true
+  decision            | true
+  unreadable_response | true
+  stray_response      | true
+}
+
+fn News.arrive(self) {
+  id = "B{Peers.last_event()}"
+  match self {
+    :application => Peers.lodge(id, 1, "exits=a")
+    :answer | :mistyped_answer => Peers.answer("DA-1", "fire", 1, id)
+    :closing => Peers.close(id)
+    :refer | :mistyped_refer => Peers.refer("DA-1", "fire")
+    :refer_to_nobody => Peers.refer(id, "heritage")
+    :question => _ = Peers.ask("DA-1", "fire", 1)
+    :decision => Peers.decide("DA-1", "fire", 1, "approved")
+    :unreadable_response => Peers.say("DA-1", "fire", `"type":"note"`)
+    :stray_response => Peers.decide(id, "heritage", 1, "approved")
+  }
+
+  if self is :mistyped_answer | :mistyped_refer { Peers.mistype("agency", "agancy") }
+}
+
+type History = List<News> where it.size <= 4
+
+type Service = register | exchange
+
+// A feed fails at its first page, or only at its last.
+data Outage { service: Service, is_partial: Bool }
+
+fn set_outage(outage: Outage?) {
+  Peers.feed_breaks_at = outage.map(given => {
+    size = if given.service is :register { Peers.last_event() } else { Peers.last_response() }
+    last_page = max(size - 1, 0) / fakes.page_size * fakes.page_size
+    (copy given.service.name, if given.is_partial { last_page } else { 0 })
+  })
+}
+
+test "with no docket, nothing is done unless both feeds end without a response or a refer" (
+  before: History,
+  outage: Outage?,
+  during: History,
+  keeps_running: Bool,
+) {
+  set_time_limit(120s)
+  with_referral(() => {
+    for news in before { news.arrive() }
+    remove_file("data/docket")
+    set_outage(outage)
+    since = checkpoint()
+    options = if keeps_running { "--every 10s" } else { "--once" }
+    var process = start_command("{command} {options}"), history: List<News> = before
+    wait(5s)
+    if outage is not none {
+      expect since.outgoing_calls("POST").is_empty() and not has_docket()
+      expect process.exit_code() == if keeps_running { none } else { some(3) }
+
+      for news in during { news.arrive() }
+      history.extend(during)
+      set_outage(none)
+      if not keeps_running { process = start_command("{command} {options}") }
+      wait(10s)
+    }
+
+    is_refused = history.any(news => news.needs_asking)
+    if keeps_running and not is_refused {
+      // Once it has started, a response is just news.
+      Peers.decide("DA-1", "fire", 1, "objected")
+      wait(10s)
+      expect Peers.shown("DA-1", "fire") == "objected"
+      process.signal(:term)
+    }
+
+    expect process.wait_for_exit(1s) == if is_refused { 1 } else { 0 }
+    expect since.outgoing_calls("POST").is_empty() == is_refused and has_docket() != is_refused
   })
 }
