@@ -1,16 +1,12 @@
 # Notes
 
 ## Open questions
-- **Should a `refer` be ignored if its agency already has all that it would send?** The ticket doesn't
-  list that among the reasons to ignore one. But the agency would get the same referral twice, and its
-  days over again, against rules 4 and 1. So it's logged and ignored if the agency's latest referral is
-  of the latest plans, and each of its parts has been referred to it as it now stands.
-- **Should any other `refer` reopen a review that its agency already has?** It does, since the ticket
-  gives the agency its full days and all its parts. So an approval has to be given again, even if the
-  only news is a higher revision that changed none of that agency's parts.
-- **Are README.md's limits on a rebuild acceptable for a `refer`?** A rebuild goes by today's config, and
-  a `refer` usually follows an edit of it. So a rebuild can repeat the referral of plans that an earlier
-  version read, or undo a second referral of one revision. A backup from after the edit does neither.
+- **With no docket, should a `refer` that can't be read bring the refusal?** It does, since the ticket says
+  "any `refer`", and even a mistyped one suggests that the config was edited. So with no docket, it holds
+  up the start until there's a backup or `--rebuild`, although rule 15 says that it holds up nothing.
+- **Should `--rebuild` also wait for both feeds before it saves or sends?** It doesn't, since it's to rebuild
+  "as today". In an outage it saves and sends what it can, and later runs finish the rebuild, with the
+  option or without. Only its reports wait, as they do at every start.
 
 ## Rules that must always hold
 1. An agency gets exactly its allowed working days, not counting the days when it's paused.
@@ -33,6 +29,7 @@
     `due`, a `reminder` or an `overdue` twice.
 14. Chasing never moves a deadline, changes a status, or holds up a referral or an answer.
 15. A `refer` or an answer that's ignored as unreadable changes no review, and holds up nothing.
+16. Once any agency has responded, a lost docket is never rebuilt without `--rebuild`.
 
 ## Other rules
 - A day counts only if it's a working day and the agency had all of it. So the day that a referral
@@ -51,6 +48,10 @@
   the config when it's read. Its review is like any other, and no other review or application changes.
 - A `refer` is logged and ignored if the application isn't open, the config has no such agency, or the
   plans have none of its parts. A later edit of the config doesn't revive it.
+- A `refer` is also logged and ignored if the agency's latest referral is of the latest plans, and each of
+  its parts has been referred to it as it now stands.
+- Any other `refer` reopens a review that its agency already has, even if the only news is a higher revision
+  that changed none of its parts. That wipes an approval, an objection or a missed deadline.
 - An agency that has gained a part can be referred the same revision again. A decision from before the
   exchange accepted that referral is treated as one on older plans: it closes nothing, and is owed no
   `not_counted`. If `due_on` comes out the same, a reminder that it has had for that date isn't repeated.
@@ -127,6 +128,8 @@
   from the next pass until the review reopens, and `status` shows it only beside a due date.
   It misses a chase if every reply to that is lost, and it stops being owed before the next try.
 - A `null` anywhere in `chase` is a bad value. A number that's listed twice in `before` counts once.
-- A damaged docket stops the worker. If the file is removed, the worker rebuilds it (README.md).
+- A damaged docket stops the worker, even with `--rebuild`, until the file is replaced or removed.
+- With no docket, any response or `refer` brings the refusal, even one that would be ignored, or whose
+  application has closed. It comes only once both feeds have been read to their ends in one pass.
 - A docket that an earlier version saved is still read, but that version can't read one of today's.
   The first two versions wrote no checksum, so damage to theirs may go unnoticed.

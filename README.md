@@ -50,7 +50,7 @@ overdue notice, as in `fire overdue (due 2027-03-15, chased 2027-03-16)`.
 | Exit code | Meaning |
 |-|-|
 | 0 | It was asked to stop, or `--once` finished all its work |
-| 1 | The data folder can't be read or written, or another worker is using it |
+| 1 | The data folder can't be read or written, another worker is using it, or the docket is lost |
 | 2 | An option, a variable or the config is wrong |
 | 3 | `--once` left work for the next run, as when a service is down or a signal cut it short |
 
@@ -73,11 +73,17 @@ one does no harm, unless the plans were amended in between, even in another agen
 Back up the file `docket` in the data folder, along with the config. It's replaced whole, so it can be
 copied while the worker runs. A copy that's put back catches up from the feeds.
 
-If `run` finds no docket, its first log line says so, and it rebuilds one from the feeds. No message
-is delivered twice, apart from one `due` for each review, but **all that it reads is counted by today's config.** If an agency's `days` or
-`parts`, or the calendar, have changed since an open application was lodged, that can move its
-deadlines, send new referrals, and change which parts show as not referred. The same goes for whatever
-a backup has to catch up on, so take a new one after each edit of the config.
+If `run` finds no docket, its first log line says so. It then saves, sends and reports nothing until it
+has read both feeds to their ends. If they hold no response and no `refer`, it starts afresh. Otherwise it
+exits 1 and leaves no docket. **Put back a backup if you have one.** If not, give `--rebuild`, which rebuilds
+the docket from the feeds. That option does nothing if there's a docket, but leave it out of your usual
+command, or the next lost docket will be rebuilt too.
+
+If the config was never edited, a rebuild delivers no message twice, apart from one `due` for each review.
+But **all that it reads is counted by today's config.** If the agencies, their `days` or `parts`, or the
+calendar have changed since an application was lodged, it can show wrong verdicts and deadlines, send new
+referrals, and change which parts show as not referred. The same goes for whatever a fresh start or a
+backup has to catch up on, so take a new backup after each edit of the config.
 
 A rebuilt docket can't know what was sent before, so it has these limits too:
 - It sends a `not_counted` for responses that an earlier version took, if they didn't count.
@@ -88,7 +94,22 @@ A rebuilt docket can't know what was sent before, so it has these limits too:
   goes back to the first, and a decision from between the two closes the review.
 - An agency that has since been added is referred all the plans that it would have been, with or without
   a `refer`, and a `refer` that was ignored may now be carried out. The referral that a `refer` sent isn't
-  repeated, unless those plans were first read by a version from before `refer`.
+  repeated, unless those plans were first read by a version from before `refer`. It then arrives twice,
+  and the deadline moves.
+- Such an agency can be sent older plans last. If it decides on those, it isn't told that this closes
+  nothing, and goes overdue. It's also sent a referral and a `closed` for applications that have closed.
+- If an agency has since been retired or lost a part, its review can vanish, along with its objection.
+- It makes every call of the whole history again, and new referrals and reports wait for those. With
+  10,000 closed applications, that can take minutes.
+
+**After a rebuild, check each open application by hand,** against the exchange's record of what it
+delivered and what the agencies said. Save the register's reports first, since the rebuild replaces them.
+1. Each approval came after that agency's latest referral, and each part that isn't listed as not
+   referred was in a referral.
+2. Each agency that was referred still has a review, and each objection still shows.
+3. Each deadline is the one that the register showed before, and that the agency was last told.
+4. No agency has just been sent a second referral, older plans or a closed application. If one has, tell it
+   which plans to review.
 
 These apply to chasing, whether the docket is rebuilt or put back:
 - It may lose `chased_on`, and repeat one `due` for each review.

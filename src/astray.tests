@@ -14,11 +14,13 @@ with Peers = Services()
 const config_text = `{"time_zone": "UTC", "holidays": [], "agencies": {`
   + `"fire": {"days": 10, "parts": ["exits"]}, "water": {"days": 5, "parts": ["drains"]}}}`
 
-fn run_once() -> CommandResult { run_command("run --config config.json --data data --once") }
+fn run_once(options: Str = "") -> CommandResult {
+  run_command("run --config config.json --data data --once {options}")
+}
 
 // Returns the log of a run that finishes its work.
-fn catch_up() -> Text {
-  result = run_once()
+fn catch_up(options: Str = "") -> Text {
+  result = run_once(options)
   expect result.exit_code == 0
   result.stderr
 }
@@ -47,7 +49,7 @@ fn sent_to_fire() -> List<Text> {
 
 fn rebuild() -> Text {
   remove_file("data/docket")
-  catch_up()
+  catch_up("--rebuild")
 }
 
 // The third version saved this at the end of the story in with_older_docket.
@@ -316,7 +318,7 @@ test "however its messages fare, an agency is told once of just the responses th
           if loses_docket { remove_file("data/docket") }
           Peers.unknown_agency = if delivery is :refuses { some("fire") } else { none }
           Peers.loses_replies = delivery is :loses_replies
-          _ = run_once()
+          _ = run_once(if loses_docket { "--rebuild" } else { "" })
         }
       }
 
@@ -438,7 +440,7 @@ test "however plans and the config change, each part has been referred as it sta
 const no_docket =
   "found no docket in data, so anything already in the feeds will be counted by today's config\n"
 
-test "a run that finds no docket says so first, and rebuilds it" {
+test "a run that finds no docket says so first, and rebuilds it if it's asked to" {
   fakes.with_services(main.main, () => {
     write_file("config.json", config_text)
     Peers.lodge("DA-1", 1, "exits=a drains=a")
@@ -460,7 +462,7 @@ fn Outage.begin(self) {
 }
 
 type Days = Int where 1 <= it <= 20
-data Restart { loses_docket: Bool, fire_days: Days, outage: Outage }
+data Restart { loses_docket: Bool, asks_to_rebuild: Bool, fire_days: Days, outage: Outage }
 type Restarts = List<Restart> where it.size <= 5
 
 // An outage can spread a rebuild over several runs, so the deadline may move in a later one.
@@ -477,7 +479,8 @@ test "however the days are edited, no deadline moves until a log has begun with 
       restart.outage.begin()
 
       has_docket = read_file_bytes("data/docket") is not none
-      warns = run_once().stderr.starts_with(no_docket)
+      options = if restart.asks_to_rebuild { "--rebuild" } else { "" }
+      warns = run_once(options).stderr.starts_with(no_docket)
       if warns { has_been_warned = true }
       expect has_been_warned or Peers.shown("DA-1", "fire") == "in_review 2027-03-15"
       expect warns == not has_docket

@@ -31,9 +31,10 @@ fn member(schedule: Str?) -> Text {
 
 const ninth = `["2027-03-09"]`
 
+// It rebuilds the docket if a test has removed it.
 fn run_on(day: Int) -> Int {
   Peers.go_to(day)
-  run_command("run --config config.json --data data --once").exit_code
+  run_command("run --config config.json --data data --once --rebuild").exit_code
 }
 
 fn run_daily(first: Int, last: Int) {

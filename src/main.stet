@@ -1,4 +1,4 @@
-// referrals run --config FILE --data FOLDER [--every 30s] [--once]
+// referrals run --config FILE --data FOLDER [--every 30s] [--once] [--rebuild]
 // referrals status --data FOLDER
 //
 // REGISTER_URL, REGISTER_TOKEN, EXCHANGE_URL and EXCHANGE_TOKEN say how to call the two services.
@@ -28,6 +28,7 @@ data Run {
   data: cli.File,         // the folder where the worker keeps its state
   every: Interval = 30s,  // how long to wait between passes
   once: Bool,             // make one pass, and exit
+  rebuild: Bool,          // if the docket is lost, rebuild it from the feeds by today's config
 }
 
 data Status {
@@ -55,7 +56,8 @@ fn run(options: Run) {
   folder = options.data.path()
   _lock = store.lock(folder) catch e { fail Failure.storage("{e}") }
   saved = store.load(folder) catch e { fail Failure.storage("{e}") }
-  if saved is none {
+  is_missing = saved is none
+  if is_missing {
     Log.line(
       "found no docket in {folder}, so anything already in the feeds will be counted by today's config"
     )
@@ -74,16 +76,34 @@ fn run(options: Run) {
     store.save(folder, state) catch e { fail Failure.storage("can't save the docket: {e}") }
   }
 
-  var coordinator = Worker(office, folder, office_register, agency_exchange, state)
+  var coordinator = Worker(
+    office,
+    folder,
+    office_register,
+    agency_exchange,
+    state,
+    must_start_afresh: is_missing and not options.rebuild,
+  )
   (is_done, _) = sockets.until_signal([:term, :int, :hup], 10s, () => {
     keep_working(edit coordinator, options) catch e {
-      fail Failure.storage("can't save the docket: {e}")
+      match e {
+        worker.LostDocket(_) => fail Failure.storage(refusal_to_rebuild())
+        io.Error(reason) => fail Failure.storage("can't save the docket: {reason}")
+      }
     }
   })
 
   if not is_done {
     fail Failure.unfinished("some work is left for the next run")
   }
+}
+
+fn refusal_to_rebuild() -> LogLine {
+  var line: LogLine =
+    "there's no docket, but the feeds hold a response or a refer, so nothing was done."
+  line.add(" Put back a backup, or give --rebuild.")
+  line.add(" A rebuild after an edit of the config can show wrong verdicts and deadlines.")
+  line
 }
 
 // Returns false if there was to be one pass, and it didn't finish. A signal cancels the calls that

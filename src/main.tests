@@ -29,6 +29,7 @@ test "each application goes to the agencies that review its parts, once" {
 
 test "a referral that times out is tried again, and arrives once" {
   with_services(() => {
+    catch_up()
     Peers.lodge("A", 1, "drains=a")
     set_peer("exchange", :slow(20s))
     since = checkpoint()
@@ -166,6 +167,7 @@ test "a question pauses only its own clock, from when it was asked to when it wa
 
 test "a clock starts when the exchange got the referral, even if its reply was lost" {
   with_services(() => {
+    catch_up()
     Peers.lodge("A", 1, "access=a")
     set_peer("exchange", :slow(20s))
     expect run_once().exit_code == 3 and Peers.shown("A", "fire") == "referring"
@@ -287,6 +289,7 @@ test "an approval from before the agency was sent the amended plans doesn't clos
 
 test "a decision counts if the referral arrived first, even though its receipt was lost" {
   with_services(() => {
+    catch_up()
     Peers.lodge("A", 1, "access=a")
     set_peer("exchange", :slow(20s))
     expect run_once().exit_code == 3

@@ -223,8 +223,8 @@ fn Model.owe_notice(edit self, agency: Agency) {
   @notices.push("A {agency.name} not_counted {Peers.last_response()}")
 }
 
-fn Model.run_and_compare(edit self) {
-  expect run_command("run --config config.json --data data --once").exit_code == 0
+fn Model.run_and_compare(edit self, options: Str = "") {
+  expect run_command("run --config config.json --data data --once {options}").exit_code == 0
   expect Peers.inbox.filter(line => line.contains("referral")).sorted() == @referrals.sorted()
   expect Peers.notices().sorted() == @notices.sorted()
   for agency in Agency.all {
@@ -303,7 +303,7 @@ fn Model.play(edit self, step: Step) {
         clock.chased_on = none
       }
 
-      @run_and_compare()
+      @run_and_compare("--rebuild")
     }
   }
 }

@@ -319,7 +319,7 @@ test "a docket that's rebuilt doesn't repeat a refer's referral, or restart its 
   with_refer(() => {
     run_daily(4, 7)
     remove_file("data/docket")
-    run_daily(8, 8)
+    expect run_command("run --config config.json --data data --once --rebuild").exit_code == 0
     expect Peers.referrals("DA-1", "parks") == ["revision 1, 5 days: trees"]
     expect status_lines()[0] == with_parks
   })

@@ -8,9 +8,11 @@ import ./review { QuestionId, Revision }
 import ./service { Batch, FeedItem }
 
 // `change` is none for a `refer` or an answer of which only the heading can be read.
-pub data Event { seq: Int, at: Moment, application: Text, change: Change? }
+pub data Event { seq: Int, at: Moment, application: Text, kind: Kind, change: Change? }
 
-data Heading { seq: Int, at: Moment, application: Text, kind: Text }
+pub type Kind = plans | answer | refer | closed
+
+data Heading { seq: Int, at: Moment, application: Text, kind: Kind }
 Heading is Json { kind as "type" }
 
 pub Event is FeedItem {
@@ -19,10 +21,10 @@ pub Event is FeedItem {
   fn from_json(text: Str) -> Event {
     Heading { seq, at, application, kind } = json.decode<Heading>(text)
     change = some(json.decode<Change>(text)) catch e {
-      if kind is "refer" | "answer" { none } else { fail e }
+      if kind is :refer | :answer { none } else { fail e }
     }
 
-    Event { seq, at, application, change }
+    Event { seq, at, application, kind, change }
   }
 
   fn noun() -> LogLine { "event" }

@@ -18,6 +18,10 @@ pub type Worker {
   register: Register,
   exchange: Exchange,
   docket: Docket,
+  // There was no docket, and the user didn't ask for a rebuild.
+  must_start_afresh: Bool,
+  // Whether a pass of this run has read both feeds to their ends.
+  has_caught_up: Bool = false,
   // What the register is known to hold for each application. It isn't saved, so a new run reports
   // on every open application.
   published: Map<Text, Report> = Map(),
@@ -29,15 +33,30 @@ pub fn Worker.new(
   take register: Register,
   take exchange: Exchange,
   take docket: Docket,
+  must_start_afresh: Bool,
 ) -> Worker {
-  Worker { config, folder, register, exchange, docket }
+  Worker { config, folder, register, exchange, docket, must_start_afresh }
 }
+
+// There's no docket, and one that's rebuilt from these feeds could be wrong.
+pub data LostDocket {}
 
 pub data Pass { is_up_to_date: Bool, spent_chasing: Duration = 0s }
 
 // What a service couldn't do is left for the next pass, and so is any chasing that takes longer
-// than `chase_limit`. So this only fails if the docket can't be saved.
+// than `chase_limit`. So this only fails if the docket is lost, or can't be saved.
 pub fn Worker.run_pass(edit self, chase_limit: Duration) -> Pass {
+  // With no docket, nothing is saved, sent or reported unless both feeds have ended without a
+  // response or a `refer`.
+  claim before Worker.take_news(_, events, responses) {
+    (last Register.events_after returned read and identical(read, events))
+      and (last Exchange.responses_after returned heard and identical(heard, responses))
+      and (not old @must_start_afresh or old @has_caught_up or is_fresh_start(events, responses))
+  }
+
+  claim before store.save(_, _) { Worker.take_news called }
+  claim before Worker.publish_reports(_, _) { Worker.take_news returned _ }
+
   // The order of a pass, and that it only reports once the register has been read to its end.
   claim before Register.events_after(_, _) { Exchange.responses_after returned _ }
   claim before Worker.send_messages(_, _) { Worker.take_news returned _ }
@@ -56,7 +75,18 @@ pub fn Worker.run_pass(edit self, chase_limit: Duration) -> Pass {
   // The register is read last. So if an approval has been read, so has any amendment before it.
   responses = @exchange.responses_after(@docket.last_response)
   events = @register.events_after(@docket.last_event)
+  has_read_both = events.complete_as_of is not none and responses.complete_as_of is not none
+  if @must_start_afresh and not @has_caught_up {
+    if not has_read_both { return Pass { is_up_to_date: false } }
+
+    // What these came to depends on the config at the time, which the feeds don't have.
+    if not responses.items.is_empty() or events.items.any(event => event.kind is :refer) {
+      fail LostDocket {}
+    }
+  }
+
   @take_news(events, responses)
+  if has_read_both { @has_caught_up = true }
   @send_messages(@docket.outbox)
 
   // A report that missed an amendment could show an approval that no longer stands.
@@ -75,6 +105,13 @@ pub fn Worker.run_pass(edit self, chase_limit: Duration) -> Pass {
   is_up_to_date =
     is_published and has_chased and @docket.outbox.is_empty() and @docket.stray_answers.is_empty()
   Pass { is_up_to_date, spent_chasing }
+}
+
+spec fn is_fresh_start(events: Batch<Event>, responses: Batch<Response>) -> Bool {
+  events.complete_as_of is not none
+    and responses.complete_as_of is not none
+    and responses.items.is_empty()
+    and every event in events.items { event.kind is not :refer }
 }
 
 fn Worker.take_news(edit self, events: Batch<Event>, responses: Batch<Response>) {
