@@ -1,7 +1,7 @@
 // The real program, when its docket has been lost or put back from a backup.
 import server/scenarios {
-  CommandResult, Peers, checkpoint, read_file_bytes, remove_file, run_command, start_command, wait,
-  write_file,
+  CommandResult, Peers, checkpoint, read_file_bytes, remove_file, run_command, set_peer,
+  start_command, wait, write_file,
 }
 import ./fakes { Services }
 import ./main
@@ -182,5 +182,38 @@ test "with no docket, nothing is done unless both feeds end without a response o
 
     expect process.wait_for_exit(1s) == if is_refused { 1 } else { 0 }
     expect since.outgoing_calls("POST").is_empty() == is_refused and has_docket() != is_refused
+  })
+}
+
+// ## Catching up before a report
+
+type Recovery = backup | rebuild | neither
+
+test "the register keeps an objection while an old docket, or none, waits for the exchange" {
+  with_referral(() => {
+    decide_on(2, "approved")
+    backup = back_up()
+    decide_on(3, "objected")
+
+    recovery = each(Recovery.all)
+    if recovery is :backup { write_file("data/docket", backup) } else { remove_file("data/docket") }
+    options = if recovery is :rebuild { "--once --rebuild" } else { "--once" }
+    set_peer("exchange", :status(503))
+    since = checkpoint()
+    for day in 4..8 {
+      Peers.go_to(day)
+      expect run(options).exit_code == 3 and Peers.shown("DA-1", "fire") == "objected"
+    }
+
+    expect since.outgoing_calls("POST /reports").is_empty()
+    expect has_docket() == (recovery is not :neither)
+    if recovery is :backup {
+      expect status_line() == "DA-1: fire approved; not referred: trees"
+    }
+
+    Peers.go_to(8)
+    set_peer("exchange", :ok)
+    expect run(options).exit_code == if recovery is :neither { 1 } else { 0 }
+    expect Peers.shown("DA-1", "fire") == "objected"
   })
 }
