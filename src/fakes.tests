@@ -58,7 +58,8 @@ pub Services is Peers {
     @now += 1ms
     if @feed_breaks_at is some((peer, after))
         and request.peer == peer
-        and request.query.get("after") == "{after}" {
+        and request.query.get("after")?.to_int() is some(asked)
+        and asked >= after {
       return FakeResponse { status: 500 }
     }
 

@@ -140,8 +140,7 @@ data Outage { service: Service, is_partial: Bool }
 fn set_outage(outage: Outage?) {
   Peers.feed_breaks_at = outage.map(given => {
     size = if given.service is :register { Peers.last_event() } else { Peers.last_response() }
-    last_page = max(size - 1, 0) / fakes.page_size * fakes.page_size
-    (copy given.service.name, if given.is_partial { last_page } else { 0 })
+    (copy given.service.name, if given.is_partial { size - fakes.page_size } else { 0 })
   })
 }
 
@@ -215,5 +214,69 @@ test "the register keeps an objection while an old docket, or none, waits for th
     set_peer("exchange", :ok)
     expect run(options).exit_code == if recovery is :neither { 1 } else { 0 }
     expect Peers.shown("DA-1", "fire") == "objected"
+  })
+}
+
+type Step = approve | object | ask | amend
+type Steps = List<Step> where it.size <= 5
+type Outages = List<Outage?> where it.size <= 4
+
+// The worker runs after each step.
+fn play(steps: Steps) {
+  for step in steps {
+    revision = Peers.last_event()
+    match step {
+      :approve => Peers.decide("DA-1", "fire", revision, "approved")
+      :object => Peers.decide("DA-1", "fire", revision, "objected")
+      :ask => _ = Peers.ask("DA-1", "fire", revision)
+      :amend => Peers.lodge("DA-1", revision + 1, "exits={revision} trees=a")
+    }
+
+    catch_up()
+  }
+}
+
+test "whatever a docket has missed, and whichever feeds are down, the register never goes back" (
+  kept: Steps,
+  missed: Steps,
+  has_backup: Bool,
+  outages: Outages,
+) {
+  set_time_limit(120s)
+  with_referral(() => {
+    play(kept)
+    backup = back_up()
+    play(missed)
+    latest = Peers.shown("DA-1", "fire")
+
+    if has_backup { write_file("data/docket", backup) } else { remove_file("data/docket") }
+    passes = outages + [none]
+    set_outage(passes[0])
+    since = checkpoint()
+    process = start_command("{command} --every 1m --rebuild")
+    for index, outage in passes {
+      set_outage(outage)
+      wait(if index == 0 { 30s } else { 1m })
+      expect Peers.shown("DA-1", "fire") == latest
+      expect since.outgoing_calls("POST /reports").is_empty() != passes[..index + 1].has(none)
+    }
+
+    process.signal(:term)
+  })
+}
+
+test "once it has read both feeds, it reports through an outage, and marks nobody overdue" {
+  with_referral(() => {
+    process = start_command("{command} --every 10s")
+    wait(5s)
+    for _ in 0..fakes.page_size { Peers.decide("DA-9", "fire", 1, "objected") }
+    Peers.decide("DA-1", "fire", 1, "approved")
+    Peers.go_to(20)
+    Peers.lodge("DA-1", 2, "exits=a")
+    set_outage(Outage { service: :exchange, is_partial: each(false, true) })
+    wait(10s)
+    expect Peers.unreferred_parts("DA-1") == []
+    expect Peers.shown("DA-1", "fire") == "in_review 2027-03-15"
+    process.signal(:term)
   })
 }

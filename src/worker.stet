@@ -54,7 +54,7 @@ pub fn Worker.run_pass(edit self, chase_limit: Duration) -> Pass {
       and (not old @must_start_afresh or old @has_caught_up or is_fresh_start(events, responses))
   }
 
-  claim before store.save(_, _) { Worker.take_news called }
+  claim Worker.take_news called or store.save never called
   claim before Worker.publish_reports(_, _) { Worker.take_news returned _ }
 
   // The order of a pass, and that it only reports once the register has been read to its end.
@@ -62,6 +62,19 @@ pub fn Worker.run_pass(edit self, chase_limit: Duration) -> Pass {
   claim before Worker.send_messages(_, _) { Worker.take_news returned _ }
   claim before Worker.publish_reports(_, as_of) {
     last Register.events_after returned read and read.complete_as_of == as_of
+  }
+
+  // The docket may be older than what the register holds, so a run reports nothing until one of its
+  // passes has read both feeds to their ends.
+  claim before Worker.publish_reports(_, _) {
+    old @has_caught_up
+      or (last Exchange.responses_after returned heard and heard.complete_as_of is not none)
+  }
+
+  claim if @has_caught_up and not old @has_caught_up {
+    any Worker.take_news(_, events, responses) returned _ {
+      events.complete_as_of is not none and responses.complete_as_of is not none
+    }
   }
 
   // Chasing needs both feeds read to their ends, and comes after the reports and other messages.
