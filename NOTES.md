@@ -30,6 +30,8 @@
 14. Chasing never moves a deadline, changes a status, or holds up a referral or an answer.
 15. A `refer` or an answer that's ignored as unreadable changes no review, and holds up nothing.
 16. Once any agency has responded, a lost docket is never rebuilt without `--rebuild`.
+17. With the config unedited, putting back a backup never shows the register a verdict that the agency had
+    already replaced.
 
 ## Other rules
 - A day counts only if it's a working day and the agency had all of it. So the day that a referral
@@ -79,6 +81,8 @@
   retire an agency, give it `"parts": []` until those applications close.
 - Nobody becomes overdue while either feed can't be read, and nothing is reported while the
   register's can't. Deadlines stay where they were, and the marks follow once both can be read.
+- Until a run has read both feeds to their ends in one pass, the register keeps its last reports, even of
+  a review that has since reopened. If there's a docket, messages are still sent meanwhile.
 - A response is logged and doesn't count if its `seq`, `at`, `application` and `agency` can be read,
   but not the rest.
 - A `refer` or an answer is logged and ignored if its `seq`, `at`, `application` and `type` can be read,

@@ -31,6 +31,9 @@ in the next pass. The log goes to standard error. `status` prints what was last 
 beside the worker. If some of an application's parts went to no agency, its line there ends like
 `; not referred: Drains, trees`.
 
+Each time the worker starts, it reports nothing until it has read both feeds to their ends once. So a run
+with `--once` reports nothing while either feed is down.
+
 The config is read at the start, and demo/config.json is an example.
 
 | Field | Meaning |
@@ -71,7 +74,8 @@ one does no harm, unless the plans were amended in between, even in another agen
 
 ## What to back up
 Back up the file `docket` in the data folder, along with the config. It's replaced whole, so it can be
-copied while the worker runs. A copy that's put back catches up from the feeds.
+copied while the worker runs. A copy that's put back catches up from the feeds before it reports.
+Until then, `status` can show its old verdicts.
 
 If `run` finds no docket, its first log line says so. It then saves, sends and reports nothing until it
 has read both feeds to their ends. If they hold no response and no `refer`, it starts afresh. Otherwise it

@@ -167,12 +167,11 @@ test "a question pauses only its own clock, from when it was asked to when it wa
 
 test "a clock starts when the exchange got the referral, even if its reply was lost" {
   with_services(() => {
-    catch_up()
     Peers.lodge("A", 1, "access=a")
-    set_peer("exchange", :slow(20s))
+    set_peer_behavior("exchange", Behavior { path: "/messages", response: :slow(20s) })
     expect run_once().exit_code == 3 and Peers.shown("A", "fire") == "referring"
 
-    set_peer("exchange", :ok)
+    set_peer_behavior("exchange", Behavior { path: "/messages" })
     expect shown_on(4) == "in_review 2027-03-09, in_review 2027-03-16"
   })
 }
@@ -183,6 +182,7 @@ test "nobody is marked overdue while their response can't be read" {
     Peers.go_to(20)
     set_peer("exchange", :down)
     expect run_once().exit_code == 3 and Peers.shown("A", "fire") == "in_review 2027-03-09"
+    expect run_command("status --data data").stdout.starts_with("A: fire in_review")
 
     set_peer("exchange", :ok)
     expect shown_on(20) == "approved, overdue 2027-03-16"
@@ -196,6 +196,7 @@ test "nobody is marked overdue while a feed can only be read in part" {
     Peers.go_to(20)
     Peers.feed_breaks_at = ("exchange", 2)
     expect run_once().exit_code == 3 and Peers.shown("A", "fire") == "in_review 2027-03-09"
+    expect run_command("status --data data").stdout.starts_with("A: fire in_review")
 
     Peers.feed_breaks_at = none
     expect shown_on(20) == "approved, objected"

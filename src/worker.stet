@@ -102,8 +102,9 @@ pub fn Worker.run_pass(edit self, chase_limit: Duration) -> Pass {
   if has_read_both { @has_caught_up = true }
   @send_messages(@docket.outbox)
 
-  // A report that missed an amendment could show an approval that no longer stands.
-  is_published = events.complete_as_of is some(as_of) and @publish_reports(as_of)
+  // A report that missed an amendment, or a verdict that an earlier run reported, could show an
+  // approval that no longer stands.
+  is_published = @has_caught_up and events.complete_as_of is some(as_of) and @publish_reports(as_of)
 
   // This needs the receipts that have just come, and no report has to wait for it.
   @send_notices()
