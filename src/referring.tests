@@ -184,8 +184,8 @@ const fifth_version =
     + "VlcwFiRGZpcmWLAABsKGMvVTW2nRie0KKOuebnnOm9/gNgAGAe6EPXsploBoPtAwgIzgrg4GAZjlEBCmIBHqBP17KZ"
     + "aAZgZkVleGl0c0FhRXNpZ25zQWFFdHJlZXNBYRmOUQBgYIOzIesvYoFiwArqwPAEYGAB"
 
-fn use_older_docket() {
-  write_file("data/docket", codec.from_base64(fifth_version) else panic("it's base64"))
+fn use_older_docket(saved: Str = fifth_version) {
+  write_file("data/docket", codec.from_base64(saved) else panic("it's base64"))
 }
 
 test "an application in an older docket can be referred" {
@@ -310,6 +310,46 @@ test "the receipt for an earlier referral of the same plans doesn't start the cl
     run_daily(8, 12)
     expect Peers.diary("DA-1", "parks")
       == ["03-04 referral 1", "03-08 referral 1", "03-08 due 1 03-15", "03-12 reminder 1 03-15"]
+  })
+}
+
+// The second version saved this on the 3rd, after fire had approved at 09:00.
+const second_version =
+  "hsYovTAVMxidnqmW1WJEREEtMYOOuX/6GPwBYkRmaXJliQAAbChjL1U10KKOuYbEftDm5wJgAGAZjlEBhNaL+KOOuS"
+    + "r7wHSgQAEZkFFiAR7oQ9eymWgGCmRFZXhpdHNBYUV0cmVlc0FhGZBRAWCCsyFigWLACurA8ARgAQ=="
+
+// The sixth version made this of it on the 4th, by the steps in the test below.
+const sixth_version =
+  "cmVmZXJyYWxzIGRvY2tldAr/GAkeiTQLrRTGKL0wFTN8mhidnqmW1WABYkREQS0xhkttDaeOucfDf/oY/GBiRXRyZW"
+    + "VzYURmaXJlAeBiRGZpcmWNAABsKGMvVTW2nRie0KIwrY65dsrm55zpvf4DYABgHuhD17KZaAaD7QMICM4K4OBgGZFR"
+    + "AQEeoDOOl91oBgpiAR7ooPWgmWgGoQatQtaL+KOOuZvCKvseABBJG+BoBsB0oEABABmQUWRFZXhpdHNBYUV0cmVlc0"
+    + "FhGZFRAWBgg7Mh6y9igWLACurA8ARgYAI="
+
+test "an approval that the second version saved doesn't close the review that a refer reopens" {
+  with_referral(() => {
+    Peers.go_to(3)
+    Peers.wait(9h)
+    Peers.decide("DA-1", "fire", 1, "approved")
+    use_older_docket(second_version)
+    Peers.wait(23h)
+    expect run_once().exit_code == 0 and Peers.shown("DA-1", "fire") == "approved"
+
+    Peers.wait(1h)
+    refer_to_fire("trees")
+    expect run_once().exit_code == 0
+    if each(false, true) {
+      use_older_docket(sixth_version)
+      expect run_once().exit_code == 0
+    }
+
+    expect Peers.referrals("DA-1", "fire")[1..] == ["revision 1, 10 days: exits trees"]
+    expect Peers.shown("DA-1", "fire") == "in_review 2027-03-18"
+
+    Peers.go_to(5)
+    Peers.decide("DA-1", "fire", 1, "approved")
+    run_daily(5, 5)
+    expect Peers.shown("DA-1", "fire") == "approved"
+    expect Peers.report_on("DA-1").contains(`"responded_on":"2027-03-05","late":false`)
   })
 }
 
