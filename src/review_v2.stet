@@ -75,3 +75,10 @@ fn upgraded_from_v2(take saved: ReviewV2) -> Review {
     unlisted_through: saved.unlisted_through,
   }
 }
+
+// Whatever becomes of a review, and whenever, a decision that it held before the upgrade closes it
+// for no later referral. The first version's reviews come through here too.
+proof fn old_decision_closes_no_later_referral(saved: ReviewV2, later: Review) {
+  require later.revision != saved.revision or later.round > 0
+  claim every made in upgraded_from_v2(saved).decisions { not closes(later, made) }
+}
