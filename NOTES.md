@@ -14,7 +14,8 @@
 3. A restart or an outage never adds or loses time on any clock.
 4. Every agency that should get a referral gets it, and never gets it twice.
 5. Amended plans reopen the reviews that cover a changed part, and no others.
-6. A decision on older plans never closes a reopened review.
+6. A decision on older plans never closes a reopened review. Nor does one that an older docket already
+   held, if the review is reopened after the upgrade.
 7. An agency that made a decision that counts, in time, is never marked overdue.
 8. No plans are shown as approved by an agency that hadn't been sent them.
 9. Nothing that one agency says holds up another's review.

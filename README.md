@@ -185,8 +185,8 @@ Where the proofs stop:
 - That a decision never comes to count after its notice also relies on referrals being sent in order.
 - The first two versions didn't save the times of receipts or decisions. In their dockets, plans that had
   been referred count as sent once they were lodged, and in the first version's, so does any earlier
-  revision. A decision is dated as late as it may have been, so **it can close a review that a `refer`
-  reopens up to two days later** (REVIEWS.md).
+  revision. A decision is dated as late as it may have been, but it's proved to close its review for no
+  later referral.
 - Versions from before `refer` didn't save which agencies a part went to. Unless it's listed as unreferred,
   a `refer` takes it to have gone to each agency that has a review.
 

@@ -280,6 +280,13 @@ test "an agency is told only of the responses that an earlier version hadn't tak
   })
 }
 
+test "an earlier version's decision on plans that hadn't been sent closes nothing once they are" {
+  with_older_docket(() => {
+    Peers.refer("DA-1", "fire")
+    expect shown_on(3) == "in_review 2027-03-17, in_review 2027-03-10"
+  })
+}
+
 type Delivery = works | refuses | loses_replies
 type Named = Int where 0 <= it <= 4
 

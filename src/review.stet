@@ -14,6 +14,9 @@ const max_skew = 5m
 // The exchange may give one time in whole seconds, and another more finely.
 const max_rounding = 1s
 
+// The `seq` of a decision that one of the first two versions saved. Its time is only a guess.
+const unnumbered = 0
+
 // The register numbers each application's plans, and an amendment has a higher number.
 pub type Revision = Int where it >= 1
 
@@ -287,6 +290,9 @@ fn Review.had_received(self, decision: Decision) -> Bool {
 // Only its time shows which referral of one revision a decision is about. Rounding isn't allowed
 // for, since one that's made as the later referral arrives is about the earlier.
 fn Review.is_about_latest(self, decision: Decision) -> Bool {
+  // The versions that kept no times never referred a revision twice.
+  if decision.seq == unnumbered and @round > 0 { return false }
+
   decision.revision == @revision and (@received_again_at is not some(again) or again <= decision.at)
 }
 
@@ -343,6 +349,7 @@ pub spec fn closes(review: Review, decision: Decision) -> Bool {
     and review.received_on is not none
     and was_sent(review, decision)
     and not (review.received_again_at is some(again) and decision.at < again)
+    and (review.round == 0 or decision.seq != unnumbered)
 }
 
 spec fn drops(review: Review, decision: Decision, question: Question) -> Bool {

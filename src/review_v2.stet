@@ -48,7 +48,7 @@ fn upgraded_from_v2(take saved: ReviewV2) -> Review {
   var decisions = List<Decision>()
   if saved.decision is some(made) {
     decisions.push(Decision {
-      seq: 0,  // It has already dropped its questions.
+      seq: unnumbered,  // It has already dropped its questions.
       revision: made.revision,
       verdict: made.verdict,
       comment: made.comment,
@@ -78,7 +78,7 @@ fn upgraded_from_v2(take saved: ReviewV2) -> Review {
 
 // Whatever becomes of a review, and whenever, a decision that it held before the upgrade closes it
 // for no later referral. The first version's reviews come through here too.
-proof fn old_decision_closes_no_later_referral(saved: ReviewV2, later: Review) {
+pub proof fn old_decision_closes_no_later_referral(saved: ReviewV2, later: Review) {
   require later.revision != saved.revision or later.round > 0
   claim every made in upgraded_from_v2(saved).decisions { not closes(later, made) }
 }
