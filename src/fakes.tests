@@ -45,6 +45,8 @@ pub shared type Services {
   // The messages that fail, by their agency, their application or their type.
   pub message_trouble: Map<Text, Trouble> = Map(),
   pub report_trouble: Map<Text, Trouble> = Map(),
+  // What the next calls get, by their service and path, such as "register feed". They've no effect.
+  pub next_replies: Map<Text, List<FakeResponse>> = Map(),
 }
 
 pub fn Services.new() -> Services { Services {} }
@@ -56,6 +58,10 @@ pub Services is Peers {
     }
 
     @now += 1ms
+    if edit @next_replies.get("{request.peer} {request.route[1]}") is some(replies) and not replies.is_empty() {
+      return replies.remove(0)
+    }
+
     if @feed_breaks_at is some((peer, after))
         and request.peer == peer
         and request.query.get("after")?.to_int() is some(asked)
