@@ -7,6 +7,9 @@
 - **Should `--rebuild` also wait for both feeds before it saves or sends?** It doesn't, since it's to rebuild
   "as today". In an outage it saves and sends what it can, and later runs finish the rebuild, with the
   option or without. Only its reports wait, as they do at every start.
+- **Should a 5xx get its three tries even if the service asks for none so soon?** It doesn't. The worker
+  waits as `Retry-After` asks, and leaves the call for the next pass if that would take it past 40 seconds,
+  or if the reply has `x-should-retry: false`.
 
 ## Rules that must always hold
 1. An agency gets exactly its allowed working days, not counting the days when it's paused.

@@ -47,7 +47,7 @@ read, but not the rest. Such an answer ends no pause, and isn't passed on, so ad
 malformed event, or a page that isn't valid JSON, the worker treats the feed as down.
 
 ### `POST /reports`
-Says where all of an application's reviews stand. Any 2xx reply will do.
+Says where all of an application's reviews stand. Any 2xx reply will do, unless it's cut short.
 
     {"as_of": "2027-03-03T09:00:00.000Z", "application": "DA-1", "revision": 2, "reviews": {
       "fire": {"status": "paused", "revision": 2, "received_on": "2027-03-02", "questions":

@@ -26,10 +26,12 @@ The last command shows that fire is paused, and when roads is due.
 
 ## Running it
 Without `--once`, `run` makes a pass every 30 seconds, or as often as `--every` says, until SIGTERM,
-SIGINT or SIGHUP. A call gets three tries of 10 seconds each, and if they all fail, it's made again
-in the next pass. The log goes to standard error. `status` prints what was last saved, and may be run
+SIGINT or SIGHUP. The log goes to standard error. `status` prints what was last saved, and may be run
 beside the worker. If some of an application's parts went to no agency, its line there ends like
 `; not referred: Drains, trees`.
+
+A call gets three tries of 10 seconds each if it has no reply, a 5xx, a 408, a 429, or a reply that's cut
+short or times out partway. Any other failure ends its tries. A call that fails is made again in the next pass.
 
 Each time the worker starts, it reports nothing until it has read both feeds to their ends once. So a run
 with `--once` reports nothing while either feed is down.

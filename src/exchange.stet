@@ -7,7 +7,7 @@ import web
 import ./application { Referral }
 import ./chase { Chase }
 import ./review { QuestionId, Revision, Verdict }
-import ./service { Batch, FeedItem }
+import ./service { Batch, FeedItem, Service }
 
 // `statement` is none if what the agency said can't be read.
 pub data Response { seq: Int, at: Moment, application: Text, agency: Text, statement: Statement? }
@@ -152,12 +152,10 @@ proof fn subjects_differ(one: ChaseMessage, other: ChaseMessage) {
   claim one.application == other.application and one.agency == other.agency
 }
 
-pub type Exchange { api: web.Client }
+pub type Exchange { api: Service }
 
 pub fn from_env() -> Exchange {
-  Exchange {
-    api: service.with_retries(web.from_env(url: "EXCHANGE_URL", bearer: "EXCHANGE_TOKEN")),
-  }
+  Exchange { api: Service(web.from_env(url: "EXCHANGE_URL", bearer: "EXCHANGE_TOKEN")) }
 }
 
 pub fn Exchange.responses_after(self, seq: Int) -> Batch<Response> {
@@ -168,5 +166,5 @@ data Receipt is Json { received_at: Moment }
 
 // Returns when the exchange first accepted this message, which may have been in an earlier call.
 pub fn Exchange.send<M: Sendable>(self, message: M) -> Moment {
-  @api.post_json<Receipt>("/messages", message.body(), effect: :repeatable).received_at
+  @api.post_json<Receipt>("/messages", message.body()).received_at
 }

@@ -58,7 +58,8 @@ pub Services is Peers {
     }
 
     @now += 1ms
-    if edit @next_replies.get("{request.peer} {request.route[1]}") is some(replies) and not replies.is_empty() {
+    if edit @next_replies.get("{request.peer} {request.route[1]}") is some(replies)
+        and not replies.is_empty() {
       return replies.remove(0)
     }
 

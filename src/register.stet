@@ -5,7 +5,7 @@ import web
 import ./application { Parts }
 import ./report { Report }
 import ./review { QuestionId, Revision }
-import ./service { Batch, FeedItem }
+import ./service { Batch, FeedItem, Service }
 
 // `change` is none for a `refer` or an answer of which only the heading can be read.
 pub data Event { seq: Int, at: Moment, application: Text, kind: Kind, change: Change? }
@@ -38,12 +38,10 @@ pub data Plans { revision: Revision, parts: Parts }
 pub data Answer { agency: Text, question: QuestionId, text: Text }
 pub data Refer { agency: Text }
 
-pub type Register { api: web.Client }
+pub type Register { api: Service }
 
 pub fn from_env() -> Register {
-  Register {
-    api: service.with_retries(web.from_env(url: "REGISTER_URL", bearer: "REGISTER_TOKEN")),
-  }
+  Register { api: Service(web.from_env(url: "REGISTER_URL", bearer: "REGISTER_TOKEN")) }
 }
 
 pub fn Register.events_after(self, seq: Int) -> Batch<Event> {
@@ -56,5 +54,5 @@ data DatedReport is Json { as_of: Moment, report: format.Flat<Report> }
 // so a call that timed out and arrives later can't undo a newer one.
 pub fn Register.publish(self, report: Report, as_of: Moment) {
   body = json.encode(DatedReport { as_of, report: format.Flat(report) })
-  _ = @api.post("/reports", :json(body), effect: :repeatable)
+  @api.post("/reports", body)
 }

@@ -92,10 +92,9 @@ test "each call has the right number of tries at the edges of those statuses" {
 test "each call has three tries if its reply times out partway" {
   with_plans(() => {
     call = each(Call.all)
-    response: scenarios.PeerResponse = each(:ok, :status(503))
     set_peer_behavior(call.service, Behavior {
       path: "/{call.path}",
-      response,
+      response: :status(each(200, 503)),
       body: " ".repeat(100) + "\{}",
       send_duration: 1m,
     })
@@ -111,6 +110,14 @@ test "each call has three tries if its reply is cut short" {
     headers: List<(Text, Text)> = [("content-length", "100"), ("connection", "close")]
     call.fail_with(FakeResponse { status: each(200, 422, 503), headers }, times)
     expect call.count_in_run() == (if times < 3 { 0 } else { 3 }, 3)
+  })
+}
+
+test "each call has three tries if it's dropped" {
+  with_plans(() => {
+    call = each(Call.all)
+    call.fail_with(FakeResponse { status: 0 }, 4)
+    expect call.count_in_run() == (3, 3)
   })
 }
 

@@ -8,12 +8,70 @@ pub const call_timeout = 10s
 
 // Every call in the protocol is safe to repeat. One that still fails is made again in the next
 // pass.
-pub fn with_retries(take api: web.Client) -> web.Client {
-  web.Client {
-    ..api,
-    timeout: call_timeout,
-    retry: web.Retry { max_attempts: 3, first_delay: 500ms, time_limit: 40s },
+const three_tries = web.Retry {
+  max_attempts: 3,
+  statuses: [408, 429] + List.filled_by(100, offset => u16(500 + offset)),
+  first_delay: 500ms,
+  time_limit: 40s,
+  keep_last_response: true,
+}
+
+// Its client is private, so that no call goes without its tries.
+pub type Service { client: web.Client }
+
+pub fn Service.new(take client: web.Client) -> Service {
+  Service { client: web.Client { ..client, timeout: call_timeout } }
+}
+
+// For a call whose reply may have any body.
+pub fn Service.post(self, path: Url, body: Str) {
+  _ = @call(path, posting(body), expects_json: false)
+}
+
+pub fn Service.post_json<T: Json + Owned>(self, path: Url, body: Str) -> T {
+  @call_for_json<T>(path, posting(body))
+}
+
+fn posting(body: Str) -> web.Request {
+  web.Request { method: "POST", body: :json(body), effect: :repeatable }
+}
+
+fn Service.call_for_json<T: Json + Owned>(self, path: Url, request: web.Request) -> T {
+  asking = web.Request { ..request, headers: [("accept", "application/json")], decompress: true }
+  @call(path, asking, expects_json: true).parse_json<T>()
+}
+
+// The client's own retries won't do. It gives up on most replies that are cut short, and on a
+// service that keeps failing.
+fn Service.call(self, path: Url, given: web.Request, expects_json: Bool) -> web.Response {
+  request = web.Request { ..given, allow_close_delimited: true }
+  last = web.with_retries(request, three_tries, () => {
+    // Without :once, a try that finds its connection closed would be sent twice.
+    sent = @client.send(path, web.Request { ..request, effect: :once })
+    if is_cut_short(sent, expects_json) { :lost(:unusable_body) } else { sent }
+  })
+
+  last.require_success(request)
+}
+
+fn is_cut_short(sent: web.SendResult, expects_json: Bool) -> Bool {
+  match sent {
+    :truncated(_, _) => true
+    // The client cut this one short, and would then overlook its status.
+    :too_large(status, _) => three_tries.statuses.has(status)
+    // If a reply gives no length, only its JSON can show that it ended too soon.
+    :response(reply) => expects_json
+      and reply.ok()
+      and reply.maybe_truncated
+      and is_unfinished_json(reply.lossy_text())
+    else => false
   }
+}
+
+fn is_unfinished_json(body: Str) -> Bool {
+  text = body.trim_prefix("\u{feff}")
+  json.try_decode<json.RawJson>(text) is none
+    and (text.is_blank() or json.complete_partial(text) is not none)
 }
 
 pub trait FeedItem {
@@ -31,7 +89,7 @@ Page<T: Json> is Json
 pub data Batch<T> { items: List<T>, complete_as_of: Moment? }
 
 // Reads everything that's numbered above `after`. `name` is the service's, for the log.
-pub fn read_feed<T: Owned + FeedItem>(api: web.Client, name: Str, after: Int) -> Batch<T> {
+pub fn read_feed<T: Owned + FeedItem>(api: Service, name: Str, after: Int) -> Batch<T> {
   // A feed only counts as read to its end if the service said that it had no more.
   claim if result.complete_as_of is some(time) {
     any read_page<T>(_, _) returned page { not page.has_more and page.as_of == time }
@@ -50,8 +108,8 @@ pub fn read_feed<T: Owned + FeedItem>(api: web.Client, name: Str, after: Int) ->
   }
 }
 
-fn read_page<T: Owned + FeedItem>(api: web.Client, after: Int) -> Page<T> {
-  page = api.get_json<Page<json.RawJson>>("/feed?after={after}")
+fn read_page<T: Owned + FeedItem>(api: Service, after: Int) -> Page<T> {
+  page = api.call_for_json<Page<json.RawJson>>("/feed?after={after}", web.Request {})
   if page.has_more and page.items.is_empty() { fail error.other("it has more, but sent nothing") }
 
   var items = List<T>()

@@ -42,6 +42,21 @@ class Breaking(Handler):
     do_POST = do_GET
 
 
+class Dropping(Handler):
+    """Keeps a feed's connection open, and drops every POST."""
+
+    def do_POST(self):
+        tries[self.path] += 1
+        self.close_connection = True
+
+
+def run_once(data):
+    tries.clear()
+    command = [os.environ["PROGRAM"], "run", "--config", "config.json", "--data", data, "--once"]
+    return subprocess.run(command, timeout=60).returncode
+
+
+tries = Counter()
 URL = os.environ["URL"]
 os.environ.update(REGISTER_URL=f"{URL}/register", REGISTER_TOKEN="a",
                   EXCHANGE_URL=f"{URL}/exchange", EXCHANGE_TOKEN="b")
@@ -53,8 +68,9 @@ Path("config.json").write_text(json.dumps(
     {"time_zone": "UTC", "holidays": [], "agencies": {"fire": {"days": 10, "parts": ["exits"]}}}))
 
 for number, (broken, is_plain) in enumerate(BROKEN):
-    tries = Counter()
-    subprocess.run([os.environ["PROGRAM"], "run", "--config", "config.json", "--data", f"data{number}",
-                    "--once"], check=True, timeout=60)
+    assert run_once(f"data{number}") == 0, broken[:80]
     assert tries == {"/register/feed": 3, "/exchange/feed": 3, "/exchange/messages": 3,
                      "/register/reports": 3 if is_plain else 1}, (broken[:80], tries)
+
+services.RequestHandlerClass = Dropping
+assert run_once("data") == 3 and tries == {"/exchange/messages": 3, "/register/reports": 3}, tries
