@@ -121,8 +121,10 @@ try:
     worker.send_signal(signal.SIGTERM)
     assert worker.wait(10) == 0
 
-    # The office adds an agency, and refers everything to it twice over.
+    # The office adds an agency, and refers everything to it, first with a typo and then twice over.
     config["agencies"]["parks"] = {"days": 5, "parts": ["ponds"]}
+    for each in ids:
+        services.add("register", application=each, type="refer", agancy="parks")
     for each in ids + ids:
         services.add("register", application=each, type="refer", agency="parks")
     worker = start_worker()
@@ -150,3 +152,20 @@ status = subprocess.check_output([PROGRAM, "status", "--data", "data"], text=Tru
 assert status.count("fire overdue") == COUNT and "waiting to be sent: 0" in status
 assert status.count(f", chased {today})") == 2 * COUNT
 assert status.count("; not referred: trees") == COUNT
+
+
+def run_once(*options):
+    start = time.monotonic()
+    command = [PROGRAM, "run", "--config", "config.json", "--data", "data", "--once", *options]
+    exit_code = subprocess.run(command, stderr=subprocess.DEVNULL, timeout=240).returncode
+    print(f"{' '.join(command[6:])}: {time.monotonic() - start:.1f} s")
+    return exit_code
+
+
+# The docket is lost, and is only rebuilt when the office asks.
+Path("data/docket").unlink()
+services.reports.clear()
+assert run_once() == 1 and not Path("data/docket").exists()
+assert not services.reports and len(services.messages) == 14 * COUNT
+assert run_once("--rebuild") == 0
+assert all_show(fire="overdue", roads="approved", water="overdue", parks="in_review")
