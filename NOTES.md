@@ -28,7 +28,7 @@
     been referred as it now stands, or is waiting to be.
 12. After a pass that finishes its work, each agency that has `chase` and a running clock has last been
     told the same deadline that the register is shown. The one exception is after a backup from before
-    an edit of the calendar is put back, which can leave an agency with the wrong date (README.md).
+    any edit of the config is put back, which can leave an agency with the wrong date (README.md).
 13. An agency that decided in time is never told that it's overdue, and no restart or outage delivers a
     `due`, a `reminder` or an `overdue` twice.
 14. Chasing never moves a deadline, changes a status, or holds up a referral or an answer.
@@ -36,6 +36,15 @@
 16. Once any agency has responded, a lost docket is never rebuilt without `--rebuild`.
 17. With the config unedited, putting back a backup never shows the register a verdict that the agency had
     already replaced.
+
+The owner has accepted these exceptions, and those that are marked among the other rules:
+- A rebuild after an edit of the config, or a backup from before one, can be wrong about what an agency
+  was sent. That can break rules 1, 4, 5, 7, 8, 10, 11 and 13 (README.md).
+- If the exchange gives times in whole seconds, a decision in the same second as a second referral of one
+  revision can land on the wrong side of it. An early approval then closes the review, or a valid one is
+  ignored without a word, despite rules 7, 8 and 13.
+- An edit of `time_zone` leaves running clocks on the old zone's dates. That can add or lose a day, and show
+  a decision as late that wasn't, despite rules 1, 7 and 13.
 
 ## Other rules
 - A day counts only if it's a working day and the agency had all of it. So the day that a referral
@@ -60,16 +69,20 @@
   that changed none of its parts. That wipes an approval, an objection or a missed deadline.
 - An agency that has gained a part can be referred the same revision again. A decision from before the
   exchange accepted that referral is treated as one on older plans: it closes nothing, and is owed no
-  `not_counted`. If `due_on` comes out the same, a reminder that it has had for that date isn't repeated.
+  `not_counted`. Even an objection that's made while the referral waits is in no report or log.
+  If `due_on` comes out the same, a reminder that it has had for that date isn't repeated.
 - An older docket doesn't say which agencies a part went to. Unless it's listed as unreferred, a `refer`
-  takes it to have gone to each agency that has a review, until an amendment changes it.
+  takes it to have gone to each agency that has a review, until an amendment changes it. So a `refer`
+  for a part that has moved between two such agencies is ignored.
 - An older docket's lists go by the config that this version first runs with. Until that run, `status`
   shows none. A part is listed even if that config gives it to an agency, if that agency has no review
-  of the application, since it was sent nothing.
+  of the application, since it was sent nothing. If it has one, the part is taken as referred, despite
+  rules 8 and 11. So after an upgrade, run once before giving an agency another part.
 - Each amendment is referred, in order, even if a later one is already waiting.
 - An amendment doesn't answer a question, so the reopened review is paused until the answer comes.
 - A decision drops the agency's open questions about those plans or older ones, which ends their pause.
-- A question asked after the deadline is passed on, but the review stays overdue.
+- A question asked after the deadline is passed on, but the review stays overdue. It isn't chased until
+  that's answered.
 - An agency may change its verdict on the same plans. Whether it was late goes by its first one.
 - When the register closes an application, each of its agencies is told, and the worker forgets it.
   Any later plans under that id, which PROTOCOL.md rules out, are referred as a new application.
@@ -104,7 +117,8 @@
   earlier version had taken, or where the agency has no review of an open application. That includes
   a response from before it had one.
 - A question from before the agency had any review is logged and ignored. One that only names the
-  wrong revision still pauses the clock, and is passed on.
+  wrong revision still pauses the clock, and is passed on. If that's a newer revision than the review's,
+  the question outlives the agency's decision, and pauses the review if it reopens.
 - An answer that's dated before its question ends no pause. That's logged once both have been read.
   Like every answer, it's still passed on to the agency.
 - An answer that names the wrong question or agency ends no pause, and is passed on if that agency has
@@ -113,11 +127,13 @@
 - The services' clocks agree to within five minutes. So where these rules compare a time of the
   register's with one of the exchange's, "before" means by more than that.
 - A message that the exchange refuses is tried again in every pass. It holds up only the later
-  messages to that agency about that application.
+  messages to that agency about that application. So if an answer is always refused, the agency's clock
+  runs out without it, and it gets no chase or later referral for that application.
 - Up to eight agencies are sent their messages at once, with up to eight calls each. An agency's
   backlog is left for the next pass once none of it has got through for a minute, and so are the
-  reports. A pass reports after it has sent, so calls that hang can delay the reports by that minute.
-  It sends new `not_counted` messages after the reports, and the next pass waits for those.
+  reports. A pass reports after it has sent, so calls that hang can delay the reports by that minute
+  for every eight agencies. It sends new `not_counted` messages after the reports, and the next pass
+  waits for those.
 - An agency that has `chase` is sent a `due` after each referral, and whenever its date isn't the last
   one that it may have been told. A pause that leaves the date as it was brings none.
 - A `reminder` is owed from the day that's n working days before `due_on`, for each n in `before`, even
@@ -134,6 +150,7 @@
   So if `--every` is under 10 seconds, chasing can delay the next pass by the difference, despite rule 14.
 - `chased_on` is the office's date of the latest receipt for a `reminder` or an `overdue`. It's reported
   from the next pass until the review reopens, and `status` shows it only beside a due date.
+  A `refer` that leaves the deadline as it was can bring it back.
   It misses a chase if every reply to that is lost, and it stops being owed before the next try.
 - A `null` anywhere in `chase` is a bad value. A number that's listed twice in `before` counts once.
 - A damaged docket stops the worker, even with `--rebuild`, until the file is replaced or removed.

@@ -66,6 +66,7 @@ Says where all of an application's reviews stand. Any 2xx reply will do, unless 
   `responded_on`, `late` and `comment`. Only `in_review` and `overdue` have a `due_on`.
 - `chased_on` is the office's date when the exchange last accepted a `reminder` or an `overdue` for that
   review. It's left out until there's been one, and stays, whatever the status, until the review reopens.
+  A `refer` that leaves `due_on` as it was can bring it back.
 - `questions` are those that the applicant has yet to answer.
 - `unreferred_parts` are the parts of the latest plans that have been referred to nobody since they were
   last added or changed, in code point order. It's `[]` if there are none.
@@ -98,7 +99,8 @@ Sends a message to an agency. It has an `id`, an `application`, an `agency` and 
 | `overdue` | `revision`, `due_on` | That day has passed with no decision that counts. It may be said again on later days |
 
 A `refer` can bring a second referral with the same `revision`, if it has a part that's new to the
-agency. The agency then has to decide again: only a decision from then on closes its review.
+agency. The agency then has to decide again: only a decision from then on closes its review. If the
+exchange gives times in whole seconds, one in the same second can land on the wrong side.
 
 An agency's messages about an application are sent in order. It gets one `not_counted` for a response
 that can't be read, and for a decision that names plans which it hadn't been sent by then. NOTES.md

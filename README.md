@@ -85,11 +85,11 @@ exits 1 and leaves no docket. **Put back a backup if you have one.** If not, giv
 the docket from the feeds. That option does nothing if there's a docket, but leave it out of your usual
 command, or the next lost docket will be rebuilt too.
 
-If the config was never edited, a rebuild delivers no message twice, apart from one `due` for each review.
-But **all that it reads is counted by today's config.** If the agencies, their `days` or `parts`, or the
-calendar have changed since an application was lodged, it can show wrong verdicts and deadlines, send new
-referrals, and change which parts show as not referred. The same goes for whatever a fresh start or a
-backup has to catch up on, so take a new backup after each edit of the config.
+Except as below, a rebuild delivers no message twice. But **all that it reads is counted by today's
+config.** If the agencies, their `days` or `parts`, or the calendar have changed since an application was
+lodged, it can show wrong verdicts and deadlines, send new referrals, and change which parts show as not
+referred. The same goes for whatever a fresh start or a backup has to catch up on, so take a new backup
+after each edit of the config.
 
 A rebuilt docket can't know what was sent before, so it has these limits too:
 - It sends a `not_counted` for responses that an earlier version took, if they didn't count.
@@ -120,12 +120,13 @@ delivered and what the agencies said. Save the register's reports first, since t
 These apply to chasing, whether the docket is rebuilt or put back:
 - It may lose `chased_on`, and repeat one `due` for each review.
 - It repeats no `reminder` or `overdue` for the same referral and deadline. But if a deadline comes out
-  differently, as above, the agency is told the new one, and chased for that.
+  differently, as above, the agency is chased for that one.
 - If `chase` or the calendar has been edited, it may send one `reminder` or `overdue` that had been
   passed over because the agency had had a later one.
-- **A backup from before an edit of the calendar can leave an agency with the wrong date.** If the agency
+- **A backup from before any edit of the config can leave an agency with the wrong date.** If the agency
   was told a new date after the backup, and the docket that's put back works out the old one, it takes
-  the agency to have that still, and sends no `due`. A rebuild always sends one.
+  the agency to have that still, and sends no `due`. A rebuild always sends one. After an edit of `parts`,
+  it can also miss a referral that was sent, and so refuse a decision on it and mark the agency overdue.
 
 ## What's proved, and what's tested
 Proved, for every input, of the calls that return:
@@ -139,6 +140,8 @@ Proved, for every input, of the calls that return:
   changes no other review of any application. A decision counts only if a receipt shows that the
   agency had been sent those plans by then, to within a second. No review is changed by a decision on
   newer plans than its own, by a response that can't be read, or by an item that's read again.
+- **Unreadable events.** A `refer` or an answer that's ignored as unreadable moves the place in the feed on,
+  and changes nothing else in the docket.
 - **Notices.** A response that can't be read, or a decision on plans that the agency hadn't been sent,
   queues one `not_counted` if that agency had a review then and still has. It comes after the
   messages that are waiting, and names the latest referral. None is queued for a decision that counts,
@@ -176,12 +179,17 @@ Proved, for every input, of the calls that return:
   response, each at the date that its service gave. The day that reviews are judged on moves only
   when both services have said that they have no more, and to the earlier of their two times. What
   it has taken is saved before it sends anything, and it reports only after reading all the events.
+- **Starting.** A worker reports nothing until one of its passes has read both feeds to their ends. One that's
+  told that there's no docket and no `--rebuild` saves, sends and reports nothing until a pass has read both
+  to their ends, and found no response and no `refer`.
 - **Saving.** The docket's file decodes to exactly what was encoded.
 
 Where the proofs stop:
 - They go by what the docket has recorded. One that's rebuilt or put back after an edit of the config can
   be wrong about what an agency was sent. It can then show an approval that doesn't stand, or a deadline
-  that the agency wasn't told. See "What to back up", and REVIEWS.md.
+  that the agency wasn't told. See "What to back up".
+- They go by the times and dates as they were recorded, which whole seconds or an edit of `time_zone` can
+  put out (NOTES.md).
 - That no message is repeated also relies on the exchange delivering each id once, and on the
   register sending nothing about an application after it has closed.
 - That a decision never comes to count after its notice also relies on referrals being sent in order.
@@ -197,7 +205,9 @@ Checked at run time: that each feed page is well formed and in order, and the do
 Only tested:
 - Which dates the config makes working days, and turning a time into the office's date.
 - The JSON that's sent and read, following a feed from page to page, and taking its items in order.
-- Telling a response that can't be read from one that can, and from a malformed feed.
+- Telling an item that can't be read from one that can, and from a malformed feed.
+- That `run` tells the worker of a missing docket, that it then exits 1 or starts as it should, and that
+  a backup which has caught up shows the latest verdicts.
 - Sending the outbox in order, dating its receipts, and getting each changed report to the register.
 - That each pass queues the notices that are due, and that an older docket gets its unreferred parts
   in the first run.
