@@ -1,16 +1,5 @@
 # Notes
 
-## Open questions
-- **With no docket, should a `refer` that can't be read bring the refusal?** It does, since the ticket says
-  "any `refer`", and even a mistyped one suggests that the config was edited. So with no docket, it holds
-  up the start until there's a backup or `--rebuild`, although rule 15 says that it holds up nothing.
-- **Should `--rebuild` also wait for both feeds before it saves or sends?** It doesn't, since it's to rebuild
-  "as today". In an outage it saves and sends what it can, and later runs finish the rebuild, with the
-  option or without. Only its reports wait, as they do at every start.
-- **Should a 5xx get its three tries even if the service asks for none so soon?** It doesn't. The worker
-  waits as `Retry-After` asks, and leaves the call for the next pass if that would take it past 40 seconds,
-  or if the reply has `x-should-retry: false`.
-
 ## Rules that must always hold
 1. An agency gets exactly its allowed working days, not counting the days when it's paused.
 2. A question pauses only the clock of the agency that asked it, until the applicant answers.
@@ -32,7 +21,8 @@
 13. An agency that decided in time is never told that it's overdue, and no restart or outage delivers a
     `due`, a `reminder` or an `overdue` twice.
 14. Chasing never moves a deadline, changes a status, or holds up a referral or an answer.
-15. A `refer` or an answer that's ignored as unreadable changes no review, and holds up nothing.
+15. A `refer` or an answer that's ignored as unreadable changes no review, and holds up nothing. The one
+    exception is that, with no docket, such a `refer` holds up the start until there's a backup or `--rebuild`.
 16. Once any agency has responded, a lost docket is never rebuilt without `--rebuild`.
 17. With the config unedited, putting back a backup never shows the register a verdict that the agency had
     already replaced.
@@ -156,5 +146,10 @@ The owner has accepted these exceptions, and those that are marked among the oth
 - A damaged docket stops the worker, even with `--rebuild`, until the file is replaced or removed.
 - With no docket, any response or `refer` brings the refusal, even one that would be ignored, or whose
   application has closed. It comes only once both feeds have been read to their ends in one pass.
+- `--rebuild` doesn't wait for both feeds before it saves or sends. In an outage it saves and sends what it
+  can, and later runs finish the rebuild, with the option or without. Only its reports wait.
+- A call can have fewer than three tries if the service asks. The worker waits as `Retry-After` says, and
+  leaves the call for the next pass if that would take it past 40 seconds, or if the reply has
+  `x-should-retry: false`.
 - A docket that an earlier version saved is still read, but that version can't read one of today's.
   The first two versions wrote no checksum, so damage to theirs may go unnoticed.
