@@ -2,36 +2,24 @@
 // the fake exchange also checks that nothing reaches an agency twice.
 import tasks
 import server/scenarios {
-  Behavior, Peers, becomes_true, checkpoint, run_command, set_disk_fault, set_peer,
-  set_peer_behavior, start_command, wait,
+  Behavior, Peers, checkpoint, set_disk_fault, set_peer, set_peer_behavior, wait,
 }
 import ./fakes { Services, Trouble }
-import ./main
+import ./harness {
+  catch_up, fire_and_roads, holiday_config, run_once, run_worker, start_worker, with_plans,
+  with_referrals, with_services,
+}
 
 with scenarios
 with Peers = Services()
 
-const run = "run --config config.json --data data"
-
-fn run_once() -> Int { run_command("{run} --once").exit_code }
-
-// Fire has until the 9th, and roads until the 16th.
-fn with_referrals(scene: fn()) {
-  fakes.with_services(main.main, () => {
-    Peers.lodge("A", 1, "exits=a access=a")
-    expect run_once() == 0
-    scene()
-  })
-}
-
 test "whatever fails, each referral arrives once, and starts its clock on that day" {
-  fakes.with_services(main.main, () => {
-    Peers.lodge("A", 1, "exits=a access=a")
-    _ = simulate(run_once)
+  with_plans(fire_and_roads, () => {
+    _ = simulate(() => run_once())
     has_arrived = Peers.inbox.has("A fire referral 1")
 
     Peers.go_to(2)
-    expect run_once() == 0
+    catch_up()
     expect Peers.inbox.sorted() == ["A fire referral 1", "A roads referral 1"]
     expect Peers.shown("A", "fire")
       == if has_arrived { "in_review 2027-03-09" } else { "in_review 2027-03-10" }
@@ -39,7 +27,7 @@ test "whatever fails, each referral arrives once, and starts its clock on that d
 }
 
 test "whatever fails, a pause lasts from the question to the answer" {
-  with_referrals(() => {
+  with_referrals(fire_and_roads, () => {
     Peers.go_to(3)
     question = Peers.ask("A", "fire", 1)
     simulate(() => {
@@ -51,7 +39,7 @@ test "whatever fails, a pause lasts from the question to the answer" {
     })
 
     Peers.go_to(12)
-    expect run_once() == 0
+    catch_up()
     expect Peers.shown("A", "fire") == "in_review 2027-03-12"
     expect Peers.shown("A", "roads") == "in_review 2027-03-16"
     expect Peers.inbox[2..] == ["A fire answer 1: 2 m"]
@@ -59,15 +47,15 @@ test "whatever fails, a pause lasts from the question to the answer" {
 }
 
 test "whatever fails, neither a stale approval nor a false overdue is ever reported" {
-  with_referrals(() => {
+  with_referrals(fire_and_roads, () => {
     Peers.lodge("A", 2, "exits=b access=a")
     Peers.decide("A", "fire", 1, "approved")
     Peers.decide("A", "roads", 1, "objected")
     Peers.go_to(22)
     since = checkpoint()
-    _ = simulate(run_once)
+    _ = simulate(() => run_once())
 
-    expect run_once() == 0
+    catch_up()
     expect Peers.shown("A", "fire") == "in_review 2027-03-29"
       and Peers.shown("A", "roads") == "objected"
     expect not since.outgoing_calls("POST /reports")
@@ -76,37 +64,37 @@ test "whatever fails, neither a stale approval nor a false overdue is ever repor
 }
 
 test "whatever fails, an agency is told once of each response that doesn't count" {
-  with_referrals(() => {
+  with_referrals(fire_and_roads, () => {
     Peers.lodge("A", 2, "exits=b access=a")
     Peers.decide("A", "fire", 2, "approved")
     Peers.decide("A", "roads", 1, "conditional")
     Peers.decide("A", "fire", 1, "approved")
     Peers.go_to(2)
-    _ = simulate(run_once)
+    _ = simulate(() => run_once())
 
-    expect run_once() == 0
+    catch_up()
     expect Peers.notices().sorted() == ["A fire not_counted 1", "A roads not_counted 2"]
   })
 }
 
 test "a report that timed out and arrives late doesn't undo a newer one" {
-  with_referrals(() => {
+  with_referrals(fire_and_roads, () => {
     Peers.decide("A", "fire", 1, "approved")
     set_peer_behavior("register", Behavior { path: "/reports", response: :late(20s) })
-    expect run_once() == 3
+    expect run_once().exit_code == 3
 
     set_peer_behavior("register", Behavior { path: "/reports" })
     Peers.lodge("A", 2, "exits=b access=a")
-    expect run_once() == 0
+    catch_up()
     wait(30s)
     expect Peers.shown("A", "fire") == "in_review 2027-03-09"
   })
 }
 
 test "a report whose reply was lost is undone if the review goes back to how it was" {
-  with_referrals(() => {
+  with_referrals(fire_and_roads, () => {
     Peers.decide("A", "fire", 1, "objected")
-    process = start_command("{run} --every 1m")
+    process = start_worker("--every 1m")
     wait(1s)
     set_peer_behavior("register", Behavior { path: "/reports", delay: 20s })
     Peers.decide("A", "fire", 1, "approved")
@@ -123,13 +111,13 @@ test "a report whose reply was lost is undone if the review goes back to how it 
 
 test "agencies that respond together are all heard, through flaky services and kills" {
   set_time_limit(120s)
-  with_referrals(() => {
+  with_referrals(fire_and_roads, () => {
     set_peer("register", :flaky(30))
     set_peer("exchange", :flaky(30))
     simulate(only: [], () => {
       _ = tasks.all(
         () => for _ in 0..3 {
-          process = start_command("{run} --every 5s")
+          process = start_worker("--every 5s")
           wait(12s)
           process.signal(:kill)
           _ = process.wait_for_exit(1s)
@@ -151,7 +139,7 @@ test "agencies that respond together are all heard, through flaky services and k
 
     set_peer("register", :ok)
     set_peer("exchange", :ok)
-    expect run_once() == 0
+    catch_up()
     expect ["fire", "roads", "water"].map(agency => Peers.shown("A", agency))
       == ["in_review 2027-03-09", "approved", "in_review 2027-03-04"]
     expect Peers.inbox[2..].sorted() == ["A fire referral 2", "A water referral 2"]
@@ -159,10 +147,10 @@ test "agencies that respond together are all heard, through flaky services and k
 }
 
 test "an agency whose messages time out doesn't keep the others waiting for their referrals" {
-  fakes.with_services(main.main, () => {
+  with_services(holiday_config, () => {
     for number in 0..40 { Peers.lodge("A{number}", 1, "access=a") }
     Peers.message_trouble["fire"] = :hangs
-    process = start_command("{run} --once")
+    process = start_worker("--once")
     wait(5s)
     expect Peers.inbox.size == 40
     expect process.wait_for_exit(70s) == 3 and Peers.shown("A39", "roads") == "in_review 2027-03-16"
@@ -180,7 +168,7 @@ test "however some calls fail, the rest get through in seconds" (
   count: Backlog,
 ) {
   set_time_limit(120s)
-  fakes.with_services(main.main, () => {
+  with_services(holiday_config, () => {
     for number in 0..count { Peers.lodge("A{number}", 1, "access=a") }
     var messages = 2 * count, reports = count
     match stuck {
@@ -198,7 +186,7 @@ test "however some calls fail, the rest get through in seconds" (
       }
     }
 
-    process = start_command("{run} --once")
+    process = start_worker("--once")
     wait(2s)
     expect Peers.inbox.size == messages
     if stuck is :reports_on(_) { expect Peers.report_count() == reports }
@@ -209,13 +197,13 @@ test "however some calls fail, the rest get through in seconds" (
 }
 
 test "a full disk stops the worker before it sends what it couldn't save" {
-  with_referrals(() => {
+  with_referrals(fire_and_roads, () => {
     Peers.lodge("B", 1, "drains=a")
     set_disk_fault(:full)
-    expect run_command(run).exit_code == 1 and Peers.inbox.size == 2
+    expect run_worker().exit_code == 1 and Peers.inbox.size == 2
 
     set_disk_fault(:ok)
-    expect run_once() == 0 and Peers.inbox.size == 3
+    expect run_once().exit_code == 0 and Peers.inbox.size == 3
   })
 }
 
@@ -228,26 +216,26 @@ table BadPage  | body: Str {
 }
 
 test "a feed that can't be understood is an outage, and nothing in it is skipped" {
-  with_referrals(() => {
+  with_referrals(fire_and_roads, () => {
     body = each(BadPage.all).body
       .replace("CLOSED", `AT,"application":"A","type":"closed"`)
       .replace("AS_OF", `"as_of":"2027-04-01T00:00:00Z"`)
       .replace("AT", `"at":"2027-03-01T00:00:00Z"`)
     set_peer_behavior("register", Behavior { path: "/feed", body })
-    expect run_once() == 3
+    expect run_once().exit_code == 3
 
     set_peer_behavior("register", Behavior { path: "/feed" })
     Peers.lodge("B", 1, "drains=a")
-    expect run_once() == 0 and Peers.inbox[2..] == ["B water referral 1"]
+    expect run_once().exit_code == 0 and Peers.inbox[2..] == ["B water referral 1"]
   })
 }
 
 test "each token goes only to its own service" {
-  with_referrals(() => {
+  with_referrals(fire_and_roads, () => {
     since = checkpoint()
     Peers.lodge("B", 1, "drains=a")
     set_peer_behavior("exchange", Behavior { path: "/messages", response: :status(500) })
-    expect run_once() == 3
+    expect run_once().exit_code == 3
     expect since.places_reached("register-token") == [:peer("register")]
     expect since.places_reached("exchange-token") == [:peer("exchange")]
   })

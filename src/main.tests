@@ -1,23 +1,22 @@
 // These tests run the real main against the fake services, on a simulated network and disk.
 import server/scenarios {
-  CommandResult, Peers, checkpoint, run_command, set_peer, write_file, Behavior, set_peer_behavior,
-  HostProcess, becomes_true, start_command, wait, move_clock, read_file_bytes,
+  Behavior, Peers, becomes_true, checkpoint, move_clock, read_file_bytes, run_command, set_peer,
+  set_peer_behavior, wait, write_file,
 }
 import ./dates { march }
 import ./fakes { Services }
+import ./harness {
+  catch_up, fire_and_roads, holiday_config, run_once, start_worker, status_lines, with_referrals,
+  with_services,
+}
 
 with scenarios
 with Peers = Services()
 
-fn with_services(scene: fn()) { fakes.with_services(main, scene) }
-
-fn run_once() -> CommandResult { run_command("run --config config.json --data data --once") }
-fn catch_up() { expect run_once().exit_code == 0 }
-
 // ## Referrals
 
 test "each application goes to the agencies that review its parts, once" {
-  with_services(() => {
+  with_services(holiday_config, () => {
     Peers.lodge("A", 1, "exits=a access=a")
     Peers.lodge("B", 1, "drains=a")
     Peers.lodge("C", 1, "paint=a")
@@ -28,7 +27,7 @@ test "each application goes to the agencies that review its parts, once" {
 }
 
 test "a referral that times out is tried again, and arrives once" {
-  with_services(() => {
+  with_services(holiday_config, () => {
     catch_up()
     Peers.lodge("A", 1, "drains=a")
     set_peer("exchange", :slow(20s))
@@ -42,7 +41,7 @@ test "a referral that times out is tried again, and arrives once" {
 }
 
 test "a refused referral is kept, in its order, and holds up no other agency's" {
-  with_services(() => {
+  with_services(holiday_config, () => {
     Peers.unknown_agency = "fire"
     Peers.lodge("A", 1, "access=a")
     Peers.lodge("A", 2, "access=a exits=a")
@@ -55,7 +54,7 @@ test "a refused referral is kept, in its order, and holds up no other agency's" 
 }
 
 test "a refused message holds up only that agency's later ones about that application" {
-  with_services(() => {
+  with_services(holiday_config, () => {
     Peers.refused_id = "1-water"
     Peers.lodge("A", 1, "drains=a")
     Peers.lodge("A", 2, "drains=b")
@@ -69,7 +68,7 @@ test "a refused message holds up only that agency's later ones about that applic
 }
 
 test "each kind of message reaches the exchange as PROTOCOL.md gives it" {
-  with_referrals(() => {
+  with_referrals(fire_and_roads, () => {
     Peers.answer("A", "fire", Peers.ask("A", "fire", 1))
     Peers.close("A")
     catch_up()
@@ -83,7 +82,7 @@ test "each kind of message reaches the exchange as PROTOCOL.md gives it" {
 }
 
 test "a bad config or a damaged docket stops it before it sends anything" {
-  with_services(() => {
+  with_services(holiday_config, () => {
     catch_up()
     Peers.lodge("A", 1, "drains=a")
     write_file("data/docket", "junk")
@@ -94,7 +93,7 @@ test "a bad config or a damaged docket stops it before it sends anything" {
 }
 
 test "a docket in which a date has been damaged stops it, and makes nobody overdue" {
-  with_referrals(() => {
+  with_referrals(fire_and_roads, () => {
     saved = read_file_bytes("data/docket") else panic("it was just saved")
     received_on = u16(march(1))
     write_file("data/docket", saved.replace(received_on.le_bytes(), (received_on ^ 256).le_bytes()))
@@ -103,7 +102,7 @@ test "a docket in which a date has been damaged stops it, and makes nobody overd
 }
 
 test "a docket that can't be read isn't taken for one that's missing" {
-  with_services(() => {
+  with_services(holiday_config, () => {
     write_file("data/docket/inside", "")
     since = checkpoint()
     expect run_once().exit_code == 1 and since.outgoing_calls("GET").is_empty()
@@ -111,15 +110,6 @@ test "a docket that can't be read isn't taken for one that's missing" {
 }
 
 // ## Deadlines
-
-// On Monday the 1st, A is referred to fire, which has until the 9th, and roads, until the 16th.
-fn with_referrals(scene: fn()) {
-  with_services(() => {
-    Peers.lodge("A", 1, "exits=a access=a")
-    catch_up()
-    scene()
-  })
-}
 
 // What the register shows for fire and roads, after a run on that day.
 fn shown_on(day: Int) -> Text {
@@ -129,14 +119,14 @@ fn shown_on(day: Int) -> Text {
 }
 
 test "a review is marked overdue on the day after its deadline" {
-  with_referrals(() => {
+  with_referrals(fire_and_roads, () => {
     expect shown_on(9) == "in_review 2027-03-09, in_review 2027-03-16"
     expect shown_on(10) == "overdue 2027-03-09, in_review 2027-03-16"
   })
 }
 
 test "a report has each decision and each open question" {
-  with_referrals(() => {
+  with_referrals(fire_and_roads, () => {
     Peers.go_to(10)
     Peers.decide("A", "fire", 1, "objected")
     _ = Peers.ask("A", "roads", 1)
@@ -153,7 +143,7 @@ test "a report has each decision and each open question" {
 }
 
 test "a question pauses only its own clock, from when it was asked to when it was answered" {
-  with_referrals(() => {
+  with_referrals(fire_and_roads, () => {
     Peers.go_to(3)
     question = Peers.ask("A", "fire", 1)
     expect shown_on(10) == "paused, in_review 2027-03-16"
@@ -166,7 +156,7 @@ test "a question pauses only its own clock, from when it was asked to when it wa
 }
 
 test "a clock starts when the exchange got the referral, even if its reply was lost" {
-  with_services(() => {
+  with_services(holiday_config, () => {
     Peers.lodge("A", 1, "access=a")
     set_peer_behavior("exchange", Behavior { path: "/messages", response: :slow(20s) })
     expect run_once().exit_code == 3 and Peers.shown("A", "fire") == "referring"
@@ -177,12 +167,12 @@ test "a clock starts when the exchange got the referral, even if its reply was l
 }
 
 test "nobody is marked overdue while their response can't be read" {
-  with_referrals(() => {
+  with_referrals(fire_and_roads, () => {
     Peers.decide("A", "fire", 1, "approved")
     Peers.go_to(20)
     set_peer("exchange", :down)
     expect run_once().exit_code == 3 and Peers.shown("A", "fire") == "in_review 2027-03-09"
-    expect run_command("status --data data").stdout.starts_with("A: fire in_review")
+    expect status_lines()[0].starts_with("A: fire in_review")
 
     set_peer("exchange", :ok)
     expect shown_on(20) == "approved, overdue 2027-03-16"
@@ -190,13 +180,13 @@ test "nobody is marked overdue while their response can't be read" {
 }
 
 test "nobody is marked overdue while a feed can only be read in part" {
-  with_referrals(() => {
+  with_referrals(fire_and_roads, () => {
     for _ in 0..2 { Peers.decide("A", "roads", 1, "objected") }
     Peers.decide("A", "fire", 1, "approved")
     Peers.go_to(20)
     Peers.feed_breaks_at = ("exchange", 2)
     expect run_once().exit_code == 3 and Peers.shown("A", "fire") == "in_review 2027-03-09"
-    expect run_command("status --data data").stdout.starts_with("A: fire in_review")
+    expect status_lines()[0].starts_with("A: fire in_review")
 
     Peers.feed_breaks_at = none
     expect shown_on(20) == "approved, objected"
@@ -204,7 +194,7 @@ test "nobody is marked overdue while a feed can only be read in part" {
 }
 
 test "clocks start and run out by the office's own dates and weekend" {
-  with_services(() => {
+  with_services(holiday_config, () => {
     edit_config(`"UTC"`, `"Australia/Sydney", "weekend": ["sunday"]`)
     Peers.wait(13h)  // In Sydney, Tuesday the 2nd has just begun.
     Peers.lodge("A", 1, "drains=a")
@@ -224,7 +214,7 @@ test "clocks start and run out by the office's own dates and weekend" {
 // ## Amendments
 
 test "an amendment reopens only its own reviews, and a late approval doesn't close them" {
-  with_referrals(() => {
+  with_referrals(fire_and_roads, () => {
     Peers.decide("A", "roads", 1, "approved")
     Peers.go_to(8)
     Peers.lodge("A", 2, "exits=b access=a")
@@ -239,7 +229,7 @@ test "an amendment reopens only its own reviews, and a late approval doesn't clo
 }
 
 test "the agencies are told when an application closes, and their responses are then ignored" {
-  with_referrals(() => {
+  with_referrals(fire_and_roads, () => {
     Peers.close("A")
     Peers.decide("A", "fire", 1, "approved")
     result = run_once()
@@ -251,7 +241,7 @@ test "the agencies are told when an application closes, and their responses are 
 // ## Items that name something which didn't exist yet
 
 test "a decision on plans that the agency was never sent is logged, and ends no pause" {
-  with_referrals(() => {
+  with_referrals(fire_and_roads, () => {
     Peers.lodge("A", 2, "exits=a access=a drains=a")
     Peers.lodge("A", 3, "exits=b access=a drains=a")
     catch_up()
@@ -263,7 +253,7 @@ test "a decision on plans that the agency was never sent is logged, and ends no 
 }
 
 test "a decision from before the plans were lodged doesn't close their review, whenever it's read" {
-  with_referrals(() => {
+  with_referrals(fire_and_roads, () => {
     Peers.decide("A", "fire", 2, "approved")
     if each(true, false) { catch_up() }
     Peers.wait(1h)
@@ -273,7 +263,7 @@ test "a decision from before the plans were lodged doesn't close their review, w
 }
 
 test "an approval from before the agency was sent the amended plans doesn't close their review" {
-  with_referrals(() => {
+  with_referrals(fire_and_roads, () => {
     Peers.lodge("A", 2, "exits=b access=a")
     Peers.refused_id = "2-fire"
     if each(true, false) { expect run_once().exit_code == 3 }
@@ -289,7 +279,7 @@ test "an approval from before the agency was sent the amended plans doesn't clos
 }
 
 test "a decision counts if the referral arrived first, even though its receipt was lost" {
-  with_services(() => {
+  with_services(holiday_config, () => {
     catch_up()
     Peers.lodge("A", 1, "access=a")
     set_peer("exchange", :slow(20s))
@@ -303,7 +293,7 @@ test "a decision counts if the referral arrived first, even though its receipt w
 }
 
 test "a response that names revision 0 holds up nobody else's" {
-  with_referrals(() => {
+  with_referrals(fire_and_roads, () => {
     _ = Peers.ask("A", "fire", 0)
     Peers.decide("A", "fire", 0, "approved")
     Peers.decide("A", "roads", 1, "approved")
@@ -312,7 +302,7 @@ test "a response that names revision 0 holds up nobody else's" {
 }
 
 test "a decision whose comment is null is taken as having none" {
-  with_referrals(() => {
+  with_referrals(fire_and_roads, () => {
     Peers.decide("A", "fire", 1, "approved", comment: "null")
     Peers.decide("A", "roads", 1, "objected", comment: `"Too narrow"`)
     expect shown_on(10) == "approved, objected"
@@ -323,7 +313,7 @@ test "a decision whose comment is null is taken as having none" {
 }
 
 test "a question from before the agency had a review doesn't pause it, whenever it's read" {
-  with_referrals(() => {
+  with_referrals(fire_and_roads, () => {
     _ = Peers.ask("A", "water", 1)
     if each(true, false) { catch_up() }
     Peers.wait(1h)
@@ -334,7 +324,7 @@ test "a question from before the agency had a review doesn't pause it, whenever 
 }
 
 test "an answer from before its question is logged, and the pause lasts until the real one" {
-  with_referrals(() => {
+  with_referrals(fire_and_roads, () => {
     Peers.answer("A", "fire", 1, "too soon")
     if each(true, false) { catch_up() }
     Peers.go_to(3)
@@ -350,13 +340,9 @@ test "an answer from before its question is logged, and the pause lasts until th
 
 // ## Running and stopping
 
-fn start_worker() -> HostProcess {
-  start_command("run --config config.json --data data --every 10s")
-}
-
 test "it keeps going through an outage, and reports only what has changed" {
-  with_referrals(() => {
-    process = start_worker()
+  with_referrals(fire_and_roads, () => {
+    process = start_worker("--every 10s")
     set_peer("register", :status(503))
     Peers.decide("A", "fire", 1, "approved")
     wait(30s)
@@ -372,10 +358,10 @@ test "it keeps going through an outage, and reports only what has changed" {
 }
 
 test "a signal stops it at once in the middle of a call, and the next run finishes the work" {
-  with_services(() => {
+  with_services(holiday_config, () => {
     Peers.lodge("A", 1, "access=a")
     set_peer_behavior("exchange", Behavior { path: "/messages", delay: 8s })
-    process = start_worker()
+    process = start_worker("--every 10s")
     wait(2s)
     process.signal(each(:term, :int, :hup))
     expect process.wait_for_exit(1s) == 0
@@ -387,22 +373,22 @@ test "a signal stops it at once in the middle of a call, and the next run finish
 }
 
 test "a receipt that came before a signal is saved" {
-  with_services(() => {
+  with_services(holiday_config, () => {
     Peers.lodge("A", 1, "drains=a")
     Peers.lodge("A", 2, "drains=b")
     set_peer_behavior("exchange", Behavior { path: "/messages", delay: 8s })
-    process = start_worker()
+    process = start_worker("--every 10s")
     wait(12s)
     process.signal(:term)
     expect process.wait_for_exit(1s) == 0
-    expect run_command("status --data data").stdout.contains("waiting to be sent: 1")
+    expect status_lines().has("Messages waiting to be sent: 1")
   })
 }
 
 test "of two workers that start together on one folder, one refuses" {
-  with_services(() => {
+  with_services(holiday_config, () => {
     Peers.lodge("A", 1, "access=a")
-    processes = [start_worker(), start_worker()]
+    processes = [start_worker("--every 10s"), start_worker("--every 10s")]
     wait(5s)
     expect processes.filter_map(process => process.exit_code()) == [1]
     expect processes.any(process => process.stderr().contains("another worker is using"))
@@ -412,7 +398,7 @@ test "of two workers that start together on one folder, one refuses" {
 }
 
 test "this machine's clock has no say in a deadline" {
-  with_referrals(() => {
+  with_referrals(fire_and_roads, () => {
     move_clock(24h * each(-400, 400))
     expect shown_on(9) == "in_review 2027-03-09, in_review 2027-03-16"
   })
@@ -421,11 +407,11 @@ test "this machine's clock has no say in a deadline" {
 // ## Editing the config between runs
 
 fn edit_config(original: Str, replacement: Str) {
-  write_file("config.json", fakes.config_text.replace(original, replacement))
+  write_file("config.json", holiday_config.replace(original, replacement))
 }
 
 test "new allowed days apply only to later referrals" {
-  with_referrals(() => {
+  with_referrals(fire_and_roads, () => {
     edit_config(`"days": 5`, `"days": 1`)
     expect shown_on(8) == "in_review 2027-03-09, in_review 2027-03-16"
     Peers.go_to(10)
@@ -435,14 +421,14 @@ test "new allowed days apply only to later referrals" {
 }
 
 test "a holiday can be moved before it comes" {
-  with_referrals(() => {
+  with_referrals(fire_and_roads, () => {
     edit_config("03-05", "03-12")
     expect shown_on(4) == "in_review 2027-03-08, in_review 2027-03-16"
   })
 }
 
 test "a holiday that's moved while a service is down doesn't count twice" {
-  with_referrals(() => {
+  with_referrals(fire_and_roads, () => {
     Peers.go_to(3)
     edit_config("03-05", "03-12")
     service = each("register", "exchange")
@@ -455,14 +441,14 @@ test "a holiday that's moved while a service is down doesn't count twice" {
 }
 
 test "a holiday that has passed still counts once it's off the list" {
-  with_referrals(() => {
+  with_referrals(fire_and_roads, () => {
     edit_config("03-05", "12-25")
     expect shown_on(8) == "in_review 2027-03-09, in_review 2027-03-16"
   })
 }
 
 test "a new weekend doesn't charge agencies for the weekends that have passed" {
-  with_referrals(() => {
+  with_referrals(fire_and_roads, () => {
     Peers.go_to(9)
     Peers.decide("A", "fire", 1, "approved")
     expect shown_on(15) == "approved, in_review 2027-03-16"
@@ -473,7 +459,7 @@ test "a new weekend doesn't charge agencies for the weekends that have passed" {
 }
 
 test "each weekend applies for as long as it was in the config" {
-  with_referrals(() => {
+  with_referrals(fire_and_roads, () => {
     edit_config(`"UTC"`, `"UTC", "weekend": ["sunday"]`)
     expect shown_on(8) == "in_review 2027-03-09, in_review 2027-03-15"
     edit_config(`"UTC"`, `"UTC", "weekend": ["monday", "tuesday"]`)
@@ -482,7 +468,7 @@ test "each weekend applies for as long as it was in the config" {
 }
 
 test "an agency can't be dropped while it has a review" {
-  with_referrals(() => {
+  with_referrals(fire_and_roads, () => {
     edit_config("fire", "rescue")
     result = run_once()
     expect result.exit_code == 2 and result.stderr.contains("has to list fire")
@@ -492,18 +478,18 @@ test "an agency can't be dropped while it has a review" {
 // ## The status command
 
 test "status prints what was saved, even while a worker is running" {
-  with_services(() => {
+  with_services(holiday_config, () => {
     expect run_command("status --data data").exit_code == 1
 
     Peers.unknown_agency = "water"
     Peers.lodge("B", 1, "access=a drains=a")
     Peers.lodge("A\u{1b}", 1, "paint=a")
-    process = start_worker()
+    process = start_worker("--every 10s")
     wait(5s)
     Peers.go_to(10)
     Peers.decide("B", "fire", 1, "approved")
     wait(10s)
-    expect run_command("status --data data").stdout.lines() == [
+    expect status_lines() == [
       "A\u{fffd}: no agency reviews these plans; not referred: paint",
       "B: fire approved (late), roads in_review (due 2027-03-16), water referring",
       "Messages waiting to be sent: 1",
@@ -516,17 +502,17 @@ test "status prints what was saved, even while a worker is running" {
 // ## The log
 
 test "plans that aren't newer are logged, and not referred" {
-  with_referrals(() => {
+  with_referrals(fire_and_roads, () => {
     Peers.lodge("A", 1, "exits=b")
     expect run_once().stderr.contains("ignored event 2") and Peers.inbox.size == 2
   })
 }
 
 test "stopping isn't logged as a service's failure" {
-  with_services(() => {
+  with_services(holiday_config, () => {
     catch_up()
     set_peer("exchange", :stall)
-    process = start_worker()
+    process = start_worker("--every 10s")
     wait(1s)
     process.signal(:term)
     expect process.wait_for_exit(1s) == 0 and process.stderr() == "stopped\n"

@@ -1,0 +1,86 @@
+// Runs the real program against the fake services, on a simulated network and disk.
+import server/scenarios {
+  CommandResult, HostProcess, Peers, peer_address, run_command, start_command, write_file,
+}
+import ./fakes { Services }
+import ./main
+
+with scenarios
+with Peers = Services()
+
+// ## Configs
+
+// Friday the 5th is a holiday.
+pub const holiday_config = `{"time_zone": "UTC", "holidays": ["2027-03-05"], "agencies": {`
+  + `"fire": {"days": 5, "parts": ["exits", "access"]},`
+  + `"roads": {"days": 10, "parts": ["access"]},`
+  + `"water": {"days": 3, "parts": ["drains"]}}}`
+
+// ## How a test begins
+
+// It's Monday the 1st, the feeds are empty, and there's no docket.
+pub fn with_services(config: Str, scene: fn()) {
+  variables: [Str] = [
+    "REGISTER_URL={peer_address("register")}",
+    "REGISTER_TOKEN=register-token",
+    "EXCHANGE_URL={peer_address("exchange")}",
+    "EXCHANGE_TOKEN=exchange-token",
+  ]
+  scenarios.run(
+    main.main,
+    autostart: false,
+    settings: variables,
+    files: [("config.json", config)],
+    scene,
+  )
+}
+
+// A config, and the first plans of one application.
+pub data Setup { config: Text, application: Text = "DA-1", parts: Text }
+
+// Fire will have until the 9th, and roads until the 16th.
+pub const fire_and_roads = Setup {
+  config: holiday_config,
+  application: "A",
+  parts: "exits=a access=a",
+}
+
+// The plans are lodged on the 1st, and the worker has yet to run.
+pub fn with_plans(setup: Setup, scene: fn()) {
+  with_services(setup.config, () => {
+    Peers.lodge(setup.application, 1, setup.parts)
+    scene()
+  })
+}
+
+// The plans are lodged and referred on the 1st.
+pub fn with_referrals(setup: Setup, scene: fn()) {
+  with_plans(setup, () => {
+    catch_up()
+    scene()
+  })
+}
+
+// ## Commands
+
+const run = "run --config config.json --data data"
+
+pub fn start_worker(options: Str) -> HostProcess { start_command("{run} {options}") }
+
+// It waits for the worker to exit.
+pub fn run_worker(options: Str = "") -> CommandResult { run_command("{run} {options}") }
+
+pub fn run_once(options: Str = "") -> CommandResult { run_worker("--once {options}") }
+
+// Makes one run, which has to finish its work.
+pub fn catch_up() { _ = catch_up_and_read_log() }
+
+pub fn catch_up_and_read_log(options: Str = "") -> Text {
+  result = run_once(options)
+  expect result.exit_code == 0
+  result.stderr
+}
+
+pub fn status_lines() -> List<Text> {
+  run_command("status --data data").stdout.lines().map(line => copy line)
+}
