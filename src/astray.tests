@@ -1,44 +1,20 @@
 // What the worker does about a response, a part or an answer that goes astray, and a lost docket.
 import codec
 import json
-import server/scenarios {
-  Behavior, CommandResult, Peers, read_file_bytes, remove_file, run_command, set_peer,
-  set_peer_behavior, start_command, wait, write_file,
-}
+import server/scenarios { Behavior, Peers, set_peer, set_peer_behavior, wait, write_file }
 import ./fakes { Services }
-import ./main
+import ./harness {
+  catch_up, catch_up_and_read_log, configure, fire, fire_and_water, has_docket, lose_docket,
+  run_once, start_worker, status_lines, water, with_plans, with_referrals,
+}
 
 with scenarios
 with Peers = Services()
 
-const config_text = `{"time_zone": "UTC", "holidays": [], "agencies": {`
-  + `"fire": {"days": 10, "parts": ["exits"]}, "water": {"days": 5, "parts": ["drains"]}}}`
-
-fn run_once(options: Str = "") -> CommandResult {
-  run_command("run --config config.json --data data --once {options}")
-}
-
-// Returns the log of a run that finishes its work.
-fn catch_up(options: Str = "") -> Text {
-  result = run_once(options)
-  expect result.exit_code == 0
-  result.stderr
-}
-
-// On Monday the 1st, DA-1 is referred to fire, which has until the 15th, and water, until the 8th.
-fn with_referrals(scene: fn()) {
-  fakes.with_services(main.main, () => {
-    write_file("config.json", config_text)
-    Peers.lodge("DA-1", 1, "exits=a drains=a")
-    _ = catch_up()
-    scene()
-  })
-}
-
 // What the register shows for fire and water, after a run on that day.
 fn shown_on(day: Int) -> Text {
   Peers.go_to(day)
-  _ = catch_up()
+  catch_up()
   "{Peers.shown("DA-1", "fire")}, {Peers.shown("DA-1", "water")}"
 }
 
@@ -48,8 +24,8 @@ fn sent_to_fire() -> List<Text> {
 }
 
 fn rebuild() -> Text {
-  remove_file("data/docket")
-  catch_up("--rebuild")
+  lose_docket()
+  catch_up_and_read_log("--rebuild")
 }
 
 // The third version saved this at the end of the story in with_older_docket.
@@ -62,9 +38,9 @@ const third_version =
     + "MTiQK9A8EY34OOuebnGPwCBWFGZHJhaW5zRXdhdGVyRERBLTGDsyHrL2KBYsAK6sDwBGBgAw=="
 
 fn with_older_docket(scene: fn()) {
-  with_referrals(() => {
+  with_referrals(fire_and_water, () => {
     Peers.lodge("DA-2", 1, "exits=a trees=a Drains=a")
-    _ = catch_up()
+    catch_up()
     Peers.go_to(2)
     Peers.lodge("DA-1", 2, "exits=a drains=b")  // The exchange refused water's referral.
     for agency in ["fire", "water"] { Peers.decide("DA-1", agency, 2, "approved") }
@@ -79,7 +55,7 @@ fn with_older_docket(scene: fn()) {
 const conditional = `"revision":1,"type":"decision","verdict":"conditional"`
 
 test "a response that can't be read is logged and doesn't count, and the feed goes on" {
-  with_referrals(() => {
+  with_referrals(fire_and_water, () => {
     Peers.go_to(2)
     Peers.say(
       "DA-1",
@@ -91,7 +67,7 @@ test "a response that can't be read is logged and doesn't count, and the feed go
       ),
     )
     Peers.decide("DA-1", "water", 1, "approved")
-    expect catch_up().contains("ignored response 1")
+    expect catch_up_and_read_log().contains("ignored response 1")
     expect shown_on(15) == "in_review 2027-03-15, approved"
     expect shown_on(16) == "overdue 2027-03-15, approved"
     expect sent_to_fire() == ["not_counted 1: revision 1"]
@@ -124,7 +100,7 @@ test "whatever one agency says, the others' responses count and their clocks run
   members: Members,
 ) {
   set_time_limit(120s)
-  with_referrals(() => {
+  with_referrals(fire_and_water, () => {
     fields = members.map(((member, value)) => "\"{member.name}\":{value.json}").join(",")
     Peers.lodge("DA-2", 1, "drains=a")
     Peers.say("DA-1", "fire", fields.replace("DEEP", "[".repeat(500) + "]".repeat(500)))
@@ -135,7 +111,7 @@ test "whatever one agency says, the others' responses count and their clocks run
 }
 
 test "a response whose number, time, application or agency can't be read is an outage" {
-  with_referrals(() => {
+  with_referrals(fire_and_water, () => {
     members = [`"seq":1`, `"at":"2027-03-02T00:00:00Z"`, `"application":"DA-1"`, `"agency":"fire"`]
     bad = each(members)
     in_its_place = each(`"other":1`, "{bad.cut(':').0}:[]")
@@ -156,10 +132,10 @@ test "a response whose number, time, application or agency can't be read is an o
 // ## Telling an agency that its response didn't count
 
 test "an agency that names plans it was never sent is told once, and its clock runs on" {
-  with_referrals(() => {
+  with_referrals(fire_and_water, () => {
     Peers.go_to(2)
     Peers.lodge("DA-1", 2, "exits=a drains=b")
-    _ = catch_up()
+    catch_up()
     Peers.go_to(3)
     Peers.decide("DA-1", "fire", 2, "approved")
     expect shown_on(3) == "in_review 2027-03-15, in_review 2027-03-09"
@@ -168,7 +144,7 @@ test "an agency that names plans it was never sent is told once, and its clock r
       == `{"type":"not_counted","id":"response-1-fire","application":"DA-1","agency":"fire",`
         + `"response":1,"revision":1}`
 
-    _ = catch_up()
+    catch_up()
     _ = rebuild()
     Peers.go_to(4)
     Peers.decide("DA-1", "fire", 1, "approved")
@@ -190,7 +166,7 @@ fn amend_and_approve(revision: Int, exit_code: Int) {
 }
 
 test "an agency isn't told of a decision on older plans that it had been sent" {
-  with_referrals(() => {
+  with_referrals(fire_and_water, () => {
     amend_and_approve(1, exit_code: 0)
     expect Peers.shown("DA-1", "fire") == "in_review 2027-03-16"
     expect sent_to_fire() == ["referral 2"]
@@ -198,7 +174,7 @@ test "an agency isn't told of a decision on older plans that it had been sent" {
 }
 
 test "an agency isn't told of a decision that a lost receipt turns out to support" {
-  with_referrals(() => {
+  with_referrals(fire_and_water, () => {
     Peers.loses_replies = true
     amend_and_approve(2, exit_code: 3)
     Peers.loses_replies = false
@@ -208,7 +184,7 @@ test "an agency isn't told of a decision that a lost receipt turns out to suppor
 }
 
 test "an agency that decided before its referral got through is told after it" {
-  with_referrals(() => {
+  with_referrals(fire_and_water, () => {
     Peers.refused_id = "2-fire"
     amend_and_approve(2, exit_code: 3)
     expect sent_to_fire().is_empty()
@@ -220,7 +196,7 @@ test "an agency that decided before its referral got through is told after it" {
 }
 
 test "a notice waits behind a message that's refused, and holds up no other agency's" {
-  with_referrals(() => {
+  with_referrals(fire_and_water, () => {
     Peers.refused_id = "2-fire"
     Peers.answer("DA-1", "fire", Peers.ask("DA-1", "fire", 1))
     for agency in ["fire", "water"] { Peers.say("DA-1", agency, conditional) }
@@ -228,15 +204,15 @@ test "a notice waits behind a message that's refused, and holds up no other agen
     expect Peers.inbox[2..] == ["DA-1 water not_counted 3: revision 1"]
 
     Peers.refused_id = none
-    _ = catch_up()
+    catch_up()
     expect sent_to_fire() == ["answer 1: 2 m", "not_counted 2: revision 1"]
   })
 }
 
 test "a decision that its agency was told of doesn't come to count, however soon the plans follow" {
-  with_referrals(() => {
+  with_referrals(fire_and_water, () => {
     Peers.decide("DA-1", "fire", 2, "approved")
-    _ = catch_up()
+    catch_up()
     Peers.lodge("DA-1", 2, "exits=b drains=a")
     expect shown_on(1) == "in_review 2027-03-15, in_review 2027-03-08"
     expect sent_to_fire() == ["not_counted 1: revision 1", "referral 2"]
@@ -244,9 +220,9 @@ test "a decision that its agency was told of doesn't come to count, however soon
 }
 
 test "a rebuild doesn't repeat a notice, though the agency has had another referral since" {
-  with_referrals(() => {
+  with_referrals(fire_and_water, () => {
     Peers.say("DA-1", "fire", conditional)
-    _ = catch_up()
+    catch_up()
     Peers.lodge("DA-1", 2, "exits=b drains=a")
     _ = rebuild()
     expect sent_to_fire() == ["not_counted 1: revision 1", "referral 2"]
@@ -254,7 +230,7 @@ test "a rebuild doesn't repeat a notice, though the agency has had another refer
 }
 
 test "an agency with no review of an open application isn't told, whenever its response is read" {
-  with_referrals(() => {
+  with_referrals(fire_and_water, () => {
     Peers.lodge("DA-2", 1, "drains=a")
     Peers.close("DA-1")
     for application in ["DA-1", "DA-2", "DA-3"] {
@@ -262,10 +238,10 @@ test "an agency with no review of an open application isn't told, whenever its r
       Peers.decide(application, "fire", 2, "approved")
     }
 
-    if each(true, false) { _ = catch_up() }
+    if each(true, false) { catch_up() }
     Peers.go_to(2)
     Peers.lodge("DA-2", 2, "exits=a drains=a")
-    _ = catch_up()
+    catch_up()
     _ = rebuild()
     expect Peers.notices().is_empty()
   })
@@ -303,7 +279,7 @@ test "however its messages fare, an agency is told once of just the responses th
   turns: Turns,
 ) {
   set_time_limit(120s)
-  with_referrals(() => {
+  with_referrals(fire_and_water, () => {
     var revision = 1, exits = 1, owed = List<Text>()
     for turn in turns {
       notice = "DA-1 fire not_counted {Peers.last_response() + 1}"
@@ -322,7 +298,7 @@ test "however its messages fare, an agency is told once of just the responses th
           owed.push(notice)
         }
         :run(delivery, loses_docket) => {
-          if loses_docket { remove_file("data/docket") }
+          if loses_docket { lose_docket() }
           Peers.unknown_agency = if delivery is :refuses { some("fire") } else { none }
           Peers.loses_replies = delivery is :loses_replies
           _ = run_once(if loses_docket { "--rebuild" } else { "" })
@@ -334,7 +310,7 @@ test "however its messages fare, an agency is told once of just the responses th
 
     Peers.unknown_agency = none
     Peers.loses_replies = false
-    _ = catch_up()
+    catch_up()
     expect Peers.notices().sorted() == owed.sorted()
   })
 }
@@ -342,18 +318,13 @@ test "however its messages fare, an agency is told once of just the responses th
 // ## Parts that reach nobody
 
 // `parts` is the JSON of a list.
-fn give_water(parts: Str) {
-  write_file("config.json", config_text.replace(`["drains"]`, parts))
-}
-
-fn status_lines() -> List<Text> {
-  run_command("status --data data").stdout.lines().map(line => copy line)
-}
+fn give_water(parts: Str) { configure([fire, water.replace(`["drains"]`, parts)]) }
 
 test "a part that's referred to nobody is logged and listed, until an amendment takes it off" {
-  with_referrals(() => {
+  with_referrals(fire_and_water, () => {
     Peers.lodge("DA-2", 1, "exits=a trees=a Drains=a")
-    expect catch_up().contains("parts of DA-2 that were referred to nobody: Drains, trees\n")
+    expect catch_up_and_read_log()
+      .contains("parts of DA-2 that were referred to nobody: Drains, trees\n")
     expect Peers.unreferred_parts("DA-2") == ["Drains", "trees"]
     expect Peers.unreferred_parts("DA-1") == []
     expect status_lines()[..2] == [
@@ -362,21 +333,21 @@ test "a part that's referred to nobody is logged and listed, until an amendment 
     ]
 
     give_water(`["drains", "Drains"]`)
-    _ = catch_up()
+    catch_up()
     expect Peers.inbox.size == 3 and Peers.unreferred_parts("DA-2") == ["Drains", "trees"]
 
     Peers.go_to(2)
     Peers.lodge("DA-2", 2, "exits=a trees=a drains=a")
-    _ = catch_up()
+    catch_up()
     expect Peers.shown("DA-2", "water") == "in_review 2027-03-09"
     expect Peers.unreferred_parts("DA-2") == ["trees"]
   })
 }
 
 test "unreferred parts are in code point order" {
-  with_referrals(() => {
+  with_referrals(fire_and_water, () => {
     Peers.lodge("DA-2", 1, "\u{1f333}=a \u{ff21}=a \u{e9}=a z=a Z=a")
-    _ = catch_up()
+    catch_up()
     expect Peers.unreferred_parts("DA-2") == ["Z", "z", "\u{e9}", "\u{ff21}", "\u{1f333}"]
   })
 }
@@ -389,7 +360,7 @@ test "an older docket's unreferred parts go by the first config, even if that ru
 
     for service in ["register", "exchange"] { set_peer(service, :ok) }
     give_water(`["Drains"]`)
-    _ = catch_up()
+    catch_up()
     expect Peers.unreferred_parts("DA-2") == ["Drains", "trees"]
     expect Peers.unreferred_parts("DA-1") == []
   })
@@ -398,7 +369,7 @@ test "an older docket's unreferred parts go by the first config, even if that ru
 test "an older docket's part is listed if the only agency that now covers it was sent nothing" {
   with_older_docket(() => {
     give_water(`["drains", "Drains"]`)
-    _ = catch_up()
+    catch_up()
     expect Peers.unreferred_parts("DA-2") == ["Drains", "trees"]
   })
 }
@@ -415,7 +386,7 @@ test "however plans and the config change, each part has been referred as it sta
   edits: Edits,
 ) {
   set_time_limit(120s)
-  with_referrals(() => {
+  with_referrals(fire_and_water, () => {
     // Each part's fingerprint, and the event that gave it that. Each event is a new revision.
     var plans = Map<Text, (Fingerprint, Int)>()
     for name in ["exits", "drains"] { plans[name] = (:a, 1) }
@@ -433,7 +404,7 @@ test "however plans and the config change, each part has been referred as it sta
         }
         :give_water(parts) => give_water(json.encode(parts.map(part => part.name)))
         :run => {
-          _ = catch_up()
+          catch_up()
           unsent = plans.keys().filter(name => not Peers.was_referred(plans[name].1, name))
           expect Peers.unreferred_parts("DA-1") == unsent.sorted()
         }
@@ -448,11 +419,9 @@ const no_docket =
   "found no docket in data, so anything already in the feeds will be counted by today's config\n"
 
 test "a run that finds no docket says so first, and rebuilds it if it's asked to" {
-  fakes.with_services(main.main, () => {
-    write_file("config.json", config_text)
-    Peers.lodge("DA-1", 1, "exits=a drains=a")
-    expect catch_up().starts_with(no_docket)
-    expect not catch_up().contains("no docket")
+  with_plans(fire_and_water, () => {
+    expect catch_up_and_read_log().starts_with(no_docket)
+    expect not catch_up_and_read_log().contains("no docket")
 
     Peers.go_to(3)
     expect rebuild().starts_with(no_docket) and Peers.inbox.size == 2
@@ -477,20 +446,20 @@ test "however the days are edited, no deadline moves until a log has begun with 
   restarts: Restarts,
 ) {
   set_time_limit(120s)
-  with_referrals(() => {
+  with_referrals(fire_and_water, () => {
     Peers.expects_other_days = true
     var has_been_warned = false
     for restart in restarts {
-      if restart.loses_docket { remove_file("data/docket") }
-      write_file("config.json", config_text.replace("10", "{restart.fire_days}"))
+      if restart.loses_docket { lose_docket() }
+      configure([fire.replace("10", "{restart.fire_days}"), water])
       restart.outage.begin()
 
-      has_docket = read_file_bytes("data/docket") is not none
+      had_docket = has_docket()
       options = if restart.asks_to_rebuild { "--rebuild" } else { "" }
       warns = run_once(options).stderr.starts_with(no_docket)
       if warns { has_been_warned = true }
       expect has_been_warned or Peers.shown("DA-1", "fire") == "in_review 2027-03-15"
-      expect warns == not has_docket
+      expect warns == not had_docket
     }
   })
 }
@@ -505,7 +474,7 @@ fn strays_in(log: Str) -> List<Text> {
 }
 
 test "an answer that matches no question of its agency's is passed on, and logged once" {
-  with_referrals(() => {
+  with_referrals(fire_and_water, () => {
     is_feed_down = each(false, true)
     if is_feed_down { Peers.feed_breaks_at = ("exchange", 0) }
     Peers.go_to(2)
@@ -524,20 +493,20 @@ test "an answer that matches no question of its agency's is passed on, and logge
     expect strays_in(run_once().stderr) == []
 
     Peers.feed_breaks_at = none
-    expect strays_in(catch_up()).sorted() == if is_feed_down { ["2", "3"] } else { [] }
+    expect strays_in(catch_up_and_read_log()).sorted() == if is_feed_down { ["2", "3"] } else { [] }
     expect Peers.shown("DA-1", "fire") == "in_review 2027-03-18"
-    expect strays_in(catch_up()) == []
+    expect strays_in(catch_up_and_read_log()) == []
   })
 }
 
 test "a question that's asked and answered between the reads of the two feeds isn't logged" {
-  with_referrals(() => {
+  with_referrals(fire_and_water, () => {
     set_peer_behavior("register", Behavior { path: "/feed", response: :slow(5s) })
-    process = start_command("run --config config.json --data data --once")
+    process = start_worker("--once")
     wait(2s)
     Peers.answer("DA-1", "fire", Peers.ask("DA-1", "fire", 1))
     expect process.wait_for_exit(30s) == 0 and Peers.inbox[2..] == ["DA-1 fire answer 1: 2 m"]
-    expect strays_in(process.stderr() + catch_up()) == []
+    expect strays_in(process.stderr() + catch_up_and_read_log()) == []
   })
 }
 
@@ -551,7 +520,7 @@ test "whatever is asked and answered, the first full run logs just the answers w
   then_closes: Bool,
 ) {
   set_time_limit(120s)
-  with_referrals(() => {
+  with_referrals(fire_and_water, () => {
     var asked = List<(Agency, Int)>(), answers = List<(Int, (Agency, Int))>()
     for index, move in moves + [:run(:neither), :run(:neither)] {
       if then_closes and index == moves.size { Peers.close("DA-1") }

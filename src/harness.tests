@@ -1,6 +1,7 @@
 // Runs the real program against the fake services, on a simulated network and disk.
 import server/scenarios {
-  CommandResult, HostProcess, Peers, peer_address, run_command, start_command, write_file,
+  CommandResult, HostProcess, Peers, peer_address, read_file_bytes, remove_file, run_command,
+  start_command, write_file,
 }
 import ./fakes { Services }
 import ./main
@@ -9,6 +10,22 @@ with scenarios
 with Peers = Services()
 
 // ## Configs
+
+// Each agency is given as its member of the config's `agencies`.
+pub const fire = `"fire": {"days": 10, "parts": ["exits"]}`
+pub const water = `"water": {"days": 5, "parts": ["drains"]}`
+
+// `holidays` is the JSON of a list.
+pub fn config_of(agencies: [Str], holidays: Str = "[]") -> Text {
+  `{"time_zone": "UTC", "holidays": HOLIDAYS, "agencies": {AGENCIES}}`
+    .replace("HOLIDAYS", holidays)
+    .replace("AGENCIES", agencies.join(", "))
+}
+
+// Replaces the config, for the runs that start from now on.
+pub fn configure(agencies: [Str], holidays: Str = "[]") {
+  write_file("config.json", config_of(agencies, holidays))
+}
 
 // Friday the 5th is a holiday.
 pub const holiday_config = `{"time_zone": "UTC", "holidays": ["2027-03-05"], "agencies": {`
@@ -37,6 +54,12 @@ pub fn with_services(config: Str, scene: fn()) {
 
 // A config, and the first plans of one application.
 pub data Setup { config: Text, application: Text = "DA-1", parts: Text }
+
+// Fire will have until the 15th, and no agency reviews `trees`.
+pub const fire_alone = Setup { config: config_of([fire]), parts: "exits=a trees=a" }
+
+// Fire will have until the 15th, and water until the 8th.
+pub const fire_and_water = Setup { config: config_of([fire, water]), parts: "exits=a drains=a" }
 
 // Fire will have until the 9th, and roads until the 16th.
 pub const fire_and_roads = Setup {
@@ -84,3 +107,17 @@ pub fn catch_up_and_read_log(options: Str = "") -> Text {
 pub fn status_lines() -> List<Text> {
   run_command("status --data data").stdout.lines().map(line => copy line)
 }
+
+// The line of the first application.
+pub fn status_line() -> Text { status_lines()[0] }
+
+// ## The docket's file
+
+pub fn has_docket() -> Bool { read_file_bytes("data/docket") is not none }
+pub fn lose_docket() { remove_file("data/docket") }
+
+pub fn back_up() -> List<u8> {
+  read_file_bytes("data/docket") else panic("it has been saved")
+}
+
+pub fn put_back(docket: [u8]) { write_file("data/docket", docket) }

@@ -1,13 +1,13 @@
 // These tests run the real main against the fake services, on a simulated network and disk.
 import server/scenarios {
-  Behavior, Peers, becomes_true, checkpoint, move_clock, read_file_bytes, run_command, set_peer,
-  set_peer_behavior, wait, write_file,
+  Behavior, Peers, becomes_true, checkpoint, move_clock, run_command, set_peer, set_peer_behavior,
+  wait, write_file,
 }
 import ./dates { march }
 import ./fakes { Services }
 import ./harness {
-  catch_up, fire_and_roads, holiday_config, run_once, start_worker, status_lines, with_referrals,
-  with_services,
+  back_up, catch_up, fire_and_roads, holiday_config, put_back, run_once, start_worker, status_line,
+  status_lines, with_referrals, with_services,
 }
 
 with scenarios
@@ -94,9 +94,9 @@ test "a bad config or a damaged docket stops it before it sends anything" {
 
 test "a docket in which a date has been damaged stops it, and makes nobody overdue" {
   with_referrals(fire_and_roads, () => {
-    saved = read_file_bytes("data/docket") else panic("it was just saved")
+    saved = back_up()
     received_on = u16(march(1))
-    write_file("data/docket", saved.replace(received_on.le_bytes(), (received_on ^ 256).le_bytes()))
+    put_back(saved.replace(received_on.le_bytes(), (received_on ^ 256).le_bytes()))
     expect run_once().exit_code == 1 and Peers.shown("A", "fire") == "in_review 2027-03-09"
   })
 }
@@ -172,7 +172,7 @@ test "nobody is marked overdue while their response can't be read" {
     Peers.go_to(20)
     set_peer("exchange", :down)
     expect run_once().exit_code == 3 and Peers.shown("A", "fire") == "in_review 2027-03-09"
-    expect status_lines()[0].starts_with("A: fire in_review")
+    expect status_line().starts_with("A: fire in_review")
 
     set_peer("exchange", :ok)
     expect shown_on(20) == "approved, overdue 2027-03-16"
@@ -186,7 +186,7 @@ test "nobody is marked overdue while a feed can only be read in part" {
     Peers.go_to(20)
     Peers.feed_breaks_at = ("exchange", 2)
     expect run_once().exit_code == 3 and Peers.shown("A", "fire") == "in_review 2027-03-09"
-    expect status_lines()[0].starts_with("A: fire in_review")
+    expect status_line().starts_with("A: fire in_review")
 
     Peers.feed_breaks_at = none
     expect shown_on(20) == "approved, objected"

@@ -1,69 +1,50 @@
 // The real program, when one of the register's events is malformed.
-import server/scenarios { CommandResult, Peers, checkpoint, run_command, write_file }
+import server/scenarios { Peers, checkpoint }
 import ./fakes { Services }
-import ./main
+import ./harness {
+  catch_up, catch_up_and_read_log, configure, fire, fire_alone, run_once, status_line,
+  with_referrals,
+}
 
 with scenarios
 with Peers = Services()
 
-const config_text =
-  `{"time_zone": "UTC", "holidays": [], "agencies": {"fire": {"days": 10, "parts": ["exits"]}}}`
-
-fn run_once() -> CommandResult { run_command("run --config config.json --data data --once") }
-
-// Returns the log of a run that finishes its work.
-fn catch_up() -> Text {
-  result = run_once()
-  expect result.exit_code == 0
-  result.stderr
-}
-
-fn status_line() -> Text { run_command("status --data data").stdout.lines()[0] }
-
-// On Monday the 1st, DA-1 is referred to fire, which has until the 15th. It's then the 2nd.
-fn with_referral(scene: fn()) {
-  fakes.with_services(main.main, () => {
-    write_file("config.json", config_text)
-    Peers.lodge("DA-1", 1, "exits=a trees=a")
-    _ = catch_up()
-    Peers.go_to(2)
-    scene()
-  })
-}
-
 test "a refer that misspells agency is logged and ignored, and the plans around it are referred" {
-  with_referral(() => {
+  with_referrals(fire_alone, () => {
+    Peers.go_to(2)
     Peers.lodge("DA-2", 1, "exits=a")
     Peers.refer("DA-1", "fire")
     Peers.mistype("agency", "agancy")
     Peers.lodge("DA-3", 1, "exits=a")
-    expect catch_up().contains("ignored event 3, about DA-1,")
+    expect catch_up_and_read_log().contains("ignored event 3, about DA-1,")
     expect ["DA-2", "DA-3"].all(id => Peers.shown(id, "fire") == "in_review 2027-03-16")
     expect status_line() == "DA-1: fire in_review (due 2027-03-15); not referred: trees"
   })
 }
 
 test "an answer whose text is null ends no pause and isn't passed on, and a good one still does" {
-  with_referral(() => {
+  with_referrals(fire_alone, () => {
+    Peers.go_to(2)
     question = Peers.ask("DA-1", "fire", 1)
-    _ = catch_up()
+    catch_up()
     Peers.go_to(3)
     Peers.answer("DA-1", "fire", question)
     Peers.mistype(`"2 m"`, "null")
-    expect catch_up().contains("ignored event 2, about DA-1,")
+    expect catch_up_and_read_log().contains("ignored event 2, about DA-1,")
     expect Peers.shown("DA-1", "fire") == "paused"
     expect Peers.questions_shown("DA-1", "fire") == [question]
 
     Peers.go_to(5)
     Peers.answer("DA-1", "fire", question)
-    _ = catch_up()
+    catch_up()
     expect Peers.diary("DA-1", "fire") == ["03-01 referral 1", "03-05 answer"]
     expect Peers.shown("DA-1", "fire") == "in_review 2027-03-19"
   })
 }
 
 test "plans whose parts are null stop the feed, and the log names them" {
-  with_referral(() => {
+  with_referrals(fire_alone, () => {
+    Peers.go_to(2)
     Peers.lodge("DA-2", 1, "exits=a")
     Peers.mistype(`{"exits":"a"}`, "null")
     since = checkpoint()
@@ -96,9 +77,9 @@ type Kind = plans | answer | refer | closed
 
 // Adds event 2, which would change fire's review and send it a message.
 fn Kind.record(self) {
-  write_file("config.json", config_text.replace(`"exits"`, `"exits", "trees"`))
+  configure([fire.replace(`"exits"`, `"exits", "trees"`)])
   question = Peers.ask("DA-1", "fire", 1)
-  _ = catch_up()
+  catch_up()
   match self {
     :plans => Peers.lodge("DA-1", 2, "exits=b trees=a")
     :answer => Peers.answer("DA-1", "fire", question)
@@ -110,16 +91,17 @@ fn Kind.record(self) {
 const unchanged = "DA-1: fire paused; not referred: trees"
 
 test "whatever is wrong with the rest of a refer or an answer, it changes and holds up nothing" {
-  with_referral(() => {
+  with_referrals(fire_alone, () => {
+    Peers.go_to(2)
     kind = each(Kind.refer, Kind.answer)
     kind.record()
     each(Slip.all).spoil(if kind is :refer { "agency" } else { each("agency", "question", "text") })
     Peers.lodge("DA-2", 1, "exits=a")
 
-    expect catch_up().contains("ignored event 2, about DA-1,")
+    expect catch_up_and_read_log().contains("ignored event 2, about DA-1,")
     expect status_line() == unchanged and Peers.inbox[1..] == ["DA-2 fire referral 1"]
     expect Peers.shown("DA-2", "fire") == "in_review 2027-03-16"
-    expect not catch_up().contains("event 2")
+    expect not catch_up_and_read_log().contains("event 2")
   })
 }
 
@@ -134,7 +116,8 @@ fn run_and_stop() -> Text {
 }
 
 test "whatever is wrong with the rest of some plans, they're named and never skipped" {
-  with_referral(() => {
+  with_referrals(fire_alone, () => {
+    Peers.go_to(2)
     Kind.plans.record()
     each(Slip.all).spoil(each("revision", "parts"))
     expect run_and_stop().contains("event 2, about DA-1, is malformed")
@@ -143,7 +126,8 @@ test "whatever is wrong with the rest of some plans, they're named and never ski
 
 test "whatever is wrong with an event's heading, it's never skipped, and the log gives what it can" {
   set_time_limit(120s)
-  with_referral(() => {
+  with_referrals(fire_alone, () => {
+    Peers.go_to(2)
     each(Kind.all).record()
     member = each("seq", "at", "application", "type")
     each(Slip.all).spoil(member)

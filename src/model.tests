@@ -1,14 +1,14 @@
 // Plays generated stories against the real program and a plain model. The model counts each clock
 // down a day at a time, is always running, and shares no code with the program.
 import time
-import server/scenarios { Peers, remove_file, run_command, set_peer, write_file }
+import server/scenarios { Peers, set_peer }
 import ./fakes { Services }
-import ./main
+import ./harness { holiday_config, lose_docket, run_once, with_services }
 
 with scenarios
 with Peers = Services()
 
-// These repeat fakes.config_text.
+// These repeat holiday_config.
 table Agency | days: Int {
   fire       | 5
   roads      | 10
@@ -24,7 +24,7 @@ table schedule_of(agency: Agency) -> Schedule? {
 }
 
 fn config_text() -> Text {
-  fakes.config_text
+  holiday_config
     .replace(`"days": 5`, `"days": 5, "chase": {"before": [1, 3, 0], "every": 2}`)
     .replace(`"days": 3`, `"days": 3, "chase": {"before": [4]}`)
 }
@@ -224,7 +224,7 @@ fn Model.owe_notice(edit self, agency: Agency) {
 }
 
 fn Model.run_and_compare(edit self, options: Str = "") {
-  expect run_command("run --config config.json --data data --once {options}").exit_code == 0
+  expect run_once(options).exit_code == 0
   expect Peers.inbox.filter(line => line.contains("referral")).sorted() == @referrals.sorted()
   expect Peers.notices().sorted() == @notices.sorted()
   for agency in Agency.all {
@@ -247,7 +247,7 @@ fn Model.run_and_compare(edit self, options: Str = "") {
 
 fn Model.run_without(edit self, service: Service) {
   set_peer(service.name, :down)
-  expect run_command("run --config config.json --data data --once").exit_code == 3
+  expect run_once().exit_code == 3
   set_peer(service.name, :ok)
   for edit clock in @clocks {
     match service {
@@ -297,7 +297,7 @@ fn Model.play(edit self, step: Step) {
     :run => @run_and_compare()
     :run_without(service) => @run_without(service)
     :lose_docket_and_run => {
-      remove_file("data/docket")
+      lose_docket()
       for edit clock in @clocks {
         clock.told_due = none
         clock.chased_on = none
@@ -312,8 +312,7 @@ test "whenever the worker runs, its reports and chases are those of a clock that
   story: Story,
 ) {
   set_time_limit(120s)
-  fakes.with_services(main.main, () => {
-    write_file("config.json", config_text())
+  with_services(config_text(), () => {
     var model = Model {
       clocks: Agency.all.map(agency => Countdown { days_left: agency.days }),
       referrals: Agency.all.map(agency => "A {agency.name} referral 1"),

@@ -1,43 +1,15 @@
 // The real program, when its docket has been lost or put back from a backup.
-import server/scenarios {
-  CommandResult, Peers, checkpoint, read_file_bytes, remove_file, run_command, set_peer,
-  start_command, wait, write_file,
-}
+import server/scenarios { Peers, checkpoint, set_peer, wait }
 import ./fakes { Services }
-import ./main
+import ./harness {
+  back_up, catch_up, configure, fire, fire_alone, has_docket, lose_docket, put_back, run_once,
+  run_worker, start_worker, status_line, with_referrals,
+}
 
 with scenarios
 with Peers = Services()
 
-const fire = `"fire": {"days": 10, "parts": ["exits"]}`
 const parks = `"parks": {"days": 5, "parts": ["trees"]}`
-
-fn configure(agencies: [Str]) {
-  text = `{"time_zone": "UTC", "holidays": [], "agencies": {AGENCIES}}`
-  write_file("config.json", text.replace("AGENCIES", agencies.join(",")))
-}
-
-const command = "run --config config.json --data data"
-
-fn run(options: Str = "--once") -> CommandResult { run_command("{command} {options}") }
-fn catch_up() { expect run().exit_code == 0 }
-fn status_line() -> Text { run_command("status --data data").stdout.lines()[0] }
-
-fn has_docket() -> Bool { read_file_bytes("data/docket") is not none }
-
-fn back_up() -> List<u8> {
-  read_file_bytes("data/docket") else panic("it has been saved")
-}
-
-// On Monday the 1st, DA-1 is referred to fire, which has until the 15th.
-fn with_referral(scene: fn()) {
-  fakes.with_services(main.main, () => {
-    configure([fire])
-    Peers.lodge("DA-1", 1, "exits=a trees=a")
-    catch_up()
-    scene()
-  })
-}
 
 fn decide_on(day: Int, verdict: Str) {
   Peers.go_to(day)
@@ -48,7 +20,7 @@ fn decide_on(day: Int, verdict: Str) {
 // ## A lost docket
 
 test "a lost docket isn't rebuilt unasked, and a backup catches up on a refer" {
-  with_referral(() => {
+  with_referrals(fire_alone, () => {
     decide_on(2, "approved")
     Peers.go_to(3)
     configure([fire.replace(`"exits"`, `"exits", "trees"`)])
@@ -59,17 +31,17 @@ test "a lost docket isn't rebuilt unasked, and a backup catches up on a refer" {
     catch_up()
 
     Peers.go_to(8)
-    remove_file("data/docket")
+    lose_docket()
     since = checkpoint()
     for options in ["--once", "--once", "--every 10s"] {
-      result = run(options)
+      result = run_worker(options)
       expect result.exit_code == 1 and since.outgoing_calls("POST").is_empty() and not has_docket()
       expect ["backup", "--rebuild", "wrong verdicts and deadlines"].all(
         advice => result.stderr.contains(advice)
       )
     }
 
-    write_file("data/docket", backup)
+    put_back(backup)
     catch_up()
     expect Peers.diary("DA-1", "fire") == ["03-01 referral 1", "03-04 referral 1"]
     expect Peers.shown("DA-1", "fire") == "in_review 2027-03-18"
@@ -77,18 +49,20 @@ test "a lost docket isn't rebuilt unasked, and a backup catches up on a refer" {
 }
 
 test "a refer is enough for a refusal, and a rebuild that's asked for is made once" {
-  with_referral(() => {
+  with_referrals(fire_alone, () => {
     Peers.go_to(4)
     configure([fire, parks])
     Peers.refer("DA-1", "parks")
     catch_up()
 
     Peers.go_to(8)
-    remove_file("data/docket")
+    lose_docket()
     since = checkpoint()
-    expect run().exit_code == 1 and since.outgoing_calls("POST").is_empty() and not has_docket()
+    expect run_once().exit_code == 1
+      and since.outgoing_calls("POST").is_empty()
+      and not has_docket()
     for options in ["--once --rebuild", "--once", "--once --rebuild"] {
-      expect run(options).exit_code == 0 and Peers.inbox.size == 2
+      expect run_worker(options).exit_code == 0 and Peers.inbox.size == 2
       expect status_line()
         == "DA-1: fire in_review (due 2027-03-15), parks in_review (due 2027-03-11)"
 
@@ -151,13 +125,13 @@ test "with no docket, nothing is done unless both feeds end without a response o
   keeps_running: Bool,
 ) {
   set_time_limit(120s)
-  with_referral(() => {
+  with_referrals(fire_alone, () => {
     for news in before { news.arrive() }
-    remove_file("data/docket")
+    lose_docket()
     set_outage(outage)
     since = checkpoint()
     options = if keeps_running { "--every 10s" } else { "--once" }
-    var process = start_command("{command} {options}"), history: List<News> = before
+    var process = start_worker(options), history: List<News> = before
     wait(5s)
     if outage is not none {
       expect since.outgoing_calls("POST").is_empty() and not has_docket()
@@ -166,7 +140,7 @@ test "with no docket, nothing is done unless both feeds end without a response o
       for news in during { news.arrive() }
       history.extend(during)
       set_outage(none)
-      if not keeps_running { process = start_command("{command} {options}") }
+      if not keeps_running { process = start_worker(options) }
       wait(10s)
     }
 
@@ -189,19 +163,19 @@ test "with no docket, nothing is done unless both feeds end without a response o
 type Recovery = backup | rebuild | neither
 
 test "the register keeps an objection while an old docket, or none, waits for the exchange" {
-  with_referral(() => {
+  with_referrals(fire_alone, () => {
     decide_on(2, "approved")
     backup = back_up()
     decide_on(3, "objected")
 
     recovery = each(Recovery.all)
-    if recovery is :backup { write_file("data/docket", backup) } else { remove_file("data/docket") }
+    if recovery is :backup { put_back(backup) } else { lose_docket() }
     options = if recovery is :rebuild { "--once --rebuild" } else { "--once" }
     set_peer("exchange", :status(503))
     since = checkpoint()
     for day in 4..8 {
       Peers.go_to(day)
-      expect run(options).exit_code == 3 and Peers.shown("DA-1", "fire") == "objected"
+      expect run_worker(options).exit_code == 3 and Peers.shown("DA-1", "fire") == "objected"
     }
 
     expect since.outgoing_calls("POST /reports").is_empty()
@@ -212,7 +186,7 @@ test "the register keeps an objection while an old docket, or none, waits for th
 
     Peers.go_to(8)
     set_peer("exchange", :ok)
-    expect run(options).exit_code == if recovery is :neither { 1 } else { 0 }
+    expect run_worker(options).exit_code == if recovery is :neither { 1 } else { 0 }
     expect Peers.shown("DA-1", "fire") == "objected"
   })
 }
@@ -243,17 +217,17 @@ test "whatever a docket has missed, and whichever feeds are down, the register n
   outages: Outages,
 ) {
   set_time_limit(120s)
-  with_referral(() => {
+  with_referrals(fire_alone, () => {
     play(kept)
     backup = back_up()
     play(missed)
     latest = Peers.shown("DA-1", "fire")
 
-    if has_backup { write_file("data/docket", backup) } else { remove_file("data/docket") }
+    if has_backup { put_back(backup) } else { lose_docket() }
     passes = outages + [none]
     set_outage(passes[0])
     since = checkpoint()
-    process = start_command("{command} --every 1m --rebuild")
+    process = start_worker("--every 1m --rebuild")
     for index, outage in passes {
       set_outage(outage)
       wait(if index == 0 { 30s } else { 1m })
@@ -266,8 +240,8 @@ test "whatever a docket has missed, and whichever feeds are down, the register n
 }
 
 test "once it has read both feeds, it reports through an outage, and marks nobody overdue" {
-  with_referral(() => {
-    process = start_command("{command} --every 10s")
+  with_referrals(fire_alone, () => {
+    process = start_worker("--every 10s")
     wait(5s)
     for _ in 0..fakes.page_size { Peers.decide("DA-9", "fire", 1, "objected") }
     Peers.decide("DA-1", "fire", 1, "approved")

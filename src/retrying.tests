@@ -1,45 +1,26 @@
 // How many tries the real program gives each call.
-import server/scenarios {
-  Behavior, FakeResponse, Peers, checkpoint, run_command, set_peer_behavior, start_command,
-  write_file,
-}
+import server/scenarios { Behavior, FakeResponse, Peers, checkpoint, set_peer_behavior }
 import ./fakes { Services }
-import ./main
+import ./harness { fire_alone, run_once, start_worker, with_plans }
 
 with scenarios
 with Peers = Services()
 
-const config_text =
-  `{"time_zone": "UTC", "holidays": [], "agencies": {"fire": {"days": 10, "parts": ["exits"]}}}`
-
-fn run_once() -> Int {
-  run_command("run --config config.json --data data --once").exit_code
-}
-
-// On Monday the 1st, DA-1 is lodged. Fire will have until the 15th.
-fn with_plans(scene: fn()) {
-  fakes.with_services(main.main, () => {
-    write_file("config.json", config_text)
-    Peers.lodge("DA-1", 1, "exits=a trees=a")
-    scene()
-  })
-}
-
 test "a referral that gets a 500 and then a 408 still goes in that run" {
-  with_plans(() => {
+  with_plans(fire_alone, () => {
     Peers.next_replies["exchange messages"] = [
       FakeResponse { status: 500 },
       FakeResponse { status: 408 },
     ]
-    expect run_once() == 0 and Peers.shown("DA-1", "fire") == "in_review 2027-03-15"
+    expect run_once().exit_code == 0 and Peers.shown("DA-1", "fire") == "in_review 2027-03-15"
   })
 }
 
 test "a referral that always gets a 500 has three tries, and is left for the next run" {
-  with_plans(() => {
+  with_plans(fire_alone, () => {
     set_peer_behavior("exchange", Behavior { path: "/messages", response: :status(500) })
     since = checkpoint()
-    expect run_once() == 3 and since.outgoing_calls("POST /messages").size == 3
+    expect run_once().exit_code == 3 and since.outgoing_calls("POST /messages").size == 3
     expect Peers.shown("DA-1", "fire") == "referring"
   })
 }
@@ -56,7 +37,7 @@ table Call  | service: Str | path: Str {
 // Returns the exit code of a run, and how many times it made this call.
 fn Call.count_in_run(self) -> (Int, Int) {
   since = checkpoint()
-  exit_code = run_once()
+  exit_code = run_once().exit_code
   method = if @path == "feed" { "GET" } else { "POST" }
   (exit_code, since.outgoing_calls("{method} /{@path}").count(call => call.peer == @service))
 }
@@ -69,7 +50,7 @@ type Status = Int where 300 <= it <= 599
 type Times = Int where 1 <= it <= 4
 
 fn check_tries(call: Call, status: Status, times: Times) {
-  with_plans(() => {
+  with_plans(fire_alone, () => {
     call.fail_with(FakeResponse { status }, times)
     tries = if status is 408 | 429 | 500..=599 { 3 } else { 1 }
     expect call.count_in_run() == if times < tries { (0, times + 1) } else { (3, tries) }
@@ -90,7 +71,7 @@ test "each call has the right number of tries at the edges of those statuses" {
 }
 
 test "each call has three tries if its reply times out partway" {
-  with_plans(() => {
+  with_plans(fire_alone, () => {
     call = each(Call.all)
     set_peer_behavior(call.service, Behavior {
       path: "/{call.path}",
@@ -104,7 +85,7 @@ test "each call has three tries if its reply times out partway" {
 }
 
 test "each call has three tries if its reply is cut short" {
-  with_plans(() => {
+  with_plans(fire_alone, () => {
     call = each(Call.all)
     times = each(2, 4)
     headers: List<(Text, Text)> = [("content-length", "100"), ("connection", "close")]
@@ -114,7 +95,7 @@ test "each call has three tries if its reply is cut short" {
 }
 
 test "each call has three tries if it's dropped" {
-  with_plans(() => {
+  with_plans(fire_alone, () => {
     call = each(Call.all)
     call.fail_with(FakeResponse { status: 0 }, 4)
     expect call.count_in_run() == (3, 3)
@@ -122,7 +103,7 @@ test "each call has three tries if it's dropped" {
 }
 
 test "a whole reply that can't be read has one try, and will do for a report" {
-  with_plans(() => {
+  with_plans(fire_alone, () => {
     call = each(Call.all)
     call.fail_with(FakeResponse { body: each("", "<html>", `{"items":`) }, 1)
     expect call.count_in_run() == (if call is :report { 0 } else { 3 }, 1)
@@ -130,10 +111,10 @@ test "a whole reply that can't be read has one try, and will do for a report" {
 }
 
 test "each call of a long backlog has its three tries, however many have failed" {
-  with_plans(() => {
+  with_plans(fire_alone, () => {
     for number in 2..=64 { Peers.lodge("DA-{number}", 1, "exits=a") }
     Call.message.fail_with(FakeResponse { status: 408, delay_ms: 1000 }, 4 * 64)
-    process = start_command("run --config config.json --data data --once")
+    process = start_worker("--once")
     since = checkpoint()
     expect process.wait_for_exit(1m) == 3 and since.outgoing_calls("POST /messages").size == 3 * 64
   })
