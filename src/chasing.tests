@@ -1,61 +1,23 @@
 // The real program, as it tells agencies their deadlines and chases them.
 import codec
 import server/scenarios {
-  Peers, read_file_bytes, remove_file, run_command, set_peer, write_file, HostProcess,
-  start_command, wait, becomes_true, Behavior, set_peer_behavior,
+  Behavior, Peers, becomes_true, set_peer, set_peer_behavior, wait, write_file,
 }
 import ./fakes { Services }
-import ./main
+import ./harness {
+  Setup, back_up, catch_up_on, chased, config_of, configure, fire, fire_and_water, lose_docket,
+  put_back, run_daily, run_on, start_worker, status_line, water, with_plans, with_referrals,
+}
 
 with scenarios
 with Peers = Services()
 
-const fire_chase = `{"before": [3, 1], "every": 5}`
+const chased_fire = chased(fire, `{"before": [3, 1], "every": 5}`)
 
-// Each argument is JSON, and an agency has no `chase` if it's none.
-fn configure(fire: Str? = fire_chase, water: Str? = none, holidays: Str = "[]") {
-  text = `{"time_zone": "UTC", "holidays": HOLIDAYS, "agencies": {`
-    + `"fire": {"days": 10, "parts": ["exits"]FIRE}, "water": {"days": 5, "parts": ["drains"]WATER}}}`
-  write_file(
-    "config.json",
-    text
-      .replace("HOLIDAYS", holidays)
-      .replace("FIRE", member(fire))
-      .replace("WATER", member(water)),
-  )
-}
-
-fn member(schedule: Str?) -> Text {
-  if schedule is some(given) { ", \"chase\": {given}" } else { "" }
-}
+// Fire will have until the 15th, and water, which isn't chased, until the 8th.
+const chasing = Setup { ..fire_and_water, config: config_of([chased_fire, water]) }
 
 const ninth = `["2027-03-09"]`
-
-// It rebuilds the docket if a test has removed it.
-fn run_on(day: Int) -> Int {
-  Peers.go_to(day)
-  run_command("run --config config.json --data data --once --rebuild").exit_code
-}
-
-fn run_daily(first: Int, last: Int) {
-  for day in first..=last { expect run_on(day) == 0 }
-}
-
-// On Monday the 1st, DA-1 is lodged. Fire will have until the 15th, and water until the 8th.
-fn with_plans(scene: fn()) {
-  fakes.with_services(main.main, () => {
-    configure()
-    Peers.lodge("DA-1", 1, "exits=a drains=a")
-    scene()
-  })
-}
-
-fn with_referrals(scene: fn()) {
-  with_plans(() => {
-    expect run_on(1) == 0
-    scene()
-  })
-}
 
 // What fire has been sent since its first referral and `due`.
 fn sent_to_fire() -> List<Text> { Peers.diary("DA-1", "fire")[2..] }
@@ -63,7 +25,7 @@ fn sent_to_fire() -> List<Text> { Peers.diary("DA-1", "fire")[2..] }
 // ## Telling an agency its deadline
 
 test "the run that refers an application tells the agencies that have a chase when they're due" {
-  with_referrals(() => {
+  with_referrals(chasing, () => {
     run_daily(1, 2)
     expect Peers.diary("DA-1", "fire") == ["03-01 referral 1", "03-01 due 1 03-15"]
     expect Peers.diary("DA-1", "water") == ["03-01 referral 1"]
@@ -76,72 +38,73 @@ test "the run that refers an application tells the agencies that have a chase wh
 }
 
 test "each referral has its own due, even if the date is the same" {
-  with_referrals(() => {
+  with_referrals(chasing, () => {
     Peers.lodge("DA-1", 2, "exits=b drains=a")
-    expect run_on(1) == 0 and sent_to_fire() == ["03-01 referral 2", "03-01 due 2 03-15"]
+    expect run_on(1).exit_code == 0 and sent_to_fire() == ["03-01 referral 2", "03-01 due 2 03-15"]
   })
 }
 
 test "a pause brings a new due after its answer, unless it leaves the date as it was" {
-  with_referrals(() => {
+  with_referrals(chasing, () => {
     Peers.go_to(6)
     on_saturday = Peers.ask("DA-1", "fire", 1)
-    expect run_on(6) == 0
+    catch_up_on(6)
     Peers.answer("DA-1", "fire", on_saturday)
-    expect run_on(8) == 0
+    catch_up_on(8)
     Peers.answer("DA-1", "fire", Peers.ask("DA-1", "fire", 1))
-    expect run_on(8) == 0
+    catch_up_on(8)
     expect sent_to_fire() == ["03-08 answer", "03-08 answer", "03-08 due 1 03-16"]
   })
 }
 
 test "a due that has no receipt is tried again, and arrives once" {
-  with_referrals(() => {
-    configure(holidays: ninth)
+  with_referrals(chasing, () => {
+    configure([chased_fire, water], holidays: ninth)
     Peers.loses_replies = true
-    expect run_on(2) == 3
+    expect run_on(2).exit_code == 3
     Peers.loses_replies = false
-    expect run_on(3) == 0 and sent_to_fire() == ["03-02 due 1 03-16"]
+    expect run_on(3).exit_code == 0 and sent_to_fire() == ["03-02 due 1 03-16"]
   })
 }
 
 test "a due that's refused holds up no other message, and is dropped once it's stale" {
-  with_plans(() => {
+  with_plans(chasing, () => {
     Peers.refused_type = "due"
-    expect run_on(1) == 3 and Peers.shown("DA-1", "fire") == "in_review 2027-03-15"
+    expect run_on(1).exit_code == 3 and Peers.shown("DA-1", "fire") == "in_review 2027-03-15"
     Peers.lodge("DA-1", 2, "exits=b drains=a")
-    expect run_on(2) == 3
+    expect run_on(2).exit_code == 3
     Peers.refused_type = none
-    expect run_on(3) == 0
+    catch_up_on(3)
     expect Peers.diary("DA-1", "fire")
       == ["03-01 referral 1", "03-02 referral 2", "03-03 due 2 03-16"]
   })
 }
 
 test "a due waits for both feeds, and for the agency's other messages" {
-  with_referrals(() => {
-    configure(holidays: ninth)
+  with_referrals(chasing, () => {
+    configure([chased_fire, water], holidays: ninth)
     Peers.feed_breaks_at = each(("register", 1), ("exchange", 0))
-    expect run_on(2) == 3
+    expect run_on(2).exit_code == 3
 
     Peers.feed_breaks_at = none
     Peers.refused_type = "not_counted"
     Peers.decide("DA-1", "fire", 7, "approved")
-    expect run_on(3) == 3
+    expect run_on(3).exit_code == 3
 
     Peers.refused_type = none
-    expect run_on(4) == 0 and sent_to_fire() == ["03-04 not_counted 1", "03-04 due 1 03-16"]
+    expect run_on(4).exit_code == 0
+      and sent_to_fire() == ["03-04 not_counted 1", "03-04 due 1 03-16"]
   })
 }
 
 test "a docket that's put back tells the agency a date that's new to it" {
-  with_referrals(() => {
-    backup = read_file_bytes("data/docket") else panic("it was just saved")
-    configure(holidays: ninth)
-    expect run_on(2) == 0
+  with_referrals(chasing, () => {
+    backup = back_up()
+    configure([chased_fire, water], holidays: ninth)
+    catch_up_on(2)
 
-    write_file("data/docket", backup)
-    configure(holidays: `["2027-03-09", "2027-03-10"]`)
+    put_back(backup)
+    configure([chased_fire, water], holidays: `["2027-03-09", "2027-03-10"]`)
     run_daily(3, 4)
     expect sent_to_fire() == ["03-02 due 1 03-16", "03-03 due 1 03-17"]
   })
@@ -159,7 +122,7 @@ const unanswered: List<Text> = [
 ]
 
 test "an agency that doesn't respond is reminded, and then told that it's overdue" {
-  with_referrals(() => {
+  with_referrals(chasing, () => {
     run_daily(2, 31)
     expect sent_to_fire() == unanswered and Peers.diary("DA-1", "water") == ["03-01 referral 1"]
 
@@ -186,7 +149,7 @@ fn ask_and_answer(asked_on: Int, answered_on: Int) {
 }
 
 test "an agency isn't chased while it waits for an answer, or once it has decided" {
-  with_referrals(() => {
+  with_referrals(chasing, () => {
     ask_and_answer(11, 17)
     run_daily(17, 21)
     Peers.go_to(22)
@@ -203,7 +166,7 @@ test "an agency isn't chased while it waits for an answer, or once it has decide
 }
 
 test "an agency that asks when it's already overdue isn't chased until it's answered" {
-  with_referrals(() => {
+  with_referrals(chasing, () => {
     ask_and_answer(17, 24)
     run_daily(24, 31)
     expect sent_to_fire()
@@ -218,7 +181,7 @@ fn amend_on_the_eleventh(parts: Str) {
 }
 
 test "a review that reopens is chased for its new deadline" {
-  with_referrals(() => {
+  with_referrals(chasing, () => {
     amend_on_the_eleventh("exits=b drains=a")
     run_daily(11, 22)
     expect sent_to_fire()[1..]
@@ -227,7 +190,7 @@ test "a review that reopens is chased for its new deadline" {
 }
 
 test "an amendment of another agency's part changes no chase" {
-  with_referrals(() => {
+  with_referrals(chasing, () => {
     amend_on_the_eleventh("exits=a drains=b")
     run_daily(11, 31)
     expect sent_to_fire() == unanswered
@@ -235,25 +198,25 @@ test "an amendment of another agency's part changes no chase" {
 }
 
 test "of the reminders that were missed, only the latest is sent" {
-  with_referrals(() => {
+  with_referrals(chasing, () => {
     run_daily(13, 15)
     expect sent_to_fire() == ["03-13 reminder 1 03-15"]
   })
 }
 
 test "a review that's found overdue gets one notice, and no reminder" {
-  with_referrals(() => {
+  with_referrals(chasing, () => {
     run_daily(24, 31)
     expect sent_to_fire() == ["03-24 overdue 1 03-15", "03-29 overdue 1 03-15"]
   })
 }
 
 test "an agency isn't chased while its decision can't be read" {
-  with_referrals(() => {
+  with_referrals(chasing, () => {
     run_daily(2, 8)
     Peers.feed_breaks_at = ("exchange", 0)
     for day in 9..=16 {
-      expect run_on(day) == 3
+      expect run_on(day).exit_code == 3
       if day == 15 { Peers.decide("DA-1", "fire", 1, "approved") }
     }
 
@@ -264,13 +227,13 @@ test "an agency isn't chased while its decision can't be read" {
 }
 
 test "a reminder that's refused holds up no referral, and is never sent stale" {
-  with_referrals(() => {
+  with_referrals(chasing, () => {
     Peers.refused_type = "reminder"
     run_daily(2, 9)
-    expect run_on(10) == 3
+    expect run_on(10).exit_code == 3
     Peers.go_to(11)
     Peers.lodge("DA-1", 2, "exits=b drains=a")
-    expect run_on(11) == 0
+    catch_up_on(11)
 
     Peers.refused_type = none
     run_daily(12, 21)
@@ -281,9 +244,9 @@ test "a reminder that's refused holds up no referral, and is never sent stale" {
 type News = nothing | decision | question | new_date | closing
 
 test "a reminder that's refused is tried again only while it's owed" {
-  with_referrals(() => {
+  with_referrals(chasing, () => {
     Peers.refused_type = "reminder"
-    expect run_on(10) == 3
+    expect run_on(10).exit_code == 3
     Peers.refused_type = none
 
     news = each(News.all)
@@ -291,11 +254,11 @@ test "a reminder that's refused is tried again only while it's owed" {
       :nothing => {}
       :decision => Peers.decide("DA-1", "fire", 1, "objected")
       :question => _ = Peers.ask("DA-1", "fire", 1)
-      :new_date => configure(holidays: `["2027-03-08", "2027-03-09"]`)
+      :new_date => configure([chased_fire, water], holidays: `["2027-03-08", "2027-03-09"]`)
       :closing => Peers.close("DA-1")
     }
 
-    expect run_on(11) == 0
+    catch_up_on(11)
     expect sent_to_fire() == match news {
       :nothing => ["03-11 reminder 1 03-15"]
       :decision | :question => []
@@ -306,17 +269,17 @@ test "a reminder that's refused is tried again only while it's owed" {
 }
 
 test "an agency is told each time that the calendar moves its deadline, even back again" {
-  with_referrals(() => {
-    configure(holidays: ninth)
+  with_referrals(chasing, () => {
+    configure([chased_fire, water], holidays: ninth)
     Peers.loses_replies = each(false, true)
-    expect run_on(2) == if Peers.loses_replies { 3 } else { 0 }
+    expect run_on(2).exit_code == if Peers.loses_replies { 3 } else { 0 }
 
     Peers.loses_replies = false
-    configure()
+    configure([chased_fire, water])
     run_daily(3, 16)
     expect Peers.last_due("DA-1 fire")?.due_on == "2027-03-15"
 
-    configure(holidays: ninth)
+    configure([chased_fire, water], holidays: ninth)
     run_daily(17, 23)
     expect sent_to_fire()
       == ["03-02 due 1 03-16", "03-03 due 1 03-15"]
@@ -326,11 +289,11 @@ test "an agency is told each time that the calendar moves its deadline, even bac
 }
 
 test "a deadline that comes back doesn't bring back its reminders" {
-  with_referrals(() => {
-    expect run_on(10) == 0
-    configure(holidays: `["2027-03-15"]`)
-    expect run_on(10) == 0
-    configure()
+  with_referrals(chasing, () => {
+    catch_up_on(10)
+    configure([chased_fire, water], holidays: `["2027-03-15"]`)
+    catch_up_on(10)
+    configure([chased_fire, water])
     run_daily(10, 11)
     expect sent_to_fire() == [
       "03-10 reminder 1 03-15",
@@ -342,15 +305,15 @@ test "a deadline that comes back doesn't bring back its reminders" {
 }
 
 test "an edit of a chase applies to an open review, but brings nothing from before what it has had" {
-  with_referrals(() => {
-    expect run_on(10) == 0
-    configure(fire: `{"before": [5]}`)
-    expect run_on(11) == 0
-    configure(fire: `{"before": [0], "every": 3}`)
+  with_referrals(chasing, () => {
+    catch_up_on(10)
+    configure([chased(fire, `{"before": [5]}`), water])
+    catch_up_on(11)
+    configure([chased(fire, `{"before": [0], "every": 3}`), water])
     run_daily(12, 18)
-    configure(fire: `{"every": 2}`)
+    configure([chased(fire, `{"every": 2}`), water])
     run_daily(18, 19)
-    configure(fire: none)
+    configure([fire, water])
     run_daily(20, 31)
     expect sent_to_fire() == [
       "03-10 reminder 1 03-15",
@@ -363,20 +326,24 @@ test "an edit of a chase applies to an open review, but brings nothing from befo
 }
 
 test "the run that refers an application also sends a reminder whose day has come" {
-  with_plans(() => {
-    configure(fire: `{"before": [30, 10]}`)
-    expect run_on(1) == 0 and sent_to_fire() == ["03-01 reminder 1 03-15"]
+  with_plans(chasing, () => {
+    configure([chased(fire, `{"before": [30, 10]}`), water])
+    expect run_on(1).exit_code == 0 and sent_to_fire() == ["03-01 reminder 1 03-15"]
     run_daily(2, 15)
     expect sent_to_fire().size == 1
   })
 }
 
 test "lost replies and rebuilds repeat no reminder or overdue notice" {
-  with_referrals(() => {
+  with_referrals(chasing, () => {
     for day in 2..=31 {
       Peers.loses_replies = day == 10
-      if day is 13 | 17 { remove_file("data/docket") }
-      expect run_on(day) == if day == 10 { 3 } else { 0 }
+      if day is 13 | 17 {
+        lose_docket()
+        expect run_on(day, "--rebuild").exit_code == 0
+      } else {
+        expect run_on(day).exit_code == if day == 10 { 3 } else { 0 }
+      }
     }
 
     expect sent_to_fire()
@@ -387,11 +354,11 @@ test "lost replies and rebuilds repeat no reminder or overdue notice" {
 }
 
 test "a docket that's put back repeats no reminder or overdue notice" {
-  with_referrals(() => {
-    backup = read_file_bytes("data/docket") else panic("it was just saved")
+  with_referrals(chasing, () => {
+    backup = back_up()
     for day in 2..=31 {
-      if day is 11 | 13 | 23 { write_file("data/docket", backup) }
-      expect run_on(day) == 0
+      if day is 11 | 13 | 23 { put_back(backup) }
+      catch_up_on(day)
     }
 
     expect sent_to_fire() == unanswered
@@ -406,15 +373,16 @@ const fourth_version =
     + "YGAB"
 
 test "the open reviews of an earlier version's docket are chased" {
-  with_plans(() => {
-    configure(fire: none)
-    expect run_on(1) == 0
+  with_plans(chasing, () => {
+    configure([fire, water])
+    catch_up_on(1)
     write_file("data/docket", codec.from_base64(fourth_version) else panic("it's base64"))
 
-    configure(fire: each(`{"before": [-1]}`, `{"before": 3}`, `{"every": 0}`), water: "\{}")
-    expect run_on(10) == 2 and Peers.inbox.size == 2
+    bad_schedule = each(`{"before": [-1]}`, `{"before": 3}`, `{"every": 0}`)
+    configure([chased(fire, bad_schedule), chased(water, "\{}")])
+    expect run_on(10).exit_code == 2 and Peers.inbox.size == 2
 
-    configure(water: "\{}")
+    configure([chased_fire, chased(water, "\{}")])
     run_daily(10, 31)
     expect Peers.diary("DA-1", "fire")[1..] == ["03-10 due 1 03-15"] + unanswered
     expect Peers.diary("DA-1", "water")[1..] == ["03-10 due 1 03-08", "03-10 overdue 1 03-08"]
@@ -423,10 +391,8 @@ test "the open reviews of an earlier version's docket are chased" {
 
 // ## The office's record
 
-fn status_line() -> Text { run_command("status --data data").stdout.lines()[0] }
-
 test "reports and status show when an agency was last chased" {
-  with_referrals(() => {
+  with_referrals(chasing, () => {
     run_daily(2, 9)
     expect Peers.chased_on("DA-1", "fire") is none
     run_daily(10, 17)
@@ -438,7 +404,7 @@ test "reports and status show when an agency was last chased" {
 }
 
 test "a review keeps the day that it was chased through a pause and a decision" {
-  with_referrals(() => {
+  with_referrals(chasing, () => {
     ask_and_answer(11, 17)
     expect Peers.chased_on("DA-1", "fire") == "2027-03-10"
     expect status_line().starts_with("DA-1: fire paused, water")
@@ -452,49 +418,45 @@ test "a review keeps the day that it was chased through a pause and a decision" 
 }
 
 test "a review that reopens no longer shows as chased" {
-  with_referrals(() => {
+  with_referrals(chasing, () => {
     reopens = each(true, false)
     amend_on_the_eleventh(if reopens { "exits=b drains=a" } else { "exits=a drains=b" })
-    expect run_on(11) == 0
+    catch_up_on(11)
     expect Peers.chased_on("DA-1", "fire") == if reopens { none } else { some("2027-03-10") }
   })
 }
 
 test "a reminder counts as a chase from when it was accepted, once there's a receipt" {
-  with_referrals(() => {
+  with_referrals(chasing, () => {
     was_accepted = each(true, false)
     if was_accepted { Peers.loses_replies = true } else { Peers.refused_type = "reminder" }
     for _ in 0..2 {
-      expect run_on(10) == 3 and Peers.chased_on("DA-1", "fire") is none
+      expect run_on(10).exit_code == 3 and Peers.chased_on("DA-1", "fire") is none
     }
 
     Peers.loses_replies = false
     Peers.refused_type = none
-    expect run_on(11) == 0
+    catch_up_on(11)
     day = if was_accepted { 10 } else { 11 }
     expect status_line().contains("fire in_review (due 2027-03-15, chased 2027-03-{day})")
   })
 }
 
 test "a receipt that comes late doesn't take the place of a newer one" {
-  with_referrals(() => {
+  with_referrals(chasing, () => {
     Peers.loses_replies = true
-    expect run_on(10) == 3
+    expect run_on(10).exit_code == 3
     Peers.loses_replies = false
-    configure(holidays: `["2027-03-15"]`)
-    expect run_on(11) == 0
+    configure([chased_fire, water], holidays: `["2027-03-15"]`)
+    catch_up_on(11)
 
-    configure()
-    expect run_on(11) == 0
+    configure([chased_fire, water])
+    catch_up_on(11)
     expect status_line().contains("fire in_review (due 2027-03-15, chased 2027-03-11)")
   })
 }
 
 // ## Keeping out of the way
-
-fn start_worker(interval: Str) -> HostProcess {
-  start_command("run --config config.json --data data --every {interval}")
-}
 
 fn lodge_for_fire(count: Int) {
   for number in 0..count { Peers.lodge("B{number}", 1, "exits=a") }
@@ -503,10 +465,10 @@ fn lodge_for_fire(count: Int) {
 fn dues_sent() -> Int { Peers.inbox.count(line => line.contains(" due ")) }
 
 test "chases that hang delay no report, and no referral or answer of the next pass" {
-  with_referrals(() => {
+  with_referrals(chasing, () => {
     Peers.message_trouble["due"] = :hangs
     lodge_for_fire(20)
-    process = start_worker("30s")
+    process = start_worker("--every 30s")
     wait(1s)
     expect Peers.report_count() == 21
 
@@ -521,14 +483,14 @@ test "chases that hang delay no report, and no referral or answer of the next pa
 }
 
 test "a slow backlog of chases gets through, however often the passes come" {
-  with_referrals(() => {
-    configure(fire: none)
+  with_referrals(chasing, () => {
+    configure([fire, water])
     lodge_for_fire(40)
-    expect run_on(1) == 0
+    catch_up_on(1)
 
-    configure(fire: `{"before": [10]}`)
+    configure([chased(fire, `{"before": [10]}`), water])
     set_peer_behavior("exchange", Behavior { path: "/messages", delay: 8s })
-    process = start_worker("1s")
+    process = start_worker("--every 1s")
     wait(1s)
     Peers.lodge("C", 1, "drains=a")
     wait(10s)
@@ -542,19 +504,19 @@ test "a slow backlog of chases gets through, however often the passes come" {
 }
 
 test "a single run sends all that's owed, however long that takes" {
-  with_referrals(() => {
+  with_referrals(chasing, () => {
     lodge_for_fire(40)
     set_peer_behavior("exchange", Behavior { path: "/messages", delay: 8s })
-    process = start_worker("1s --once")
+    process = start_worker("--once --every 1s")
     expect process.wait_for_exit(5m) == 0 and dues_sent() == 41
   })
 }
 
 test "a signal stops a worker whose chases have used up the time between passes" {
-  with_referrals(() => {
+  with_referrals(chasing, () => {
     Peers.message_trouble["reminder"] = :hangs
     Peers.go_to(10)
-    process = start_worker("1s")
+    process = start_worker("--every 1s")
     wait(5s)
     process.signal(:term)
     expect process.wait_for_exit(1s) == 0
@@ -565,11 +527,11 @@ test "a signal stops a worker whose chases have used up the time between passes"
 
 test "whatever fails, a due and a reminder each arrive once, and the chase is recorded" {
   set_time_limit(120s)
-  with_referrals(() => {
-    configure(holidays: ninth)
+  with_referrals(chasing, () => {
+    configure([chased_fire, water], holidays: ninth)
     _ = simulate(() => run_on(11))
 
-    expect run_on(11) == 0
+    catch_up_on(11)
     expect sent_to_fire() == ["03-11 due 1 03-16", "03-11 reminder 1 03-16"]
     expect status_line().contains("fire in_review (due 2027-03-16, chased 2027-03-11)")
   })
@@ -577,23 +539,23 @@ test "whatever fails, a due and a reminder each arrive once, and the chase is re
 
 test "whatever fails, an agency that may have been told a new date is told when it's undone" {
   set_time_limit(120s)
-  with_referrals(() => {
-    configure(holidays: ninth)
+  with_referrals(chasing, () => {
+    configure([chased_fire, water], holidays: ninth)
     _ = simulate(() => run_on(2))
 
-    configure()
-    expect run_on(3) == 0 and Peers.last_due("DA-1 fire")?.due_on == "2027-03-15"
+    configure([chased_fire, water])
+    expect run_on(3).exit_code == 0 and Peers.last_due("DA-1 fire")?.due_on == "2027-03-15"
   })
 }
 
 test "whatever fails, an agency that decided in time isn't told that it's overdue" {
   set_time_limit(120s)
-  with_referrals(() => {
+  with_referrals(chasing, () => {
     Peers.go_to(15)
     Peers.wait(23h + 59m)
     Peers.decide("DA-1", "fire", 1, "approved")
     _ = simulate(() => run_on(16))
-    expect run_on(16) == 0 and sent_to_fire().is_empty()
+    expect run_on(16).exit_code == 0 and sent_to_fire().is_empty()
   })
 }
 
@@ -613,13 +575,13 @@ type Turn =
 
 type Turns = List<Turn> where it.size <= 20
 
-// Runs on that day, and returns whether it finished its work.
+// Runs on that day, and returns whether it finished its work. It rebuilds a docket that's lost.
 fn run_with(trouble: Trouble, day: Int) -> Bool {
   Peers.unknown_agency = if trouble is :refuses { some("fire") } else { none }
   Peers.loses_replies = trouble is :loses_replies
   set_peer("register", if trouble is :register_down { :down } else { :ok })
   set_peer("exchange", if trouble is :exchange_down { :down } else { :ok })
-  run_on(day) == 0
+  run_on(day, "--rebuild").exit_code == 0
 }
 
 // It's judged by what the agency and the register have, and works out no date of its own. With this
@@ -628,15 +590,15 @@ test "however the calendar and the calls go, an agency knows its date and is nev
   turns: Turns,
 ) {
   set_time_limit(120s)
-  with_plans(() => {
-    schedule = `{"before": [3]}`
-    configure(fire: schedule)
+  with_plans(chasing, () => {
+    agencies: [Str] = [chased(fire, `{"before": [3]}`), water]
+    configure(agencies)
     var today = 1, revision = 1, questions = List<Int>(), has_decided = false
     for turn in [Turn.run(:no_trouble)] + turns + [:run(:no_trouble)] {
       match turn {
         :pass_days(count) => today += count
         :list_holiday(day) => configure(
-          fire: schedule,
+          agencies,
           holidays: if day is some(listed) { "[\"2027-03-{listed.zero_pad(2)}\"]" } else { "[]" },
         )
         :amend => {
@@ -661,7 +623,7 @@ test "however the calendar and the calls go, an agency knows its date and is nev
             expect Peers.last_due("DA-1 fire")?.due_on == Peers.shown("DA-1", "fire").cut(' ').1
           }
         }
-        :lose_docket => remove_file("data/docket")
+        :lose_docket => lose_docket()
       }
 
       Peers.go_to(today)

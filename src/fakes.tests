@@ -2,7 +2,7 @@
 // that use them. They keep their own time, which only a test moves on.
 import json { Json }
 import time
-import server/scenarios { FakeResponse, PeerRequest, Peers, peer_address }
+import server/scenarios { FakeResponse, PeerRequest, Peers }
 import ./dates { march }
 
 // Small pages make most passes read several.
@@ -357,26 +357,4 @@ pub fn Services.decide(
   var fields = json.object().put("type", "decision").put("verdict", verdict)
   if comment is some(given) { fields = fields.raw("comment", given) }
   @add_response(application, agency, revision, fields)
-}
-
-// Friday the 5th is a holiday.
-pub const config_text = `{"time_zone": "UTC", "holidays": ["2027-03-05"], "agencies": {`
-  + `"fire": {"days": 5, "parts": ["exits", "access"]},`
-  + `"roads": {"days": 10, "parts": ["access"]},`
-  + `"water": {"days": 3, "parts": ["drains"]}}}`
-
-pub fn with_services(program: concurrent fn() -> u8, scene: fn()) {
-  variables: [Str] = [
-    "REGISTER_URL={peer_address("register")}",
-    "REGISTER_TOKEN=register-token",
-    "EXCHANGE_URL={peer_address("exchange")}",
-    "EXCHANGE_TOKEN=exchange-token",
-  ]
-  scenarios.run(
-    program,
-    autostart: false,
-    settings: variables,
-    files: [("config.json", config_text)],
-    scene,
-  )
 }

@@ -15,6 +15,11 @@ with Peers = Services()
 pub const fire = `"fire": {"days": 10, "parts": ["exits"]}`
 pub const water = `"water": {"days": 5, "parts": ["drains"]}`
 
+// `schedule` is the JSON of its `chase`.
+pub fn chased(agency: Str, schedule: Str) -> Text {
+  agency.trim_suffix("}") + ", \"chase\": {schedule}}"
+}
+
 // `holidays` is the JSON of a list.
 pub fn config_of(agencies: [Str], holidays: Str = "[]") -> Text {
   `{"time_zone": "UTC", "holidays": HOLIDAYS, "agencies": {AGENCIES}}`
@@ -102,6 +107,19 @@ pub fn catch_up_and_read_log(options: Str = "") -> Text {
   result = run_once(options)
   expect result.exit_code == 0
   result.stderr
+}
+
+// Each of these moves on to that day in March first, and stays there.
+pub fn run_on(day: Int, options: Str = "") -> CommandResult {
+  Peers.go_to(day)
+  run_once(options)
+}
+
+pub fn catch_up_on(day: Int) { expect run_on(day).exit_code == 0 }
+
+// It ends on the last of those days.
+pub fn run_daily(first: Int, last: Int) {
+  for day in first..=last { catch_up_on(day) }
 }
 
 pub fn status_lines() -> List<Text> {

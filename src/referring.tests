@@ -1,39 +1,18 @@
 // The real program, as the office refers applications by hand.
 import codec
 import json
-import server/scenarios {
-  CommandResult, Peers, read_file_bytes, remove_file, run_command, write_file,
-}
+import server/scenarios { Peers, write_file }
 import ./fakes { Services }
-import ./main
+import ./harness {
+  Setup, back_up, catch_up, catch_up_on, config_of, configure, fire, lose_docket, put_back,
+  run_daily, run_once, status_line, status_lines, with_referrals,
+}
 
 with scenarios
 with Peers = Services()
 
-const fire = `"fire": {"days": 10, "parts": ["exits"]}`
 const roads = `"roads": {"days": 5, "parts": ["access"]}`
 const parks = `"parks": {"days": 5, "parts": ["trees", "ponds"], "chase": {"before": [1]}}`
-
-fn configure(agencies: [Str]) {
-  text = `{"time_zone": "UTC", "holidays": [], "agencies": {AGENCIES}}`
-  write_file("config.json", text.replace("AGENCIES", agencies.join(",")))
-}
-
-fn run_once() -> CommandResult { run_command("run --config config.json --data data --once") }
-
-// Runs on each of those days, and moves on to the next.
-fn run_daily(first: Int, last: Int) {
-  for day in first..=last {
-    Peers.go_to(day)
-    expect run_once().exit_code == 0
-  }
-
-  Peers.go_to(last + 1)
-}
-
-fn status_lines() -> List<Text> {
-  run_command("status --data data").stdout.lines().map(line => copy line)
-}
 
 // What the register shows for fire and parks.
 fn shown() -> Text {
@@ -42,26 +21,20 @@ fn shown() -> Text {
 
 const first_plans = "exits=a signs=a trees=a"
 
-// On Monday the 1st, DA-1 is referred to fire, which has until the 15th.
-fn with_referral(scene: fn()) {
-  fakes.with_services(main.main, () => {
-    configure([fire, roads])
-    Peers.lodge("DA-1", 1, first_plans)
-    expect run_once().exit_code == 0
-    scene()
-  })
-}
+// Fire will have until the 15th, and the plans have no part of roads'.
+const referring = Setup { config: config_of([fire, roads]), parts: first_plans }
 
 // The config gains parks on the 3rd, and it's then the 4th.
 fn add_parks() {
-  run_daily(2, 2)
+  catch_up_on(2)
   configure([fire, roads, parks])
-  run_daily(3, 3)
+  catch_up_on(3)
+  Peers.go_to(4)
 }
 
 // On the 4th, a `refer` names parks. The worker has yet to read it.
 fn with_refer(scene: fn()) {
-  with_referral(() => {
+  with_referrals(referring, () => {
     add_parks()
     Peers.refer("DA-1", "parks")
     scene()
@@ -74,19 +47,20 @@ const with_parks =
   "DA-1: fire in_review (due 2027-03-15), parks in_review (due 2027-03-11); not referred: signs"
 
 test "a refer opens one review of one application, which is chased and closed like any other" {
-  with_referral(() => {
+  with_referrals(referring, () => {
     Peers.lodge("DA-2", 1, first_plans)
-    run_daily(1, 1)
+    catch_up_on(1)
     add_parks()
     Peers.refer("DA-1", "parks")
-    run_daily(4, 4)
+    catch_up_on(4)
     expect Peers.referrals("DA-1", "parks") == ["revision 1, 5 days: trees"]
     expect status_lines()[..2]
       == [with_parks, "DA-2: fire in_review (due 2027-03-15); not referred: signs, trees"]
 
     run_daily(5, 14)
+    Peers.go_to(15)
     Peers.close("DA-1")
-    run_daily(15, 15)
+    catch_up_on(15)
     expect Peers.diary("DA-1", "parks") == [
       "03-04 referral 1",
       "03-04 due 1 03-11",
@@ -101,7 +75,7 @@ test "a refer opens one review of one application, which is chased and closed li
 }
 
 test "a refer sends the latest plans, with all of the agency's parts that they have" {
-  with_referral(() => {
+  with_referrals(referring, () => {
     Peers.go_to(2)
     Peers.lodge("DA-1", 2, "exits=b ponds=a signs=a trees=a")
     add_parks()
@@ -109,8 +83,9 @@ test "a refer sends the latest plans, with all of the agency's parts that they h
     run_daily(4, 10)
     expect Peers.referrals("DA-1", "parks") == ["revision 2, 5 days: trees ponds"]
 
+    Peers.go_to(11)
     Peers.decide("DA-1", "parks", 2, "approved")
-    run_daily(11, 11)
+    catch_up_on(11)
     expect Peers.shown("DA-1", "parks") == "approved" and not Peers.is_shown_late("DA-1", "parks")
     expect json.parse(Peers.report_on("DA-1")).at("revision").int() == 2
     expect Peers.unreferred_parts("DA-1") == ["signs"]
@@ -121,20 +96,24 @@ test "a refer sends the latest plans, with all of the agency's parts that they h
 test "a review that a refer opened is paused and reopened like any other" {
   with_refer(() => {
     run_daily(4, 7)
+    Peers.go_to(8)
     question = Peers.ask("DA-1", "parks", 1)
     run_daily(8, 9)
     expect shown() == "in_review 2027-03-15, paused"
 
+    Peers.go_to(10)
     Peers.answer("DA-1", "parks", question)
-    run_daily(10, 10)
+    catch_up_on(10)
     expect shown() == "in_review 2027-03-15, in_review 2027-03-16"
 
+    Peers.go_to(11)
     Peers.decide("DA-1", "parks", 1, "approved")
-    run_daily(11, 11)
+    catch_up_on(11)
     expect shown() == "in_review 2027-03-15, approved"
 
+    Peers.go_to(12)
     Peers.lodge("DA-1", 2, "exits=a signs=a trees=b")
-    run_daily(12, 12)
+    catch_up_on(12)
     expect shown() == "in_review 2027-03-15, in_review 2027-03-19"
     expect Peers.referrals("DA-1", "parks")[1..] == ["revision 2, 5 days: trees"]
     expect Peers.diary("DA-1", "fire") == ["03-01 referral 1"]
@@ -142,7 +121,7 @@ test "a review that a refer opened is paused and reopened like any other" {
 }
 
 test "a refer that can't be carried out is logged, and an edit of the config doesn't revive it" {
-  with_referral(() => {
+  with_referrals(referring, () => {
     add_parks()
     Peers.refer("DA-1", "heritage")
     Peers.refer("DA-1", "roads")
@@ -156,7 +135,7 @@ test "a refer that can't be carried out is logged, and an edit of the config doe
     ]
 
     configure([fire, roads, parks, `"heritage": {"days": 5, "parts": ["signs"]}`])
-    run_daily(5, 5)
+    catch_up_on(5)
     expect Peers.inbox == ["DA-1 fire referral 1"] and Peers.report_count() == 1
     expect Peers.unreferred_parts("DA-1") == ["signs", "trees"]
   })
@@ -172,13 +151,13 @@ test "a refer takes its parts off the list at once, and its clock waits for the 
     }
 
     Peers.message_trouble.clear()
-    run_daily(8, 8)
+    catch_up_on(8)
     expect Peers.diary("DA-1", "parks") == ["03-08 referral 1", "03-08 due 1 03-15"]
     expect Peers.shown("DA-1", "parks") == "in_review 2027-03-15"
   })
 }
 
-// The fifth version saved this at the end of the run in with_referral.
+// The fifth version saved this at the end of the run in with_referrals.
 const fifth_version =
   "cmVmZXJyYWxzIGRvY2tldAoWPHpliTQLrRTGKL0wFTN8mhidnqmW1WABYkREQS0xhEttjrl/+hj8YkVzaWduc0V0cm"
     + "VlcwFiRGZpcmWLAABsKGMvVTW2nRie0KKOuebnnOm9/gNgAGAe6EPXsploBoPtAwgIzgrg4GAZjlEBCmIBHqBP17KZ"
@@ -191,10 +170,10 @@ fn use_older_docket(saved: Str = fifth_version) {
 test "an application in an older docket can be referred" {
   with_refer(() => {
     use_older_docket()
-    run_daily(4, 4)
+    catch_up_on(4)
     expect Peers.referrals("DA-1", "parks") == ["revision 1, 5 days: trees"]
     expect Peers.diary("DA-1", "parks") == ["03-04 referral 1", "03-04 due 1 03-11"]
-    expect status_lines()[0] == with_parks
+    expect status_line() == with_parks
   })
 }
 
@@ -203,26 +182,28 @@ test "an application in an older docket can be referred" {
 test "a refer that would repeat a referral is logged, and moves no deadline" {
   with_refer(() => {
     if each(true, false) { use_older_docket() }
-    if each(true, false) { expect run_once().exit_code == 0 }
+    if each(true, false) { catch_up() }
     Peers.refer("DA-1", each("fire", "parks"))
     expect run_once().stderr.contains("ignored event 3, since DA-1 is already referred")
 
     Peers.go_to(8)
     Peers.refer("DA-1", "parks")
-    run_daily(8, 8)
-    expect status_lines()[0] == with_parks and Peers.inbox.size == 3
+    catch_up_on(8)
+    expect status_line() == with_parks and Peers.inbox.size == 3
   })
 }
 
 test "a refer reopens a review of older plans, and an approval of those doesn't close it" {
-  with_referral(() => {
+  with_referrals(referring, () => {
     Peers.decide("DA-1", "fire", 1, "approved")
     Peers.lodge("DA-1", 2, "exits=a signs=a trees=b")
     run_daily(1, 3)
+    Peers.go_to(4)
     Peers.refer("DA-1", "fire")
-    run_daily(4, 4)
+    catch_up_on(4)
+    Peers.go_to(5)
     Peers.decide("DA-1", "fire", 1, "approved")
-    run_daily(5, 5)
+    catch_up_on(5)
     expect Peers.referrals("DA-1", "fire")[1..] == ["revision 2, 10 days: exits"]
     expect Peers.shown("DA-1", "fire") == "in_review 2027-03-18" and Peers.notices() == []
   })
@@ -237,34 +218,35 @@ fn refer_to_fire(part: Str) {
 }
 
 test "an agency that has gained a part is referred the same plans again, once" {
-  with_referral(() => {
+  with_referrals(referring, () => {
     if each(true, false) { use_older_docket() }
     for day in 4..=5 {
       Peers.go_to(day)
       refer_to_fire("signs")
-      run_daily(day, day)
+      catch_up_on(day)
     }
 
     expect Peers.diary("DA-1", "fire") == ["03-01 referral 1", "03-04 referral 1"]
     expect Peers.delivered("2-fire")
       == `{"type":"referral","id":"2-fire","application":"DA-1","agency":"fire",`
         + `"revision":1,"allowed_days":10,"parts":["exits","signs"]}`
-    expect status_lines()[0] == "DA-1: fire in_review (due 2027-03-18); not referred: trees"
+    expect status_line() == "DA-1: fire in_review (due 2027-03-18); not referred: trees"
   })
 }
 
 test "an agency can be referred a part that another already has" {
   with_refer(() => {
-    run_daily(4, 4)
+    catch_up_on(4)
+    Peers.go_to(5)
     refer_to_fire("trees")
-    run_daily(5, 5)
+    catch_up_on(5)
     expect Peers.referrals("DA-1", "fire")[1..] == ["revision 1, 10 days: exits trees"]
     expect shown() == "in_review 2027-03-19, in_review 2027-03-11"
   })
 }
 
 test "a part that an amendment left as it was isn't news to the agency that had it" {
-  with_referral(() => {
+  with_referrals(referring, () => {
     refer_to_fire("signs")
     Peers.lodge("DA-1", 2, "exits=b signs=a trees=a")
     Peers.refer("DA-1", "fire")
@@ -275,19 +257,20 @@ test "a part that an amendment left as it was isn't news to the agency that had 
 }
 
 test "an approval from before the new part arrived closes nothing, and brings no notice or pause" {
-  with_referral(() => {
-    backup = read_file_bytes("data/docket") else panic("it has been saved")
+  with_referrals(referring, () => {
+    backup = back_up()
     _ = Peers.ask("DA-1", "fire", 1)
     Peers.decide("DA-1", "fire", 1, "approved")
-    if each(true, false) { expect run_once().exit_code == 0 }
+    if each(true, false) { catch_up() }
     refer_to_fire("signs")
-    run_daily(1, 1)
-    if each(true, false) { write_file("data/docket", backup) }
-    run_daily(2, 2)
+    catch_up_on(1)
+    if each(true, false) { put_back(backup) }
+    catch_up_on(2)
     expect Peers.shown("DA-1", "fire") == "in_review 2027-03-15"
 
+    Peers.go_to(3)
     Peers.decide("DA-1", "fire", 1, "objected")
-    run_daily(3, 3)
+    catch_up_on(3)
     expect Peers.shown("DA-1", "fire") == "objected" and Peers.notices() == []
     expect Peers.report_on("DA-1").contains(`"responded_on":"2027-03-03"`)
   })
@@ -326,7 +309,7 @@ const sixth_version =
     + "FhGZFRAWBgg7Mh6y9igWLACurA8ARgYAI="
 
 test "an approval that the second version saved doesn't close the review that a refer reopens" {
-  with_referral(() => {
+  with_referrals(referring, () => {
     Peers.go_to(3)
     Peers.wait(9h)
     Peers.decide("DA-1", "fire", 1, "approved")
@@ -336,10 +319,10 @@ test "an approval that the second version saved doesn't close the review that a 
 
     Peers.wait(1h)
     refer_to_fire("trees")
-    expect run_once().exit_code == 0
+    catch_up()
     if each(false, true) {
       use_older_docket(sixth_version)
-      expect run_once().exit_code == 0
+      catch_up()
     }
 
     expect Peers.referrals("DA-1", "fire")[1..] == ["revision 1, 10 days: exits trees"]
@@ -347,7 +330,7 @@ test "an approval that the second version saved doesn't close the review that a 
 
     Peers.go_to(5)
     Peers.decide("DA-1", "fire", 1, "approved")
-    run_daily(5, 5)
+    catch_up_on(5)
     expect Peers.shown("DA-1", "fire") == "approved"
     expect Peers.report_on("DA-1").contains(`"responded_on":"2027-03-05","late":false`)
   })
@@ -358,10 +341,11 @@ test "an approval that the second version saved doesn't close the review that a 
 test "a docket that's rebuilt doesn't repeat a refer's referral, or restart its clock" {
   with_refer(() => {
     run_daily(4, 7)
-    remove_file("data/docket")
-    expect run_command("run --config config.json --data data --once --rebuild").exit_code == 0
+    Peers.go_to(8)
+    lose_docket()
+    expect run_once("--rebuild").exit_code == 0
     expect Peers.referrals("DA-1", "parks") == ["revision 1, 5 days: trees"]
-    expect status_lines()[0] == with_parks
+    expect status_line() == with_parks
   })
 }
 
@@ -370,11 +354,11 @@ test "whatever fails, each refer's referral arrives once, and starts its clock o
   with_refer(() => {
     Peers.decide("DA-1", "fire", 1, "approved")
     refer_to_fire("signs")
-    _ = simulate(run_once)
+    _ = simulate(() => run_once())
     fire_due = if Peers.referrals("DA-1", "fire").size == 2 { 18 } else { 19 }
     parks_due = if Peers.referrals("DA-1", "parks").size == 1 { 11 } else { 12 }
 
-    run_daily(5, 5)
+    catch_up_on(5)
     expect Peers.referrals("DA-1", "fire").size == 2 and Peers.referrals("DA-1", "parks").size == 1
     expect shown() == "in_review 2027-03-{fire_due}, in_review 2027-03-{parks_due}"
     expect Peers.unreferred_parts("DA-1") == [] and Peers.notices() == []
@@ -453,7 +437,7 @@ fn Office.run_and_compare(self) {
   })
 
   configure([agencies.join(",")])
-  expect run_once().exit_code == 0
+  catch_up()
   unseen = @plans.keys().filter(part => not @desks.any(desk => desk.seen.has(part)))
   expect Peers.unreferred_parts("DA-1") == unseen.map(part => copy part.name).sorted()
   for agency in Agency.all {
@@ -469,7 +453,7 @@ test "however plans and the config change, a refer sends what's new, and no old 
   turns: Turns,
 ) {
   set_time_limit(120s)
-  with_referral(() => {
+  with_referrals(referring, () => {
     var office = Office {}
     office.desks[Int(Agency.fire)].receive(1, [:exits])
     for turn in turns {
