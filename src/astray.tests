@@ -1,12 +1,12 @@
-// What the worker does about a response, a part or an answer that goes astray, and a lost docket.
-import codec
+// What the worker does about a response, a part or an answer that goes astray.
 import json
-import server/scenarios { Behavior, Peers, set_peer, set_peer_behavior, wait, write_file }
+import server/scenarios { Behavior, Peers, set_peer, set_peer_behavior, wait }
 import ./fakes { Services }
 import ./harness {
-  catch_up, catch_up_and_read_log, configure, fire, fire_and_water, has_docket, lose_docket,
-  run_once, start_worker, status_lines, water, with_plans, with_referrals,
+  Outage, catch_up, catch_up_and_read_log, configure, fire, fire_and_water, lose_docket, put_back,
+  rebuild, run_once, start_worker, status_lines, water, with_referrals,
 }
+import ./older_dockets { bytes_of, v3_amended }
 
 with scenarios
 with Peers = Services()
@@ -23,20 +23,7 @@ fn sent_to_fire() -> List<Text> {
   Peers.inbox.filter_map(line => line.strip_prefix("DA-1 fire ").map(rest => copy rest))[1..]
 }
 
-fn rebuild() -> Text {
-  lose_docket()
-  catch_up_and_read_log("--rebuild")
-}
-
-// The third version saved this at the end of the story in with_older_docket.
-const third_version =
-  "cmVmZXJyYWxzIGRvY2tldAqdRGkqhsYovTAVMxidnqmW1WREREEtMYOOuX/6GPwCZERmaXJligAAbChjL1U1tp3Qoo"
-    + "655uec6b3+A2AAYB4AQNeymWgGGY5RAQpiAR64S9eymWgGoQatQtaL+KOOuZvCKvseAKCu0K1oBsB0oEACARmPUUV3"
-    + "YXRlcooAAGwoYy9VNbad0KKOuebnnOm9/gNgAGAeAEDXsploBuACBWIBHqBP17KZaAahBq1C1ov4o465m8Iq+x4AoK"
-    + "7QrWgGwHSgQAICGY9RZEVleGl0c0FhRmRyYWluc0FiRERBLTKDjrl/+hj8AWJEZmlyZYoAAGwoYy9VNbad0KKOuebn"
-    + "nOm9/gNgAGAeiFPXsploBhmOUQEKYgEeQF/XsploBmBmRWV4aXRzQWFFdHJlZXNBYUZEcmFpbnNBYRmPUQKhBK8ufF"
-    + "MTiQK9A8EY34OOuebnGPwCBWFGZHJhaW5zRXdhdGVyRERBLTGDsyHrL2KBYsAK6sDwBGBgAw=="
-
+// The services go through the story of v3_amended, and it's then the 3rd.
 fn with_older_docket(scene: fn()) {
   with_referrals(fire_and_water, () => {
     Peers.lodge("DA-2", 1, "exits=a trees=a Drains=a")
@@ -44,7 +31,7 @@ fn with_older_docket(scene: fn()) {
     Peers.go_to(2)
     Peers.lodge("DA-1", 2, "exits=a drains=b")  // The exchange refused water's referral.
     for agency in ["fire", "water"] { Peers.decide("DA-1", agency, 2, "approved") }
-    write_file("data/docket", codec.from_base64(third_version) else panic("it's base64"))
+    put_back(bytes_of(v3_amended))
     Peers.go_to(3)
     scene()
   })
@@ -409,57 +396,6 @@ test "however plans and the config change, each part has been referred as it sta
           expect Peers.unreferred_parts("DA-1") == unsent.sorted()
         }
       }
-    }
-  })
-}
-
-// ## A lost docket
-
-const no_docket =
-  "found no docket in data, so anything already in the feeds will be counted by today's config\n"
-
-test "a run that finds no docket says so first, and rebuilds it if it's asked to" {
-  with_plans(fire_and_water, () => {
-    expect catch_up_and_read_log().starts_with(no_docket)
-    expect not catch_up_and_read_log().contains("no docket")
-
-    Peers.go_to(3)
-    expect rebuild().starts_with(no_docket) and Peers.inbox.size == 2
-    expect shown_on(3) == "in_review 2027-03-15, in_review 2027-03-08"
-  })
-}
-
-type Outage = neither | register | exchange | both
-
-// It takes the place of any earlier one.
-fn Outage.begin(self) {
-  set_peer("register", if self is :register | :both { :down } else { :ok })
-  set_peer("exchange", if self is :exchange | :both { :down } else { :ok })
-}
-
-type Days = Int where 1 <= it <= 20
-data Restart { loses_docket: Bool, asks_to_rebuild: Bool, fire_days: Days, outage: Outage }
-type Restarts = List<Restart> where it.size <= 5
-
-// An outage can spread a rebuild over several runs, so the deadline may move in a later one.
-test "however the days are edited, no deadline moves until a log has begun with the warning" (
-  restarts: Restarts,
-) {
-  set_time_limit(120s)
-  with_referrals(fire_and_water, () => {
-    Peers.expects_other_days = true
-    var has_been_warned = false
-    for restart in restarts {
-      if restart.loses_docket { lose_docket() }
-      configure([fire.replace("10", "{restart.fire_days}"), water])
-      restart.outage.begin()
-
-      had_docket = has_docket()
-      options = if restart.asks_to_rebuild { "--rebuild" } else { "" }
-      warns = run_once(options).stderr.starts_with(no_docket)
-      if warns { has_been_warned = true }
-      expect has_been_warned or Peers.shown("DA-1", "fire") == "in_review 2027-03-15"
-      expect warns == not had_docket
     }
   })
 }

@@ -1,13 +1,11 @@
 // The real program, as it tells agencies their deadlines and chases them.
-import codec
-import server/scenarios {
-  Behavior, Peers, becomes_true, set_peer, set_peer_behavior, wait, write_file,
-}
+import server/scenarios { Behavior, Peers, becomes_true, set_peer, set_peer_behavior, wait }
 import ./fakes { Services }
 import ./harness {
   Setup, back_up, catch_up_on, chased, config_of, configure, fire, fire_and_water, lose_docket,
   put_back, run_daily, run_on, start_worker, status_line, water, with_plans, with_referrals,
 }
+import ./older_dockets { bytes_of, v4_referred }
 
 with scenarios
 with Peers = Services()
@@ -365,18 +363,11 @@ test "a docket that's put back repeats no reminder or overdue notice" {
   })
 }
 
-// The fourth version saved this after its run on the 1st.
-const fourth_version =
-  "cmVmZXJyYWxzIGRvY2tldArOK+BWiTQLrRTGKL0wFTN8mhidnqmW1WABYkREQS0xhEttjrl/+hj8YAFkRGZpcmWKAABs"
-    + "KGMvVTW2ndCijrnm55zpvf4DYABgHuhD17KZaAYZjlEBCmIBHqBP17KZaAZgRXdhdGVyigAAbChjL1U1tp3Qoo655uec"
-    + "6b3+A2AAYB7oQ9eymWgGGY5RAQViAR6IU9eymWgGYGRFZXhpdHNBYUZkcmFpbnNBYRmOUQBgYIOzIesvYoFiwArqwPAE"
-    + "YGAB"
-
 test "the open reviews of an earlier version's docket are chased" {
   with_plans(chasing, () => {
     configure([fire, water])
     catch_up_on(1)
-    write_file("data/docket", codec.from_base64(fourth_version) else panic("it's base64"))
+    put_back(bytes_of(v4_referred))
 
     bad_schedule = each(`{"before": [-1]}`, `{"before": 3}`, `{"every": 0}`)
     configure([chased(fire, bad_schedule), chased(water, "\{}")])

@@ -1,7 +1,7 @@
 // Runs the real program against the fake services, on a simulated network and disk.
 import server/scenarios {
   CommandResult, HostProcess, Peers, peer_address, read_file_bytes, remove_file, run_command,
-  start_command, write_file,
+  set_peer, start_command, write_file,
 }
 import ./fakes { Services }
 import ./main
@@ -139,3 +139,20 @@ pub fn back_up() -> List<u8> {
 }
 
 pub fn put_back(docket: [u8]) { write_file("data/docket", docket) }
+
+// Loses the docket, and returns the log of the run that rebuilds it.
+pub fn rebuild() -> Text {
+  lose_docket()
+  catch_up_and_read_log("--rebuild")
+}
+
+// ## Outages
+
+// The services that are down.
+pub type Outage = neither | register | exchange | both
+
+// It takes the place of any earlier one.
+pub fn Outage.begin(self) {
+  set_peer("register", if self is :register | :both { :down } else { :ok })
+  set_peer("exchange", if self is :exchange | :both { :down } else { :ok })
+}

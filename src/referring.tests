@@ -1,12 +1,12 @@
 // The real program, as the office refers applications by hand.
-import codec
 import json
-import server/scenarios { Peers, write_file }
+import server/scenarios { Peers }
 import ./fakes { Services }
 import ./harness {
   Setup, back_up, catch_up, catch_up_on, config_of, configure, fire, lose_docket, put_back,
   run_daily, run_once, status_line, status_lines, with_referrals,
 }
+import ./older_dockets { bytes_of, v2_approved, v5_referred, v6_referred_again }
 
 with scenarios
 with Peers = Services()
@@ -157,19 +157,9 @@ test "a refer takes its parts off the list at once, and its clock waits for the 
   })
 }
 
-// The fifth version saved this at the end of the run in with_referrals.
-const fifth_version =
-  "cmVmZXJyYWxzIGRvY2tldAoWPHpliTQLrRTGKL0wFTN8mhidnqmW1WABYkREQS0xhEttjrl/+hj8YkVzaWduc0V0cm"
-    + "VlcwFiRGZpcmWLAABsKGMvVTW2nRie0KKOuebnnOm9/gNgAGAe6EPXsploBoPtAwgIzgrg4GAZjlEBCmIBHqBP17KZ"
-    + "aAZgZkVleGl0c0FhRXNpZ25zQWFFdHJlZXNBYRmOUQBgYIOzIesvYoFiwArqwPAEYGAB"
-
-fn use_older_docket(saved: Str = fifth_version) {
-  write_file("data/docket", codec.from_base64(saved) else panic("it's base64"))
-}
-
 test "an application in an older docket can be referred" {
   with_refer(() => {
-    use_older_docket()
+    put_back(bytes_of(v5_referred))
     catch_up_on(4)
     expect Peers.referrals("DA-1", "parks") == ["revision 1, 5 days: trees"]
     expect Peers.diary("DA-1", "parks") == ["03-04 referral 1", "03-04 due 1 03-11"]
@@ -181,7 +171,7 @@ test "an application in an older docket can be referred" {
 
 test "a refer that would repeat a referral is logged, and moves no deadline" {
   with_refer(() => {
-    if each(true, false) { use_older_docket() }
+    if each(true, false) { put_back(bytes_of(v5_referred)) }
     if each(true, false) { catch_up() }
     Peers.refer("DA-1", each("fire", "parks"))
     expect run_once().stderr.contains("ignored event 3, since DA-1 is already referred")
@@ -219,7 +209,7 @@ fn refer_to_fire(part: Str) {
 
 test "an agency that has gained a part is referred the same plans again, once" {
   with_referrals(referring, () => {
-    if each(true, false) { use_older_docket() }
+    if each(true, false) { put_back(bytes_of(v5_referred)) }
     for day in 4..=5 {
       Peers.go_to(day)
       refer_to_fire("signs")
@@ -296,24 +286,12 @@ test "the receipt for an earlier referral of the same plans doesn't start the cl
   })
 }
 
-// The second version saved this on the 3rd, after fire had approved at 09:00.
-const second_version =
-  "hsYovTAVMxidnqmW1WJEREEtMYOOuX/6GPwBYkRmaXJliQAAbChjL1U10KKOuYbEftDm5wJgAGAZjlEBhNaL+KOOuS"
-    + "r7wHSgQAEZkFFiAR7oQ9eymWgGCmRFZXhpdHNBYUV0cmVlc0FhGZBRAWCCsyFigWLACurA8ARgAQ=="
-
-// The sixth version made this of it on the 4th, by the steps in the test below.
-const sixth_version =
-  "cmVmZXJyYWxzIGRvY2tldAr/GAkeiTQLrRTGKL0wFTN8mhidnqmW1WABYkREQS0xhkttDaeOucfDf/oY/GBiRXRyZW"
-    + "VzYURmaXJlAeBiRGZpcmWNAABsKGMvVTW2nRie0KIwrY65dsrm55zpvf4DYABgHuhD17KZaAaD7QMICM4K4OBgGZFR"
-    + "AQEeoDOOl91oBgpiAR7ooPWgmWgGoQatQtaL+KOOuZvCKvseABBJG+BoBsB0oEABABmQUWRFZXhpdHNBYUV0cmVlc0"
-    + "FhGZFRAWBgg7Mh6y9igWLACurA8ARgYAI="
-
 test "an approval that the second version saved doesn't close the review that a refer reopens" {
   with_referrals(referring, () => {
     Peers.go_to(3)
     Peers.wait(9h)
     Peers.decide("DA-1", "fire", 1, "approved")
-    use_older_docket(second_version)
+    put_back(bytes_of(v2_approved))
     Peers.wait(23h)
     expect run_once().exit_code == 0 and Peers.shown("DA-1", "fire") == "approved"
 
@@ -321,7 +299,7 @@ test "an approval that the second version saved doesn't close the review that a 
     refer_to_fire("trees")
     catch_up()
     if each(false, true) {
-      use_older_docket(sixth_version)
+      put_back(bytes_of(v6_referred_again))
       catch_up()
     }
 

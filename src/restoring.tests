@@ -2,8 +2,9 @@
 import server/scenarios { Peers, checkpoint, set_peer, wait }
 import ./fakes { Services }
 import ./harness {
-  back_up, catch_up, configure, fire, fire_alone, has_docket, lose_docket, put_back, run_once,
-  run_worker, start_worker, status_line, with_referrals,
+  Outage, back_up, catch_up, catch_up_and_read_log, configure, fire, fire_alone, fire_and_water,
+  has_docket, lose_docket, put_back, rebuild, run_once, run_worker, start_worker, status_line,
+  water, with_plans, with_referrals,
 }
 
 with scenarios
@@ -18,6 +19,49 @@ fn decide_on(day: Int, verdict: Str) {
 }
 
 // ## A lost docket
+
+const no_docket =
+  "found no docket in data, so anything already in the feeds will be counted by today's config\n"
+
+test "a run that finds no docket says so first, and rebuilds it if it's asked to" {
+  with_plans(fire_and_water, () => {
+    expect catch_up_and_read_log().starts_with(no_docket)
+    expect not catch_up_and_read_log().contains("no docket")
+
+    Peers.go_to(3)
+    expect rebuild().starts_with(no_docket) and Peers.inbox.size == 2
+    catch_up()
+    expect Peers.shown("DA-1", "fire") == "in_review 2027-03-15"
+    expect Peers.shown("DA-1", "water") == "in_review 2027-03-08"
+  })
+}
+
+type Days = Int where 1 <= it <= 20
+data Restart { loses_docket: Bool, asks_to_rebuild: Bool, fire_days: Days, outage: Outage }
+type Restarts = List<Restart> where it.size <= 5
+
+// An outage can spread a rebuild over several runs, so the deadline may move in a later one.
+test "however the days are edited, no deadline moves until a log has begun with the warning" (
+  restarts: Restarts,
+) {
+  set_time_limit(120s)
+  with_referrals(fire_and_water, () => {
+    Peers.expects_other_days = true
+    var has_been_warned = false
+    for restart in restarts {
+      if restart.loses_docket { lose_docket() }
+      configure([fire.replace("10", "{restart.fire_days}"), water])
+      restart.outage.begin()
+
+      had_docket = has_docket()
+      options = if restart.asks_to_rebuild { "--rebuild" } else { "" }
+      warns = run_once(options).stderr.starts_with(no_docket)
+      if warns { has_been_warned = true }
+      expect has_been_warned or Peers.shown("DA-1", "fire") == "in_review 2027-03-15"
+      expect warns == not had_docket
+    }
+  })
+}
 
 test "a lost docket isn't rebuilt unasked, and a backup catches up on a refer" {
   with_referrals(fire_alone, () => {
@@ -109,9 +153,9 @@ type History = List<News> where it.size <= 4
 type Service = register | exchange
 
 // A feed fails at its first page, or only at its last.
-data Outage { service: Service, is_partial: Bool }
+data FeedBreak { service: Service, is_partial: Bool }
 
-fn set_outage(outage: Outage?) {
+fn break_feed(outage: FeedBreak?) {
   Peers.feed_breaks_at = outage.map(given => {
     size = if given.service is :register { Peers.last_event() } else { Peers.last_response() }
     (copy given.service.name, if given.is_partial { size - fakes.page_size } else { 0 })
@@ -120,7 +164,7 @@ fn set_outage(outage: Outage?) {
 
 test "with no docket, nothing is done unless both feeds end without a response or a refer" (
   before: History,
-  outage: Outage?,
+  outage: FeedBreak?,
   during: History,
   keeps_running: Bool,
 ) {
@@ -128,7 +172,7 @@ test "with no docket, nothing is done unless both feeds end without a response o
   with_referrals(fire_alone, () => {
     for news in before { news.arrive() }
     lose_docket()
-    set_outage(outage)
+    break_feed(outage)
     since = checkpoint()
     options = if keeps_running { "--every 10s" } else { "--once" }
     var process = start_worker(options), history: List<News> = before
@@ -139,7 +183,7 @@ test "with no docket, nothing is done unless both feeds end without a response o
 
       for news in during { news.arrive() }
       history.extend(during)
-      set_outage(none)
+      break_feed(none)
       if not keeps_running { process = start_worker(options) }
       wait(10s)
     }
@@ -193,7 +237,7 @@ test "the register keeps an objection while an old docket, or none, waits for th
 
 type Step = approve | object | ask | amend
 type Steps = List<Step> where it.size <= 5
-type Outages = List<Outage?> where it.size <= 4
+type FeedBreaks = List<FeedBreak?> where it.size <= 4
 
 // The worker runs after each step.
 fn play(steps: Steps) {
@@ -214,7 +258,7 @@ test "whatever a docket has missed, and whichever feeds are down, the register n
   kept: Steps,
   missed: Steps,
   has_backup: Bool,
-  outages: Outages,
+  outages: FeedBreaks,
 ) {
   set_time_limit(120s)
   with_referrals(fire_alone, () => {
@@ -225,11 +269,11 @@ test "whatever a docket has missed, and whichever feeds are down, the register n
 
     if has_backup { put_back(backup) } else { lose_docket() }
     passes = outages + [none]
-    set_outage(passes[0])
+    break_feed(passes[0])
     since = checkpoint()
     process = start_worker("--every 1m --rebuild")
     for index, outage in passes {
-      set_outage(outage)
+      break_feed(outage)
       wait(if index == 0 { 30s } else { 1m })
       expect Peers.shown("DA-1", "fire") == latest
       expect since.outgoing_calls("POST /reports").is_empty() != passes[..index + 1].has(none)
@@ -247,7 +291,7 @@ test "once it has read both feeds, it reports through an outage, and marks nobod
     Peers.decide("DA-1", "fire", 1, "approved")
     Peers.go_to(20)
     Peers.lodge("DA-1", 2, "exits=a")
-    set_outage(Outage { service: :exchange, is_partial: each(false, true) })
+    break_feed(FeedBreak { service: :exchange, is_partial: each(false, true) })
     wait(10s)
     expect Peers.unreferred_parts("DA-1") == []
     expect Peers.shown("DA-1", "fire") == "in_review 2027-03-15"
