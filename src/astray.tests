@@ -172,11 +172,11 @@ test "an agency isn't told of a decision that a lost receipt turns out to suppor
 
 test "an agency that decided before its referral got through is told after it" {
   with_referrals(fire_and_water, () => {
-    Peers.refused_id = "2-fire"
+    Peers.message_trouble["2-fire"] = :refuses
     amend_and_approve(2, exit_code: 3)
     expect sent_to_fire().is_empty()
 
-    Peers.refused_id = none
+    Peers.message_trouble.clear()
     expect shown_on(4) == "in_review 2027-03-18, in_review 2027-03-08"
     expect sent_to_fire() == ["referral 2", "not_counted 1: revision 2"]
   })
@@ -184,13 +184,13 @@ test "an agency that decided before its referral got through is told after it" {
 
 test "a notice waits behind a message that's refused, and holds up no other agency's" {
   with_referrals(fire_and_water, () => {
-    Peers.refused_id = "2-fire"
+    Peers.message_trouble["2-fire"] = :refuses
     Peers.answer("DA-1", "fire", Peers.ask("DA-1", "fire", 1))
     for agency in ["fire", "water"] { Peers.say("DA-1", agency, conditional) }
     expect run_once().exit_code == 3
     expect Peers.inbox[2..] == ["DA-1 water not_counted 3: revision 1"]
 
-    Peers.refused_id = none
+    Peers.message_trouble.clear()
     catch_up()
     expect sent_to_fire() == ["answer 1: 2 m", "not_counted 2: revision 1"]
   })
@@ -286,7 +286,8 @@ test "however its messages fare, an agency is told once of just the responses th
         }
         :run(delivery, loses_docket) => {
           if loses_docket { lose_docket() }
-          Peers.unknown_agency = if delivery is :refuses { some("fire") } else { none }
+          Peers.message_trouble.clear()
+          if delivery is :refuses { Peers.message_trouble["fire"] = :refuses }
           Peers.loses_replies = delivery is :loses_replies
           _ = run_once(if loses_docket { "--rebuild" } else { "" })
         }
@@ -295,7 +296,7 @@ test "however its messages fare, an agency is told once of just the responses th
       Peers.wait(2s)
     }
 
-    Peers.unknown_agency = none
+    Peers.message_trouble.clear()
     Peers.loses_replies = false
     catch_up()
     expect Peers.notices().sorted() == owed.sorted()

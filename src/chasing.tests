@@ -67,11 +67,11 @@ test "a due that has no receipt is tried again, and arrives once" {
 
 test "a due that's refused holds up no other message, and is dropped once it's stale" {
   with_plans(chasing, () => {
-    Peers.refused_type = "due"
+    Peers.message_trouble["due"] = :refuses
     expect run_on(1).exit_code == 3 and Peers.shown("DA-1", "fire") == "in_review 2027-03-15"
     Peers.lodge("DA-1", 2, "exits=b drains=a")
     expect run_on(2).exit_code == 3
-    Peers.refused_type = none
+    Peers.message_trouble.clear()
     catch_up_on(3)
     expect Peers.diary("DA-1", "fire")
       == ["03-01 referral 1", "03-02 referral 2", "03-03 due 2 03-16"]
@@ -85,11 +85,11 @@ test "a due waits for both feeds, and for the agency's other messages" {
     expect run_on(2).exit_code == 3
 
     Peers.feed_breaks_at = none
-    Peers.refused_type = "not_counted"
+    Peers.message_trouble["not_counted"] = :refuses
     Peers.decide("DA-1", "fire", 7, "approved")
     expect run_on(3).exit_code == 3
 
-    Peers.refused_type = none
+    Peers.message_trouble.clear()
     expect run_on(4).exit_code == 0
       and sent_to_fire() == ["03-04 not_counted 1", "03-04 due 1 03-16"]
   })
@@ -226,14 +226,14 @@ test "an agency isn't chased while its decision can't be read" {
 
 test "a reminder that's refused holds up no referral, and is never sent stale" {
   with_referrals(chasing, () => {
-    Peers.refused_type = "reminder"
+    Peers.message_trouble["reminder"] = :refuses
     run_daily(2, 9)
     expect run_on(10).exit_code == 3
     Peers.go_to(11)
     Peers.lodge("DA-1", 2, "exits=b drains=a")
     catch_up_on(11)
 
-    Peers.refused_type = none
+    Peers.message_trouble.clear()
     run_daily(12, 21)
     expect sent_to_fire() == ["03-11 referral 2", "03-11 due 2 03-25"]
   })
@@ -243,9 +243,9 @@ type News = nothing | decision | question | new_date | closing
 
 test "a reminder that's refused is tried again only while it's owed" {
   with_referrals(chasing, () => {
-    Peers.refused_type = "reminder"
+    Peers.message_trouble["reminder"] = :refuses
     expect run_on(10).exit_code == 3
-    Peers.refused_type = none
+    Peers.message_trouble.clear()
 
     news = each(News.all)
     match news {
@@ -420,13 +420,18 @@ test "a review that reopens no longer shows as chased" {
 test "a reminder counts as a chase from when it was accepted, once there's a receipt" {
   with_referrals(chasing, () => {
     was_accepted = each(true, false)
-    if was_accepted { Peers.loses_replies = true } else { Peers.refused_type = "reminder" }
+    if was_accepted {
+      Peers.loses_replies = true
+    } else {
+      Peers.message_trouble["reminder"] = :refuses
+    }
+
     for _ in 0..2 {
       expect run_on(10).exit_code == 3 and Peers.chased_on("DA-1", "fire") is none
     }
 
     Peers.loses_replies = false
-    Peers.refused_type = none
+    Peers.message_trouble.clear()
     catch_up_on(11)
     day = if was_accepted { 10 } else { 11 }
     expect status_line().contains("fire in_review (due 2027-03-15, chased 2027-03-{day})")
@@ -568,7 +573,8 @@ type Turns = List<Turn> where it.size <= 20
 
 // Runs on that day, and returns whether it finished its work. It rebuilds a docket that's lost.
 fn run_with(trouble: Trouble, day: Int) -> Bool {
-  Peers.unknown_agency = if trouble is :refuses { some("fire") } else { none }
+  Peers.message_trouble.clear()
+  if trouble is :refuses { Peers.message_trouble["fire"] = :refuses }
   Peers.loses_replies = trouble is :loses_replies
   set_peer("register", if trouble is :register_down { :down } else { :ok })
   set_peer("exchange", if trouble is :exchange_down { :down } else { :ok })

@@ -15,10 +15,11 @@ data Referral is Json { revision: Int, allowed_days: Int, parts: List<Text> }
 pub data HeldReport { body: Text, as_of: Moment }
 
 // How a call fails. It has no effect.
-pub type Trouble = hangs | unavailable | drops
+pub type Trouble = refuses | hangs | unavailable | drops
 
 fn Trouble.response(self) -> FakeResponse {
   match self {
+    :refuses => FakeResponse { status: 422 }
     :hangs => FakeResponse { status: 504, delay_ms: 20_000 }
     :unavailable => FakeResponse { status: 503 }
     :drops => FakeResponse { status: 0 }
@@ -33,16 +34,13 @@ pub shared type Services {
   reports: Map<Text, HeldReport> = Map(),
   // What the agencies have been sent, such as "A fire referral 1", in order.
   pub inbox: List<Text> = [],
-  pub unknown_agency: Text? = none,
-  pub refused_id: Text? = none,
-  pub refused_type: Text? = none,
   // The exchange delivers each message, and then drops the call.
   pub loses_replies: Bool = false,
   // A docket that's rebuilt under another config repeats a referral with that config's days.
   pub expects_other_days: Bool = false,
   // A service, and the place in its feed from which it fails.
   pub feed_breaks_at: (Text, Int)? = none,
-  // The messages that fail, by their agency, their application or their type.
+  // The messages that fail, by their id, their agency, their application or their type.
   pub message_trouble: Map<Text, Trouble> = Map(),
   pub report_trouble: Map<Text, Trouble> = Map(),
   // What the next calls get, by their service and path, such as "register feed". They've no effect.
@@ -91,16 +89,10 @@ fn page(items: [Text], request: PeerRequest, now: Moment) -> FakeResponse {
 }
 
 fn Services.deliver(edit self, request: PeerRequest) -> FakeResponse {
+  if @trouble_for(request) is some(trouble) { return trouble.response() }
+
   agency = request.text_at("agency")
   id = request.text_at("id")
-  if agency == @unknown_agency or id == @refused_id or request.text_at("type") == @refused_type {
-    return FakeResponse { status: 422 }
-  }
-
-  for name in [agency, request.text_at("application"), request.text_at("type")] {
-    if @message_trouble.get(name) is some(trouble) { return trouble.response() }
-  }
-
   if not @deliveries.has(id) {
     number = match request.text_at("type") {
       "referral" => " {request.int_at("revision")}"
@@ -150,6 +142,12 @@ fn Services.deliver(edit self, request: PeerRequest) -> FakeResponse {
 
   if @loses_replies { return Trouble.drops.response() }
   FakeResponse { body: json.object().put("received_at", @deliveries[id].received_at).finish() }
+}
+
+fn Services.trouble_for(self, request: PeerRequest) -> Trouble? {
+  ["id", "agency", "application", "type"]
+    .filter_map(member => @message_trouble.get(request.text_at(member)))
+    .first()
 }
 
 // Whether it's a referral with a part that no referral of that revision has named to its agency.

@@ -42,12 +42,12 @@ test "a referral that times out is tried again, and arrives once" {
 
 test "a refused referral is kept, in its order, and holds up no other agency's" {
   with_services(holiday_config, () => {
-    Peers.unknown_agency = "fire"
+    Peers.message_trouble["fire"] = :refuses
     Peers.lodge("A", 1, "access=a")
     Peers.lodge("A", 2, "access=a exits=a")
     expect run_once().exit_code == 3 and Peers.inbox == ["A roads referral 1"]
 
-    Peers.unknown_agency = none
+    Peers.message_trouble.clear()
     catch_up()
     expect Peers.inbox[1..] == ["A fire referral 1", "A fire referral 2"]
   })
@@ -55,13 +55,13 @@ test "a refused referral is kept, in its order, and holds up no other agency's" 
 
 test "a refused message holds up only that agency's later ones about that application" {
   with_services(holiday_config, () => {
-    Peers.refused_id = "1-water"
+    Peers.message_trouble["1-water"] = :refuses
     Peers.lodge("A", 1, "drains=a")
     Peers.lodge("A", 2, "drains=b")
     Peers.lodge("B", 1, "drains=a")
     expect run_once().exit_code == 3 and Peers.inbox == ["B water referral 1"]
 
-    Peers.refused_id = none
+    Peers.message_trouble.clear()
     catch_up()
     expect Peers.inbox[1..] == ["A water referral 1", "A water referral 2"]
   })
@@ -265,7 +265,7 @@ test "a decision from before the plans were lodged doesn't close their review, w
 test "an approval from before the agency was sent the amended plans doesn't close their review" {
   with_referrals(fire_and_roads, () => {
     Peers.lodge("A", 2, "exits=b access=a")
-    Peers.refused_id = "2-fire"
+    Peers.message_trouble["2-fire"] = :refuses
     if each(true, false) { expect run_once().exit_code == 3 }
     Peers.go_to(2)
     Peers.decide("A", "fire", 2, "approved")
@@ -273,7 +273,7 @@ test "an approval from before the agency was sent the amended plans doesn't clos
       expect run_once().exit_code == 3 and Peers.shown("A", "fire") == "referring"
     }
 
-    Peers.refused_id = none
+    Peers.message_trouble.clear()
     expect shown_on(3) == "in_review 2027-03-11, in_review 2027-03-16"
   })
 }
@@ -481,7 +481,7 @@ test "status prints what was saved, even while a worker is running" {
   with_services(holiday_config, () => {
     expect run_command("status --data data").exit_code == 1
 
-    Peers.unknown_agency = "water"
+    Peers.message_trouble["water"] = :refuses
     Peers.lodge("B", 1, "access=a drains=a")
     Peers.lodge("A\u{1b}", 1, "paint=a")
     process = start_worker("--every 10s")

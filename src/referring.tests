@@ -268,18 +268,18 @@ test "an approval from before the new part arrived closes nothing, and brings no
 
 test "the receipt for an earlier referral of the same plans doesn't start the clock" {
   with_refer(() => {
-    Peers.unknown_agency = "parks"
+    Peers.message_trouble["parks"] = :refuses
     expect run_once().exit_code == 3
 
-    Peers.unknown_agency = none
-    Peers.refused_id = "3-parks"
+    Peers.message_trouble.clear()
+    Peers.message_trouble["3-parks"] = :refuses
     configure([fire, roads, parks.replace("ponds", "signs")])
     Peers.refer("DA-1", "parks")
     expect run_once().exit_code == 3
     Peers.decide("DA-1", "parks", 1, "approved")
     expect run_once().exit_code == 3 and Peers.shown("DA-1", "parks") == "referring"
 
-    Peers.refused_id = none
+    Peers.message_trouble.clear()
     run_daily(8, 12)
     expect Peers.diary("DA-1", "parks")
       == ["03-04 referral 1", "03-08 referral 1", "03-08 due 1 03-15", "03-12 reminder 1 03-15"]
