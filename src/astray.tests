@@ -20,7 +20,7 @@ fn shown_on(day: Int) -> Text {
 
 // What fire has been sent since its first referral.
 fn sent_to_fire() -> List<Text> {
-  Peers.inbox.filter_map(line => line.strip_prefix("DA-1 fire ").map(rest => copy rest))[1..]
+  Peers.inbox().filter_map(line => line.strip_prefix("DA-1 fire ").map(rest => copy rest))[1..]
 }
 
 // The services go through the story of v3_amended, and it's then the 3rd.
@@ -188,7 +188,7 @@ test "a notice waits behind a message that's refused, and holds up no other agen
     Peers.answer("DA-1", "fire", Peers.ask("DA-1", "fire", 1))
     for agency in ["fire", "water"] { Peers.say("DA-1", agency, conditional) }
     expect run_once().exit_code == 3
-    expect Peers.inbox[2..] == ["DA-1 water not_counted 3: revision 1"]
+    expect Peers.inbox()[2..] == ["DA-1 water not_counted 3: revision 1"]
 
     Peers.message_trouble.clear()
     catch_up()
@@ -238,7 +238,7 @@ test "an agency is told only of the responses that an earlier version hadn't tak
   with_older_docket(() => {
     Peers.say("DA-1", "fire", conditional)
     expect shown_on(3) == "in_review 2027-03-15, in_review 2027-03-10"
-    expect Peers.inbox[3..].sorted()
+    expect Peers.inbox()[3..].sorted()
       == ["DA-1 fire not_counted 3: revision 1", "DA-1 water referral 2"]
   })
 }
@@ -278,7 +278,7 @@ test "however its messages fare, an agency is told once of just the responses th
         }
         :approve(named) => {
           Peers.decide("DA-1", "fire", named, "approved")
-          if not Peers.inbox.has("DA-1 fire referral {named}") { owed.push(notice) }
+          if not Peers.inbox().has("DA-1 fire referral {named}") { owed.push(notice) }
         }
         :say_something_unreadable => {
           Peers.say("DA-1", "fire", conditional)
@@ -322,7 +322,7 @@ test "a part that's referred to nobody is logged and listed, until an amendment 
 
     give_water(`["drains", "Drains"]`)
     catch_up()
-    expect Peers.inbox.size == 3 and Peers.unreferred_parts("DA-2") == ["Drains", "trees"]
+    expect Peers.inbox().size == 3 and Peers.unreferred_parts("DA-2") == ["Drains", "trees"]
 
     Peers.go_to(2)
     Peers.lodge("DA-2", 2, "exits=a trees=a drains=a")
@@ -422,7 +422,7 @@ test "an answer that matches no question of its agency's is passed on, and logge
     Peers.answer("DA-1", "fire", 9)
     Peers.answer("DA-1", "water", question)
     expect strays_in(run_once().stderr).sorted() == if is_feed_down { [] } else { ["2", "3"] }
-    expect Peers.inbox[2..].sorted() == ["DA-1 fire answer 9: 2 m", "DA-1 water answer 1: 2 m"]
+    expect Peers.inbox()[2..].sorted() == ["DA-1 fire answer 9: 2 m", "DA-1 water answer 1: 2 m"]
     expect is_feed_down or Peers.shown("DA-1", "fire") == "paused"
 
     Peers.go_to(4)
@@ -442,7 +442,7 @@ test "a question that's asked and answered between the reads of the two feeds is
     process = start_worker("--once")
     wait(2s)
     Peers.answer("DA-1", "fire", Peers.ask("DA-1", "fire", 1))
-    expect process.wait_for_exit(30s) == 0 and Peers.inbox[2..] == ["DA-1 fire answer 1: 2 m"]
+    expect process.wait_for_exit(30s) == 0 and Peers.inbox()[2..] == ["DA-1 fire answer 1: 2 m"]
     expect strays_in(process.stderr() + catch_up_and_read_log()) == []
   })
 }

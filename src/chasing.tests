@@ -275,7 +275,7 @@ test "an agency is told each time that the calendar moves its deadline, even bac
     Peers.loses_replies = false
     configure([chased_fire, water])
     run_daily(3, 16)
-    expect Peers.last_due("DA-1 fire")?.due_on == "2027-03-15"
+    expect Peers.last_due("DA-1", "fire")?.due_on == "2027-03-15"
 
     configure([chased_fire, water], holidays: ninth)
     run_daily(17, 23)
@@ -371,7 +371,7 @@ test "the open reviews of an earlier version's docket are chased" {
 
     bad_schedule = each(`{"before": [-1]}`, `{"before": 3}`, `{"every": 0}`)
     configure([chased(fire, bad_schedule), chased(water, "\{}")])
-    expect run_on(10).exit_code == 2 and Peers.inbox.size == 2
+    expect run_on(10).exit_code == 2 and Peers.inbox().size == 2
 
     configure([chased_fire, chased(water, "\{}")])
     run_daily(10, 31)
@@ -458,7 +458,7 @@ fn lodge_for_fire(count: Int) {
   for number in 0..count { Peers.lodge("B{number}", 1, "exits=a") }
 }
 
-fn dues_sent() -> Int { Peers.inbox.count(line => line.contains(" due ")) }
+fn dues_sent() -> Int { Peers.inbox().count(line => line.contains(" due ")) }
 
 test "chases that hang delay no report, and no referral or answer of the next pass" {
   with_referrals(chasing, () => {
@@ -471,7 +471,7 @@ test "chases that hang delay no report, and no referral or answer of the next pa
     Peers.lodge("B0", 2, "exits=b")
     Peers.answer("B1", "fire", Peers.ask("B1", "fire", 1))
     wait(30s)
-    expect Peers.inbox[23..].sorted() == ["B0 fire referral 2", "B1 fire answer 1: 2 m"]
+    expect Peers.inbox()[23..].sorted() == ["B0 fire referral 2", "B1 fire answer 1: 2 m"]
 
     process.signal(:term)
     expect process.wait_for_exit(1s) == 0
@@ -490,9 +490,9 @@ test "a slow backlog of chases gets through, however often the passes come" {
     wait(1s)
     Peers.lodge("C", 1, "drains=a")
     wait(10s)
-    expect Peers.inbox.has("C water referral 1")
+    expect Peers.inbox().has("C water referral 1")
 
-    expect becomes_true(5m, () => Peers.inbox.count(line => line.contains("reminder")) == 41)
+    expect becomes_true(5m, () => Peers.inbox().count(line => line.contains("reminder")) == 41)
     expect dues_sent() == 41
     process.signal(:term)
     expect process.wait_for_exit(1s) == 0
@@ -540,7 +540,7 @@ test "whatever fails, an agency that may have been told a new date is told when 
     _ = simulate(() => run_on(2))
 
     configure([chased_fire, water])
-    expect run_on(3).exit_code == 0 and Peers.last_due("DA-1 fire")?.due_on == "2027-03-15"
+    expect run_on(3).exit_code == 0 and Peers.last_due("DA-1", "fire")?.due_on == "2027-03-15"
   })
 }
 
@@ -605,7 +605,7 @@ test "however the calendar and the calls go, an agency knows its date and is nev
         }
         :ask => questions.push(Peers.ask("DA-1", "fire", revision))
         :answer => if questions.pop() is some(question) { Peers.answer("DA-1", "fire", question) }
-        :approve => if Peers.inbox.has("DA-1 fire referral {revision}") {
+        :approve => if Peers.inbox().has("DA-1 fire referral {revision}") {
           Peers.decide("DA-1", "fire", revision, "approved")
           has_decided = true
           questions.clear()
@@ -617,7 +617,7 @@ test "however the calendar and the calls go, an agency knows its date and is nev
           if has_decided or not questions.is_empty() {
             expect Peers.chases("DA-1", "fire") == had
           } else if is_finished {
-            expect Peers.last_due("DA-1 fire")?.due_on == Peers.shown("DA-1", "fire").cut(' ').1
+            expect Peers.last_due("DA-1", "fire")?.due_on == Peers.shown("DA-1", "fire").cut(' ').1
           }
         }
         :lose_docket => lose_docket()

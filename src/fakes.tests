@@ -1,16 +1,13 @@
 // The register and the exchange as PROTOCOL.md describes them, with the agencies and applicants
 // that use them. They keep their own time, which only a test moves on.
-import json { Json }
+import json
 import time
 import server/scenarios { FakeResponse, PeerRequest, Peers }
 import ./dates { march }
+import ./delivery { Address, Delivery, Due, Referral }
 
 // Small pages make most passes read several.
 pub const page_size = 2
-
-pub data Delivery { body: Text, received_at: Moment }
-
-data Referral is Json { revision: Int, allowed_days: Int, parts: List<Text> }
 
 pub data HeldReport { body: Text, as_of: Moment }
 
@@ -30,10 +27,8 @@ pub shared type Services {
   now: Moment = time.Date.from_day_number(march(1)).start_of_day(),
   events: List<Text> = [],
   responses: List<Text> = [],
-  deliveries: Map<Text, Delivery> = Map(),
+  deliveries: Map<Text, Delivery> = Map(),  // by id, in the order that they arrived
   reports: Map<Text, HeldReport> = Map(),
-  // What the agencies have been sent, such as "A fire referral 1", in order.
-  pub inbox: List<Text> = [],
   // The exchange delivers each message, and then drops the call.
   pub loses_replies: Bool = false,
   // A docket that's rebuilt under another config repeats a referral with that config's days.
@@ -88,77 +83,6 @@ fn page(items: [Text], request: PeerRequest, now: Moment) -> FakeResponse {
   FakeResponse { body: body.finish() }
 }
 
-fn Services.deliver(edit self, request: PeerRequest) -> FakeResponse {
-  if @trouble_for(request) is some(trouble) { return trouble.response() }
-
-  agency = request.text_at("agency")
-  id = request.text_at("id")
-  if not @deliveries.has(id) {
-    number = match request.text_at("type") {
-      "referral" => " {request.int_at("revision")}"
-      "answer" => " {request.int_at("question")}: {request.text_at("text")}"
-      "not_counted" => " {request.int_at("response")}: revision {request.int_at("revision")}"
-      "due" => " {request.text_at("due_on")} as of {request.text_at("as_of")}"
-      "reminder" | "overdue" =>
-        " {request.int_at("revision")} for {request.text_at("due_on")} on {time.date(@now)}"
-      else => ""
-    }
-
-    address = "{request.text_at("application")} {agency}"
-    if request.text_at("type") is "not_counted" | "due" | "reminder" | "overdue" {
-      // It comes after the referral that it names, which is the agency's latest.
-      expect @inbox.last_where(line => line.starts_with("{address} referral"))
-        == "{address} referral {request.int_at("revision")}"
-    }
-
-    if request.text_at("type") == "due" {
-      // One that timed out may arrive after a newer one, so the agency has to tell them apart.
-      as_of = time.parse(request.text_at("as_of"))
-      expect @dues(address).all(due => due.as_of != as_of)
-    }
-
-    if request.text_at("type") is "reminder" | "overdue" {
-      expect @last_due(address)?.due_on == request.text_at("due_on")
-    }
-
-    summary = "{address} {request.text_at("type")}{number}"
-
-    // Nothing reaches an agency twice, under any id.
-    expect not @inbox.has(summary) or @refers_another_part(request)
-    @inbox.push(summary)
-    @deliveries[id] = Delivery { body: request.body, received_at: @now }
-  }
-
-  // An id always means the same message, though a rebuilt docket may know of a later referral than
-  // a notice first named.
-  first = @deliveries[id].body
-  if request.text_at("type") == "not_counted" {
-    expect first.cut_text(`"revision"`).0 == request.body.cut_text(`"revision"`).0
-  } else if @expects_other_days {
-    expect first.cut_text(`"allowed_days"`).0 == request.body.cut_text(`"allowed_days"`).0
-  } else {
-    expect first == request.body
-  }
-
-  if @loses_replies { return Trouble.drops.response() }
-  FakeResponse { body: json.object().put("received_at", @deliveries[id].received_at).finish() }
-}
-
-fn Services.trouble_for(self, request: PeerRequest) -> Trouble? {
-  ["id", "agency", "application", "type"]
-    .filter_map(member => @message_trouble.get(request.text_at(member)))
-    .first()
-}
-
-// Whether it's a referral with a part that no referral of that revision has named to its agency.
-fn Services.refers_another_part(self, request: PeerRequest) -> Bool {
-  if request.text_at("type") != "referral" { return false }
-  referral = json.decode<Referral>(request.body)
-  earlier = @referrals_to(request.text_at("application"), request.text_at("agency"))
-    .filter(sent => sent.revision == referral.revision)
-  referral.parts.any(part => not earlier.any(sent => sent.parts.has(part)))
-}
-
 fn Services.keep_report(edit self, request: PeerRequest) -> FakeResponse {
   application = request.text_at("application")
   if @report_trouble.get(application) is some(trouble) { return trouble.response() }
@@ -171,72 +95,143 @@ fn Services.keep_report(edit self, request: PeerRequest) -> FakeResponse {
   FakeResponse { status: 204 }
 }
 
-pub fn Services.delivered(self, id: Str) -> Text { @deliveries[id].body }
+// ## Taking a message
 
-pub data Due { due_on: Text, as_of: Moment }
+fn Services.deliver(edit self, request: PeerRequest) -> FakeResponse {
+  if @trouble_for(request) is some(trouble) { return trouble.response() }
 
-// `address` looks like "A fire".
-fn Services.dues(self, address: Str) -> List<Due> {
-  @inbox.filter(line => line.starts_with("{address} due ")).map(line => {
-    [_, _, _, due_on, _, _, as_of] = line.words().list() else panic("that's how it's written")
-    Due { due_on, as_of: time.parse(as_of) else panic("as_of is a time") }
-  })
+  id = request.text_at("id")
+  arrival = Delivery { body: request.body, received_at: @now }
+  if @deliveries.get(id) is some(first) {
+    @check_repeat(first, arrival)
+  } else {
+    @check_follows_on(arrival)
+    @check_is_new(arrival)
+    @deliveries[id] = arrival
+  }
+
+  if @loses_replies { return Trouble.drops.response() }
+  FakeResponse { body: json.object().put("received_at", @deliveries[id].received_at).finish() }
 }
 
-// The one that the agency goes by.
-pub fn Services.last_due(self, address: Str) -> Due? { @dues(address).max_by(due => due.as_of) }
+fn Services.trouble_for(self, request: PeerRequest) -> Trouble? {
+  ["id", "agency", "application", "type"]
+    .filter_map(member => @message_trouble.get(request.text_at(member)))
+    .first()
+}
 
-// All that an agency has been sent, in order. "03-10 due 1 03-15" arrived on March 10th, and has
-// that revision and due date.
-pub fn Services.diary(self, application: Str, agency: Str) -> List<Text> {
-  @deliveries.filter_map((_, delivery) => {
-    message = json.parse(delivery.body)
-    if message.at("application").text() != application { return none }
-    if message.at("agency").text() != agency { return none }
+// An id always means the same message, though a rebuilt docket may know of a later referral than a
+// notice first named.
+fn Services.check_repeat(self, first: Delivery, again: Delivery) {
+  if again.content() is :not_counted(_) {
+    expect first.body.cut_text(`"revision"`).0 == again.body.cut_text(`"revision"`).0
+  } else if @expects_other_days {
+    expect first.body.cut_text(`"allowed_days"`).0 == again.body.cut_text(`"allowed_days"`).0
+  } else {
+    expect first.body == again.body
+  }
+}
 
-    var line = "{"{time.date(delivery.received_at)}"[5..]} {message.at("type").text()}"
-    if message.at("revision").opt_int() is some(revision) { line.add(" {revision}") }
-    if message.at("due_on").opt_text() is some(due) { line.add(" {due[5..]}") }
-    some(line)
-  })
+// A message comes after the referral and the `due` that it names, which are the agency's latest.
+fn Services.check_follows_on(self, arrival: Delivery) {
+  Address { application, agency } = arrival.address()
+  match arrival.content() {
+    :referral(_) | :answer(_) | :closed => {}
+    :not_counted(notice) => expect @last_revision(application, agency) == notice.revision
+    :due(due) => expect @last_revision(application, agency) == due.revision
+    :reminder(chase) | :overdue(chase) => {
+      expect @last_revision(application, agency) == chase.revision
+      expect @last_due(application, agency)?.due_on == chase.due_on
+    }
+  }
+}
+
+// Nothing reaches an agency twice, under any id.
+fn Services.check_is_new(self, arrival: Delivery) {
+  Address { application, agency } = arrival.address()
+  match arrival.content() {
+    // One revision can be referred again, with a part that the agency hasn't been sent.
+    :referral(referral) => {
+      earlier =
+        @referrals_to(application, agency).filter(sent => sent.revision == referral.revision)
+      expect earlier.is_empty()
+        or referral.parts.any(part => not earlier.any(sent => sent.parts.has(part)))
+    }
+    // One that timed out may arrive after a newer one, so the agency has to tell them apart.
+    :due(due) => expect @dues_to(application, agency).all(sent => sent.as_of != due.as_of)
+    else =>
+      expect not @sent_to(application, agency).map(sent => sent.summary()).has(arrival.summary())
+  }
+}
+
+// ## What the agencies have been sent, in order
+
+fn Services.sent_to(self, application: Str, agency: Str) -> List<Delivery> {
+  address = Address { application, agency }
+  @deliveries.values().filter(sent => sent.address() == address)
 }
 
 fn Services.referrals_to(self, application: Str, agency: Str) -> List<Referral> {
-  @deliveries.filter_map((_, delivery) => {
-    message = json.parse(delivery.body)
-    if message.at("application").text() != application { return none }
-    if message.at("agency").text() != agency { return none }
-    if message.at("type").text() != "referral" { return none }
-    some(json.decode<Referral>(delivery.body))
+  @sent_to(application, agency)
+    .filter_map(sent => if sent.content() is :referral(referral) { some(referral) } else { none })
+}
+
+fn Services.dues_to(self, application: Str, agency: Str) -> List<Due> {
+  @sent_to(application, agency)
+    .filter_map(sent => if sent.content() is :due(due) { some(due) } else { none })
+}
+
+fn Services.last_revision(self, application: Str, agency: Str) -> Int? {
+  @referrals_to(application, agency).last()?.revision
+}
+
+// The one that the agency goes by.
+pub fn Services.last_due(self, application: Str, agency: Str) -> Due? {
+  @dues_to(application, agency).max_by(due => due.as_of)
+}
+
+pub fn Services.delivered(self, id: Str) -> Text { @deliveries[id].body }
+
+// Every agency's messages, such as "A fire referral 1".
+pub fn Services.inbox(self) -> List<Text> { @deliveries.map((_, sent) => sent.summary()) }
+
+// Every agency's notices, such as "A fire not_counted 1".
+pub fn Services.notices(self) -> List<Text> {
+  @deliveries.filter_map((_, sent) => {
+    :not_counted(notice) = sent.content() else return none
+    Address { application, agency } = sent.address()
+    some("{application} {agency} not_counted {notice.response}")
   })
 }
 
-// Each referral that an agency has been sent, such as "revision 1, 5 days: trees ponds".
+// One agency's messages, such as "03-10 due 1 03-15".
+pub fn Services.diary(self, application: Str, agency: Str) -> List<Text> {
+  @sent_to(application, agency).map(sent => sent.diary_line())
+}
+
+// The lines of the diary that are about a deadline.
+pub fn Services.chases(self, application: Str, agency: Str) -> List<Text> {
+  @sent_to(application, agency)
+    .filter(sent => sent.content() is :due(_) | :reminder(_) | :overdue(_))
+    .map(sent => sent.diary_line())
+}
+
+// One agency's referrals, such as "revision 1, 5 days: trees ponds".
 pub fn Services.referrals(self, application: Str, agency: Str) -> List<Text> {
   @referrals_to(application, agency)
     .map(sent => "revision {sent.revision}, {sent.allowed_days} days: {sent.parts.join(" ")}")
 }
 
-// The lines of the diary that are about a deadline.
-pub fn Services.chases(self, application: Str, agency: Str) -> List<Text> {
-  @diary(application, agency)
-    .filter(line => line.words().get(1) is some("due" | "reminder" | "overdue"))
-}
-
-pub fn Services.last_event(self) -> Int { @events.size }
-
 // Whether any agency has been sent a referral of that event's plans which names this part.
 pub fn Services.was_referred(self, event: Int, part: Str) -> Bool {
-  @deliveries.any((id, delivery) => {
+  @deliveries.any((id, sent) => {
     id.starts_with("{event}-")
-      and json.parse(delivery.body).at("parts").items().any(named => named.text() == part)
+      and sent.content() is :referral(referral)
+      and referral.parts.has(part)
   })
 }
 
-// The notices that have been delivered, such as "A fire not_counted 1", in order.
-pub fn Services.notices(self) -> List<Text> {
-  @inbox.filter(line => line.contains("not_counted")).map(line => copy line.cut(':').0)
-}
+// ## What the register shows
 
 pub fn Services.report_count(self) -> Int { @reports.size }
 
@@ -267,6 +262,8 @@ pub fn Services.questions_shown(self, application: Str, agency: Str) -> List<Int
   report = json.parse(@report_on(application))
   report.at("reviews").at(agency).at("questions").items().map(open => open.at("question").int())
 }
+
+// ## Moving time on, and adding to the feeds
 
 // Moves on to the start of this day in March.
 pub fn Services.go_to(edit self, day: Int) {
@@ -333,6 +330,7 @@ pub fn Services.say(edit self, application: Str, agency: Str, fields: Str) {
   @responses.push("{start},{fields}}")
 }
 
+pub fn Services.last_event(self) -> Int { @events.size }
 pub fn Services.last_response(self) -> Int { @responses.size }
 pub fn Services.next_question(self) -> Int { @responses.size + 1 }
 

@@ -16,11 +16,11 @@ with Peers = Services()
 test "whatever fails, each referral arrives once, and starts its clock on that day" {
   with_plans(fire_and_roads, () => {
     _ = simulate(() => run_once())
-    has_arrived = Peers.inbox.has("A fire referral 1")
+    has_arrived = Peers.inbox().has("A fire referral 1")
 
     Peers.go_to(2)
     catch_up()
-    expect Peers.inbox.sorted() == ["A fire referral 1", "A roads referral 1"]
+    expect Peers.inbox().sorted() == ["A fire referral 1", "A roads referral 1"]
     expect Peers.shown("A", "fire")
       == if has_arrived { "in_review 2027-03-09" } else { "in_review 2027-03-10" }
   })
@@ -42,7 +42,7 @@ test "whatever fails, a pause lasts from the question to the answer" {
     catch_up()
     expect Peers.shown("A", "fire") == "in_review 2027-03-12"
     expect Peers.shown("A", "roads") == "in_review 2027-03-16"
-    expect Peers.inbox[2..] == ["A fire answer 1: 2 m"]
+    expect Peers.inbox()[2..] == ["A fire answer 1: 2 m"]
   })
 }
 
@@ -142,7 +142,7 @@ test "agencies that respond together are all heard, through flaky services and k
     catch_up()
     expect ["fire", "roads", "water"].map(agency => Peers.shown("A", agency))
       == ["in_review 2027-03-09", "approved", "in_review 2027-03-04"]
-    expect Peers.inbox[2..].sorted() == ["A fire referral 2", "A water referral 2"]
+    expect Peers.inbox()[2..].sorted() == ["A fire referral 2", "A water referral 2"]
   })
 }
 
@@ -152,7 +152,7 @@ test "an agency whose messages time out doesn't keep the others waiting for thei
     Peers.message_trouble["fire"] = :hangs
     process = start_worker("--once")
     wait(5s)
-    expect Peers.inbox.size == 40
+    expect Peers.inbox().size == 40
     expect process.wait_for_exit(70s) == 3 and Peers.shown("A39", "roads") == "in_review 2027-03-16"
   })
 }
@@ -188,7 +188,7 @@ test "however some calls fail, the rest get through in seconds" (
 
     process = start_worker("--once")
     wait(2s)
-    expect Peers.inbox.size == messages
+    expect Peers.inbox().size == messages
     if stuck is :reports_on(_) { expect Peers.report_count() == reports }
 
     // Reports wait for the messages, but only until those have been given up for this pass.
@@ -200,10 +200,10 @@ test "a full disk stops the worker before it sends what it couldn't save" {
   with_referrals(fire_and_roads, () => {
     Peers.lodge("B", 1, "drains=a")
     set_disk_fault(:full)
-    expect run_worker().exit_code == 1 and Peers.inbox.size == 2
+    expect run_worker().exit_code == 1 and Peers.inbox().size == 2
 
     set_disk_fault(:ok)
-    expect run_once().exit_code == 0 and Peers.inbox.size == 3
+    expect run_once().exit_code == 0 and Peers.inbox().size == 3
   })
 }
 
@@ -226,7 +226,7 @@ test "a feed that can't be understood is an outage, and nothing in it is skipped
 
     set_peer_behavior("register", Behavior { path: "/feed" })
     Peers.lodge("B", 1, "drains=a")
-    expect run_once().exit_code == 0 and Peers.inbox[2..] == ["B water referral 1"]
+    expect run_once().exit_code == 0 and Peers.inbox()[2..] == ["B water referral 1"]
   })
 }
 

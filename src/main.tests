@@ -22,7 +22,8 @@ test "each application goes to the agencies that review its parts, once" {
     Peers.lodge("C", 1, "paint=a")
     catch_up()
     catch_up()
-    expect Peers.inbox.sorted() == ["A fire referral 1", "A roads referral 1", "B water referral 1"]
+    expect Peers.inbox().sorted()
+      == ["A fire referral 1", "A roads referral 1", "B water referral 1"]
   })
 }
 
@@ -36,7 +37,7 @@ test "a referral that times out is tried again, and arrives once" {
 
     set_peer("exchange", :ok)
     catch_up()
-    expect Peers.inbox == ["A water referral 1"]
+    expect Peers.inbox() == ["A water referral 1"]
   })
 }
 
@@ -45,11 +46,11 @@ test "a refused referral is kept, in its order, and holds up no other agency's" 
     Peers.message_trouble["fire"] = :refuses
     Peers.lodge("A", 1, "access=a")
     Peers.lodge("A", 2, "access=a exits=a")
-    expect run_once().exit_code == 3 and Peers.inbox == ["A roads referral 1"]
+    expect run_once().exit_code == 3 and Peers.inbox() == ["A roads referral 1"]
 
     Peers.message_trouble.clear()
     catch_up()
-    expect Peers.inbox[1..] == ["A fire referral 1", "A fire referral 2"]
+    expect Peers.inbox()[1..] == ["A fire referral 1", "A fire referral 2"]
   })
 }
 
@@ -59,11 +60,11 @@ test "a refused message holds up only that agency's later ones about that applic
     Peers.lodge("A", 1, "drains=a")
     Peers.lodge("A", 2, "drains=b")
     Peers.lodge("B", 1, "drains=a")
-    expect run_once().exit_code == 3 and Peers.inbox == ["B water referral 1"]
+    expect run_once().exit_code == 3 and Peers.inbox() == ["B water referral 1"]
 
     Peers.message_trouble.clear()
     catch_up()
-    expect Peers.inbox[1..] == ["A water referral 1", "A water referral 2"]
+    expect Peers.inbox()[1..] == ["A water referral 1", "A water referral 2"]
   })
 }
 
@@ -88,7 +89,7 @@ test "a bad config or a damaged docket stops it before it sends anything" {
     write_file("data/docket", "junk")
     expect run_once().exit_code == 1
     write_file("config.json", "[]")
-    expect run_once().exit_code == 2 and Peers.inbox.is_empty()
+    expect run_once().exit_code == 2 and Peers.inbox().is_empty()
   })
 }
 
@@ -151,7 +152,7 @@ test "a question pauses only its own clock, from when it was asked to when it wa
     Peers.go_to(11)
     Peers.answer("A", "fire", question)
     expect shown_on(17) == "in_review 2027-03-17, overdue 2027-03-16"
-    expect Peers.inbox.last() == "A fire answer 1: 2 m"
+    expect Peers.inbox().last() == "A fire answer 1: 2 m"
   })
 }
 
@@ -224,7 +225,7 @@ test "an amendment reopens only its own reviews, and a late approval doesn't clo
     expect shown_on(9) == "in_review 2027-03-15, approved"
     Peers.decide("A", "fire", 2, "approved")
     expect shown_on(9) == "approved, approved"
-    expect Peers.inbox[2..] == ["A fire referral 2"]
+    expect Peers.inbox()[2..] == ["A fire referral 2"]
   })
 }
 
@@ -234,7 +235,7 @@ test "the agencies are told when an application closes, and their responses are 
     Peers.decide("A", "fire", 1, "approved")
     result = run_once()
     expect result.exit_code == 0 and result.stderr.contains("ignored response 1")
-    expect Peers.inbox[2..].sorted() == ["A fire closed", "A roads closed"]
+    expect Peers.inbox()[2..].sorted() == ["A fire closed", "A roads closed"]
   })
 }
 
@@ -368,7 +369,7 @@ test "a signal stops it at once in the middle of a call, and the next run finish
 
     wait(10s)
     set_peer_behavior("exchange", Behavior { path: "/messages" })
-    expect shown_on(3) == "in_review 2027-03-09, in_review 2027-03-16" and Peers.inbox.size == 2
+    expect shown_on(3) == "in_review 2027-03-09, in_review 2027-03-16" and Peers.inbox().size == 2
   })
 }
 
@@ -392,7 +393,7 @@ test "of two workers that start together on one folder, one refuses" {
     wait(5s)
     expect processes.filter_map(process => process.exit_code()) == [1]
     expect processes.any(process => process.stderr().contains("another worker is using"))
-    expect Peers.inbox.size == 2
+    expect Peers.inbox().size == 2
     for process in processes { process.signal(:term) }
   })
 }
@@ -504,7 +505,7 @@ test "status prints what was saved, even while a worker is running" {
 test "plans that aren't newer are logged, and not referred" {
   with_referrals(fire_and_roads, () => {
     Peers.lodge("A", 1, "exits=b")
-    expect run_once().stderr.contains("ignored event 2") and Peers.inbox.size == 2
+    expect run_once().stderr.contains("ignored event 2") and Peers.inbox().size == 2
   })
 }
 

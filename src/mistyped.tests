@@ -99,7 +99,7 @@ test "whatever is wrong with the rest of a refer or an answer, it changes and ho
     Peers.lodge("DA-2", 1, "exits=a")
 
     expect catch_up_and_read_log().contains("ignored event 2, about DA-1,")
-    expect status_line() == unchanged and Peers.inbox[1..] == ["DA-2 fire referral 1"]
+    expect status_line() == unchanged and Peers.inbox()[1..] == ["DA-2 fire referral 1"]
     expect Peers.shown("DA-2", "fire") == "in_review 2027-03-16"
     expect not catch_up_and_read_log().contains("event 2")
   })

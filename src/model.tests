@@ -225,7 +225,7 @@ fn Model.owe_notice(edit self, agency: Agency) {
 
 fn Model.run_and_compare(edit self, options: Str = "") {
   expect run_once(options).exit_code == 0
-  expect Peers.inbox.filter(line => line.contains("referral")).sorted() == @referrals.sorted()
+  expect Peers.inbox().filter(line => line.contains("referral")).sorted() == @referrals.sorted()
   expect Peers.notices().sorted() == @notices.sorted()
   for agency in Agency.all {
     edit clock = @clocks[Int(agency)]

@@ -136,7 +136,7 @@ test "a refer that can't be carried out is logged, and an edit of the config doe
 
     configure([fire, roads, parks, `"heritage": {"days": 5, "parts": ["signs"]}`])
     catch_up_on(5)
-    expect Peers.inbox == ["DA-1 fire referral 1"] and Peers.report_count() == 1
+    expect Peers.inbox() == ["DA-1 fire referral 1"] and Peers.report_count() == 1
     expect Peers.unreferred_parts("DA-1") == ["signs", "trees"]
   })
 }
@@ -179,7 +179,7 @@ test "a refer that would repeat a referral is logged, and moves no deadline" {
     Peers.go_to(8)
     Peers.refer("DA-1", "parks")
     catch_up_on(8)
-    expect status_line() == with_parks and Peers.inbox.size == 3
+    expect status_line() == with_parks and Peers.inbox().size == 3
   })
 }
 

@@ -29,7 +29,7 @@ test "a run that finds no docket says so first, and rebuilds it if it's asked to
     expect not catch_up_and_read_log().contains("no docket")
 
     Peers.go_to(3)
-    expect rebuild().starts_with(no_docket) and Peers.inbox.size == 2
+    expect rebuild().starts_with(no_docket) and Peers.inbox().size == 2
     catch_up()
     expect Peers.shown("DA-1", "fire") == "in_review 2027-03-15"
     expect Peers.shown("DA-1", "water") == "in_review 2027-03-08"
@@ -106,7 +106,7 @@ test "a refer is enough for a refusal, and a rebuild that's asked for is made on
       and since.outgoing_calls("POST").is_empty()
       and not has_docket()
     for options in ["--once --rebuild", "--once", "--once --rebuild"] {
-      expect run_worker(options).exit_code == 0 and Peers.inbox.size == 2
+      expect run_worker(options).exit_code == 0 and Peers.inbox().size == 2
       expect status_line()
         == "DA-1: fire in_review (due 2027-03-15), parks in_review (due 2027-03-11)"
 
