@@ -33,6 +33,8 @@ pub shared type Services {
   pub loses_replies: Bool = false,
   // A docket that's rebuilt under another config repeats a referral with that config's days.
   pub expects_other_days: Bool = false,
+  // The test lodges plans under the id of a closed application, which PROTOCOL.md rules out.
+  pub expects_plans_again: Bool = false,
   // A service, and the place in its feed from which it fails.
   pub feed_breaks_at: (Text, Int)? = none,
   // The messages that fail, by their id, their agency, their application or their type.
@@ -150,6 +152,8 @@ fn Services.check_follows_on(self, arrival: Delivery) {
 fn Services.check_is_new(self, arrival: Delivery) {
   Address { application, agency } = arrival.address()
   match arrival.content() {
+    :referral(_) if @expects_plans_again =>
+      expect @sent_to(application, agency).last()?.content() is some(:closed)
     // One revision can be referred again, with a part that the agency hasn't been sent.
     :referral(referral) => {
       earlier =

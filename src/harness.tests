@@ -42,16 +42,23 @@ pub const holiday_config = `{"time_zone": "UTC", "holidays": ["2027-03-05"], "ag
 
 // It's Monday the 1st, the feeds are empty, and there's no docket.
 pub fn with_services(config: Str, scene: fn()) {
-  variables: [Str] = [
+  with_variables(service_variables(), config, scene)
+}
+
+pub fn service_variables() -> List<Text> {
+  [
     "REGISTER_URL={peer_address("register")}",
     "REGISTER_TOKEN=register-token",
     "EXCHANGE_URL={peer_address("exchange")}",
     "EXCHANGE_TOKEN=exchange-token",
   ]
+}
+
+pub fn with_variables(variables: [Text], config: Str, scene: fn()) {
   scenarios.run(
     main.main,
     autostart: false,
-    settings: variables,
+    settings: variables.map(variable => variable[..]),
     files: [("config.json", config)],
     scene,
   )

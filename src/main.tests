@@ -1,13 +1,14 @@
 // These tests run the real main against the fake services, on a simulated network and disk.
 import server/scenarios {
-  Behavior, Peers, becomes_true, checkpoint, move_clock, run_command, set_peer, set_peer_behavior,
-  wait, write_file,
+  Behavior, Peers, becomes_true, checkpoint, main_host, move_clock, read_file, run_command,
+  set_peer, set_peer_behavior, wait, write_file,
 }
 import ./dates { march }
 import ./fakes { Services }
 import ./harness {
-  back_up, catch_up, fire_and_roads, holiday_config, put_back, run_once, start_worker, status_line,
-  status_lines, with_referrals, with_services,
+  back_up, catch_up, catch_up_on, configure, fire, fire_alone, fire_and_roads, holiday_config,
+  put_back, run_once, service_variables, start_worker, status_line, status_lines, with_plans,
+  with_referrals, with_services, with_variables,
 }
 
 with scenarios
@@ -107,6 +108,35 @@ test "a docket that can't be read isn't taken for one that's missing" {
     write_file("data/docket/inside", "")
     since = checkpoint()
     expect run_once().exit_code == 1 and since.outgoing_calls("GET").is_empty()
+  })
+}
+
+test "a bad option or a missing variable stops it before it makes its folder or calls a service" {
+  (options, unset, complaint) = each(
+    ("--every 0s", none, "must be above zero"),
+    ("--once", some("EXCHANGE_TOKEN"), "EXCHANGE_TOKEN"),
+  )
+  variables = service_variables().filter(variable => variable.cut('=').0 != unset)
+  with_variables(variables, fire_alone.config, () => {
+    Peers.lodge("DA-1", 1, fire_alone.parts)
+    since = checkpoint()
+
+    // The simulated machine starts with a folder called data, so this names another.
+    result = run_command("run --config config.json --data fresh {options}")
+    expect result.exit_code == 2 and result.stderr.contains(complaint)
+    expect not main_host().edit_disk(disk => disk.is_folder("fresh"))
+    expect since.outgoing_calls("GET").is_empty() and since.outgoing_calls("POST").is_empty()
+  })
+}
+
+test "a damaged docket is left as it was, even with --rebuild" {
+  with_plans(fire_alone, () => {
+    put_back("junk")
+    since = checkpoint()
+    result = run_once("--rebuild")
+    expect result.exit_code == 1 and result.stderr.contains("is damaged")
+    expect read_file("data/docket") == "junk"
+    expect since.outgoing_calls("GET").is_empty() and since.outgoing_calls("POST").is_empty()
   })
 }
 
@@ -239,6 +269,22 @@ test "the agencies are told when an application closes, and their responses are 
   })
 }
 
+test "plans that are lodged again after their application has closed are referred afresh" {
+  with_referrals(fire_alone, () => {
+    Peers.go_to(2)
+    Peers.decide("DA-1", "fire", 1, "approved")
+    Peers.close("DA-1")
+    catch_up()
+
+    Peers.go_to(3)
+    Peers.expects_plans_again = true
+    Peers.lodge("DA-1", 1, fire_alone.parts)
+    catch_up()
+    expect Peers.diary("DA-1", "fire") == ["03-01 referral 1", "03-02 closed", "03-03 referral 1"]
+    expect Peers.shown("DA-1", "fire") == "in_review 2027-03-17"
+  })
+}
+
 // ## Items that name something which didn't exist yet
 
 test "a decision on plans that the agency was never sent is logged, and ends no pause" {
@@ -321,6 +367,35 @@ test "a question from before the agency had a review doesn't pause it, whenever 
     Peers.lodge("A", 2, "exits=a access=a drains=a")
     catch_up()
     expect Peers.shown("A", "water") == "in_review 2027-03-04"
+  })
+}
+
+test "a question that names newer plans outlives an approval, and pauses the review as it reopens" {
+  with_referrals(fire_alone, () => {
+    Peers.go_to(2)
+    Peers.lodge("DA-1", 2, "exits=a trees=b")
+    catch_up()
+
+    Peers.go_to(3)
+    question = Peers.ask("DA-1", "fire", 2)
+    catch_up()
+    expect Peers.shown("DA-1", "fire") == "paused"
+
+    Peers.go_to(4)
+    Peers.decide("DA-1", "fire", 1, "approved")
+    catch_up()
+    expect Peers.shown("DA-1", "fire") == "approved"
+
+    Peers.go_to(5)
+    Peers.lodge("DA-1", 3, "exits=b trees=b")
+    catch_up()
+    expect Peers.diary("DA-1", "fire") == ["03-01 referral 1", "03-05 referral 3"]
+    expect Peers.shown("DA-1", "fire") == "paused"
+
+    Peers.go_to(9)
+    Peers.answer("DA-1", "fire", question)
+    catch_up()
+    expect Peers.shown("DA-1", "fire") == "in_review 2027-03-23"
   })
 }
 
@@ -473,6 +548,30 @@ test "an agency can't be dropped while it has a review" {
     edit_config("fire", "rescue")
     result = run_once()
     expect result.exit_code == 2 and result.stderr.contains("has to list fire")
+  })
+}
+
+test "a retired agency keeps its approval, and can be dropped once its applications have closed" {
+  with_referrals(fire_alone, () => {
+    Peers.go_to(2)
+    Peers.decide("DA-1", "fire", 1, "approved")
+    catch_up()
+
+    Peers.go_to(3)
+    configure([fire.replace(`["exits"]`, "[]")])
+    Peers.lodge("DA-1", 2, "exits=b trees=a")
+    catch_up()
+    expect status_line() == "DA-1: fire approved; not referred: exits, trees"
+
+    Peers.go_to(4)
+    Peers.close("DA-1")
+    catch_up()
+    expect Peers.diary("DA-1", "fire") == ["03-01 referral 1", "03-04 closed"]
+
+    configure([])
+    catch_up_on(5)
+    expect status_lines()
+      == ["Messages waiting to be sent: 0", "Both services last read: 2027-03-05"]
   })
 }
 

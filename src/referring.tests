@@ -3,8 +3,8 @@ import json
 import server/scenarios { Peers }
 import ./fakes { Services }
 import ./harness {
-  Setup, back_up, catch_up, catch_up_on, config_of, configure, fire, lose_docket, put_back,
-  run_daily, run_once, status_line, status_lines, with_referrals,
+  Setup, back_up, catch_up, catch_up_on, chased, config_of, configure, fire, fire_alone,
+  lose_docket, put_back, run_daily, run_once, status_line, status_lines, with_referrals,
 }
 import ./older_dockets { bytes_of, v2_approved, v5_referred, v6_referred_again }
 
@@ -199,6 +199,25 @@ test "a refer reopens a review of older plans, and an approval of those doesn't 
   })
 }
 
+test "a refer after an amendment of another part wipes an objection, and gives the days again" {
+  with_referrals(fire_alone, () => {
+    Peers.go_to(3)
+    Peers.decide("DA-1", "fire", 1, "objected")
+    catch_up()
+
+    Peers.go_to(10)
+    Peers.lodge("DA-1", 2, "exits=a trees=b")
+    catch_up()
+    expect Peers.shown("DA-1", "fire") == "objected"
+
+    Peers.go_to(11)
+    Peers.refer("DA-1", "fire")
+    catch_up()
+    expect Peers.referrals("DA-1", "fire")[1..] == ["revision 2, 10 days: exits"]
+    expect Peers.shown("DA-1", "fire") == "in_review 2027-03-25"
+  })
+}
+
 // ## An agency that has gained a part
 
 // The config gives fire this part as well, and a `refer` names fire.
@@ -263,6 +282,26 @@ test "an approval from before the new part arrived closes nothing, and brings no
     catch_up_on(3)
     expect Peers.shown("DA-1", "fire") == "objected" and Peers.notices() == []
     expect Peers.report_on("DA-1").contains(`"responded_on":"2027-03-03"`)
+  })
+}
+
+test "a refer that leaves the deadline as it was repeats no reminder, and still shows the chase" {
+  schedule = `{"before": [7]}`
+  with_referrals(Setup { ..fire_alone, config: config_of([chased(fire, schedule)]) }, () => {
+    run_daily(2, 7)
+    Peers.go_to(8)
+    configure([chased(`"fire": {"days": 5, "parts": ["exits", "trees"]}`, schedule)])
+    Peers.refer("DA-1", "fire")
+    catch_up()
+    expect Peers.diary("DA-1", "fire") == [
+      "03-01 referral 1",
+      "03-01 due 1 03-15",
+      "03-04 reminder 1 03-15",
+      "03-08 referral 1",
+      "03-08 due 1 03-15",
+    ]
+
+    expect status_line() == "DA-1: fire in_review (due 2027-03-15, chased 2027-03-04)"
   })
 }
 

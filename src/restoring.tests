@@ -2,9 +2,9 @@
 import server/scenarios { Peers, checkpoint, set_peer, wait }
 import ./fakes { Services }
 import ./harness {
-  Outage, back_up, catch_up, catch_up_and_read_log, configure, fire, fire_alone, fire_and_water,
-  has_docket, lose_docket, put_back, rebuild, run_once, run_worker, start_worker, status_line,
-  water, with_plans, with_referrals,
+  Outage, back_up, catch_up, catch_up_and_read_log, catch_up_on, configure, fire, fire_alone,
+  fire_and_water, has_docket, lose_docket, put_back, rebuild, run_on, run_once, run_worker,
+  start_worker, status_line, status_lines, water, with_plans, with_referrals,
 }
 
 with scenarios
@@ -113,6 +113,26 @@ test "a refer is enough for a refusal, and a rebuild that's asked for is made on
       // Another rebuild would go by these days.
       configure([fire.replace("10", "3"), parks])
     }
+  })
+}
+
+test "a rebuild in an outage saves what it can, and a run without --rebuild finishes it" {
+  with_referrals(fire_alone, () => {
+    decide_on(2, "objected")
+    lose_docket()
+    set_peer("exchange", :status(503))
+    expect run_on(4, "--rebuild").exit_code == 3
+    expect status_lines() == [
+      "DA-1: fire referring; not referred: trees",
+      "Messages waiting to be sent: 1",
+      "Both services last read: never",
+    ]
+
+    set_peer("exchange", :ok)
+    catch_up_on(8)
+    expect Peers.diary("DA-1", "fire") == ["03-01 referral 1"]
+    expect Peers.shown("DA-1", "fire") == "objected"
+    expect status_line() == "DA-1: fire objected; not referred: trees"
   })
 }
 

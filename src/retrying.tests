@@ -1,5 +1,7 @@
 // How many tries the real program gives each call.
-import server/scenarios { Behavior, FakeResponse, Peers, checkpoint, set_peer_behavior }
+import server/scenarios {
+  Behavior, FakeResponse, OutgoingCall, Peers, checkpoint, set_peer_behavior,
+}
 import ./fakes { Services }
 import ./harness { fire_alone, run_once, start_worker, with_plans }
 
@@ -22,6 +24,31 @@ test "a referral that always gets a 500 has three tries, and is left for the nex
     since = checkpoint()
     expect run_once().exit_code == 3 and since.outgoing_calls("POST /messages").size == 3
     expect Peers.shown("DA-1", "fire") == "referring"
+  })
+}
+
+// Returns the tries of a run's referral, each of which gets a 503 with that header.
+fn tries_when_told(name: Str, value: Str) -> List<OutgoingCall> {
+  Call.message.fail_with(FakeResponse { status: 503, headers: [(name, value)] }, 4)
+  since = checkpoint()
+  expect run_once().exit_code == 3 and Peers.shown("DA-1", "fire") == "referring"
+  since.outgoing_calls("POST /messages")
+}
+
+test "a referral has one try if the exchange asks for a long wait, or for no more tries" {
+  with_plans(fire_alone, () => {
+    (name, value) = each(("Retry-After", "120"), ("x-should-retry", "false"))
+    expect tries_when_told(name, value).size == 1
+  })
+}
+
+test "a referral's tries are as far apart as the exchange asks" {
+  with_plans(fire_alone, () => {
+    tries = tries_when_told("Retry-After", "1")
+    expect tries.size == 3
+    for index in 1..3 {
+      expect Duration.from_ms(tries[index].at - tries[index - 1].at) >= 1s
+    }
   })
 }
 
