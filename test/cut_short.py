@@ -1,17 +1,10 @@
-#!/usr/bin/env python3
+#!/usr/bin/env -S python3 -B
 # Runs the built program, $PROGRAM, against replies that the fake services can't send, such as one
 # whose end is marked only by the connection closing.
 import json
-import os
-import subprocess
-import sys
 from collections import Counter
-from pathlib import Path
 
-DEMO = Path(__file__).resolve().parent.parent / "demo"
-sys.path.insert(0, str(DEMO))
-sys.dont_write_bytecode = True
-from services import Handler, Services
+from office import Handler, configure, run_once, start_services
 
 OK = b"HTTP/1.1 200 OK\r\nconnection: close\r\n"
 HUGE = 17 << 20
@@ -50,27 +43,21 @@ class Dropping(Handler):
         self.close_connection = True
 
 
-def run_once(data):
+def run_and_count_tries(data):
     tries.clear()
-    command = [os.environ["PROGRAM"], "run", "--config", "config.json", "--data", data, "--once"]
-    return subprocess.run(command, timeout=60).returncode
+    return run_once(data=data, timeout=60)
 
 
 tries = Counter()
-URL = os.environ["URL"]
-os.environ.update(REGISTER_URL=f"{URL}/register", REGISTER_TOKEN="a",
-                  EXCHANGE_URL=f"{URL}/exchange", EXCHANGE_TOKEN="b")
-services = Services(int(os.environ["PORT"]))
-services.RequestHandlerClass = Breaking
-services.handle_error = lambda *_: None  # The worker hangs up on the huge reply.
+services = start_services(Breaking)
 services.add("register", application="DA-1", type="plans", revision=1, parts={"exits": "a"})
-Path("config.json").write_text(json.dumps(
-    {"time_zone": "UTC", "holidays": [], "agencies": {"fire": {"days": 10, "parts": ["exits"]}}}))
+configure({"time_zone": "UTC", "holidays": [], "agencies": {"fire": {"days": 10, "parts": ["exits"]}}})
 
 for number, (broken, is_plain) in enumerate(BROKEN):
-    assert run_once(f"data{number}") == 0, broken[:80]
+    assert run_and_count_tries(f"data{number}") == 0, broken[:80]
     assert tries == {"/register/feed": 3, "/exchange/feed": 3, "/exchange/messages": 3,
                      "/register/reports": 3 if is_plain else 1}, (broken[:80], tries)
 
 services.RequestHandlerClass = Dropping
-assert run_once("data") == 3 and tries == {"/exchange/messages": 3, "/register/reports": 3}, tries
+assert run_and_count_tries("data") == 3
+assert tries == {"/exchange/messages": 3, "/register/reports": 3}, tries

@@ -1,53 +1,70 @@
-#!/usr/bin/env python3
-# Runs the built program, $PROGRAM, on a large office's backlog over real HTTP, and kills it partway.
+#!/usr/bin/env -S python3 -B
+# Takes a large office's backlog through the built program over real HTTP: referrals, an amendment,
+# notices, chasing, refers and a rebuild, with two kills on the way. Each step builds on the last,
+# and checks all that the agencies have been sent so far.
 import json
 import os
 import signal
 import subprocess
-import sys
 import time
 from collections import Counter
 from datetime import date, datetime, timedelta
 from pathlib import Path
 
-DEMO = Path(__file__).resolve().parent.parent / "demo"
-sys.path.insert(0, str(DEMO))
-sys.dont_write_bytecode = True
-from services import Services
-
-
-def noon_on(day):
-    """In the demo's time zone, to within an hour."""
-    return datetime.fromisoformat(f"{day}T01:00:00+00:00")
-
+from office import DEMO, PROGRAM, configure, read_log, run_once, start_services, worker_command
 
 COUNT = int(os.environ.get("APPLICATIONS", 3000))
-PROGRAM, URL = os.environ["PROGRAM"], os.environ["URL"]
-os.environ.update(REGISTER_URL=f"{URL}/register", REGISTER_TOKEN="a",
-                  EXCHANGE_URL=f"{URL}/exchange", EXCHANGE_TOKEN="b")
-services = Services(int(os.environ["PORT"]))
-services.last_time = noon_on(date.today() + timedelta(days=2))  # So no day ends partway through.
-services.handle_error = lambda *_: None  # The kill breaks connections.
-ids = [f"DA-{number}" for number in range(COUNT)]
-workers = []
-config = json.loads((DEMO / "config.json").read_text())
+IDS = [f"DA-{number}" for number in range(COUNT)]
 
 
-def start_worker():
-    Path("config.json").write_text(json.dumps(config))
-    command = [PROGRAM, "run", "--config", "config.json", "--data", "data", "--every", "200ms"]
-    with open("log", "a") as log:
-        workers.append(subprocess.Popen(command, stderr=log))
-    return workers[-1]
+class Worker:
+    """The running program. It's stopped by a signal at the end of its `with` block."""
+
+    def __enter__(self):
+        self.start()
+        return self
+
+    def __exit__(self, failure, *_):
+        try:
+            if failure is None:
+                self.process.send_signal(signal.SIGTERM)
+                assert self.process.wait(10) == 0
+        finally:
+            self.process.kill()
+
+    def start(self):
+        with open("log", "a") as log:
+            self.process = subprocess.Popen(worker_command("--every", "200ms"), stderr=log)
+
+    def kill_and_restart(self):
+        self.process.kill()
+        self.process.wait()
+        self.start()
+
+    def wait_until(self, what, condition):
+        start = time.monotonic()
+        while not condition():
+            assert self.process.poll() is None, read_log()[-2000:]
+            assert time.monotonic() - start < 120, f"timed out waiting for {what}"
+            time.sleep(0.1)
+        print(f"{what}: {time.monotonic() - start:.1f} s")
+
+    def wait_for_messages(self, what, *news):
+        """Each application brings each of `news`, which is a type, an agency and a revision."""
+        owed.update((each, *message) for each in IDS for message in news)
+        self.wait_until(what, lambda: len(services.messages) >= owed.total())
+        check_messages()
 
 
-def wait_until(what, condition):
-    start = time.monotonic()
-    while not condition():
-        assert workers[-1].poll() is None, Path("log").read_text()[-2000:]
-        assert time.monotonic() - start < 120, f"timed out waiting for {what}"
-        time.sleep(0.1)
-    print(f"{what}: {time.monotonic() - start:.1f} s")
+def messages():
+    with services.lock:
+        return list(services.messages.values())
+
+
+def check_messages():
+    sent = Counter((each["application"], each["type"], each["agency"], each.get("revision"))
+                   for each in messages())
+    assert sent == owed, f"extra: {list(sent - owed)[:5]}, missing: {list(owed - sent)[:5]}"
 
 
 def all_show(**statuses):
@@ -57,115 +74,139 @@ def all_show(**statuses):
             for report in services.reports.values())
 
 
-def sent(kind, *fields):
-    with services.lock:
-        return Counter(tuple(each[field] for field in fields)
-                       for each in services.messages.values() if each["type"] == kind)
-
-
 def all_chased(agency, day):
     with services.lock:
         return all(report["reviews"][agency].get("chased_on") == day
                    for report in services.reports.values())
 
 
+def noon_on(day):
+    """In the demo's time zone, to within an hour."""
+    return datetime.fromisoformat(f"{day}T01:00:00+00:00")
+
+
+def today():
+    return services.last_time.date().isoformat()
+
+
 def lodge(revision, exits):
-    for each in ids:
+    for each in IDS:
         parts = {"exits": exits, "access": "a", "drains": "a", "ponds": "a", "trees": "a"}
         services.add("register", application=each, type="plans", revision=revision, parts=parts)
 
 
-try:
-    lodge(1, exits="a")
-    worker = start_worker()
-    wait_until("the first referrals", lambda: len(services.messages) > COUNT // 2)
-    worker.kill()
-    worker.wait()
+def decide(application, agency, revision, verdict):
+    services.add("exchange", application=application, agency=agency, revision=revision,
+                 type="decision", verdict=verdict)
 
-    worker = start_worker()
-    wait_until("all referred", lambda: all_show(fire="in_review", roads="in_review", water="in_review"))
-    wait_until("all told their deadlines", lambda: sum(sent("due").values()) == 2 * COUNT)
 
+# The steps, in order.
+
+def refer_the_backlog_through_a_kill(worker):
+    worker.wait_until("the first referrals", lambda: len(services.messages) > COUNT // 2)
+    worker.kill_and_restart()
+
+    worker.wait_until("all referred", lambda: all_show(fire="in_review", roads="in_review",
+                                                       water="in_review"))
+    worker.wait_for_messages("all told their deadlines",
+                             ("referral", "fire", 1), ("referral", "roads", 1),
+                             ("referral", "water", 1), ("due", "fire", 1), ("due", "water", 1))
+
+
+def amend_and_approve_the_older_plans(worker):
     lodge(2, exits="b")
-    for each in ids:
-        for agency in ["fire", "roads"]:
-            services.add("exchange", application=each, agency=agency, revision=1,
-                         type="decision", verdict="approved")
-    wait_until("amended", lambda: all_show(fire="in_review", roads="approved", water="in_review"))
+    for each in IDS:
+        decide(each, "fire", 1, "approved")
+        decide(each, "roads", 1, "approved")
 
-    # Nothing of water's counts, and no answer matches a question.
-    for each in ids:
-        for revision, verdict in [(1, "conditional"), (2, "approved")]:
-            services.add("exchange", application=each, agency="water", revision=revision,
-                         type="decision", verdict=verdict)
+    worker.wait_until("amended", lambda: all_show(fire="in_review", roads="approved",
+                                                  water="in_review"))
+    worker.wait_for_messages("referred again", ("referral", "fire", 2), ("due", "fire", 2))
+
+
+def send_responses_and_answers_astray(worker):
+    """Nothing of water's counts, and no answer matches a question."""
+    for each in IDS:
+        decide(each, "water", 1, "conditional")
+        decide(each, "water", 2, "approved")
         services.add("register", application=each, type="answer", agency="fire", question=0, text="")
-    wait_until("told", lambda: len(services.messages) == 10 * COUNT
-               and Path("log").read_text().count("matches no question") == COUNT)
 
+    notice = ("not_counted", "water", 1)
+    worker.wait_for_messages("told", notice, notice, ("answer", "fire", None))
+    assert len({each["response"] for each in messages() if each["type"] == "not_counted"}) == 2 * COUNT
+    worker.wait_until("logged", lambda: read_log().count("matches no question") == COUNT)
+
+
+def remind_fire_on_its_last_day(worker):
     with services.lock:
-        last_day = services.reports[ids[0]]["reviews"]["fire"]["due_on"]
+        last_day = services.reports[IDS[0]]["reviews"]["fire"]["due_on"]
         services.last_time = noon_on(last_day)
-    wait_until("reminded", lambda: all_chased("fire", last_day))
 
+    worker.wait_for_messages("reminded", ("reminder", "fire", 2))
+    worker.wait_until("shown as reminded", lambda: all_chased("fire", last_day))
+
+
+def chase_the_overdue_through_a_kill(worker):
     with services.lock:
         services.last_time += timedelta(days=60)
-        today = services.last_time.date().isoformat()
-    wait_until("the first overdue notices", lambda: sent("overdue"))
-    worker.kill()
-    worker.wait()
+    worker.wait_until("the first overdue messages", lambda: len(services.messages) > owed.total())
+    worker.kill_and_restart()
 
-    worker = start_worker()
-    wait_until("overdue", lambda: all_show(fire="overdue", roads="approved", water="overdue")
-               and all_chased("fire", today) and all_chased("water", today))
+    worker.wait_for_messages("chased", ("overdue", "fire", 2), ("overdue", "water", 1))
+    worker.wait_until("overdue", lambda: all_show(fire="overdue", roads="approved", water="overdue")
+                      and all_chased("fire", today()) and all_chased("water", today()))
 
-    worker.send_signal(signal.SIGTERM)
-    assert worker.wait(10) == 0
 
-    # The office adds an agency, and refers everything to it, first with a typo and then twice over.
+def refer_to_a_new_agency():
+    """Each application is referred to it first with a typo, and then twice over."""
     config["agencies"]["parks"] = {"days": 5, "parts": ["ponds"]}
-    for each in ids:
+    configure(config)
+    for each in IDS:
         services.add("register", application=each, type="refer", agancy="parks")
-    for each in ids + ids:
+    for each in IDS + IDS:
         services.add("register", application=each, type="refer", agency="parks")
-    worker = start_worker()
-    wait_until("referred by hand", lambda: all_show(fire="overdue", roads="approved", water="overdue",
-                                                    parks="in_review"))
 
-    worker.send_signal(signal.SIGTERM)
-    assert worker.wait(10) == 0
-finally:
-    for worker in workers:
-        worker.kill()
+    with Worker() as worker:
+        worker.wait_for_messages("referred by hand", ("referral", "parks", 2))
+        worker.wait_until("shown as referred", lambda: all_show(
+            fire="overdue", roads="approved", water="overdue", parks="in_review"))
+    check_messages()
 
 
-referrals = sent("referral", "application", "agency", "revision")
-assert len(referrals) == 5 * COUNT and set(referrals.values()) == {1}
-assert sent("not_counted", "agency", "revision") == {("water", 1): 2 * COUNT}
-assert len(sent("not_counted", "response")) == 2 * COUNT
-
-assert sent("due", "agency", "revision") == {("fire", 1): COUNT, ("fire", 2): COUNT, ("water", 1): COUNT}
-assert sent("reminder", "agency", "revision") == {("fire", 2): COUNT}
-assert sent("overdue", "agency", "revision") == {("fire", 2): COUNT, ("water", 1): COUNT}
-assert len(services.messages) == 14 * COUNT
-
-status = subprocess.check_output([PROGRAM, "status", "--data", "data"], text=True)
-assert status.count("fire overdue") == COUNT and "waiting to be sent: 0" in status
-assert status.count(f", chased {today})") == 2 * COUNT
-assert status.count("; not referred: trees") == COUNT
+def print_the_status():
+    status = subprocess.check_output([PROGRAM, "status", "--data", "data"], text=True)
+    assert status.count("fire overdue") == COUNT and "waiting to be sent: 0" in status
+    assert status.count(f", chased {today()})") == 2 * COUNT
+    assert status.count("; not referred: trees") == COUNT
 
 
-def run_once(*options):
+def lose_the_docket_and_rebuild_only_when_asked():
+    Path("data/docket").unlink()
+    services.reports.clear()
+    assert run_once(timeout=240) == 1 and not Path("data/docket").exists()
+    assert not services.reports
+    check_messages()
+
     start = time.monotonic()
-    command = [PROGRAM, "run", "--config", "config.json", "--data", "data", "--once", *options]
-    exit_code = subprocess.run(command, stderr=subprocess.DEVNULL, timeout=240).returncode
-    print(f"{' '.join(command[6:])}: {time.monotonic() - start:.1f} s")
-    return exit_code
+    assert run_once("--rebuild", timeout=240) == 0
+    assert all_show(fire="overdue", roads="approved", water="overdue", parks="in_review")
+    print(f"rebuilt: {time.monotonic() - start:.1f} s")
 
 
-# The docket is lost, and is only rebuilt when the office asks.
-Path("data/docket").unlink()
-services.reports.clear()
-assert run_once() == 1 and not Path("data/docket").exists()
-assert not services.reports and len(services.messages) == 14 * COUNT
-assert run_once("--rebuild") == 0
-assert all_show(fire="overdue", roads="approved", water="overdue", parks="in_review")
+services = start_services()
+services.last_time = noon_on(date.today() + timedelta(days=2))  # So no day ends partway through.
+owed = Counter()  # The messages that the steps so far should have brought.
+config = json.loads((DEMO / "config.json").read_text())
+configure(config)
+lodge(1, exits="a")
+
+with Worker() as worker:
+    refer_the_backlog_through_a_kill(worker)
+    amend_and_approve_the_older_plans(worker)
+    send_responses_and_answers_astray(worker)
+    remind_fire_on_its_last_day(worker)
+    chase_the_overdue_through_a_kill(worker)
+
+refer_to_a_new_agency()
+print_the_status()
+lose_the_docket_and_rebuild_only_when_asked()
