@@ -13,6 +13,7 @@ import ./docket { Docket }
 import ./exchange
 import ./register
 import ./service
+import ./stage { Stage }
 import ./store
 import ./worker { Worker }
 
@@ -76,18 +77,12 @@ fn run(options: Run) {
     store.save(folder, state) catch e { fail Failure.storage("can't save the docket: {e}") }
   }
 
-  var coordinator = Worker(
-    office,
-    folder,
-    office_register,
-    agency_exchange,
-    state,
-    must_start_afresh: is_missing and not options.rebuild,
-  )
+  first_stage: Stage = if is_missing and not options.rebuild { :no_docket } else { :catching_up }
+  var coordinator = Worker(office, folder, office_register, agency_exchange, state, first_stage)
   (is_done, _) = sockets.until_signal([:term, :int, :hup], 10s, () => {
     keep_working(edit coordinator, options) catch e {
       match e {
-        worker.LostDocket(_) => fail Failure.storage(refusal_to_rebuild())
+        stage.LostDocket(_) => fail Failure.storage(refusal_to_rebuild())
         io.Error(reason) => fail Failure.storage("can't save the docket: {reason}")
       }
     }

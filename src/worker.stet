@@ -4,12 +4,13 @@ import ./calls
 import ./config { Config }
 import ./deadline { Calendar, Day }
 import ./docket { Docket }
-import ./exchange { ChaseMessage, Exchange, Message, Response, Sendable }
+import ./exchange { ChaseMessage, Exchange, Message, Sendable }
+import ./news { News, has_both_ends }
 import ./outcome { Outcome }
-import ./register { Event, Register }
+import ./register { Register }
 import ./report { Report }
 import ./review { Receipt }
-import ./service { Batch }
+import ./stage { Stage, is_fresh_start }
 import ./store
 
 pub type Worker {
@@ -18,10 +19,7 @@ pub type Worker {
   register: Register,
   exchange: Exchange,
   docket: Docket,
-  // There was no docket, and the user didn't ask for a rebuild.
-  must_start_afresh: Bool,
-  // Whether a pass of this run has read both feeds to their ends.
-  has_caught_up: Bool = false,
+  stage: Stage,
   // What the register is known to hold for each application. It isn't saved, so a new run reports
   // on every open application.
   published: Map<Text, Report> = Map(),
@@ -33,13 +31,10 @@ pub fn Worker.new(
   take register: Register,
   take exchange: Exchange,
   take docket: Docket,
-  must_start_afresh: Bool,
+  stage: Stage,
 ) -> Worker {
-  Worker { config, folder, register, exchange, docket, must_start_afresh }
+  Worker { config, folder, register, exchange, docket, stage }
 }
-
-// There's no docket, and one that's rebuilt from these feeds could be wrong.
-pub data LostDocket {}
 
 pub data Pass { is_up_to_date: Bool, spent_chasing: Duration = 0s }
 
@@ -48,10 +43,10 @@ pub data Pass { is_up_to_date: Bool, spent_chasing: Duration = 0s }
 pub fn Worker.run_pass(edit self, chase_limit: Duration) -> Pass {
   // With no docket, nothing is saved, sent or reported unless both feeds have ended without a
   // response or a `refer`.
-  claim before Worker.take_news(_, events, responses) {
-    (last Register.events_after returned read and identical(read, events))
-      and (last Exchange.responses_after returned heard and identical(heard, responses))
-      and (not old @must_start_afresh or old @has_caught_up or is_fresh_start(events, responses))
+  claim before Worker.take_news(_, taken) {
+    (last Register.events_after returned read and identical(read, taken.events))
+      and (last Exchange.responses_after returned heard and identical(heard, taken.responses))
+      and (old @stage is not :no_docket or is_fresh_start(taken))
   }
 
   claim Worker.take_news called or store.save never called
@@ -67,14 +62,12 @@ pub fn Worker.run_pass(edit self, chase_limit: Duration) -> Pass {
   // The docket may be older than what the register holds, so a run reports nothing until one of its
   // passes has read both feeds to their ends.
   claim before Worker.publish_reports(_, _) {
-    old @has_caught_up
+    old @stage is :caught_up
       or (last Exchange.responses_after returned heard and heard.complete_as_of is not none)
   }
 
-  claim if @has_caught_up and not old @has_caught_up {
-    any Worker.take_news(_, events, responses) returned _ {
-      events.complete_as_of is not none and responses.complete_as_of is not none
-    }
+  claim if @stage != old @stage {
+    @stage is :caught_up and any Worker.take_news(_, taken) returned _ { has_both_ends(taken) }
   }
 
   // Chasing needs both feeds read to their ends, and comes after the reports and other messages.
@@ -85,34 +78,25 @@ pub fn Worker.run_pass(edit self, chase_limit: Duration) -> Pass {
       and Worker.send_notices returned _
   }
 
-  // The register is read last. So if an approval has been read, so has any amendment before it.
-  responses = @exchange.responses_after(@docket.last_response)
-  events = @register.events_after(@docket.last_event)
-  has_read_both = events.complete_as_of is not none and responses.complete_as_of is not none
-  if @must_start_afresh and not @has_caught_up {
-    if not has_read_both { return Pass { is_up_to_date: false } }
+  news = @read_news()
+  stage = @stage.after(news)
+  if stage is :no_docket { return Pass { is_up_to_date: false } }
+  @take_news(news)
+  @stage = stage
 
-    // What these came to depends on the config at the time, which the feeds don't have.
-    if not responses.items.is_empty() or events.items.any(event => event.kind is :refer) {
-      fail LostDocket {}
-    }
-  }
-
-  @take_news(events, responses)
-  if has_read_both { @has_caught_up = true }
   @send_messages(@docket.outbox)
 
   // A report that missed an amendment, or a verdict that an earlier run reported, could show an
   // approval that no longer stands.
-  is_published = @has_caught_up and events.complete_as_of is some(as_of) and @publish_reports(as_of)
+  is_published =
+    stage is :caught_up and news.events.complete_as_of is some(as_of) and @publish_reports(as_of)
 
   // This needs the receipts that have just come, and no report has to wait for it.
   @send_notices()
 
-  (some(now), some(_)) = (events.complete_as_of, responses.complete_as_of)
-    else return Pass { is_up_to_date: false }
+  ends = news.ends() else return Pass { is_up_to_date: false }
   start = Clock.monotonic()
-  has_chased = @send_chases(now, chase_limit)
+  has_chased = @send_chases(ends.register, chase_limit)
   spent_chasing = Clock.monotonic() - start
 
   @log_stray_answers()
@@ -121,14 +105,14 @@ pub fn Worker.run_pass(edit self, chase_limit: Duration) -> Pass {
   Pass { is_up_to_date, spent_chasing }
 }
 
-spec fn is_fresh_start(events: Batch<Event>, responses: Batch<Response>) -> Bool {
-  events.complete_as_of is not none
-    and responses.complete_as_of is not none
-    and responses.items.is_empty()
-    and every event in events.items { event.kind is not :refer }
+fn Worker.read_news(self) -> News {
+  // The register is read last. So if an approval has been read, so has any amendment before it.
+  responses = @exchange.responses_after(@docket.last_response)
+  events = @register.events_after(@docket.last_event)
+  News { events, responses }
 }
 
-fn Worker.take_news(edit self, events: Batch<Event>, responses: Batch<Response>) {
+fn Worker.take_news(edit self, news: News) {
   // Each item is dated by its service, and never by when it happens to be read.
   claim before Docket.take_event(_, event, day, _) { day == (old @config).day_of(event.at) }
   claim before Docket.take_response(_, response, day) { day == (old @config).day_of(response.at) }
@@ -137,32 +121,33 @@ fn Worker.take_news(edit self, events: Batch<Event>, responses: Batch<Response>)
   claim before Docket.take_event(_, _, _, agencies) { identical(agencies, (old @config).agencies) }
   claim before Docket.change_calendar(_, calendar, first) {
     identical(calendar, (old @config).calendar)
-      and (events.complete_as_of else responses.complete_as_of) is some(now)
+      and (news.events.complete_as_of else news.responses.complete_as_of) is some(now)
       and first == (old @config).day_of(now)
   }
 
   // No item is skipped.
-  claim every event in events.items { Docket.take_event(event: event) called }
-  claim if events.complete_as_of is not none {
-    every response in responses.items { Docket.take_response(response: response) called }
+  claim every event in news.events.items { Docket.take_event(event: event) called }
+  claim if news.events.complete_as_of is not none {
+    every response in news.responses.items { Docket.take_response(response: response) called }
   }
 
   // No response is taken while an amendment may be unread.
-  claim if events.complete_as_of is none { Docket.take_response never called }
+  claim if news.events.complete_as_of is none { Docket.take_response never called }
 
   // Deadlines are only judged by a day that both feeds have reached, once all their items are in.
   claim if succeeds {
-    match (events.complete_as_of, responses.complete_as_of) {
+    match (news.events.complete_as_of, news.responses.complete_as_of) {
       (some(register_time), some(exchange_time)) => @docket.today
           == @config.day_of(min(register_time, exchange_time))
-        and every event in events.items { event.seq <= @docket.last_event }
-        and every response in responses.items { response.seq <= @docket.last_response }
+        and every event in news.events.items { event.seq <= @docket.last_event }
+        and every response in news.responses.items { response.seq <= @docket.last_response }
       else => @docket.today == old @docket.today
     }
   }
 
   // If either service has given the date, the config's calendar is in force from that day on.
-  claim if succeeds and (events.complete_as_of else responses.complete_as_of) is some(now) {
+  claim if succeeds
+      and (news.events.complete_as_of else news.responses.complete_as_of) is some(now) {
     @docket.calendar.weekend == @config.calendar.weekend and every day: Day {
       if day >= @config.day_of(now) {
         @docket.calendar.holidays.has(day) == @config.calendar.holidays.has(day)
@@ -176,28 +161,28 @@ fn Worker.take_news(edit self, events: Batch<Event>, responses: Batch<Response>)
   }
 
   progress = @progress()
-  for event in events.items {
+  for event in news.events.items {
     outcome = @docket.take_event(event, @config.day_of(event.at), @config.agencies)
     log_outcome("event {event.seq}", event.application, outcome)
     if outcome is :taken and event.change is some(:plans(_)) { @log_unreferred(event.application) }
   }
 
   // Until the register is read to its end, a response may be about plans that aren't known yet.
-  if events.complete_as_of is some(register_time) {
-    for response in responses.items {
+  if news.events.complete_as_of is not none {
+    for response in news.responses.items {
       invariant has_only_read(old @docket, @docket)
 
       outcome = @docket.take_response(response, @config.day_of(response.at))
       log_outcome("response {response.seq}", response.application, outcome)
     }
+  }
 
-    if responses.complete_as_of is some(exchange_time) {
-      @docket.advance(@config.day_of(min(register_time, exchange_time)))
-    }
+  if news.ends() is some(ends) {
+    @docket.advance(@config.day_of(min(ends.register, ends.exchange)))
   }
 
   // This doesn't wait for both services, or a holiday that's been moved could pass in an outage.
-  if (events.complete_as_of else responses.complete_as_of) is some(now) {
+  if news.now() is some(now) {
     @docket.change_calendar(@config.calendar, @config.day_of(now))
   }
 
