@@ -42,15 +42,14 @@ pub fn Docket.take_event(
   claim keeps_others(old self, self, event.application)
 
   // One that can't be read changes nothing but the place in the feed.
-  claim if event.change is none {
+  claim if event.change is :answer(none) | :refer(none) {
     identical(self, Docket { ..old self, last_event: @last_event })
   }
 
   if event.seq <= @last_event { return :repeated }
   @last_event = event.seq
 
-  change = event.change else return :unreadable
-  match change {
+  match event.change {
     :plans(plans) => {
       edit amended = @applications.get_or_insert(event.application, Application())
       if plans.revision <= amended.revision { return :outdated }
@@ -59,7 +58,7 @@ pub fn Docket.take_event(
         @outbox.push(message_for(event, agency, :referral(referral)))
       }
     }
-    :answer(answer) => {
+    :answer(some(answer)) => {
       update = Update.answered(Answer { question: answer.question, at: event.at, day })
       outcome = @update_review(event.application, answer.agency, update)
       if outcome is :unmatched { return outcome }
@@ -73,7 +72,7 @@ pub fn Docket.take_event(
       @outbox.push(message_for(event, answer.agency, :answer(forwarded)))
       return outcome
     }
-    :refer(refer) => {
+    :refer(some(refer)) => {
       edit referred = @applications.get(event.application) else return :unmatched
       agency = agencies.get(refer.agency) else return :no_agency
       referral = referred.take_refer(refer.agency, agency, event.at) catch reason { return reason }
@@ -84,6 +83,7 @@ pub fn Docket.take_event(
       if referral.round == 0 and referred.plans_event is some(lodged) { message.cause = lodged }
       @outbox.push(message)
     }
+    :answer(none) | :refer(none) => return :unreadable
     :closed => {
       closed = @applications.swap_remove(event.application) else return :unmatched
       for agency, _ in closed.reviews { @outbox.push(message_for(event, agency, :closed)) }
@@ -136,14 +136,14 @@ spec fn is_owed_message(
   agency: Text,
 ) -> Bool {
   state = application_of(before, event.application)
-  change = event.change else return false
-  event.seq > before.last_event and match change {
+  event.seq > before.last_event and match event.change {
     :plans(plans) =>
       application.needs_referral(state, plans.revision, plans.parts, agencies, agency)
-    :answer(answer) => agency == answer.agency and state.reviews.has(agency)
-    :refer(refer) => agency == refer.agency
+    :answer(some(answer)) => agency == answer.agency and state.reviews.has(agency)
+    :refer(some(refer)) => agency == refer.agency
       and agencies.get(agency) is some(listed)
       and application.can_refer(state, agency, listed)
+    :answer(none) | :refer(none) => false
     :closed => state.reviews.has(agency)
   }
 }
@@ -155,16 +155,15 @@ spec fn is_message_for(
   agencies: Agencies,
 ) -> Bool {
   state = application_of(before, event.application)
-  change = event.change else return false
-  is_first_refer = change is :refer(_) and application.next_round(state, message.agency) == 0
+  is_first_refer = event.change is :refer(_) and application.next_round(state, message.agency) == 0
   message.cause == (if is_first_refer { state.plans_event else event.seq } else { event.seq })
     and message.application == event.application
-    and match (change, message.content) {
+    and match (event.change, message.content) {
       (:plans(plans), :referral(referral)) => agencies.get(message.agency) is some(agency)
         and application.is_referral_of(referral, state, plans.revision, plans.parts, agency)
-      (:answer(answer), :answer(sent)) =>
+      (:answer(some(answer)), :answer(sent)) =>
         sent.question == answer.question and sent.text == answer.text
-      (:refer(_), :referral(referral)) => agencies.get(message.agency) is some(agency)
+      (:refer(some(_)), :referral(referral)) => agencies.get(message.agency) is some(agency)
         and application.is_full_referral(referral, state, message.agency, agency)
       (:closed, :closed) => true
       else => false
@@ -178,8 +177,7 @@ spec fn took_event(
   day: Day,
   agencies: Agencies,
 ) -> Bool {
-  change = event.change else return identical(after.applications, before.applications)
-  match change {
+  match event.change {
     :plans(plans) => after.applications.get(event.application) is some(now)
       and application.took_plans(
         application_of(before, event.application),
@@ -190,14 +188,15 @@ spec fn took_event(
         event.at,
         agencies,
       )
-    :answer(answer) => took_update(
+    :answer(some(answer)) => took_update(
       before,
       after,
       event.application,
       answer.agency,
       :answered(Answer { question: answer.question, at: event.at, day }),
     )
-    :refer(refer) => took_refer(before, after, event, refer.agency, agencies)
+    :refer(some(refer)) => took_refer(before, after, event, refer.agency, agencies)
+    :answer(none) | :refer(none) => identical(after.applications, before.applications)
     :closed => not after.applications.has(event.application)
   }
 }

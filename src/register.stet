@@ -7,10 +7,16 @@ import ./report { Report }
 import ./review { QuestionId, Revision }
 import ./service { Batch, FeedItem, Service }
 
-// `change` is none for a `refer` or an answer of which only the heading can be read.
-pub data Event { seq: Int, at: Moment, application: Text, kind: Kind, change: Change? }
+pub data Event { seq: Int, at: Moment, application: Text, change: Change }
 
-pub type Kind = plans | answer | refer | closed
+// An answer or a `refer` holds none if only the event's heading can be read.
+pub type Change = plans(Plans) | answer(Answer?) | refer(Refer?) | closed
+
+pub data Plans is Json { revision: Revision, parts: Parts }
+pub data Answer is Json { agency: Text, question: QuestionId, text: Text }
+pub data Refer is Json { agency: Text }
+
+type Kind = plans | answer | refer | closed
 
 data Heading { seq: Int, at: Moment, application: Text, kind: Kind }
 Heading is Json { kind as "type" }
@@ -20,23 +26,19 @@ pub Event is FeedItem {
   // which could leave a false approval.
   fn from_json(text: Str) -> Event {
     Heading { seq, at, application, kind } = json.decode<Heading>(text)
-    change = some(json.decode<Change>(text)) catch e {
-      if kind is :refer | :answer { none } else { fail e }
+    change: Change = match kind {
+      :plans => :plans(json.decode<Plans>(text))
+      :answer => :answer(json.try_decode<Answer>(text))
+      :refer => :refer(json.try_decode<Refer>(text))
+      :closed => :closed
     }
 
-    Event { seq, at, application, kind, change }
+    Event { seq, at, application, change }
   }
 
   fn noun() -> LogLine { "event" }
   fn position(self) -> Int { @seq }
 }
-
-pub type Change = plans(Plans) | answer(Answer) | refer(Refer) | closed
-pub Change is Json { tag = :member("type") }
-
-pub data Plans { revision: Revision, parts: Parts }
-pub data Answer { agency: Text, question: QuestionId, text: Text }
-pub data Refer { agency: Text }
 
 pub type Register { api: Service }
 

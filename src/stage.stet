@@ -21,11 +21,11 @@ pub fn Stage.after(self, news: News) -> Stage {
 // What a response or a `refer` came to depends on the config at the time, which the feeds don't
 // have.
 fn has_history(news: News) -> Bool {
-  not news.responses.items.is_empty() or news.events.items.any(event => event.kind is :refer)
+  not news.responses.items.is_empty() or news.events.items.any(event => event.change is :refer(_))
 }
 
 pub spec fn is_fresh_start(news: News) -> Bool {
   has_both_ends(news)
     and news.responses.items.is_empty()
-    and every event in news.events.items { event.kind is not :refer }
+    and every event in news.events.items { event.change is not :refer(_) }
 }

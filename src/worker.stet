@@ -164,7 +164,7 @@ fn Worker.take_news(edit self, news: News) {
   for event in news.events.items {
     outcome = @docket.take_event(event, @config.day_of(event.at), @config.agencies)
     log_outcome("event {event.seq}", event.application, outcome)
-    if outcome is :taken and event.change is some(:plans(_)) { @log_unreferred(event.application) }
+    if outcome is :taken and event.change is :plans(_) { @log_unreferred(event.application) }
   }
 
   // Until the register is read to its end, a response may be about plans that aren't known yet.
