@@ -34,7 +34,7 @@ pub type Docket {
   claim every method {
     @last_event >= old @last_event and @last_response >= old @last_response
   }
-  claim every method except [take_event, take_receipts, settle] { @outbox == old @outbox }
+  claim every pub method except [take_event, take_receipts, settle] { @outbox == old @outbox }
   claim every method except [take_response, settle] { @unsettled == old @unsettled }
 
   // Nothing else moves the place in a feed, a review, or the day and calendar that it's judged by.
@@ -43,12 +43,11 @@ pub type Docket {
   claim every method except [infer_unreferred] { @knows_unreferred == old @knows_unreferred }
   claim every method except [advance] { @today == old @today }
   claim every method except [change_calendar] { identical(@calendar, old @calendar) }
-  claim every method except [
+  claim every pub method except [
     take_event,
     take_response,
     take_receipts,
     take_chase,
-    update_review,
     infer_unreferred,
   ] { identical(@applications, old @applications) }
 
@@ -58,7 +57,8 @@ pub type Docket {
     if forgets_nobody(old self) { forgets_nobody(self) }
   }
 
-  claim every method {
+  // No two applications' plans go by one event, so neither do the ids of their referrals.
+  claim every pub method {
     if numbers_plans(old self) { numbers_plans(self) }
   }
 

@@ -13,7 +13,7 @@ pub fn Docket.take_event(
   claim if event.seq <= old @last_event { identical(self, old self) }
 
   // No message that's waiting is lost or changed.
-  claim @outbox.size >= (old @outbox).size and @outbox[..(old @outbox).size] == old @outbox
+  claim keeps_waiting(old self, self)
 
   // Each agency that's owed a message gets exactly one, and no other message is queued.
   claim every agency: Text {
@@ -50,46 +50,89 @@ pub fn Docket.take_event(
   @last_event = event.seq
 
   match event.change {
-    :plans(plans) => {
-      edit amended = @applications.get_or_insert(event.application, Application())
-      if plans.revision <= amended.revision { return :outdated }
-      referrals = amended.take_plans(plans.revision, plans.parts, event.seq, event.at, agencies)
-      for agency, referral in referrals {
-        @outbox.push(message_for(event, agency, :referral(referral)))
-      }
-    }
-    :answer(some(answer)) => {
-      update = Update.answered(Answer { question: answer.question, at: event.at, day })
-      outcome = @update_review(event.application, answer.agency, update)
-      if outcome is :unmatched { return outcome }
-      @note_if_stray(event.seq, QuestionKey {
-        application: event.application,
-        agency: answer.agency,
-        question: answer.question,
-      })
+    :plans(plans) => @take_plans(event, plans, agencies)
+    :answer(some(answer)) => @take_answer(event, answer, day)
+    :refer(some(refer)) => @take_refer(event, refer.agency, agencies)
+    :answer(none) | :refer(none) => :unreadable
+    :closed => @take_closing(event)
+  }
+}
 
-      forwarded = exchange.Answer { question: answer.question, text: answer.text }
-      @outbox.push(message_for(event, answer.agency, :answer(forwarded)))
-      return outcome
-    }
-    :refer(some(refer)) => {
-      edit referred = @applications.get(event.application) else return :unmatched
-      agency = agencies.get(refer.agency) else return :no_agency
-      referral = referred.take_refer(refer.agency, agency, event.at) catch reason { return reason }
-      var message = message_for(event, refer.agency, :referral(referral))
+fn Docket.take_plans(
+  edit self,
+  event: register.Event,
+  plans: register.Plans,
+  agencies: Agencies,
+) -> Outcome {
+  claim keeps_waiting(old self, self) and keeps_others(old self, self, event.application)
+  claim took_plans(old self, self, event, plans, agencies)
 
-      // A docket that's rebuilt by today's config refers these plans as it reads them. With the
-      // same id, the exchange takes that for a repeat, and the clock keeps its start.
-      if referral.round == 0 and referred.plans_event is some(lodged) { message.cause = lodged }
-      @outbox.push(message)
-    }
-    :answer(none) | :refer(none) => return :unreadable
-    :closed => {
-      closed = @applications.swap_remove(event.application) else return :unmatched
-      for agency, _ in closed.reviews { @outbox.push(message_for(event, agency, :closed)) }
-    }
+  // Each agency that's owed a referral of these plans gets one, and nothing else is queued.
+  claim every agency: Text {
+    queued(old self, self).count(message => message.agency == agency)
+      == if needs_referral(old self, event, plans, agencies, agency) { 1 } else { 0 }
   }
 
+  claim every message in queued(old self, self) {
+    needs_referral(old self, event, plans, agencies, message.agency)
+      and message.cause == event.seq
+      and message.application == event.application
+      and message.content is :referral(referral)
+      and application.is_referral_of(
+        referral,
+        application_of(old self, event.application),
+        plans.revision,
+        plans.parts,
+        agencies[message.agency],
+      )
+  }
+
+  edit amended = @applications.get_or_insert(event.application, Application())
+  if plans.revision <= amended.revision { return :outdated }
+  referrals = amended.take_plans(plans.revision, plans.parts, event.seq, event.at, agencies)
+  for agency, referral in referrals {
+    @outbox.push(message_for(event, agency, :referral(referral)))
+  }
+
+  :taken
+}
+
+fn Docket.take_answer(
+  edit self,
+  event: register.Event,
+  answer: register.Answer,
+  day: Day,
+) -> Outcome {
+  update = Update.answered(Answer { question: answer.question, at: event.at, day })
+  outcome = @update_review(event.application, answer.agency, update)
+  if outcome is :unmatched { return outcome }
+  @note_if_stray(event.seq, QuestionKey {
+    application: event.application,
+    agency: answer.agency,
+    question: answer.question,
+  })
+
+  forwarded = exchange.Answer { question: answer.question, text: answer.text }
+  @outbox.push(message_for(event, answer.agency, :answer(forwarded)))
+  outcome
+}
+
+fn Docket.take_refer(edit self, event: register.Event, name: Text, agencies: Agencies) -> Outcome {
+  edit referred = @applications.get(event.application) else return :unmatched
+  agency = agencies.get(name) else return :no_agency
+  referral = referred.take_refer(name, agency, event.at) catch reason { return reason }
+
+  // A docket that's rebuilt by today's config refers these plans as it reads them. With the same
+  // id, the exchange takes that for a repeat, and the clock keeps its start.
+  cause = if referral.round == 0 { referred.plans_event else event.seq } else { event.seq }
+  content = exchange.Content.referral(referral)
+  @outbox.push(Message { cause, application: event.application, agency: name, content })
+  :taken
+}
+
+fn Docket.take_closing(edit self, event: register.Event) -> Outcome {
+  closed = @applications.swap_remove(event.application) else return :unmatched
+  for agency, _ in closed.reviews { @outbox.push(message_for(event, agency, :closed)) }
   :taken
 }
 
@@ -105,6 +148,10 @@ fn message_for(event: register.Event, agency: Str, take content: exchange.Conten
 }
 
 // ## The claims' terms
+
+spec fn keeps_waiting(before: Docket, after: Docket) -> Bool {
+  after.outbox.size >= before.outbox.size and after.outbox[..before.outbox.size] == before.outbox
+}
 
 spec fn queued(before: Docket, after: Docket) -> [Message] {
   after.outbox[min(before.outbox.size, after.outbox.size)..]
@@ -129,6 +176,17 @@ spec fn is_spare(docket: Docket, event: Int, agency: Text) -> Bool {
   }
 }
 
+spec fn needs_referral(
+  before: Docket,
+  event: register.Event,
+  plans: register.Plans,
+  agencies: Agencies,
+  agency: Text,
+) -> Bool {
+  state = application_of(before, event.application)
+  application.needs_referral(state, plans.revision, plans.parts, agencies, agency)
+}
+
 spec fn is_owed_message(
   before: Docket,
   event: register.Event,
@@ -137,8 +195,7 @@ spec fn is_owed_message(
 ) -> Bool {
   state = application_of(before, event.application)
   event.seq > before.last_event and match event.change {
-    :plans(plans) =>
-      application.needs_referral(state, plans.revision, plans.parts, agencies, agency)
+    :plans(plans) => needs_referral(before, event, plans, agencies, agency)
     :answer(some(answer)) => agency == answer.agency and state.reviews.has(agency)
     :refer(some(refer)) => agency == refer.agency
       and agencies.get(agency) is some(listed)
@@ -178,16 +235,7 @@ spec fn took_event(
   agencies: Agencies,
 ) -> Bool {
   match event.change {
-    :plans(plans) => after.applications.get(event.application) is some(now)
-      and application.took_plans(
-        application_of(before, event.application),
-        now,
-        plans.revision,
-        plans.parts,
-        event.seq,
-        event.at,
-        agencies,
-      )
+    :plans(plans) => took_plans(before, after, event, plans, agencies)
     :answer(some(answer)) => took_update(
       before,
       after,
@@ -199,6 +247,18 @@ spec fn took_event(
     :answer(none) | :refer(none) => identical(after.applications, before.applications)
     :closed => not after.applications.has(event.application)
   }
+}
+
+spec fn took_plans(
+  before: Docket,
+  after: Docket,
+  event: register.Event,
+  plans: register.Plans,
+  agencies: Agencies,
+) -> Bool {
+  was = application_of(before, event.application)
+  after.applications.get(event.application) is some(now)
+    and application.took_plans(was, now, plans.revision, plans.parts, event.seq, event.at, agencies)
 }
 
 spec fn took_refer(
