@@ -5,9 +5,6 @@ part of docket
 // A referral's clock starts on the day of its receipt.
 pub fn Docket.take_receipts(edit self, receipts: Map<Text, Receipt>) {
   // A message is kept until there's a receipt for it, and no longer.
-  claim every message in @outbox { not receipts.has(message.id()) }
-  claim every message in old @outbox { receipts.has(message.id()) or @outbox.has(message) }
-
   claim @outbox == (old @outbox).filter(message => not receipts.has(message.id()))
 
   // The receipts are recorded against their own referrals, and change nothing else.
