@@ -129,7 +129,7 @@ The owner has accepted these exceptions, and those that are marked among the oth
 - A `reminder` is owed from the day that's n working days before `due_on`, for each n in `before`, even
   if that day was before the referral or during a pause. An `overdue` is owed once the review is
   overdue, and from each `every`th working day after `due_on`. An overdue review gets no reminder.
-- Of the reminders and overdue notices whose days have come, only the latest is sent, after its `due`.
+- Of the reminders and overdue warnings whose days have come, only the latest is sent, after its `due`.
   It's sent once for each referral and `due_on`, even if the date changes and comes back. An edit of
   `chase` applies at once, but brings none whose day is before that of one that has been sent.
 - These three go only in a pass that has read both feeds to their ends, to a review that's `in_review`

@@ -50,7 +50,7 @@ whenever that changes. It's reminded 3 working days before, and again 1 before. 
 becomes overdue, and again on every 5th working day after the deadline. `before` lists numbers from 0
 (the day itself) to 365, and `every` is from 1 to 365. Either may be left out, and an edit applies to
 open reviews too. An agency with no `chase` is sent none of this. `status` shows the last reminder or
-overdue notice, as in `fire overdue (due 2027-03-15, chased 2027-03-16)`.
+overdue warning, as in `fire overdue (due 2027-03-15, chased 2027-03-16)`.
 
 | Exit code | Meaning |
 |-|-|
@@ -165,12 +165,12 @@ Proved, for every input, of the calls that return:
   that has started, no decision, no open question and no other message waiting. It has the review's own
   revision and deadline. An `overdue` goes only once the days have run out, and a `reminder` only until then.
 - **What's owed.** When a pass chases, it lists a `due` for each such agency, unless the last one
-  was for that date and has a receipt. It also lists the latest reminder or overdue notice whose day has
+  was for that date and has a receipt. It also lists the latest reminder or overdue warning whose day has
   come, unless that or a later one for that date has a receipt. That it lists no more is only tested.
 - **Chasing.** It comes after both feeds have been read to their ends, and the pass has tried its reports.
   A `due` is saved before it's sent, and keeps its id when it's tried again. Different messages have
   different ids. Recording one moves no deadline and changes no status. `chased_on` is the latest day
-  recorded for a reminder or an overdue notice. Reopening a review clears it, though a `refer` that leaves
+  recorded for a reminder or an overdue warning. Reopening a review clears it, though a `refer` that leaves
   the deadline as it was can bring it back.
 - **Reports.** Each open application's report has all its reviews and no others, each with the right
   status, dates, lateness and open questions, and its unreferred parts in order. A review is overdue
@@ -211,7 +211,7 @@ Only tested:
 - Sending the outbox in order, dating its receipts, and getting each changed report to the register.
 - That each pass queues the notices that are due, and that an older docket gets its unreferred parts
   in the first run.
-- That each pass chases, that a `due` goes before its reminder or overdue notice, and that their receipts
+- That each pass chases, that a `due` goes before its reminder or overdue warning, and that their receipts
   are recorded. So it's only tested that a finished pass leaves each agency with the register's date.
 - That chasing fits in the time between passes.
 - That a rebuild doesn't repeat a `refer`'s referral.

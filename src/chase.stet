@@ -4,17 +4,17 @@ import json { Json }
 import ./deadline { Calendar, Day }
 
 pub type DaysBefore = Int where 0 <= it <= 365
-pub type Interval = Int where 1 <= it <= 365
+pub type DaysBetween = Int where 1 <= it <= 365
 
 // An agency's `chase` in the config. Its numbers are working days.
-pub data Schedule { before: List<DaysBefore> = [], interval: Interval? = none }
+pub data Schedule { before: List<DaysBefore> = [], interval: DaysBetween? = none }
 
 pub Schedule is Json {
   interval as "every"
   null_is_none = false
 }
 
-// One of the reminders or overdue notices for a deadline. The first notice is `overdue(0)`.
+// One of the reminders or overdue warnings for a deadline. The first warning is `overdue(0)`.
 pub type Step = reminder(days_before: DaysBefore) | overdue(days_after: Size)
 
 // Steps that fall later have higher ranks.

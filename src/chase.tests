@@ -15,7 +15,7 @@ fn changes(
   found
 }
 
-test "reminders and overdue notices fall on working days that are counted from the deadline" {
+test "reminders and overdue warnings fall on working days that are counted from the deadline" {
   expect changes(Schedule { before: [1, 0, 3, 1], interval: 5 }, due: 15) == [
     (10, :reminder(3)),
     (12, :reminder(1)),
@@ -32,7 +32,7 @@ test "holidays aren't counted, before the deadline or after it" {
     == [(11, :reminder(1)), (16, :overdue(0)), (25, :overdue(7))]
 }
 
-test "an empty schedule has just the first overdue notice" {
+test "an empty schedule has just the first overdue warning" {
   expect changes(Schedule {}, due: 15) == [(16, :overdue(0))]
 }
 
@@ -40,7 +40,7 @@ test "a reminder whose day is long past has come" {
   expect changes(Schedule { before: [365, 30] }, due: 15) == [(1, :reminder(30)), (16, :overdue(0))]
 }
 
-test "the first overdue notice falls on a weekend if the deadline was a Friday" {
+test "the first overdue warning falls on a weekend if the deadline was a Friday" {
   daily = Schedule { interval: 1 }
   expect changes(daily, due: 26)[..2] == [(27, :overdue(0)), (29, :overdue(1))]
   expect changes(daily, due: 29) == [(30, :overdue(1)), (31, :overdue(2))]

@@ -108,7 +108,7 @@ test "a docket that's put back tells the agency a date that's new to it" {
   })
 }
 
-// ## Reminders and overdue notices
+// ## Reminders and overdue warnings
 
 // What fire is sent in March if nothing happens.
 const unanswered: List<Text> = [
@@ -202,7 +202,7 @@ test "of the reminders that were missed, only the latest is sent" {
   })
 }
 
-test "a review that's found overdue gets one notice, and no reminder" {
+test "a review that's found overdue gets one warning, and no reminder" {
   with_referrals(chasing, () => {
     run_daily(24, 31)
     expect sent_to_fire() == ["03-24 overdue 1 03-15", "03-29 overdue 1 03-15"]
@@ -332,7 +332,7 @@ test "the run that refers an application also sends a reminder whose day has com
   })
 }
 
-test "lost replies and rebuilds repeat no reminder or overdue notice" {
+test "lost replies and rebuilds repeat no reminder or overdue warning" {
   with_referrals(chasing, () => {
     for day in 2..=31 {
       Peers.loses_replies = day == 10
@@ -351,7 +351,7 @@ test "lost replies and rebuilds repeat no reminder or overdue notice" {
   })
 }
 
-test "a docket that's put back repeats no reminder or overdue notice" {
+test "a docket that's put back repeats no reminder or overdue warning" {
   with_referrals(chasing, () => {
     backup = back_up()
     for day in 2..=31 {
@@ -582,7 +582,7 @@ fn run_with(trouble: Trouble, day: Int) -> Bool {
 }
 
 // It's judged by what the agency and the register have, and works out no date of its own. With this
-// schedule, a deadline has one reminder and one overdue notice.
+// schedule, a deadline has one reminder and one overdue warning.
 test "however the calendar and the calls go, an agency knows its date and is never chased wrongly" (
   turns: Turns,
 ) {

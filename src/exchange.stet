@@ -52,7 +52,8 @@ pub Content is Json { tag = :member("type") }
 
 pub data Answer { question: QuestionId, text: Text }
 
-// Tells an agency that its response didn't count. `revision` is that of its latest referral.
+// A `not_counted`, which tells an agency that its response didn't count. No other message is called
+// a notice. `revision` is that of its latest referral.
 pub data Notice { response: Int, revision: Revision }
 
 pub trait Sendable {
@@ -162,9 +163,9 @@ pub fn Exchange.responses_after(self, seq: Int) -> Batch<Response> {
   service.read_feed<Response>(@api, "exchange", seq)
 }
 
-data Receipt is Json { received_at: Moment }
+data MessageReply is Json { received_at: Moment }
 
 // Returns when the exchange first accepted this message, which may have been in an earlier call.
 pub fn Exchange.send<M: Sendable>(self, message: M) -> Moment {
-  @api.post_json<Receipt>("/messages", message.body()).received_at
+  @api.post_json<MessageReply>("/messages", message.body()).received_at
 }

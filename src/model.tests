@@ -52,7 +52,7 @@ fn add_working_days(start: Int, count: Int) -> Int {
   day
 }
 
-// The latest day for a reminder or an overdue notice that has come.
+// The latest day for a reminder or an overdue warning that has come.
 fn Schedule.latest_day(self, due: Int, today: Int) -> Int? {
   if today <= due {
     return @before.map(days => add_working_days(due, -days)).filter(day => day <= today).max()
@@ -105,7 +105,7 @@ data Countdown {
   verdict: Verdict? = none,
   was_late: Bool = false,
   told_due: Int? = none,
-  // The day that each reminder or overdue notice arrived, by its deadline and its own day.
+  // The day that each reminder or overdue warning arrived, by its deadline and its own day.
   chases: Map<(Int, Int), Int> = Map(),
   chased_on: Int? = none,
 }

@@ -5,7 +5,7 @@ pub type Outcome =
   | unmatched     // there's no such open application, or the agency has no review of it
   | unreadable    // it's a response, a `refer` or an answer, and only its heading can be read
   | outdated      // the plans' revision isn't above the last one's
-  | unreferred    // the agency responded to something that hadn't been referred to it
+  | unsolicited   // the agency responded to something that hadn't been referred to it
   | unconfirmed   // it's a decision, and a receipt has yet to show if the agency had those plans
   | early_answer  // it was taken, and shows that an answer is dated before its question
   | no_agency     // it's a `refer`, to an agency that the config lacks

@@ -165,10 +165,10 @@ pub spec fn differs_only_in_receipts(before: Review, after: Review) -> Bool {
 
 // A question that names the wrong revision is still taken, since the agency is waiting on it.
 pub fn Review.record_question(edit self, take question: Question) -> Outcome {
-  claim (result is :unreferred) == not is_expected(old self, (old question).asked_at)
+  claim (result is :unsolicited) == not is_expected(old self, (old question).asked_at)
   claim took_question(old self, self, old question)
 
-  if not @had_begun(question.asked_at) { return :unreferred }
+  if not @had_begun(question.asked_at) { return :unsolicited }
   has_early_answer = @answers.any(answer => answer.is_too_early_for(question))
   @questions.push(question)
   if has_early_answer { :early_answer } else { :taken }
@@ -231,7 +231,7 @@ pub fn Review.record_decision(edit self, take decision: Decision) -> Outcome {
   } else if @awaits_receipt(decision) {
     :unconfirmed
   } else {
-    :unreferred
+    :unsolicited
   }
 
   if decision.revision <= @revision { @decisions.push(decision) }

@@ -149,7 +149,7 @@ test "a decision drops the questions about those plans, and not about newer ones
 test "a decision may seem to come before its referral, by as much as rounding to a second" {
   var review = running_review()
   approval = review.next_decision(:approved, 1, 1)
-  expect review.record_decision(Decision { ..approval, at: noon(1) - 1s - 1ms }) == :unreferred
+  expect review.record_decision(Decision { ..approval, at: noon(1) - 1s - 1ms }) == :unsolicited
   expect review.on(1) == :in_review
   expect review.record_decision(Decision { ..approval, at: noon(1) - 1s }) == :taken
   expect review.on(1) == :approved

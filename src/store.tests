@@ -22,7 +22,7 @@ fn Docket.approve(edit self, seq: Int, revision: Int) -> Text {
 test "a docket from the first version keeps its clocks, and its reviews can go on" {
   var docket = load_older(older_dockets.v1_paused)
   roads = "roads in_review (due 2027-03-16)"
-  expect docket.approve(3, 7) == "unreferred: fire paused, {roads}"
+  expect docket.approve(3, 7) == "unsolicited: fire paused, {roads}"
   expect docket.approve(4, 1) == "taken: fire in_review (due 2027-03-11), {roads}"
   expect docket.approve(5, 2) == "taken: fire approved, {roads}"
 }

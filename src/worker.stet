@@ -204,7 +204,7 @@ fn log_outcome(item: LogLine, application: Str, outcome: Outcome) {
     :unmatched => Log.line("ignored {item}, which matches nothing open in {application}")
     :unreadable => Log.line("ignored {item}, about {application}, which can't be read")
     :outdated => Log.line("ignored {item}, since {application} has those plans or newer")
-    :unreferred => Log.line("ignored {item}, about plans of {application} that weren't referred")
+    :unsolicited => Log.line("ignored {item}, about plans of {application} that weren't referred")
     :unconfirmed => Log.line(
       "{item} will be ignored unless a receipt shows that the agency had those plans of {application}"
     )

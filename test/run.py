@@ -149,7 +149,7 @@ def remind_fire_on_its_last_day(worker):
 def chase_the_overdue_through_a_kill(worker):
     with services.lock:
         services.last_time += timedelta(days=60)
-    worker.wait_until("the first overdue messages", lambda: len(services.messages) > owed.total())
+    worker.wait_until("the first overdue warnings", lambda: len(services.messages) > owed.total())
     worker.kill_and_restart()
 
     worker.wait_for_messages("chased", ("overdue", "fire", 2), ("overdue", "water", 1))
