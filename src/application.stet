@@ -37,12 +37,12 @@ pub type Update =
 pub type Application {
   pub readonly revision: Int = 0,  // 0 until it has plans
   pub readonly parts: Parts = Map(),
-  pub readonly plans_event: Int? = none,  // the event that brought them, if that was saved
+  pub readonly plans_event: Int? = none,  // the event that brought them, from the sixth version on
   pub readonly reviews: Map<Text, Review> = Map(),  // by the agency's name
   // Those of its parts that have been referred to nobody since they were last added or changed.
   pub readonly unreferred: Set<Text> = Set(),
-  // The agencies that each part has been referred to since then. Earlier versions didn't keep this,
-  // so a part that one of them read may be missing.
+  // The agencies that each part has been referred to since then. The first five versions didn't
+  // keep this, so a part that one of them read may be missing.
   pub readonly referred_to: Map<Text, List<Text>> = Map(),
 }
 
@@ -363,8 +363,8 @@ spec fn tracks_refer(
   }
 }
 
-// For plans that an earlier version read. An agency that has no review was sent nothing, whatever
-// it covers now.
+// For plans that one of the first three versions read. An agency that has no review was sent
+// nothing, whatever it covers now.
 pub fn Application.infer_unreferred(edit self, agencies: Agencies) {
   claim inferred_unreferred(old self, self, agencies)
 

@@ -26,7 +26,7 @@ pub type Docket {
   pub readonly unsettled: List<Unsettled> = [],
   // The events that answer each question which hasn't been read, until the log has named them.
   pub readonly stray_answers: Map<QuestionKey, List<Int>> = Map(),
-  // Earlier versions didn't keep each application's unreferred parts.
+  // The first three versions didn't keep each application's unreferred parts.
   pub readonly knows_unreferred: Bool = false,
 }
   // Only an item that's newer than all before it in its feed can cause a message, so an id with
@@ -70,7 +70,7 @@ pub fn Docket.new(take calendar: Calendar) -> Docket {
   Docket { calendar, knows_unreferred: true }
 }
 
-// Brings a docket from an earlier version up to date, by the agencies that the user now gives.
+// Brings a docket of the first three versions up to date, by the agencies that the user now gives.
 pub fn Docket.infer_unreferred(edit self, agencies: Agencies) {
   proved require not @knows_unreferred
   claim @knows_unreferred

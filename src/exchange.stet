@@ -104,8 +104,8 @@ fn ChaseMessage.subject(self) -> Text {
 }
 
 pub ChaseMessage is Sendable {
-  // A `due` goes by its time, and not by a count, which an older docket would use again. The others
-  // come out the same after a rebuild.
+  // A `due` goes by its time, and not by a count, which a backup would use again. The others come
+  // out the same after a rebuild.
   fn id(self) -> Text {
     about = @subject()
     match @chase.kind {

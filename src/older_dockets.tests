@@ -1,4 +1,5 @@
-// Dockets that earlier versions of the program saved, in base64. Each name begins with its version.
+// Dockets that earlier versions of the program saved, in base64. Each name begins with its version,
+// as store.stet lists them.
 import codec
 
 pub fn bytes_of(docket: Str) -> List<u8> { codec.from_base64(docket) else panic("it's base64") }

@@ -87,6 +87,7 @@ pub type Review {
     @opened_at == old @opened_at and @unlisted_through == old @unlisted_through
   }
 
+// Versions after the third have only added fields, so this number has stayed as it was.
 pub Review is Bytes {
   version = 3
   fn upgrade(take saved: ReviewV2) -> Review { upgraded_from_v2(saved) }
@@ -290,7 +291,7 @@ fn Review.had_received(self, decision: Decision) -> Bool {
 // Only its time shows which referral of one revision a decision is about. Rounding isn't allowed
 // for, since one that's made as the later referral arrives is about the earlier.
 fn Review.is_about_latest(self, decision: Decision) -> Bool {
-  // The versions that kept no times never referred a revision twice.
+  // The first two versions, which didn't time decisions, never referred a revision twice.
   if decision.seq == unnumbered and @round > 0 { return false }
 
   decision.revision == @revision and (@received_again_at is not some(again) or again <= decision.at)

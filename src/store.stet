@@ -1,5 +1,13 @@
 // Keeps the docket in a folder. It's one file that's replaced whole, so after a crash the reviews,
 // the places in the feeds and the outbox always agree.
+//
+// Comments and tests count the versions of the program by what they saved. All of these still open.
+// 1. It saved dates without times, and no list of an agency's referrals. See review_v1.stet.
+// 2. It added the times of plans, questions and answers. See review_v2.stet.
+// 3. It added the times of receipts and decisions, past weekends, and the heading and checksum.
+// 4. It added notices, unreferred parts and stray answers.
+// 5. It added what each agency has been told about its deadline.
+// 6. It added `refer`, with rounds and the agencies that each part went to. Today's layout is this.
 import bytes
 import crc
 import error
@@ -38,7 +46,7 @@ fn encode(state: Docket) -> List<u8> {
 }
 
 fn decode(file: [u8]) -> Docket? {
-  // Earlier versions saved the docket's bytes alone.
+  // The first two versions saved the docket's bytes alone.
   rest = file.strip_prefix(heading) else return bytes.try_decode<Docket>(file)
   checksum = try rest.le32(0)
   body = rest[4..]
